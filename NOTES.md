@@ -1,0 +1,50 @@
+# Notes
+
+## Open questions
+The brief is silent on these. Each says what the app does for now.
+
+1. **How small is too small?** Fewer than 10 answers. It's one constant, in share/estimate.stet.
+2. **May a die have no forced yes, or no forced no?** No, since one of the two answers would then
+   always be a confession. It also needs a face for the truth, or there's nothing to estimate.
+3. **Whose rate is estimated?** That of the athletes who answered. The range allows for the luck of
+   the dice, and not for those who stayed away or ignored their die.
+4. **Who is a coach?** Whoever starts a team, and anyone whom its coaches make one.
+5. **Who sees the results?** The whole team, as athletes have a right to know what's said of them.
+6. **Can a survey with answers be deleted?** No, so a coach can't bury a result.
+
+## Who may see and do what
+| Who | May see | May do |
+|-|-|-|
+| A visitor | How the method works | Create an account |
+| Anyone signed in | The name of a team whose code they have | Start a team, or ask to join one |
+| Someone waiting to join | The team's name | Withdraw |
+| An athlete | Who is on the team, its open and closed surveys, how many have answered, whether they have themselves, and the results | Answer an open survey, or leave |
+| A coach | The same, and also drafts, the team's code, who is waiting, and email addresses | Write, open and close surveys. Let people in, remove them or make them coaches. Rename the team or replace its code |
+| The site's staff and admins | The list of accounts, and nothing of a team that they aren't on | Invite and disable accounts |
+
+## Rules that must always hold
+1. Each athlete answers a survey once, even if they leave the team and come back.
+2. Only a team's athletes answer its surveys, and only while those are open. Coaches never do.
+3. Nobody sees an individual's answers, not even that athlete once they're sent.
+4. Nobody is told who else has answered, only how many have.
+5. The roll is never asked for, and the app never rolls for an athlete.
+6. The odds can't change after the first answer, and nor can the questions.
+7. An answer counts only under the odds and the questions that its athlete was shown.
+8. Every die has a face that forces a yes, one that forces a no, and one that calls for the truth.
+9. Nothing about the answers is shown until the survey closes, and a closed survey never reopens or
+   changes. Otherwise two results could be subtracted to find one athlete's answer.
+10. A survey with fewer than 10 answers gets no estimate.
+11. A published rate and its range lie between 0% and 100%, and the rate lies in the range.
+12. A result never shows that everyone gave the same answer, which would give away each of them.
+13. Only a team's coaches change the team, its members or its surveys. Anyone may leave.
+14. A team always has a coach.
+15. Nobody outside a team sees its people, its surveys or its results.
+
+## Other rules
+- A team's code only puts someone on the waiting list. A coach lets them in, so that one athlete
+  can't answer twice from two accounts.
+- A coach can't become an athlete again, except by leaving and being let back in.
+- A survey has 1 to 12 different questions. An athlete answers all or none, and rolls for each.
+- An answer still counts after its athlete has left the team.
+- A survey may have a closing time. A coach can move that until it has passed.
+- A team can be deleted once it has no surveys, and nobody but its last coach.
