@@ -1,0 +1,78 @@
+// Works out a group's true rate from answers that the dice have partly dictated.
+//
+// A die's chances are in sixths, so this counts yeses in sixths too. That keeps every step in whole
+// numbers, and the server and the page always agree.
+import ./die { Odds }
+
+// A survey with fewer answers than this gets no estimate.
+pub const smallest_group = 10
+
+// The limit is far more accounts than a server can hold. It lets the prover rule out overflow.
+pub type HeadCount = Int where 0 <= it <= 100_000_000
+
+pub type Percent = Int where 0 <= it <= 100
+
+// The true rate is between `low` and `high` at least 19 times in 20.
+pub data Estimate { low: Percent, rate: Percent, high: Percent } where low <= rate <= high
+
+// Estimates how many of `size` people would truthfully say yes, given that `yes_count` said it.
+pub fn estimate(odds: Odds, size: HeadCount, yes_count: HeadCount) -> Estimate? {
+  claim never panics
+  claim (result is none) == (size < 10)
+  claim if result is some(found) { is_nearest_rate(found.rate, odds, size, yes_count) }
+
+  if size < smallest_group { return none }
+  estimate_from(odds, size, unforced_sixths(odds, size, yes_count))
+}
+
+// The textbook rate is (share of yeses - chance of a forced yes) / chance of the truth.
+spec fn is_nearest_rate(rate: Int, odds: Odds, size: Int, yes_count: Int) -> Bool {
+  (above, below) = (100 * (6 * yes_count - odds.yes * size), odds.truth * size)
+  if above <= 0 {
+    rate == 0
+  } else if above >= 100 * below {
+    rate == 100
+  } else {
+    -below <= 2 * (rate * below - above) <= below
+  }
+}
+
+// A result that showed that everyone had said the same would give away each person's answer. So a
+// unanimous group gets just what it would if one of them had said the opposite.
+pub proof fn hides_a_unanimous_group(odds: Odds, size: HeadCount) {
+  require size > 0
+  claim estimate(odds, size, 0) == estimate(odds, size, 1)
+  claim estimate(odds, size, size) == estimate(odds, size, size - 1)
+}
+
+// The yeses that are left once the expected forced ones are taken away. Luck can make that fewer
+// than none or more than everyone's, and those cases count as none and as everyone's.
+fn unforced_sixths(odds: Odds, size: HeadCount, yes_count: HeadCount) -> Int {
+  (6 * yes_count - odds.yes * size).clamp(0, odds.truth * size)
+}
+
+// The range has every true count that the dice could plausibly have turned into these answers.
+fn estimate_from(odds: Odds, size: HeadCount, unforced: Int) -> Estimate {
+  require size > 0, 0 <= unforced <= odds.truth * size
+
+  var fewest = unforced / odds.truth, most = unforced.ceil_div(odds.truth)
+  while fewest > 0 and is_plausible(odds, size, unforced, fewest - 1) { fewest -= 1 }
+  while most < size and is_plausible(odds, size, unforced, most + 1) { most += 1 }
+
+  everyone = odds.truth * size
+  Estimate {
+    low: 100 * fewest / size,
+    rate: (200 * unforced + everyone) / (2 * everyone),
+    high: (100 * most).ceil_div(size),
+  }
+}
+
+// Whether the answers are within two standard deviations of what `true_count` would lead to. They
+// get half an answer more room, since answers only come whole.
+fn is_plausible(odds: Odds, size: HeadCount, unforced: Int, true_count: HeadCount) -> Bool {
+  require 0 <= unforced <= 6 * size
+
+  variance = true_count * (6 - odds.no) * odds.no + (size - true_count) * (6 - odds.yes) * odds.yes
+  gap = max(0, (unforced - odds.truth * true_count).abs() - 3)
+  gap * gap <= 4 * variance
+}
