@@ -1,17 +1,95 @@
 // Who may see and do what. Queries and mutations get their rows from these functions, and don't
 // test the user themselves.
+import calls
 import server/backend { User }
+import ./account
 import ./state { Standing, State, Team }
+import ./team_code
 
-// A team, and the user's place on it.
-pub data Place { team_id: Text, team: Team, standing: Standing }
+// ## Teams
+
+// Someone who has been let on to a team. Only this module can make one, so a query can't skip the
+// check.
+pub check Viewer {
+  pub readonly user_id: Text,
+  pub readonly team_id: Text,
+  pub readonly is_coach: Bool,
+}
+
+// A stranger can't tell a team that they aren't on from one that doesn't exist.
+pub fn member(db: State, user: User, team_id: Str) -> Viewer {
+  spec standing = db.standing(team_id, user.id)
+  claim succeeds == (standing == :athlete or standing == :coach)
+  claim if succeeds {
+    result.user_id == user.id
+      and result.team_id == team_id
+      and result.is_coach == (standing == :coach)
+  }
+
+  match db.standing(team_id, user.id) {
+    none => fail calls.not_found(not_yours)
+    some(:waiting) => fail calls.forbidden("A coach hasn't let you in yet.")
+    some(found) => Viewer { user_id: user.id, team_id, is_coach: found is :coach }
+  }
+}
+
+const not_yours = "That doesn't exist, or it belongs to a team that you aren't on."
+
+pub fn coach(db: State, user: User, team_id: Str) -> Viewer {
+  claim succeeds == (db.standing(team_id, user.id) == :coach)
+
+  viewer = member(db, user, team_id)
+  if not viewer.is_coach { fail calls.forbidden("Only the team's coaches can do that.") }
+  viewer
+}
+
+pub fn team(db: State, viewer: Viewer) -> Team {
+  db.teams.get(viewer.team_id) else fail calls.not_found(not_yours)
+}
+
+pub fn code(db: State, viewer: Viewer) -> Text? {
+  if viewer.is_coach { team(db, viewer).code } else { none }
+}
+
+// As much of a team as someone may see before they're let in.
+pub data Place { key team_id: Text, team_name: Text, standing: Standing? }
 
 // The teams that the user is on or has asked to join, oldest first.
 pub fn places(db: State, user: User) -> List<Place> {
-  db.memberships
-    .all_with_key(it => it.person, user.id)
-    .to_list()
-    .filter_map(((key, membership)) => {
-      Place { team_id: key.0, team: try db.teams.get(key.0), standing: membership.standing }
+  db.memberships.all_with_key(it => it.person, user.id).keys().filter_map(((team_id, _)) => {
+    Place {
+      team_id,
+      team_name: (try db.teams.get(team_id)).name,
+      standing: db.standing(team_id, user.id),
+    }
+  })
+}
+
+pub fn place_for_code(db: State, user: User, typed: Str) -> Place {
+  (team_id, found) = db.teams.find(it => it.code, team_code.tidy(typed))
+    else fail calls.not_found("No team has that code. Ask your coach for a new one.")
+
+  Place { team_id, team_name: found.name, standing: db.standing(team_id, user.id) }
+}
+
+// ## People
+
+pub data Teammate { key id: Text, name: Text, standing: Standing, email: Text?, is_me: Bool }
+
+// Only coaches see email addresses, and who is waiting.
+pub fn teammates(db: State, viewer: Viewer) -> List<Teammate> {
+  var found = List<Teammate>()
+  for row in db.memberships.all().under(viewer.team_id) {
+    (id, membership) = (row.key().1, row.value())
+    if membership.standing is :waiting and not viewer.is_coach { continue }
+    found.push(Teammate {
+      id,
+      name: account.name_of(db, id),
+      standing: membership.standing,
+      email: if viewer.is_coach { membership.email } else { none },
+      is_me: id == viewer.user_id,
     })
+  }
+
+  found
 }

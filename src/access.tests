@@ -12,6 +12,12 @@ test "each route keeps users apart" with scenarios {
   access_test.run(play, set_up_users, [
     :shared("/_calls/account/join"),
     :shared("/_calls/reset/*"),
+
+    // A team's code is an invitation. Whoever uses it learns the team's name, and its coaches
+    // theirs.
+    :shared_input("/_calls/roster/invitation", "code"),
+    :shared_input("/_calls/roster/ask_to_join", "code"),
+    :grants_access("/_calls/roster/ask_to_join"),
   ])
 }
 

@@ -13,12 +13,20 @@ pub type UserName = Text
 pub type TeamName = Text
   where not it.is_blank() and it.char_count() <= 60, "Enter a name of up to 60 characters."
 
-pub data Team { name: TeamName }
+// Whoever has a team's code can ask to join it.
+pub data Team { name: TeamName, code: Text }
+
+pub data TeamIndexes { code: store.Index<Text> }
+
+pub TeamIndexes is store.Indexes<Text, Team> {
+  fn add_keys(edit self, _id: Text, team: Team) { @code.add_unique(team.code) }
+}
 
 // A person's place on one team. It has nothing to do with their account's role.
 pub type Standing = waiting | athlete | coach
 
-pub data Membership { standing: Standing }
+// Anyone can choose any name, so coaches go by the address to tell who is asking to join.
+pub data Membership { standing: Standing, email: Text }
 
 pub data MembershipIndexes { person: store.Index<Text>, coaches: store.Index<Text> }
 
@@ -30,8 +38,8 @@ pub MembershipIndexes is store.Indexes<(Text, Text), Membership> {
 }
 
 pub type State {
-  pub names: store.Table<Text, UserName> = store.Table(),  // by user id
-  pub teams: store.Table<Text, Team> = store.Table(),      // by id
+  pub names: store.Table<Text, UserName> = store.Table(),                           // by user id
+  pub teams: store.Table<Text, Team, store.InMemory, TeamIndexes> = store.Table(),  // by id
 
   // By team id and user id.
   pub memberships: store.Table<(Text, Text), Membership, store.InMemory, MembershipIndexes> =

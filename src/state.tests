@@ -4,7 +4,7 @@
 // Kim coaches the Otters. Ann is an athlete there, and Wes is waiting to be let in.
 fn sample_state() -> State {
   var sample = State {}
-  sample.teams.insert("otters", Team { name: "Otters" })
+  sample.teams.insert("otters", Team { name: "Otters", code: "1" })
   set_standing(edit sample, "kim", :coach)
   set_standing(edit sample, "ann", :athlete)
   set_standing(edit sample, "wes", :waiting)
@@ -12,7 +12,7 @@ fn sample_state() -> State {
 }
 
 fn set_standing(edit db: State, user_id: Str, standing: Standing, team_id: Str = "otters") {
-  db.memberships.put((team_id, user_id), Membership { standing })
+  db.memberships.put((team_id, user_id), Membership { standing, email: "" })
 }
 
 // Returns the name of the rule that stops `user_id` from making this edit, or "" if none does.
@@ -32,7 +32,7 @@ test "only staff can set someone else's name" {
 }
 
 test "only its coaches change a team" {
-  renamed = Team { name: "Seals" }
+  renamed = Team { name: "Seals", code: "2" }
   expect broken_rule("kim", db => db.teams.put("otters", renamed)) == ""
   expect broken_rule(each("ann", "wes", "mal"), db => db.teams.put("otters", renamed))
     == "only its coaches change a team"
@@ -52,5 +52,5 @@ test "a team always has a coach" {
   rule = "a team always has a coach"
   expect broken_rule("kim", db => db.memberships.remove(("otters", "kim"))) == rule
   expect broken_rule("kim", db => set_standing(edit db, "kim", :athlete)) == rule
-  expect broken_rule("kim", db => db.teams.put("seals", Team { name: "Seals" })) == rule
+  expect broken_rule("kim", db => db.teams.put("seals", Team { name: "Seals", code: "2" })) == rule
 }

@@ -1,22 +1,67 @@
 // Starting and running a team.
+import calls { Edit }
 import server/backend { Tx, User }
-import ./access
+import ./access { Place }
+import ./account
 import ./state { Membership, State, Team }
+import ./team_code
 
 pub type TeamName = state.TeamName
-pub type Standing = state.Standing
 
-pub data ListedTeam { key id: Text, name: Text, standing: Standing }
+// An athlete gets no code, and isn't told of anyone who is waiting.
+pub data TeamDetails {
+  id: Text,
+  name: TeamName,
+  is_coach: Bool,
+  code: Text?,
+  athlete_count: Int,
+  waiting_count: Int,
+}
 
-export query mine(user: User, db: State) -> List<ListedTeam> {
-  access.places(db, user)
-    .map(place => ListedTeam { id: place.team_id, name: place.team.name, standing: place.standing })
+export query mine(user: User, db: State) -> List<Place> { access.places(db, user) }
+
+export query details(user: User, db: State, id: Text) -> TeamDetails {
+  viewer = access.member(db, user, id)
+  teammates = access.teammates(db, viewer)
+  TeamDetails {
+    id,
+    name: access.team(db, viewer).name,
+    is_coach: viewer.is_coach,
+    code: access.code(db, viewer),
+    athlete_count: teammates.count(person => person.standing is :athlete),
+    waiting_count: teammates.count(person => person.standing is :waiting),
+  }
 }
 
 // Returns the new team's id.
 export mutation start(user: User, edit db: State, edit tx: Tx, name: TeamName) -> Text {
   id = tx.new_id()
-  db.teams.insert(id, Team { name })
-  db.memberships.insert((id, user.id), Membership { standing: :coach })
+  db.teams.insert(id, Team { name, code: team_code.random() })
+  founder = Membership { standing: :coach, email: account.caller_email(tx) }
+  db.memberships.insert((id, user.id), founder)
   id
+}
+
+export mutation rename(user: User, edit db: State, id: Text, name: Edit<TeamName>) -> TeamName {
+  var team = access.team(db, access.coach(db, user, id))
+  team.name = name.over(team.name)
+  db.teams.put(id, team)
+  team.name
+}
+
+// For a code that has got out. Those who have already asked to join keep waiting.
+export mutation replace_code(user: User, edit db: State, id: Text) {
+  var team = access.team(db, access.coach(db, user, id))
+  team.code = team_code.random()
+  db.teams.put(id, team)
+}
+
+export mutation delete(user: User, edit db: State, id: Text) {
+  _ = access.coach(db, user, id)
+  if db.memberships.count_under(id) > 1 {
+    fail calls.invalid("Remove everyone else from the team before you delete it.")
+  }
+
+  db.memberships.remove((id, user.id))
+  db.teams.remove(id)
 }

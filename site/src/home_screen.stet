@@ -1,7 +1,8 @@
 // The first screen, which lists a person's teams.
 import icons { Icon }
 import widgets/dialog
-import ../../src/teams { ListedTeam }
+import ../../src/access { Place }
+import ../../src/teams
 import ./layout { Field, Shell }
 
 view HomeScreen() at "/" in Shell {
@@ -20,9 +21,9 @@ view HomeScreen() at "/" in Shell {
   if @is_starting { <StartTeamDialog on.close={@is_starting = false}/> }
 }
 
-view TeamCard(team: ListedTeam) {
+view TeamCard(team: Place) {
   <li class="card team-card">
-    <h3>{team.name}</h3>
+    <h3>{team.team_name}</h3>
     <span class="badge">"Coach"</span>
   </li>
 }

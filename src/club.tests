@@ -1,0 +1,37 @@
+// Helpers that set up a team for a scene.
+import server/scenarios { TestClient }
+import ./account { joined }
+import ./teams
+import ./roster
+
+// A team, and its first coach.
+pub data Club { id: Text, coach: TestClient }
+
+pub fn new_club(name: Str = "Otters", coach_name: Str = "kim") -> Club {
+  coach = joined(coach_name)
+  Club { id: coach.send(Server.teams.start(name)), coach }
+}
+
+pub fn Club.code(self) -> Text { @coach.send(Server.teams.details(@id)).code else never }
+
+pub fn Club.id_of(self, name: Str) -> Text {
+  copy (@coach.send(Server.roster.list(@id)).first_where(it => it.name == name) else never).id
+}
+
+pub fn Club.add_newcomer(self, name: Str) -> TestClient {
+  newcomer = joined(name)
+  newcomer.send(Server.roster.ask_to_join(@code()))
+  newcomer
+}
+
+pub fn Club.add_athlete(self, name: Str) -> TestClient {
+  athlete = @add_newcomer(name)
+  @coach.send(Server.roster.let_in(@id, [@id_of(name)]))
+  athlete
+}
+
+pub fn Club.add_coach(self, name: Str) -> TestClient {
+  assistant = @add_athlete(name)
+  @coach.send(Server.roster.make_coach(@id, @id_of(name)))
+  assistant
+}

@@ -1,0 +1,73 @@
+// Joining a team, letting people in, and leaving.
+import calls { Seen }
+import server/backend { Tx, User }
+import ./access { Place, Teammate }
+import ./account
+import ./state { Membership, Standing, State }
+
+export query list(user: User, db: State, team_id: Text) -> List<Teammate> {
+  access.teammates(db, access.member(db, user, team_id))
+}
+
+// What someone who follows a team's link is shown.
+export query invitation(user: User, db: State, code: Text) -> Place {
+  access.place_for_code(db, user, code)
+}
+
+// Asking again changes nothing, so following the link twice can't send an athlete back to wait.
+export mutation ask_to_join(user: User, edit db: State, edit tx: Tx, code: Text) {
+  place = access.place_for_code(db, user, code)
+  if place.standing is not none { return }
+  newcomer = Membership { standing: :waiting, email: account.caller_email(tx) }
+  db.memberships.insert((place.team_id, user.id), newcomer)
+}
+
+// The page names everyone that it showed, so a latecomer isn't let in unseen. This skips anyone who
+// has since withdrawn or been let in.
+export mutation let_in(user: User, edit db: State, team_id: Text, person_ids: List<Text>) {
+  _ = access.coach(db, user, team_id)
+  spec before = db.memberships
+  for person_id in person_ids {
+    invariant every key: (Text, Text) {
+      if before.row(key)?.standing == :coach { db.memberships.row(key) == before.row(key) }
+    }
+
+    var membership = db.memberships.get((team_id, person_id)) else continue
+    if membership.standing is not :waiting { continue }
+    membership.standing = :athlete
+    db.memberships.put((team_id, person_id), membership)
+  }
+}
+
+export mutation make_coach(user: User, edit db: State, team_id: Text, person_id: Text) {
+  _ = access.coach(db, user, team_id)
+  is_found =
+    db.memberships.update((team_id, person_id), membership => { membership.standing = :coach })
+
+  if not is_found { fail calls.invalid("They're no longer on the team.") }
+}
+
+// With `seen`, turning someone down can't remove a person whom another coach has just let in.
+export mutation remove(
+  user: User,
+  edit db: State,
+  team_id: Text,
+  person_id: Text,
+  seen: Seen<Standing>,
+) {
+  _ = access.coach(db, user, team_id)
+  seen.check_unchanged(db.standing(team_id, person_id) else return)
+  take_off_team(edit db, team_id, person_id)
+}
+
+// This also withdraws a request to join.
+export mutation leave(user: User, edit db: State, team_id: Text) {
+  if db.standing(team_id, user.id) is not none { take_off_team(edit db, team_id, user.id) }
+}
+
+fn take_off_team(edit db: State, team_id: Str, person_id: Str) {
+  db.memberships.remove((team_id, person_id))
+  if db.coach_count(team_id) == 0 {
+    fail calls.invalid("A team needs a coach. Make someone else one first.")
+  }
+}
