@@ -6,7 +6,6 @@
 :root { --radius: 0.75rem; --font-size: 1rem }
 
 h1, h2, h3 { overflow-wrap: anywhere }
-.shell > main.flow { max-width: 64rem }
 .short-form { max-width: 28rem }
 .account-link { display: flex; align-items: center; gap: 0.5rem; color: inherit; text-decoration: none }
 
@@ -17,3 +16,8 @@ h1, h2, h3 { overflow-wrap: anywhere }
 .sign-in-again > .row { order: -1 }
 .sign-in-again::backdrop { background: var(--background) }
 fieldset[name=code] { display: contents }
+
+.notice { display: grid; justify-items: center; gap: 0.75rem; padding: 2.5rem 1.5rem; text-align: center }
+.notice p { max-width: 34rem; color: var(--muted-foreground) }
+.notice-icon { display: grid; place-items: center; width: 3.5rem; height: 3.5rem; border-radius: 50%; background: var(--selected); color: var(--primary-text) }
+.notice-icon svg { width: 1.75rem; height: 1.75rem }

@@ -1,6 +1,7 @@
 // Who may see and do what. Queries and mutations get their rows from these functions, and don't
 // test the user themselves.
 import calls
+import fields
 import server/backend { User }
 import ./account
 import ./state { Standing, State, Team }
@@ -75,6 +76,8 @@ pub fn place_for_code(db: State, user: User, typed: Str) -> Place {
 // ## People
 
 pub data Teammate { key id: Text, name: Text, standing: Standing, email: Text?, is_me: Bool }
+
+pub Teammate is fields.Fields
 
 // Only coaches see email addresses, and who is waiting.
 pub fn teammates(db: State, viewer: Viewer) -> List<Teammate> {

@@ -1,6 +1,7 @@
 import tasks
+import test_tabs { becomes_true, css, open_tab, wait }
 import server/scenarios
-import ./account { joined }
+import ./account { join_by_form, joined }
 import ./club { new_club }
 import ./main { play }
 import ./teams
@@ -84,5 +85,67 @@ test "a team is only deleted once its coach is alone" {
     wes.send(Server.roster.leave(club.id))
     club.coach.send(Server.teams.delete(club.id))
     expect club.coach.send(Server.teams.mine()).is_empty()
+  })
+}
+
+// ## Through the page
+
+test "an athlete follows the link, makes an account, and is let in" with test_tabs {
+  play(() => {
+    club = new_club()
+    coach = club.coach.open_tab("/teams/{club.id}/people")
+    expect coach.texts(css(".team-code")) == [club.code()]
+    coach.click("Copy link")
+    expect (coach.copied() else "").ends_with("/join/{club.code()}")
+
+    ann = open_tab("/join/{club.code()}")
+    join_by_form(ann, "ann")
+    ann.click("Ask to join")
+    expect ann.is_visible("You've asked to join Otters")
+    wait(2s)
+    expect coach.is_visible("0 athletes")
+    coach.click("Let ann in")
+    expect coach.is_visible("1 athlete")
+    expect becomes_true(2s, () => ann.is_visible("You're on Otters"))
+
+    ann.visit("/teams/{club.id}/people")
+    expect ann.texts(css(".roster .person > :last-child")) == ["ann", "kim"]
+    expect ann.texts(css(".roster .badge")) == ["Athlete", "Coach"]
+    expect not ann.received_text().contains("kim@example.com")
+  })
+}
+
+test "a wrong code is explained, and a request can be withdrawn" with test_tabs {
+  play(() => {
+    (club, tab) = (new_club(), joined("ann").open_tab("/"))
+    tab.click("Join a team")
+    tab.type("Team code", "nonsense")
+    tab.click("Find team")
+    expect tab.is_visible("No team has that code. Ask your coach for a new one.")
+    tab.type("Team code", club.code().lower_ascii())
+    tab.click("Find team")
+    tab.click("Ask to join")
+    tab.click("Home")
+    expect tab.is_visible("Waiting to be let in")
+    tab.click("Withdraw from Otters")
+    expect tab.count(css(".team-card")) == 0
+  })
+}
+
+test "a coach lets everyone in, promotes one, removes another, and hands over" with test_tabs {
+  play(() => {
+    club = new_club()
+    (ann, _) = (club.add_newcomer("ann"), club.add_newcomer("bo"))
+    tab = club.coach.open_tab("/teams/{club.id}/people")
+    tab.click("Let all 2 in")
+    for step in ["Options for ann", "Make a coach", "Make coach"] { tab.click(step) }
+    for step in ["Options for bo", "Remove from team", "Remove"] { tab.click(step) }
+    expect tab.texts(css(".roster .badge")) == ["Coach", "Coach"]
+
+    for step in ["Team options", "Rename team"] { tab.click(step) }
+    tab.type("Team name", "Sea Otters")
+    for step in ["Save", "Team options", "Leave team", "Leave"] { tab.click(step) }
+    expect tab.address() == "/" and tab.count(css(".team-card")) == 0
+    expect ann.send(Server.teams.details(club.id)).name == "Sea Otters"
   })
 }

@@ -7,6 +7,7 @@ import ./state { Membership, State, Team }
 import ./team_code
 
 pub type TeamName = state.TeamName
+pub type Standing = state.Standing
 
 // An athlete gets no code, and isn't told of anyone who is waiting.
 pub data TeamDetails {

@@ -4,8 +4,10 @@ import site
 import ./layout { Layout }
 import ./account_screen
 import ./home_screen
+import ./join_screen
 import ./people_screen
 import ./reset_screens
+import ./roster_screen
 import ./sign_in { SignInForm }
 
 const config = site.Config {}

@@ -5,6 +5,7 @@ import router
 import widgets/dialog
 import widgets/toasts
 import ../../src/account
+import ../../src/teams { Standing }
 import ./sign_in { SignInAgain }
 
 // Goes around every screen, including those for visitors.
@@ -58,3 +59,20 @@ pub view Brand() {
 // An input and its label. If what's typed is refused, Stet puts the reason after the label, inside
 // the div.
 pub view Field(label: Str, ...input) {<div><label>{label} <input .../></label></div>}
+
+// A card with one thing to say.
+pub view Notice(icon: icons.Drawing, title: Str, children: view()) {
+  <div class="card notice">
+    <span class="notice-icon"><Icon name={icon}/></span>
+    <h2>{title}</h2>
+    children()
+  </div>
+}
+
+pub view StandingBadge(standing: Standing) {
+  match standing {
+    :coach => <span class="badge primary">"Coach"</span>
+    :athlete => <span class="badge">"Athlete"</span>
+    :waiting => <span class="badge warning">"Waiting to be let in"</span>
+  }
+}

@@ -1,0 +1,159 @@
+// Who is on a team. Its coaches also get the team's code, and the people who are waiting.
+import avatar { Avatar }
+import browser { window }
+import calls
+import icons { Icon }
+import extra/data_table
+import widgets/dialog
+import widgets/menus
+import widgets/toasts
+import ../../src/access { Teammate }
+import ../../src/roster
+import ../../src/teams
+import ./layout { StandingBadge }
+import ./team_layout { TeamLayout }
+
+view RosterScreen(team_id: Text) at "/teams/{team_id}/people" in TeamLayout {
+  live team = await Server.teams.details(team_id)
+  live everyone = await Server.roster.list(team_id)
+  live waiting = @everyone.filter(person => person.standing is :waiting)
+  live let_in = @everyone.filter(person => person.standing is not :waiting)
+
+  if @team.code is some(code) { <Invitation team_id={team_id} code={code}/> }
+  if not @waiting.is_empty() { <WaitingList team_id={team_id} waiting={@waiting}/> }
+  <RosterTable team_id={team_id} people={@let_in} is_coach={@team.is_coach}/>
+}
+
+view Invitation(team_id: Text, code: Text) {
+  fn copy_link() {
+    if await Clipboard.write("{window.location.origin}/join/{code}") {
+      toasts.show("The link is copied.", kind: :success)
+    } else {
+      toasts.show("The link couldn't be copied. Share the code instead.", kind: :error)
+    }
+  }
+
+  fn replace_code() {
+    detail = "The old code and its link will stop working. Nobody is removed."
+    if await dialog.confirm("Replace the team's code?", detail: detail, accept: "Replace") {
+      await Server.teams.replace_code(team_id)
+    }
+  }
+
+  <div class="card invitation">
+    <div>
+      <h2>"Invite your athletes"</h2>
+      <p class="muted">"Send them the link, or read out the code. You then let each one in."</p>
+    </div>
+    <code class="team-code">{code}</code>
+    <div class="row">
+      <button on.click={await copy_link()}><Icon name={icons.link}/>"Copy link"</button>
+      <button class="ghost" on.click={await replace_code()}>"New code"</button>
+    </div>
+  </div>
+}
+
+view WaitingList(team_id: Text, waiting: List<Teammate>) {
+  <div class="card stack waiting">
+    <div class="row">
+      <div>
+        <h2>"Waiting to join"</h2>
+        <p class="muted">"Let in one account for each athlete, so that nobody answers twice."</p>
+      </div>
+      if waiting.size > 1 {
+        <button
+          class="primary end"
+          on.click={await Server.roster.let_in(team_id, waiting.map(person => person.id))}
+        >
+          "Let all {waiting.size} in"
+        </button>
+      }
+    </div>
+    <ul class="list" tabindex="-1">
+      for person in waiting { <WaitingRow team_id={team_id} person={person}/> }
+    </ul>
+  </div>
+}
+
+view WaitingRow(team_id: Text, person: Teammate) {
+  live decision = calls.deciding_on(person.standing)
+
+  <li>
+    <Avatar name={person.name}/>
+    <div>{person.name}<small>{person.email else ""}</small></div>
+    <span class="row end">
+      <button
+        class="ghost"
+        aria-label="Turn down {person.name}"
+        on.click={await Server.roster.remove(team_id, person.id, @decision.seen)}
+      >
+        "Turn down"
+      </button>
+      <button
+        aria-label="Let {person.name} in"
+        on.click={await Server.roster.let_in(team_id, [person.id])}
+      >
+        "Let in"
+      </button>
+    </span>
+  </li>
+}
+
+view RosterTable(team_id: Text, people: List<Teammate>, is_coach: Bool) {
+  live name = data_table.column("name", "Name")
+  live role = data_table.column("standing", "Role")
+  live columns: List<data_table.Column> = if is_coach {
+    [@name, @role, data_table.column("email", "Email"), data_table.actions_column("Options")]
+  } else {
+    [@name, @role]
+  }
+
+  live table = data_table.table(people, person => person.id, @columns, default_sort: "name")
+
+  <data_table.Table table={@table} label="People" class="roster">
+    view cell(person, field) {
+      match field {
+        "name" => <span class="person"><Avatar name={person.name}/><span>{person.name}</span></span>
+        "standing" => <StandingBadge standing={person.standing}/>
+        "email" => "{person.email else ""}"
+        else => if not person.is_me { <PersonMenu team_id={team_id} person={person}/> }
+      }
+    }
+  </data_table.Table>
+  if @table.page_count > 1 { <data_table.Footer table={@table}/> }
+}
+
+view PersonMenu(team_id: Text, person: Teammate) {
+  live decision = calls.deciding_on(person.standing)
+
+  action make_coach() {
+    skip if running
+
+    detail = "They'll run the team and its surveys with you, and won't be able to answer any."
+    if await dialog.confirm("Make {person.name} a coach?", detail: detail, accept: "Make coach") {
+      await Server.roster.make_coach(team_id, person.id)
+    }
+  }
+
+  action remove() {
+    skip if running
+
+    detail = "Any answers that they've given still count."
+    if await dialog.confirm(
+      "Remove {person.name}?",
+      detail: detail,
+      accept: "Remove",
+      is_destructive: true,
+    ) {
+      await Server.roster.remove(team_id, person.id, @decision.seen)
+    }
+  }
+
+  <menus.Menu aria-label="Options for {person.name}" class="ghost icon small">
+    view label() { <Icon name={icons.ellipsis}/> }
+    if person.standing is :athlete {
+      <menus.MenuItem on.click={make_coach()}>"Make a coach"</menus.MenuItem>
+    }
+    <menus.MenuItem on.click={remove()}>"Remove from team"</menus.MenuItem>
+  </menus.Menu>
+}
