@@ -4,7 +4,7 @@ import calls
 import fields
 import server/backend { User }
 import ./account
-import ./state { Standing, State, Team }
+import ./state { Standing, State, Survey, Team }
 import ./team_code
 
 // ## Teams
@@ -95,4 +95,41 @@ pub fn teammates(db: State, viewer: Viewer) -> List<Teammate> {
   }
 
   found
+}
+
+// ## Surveys
+
+// Only coaches see drafts.
+fn may_see(standing: Standing?, survey: Survey) -> Bool {
+  standing == :coach or (standing == :athlete and survey.stage is not :draft)
+}
+
+pub fn survey(db: State, user: User, id: Str) -> Survey {
+  claim succeeds
+    == (db.surveys.row(id) is some(saved) and match db.standing(saved.team_id, user.id) {
+      some(:coach) => true
+      some(:athlete) => saved.stage is not :draft
+      some(:waiting) | none => false
+    })
+
+  claim if succeeds {
+    db.surveys.row(id) is some(saved) and identical(result, saved)
+  }
+
+  found = db.surveys.get(id) else fail calls.not_found(not_yours)
+  if not may_see(db.standing(found.team_id, user.id), found) { fail calls.not_found(not_yours) }
+  found
+}
+
+pub fn survey_to_run(db: State, user: User, id: Str) -> Survey {
+  found = survey(db, user, id)
+  _ = coach(db, user, found.team_id)
+  found
+}
+
+// The team's surveys and their ids, newest first.
+pub fn surveys(db: State, viewer: Viewer) -> List<(Text, Survey)> {
+  standing = db.standing(viewer.team_id, viewer.user_id)
+  newest_first = db.surveys.all_with_key(it => it.team, viewer.team_id).reversed().to_list()
+  newest_first.filter(((_, found)) => may_see(standing, found))
 }

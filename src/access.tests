@@ -1,9 +1,13 @@
+import calls { Seen }
 import server/access_test { Customer }
 import server/scenarios { anonymous }
 import server/two_worlds
 import ./account { joined, signed_in }
+import ./club { new_club, plan_with }
 import ./main { play }
 import ./people { invited }
+import ./state { Standing }
+import ./roster
 
 // This fails if a user can see or change what's another's, or use what's only for staff.
 // It finds each export by itself. What the app is meant to share is listed here.
@@ -46,15 +50,24 @@ const only_for_admins = """
 // This is called for each of two users, on one server. If the test can't make an export work, it
 // prints a line to add here, and a release waits for that.
 fn set_up_users(name: Str) -> Customer {
-  (user, signed_out, admin) = (joined(name), joined("old-{name}"), signed_in("admin"))
+  club = new_club(name, name)
+  (athlete, dropped) = (club.add_athlete("ann-{name}"), club.add_athlete("dropped-{name}"))
+  _ = club.add_draft(plan_with(["Is {name} tired?"], title: "A draft for {name}"))
+  _ = club.add_open_survey(plan_with(["Is {name} hurt?"], title: "A survey for {name}"))
+  dropping = Server.roster.remove(club.id, club.id_of("dropped-{name}"), Seen.of(Standing.athlete))
+
+  (signed_out, admin) = (joined("old-{name}"), signed_in("admin"))
   expect signed_out.post("/_calls/sign_out", "").status() == 204
   ((clerk, _), (leaver, leaver_id)) =
     (invited("clerk-{name}", :staff), invited("left-{name}", :staff))
   Customer {
-    people: [user],
-    staff: [copy admin, copy clerk],  // They may see every user's data.
+    people: [copy club.coach, athlete],
+    staff: [copy admin, copy clerk],
     staff_only: ["/_calls/people/*"],
     refused: [(signed_out, "/_calls/account/my_name"), (clerk, only_for_admins)],
-    leavers: [(leaver, admin.new_call(Server.people.set_disabled(leaver_id, true)))],
+    leavers: [
+      (leaver, admin.new_call(Server.people.set_disabled(leaver_id, true))),
+      (dropped, club.coach.new_call(dropping)),
+    ],
   }
 }

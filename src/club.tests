@@ -1,6 +1,10 @@
 // Helpers that set up a team for a scene.
+import calls { Seen }
 import server/scenarios { TestClient }
+import ../share/die { Die, usual_die }
+import ../share/plan { Plan, Question }
 import ./account { joined }
+import ./surveys
 import ./teams
 import ./roster
 
@@ -34,4 +38,16 @@ pub fn Club.add_coach(self, name: Str) -> TestClient {
   assistant = @add_athlete(name)
   @coach.send(Server.roster.make_coach(@id, @id_of(name)))
   assistant
+}
+
+pub fn plan_with(texts: [Str], die: Die = usual_die, title: Str = "Check-in") -> Plan {
+  Plan { title, questions: List.filled_by(texts.size, id => Question { id, text: texts[id] }), die }
+}
+
+pub fn Club.add_draft(self, plan: Plan) -> Text { @coach.send(Server.surveys.create(@id, plan)) }
+
+pub fn Club.add_open_survey(self, plan: Plan) -> Text {
+  id = @add_draft(plan)
+  @coach.send(Server.surveys.open(id, Seen.of(plan)))
+  id
 }

@@ -1,8 +1,8 @@
 // Scenes run the real main on a simulated network, disk and clock.
 import server/scenarios
-// These are imported so that `stet eval src/main.stet` has them.
-import ./account { joined }
-import ./club { new_club }
+
+import ./account { joined }            // so that stet eval has it
+import ./club { new_club, plan_with }  // so that stet eval has it
 
 // Starts the server and runs a scene. Put any settings that the server needs here, as in "LIMIT=5".
 pub fn play(scene: fn()) {

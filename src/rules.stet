@@ -33,3 +33,17 @@ pub fn teams_have_coaches(before: State, after: State) -> Bool {
     old_membership?.standing != :coach or not after.teams.has(key.0) or after.coach_count(key.0) > 0
   })
 }
+
+// ## Surveys
+
+pub fn only_coaches_run_surveys(before: State, after: State, user_id: Str) -> Bool {
+  after.surveys.all_changes(before.surveys, (_, old_survey, new_survey) => {
+    match (old_survey, new_survey) {
+      (some(was), some(now)) =>
+        now.team_id == was.team_id and before.standing(was.team_id, user_id) == :coach
+      (some(survey), none) | (none, some(survey)) =>
+        before.standing(survey.team_id, user_id) == :coach
+      (none, none) => true
+    }
+  })
+}

@@ -3,6 +3,7 @@
 import server/members
 import server/saved_state
 import server/store
+import ../share/plan { Plan }
 import ./roles { Role }
 import ./rules
 
@@ -28,13 +29,28 @@ pub type Standing = waiting | athlete | coach
 // Anyone can choose any name, so coaches go by the address to tell who is asking to join.
 pub data Membership { standing: Standing, email: Text }
 
-pub data MembershipIndexes { person: store.Index<Text>, coaches: store.Index<Text> }
+pub data MembershipIndexes {
+  person: store.Index<Text>,
+  coaches: store.Index<Text>,
+  athletes: store.Index<Text>,
+}
 
 pub MembershipIndexes is store.Indexes<(Text, Text), Membership> {
   fn add_keys(edit self, key: (Text, Text), membership: Membership) {
     @person.add(key.1)
     if membership.standing is :coach { @coaches.add(key.0) }
+    if membership.standing is :athlete { @athletes.add(key.0) }
   }
+}
+
+pub type Stage = draft | open
+
+pub data Survey { team_id: Text, plan: Plan, stage: Stage = :draft }
+
+pub data SurveyIndexes { team: store.Index<Text> }
+
+pub SurveyIndexes is store.Indexes<Text, Survey> {
+  fn add_keys(edit self, _id: Text, survey: Survey) { @team.add(survey.team_id) }
 }
 
 pub type State {
@@ -44,6 +60,8 @@ pub type State {
   // By team id and user id.
   pub memberships: store.Table<(Text, Text), Membership, store.InMemory, MembershipIndexes> =
     store.Table(),
+
+  pub surveys: store.Table<Text, Survey, store.InMemory, SurveyIndexes> = store.Table(),  // by id
 }
 
 pub State is store.Tables
@@ -57,6 +75,10 @@ pub fn State.standing(self, team_id: Str, user_id: Str) -> Standing? {
 
 pub fn State.coach_count(self, team_id: Str) -> Int {
   @memberships.count_by(it => it.coaches, team_id)
+}
+
+pub fn State.athlete_count(self, team_id: Str) -> Int {
+  @memberships.count_by(it => it.athletes, team_id)
 }
 
 pub const database = saved_state.Database<State>.new()
@@ -79,7 +101,7 @@ pub State is saved_state.Stored {
   // nothing is saved. `proved require` has the prover show that no change can break one.
   fn rules(before: State, after: State, edit tx: saved_state.Tx) {
     // A new table won't compile until it's listed here, as a reminder to give it a rule.
-    State { names, teams: _, memberships: _ } = after
+    State { names, teams: _, memberships: _, surveys: _ } = after
 
     only_own_name = names.all_changes(before.names, (member_id, _, _) => member_id == tx.user_id)
     tx.guard_rule(
@@ -101,5 +123,11 @@ pub State is saved_state.Stored {
 
     kept_coach = tx.keeps_rule("a team always has a coach", rules.teams_have_coaches(before, after))
     proved require kept_coach
+
+    kept_surveys = tx.keeps_rule(
+      "only a team's coaches run its surveys",
+      rules.only_coaches_run_surveys(before, after, tx.user_id),
+    )
+    proved require kept_surveys
   }
 }

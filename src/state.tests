@@ -1,14 +1,27 @@
 // These tests break each rule in `State.rules` on purpose. The mutations never do, so nothing else
 // would notice if a rule were weakened or removed.
 
-// Kim coaches the Otters. Ann is an athlete there, and Wes is waiting to be let in.
+import ./club { plan_with }
+
+// Kim coaches the Otters, who have a draft and an open survey. Ann is an athlete there, and Wes is
+// waiting to be let in.
 fn sample_state() -> State {
   var sample = State {}
   sample.teams.insert("otters", Team { name: "Otters", code: "1" })
   set_standing(edit sample, "kim", :coach)
   set_standing(edit sample, "ann", :athlete)
   set_standing(edit sample, "wes", :waiting)
+  sample.surveys.insert("draft", new_survey(:draft))
+  sample.surveys.insert("open", new_survey(:open))
   sample
+}
+
+fn new_survey(stage: Stage) -> Survey {
+  Survey { team_id: "otters", plan: plan_with(["Hurt?"]), stage }
+}
+
+fn change(edit db: State, id: Str, make_edit: fn(edit Survey)) {
+  expect db.surveys.update(id, survey => make_edit(edit survey))
 }
 
 fn set_standing(edit db: State, user_id: Str, standing: Standing, team_id: Str = "otters") {
@@ -53,4 +66,15 @@ test "a team always has a coach" {
   expect broken_rule("kim", db => db.memberships.remove(("otters", "kim"))) == rule
   expect broken_rule("kim", db => set_standing(edit db, "kim", :athlete)) == rule
   expect broken_rule("kim", db => db.teams.put("seals", Team { name: "Seals", code: "2" })) == rule
+}
+
+test "only a team's coaches run its surveys" {
+  user = each("kim", "ann", "wes", "mal")
+  rule = "only a team's coaches run its surveys"
+  outcome = if user == "kim" { "" } else { rule }
+  expect broken_rule(user, db => db.surveys.put("new", new_survey(:draft))) == outcome
+  expect broken_rule(user, db => db.surveys.put("draft", new_survey(:open))) == outcome
+  expect broken_rule(user, db => db.surveys.remove("draft")) == outcome
+  expect broken_rule(user, db => change(edit db, "open", it => { it.plan.title = "X" })) == outcome
+  expect broken_rule(user, db => change(edit db, "open", it => { it.team_id = "seals" })) == rule
 }

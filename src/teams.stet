@@ -59,6 +59,10 @@ export mutation replace_code(user: User, edit db: State, id: Text) {
 
 export mutation delete(user: User, edit db: State, id: Text) {
   _ = access.coach(db, user, id)
+  if db.surveys.count_by(it => it.team, id) > 0 {
+    fail calls.invalid("A team that has surveys can't be deleted.")
+  }
+
   if db.memberships.count_under(id) > 1 {
     fail calls.invalid("Remove everyone else from the team before you delete it.")
   }

@@ -1,0 +1,69 @@
+// Writing a survey, and opening it to a team's athletes.
+import calls { Edit, Seen }
+import server/backend { Tx, User }
+import ../share/plan { Plan }
+import ./access { Viewer }
+import ./state { Stage, State, Survey }
+
+// A survey as one member of its team sees it.
+pub data ShownSurvey {
+  key id: Text,
+  team_id: Text,
+  team_name: Text,
+  plan: Plan,
+  stage: Stage,
+  athlete_count: Int,
+  is_coach: Bool,
+}
+
+fn shown(db: State, viewer: Viewer, id: Str, survey: Survey) -> ShownSurvey {
+  ShownSurvey {
+    id,
+    team_id: survey.team_id,
+    team_name: access.team(db, viewer).name,
+    plan: survey.plan,
+    stage: survey.stage,
+    athlete_count: db.athlete_count(survey.team_id),
+    is_coach: viewer.is_coach,
+  }
+}
+
+// Gives the newest first.
+export query list(user: User, db: State, team_id: Text) -> List<ShownSurvey> {
+  viewer = access.member(db, user, team_id)
+  access.surveys(db, viewer).map(((id, survey)) => shown(db, viewer, id, survey))
+}
+
+export query one(user: User, db: State, id: Text) -> ShownSurvey {
+  survey = access.survey(db, user, id)
+  shown(db, access.member(db, user, survey.team_id), id, survey)
+}
+
+// Returns the new draft's id.
+export mutation create(user: User, edit db: State, edit tx: Tx, team_id: Text, plan: Plan) -> Text {
+  _ = access.coach(db, user, team_id)
+  id = tx.new_id()
+  db.surveys.insert(id, Survey { team_id, plan })
+  id
+}
+
+export mutation update(user: User, edit db: State, id: Text, change: Edit<Plan>) -> Plan {
+  var survey = access.survey_to_run(db, user, id)
+  survey.plan = change.over(survey.plan)
+  db.surveys.put(id, survey)
+  survey.plan
+}
+
+// With `seen`, a coach can't open questions that another has just rewritten.
+export mutation open(user: User, edit db: State, id: Text, seen: Seen<Plan>) {
+  var survey = access.survey_to_run(db, user, id)
+  if survey.stage is not :draft { fail calls.invalid("This survey has already been opened.") }
+  seen.check_unchanged(survey.plan)
+  survey.stage = :open
+  db.surveys.put(id, survey)
+}
+
+export mutation delete(user: User, edit db: State, id: Text, seen: Seen<Plan>) {
+  seen.check_unchanged(access.survey_to_run(db, user, id).plan)
+  db.surveys.remove(id)
+}
