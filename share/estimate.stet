@@ -45,6 +45,14 @@ pub proof fn hides_a_unanimous_group(odds: Odds, size: HeadCount) {
   claim estimate(odds, size, size) == estimate(odds, size, size - 1)
 }
 
+// How many points a range reaches each way if the true rate is a half, and the dice are average.
+pub fn typical_margin(odds: Odds, size: HeadCount) -> Int {
+  require size >= smallest_group
+
+  found = estimate_from(odds, size, odds.truth * size / 2)
+  (found.high - found.low).ceil_div(2)
+}
+
 // The yeses that are left once the expected forced ones are taken away. Luck can make that fewer
 // than none or more than everyone's, and those cases count as none and as everyone's.
 fn unforced_sixths(odds: Odds, size: HeadCount, yes_count: HeadCount) -> Int {

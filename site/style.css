@@ -21,3 +21,14 @@ fieldset[name=code] { display: contents }
 .notice p { max-width: 34rem; color: var(--muted-foreground) }
 .notice-icon { display: grid; place-items: center; width: 3.5rem; height: 3.5rem; border-radius: 50%; background: var(--selected); color: var(--primary-text) }
 .notice-icon svg { width: 1.75rem; height: 1.75rem }
+
+.back { display: inline-flex; align-items: center; gap: 0.35rem; color: var(--muted-foreground); text-decoration: none }
+.back:hover { color: var(--foreground) }
+.note { white-space: pre-line; overflow-wrap: anywhere }
+.questions { overflow-wrap: anywhere }
+.suggestions { --popover-width: min(34rem, 92vw) }
+
+/* Each of a die's instructions has one color, wherever it's shown. */
+.face-yes { --face-ink: light-dark(#9a3412, #fdba74); --face-tint: light-dark(#ffedd5, #3d2413) }
+.face-no { --face-ink: light-dark(#115e59, #5eead4); --face-tint: light-dark(#d7f5ef, #12332f) }
+.face-truth { --face-ink: var(--primary-text); --face-tint: var(--selected) }

@@ -34,6 +34,10 @@ pub fn Club.add_athlete(self, name: Str) -> TestClient {
   athlete
 }
 
+pub fn Club.add_athletes(self, count: Int) -> List<TestClient> {
+  List.filled_by(count, number => @add_athlete("athlete{number}"))
+}
+
 pub fn Club.add_coach(self, name: Str) -> TestClient {
   assistant = @add_athlete(name)
   @coach.send(Server.roster.make_coach(@id, @id_of(name)))

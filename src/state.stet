@@ -3,6 +3,7 @@
 import server/members
 import server/saved_state
 import server/store
+import ../share/estimate { HeadCount }
 import ../share/plan { Plan }
 import ./roles { Role }
 import ./rules
@@ -77,7 +78,7 @@ pub fn State.coach_count(self, team_id: Str) -> Int {
   @memberships.count_by(it => it.coaches, team_id)
 }
 
-pub fn State.athlete_count(self, team_id: Str) -> Int {
+pub fn State.athlete_count(self, team_id: Str) -> HeadCount {
   @memberships.count_by(it => it.athletes, team_id)
 }
 

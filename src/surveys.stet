@@ -1,6 +1,7 @@
 // Writing a survey, and opening it to a team's athletes.
 import calls { Edit, Seen }
 import server/backend { Tx, User }
+import ../share/estimate { HeadCount }
 import ../share/plan { Plan }
 import ./access { Viewer }
 import ./state { Stage, State, Survey }
@@ -12,7 +13,7 @@ pub data ShownSurvey {
   team_name: Text,
   plan: Plan,
   stage: Stage,
-  athlete_count: Int,
+  athlete_count: HeadCount,
   is_coach: Bool,
 }
 

@@ -1,6 +1,7 @@
 // Starting and running a team.
 import calls { Edit }
 import server/backend { Tx, User }
+import ../share/estimate { HeadCount }
 import ./access { Place }
 import ./account
 import ./state { Membership, State, Team }
@@ -15,7 +16,7 @@ pub data TeamDetails {
   name: TeamName,
   is_coach: Bool,
   code: Text?,
-  athlete_count: Int,
+  athlete_count: HeadCount,
   waiting_count: Int,
 }
 
@@ -23,14 +24,13 @@ export query mine(user: User, db: State) -> List<Place> { access.places(db, user
 
 export query details(user: User, db: State, id: Text) -> TeamDetails {
   viewer = access.member(db, user, id)
-  teammates = access.teammates(db, viewer)
   TeamDetails {
     id,
     name: access.team(db, viewer).name,
     is_coach: viewer.is_coach,
     code: access.code(db, viewer),
-    athlete_count: teammates.count(person => person.standing is :athlete),
-    waiting_count: teammates.count(person => person.standing is :waiting),
+    athlete_count: db.athlete_count(id),
+    waiting_count: access.teammates(db, viewer).count(person => person.standing is :waiting),
   }
 }
 

@@ -3,12 +3,14 @@ import calls { CallError }
 import site
 import ./layout { Layout }
 import ./account_screen
+import ./editor_screens
 import ./home_screen
 import ./join_screen
 import ./people_screen
 import ./reset_screens
 import ./roster_screen
 import ./sign_in { SignInForm }
+import ./survey_screen
 
 const config = site.Config {}
 

@@ -1,0 +1,3 @@
+.question { display: flex; flex: 1; align-items: start; gap: 0.25rem; min-width: 0 }
+.question > div { flex: 1; min-width: 0 }
+.question textarea { width: 100%; min-height: 0; resize: none }
