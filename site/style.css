@@ -26,6 +26,8 @@ fieldset[name=code] { display: contents }
 .back:hover { color: var(--foreground) }
 .note { white-space: pre-line; overflow-wrap: anywhere }
 .questions { overflow-wrap: anywhere }
+.survey-rows { display: grid; gap: 0.75rem; padding: 0; list-style: none }
+.survey-rows:empty { display: none }
 .suggestions { --popover-width: min(34rem, 92vw) }
 
 /* Each of a die's instructions has one color, wherever it's shown. */

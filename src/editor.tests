@@ -1,5 +1,5 @@
 // Scenes in which a coach writes a survey on the page.
-import test_tabs { css }
+import test_tabs { becomes_true, css }
 import server/scenarios
 import ../share/die { Die }
 import ./club { new_club, plan_with }
@@ -69,5 +69,26 @@ test "a die with no cover, or a question that's asked twice, is explained and no
     tab.click("Save changes")
     die = Die { faces: [:truth, :yes, :truth, :truth, :truth, :no] }
     expect club.coach.send(Server.surveys.one(id)).plan == plan_with(["Hurt?", "Ill?"], die: die)
+  })
+}
+
+test "a coach opens one draft and deletes another, and an athlete sees only the open one" {
+  play(() => {
+    club = new_club()
+    ann = club.add_athlete("ann").open_tab("/teams/{club.id}")
+    _ = club.add_newcomer("wes")
+    _ = club.add_draft(plan_with(["Hurt?", "Tired?"], title: "Spring"))
+    _ = club.add_draft(plan_with(["Ill?"], title: "Summer"))
+    tab = club.coach.open_tab("/teams/{club.id}")
+    expect tab.is_visible("Invite 9 more athletes.") and tab.is_visible("1 waiting")
+    expect tab.texts(css(".survey-row h3")) == ["Summer", "Spring"]
+
+    for step in ["Spring", "Open to athletes", "Otters"] { tab.click(step) }
+    expect tab.texts(css(".survey-row .badge")) == ["Draft", "Open"]
+    expect becomes_true(2s, () => ann.texts(css(".survey-row h3")) == ["Spring"])
+    expect not ann.is_visible("New survey") and not ann.received_text().contains("Summer")
+
+    for step in ["Summer", "Delete", css("dialog button", text: "Delete")] { tab.click(step) }
+    expect tab.texts(css(".survey-row h3")) == ["Spring"]
   })
 }

@@ -11,6 +11,7 @@ import ./reset_screens
 import ./roster_screen
 import ./sign_in { SignInForm }
 import ./survey_screen
+import ./team_screen
 
 const config = site.Config {}
 

@@ -19,7 +19,7 @@ view NewSurvey(team_id: Text) at "/new-survey/{team_id}" in Shell {
 
   <title>"New survey"</title>
   <BackLink href="/teams/{team_id}">{@team.name}</BackLink>
-  <h1>"New survey"</h1>
+  <header><h1>"New survey"</h1></header>
   if not @team.is_coach {
     <p class="alert">"Only the team's coaches can write a survey."</p>
     return
@@ -46,7 +46,7 @@ view EditSurvey(id: Text) at "/surveys/{id}/edit" in Shell {
 
   <title>"Edit survey"</title>
   <BackLink href="/surveys/{id}">{@survey.plan.title}</BackLink>
-  <h1>"Edit survey"</h1>
+  <header><h1>"Edit survey"</h1></header>
   if not @survey.is_coach {
     <p class="alert">"Only the team's coaches can change a survey."</p>
     return

@@ -37,7 +37,7 @@ view TeamCard(place: Place, standing: Standing) {
     if standing is :waiting {
       <h3>{place.team_name}</h3>
     } else {
-      <h3><a href="/teams/{place.team_id}/people">{place.team_name}</a></h3>
+      <h3><a href="/teams/{place.team_id}">{place.team_name}</a></h3>
     }
     <div class="row">
       <StandingBadge standing={standing}/>

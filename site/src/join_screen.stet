@@ -21,7 +21,7 @@ view JoinScreen(code: Text) at "/join/{code}" in Shell {
       <p>"Once a coach lets you in, the team's surveys will be on your home screen."</p>
     </Notice>
     some(_) => <Notice icon={icons.check} title="You're on {@place.team_name}">
-      <a class="button primary" href="/teams/{@place.team_id}/people">"Go to the team"</a>
+      <a class="button primary" href="/teams/{@place.team_id}">"Go to the team"</a>
     </Notice>
   }
 }

@@ -37,6 +37,7 @@ pub view QuestionEditor(edit questions: Draft<Questions>) {
     id={id => id}
     name={id => "question {(@ids.find(id) else 0) + 1}"}
     label="Questions"
+    class="question-list"
     by_handle_only
     on.move={move(value)}
   >

@@ -1,7 +1,8 @@
 // One survey. What it shows depends on the survey's stage, and on who is looking.
 import ../../src/surveys
-import ./coach_views { PlanPreview }
+import ./coach_views { CoachButtons, DraftView, PlanPreview }
 import ./layout { BackLink, Shell }
+import ./survey_row { StageBadge }
 
 view SurveyScreen(id: Text) at "/surveys/{id}" in Shell {
   live survey = await Server.surveys.one(id)
@@ -9,7 +10,14 @@ view SurveyScreen(id: Text) at "/surveys/{id}" in Shell {
   <title>{@survey.plan.title}</title>
   <BackLink href="/teams/{@survey.team_id}">{@survey.team_name}</BackLink>
   <header>
-    <h1>{@survey.plan.title}</h1>
+    <hgroup>
+      <h1>{@survey.plan.title}</h1>
+      <p><StageBadge survey={@survey}/></p>
+    </hgroup>
+    if @survey.is_coach { <CoachButtons survey={@survey}/> }
   </header>
-  <PlanPreview plan={@survey.plan}/>
+  match @survey.stage {
+    :draft => <DraftView survey={@survey}/>
+    :open => <PlanPreview plan={@survey.plan}/>
+  }
 }

@@ -4,12 +4,23 @@ import icons { Icon }
 import router
 import widgets/dialog
 import widgets/menus
+import widgets/tabs
 import ../../src/roster
 import ../../src/teams { TeamDetails }
 import ./layout { Field, Shell }
 
+type Tab = surveys | people
+
 pub view TeamLayout(team_id: Text, children: view()) at "/teams/{team_id}" in Shell {
   live team = await Server.teams.details(team_id)
+  live selected = if router.segments().last() == "people" { Tab.people } else { Tab.surveys }
+
+  fn show(tab: Tab) {
+    match tab {
+      :surveys => router.push("/teams/{team_id}")
+      :people => router.push("/teams/{team_id}/people")
+    }
+  }
 
   <title>{@team.name}</title>
   <header>
@@ -19,7 +30,21 @@ pub view TeamLayout(team_id: Text, children: view()) at "/teams/{team_id}" in Sh
     </hgroup>
     <TeamMenu team={@team}/>
   </header>
-  children()
+  <tabs.Tabs
+    id="team"
+    aria-label="Team"
+    items={Tab.all}
+    selected={@selected}
+    on.select={show(value)}
+  >
+    view label(tab) {
+      if tab is :surveys { "Surveys" } else { "People" }
+      if tab is :people and @team.waiting_count > 0 {
+        <span class="badge warning">"{@team.waiting_count} waiting"</span>
+      }
+    }
+  </tabs.Tabs>
+  <tabs.Panel id="team" class="stack">children()</tabs.Panel>
 }
 
 view TeamMenu(team: TeamDetails) {

@@ -1,0 +1,7 @@
+.survey-row { position: relative; display: flex; align-items: center; gap: 0.75rem; margin: 0 }
+.survey-row:has(a:hover) { border-color: var(--ring) }
+.survey-row > div { flex: 1; min-width: 0 }
+.survey-row p { margin: 0.15rem 0 0 }
+.survey-row a { color: inherit; text-decoration: none }
+.survey-row a::after { content: ""; position: absolute; inset: 0 }
+.badge { flex: none }

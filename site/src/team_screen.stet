@@ -1,0 +1,43 @@
+// A team's surveys.
+import icons { Icon }
+import ../../share/estimate { smallest_group }
+import ../../src/surveys
+import ../../src/teams { TeamDetails }
+import ./survey_row { SurveyRow }
+import ./team_layout { TeamLayout }
+
+view TeamScreen(team_id: Text) at "/teams/{team_id}" in TeamLayout {
+  live team = await Server.teams.details(team_id)
+  live listed = await Server.surveys.list(team_id)
+
+  if @team.is_coach { <CoachBar team={@team}/> }
+  if @listed.is_empty() {
+    <p class="empty">
+      if @team.is_coach {
+        "There are no surveys yet. What would you ask, if nobody had to own up?"
+      } else {
+        "There are no surveys yet. When your coach opens one, it will be here."
+      }
+    </p>
+  }
+  <ul class="survey-rows">
+    for survey in @listed { <SurveyRow survey={survey}/> }
+  </ul>
+}
+
+view CoachBar(team: TeamDetails) {
+  <div class="row">
+    <a class="button primary" href="/new-survey/{team.id}"><Icon name={icons.plus}/>"New survey"</a>
+  </div>
+  if team.athlete_count < smallest_group {
+    missing = smallest_group - team.athlete_count
+    <p class="alert warning">
+      <span>
+        "A survey needs {smallest_group} answers to get an estimate. "
+        <a href="/teams/{team.id}/people">
+          "Invite {missing.with_noun("more athlete", "more athletes")}."
+        </a>
+      </span>
+    </p>
+  }
+}
