@@ -7,8 +7,10 @@ import ./die { Odds }
 // A survey with fewer answers than this gets no estimate.
 pub const smallest_group = 10
 
-// The limit is far more accounts than a server can hold. It lets the prover rule out overflow.
-pub type HeadCount = Int where 0 <= it <= 100_000_000
+// This is far more accounts than a server can hold. It lets the prover rule out overflow.
+pub const largest_group = 100_000_000
+
+pub type HeadCount = Int where 0 <= it <= largest_group
 
 pub type Percent = Int where 0 <= it <= 100
 

@@ -127,6 +127,20 @@ pub fn survey_to_run(db: State, user: User, id: Str) -> Survey {
   found
 }
 
+pub fn survey_to_answer(db: State, user: User, id: Str) -> Survey {
+  found = survey(db, user, id)
+  if db.standing(found.team_id, user.id) != :athlete {
+    fail calls.forbidden("Coaches don't answer their team's surveys.")
+  }
+
+  found
+}
+
+// A person can only ask this about themselves.
+pub fn has_answered(db: State, viewer: Viewer, survey_id: Str) -> Bool {
+  db.receipts.has((survey_id, viewer.user_id))
+}
+
 // The team's surveys and their ids, newest first.
 pub fn surveys(db: State, viewer: Viewer) -> List<(Text, Survey)> {
   standing = db.standing(viewer.team_id, viewer.user_id)

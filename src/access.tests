@@ -3,7 +3,7 @@ import server/access_test { Customer }
 import server/scenarios { anonymous }
 import server/two_worlds
 import ./account { joined, signed_in }
-import ./club { new_club, plan_with }
+import ./club { answer, new_club, plan_with }
 import ./main { play }
 import ./people { invited }
 import ./state { Standing }
@@ -50,13 +50,16 @@ const only_for_admins = """
 // This is called for each of two users, on one server. If the test can't make an export work, it
 // prints a line to add here, and a release waits for that.
 fn set_up_users(name: Str) -> Customer {
-  club = new_club(name, name)
+  (club, admin) = (new_club(name, name), signed_in("admin"))
   (athlete, dropped) = (club.add_athlete("ann-{name}"), club.add_athlete("dropped-{name}"))
   _ = club.add_draft(plan_with(["Is {name} tired?"], title: "A draft for {name}"))
-  _ = club.add_open_survey(plan_with(["Is {name} hurt?"], title: "A survey for {name}"))
+  asked = plan_with(["Is {name} hurt?"], title: "A survey for {name}")
+  _ = club.add_open_survey(asked)
+  dropped.send(answer(club.add_open_survey(asked), asked, [true]))
+  admin.send(Server.people.invite(name, "invited-{name}@example.com", :member))
   dropping = Server.roster.remove(club.id, club.id_of("dropped-{name}"), Seen.of(Standing.athlete))
 
-  (signed_out, admin) = (joined("old-{name}"), signed_in("admin"))
+  signed_out = joined("old-{name}")
   expect signed_out.post("/_calls/sign_out", "").status() == 204
   ((clerk, _), (leaver, leaver_id)) =
     (invited("clerk-{name}", :staff), invited("left-{name}", :staff))

@@ -1,11 +1,12 @@
 // Helpers that set up a team for a scene.
-import calls { Seen }
+import calls { ExportCall, Seen }
 import server/scenarios { TestClient }
 import ../share/die { Die, usual_die }
 import ../share/plan { Plan, Question }
 import ./account { joined }
-import ./surveys
+import ./surveys { ShownSurvey }
 import ./teams
+import ./answers
 import ./roster
 
 // A team, and its first coach.
@@ -54,4 +55,11 @@ pub fn Club.add_open_survey(self, plan: Plan) -> Text {
   id = @add_draft(plan)
   @coach.send(Server.surveys.open(id, Seen.of(plan)))
   id
+}
+
+// The survey as the coach sees it.
+pub fn Club.survey(self, id: Str) -> ShownSurvey { @coach.send(Server.surveys.one(id)) }
+
+pub fn answer(id: Str, plan: Plan, yeses: [Bool]) -> ExportCall<()> {
+  Server.answers.send(id, Seen.of(plan), yeses)
 }

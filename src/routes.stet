@@ -3,6 +3,7 @@ import server/backend
 import server/http
 import ./account
 import ./account_mail
+import ./answers
 import ./people
 import ./reset
 import ./roster
@@ -20,6 +21,10 @@ pub fn config() -> http.Config {
 // A file's add_routes serves its queries and mutations.
 pub fn add(edit router: backend.Router) {
   account.add_routes(edit router)
+
+  // Otherwise a hash of each request is saved with its caller, and a few yeses and noes are easy to
+  // guess from their hash.
+  router.with(http.Options { sensitive: true }, group => answers.add_routes(edit group))
   people.add_routes(edit router)
   reset.add_routes(edit router)
   roster.add_routes(edit router)

@@ -1,6 +1,6 @@
 // The rules that every change has to follow, which `State.rules` applies. Each compares the State
 // before a change with the State after it.
-import ./state { State }
+import ./state { State, Survey }
 
 // ## Teams
 
@@ -36,14 +36,58 @@ pub fn teams_have_coaches(before: State, after: State) -> Bool {
 
 // ## Surveys
 
+// The count of answers has its own rule, below.
 pub fn only_coaches_run_surveys(before: State, after: State, user_id: Str) -> Bool {
   after.surveys.all_changes(before.surveys, (_, old_survey, new_survey) => {
     match (old_survey, new_survey) {
-      (some(was), some(now)) =>
-        now.team_id == was.team_id and before.standing(was.team_id, user_id) == :coach
+      (some(was), some(now)) => now == Survey { ..was, answer_count: now.answer_count }
+        or (now.team_id == was.team_id and before.standing(was.team_id, user_id) == :coach)
       (some(survey), none) | (none, some(survey)) =>
         before.standing(survey.team_id, user_id) == :coach
       (none, none) => true
     }
   })
+}
+
+pub fn answered_plans_are_locked(before: State, after: State) -> Bool {
+  after.surveys.all_changes(before.surveys, (_, old_survey, new_survey) => {
+    was = old_survey else return true
+    has_no_answers = was.answer_count == 0 and (new_survey?.answer_count else 0) == 0
+    has_no_answers or (new_survey is some(now) and now.plan == was.plan)
+  })
+}
+
+// ## Answers
+
+// A receipt is only ever added, so nobody can be rid of theirs and answer again.
+pub fn athletes_answer_once(before: State, after: State, user_id: Str) -> Bool {
+  after.receipts.all_changes(before.receipts, (key, old_receipt, _) => {
+    (survey_id, person_id) = key
+    survey = before.surveys.get(survey_id) else return false
+    old_receipt is none
+      and person_id == user_id
+      and before.standing(survey.team_id, user_id) == :athlete
+      and survey.stage is :open
+  })
+}
+
+pub fn only_answers_are_counted(before: State, after: State, user_id: Str) -> Bool {
+  counts_follow = after.surveys.all_changes(before.surveys, (id, old_survey, new_survey) => {
+    added = (new_survey?.answer_count else 0) - (old_survey?.answer_count else 0)
+    added == if is_answering(before, after, id, user_id) { 1 } else { 0 }
+  })
+
+  receipts_count = after.receipts.all_changes(before.receipts, (key, _, _) => {
+    after.surveys.get(key.0)?.answer_count != before.surveys.get(key.0)?.answer_count
+  })
+
+  tallies_follow = after.tallies.all_changes(before.tallies, (id, _, tally) => {
+    tally is not none and is_answering(before, after, id, user_id)
+  })
+
+  counts_follow and receipts_count and tallies_follow
+}
+
+fn is_answering(before: State, after: State, survey_id: Str, user_id: Str) -> Bool {
+  after.receipts.has((survey_id, user_id)) and not before.receipts.has((survey_id, user_id))
 }

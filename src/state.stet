@@ -1,12 +1,14 @@
 // What the server saves. Rows are held in memory, and each change is synced to a log on disk before
 // the reply is sent. rules.stet has the rules that every change has to follow.
 import server/members
+import server/private_rows { Private }
 import server/saved_state
 import server/store
 import ../share/estimate { HeadCount }
 import ../share/plan { Plan }
 import ./roles { Role }
 import ./rules
+import ./tally { Tally }
 
 // A form shows the message that follows each `where`.
 pub type UserName = Text
@@ -46,13 +48,16 @@ pub MembershipIndexes is store.Indexes<(Text, Text), Membership> {
 
 pub type Stage = draft | open
 
-pub data Survey { team_id: Text, plan: Plan, stage: Stage = :draft }
+pub data Survey { team_id: Text, plan: Plan, stage: Stage = :draft, answer_count: HeadCount = 0 }
 
 pub data SurveyIndexes { team: store.Index<Text> }
 
 pub SurveyIndexes is store.Indexes<Text, Survey> {
   fn add_keys(edit self, _id: Text, survey: Survey) { @team.add(survey.team_id) }
 }
+
+// Says that someone has answered. It's empty on purpose, and doesn't even say when.
+pub data Receipt {}
 
 pub type State {
   pub names: store.Table<Text, UserName> = store.Table(),                           // by user id
@@ -63,6 +68,10 @@ pub type State {
     store.Table(),
 
   pub surveys: store.Table<Text, Survey, store.InMemory, SurveyIndexes> = store.Table(),  // by id
+  pub receipts: store.Table<(Text, Text), Receipt> = store.Table(),  // by survey id and user id
+
+  // By survey id, which is also the owner, so no person can read one.
+  pub tallies: store.Table<Text, Private<Tally>> = store.Table(),
 }
 
 pub State is store.Tables
@@ -102,7 +111,7 @@ pub State is saved_state.Stored {
   // nothing is saved. `proved require` has the prover show that no change can break one.
   fn rules(before: State, after: State, edit tx: saved_state.Tx) {
     // A new table won't compile until it's listed here, as a reminder to give it a rule.
-    State { names, teams: _, memberships: _, surveys: _ } = after
+    State { names, teams: _, memberships: _, surveys: _, receipts: _, tallies: _ } = after
 
     only_own_name = names.all_changes(before.names, (member_id, _, _) => member_id == tx.user_id)
     tx.guard_rule(
@@ -130,5 +139,23 @@ pub State is saved_state.Stored {
       rules.only_coaches_run_surveys(before, after, tx.user_id),
     )
     proved require kept_surveys
+
+    kept_once = tx.keeps_rule(
+      "each athlete answers once, while the survey is open",
+      rules.athletes_answer_once(before, after, tx.user_id),
+    )
+    proved require kept_once
+
+    kept_counts = tx.keeps_rule(
+      "each answer is counted once, and nothing else is",
+      rules.only_answers_are_counted(before, after, tx.user_id),
+    )
+    proved require kept_counts
+
+    kept_odds = tx.keeps_rule(
+      "the odds and the questions can't change after the first answer",
+      rules.answered_plans_are_locked(before, after),
+    )
+    proved require kept_odds
   }
 }

@@ -1,19 +1,31 @@
 // These tests break each rule in `State.rules` on purpose. The mutations never do, so nothing else
 // would notice if a rule were weakened or removed.
 
+import ../share/die { Die }
+import ./answers
 import ./club { plan_with }
 
-// Kim coaches the Otters, who have a draft and an open survey. Ann is an athlete there, and Wes is
-// waiting to be let in.
+// Kim coaches the Otters, who have a draft and an open survey. Ann and Bo are athletes there, and
+// Wes is waiting to be let in. A third survey has Bo's answer.
 fn sample_state() -> State {
   var sample = State {}
   sample.teams.insert("otters", Team { name: "Otters", code: "1" })
   set_standing(edit sample, "kim", :coach)
   set_standing(edit sample, "ann", :athlete)
+  set_standing(edit sample, "bo", :athlete)
   set_standing(edit sample, "wes", :waiting)
   sample.surveys.insert("draft", new_survey(:draft))
   sample.surveys.insert("open", new_survey(:open))
+  sample.surveys.insert("answered", new_survey(:open))
+  force_answer(edit sample, "answered", "bo")
   sample
+}
+
+// Records an answer without any of the mutation's checks.
+fn force_answer(edit db: State, id: Str, user_id: Str) {
+  db.receipts.put((id, user_id), Receipt {})
+  change(edit db, id, survey => { survey.answer_count += 1 })
+  answers.add_to_tally(edit db, id, [true])
 }
 
 fn new_survey(stage: Stage) -> Survey {
@@ -77,4 +89,36 @@ test "only a team's coaches run its surveys" {
   expect broken_rule(user, db => db.surveys.remove("draft")) == outcome
   expect broken_rule(user, db => change(edit db, "open", it => { it.plan.title = "X" })) == outcome
   expect broken_rule(user, db => change(edit db, "open", it => { it.team_id = "seals" })) == rule
+}
+
+test "each athlete answers once, while the survey is open" {
+  rule = "each athlete answers once, while the survey is open"
+  expect broken_rule("ann", db => force_answer(edit db, each("open", "answered"), "ann")) == ""
+  expect broken_rule("ann", db => force_answer(edit db, "draft", "ann")) == rule
+  expect broken_rule("ann", db => force_answer(edit db, "open", "bo")) == rule
+  expect broken_rule("bo", db => db.receipts.remove(("answered", "bo"))) == rule
+  for user in ["kim", "wes", "mal"] {
+    expect broken_rule(user, db => force_answer(edit db, "open", user)) == rule
+  }
+}
+
+test "each answer is counted once, and nothing else is" {
+  rule = "each answer is counted once, and nothing else is"
+  expect broken_rule("bo", db => force_answer(edit db, "answered", "bo")) == rule
+  expect broken_rule("ann", db => db.receipts.put(("open", "ann"), Receipt {})) == rule
+  expect broken_rule("kim", db => change(edit db, "open", it => { it.answer_count = 10 })) == rule
+  expect broken_rule("kim", db => answers.add_to_tally(edit db, "answered", [true])) == rule
+  expect broken_rule("kim", db => db.tallies.remove("answered")) == rule
+  expect broken_rule("kim", db => db.surveys.remove("answered")) == rule
+  expect broken_rule("ann", db => {
+    for _ in 0..2 { force_answer(edit db, "open", "ann") }
+  }) == rule
+}
+
+test "the odds and the questions can't change after the first answer" {
+  reversed_die = Die { faces: [:no, :truth, :truth, :truth, :truth, :yes] }
+  other = each(plan_with(["Tired?"]), plan_with(["Hurt?"], die: reversed_die))
+  expect broken_rule("kim", db => change(edit db, "open", it => { it.plan = other })) == ""
+  expect broken_rule("kim", db => change(edit db, "answered", it => { it.plan = other }))
+    == "the odds and the questions can't change after the first answer"
 }

@@ -13,8 +13,10 @@ pub data ShownSurvey {
   team_name: Text,
   plan: Plan,
   stage: Stage,
+  answer_count: HeadCount,
   athlete_count: HeadCount,
   is_coach: Bool,
+  has_answered: Bool,
 }
 
 fn shown(db: State, viewer: Viewer, id: Str, survey: Survey) -> ShownSurvey {
@@ -24,8 +26,10 @@ fn shown(db: State, viewer: Viewer, id: Str, survey: Survey) -> ShownSurvey {
     team_name: access.team(db, viewer).name,
     plan: survey.plan,
     stage: survey.stage,
+    answer_count: survey.answer_count,
     athlete_count: db.athlete_count(survey.team_id),
     is_coach: viewer.is_coach,
+    has_answered: access.has_answered(db, viewer, id),
   }
 }
 
@@ -50,6 +54,10 @@ export mutation create(user: User, edit db: State, edit tx: Tx, team_id: Text, p
 
 export mutation update(user: User, edit db: State, id: Text, change: Edit<Plan>) -> Plan {
   var survey = access.survey_to_run(db, user, id)
+  if survey.answer_count > 0 {
+    fail calls.invalid("Someone has answered, so the questions and the odds are locked.")
+  }
+
   survey.plan = change.over(survey.plan)
   db.surveys.put(id, survey)
   survey.plan
@@ -65,6 +73,11 @@ export mutation open(user: User, edit db: State, id: Text, seen: Seen<Plan>) {
 }
 
 export mutation delete(user: User, edit db: State, id: Text, seen: Seen<Plan>) {
-  seen.check_unchanged(access.survey_to_run(db, user, id).plan)
+  survey = access.survey_to_run(db, user, id)
+  if survey.answer_count > 0 {
+    fail calls.invalid("A survey that has answers can't be deleted.")
+  }
+
+  seen.check_unchanged(survey.plan)
   db.surveys.remove(id)
 }

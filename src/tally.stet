@@ -1,0 +1,36 @@
+// All that's kept of a survey's answers: how many said yes to each question.
+import ../share/estimate { HeadCount, largest_group }
+
+pub data Tally { yes_counts: List<HeadCount> }
+
+pub fn Tally.new(question_count: Size) -> Tally {
+  Tally { yes_counts: List.filled(question_count, 0) }
+}
+
+// An answer is true for yes.
+pub fn Tally.with_answers(self, answers: [Bool]) -> Tally {
+  require answers.size == @yes_counts.size, @yes_counts.all(count => count < largest_group)
+  claim never panics
+  claim result.yes_counts.size == @yes_counts.size
+  claim every i, is_yes in answers {
+    result.yes_counts[i] == @yes_counts[i] + if is_yes { 1 } else { 0 }
+  }
+
+  var yes_counts = copy @yes_counts
+  for i, is_yes in answers {
+    if is_yes { yes_counts[i] += 1 }
+  }
+
+  Tally { yes_counts }
+}
+
+// If two athletes had given each other's answers, the tally would be the same.
+pub proof fn forgets_who_said_what(tally: Tally, first: [Bool], second: [Bool]) {
+  require first.size == tally.yes_counts.size, second.size == tally.yes_counts.size
+  require tally.yes_counts.all(count => count + 2 <= largest_group)
+  claim tally.with_answers(first).with_answers(second).yes_counts
+    == tally.with_answers(second).with_answers(first).yes_counts
+}
+
+expect Tally(3).with_answers([true, false, true]).with_answers([true, false, false]).yes_counts
+  == [2, 0, 1]
