@@ -3,8 +3,10 @@ import calls
 import icons { Icon }
 import router
 import widgets/dialog
+import ../../share/estimate { smallest_group }
 import ../../share/plan { Plan }
 import ../../src/surveys { ShownSurvey }
+import ./copy_link { CopyLink }
 import ./die_views { DieLegend }
 
 pub view CoachButtons(survey: ShownSurvey) {
@@ -39,7 +41,35 @@ pub view DraftView(survey: ShownSurvey) {
   <PlanPreview plan={survey.plan}/>
 }
 
-pub view PlanPreview(plan: Plan) {
+pub view OpenView(survey: ShownSurvey) {
+  <div class="card stack turnout">
+    <hgroup>
+      <h2>{survey.answer_count.with_noun("answer", "answers")}</h2>
+      <p>
+        match smallest_group - survey.answer_count {
+          1 => "1 more is needed for an estimate. "
+          missing if missing > 1 => "{missing} more are needed for an estimate. "
+          else => "That's enough for an estimate, and more will narrow it. "
+        }
+        "The team has {survey.athlete_count.with_noun("athlete", "athletes")}."
+      </p>
+    </hgroup>
+    <Seats taken={survey.answer_count} total={survey.athlete_count}/>
+    <div class="row"><CopyLink path="/surveys/{survey.id}"/></div>
+  </div>
+  <PlanPreview plan={survey.plan}/>
+}
+
+// The dots fill in from the start, and none of them stands for a particular athlete.
+view Seats(taken: Int, total: Int) {
+  <div class="seats" aria-hidden="true">
+    for seat in 0..max(taken, total) key seat {
+      <span class="seat" class.taken={seat < taken}></span>
+    }
+  </div>
+}
+
+view PlanPreview(plan: Plan) {
   <div class="card stack">
     <h2>"What athletes are asked"</h2>
     if not plan.note.is_blank() { <blockquote class="note">{plan.note}</blockquote> }

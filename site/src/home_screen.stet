@@ -1,18 +1,27 @@
-// The first screen, which lists a person's teams.
+// The first screen, which lists a person's open surveys and their teams.
 import icons { Icon }
 import router
 import widgets/dialog
 import ../../src/access { Place }
 import ../../src/roster
+import ../../src/surveys
 import ../../src/teams { Standing }
 import ./layout { Field, Shell, StandingBadge }
+import ./survey_row { SurveyRow }
 
 view HomeScreen() at "/" in Shell {
   live my_teams = await Server.teams.mine()
+  live open_surveys = await Server.surveys.open_now()
   var is_joining = false
   var is_starting = false
 
   <title>"Your teams"</title>
+  if not @open_surveys.is_empty() {
+    <header><h1>"Open now"</h1></header>
+    <ul class="survey-rows">
+      for survey in @open_surveys { <SurveyRow survey={survey} names_team/> }
+    </ul>
+  }
   <header>
     <h1>"Your teams"</h1>
     <button on.click={@is_joining = true}><Icon name={icons.users}/>"Join a team"</button>

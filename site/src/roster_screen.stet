@@ -1,15 +1,14 @@
 // Who is on a team. Its coaches also get the team's code, and the people who are waiting.
 import avatar { Avatar }
-import browser { window }
 import calls
 import icons { Icon }
 import extra/data_table
 import widgets/dialog
 import widgets/menus
-import widgets/toasts
 import ../../src/access { Teammate }
 import ../../src/roster
 import ../../src/teams
+import ./copy_link { CopyLink }
 import ./layout { StandingBadge }
 import ./team_layout { TeamLayout }
 
@@ -25,14 +24,6 @@ view RosterScreen(team_id: Text) at "/teams/{team_id}/people" in TeamLayout {
 }
 
 view Invitation(team_id: Text, code: Text) {
-  fn copy_link() {
-    if await Clipboard.write("{window.location.origin}/join/{code}") {
-      toasts.show("The link is copied.", kind: :success)
-    } else {
-      toasts.show("The link couldn't be copied. Share the code instead.", kind: :error)
-    }
-  }
-
   fn replace_code() {
     detail = "The old code and its link will stop working. Nobody is removed."
     if await dialog.confirm("Replace the team's code?", detail: detail, accept: "Replace") {
@@ -47,7 +38,7 @@ view Invitation(team_id: Text, code: Text) {
     </div>
     <code class="team-code">{code}</code>
     <div class="row">
-      <button on.click={await copy_link()}><Icon name={icons.link}/>"Copy link"</button>
+      <CopyLink path="/join/{code}"/>
       <button class="ghost" on.click={await replace_code()}>"New code"</button>
     </div>
   </div>

@@ -2,11 +2,15 @@
 import icons { Icon }
 import ../../src/surveys { ShownSurvey }
 
-pub view SurveyRow(survey: ShownSurvey) {
+pub view SurveyRow(survey: ShownSurvey, names_team: Bool = false) {
   <li class="card survey-row">
     <div>
       <h3><a href="/surveys/{survey.id}">{survey.plan.title}</a></h3>
-      <p class="muted">{survey.plan.questions.size.with_noun("question", "questions")}</p>
+      <p class="muted">
+        if names_team { "{survey.team_name} · " }
+        {survey.plan.questions.size.with_noun("question", "questions")}
+        if survey.stage is not :draft { " · {survey.answer_count.with_noun("answer", "answers")}" }
+      </p>
     </div>
     <StageBadge survey={survey}/>
     <Icon name={icons.chevron_right}/>
@@ -16,6 +20,8 @@ pub view SurveyRow(survey: ShownSurvey) {
 pub view StageBadge(survey: ShownSurvey) {
   match survey.stage {
     :draft => <span class="badge">"Draft"</span>
-    :open => <span class="badge success">"Open"</span>
+    :open if survey.is_coach => <span class="badge success">"Open"</span>
+    :open if survey.has_answered => <span class="badge success">"Answered"</span>
+    :open => <span class="badge warning">"Needs your answer"</span>
   }
 }

@@ -1,6 +1,7 @@
 // One survey. What it shows depends on the survey's stage, and on who is looking.
 import ../../src/surveys
-import ./coach_views { CoachButtons, DraftView, PlanPreview }
+import ./answer_flow { AnswerFlow }
+import ./coach_views { CoachButtons, DraftView, OpenView }
 import ./layout { BackLink, Shell }
 import ./survey_row { StageBadge }
 
@@ -14,10 +15,11 @@ view SurveyScreen(id: Text) at "/surveys/{id}" in Shell {
       <h1>{@survey.plan.title}</h1>
       <p><StageBadge survey={@survey}/></p>
     </hgroup>
-    if @survey.is_coach { <CoachButtons survey={@survey}/> }
+    if @survey.is_coach and @survey.answer_count == 0 { <CoachButtons survey={@survey}/> }
   </header>
   match @survey.stage {
     :draft => <DraftView survey={@survey}/>
-    :open => <PlanPreview plan={@survey.plan}/>
+    :open if @survey.is_coach => <OpenView survey={@survey}/>
+    :open => <AnswerFlow survey={@survey}/>
   }
 }

@@ -1,0 +1,111 @@
+// What an athlete sees of an open survey. Their answers are only in memory until they're sent, so
+// nothing stays on the device.
+import calls { Seen }
+import icons { Icon }
+import ../../share/estimate { smallest_group }
+import ../../share/plan { Plan }
+import ../../src/answers
+import ../../src/surveys { ShownSurvey }
+import ./die_views { DieLegend }
+import ./layout { Notice }
+
+pub view AnswerFlow(survey: ShownSurvey) {
+  // The plan that they're rolling under. A coach can still change it until the first answer.
+  var begun: Plan? = none
+
+  if survey.has_answered {
+    <Notice icon={icons.check} title="Thank you. Your answers are in.">
+      <p>
+        "They've been added to the team's totals, and nobody can look them up, not even you. "
+        "The result will be here once the survey closes."
+      </p>
+      <span class="badge">"{survey.answer_count.with_noun("answer", "answers")} so far"</span>
+    </Notice>
+  } else if @begun is none {
+    <Introduction plan={survey.plan} on.start={@begun = survey.plan}/>
+  } else if @begun != survey.plan {
+    <Notice icon={icons.refresh_cw} title="Your coach has just changed this survey">
+      <p>"Nothing was sent. Read the new instructions, and roll afresh for each question."</p>
+      <button class="primary" on.click={@begun = none}>"Start again"</button>
+    </Notice>
+  } else {
+    <Questions id={survey.id} plan={survey.plan}/>
+  }
+}
+
+view Introduction(plan: Plan, on.start) {
+  <div class="card stack">
+    if not plan.note.is_blank() { <blockquote class="note">{plan.note}</blockquote> }
+    <hgroup>
+      <h2>"Find a die, and somewhere private"</h2>
+      <p>"Roll it once for each question, and do what it says, even if that isn't true of you."</p>
+    </hgroup>
+    <DieLegend die={plan.die}/>
+    <ul class="promises">
+      <li>
+        <Icon name={icons.dices}/>
+        "You're never asked what you rolled, so any answer could be the die's."
+      </li>
+      <li>
+        <Icon name={icons.eye_off}/>"Your coach never sees your answers, only how many of you have answered."
+      </li>
+      <li>
+        <Icon name={icons.users}/>
+        "Only the team's rate is shown, and only if at least {smallest_group} of you answer."
+      </li>
+    </ul>
+    <div class="row">
+      <button class="primary" on.click={on.start()}>"I have a die"</button>
+      <span class="muted">{plan.questions.size.with_noun("question", "questions")}</span>
+    </div>
+  </div>
+}
+
+view Questions(id: Text, plan: Plan) {
+  var choices: List<Bool?> = List.filled(plan.questions.size, none)
+  var index = 0
+  live is_last = @index == plan.questions.size - 1
+
+  fn send() {
+    await Server.answers.send(id, Seen.of(plan), @choices.filter_map(choice => choice))
+  }
+
+  fn go_to(next: Int) {
+    @index = next
+    Window.focus("question")
+  }
+
+  <form class="card stack" on.submit={if @is_last { await send() } else { go_to(@index + 1) }}>
+    <div class="progress">
+      <span>"Question {@index + 1} of {plan.questions.size}"</span>
+      <progress aria-hidden="true" value={@index + 1} max={plan.questions.size}></progress>
+    </div>
+    <h2 id="question" tabindex="-1" autofocus>{plan.questions[@index].text}</h2>
+    <p class="roll">
+      <Icon name={icons.dices}/>
+      if @index == 0 {
+        "Roll your die where nobody can see it."
+      } else {
+        "Roll again for this one."
+      }
+    </p>
+    <DieLegend die={plan.die}/>
+    <YesOrNo choice={edit @choices[@index]}/>
+    <footer>
+      if @index > 0 {
+        <button type="button" on.click={go_to(@index - 1)}>"Back"</button>
+      }
+      <button class="primary" disabled={@choices[@index] is none}>
+        if @is_last { "Send my answers" } else { "Next" }
+      </button>
+    </footer>
+  </form>
+}
+
+// Both have the same color, so that an answer doesn't stand out from across a room.
+view YesOrNo(edit choice: Bool?) {
+  <div class="choices" role="group" aria-labelledby="question">
+    <button type="button" aria-pressed={@choice == true} on.click={@choice = true}>"Yes"</button>
+    <button type="button" aria-pressed={@choice == false} on.click={@choice = false}>"No"</button>
+  </div>
+}
