@@ -3,7 +3,7 @@
 ## Open questions
 The brief is silent on these. Each says what the app does for now.
 
-1. **How small is too small?** Fewer than 10 answers. It's one constant, in share/estimate.stet.
+1. **How small is too small?** Fewer than 10 answers. A coach can't lower that.
 2. **May a die have no forced yes, or no forced no?** No, since one of the two answers would then
    always be a confession. It also needs a face for the truth, or there's nothing to estimate.
 3. **Whose rate is estimated?** That of the athletes who answered. The range allows for the luck of

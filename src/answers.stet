@@ -12,6 +12,9 @@ import ./tally { Tally }
 export mutation send(user: User, edit db: State, id: Text, seen: Seen<Plan>, answers: List<Bool>) {
   var survey = access.survey_to_answer(db, user, id)
   if db.receipts.has((id, user.id)) { fail calls.invalid("You've already answered this survey.") }
+  if survey.stage is not :open {
+    fail calls.invalid("This survey has closed, so your answers weren't counted.")
+  }
 
   // Answers that were rolled under other odds would skew the estimate.
   seen.check_unchanged(

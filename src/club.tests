@@ -63,3 +63,10 @@ pub fn Club.survey(self, id: Str) -> ShownSurvey { @coach.send(Server.surveys.on
 pub fn answer(id: Str, plan: Plan, yeses: [Bool]) -> ExportCall<()> {
   Server.answers.send(id, Seen.of(plan), yeses)
 }
+
+// Has them all answer, so that each question gets its number of yeses.
+pub fn answer_together(athletes: [TestClient], id: Str, plan: Plan, yes_counts: [Int]) {
+  for i, athlete in athletes {
+    athlete.send(answer(id, plan, yes_counts.map(count => i < count)))
+  }
+}

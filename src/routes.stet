@@ -4,6 +4,7 @@ import server/http
 import ./account
 import ./account_mail
 import ./answers
+import ./closing
 import ./people
 import ./reset
 import ./roster
@@ -25,6 +26,7 @@ pub fn add(edit router: backend.Router) {
   // Otherwise a hash of each request is saved with its caller, and a few yeses and noes are easy to
   // guess from their hash.
   router.with(http.Options { sensitive: true }, group => answers.add_routes(edit group))
+  closing.add_routes(edit router)
   people.add_routes(edit router)
   reset.add_routes(edit router)
   roster.add_routes(edit router)

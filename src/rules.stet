@@ -57,6 +57,22 @@ pub fn answered_plans_are_locked(before: State, after: State) -> Bool {
   })
 }
 
+// One that nobody answered may still be deleted.
+pub fn closed_surveys_are_final(before: State, after: State) -> Bool {
+  after.surveys.all_changes(before.surveys, (_, old_survey, new_survey) => {
+    old_survey?.stage is not some(:closed(_)) or new_survey is none or new_survey == old_survey
+  })
+}
+
+pub fn only_large_groups_get_estimates(before: State, after: State) -> Bool {
+  after.surveys.all_changes(before.surveys, (id, _, new_survey) => {
+    survey = new_survey else return true
+    :closed(outcome) = survey.stage else return true
+    expected = if survey.answer_count < 10 { 0 } else { survey.plan.questions.size }
+    outcome.estimates.size == expected and not after.tallies.has(id)
+  })
+}
+
 // ## Answers
 
 // A receipt is only ever added, so nobody can be rid of theirs and answer again.
@@ -82,7 +98,8 @@ pub fn only_answers_are_counted(before: State, after: State, user_id: Str) -> Bo
   })
 
   tallies_follow = after.tallies.all_changes(before.tallies, (id, _, tally) => {
-    tally is not none and is_answering(before, after, id, user_id)
+    if tally is none { return after.surveys.get(id)?.stage is some(:closed(_)) }
+    is_answering(before, after, id, user_id)
   })
 
   counts_follow and receipts_count and tallies_follow

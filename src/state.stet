@@ -4,7 +4,7 @@ import server/members
 import server/private_rows { Private }
 import server/saved_state
 import server/store
-import ../share/estimate { HeadCount }
+import ../share/estimate { Estimate, HeadCount }
 import ../share/plan { Plan }
 import ./roles { Role }
 import ./rules
@@ -46,7 +46,10 @@ pub MembershipIndexes is store.Indexes<(Text, Text), Membership> {
   }
 }
 
-pub type Stage = draft | open
+pub type Stage = draft | open | closed(Outcome)
+
+// What a survey has published. `estimates` has one for each question, unless too few answered.
+pub data Outcome { closed_at: Moment, athlete_count: HeadCount, estimates: List<Estimate> }
 
 pub data Survey { team_id: Text, plan: Plan, stage: Stage = :draft, answer_count: HeadCount = 0 }
 
@@ -157,5 +160,17 @@ pub State is saved_state.Stored {
       rules.answered_plans_are_locked(before, after),
     )
     proved require kept_odds
+
+    kept_closed = tx.keeps_rule(
+      "a closed survey never reopens or changes",
+      rules.closed_surveys_are_final(before, after),
+    )
+    proved require kept_closed
+
+    kept_estimates = tx.keeps_rule(
+      "closing gives estimates to ten or more, and deletes the totals",
+      rules.only_large_groups_get_estimates(before, after),
+    )
+    proved require kept_estimates
   }
 }

@@ -4,9 +4,10 @@
 import ../share/die { Die }
 import ./answers
 import ./club { plan_with }
+import ./closing
 
 // Kim coaches the Otters, who have a draft and an open survey. Ann and Bo are athletes there, and
-// Wes is waiting to be let in. A third survey has Bo's answer.
+// Wes is waiting to be let in. A third survey has Bo's answer, and a fourth has closed.
 fn sample_state() -> State {
   var sample = State {}
   sample.teams.insert("otters", Team { name: "Otters", code: "1" })
@@ -17,8 +18,13 @@ fn sample_state() -> State {
   sample.surveys.insert("draft", new_survey(:draft))
   sample.surveys.insert("open", new_survey(:open))
   sample.surveys.insert("answered", new_survey(:open))
+  sample.surveys.insert("closed", new_survey(closed_with([])))
   force_answer(edit sample, "answered", "bo")
   sample
+}
+
+fn closed_with(estimates: [Estimate]) -> Stage {
+  :closed(Outcome { closed_at: Moment.epoch(), athlete_count: 2, estimates })
 }
 
 // Records an answer without any of the mutation's checks.
@@ -94,7 +100,7 @@ test "only a team's coaches run its surveys" {
 test "each athlete answers once, while the survey is open" {
   rule = "each athlete answers once, while the survey is open"
   expect broken_rule("ann", db => force_answer(edit db, each("open", "answered"), "ann")) == ""
-  expect broken_rule("ann", db => force_answer(edit db, "draft", "ann")) == rule
+  expect broken_rule("ann", db => force_answer(edit db, each("draft", "closed"), "ann")) == rule
   expect broken_rule("ann", db => force_answer(edit db, "open", "bo")) == rule
   expect broken_rule("bo", db => db.receipts.remove(("answered", "bo"))) == rule
   for user in ["kim", "wes", "mal"] {
@@ -121,4 +127,20 @@ test "the odds and the questions can't change after the first answer" {
   expect broken_rule("kim", db => change(edit db, "open", it => { it.plan = other })) == ""
   expect broken_rule("kim", db => change(edit db, "answered", it => { it.plan = other }))
     == "the odds and the questions can't change after the first answer"
+}
+
+test "a closed survey never reopens or changes" {
+  rule = "a closed survey never reopens or changes"
+  expect broken_rule("kim", db => db.surveys.put("closed", new_survey(each(:open, :draft)))) == rule
+  expect broken_rule("kim", db => change(edit db, "closed", it => { it.plan.title = "X" })) == rule
+}
+
+test "closing gives estimates to ten or more, and deletes the totals" {
+  rule = "closing gives estimates to ten or more, and deletes the totals"
+  expect broken_rule("kim", db => closing.publish(edit db, "answered", Moment.epoch())) == ""
+  expect broken_rule("kim", db => change(edit db, "answered", it => { it.stage = closed_with([]) }))
+    == rule
+
+  estimated = closed_with([Estimate { low: 0, rate: 50, high: 100 }])
+  expect broken_rule("kim", db => db.surveys.put("open", new_survey(estimated))) == rule
 }

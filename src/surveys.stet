@@ -17,6 +17,7 @@ pub data ShownSurvey {
   athlete_count: HeadCount,
   is_coach: Bool,
   has_answered: Bool,
+  why_locked: Text?,  // This is none while a coach may edit it.
 }
 
 fn shown(db: State, viewer: Viewer, id: Str, survey: Survey) -> ShownSurvey {
@@ -30,7 +31,14 @@ fn shown(db: State, viewer: Viewer, id: Str, survey: Survey) -> ShownSurvey {
     athlete_count: db.athlete_count(survey.team_id),
     is_coach: viewer.is_coach,
     has_answered: access.has_answered(db, viewer, id),
+    why_locked: why_locked(survey),
   }
+}
+
+fn why_locked(survey: Survey) -> Text? {
+  if survey.stage is :closed(_) { return "This survey has closed, so it can't be changed." }
+  if survey.answer_count == 0 { return none }
+  "Someone has answered, so the questions and the odds are locked."
 }
 
 // Gives the newest first.
@@ -60,10 +68,7 @@ export mutation create(user: User, edit db: State, edit tx: Tx, team_id: Text, p
 
 export mutation update(user: User, edit db: State, id: Text, change: Edit<Plan>) -> Plan {
   var survey = access.survey_to_run(db, user, id)
-  if survey.answer_count > 0 {
-    fail calls.invalid("Someone has answered, so the questions and the odds are locked.")
-  }
-
+  if why_locked(survey) is some(reason) { fail calls.invalid(reason) }
   survey.plan = change.over(survey.plan)
   db.surveys.put(id, survey)
   survey.plan

@@ -1,5 +1,6 @@
 // All that's kept of a survey's answers: how many said yes to each question.
-import ../share/estimate { HeadCount, largest_group }
+import ../share/estimate { Estimate, HeadCount, estimate, largest_group }
+import ../share/plan { Plan }
 
 pub data Tally { yes_counts: List<HeadCount> }
 
@@ -22,6 +23,18 @@ pub fn Tally.with_answers(self, answers: [Bool]) -> Tally {
   }
 
   Tally { yes_counts }
+}
+
+// Returns an estimate for each question, or none at all if the group is too small.
+pub fn Tally.estimates(self, asked: Plan, size: HeadCount) -> List<Estimate> {
+  claim result.size == if size < 10 { 0 } else { asked.questions.size }
+
+  var found = List<Estimate>()
+  for i in 0..asked.questions.size {
+    found.push(estimate(asked.die.odds(), size, @yes_counts[i]) else return [])
+  }
+
+  found
 }
 
 // If two athletes had given each other's answers, the tally would be the same.

@@ -47,7 +47,8 @@ view Introduction(plan: Plan, on.start) {
         "You're never asked what you rolled, so any answer could be the die's."
       </li>
       <li>
-        <Icon name={icons.eye_off}/>"Your coach never sees your answers, only how many of you have answered."
+        <Icon name={icons.eye_off}/>
+        "Your coach never sees your answers, only how many of you have answered."
       </li>
       <li>
         <Icon name={icons.users}/>
@@ -67,6 +68,7 @@ view Questions(id: Text, plan: Plan) {
   live is_last = @index == plan.questions.size - 1
 
   fn send() {
+    // allow(unchecked-edit): AnswerFlow takes this view away as soon as the plan changes.
     await Server.answers.send(id, Seen.of(plan), @choices.filter_map(choice => choice))
   }
 
@@ -90,6 +92,7 @@ view Questions(id: Text, plan: Plan) {
       }
     </p>
     <DieLegend die={plan.die}/>
+    // allow(old-index): the choices never move.
     <YesOrNo choice={edit @choices[@index]}/>
     <footer>
       if @index > 0 {

@@ -51,8 +51,8 @@ view EditSurvey(id: Text) at "/surveys/{id}/edit" in Shell {
     <p class="alert">"Only the team's coaches can change a survey."</p>
     return
   }
-  if @survey.answer_count > 0 {
-    <p class="alert">"Someone has answered, so the questions and the odds are locked."</p>
+  if @survey.why_locked is some(reason) {
+    <p class="alert">{reason}</p>
     return
   }
   <form

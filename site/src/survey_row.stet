@@ -23,5 +23,7 @@ pub view StageBadge(survey: ShownSurvey) {
     :open if survey.is_coach => <span class="badge success">"Open"</span>
     :open if survey.has_answered => <span class="badge success">"Answered"</span>
     :open => <span class="badge warning">"Needs your answer"</span>
+    :closed(outcome) if outcome.estimates.is_empty() => <span class="badge">"No estimate"</span>
+    :closed(_) => <span class="badge primary">"Results"</span>
   }
 }

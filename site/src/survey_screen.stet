@@ -21,5 +21,6 @@ view SurveyScreen(id: Text) at "/surveys/{id}" in Shell {
     :draft => <DraftView survey={@survey}/>
     :open if @survey.is_coach => <OpenView survey={@survey}/>
     :open => <AnswerFlow survey={@survey}/>
+    :closed(_) => <p>"This survey has closed."</p>
   }
 }
