@@ -5,6 +5,7 @@ import router
 import widgets/dialog
 import ../../share/estimate { smallest_group }
 import ../../share/plan { Plan }
+import ../../src/closing
 import ../../src/surveys { ShownSurvey }
 import ./copy_link { CopyLink }
 import ./die_views { DieLegend }
@@ -22,7 +23,9 @@ pub view CoachButtons(survey: ShownSurvey) {
 
   <div class="row">
     <button class="ghost" on.click={await delete()}><Icon name={icons.trash_2}/>"Delete"</button>
-    <a class="button" href="/surveys/{survey.id}/edit"><Icon name={icons.pencil}/>"Edit"</a>
+    if survey.why_locked is none {
+      <a class="button" href="/surveys/{survey.id}/edit"><Icon name={icons.pencil}/>"Edit"</a>
+    }
   </div>
 }
 
@@ -55,9 +58,38 @@ pub view OpenView(survey: ShownSurvey) {
       </p>
     </hgroup>
     <Seats taken={survey.answer_count} total={survey.athlete_count}/>
-    <div class="row"><CopyLink path="/surveys/{survey.id}"/></div>
+    <div class="row">
+      <CopyLink path="/surveys/{survey.id}"/>
+      <CloseButton survey={survey}/>
+    </div>
   </div>
   <PlanPreview plan={survey.plan}/>
+}
+
+view CloseButton(survey: ShownSurvey) {
+  live has_enough = survey.answer_count >= smallest_group
+
+  fn close() {
+    (detail, accept) = if @has_enough {
+      ("The whole team will see the result. A survey can't be reopened.", "Close and publish")
+    } else {
+      (
+        "Too few have answered, so there will be no estimate. A survey can't be reopened.",
+        "Close anyway",
+      )
+    }
+
+    if await dialog.confirm(
+      "Close this survey?",
+      detail: detail,
+      accept: accept,
+      is_destructive: not @has_enough,
+    ) {
+      await Server.closing.close(survey.id)
+    }
+  }
+
+  <button class="end" class.primary={@has_enough} on.click={await close()}>"Close survey"</button>
 }
 
 // The dots fill in from the start, and none of them stands for a particular athlete.

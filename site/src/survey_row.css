@@ -5,3 +5,4 @@
 .survey-row a { color: inherit; text-decoration: none }
 .survey-row a::after { content: ""; position: absolute; inset: 0 }
 .badge { flex: none }
+.facts > span:not(:last-child)::after { content: " · " }

@@ -1,15 +1,20 @@
 // A survey as it's shown in a list.
 import icons { Icon }
+import locale
+import ../../src/state { Stage }
 import ../../src/surveys { ShownSurvey }
 
 pub view SurveyRow(survey: ShownSurvey, names_team: Bool = false) {
   <li class="card survey-row">
     <div>
       <h3><a href="/surveys/{survey.id}">{survey.plan.title}</a></h3>
-      <p class="muted">
-        if names_team { "{survey.team_name} · " }
-        {survey.plan.questions.size.with_noun("question", "questions")}
-        if survey.stage is not :draft { " · {survey.answer_count.with_noun("answer", "answers")}" }
+      <p class="muted facts">
+        if names_team { <span>{survey.team_name}</span> }
+        <span>{survey.plan.questions.size.with_noun("question", "questions")}</span>
+        if survey.stage is not :draft {
+          <span>{survey.answer_count.with_noun("answer", "answers")}</span>
+        }
+        <Timing stage={survey.stage}/>
       </p>
     </div>
     <StageBadge survey={survey}/>
@@ -25,5 +30,11 @@ pub view StageBadge(survey: ShownSurvey) {
     :open => <span class="badge warning">"Needs your answer"</span>
     :closed(outcome) if outcome.estimates.is_empty() => <span class="badge">"No estimate"</span>
     :closed(_) => <span class="badge primary">"Results"</span>
+  }
+}
+
+pub view Timing(stage: Stage) {
+  if stage is :closed(outcome) {
+    <span>"Closed {locale.moment_date(outcome.closed_at)}"</span>
   }
 }

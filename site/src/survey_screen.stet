@@ -3,7 +3,8 @@ import ../../src/surveys
 import ./answer_flow { AnswerFlow }
 import ./coach_views { CoachButtons, DraftView, OpenView }
 import ./layout { BackLink, Shell }
-import ./survey_row { StageBadge }
+import ./results { Results }
+import ./survey_row { StageBadge, Timing }
 
 view SurveyScreen(id: Text) at "/surveys/{id}" in Shell {
   live survey = await Server.surveys.one(id)
@@ -13,7 +14,7 @@ view SurveyScreen(id: Text) at "/surveys/{id}" in Shell {
   <header>
     <hgroup>
       <h1>{@survey.plan.title}</h1>
-      <p><StageBadge survey={@survey}/></p>
+      <p class="row"><StageBadge survey={@survey}/><Timing stage={@survey.stage}/></p>
     </hgroup>
     if @survey.is_coach and @survey.answer_count == 0 { <CoachButtons survey={@survey}/> }
   </header>
@@ -21,6 +22,6 @@ view SurveyScreen(id: Text) at "/surveys/{id}" in Shell {
     :draft => <DraftView survey={@survey}/>
     :open if @survey.is_coach => <OpenView survey={@survey}/>
     :open => <AnswerFlow survey={@survey}/>
-    :closed(_) => <p>"This survey has closed."</p>
+    :closed(outcome) => <Results survey={@survey} outcome={outcome}/>
   }
 }

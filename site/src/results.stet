@@ -1,0 +1,76 @@
+// What the whole team sees once a survey has closed.
+import icons { Icon }
+import ../../share/die { Die }
+import ../../share/estimate { Estimate, smallest_group }
+import ../../share/plan { Question }
+import ../../src/state { Outcome }
+import ../../src/surveys { ShownSurvey }
+import ./die_views { DieLegend }
+import ./layout { Notice }
+import ./range_bar { RangeBar, Scale }
+
+pub view Results(survey: ShownSurvey, outcome: Outcome) {
+  if outcome.estimates.is_empty() {
+    <Notice icon={icons.shield} title="Too few answers for an estimate">
+      <p>
+        "This survey closed with {survey.answer_count.with_noun("answer", "answers")}, and it takes "
+        "{smallest_group} to keep each of them hidden. Its totals have been deleted."
+      </p>
+    </Notice>
+    return
+  }
+
+  <p class="turnout">
+    "{survey.answer_count} of {outcome.athlete_count} athletes answered. These are the estimated true "
+    "rates among them, with the dice's forced answers taken away."
+  </p>
+  for i, question in survey.plan.questions {
+    <QuestionResult question={question} found={outcome.estimates[i]} size={survey.answer_count}/>
+  }
+  <Method die={survey.plan.die} size={survey.answer_count}/>
+}
+
+view QuestionResult(question: Question, found: Estimate, size: Int) {
+  live fewest = (found.low * size).ceil_div(100)
+  live most = found.high * size / 100
+
+  <article class="card result">
+    <h2>{question.text}</h2>
+    <p class="rate"><strong>"{found.rate}%"</strong><span>"would truthfully say yes"</span></p>
+    <div class="chart">
+      <p class="range">
+        <strong>"Likely {found.low}% to {found.high}%"</strong>
+        ", or {@fewest} to {@most} of the {size} who answered."
+      </p>
+      <RangeBar found={found}/>
+      <Scale/>
+      if @fewest == 0 {
+        <p class="caution">
+          <Icon name={icons.info}/>
+          "The dice alone could account for the yeses, so it may be nobody."
+        </p>
+      }
+    </div>
+  </article>
+}
+
+view Method(die: Die, size: Int) {
+  live odds = die.odds()
+
+  <div class="card stack method">
+    <h2>"How these were worked out"</h2>
+    <DieLegend die={die}/>
+    <p>
+      "Of the {size} answers to each question, this die should force about "
+      "{share_of(size, @odds.yes)} to be yes and {share_of(size, @odds.no)} to be no. "
+      "Each rate is the share of yeses in what's left."
+    </p>
+    <p class="muted">
+      "Real dice don't fall evenly, so go by the range, which holds the true rate about 19 times in "
+      "20. It can't allow for athletes who didn't answer, or who didn't follow their die."
+    </p>
+  </div>
+}
+
+// How many of `size` rolls should land on so many faces, to the nearest whole roll.
+fn share_of(size: Int, face_count: Int) -> Int { (size * face_count + 3) / 6 }

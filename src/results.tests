@@ -1,0 +1,71 @@
+// Scenes that close a survey on the page, and read back what it shows.
+import test_tabs { becomes_true, css, wait }
+import server/scenarios
+import ../share/die { Die }
+import ./answering { click_through }
+import ./club { answer_together, new_club, plan_with }
+import ./main { play }
+
+with scenarios, test_tabs
+
+test "the coach and the athletes see each rate, its range and its bar" {
+  play(() => {
+    die = Die { faces: [:yes, :yes, :truth, :truth, :truth, :no] }
+    (club, asked) = (new_club(), plan_with(["Hurt?", "Tired?", "Ill?"], die: die))
+    (athletes, id) = (club.add_athletes(26), club.add_open_survey(asked))
+    answer_together(athletes[..23], id, asked, [11, 13, 22])
+
+    // The last answers go through the page, which has to send each with its own question.
+    athlete = athletes[23].open_tab("/surveys/{id}")
+    click_through(athlete, ["I have a die", "Yes", "Next", "Yes", "Next", "No", "Send my answers"])
+    coach = club.coach.open_tab("/surveys/{id}")
+    click_through(coach, ["Close survey", "Close and publish"])
+    wait(2s)
+
+    // Of 24 answers, 8 should be forced yeses and 12 truthful. So 12 yeses are 4 in 12, 14 are 6 in
+    // 12, and 22 are more than all.
+    for tab in [coach, athlete] {
+      expect tab.texts(css(".result h2")) == ["Hurt?", "Tired?", "Ill?"]
+      expect tab.texts(css(".rate strong")) == ["33%", "50%", "100%"]
+      expect tab.texts(css(".range")) == [
+        "Likely 0% to 67%, or 0 to 16 of the 24 who answered.",
+        "Likely 8% to 84%, or 2 to 20 of the 24 who answered.",
+        "Likely 62% to 100%, or 15 to 24 of the 24 who answered.",
+      ]
+      expect tab.has_text(css(".turnout"), "24 of 26 athletes answered.")
+      expect tab.has_text(css(".method"), "force about 8 to be yes and 4 to be no")
+      expect tab.count(css(".caution")) == 1
+        and tab.count(css(".result:first-of-type .caution")) == 1
+      expect tab.attribute(css(".result:nth-of-type(2) .band"), "style") == "left: 8%; width: 76%;"
+      expect tab.attribute(css(".result:first-of-type .marker"), "style") == "left: 33%;"
+    }
+  })
+}
+
+test "a coach is warned before closing too early, and a late athlete is told that it's closed" {
+  play(() => {
+    (club, asked) = (new_club(), plan_with(["Hurt?"]))
+    (athletes, id) = (club.add_athletes(10), club.add_open_survey(asked))
+    answer_together(athletes[..9], id, asked, [9])
+    late = athletes[9].open_tab("/surveys/{id}")
+    click_through(late, ["I have a die", "Yes"])
+    coach = club.coach.open_tab("/surveys/{id}")
+    coach.click("Close survey")
+    expect coach.has_text(css("dialog"), "there will be no estimate")
+
+    late.set_network(:late_request(2s))
+    late.click("Send my answers")
+    coach.click("Close anyway")
+    expect coach.is_visible("Too few answers for an estimate")
+    expect coach.has_text(css("main"), "closed with 9 answers")
+      and not coach.has_text(css("main"), "%")
+    expect becomes_true(10s, () => {
+      late.is_visible("This survey has closed, so your answers weren't counted.")
+    })
+
+    coach.click("Otters")
+    expect coach.texts(css(".survey-row .badge")) == ["No estimate"]
+    late.visit("/")
+    expect late.count(css(".survey-row")) == 0
+  })
+}
