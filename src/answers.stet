@@ -1,6 +1,6 @@
 // Answering a survey.
 import calls { Seen }
-import server/backend { User }
+import server/backend { Tx, User }
 import server/private_rows { Private }
 import ../share/plan { Plan }
 import ./access
@@ -9,10 +9,17 @@ import ./tally { Tally }
 
 // Takes one answer for each question, which is true for yes. It saves that this athlete has
 // answered, and apart from that, the new totals. Nothing here could hold a roll.
-export mutation send(user: User, edit db: State, id: Text, seen: Seen<Plan>, answers: List<Bool>) {
+export mutation send(
+  user: User,
+  edit db: State,
+  edit tx: Tx,
+  id: Text,
+  seen: Seen<Plan>,
+  answers: List<Bool>,
+) {
   var survey = access.survey_to_answer(db, user, id)
   if db.receipts.has((id, user.id)) { fail calls.invalid("You've already answered this survey.") }
-  if survey.stage is not :open {
+  if not survey.is_open_at(tx.now) {
     fail calls.invalid("This survey has closed, so your answers weren't counted.")
   }
 

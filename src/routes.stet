@@ -33,6 +33,7 @@ pub fn add(edit router: backend.Router) {
   surveys.add_routes(edit router)
   teams.add_routes(edit router)
   backend.add_sign_out(edit router, database)
+  router.background(() => closing.close_at_deadlines())
   router.background(() => account_mail.send_codes(database))
   router.background(() => account_mail.send_links(database))
 }

@@ -36,12 +36,11 @@ pub fn teams_have_coaches(before: State, after: State) -> Bool {
 
 // ## Surveys
 
-// The count of answers has its own rule, below.
-pub fn only_coaches_run_surveys(before: State, after: State, user_id: Str) -> Bool {
+pub fn only_coaches_run_surveys(before: State, after: State, user_id: Str, now: Moment) -> Bool {
   after.surveys.all_changes(before.surveys, (_, old_survey, new_survey) => {
     match (old_survey, new_survey) {
-      (some(was), some(now)) => now == Survey { ..was, answer_count: now.answer_count }
-        or (now.team_id == was.team_id and before.standing(was.team_id, user_id) == :coach)
+      (some(was), some(edited)) => needs_no_coach(was, edited, now)
+        or (edited.team_id == was.team_id and before.standing(was.team_id, user_id) == :coach)
       (some(survey), none) | (none, some(survey)) =>
         before.standing(survey.team_id, user_id) == :coach
       (none, none) => true
@@ -49,11 +48,18 @@ pub fn only_coaches_run_surveys(before: State, after: State, user_id: Str) -> Bo
   })
 }
 
+// That's counting an answer, which has its own rule below, or closing a survey that's due.
+fn needs_no_coach(was: Survey, edited: Survey, now: Moment) -> Bool {
+  is_due = was.stage is :open(some(deadline)) and deadline <= now
+  edited == Survey { ..was, answer_count: edited.answer_count }
+    or (is_due and edited.stage is :closed(_) and edited == Survey { ..was, stage: edited.stage })
+}
+
 pub fn answered_plans_are_locked(before: State, after: State) -> Bool {
   after.surveys.all_changes(before.surveys, (_, old_survey, new_survey) => {
     was = old_survey else return true
     has_no_answers = was.answer_count == 0 and (new_survey?.answer_count else 0) == 0
-    has_no_answers or (new_survey is some(now) and now.plan == was.plan)
+    has_no_answers or (new_survey is some(edited) and edited.plan == was.plan)
   })
 }
 
@@ -76,14 +82,14 @@ pub fn only_large_groups_get_estimates(before: State, after: State) -> Bool {
 // ## Answers
 
 // A receipt is only ever added, so nobody can be rid of theirs and answer again.
-pub fn athletes_answer_once(before: State, after: State, user_id: Str) -> Bool {
+pub fn athletes_answer_once(before: State, after: State, user_id: Str, now: Moment) -> Bool {
   after.receipts.all_changes(before.receipts, (key, old_receipt, _) => {
     (survey_id, person_id) = key
     survey = before.surveys.get(survey_id) else return false
     old_receipt is none
       and person_id == user_id
       and before.standing(survey.team_id, user_id) == :athlete
-      and survey.stage is :open
+      and survey.is_open_at(now)
   })
 }
 

@@ -46,17 +46,35 @@ pub MembershipIndexes is store.Indexes<(Text, Text), Membership> {
   }
 }
 
-pub type Stage = draft | open | closed(Outcome)
+pub type Stage = draft | open(deadline: Moment?) | closed(Outcome)
+
+pub fn Stage.deadline(self) -> Moment? {
+  if self is :open(deadline) { deadline } else { none }
+}
 
 // What a survey has published. `estimates` has one for each question, unless too few answered.
 pub data Outcome { closed_at: Moment, athlete_count: HeadCount, estimates: List<Estimate> }
 
 pub data Survey { team_id: Text, plan: Plan, stage: Stage = :draft, answer_count: HeadCount = 0 }
 
-pub data SurveyIndexes { team: store.Index<Text> }
+// The job that closes a survey may run late, so this looks at the deadline too.
+pub fn Survey.is_open_at(self, now: Moment) -> Bool {
+  claim result == match @stage {
+    :open(none) => true
+    :open(some(deadline)) => now < deadline
+    :draft | :closed(_) => false
+  }
+
+  @stage is :open(deadline) and not (deadline is some(end) and end <= now)
+}
+
+pub data SurveyIndexes { team: store.Index<Text>, deadline: store.Due }
 
 pub SurveyIndexes is store.Indexes<Text, Survey> {
-  fn add_keys(edit self, _id: Text, survey: Survey) { @team.add(survey.team_id) }
+  fn add_keys(edit self, _id: Text, survey: Survey) {
+    @team.add(survey.team_id)
+    if survey.stage is :open(some(deadline)) { @deadline.add(deadline) }
+  }
 }
 
 // Says that someone has answered. It's empty on purpose, and doesn't even say when.
@@ -139,13 +157,13 @@ pub State is saved_state.Stored {
 
     kept_surveys = tx.keeps_rule(
       "only a team's coaches run its surveys",
-      rules.only_coaches_run_surveys(before, after, tx.user_id),
+      rules.only_coaches_run_surveys(before, after, tx.user_id, tx.now),
     )
     proved require kept_surveys
 
     kept_once = tx.keeps_rule(
       "each athlete answers once, while the survey is open",
-      rules.athletes_answer_once(before, after, tx.user_id),
+      rules.athletes_answer_once(before, after, tx.user_id, tx.now),
     )
     proved require kept_once
 

@@ -7,7 +7,8 @@ import ./club { plan_with }
 import ./closing
 
 // Kim coaches the Otters, who have a draft and an open survey. Ann and Bo are athletes there, and
-// Wes is waiting to be let in. A third survey has Bo's answer, and a fourth has closed.
+// Wes is waiting to be let in. A third survey has Bo's answer, a fourth has closed, and a fifth is
+// due to.
 fn sample_state() -> State {
   var sample = State {}
   sample.teams.insert("otters", Team { name: "Otters", code: "1" })
@@ -16,9 +17,10 @@ fn sample_state() -> State {
   set_standing(edit sample, "bo", :athlete)
   set_standing(edit sample, "wes", :waiting)
   sample.surveys.insert("draft", new_survey(:draft))
-  sample.surveys.insert("open", new_survey(:open))
-  sample.surveys.insert("answered", new_survey(:open))
+  sample.surveys.insert("open", new_survey(:open(none)))
+  sample.surveys.insert("answered", new_survey(:open(none)))
   sample.surveys.insert("closed", new_survey(closed_with([])))
+  sample.surveys.insert("due", new_survey(:open(Moment.epoch())))
   force_answer(edit sample, "answered", "bo")
   sample
 }
@@ -91,16 +93,24 @@ test "only a team's coaches run its surveys" {
   rule = "only a team's coaches run its surveys"
   outcome = if user == "kim" { "" } else { rule }
   expect broken_rule(user, db => db.surveys.put("new", new_survey(:draft))) == outcome
-  expect broken_rule(user, db => db.surveys.put("draft", new_survey(:open))) == outcome
+  expect broken_rule(user, db => db.surveys.put("draft", new_survey(:open(none)))) == outcome
   expect broken_rule(user, db => db.surveys.remove("draft")) == outcome
   expect broken_rule(user, db => change(edit db, "open", it => { it.plan.title = "X" })) == outcome
   expect broken_rule(user, db => change(edit db, "open", it => { it.team_id = "seals" })) == rule
 }
 
+test "without a coach, a survey only closes once it's due" {
+  rule = "only a team's coaches run its surveys"
+  expect broken_rule("", db => closing.publish(edit db, "due", Moment.epoch())) == ""
+  expect broken_rule("", db => closing.publish(edit db, "open", Moment.epoch())) == rule
+  expect broken_rule("ann", db => db.surveys.put("due", new_survey(:open(none)))) == rule
+}
+
 test "each athlete answers once, while the survey is open" {
   rule = "each athlete answers once, while the survey is open"
   expect broken_rule("ann", db => force_answer(edit db, each("open", "answered"), "ann")) == ""
-  expect broken_rule("ann", db => force_answer(edit db, each("draft", "closed"), "ann")) == rule
+  expect broken_rule("ann", db => force_answer(edit db, each("draft", "closed", "due"), "ann"))
+    == rule
   expect broken_rule("ann", db => force_answer(edit db, "open", "bo")) == rule
   expect broken_rule("bo", db => db.receipts.remove(("answered", "bo"))) == rule
   for user in ["kim", "wes", "mal"] {
@@ -131,7 +141,8 @@ test "the odds and the questions can't change after the first answer" {
 
 test "a closed survey never reopens or changes" {
   rule = "a closed survey never reopens or changes"
-  expect broken_rule("kim", db => db.surveys.put("closed", new_survey(each(:open, :draft)))) == rule
+  expect broken_rule("kim", db => db.surveys.put("closed", new_survey(each(:open(none), :draft))))
+    == rule
   expect broken_rule("kim", db => change(edit db, "closed", it => { it.plan.title = "X" })) == rule
 }
 

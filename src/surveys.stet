@@ -4,6 +4,7 @@ import server/backend { Tx, User }
 import ../share/estimate { HeadCount }
 import ../share/plan { Plan }
 import ./access { Viewer }
+import ./closing
 import ./state { Stage, State, Survey }
 
 // A survey as one member of its team sees it.
@@ -50,7 +51,7 @@ export query list(user: User, db: State, team_id: Text) -> List<ShownSurvey> {
 // Gives the open surveys of all the user's teams.
 export query open_now(user: User, db: State) -> List<ShownSurvey> {
   joined = access.places(db, user).filter(place => place.standing != :waiting)
-  joined.flat_map(place => list(user, db, place.team_id)).filter(survey => survey.stage is :open)
+  joined.flat_map(place => list(user, db, place.team_id)).filter(survey => survey.stage is :open(_))
 }
 
 export query one(user: User, db: State, id: Text) -> ShownSurvey {
@@ -75,11 +76,19 @@ export mutation update(user: User, edit db: State, id: Text, change: Edit<Plan>)
 }
 
 // With `seen`, a coach can't open questions that another has just rewritten.
-export mutation open(user: User, edit db: State, id: Text, seen: Seen<Plan>) {
+export mutation open(
+  user: User,
+  edit db: State,
+  edit tx: Tx,
+  id: Text,
+  seen: Seen<Plan>,
+  deadline: Moment? = none,
+) {
   var survey = access.survey_to_run(db, user, id)
   if survey.stage is not :draft { fail calls.invalid("This survey has already been opened.") }
   seen.check_unchanged(survey.plan)
-  survey.stage = :open
+  closing.check_deadline(deadline, tx.now)
+  survey.stage = :open(deadline)
   db.surveys.put(id, survey)
 }
 

@@ -8,7 +8,9 @@ import ../../share/plan { Plan }
 import ../../src/closing
 import ../../src/surveys { ShownSurvey }
 import ./copy_link { CopyLink }
+import ./deadline_dialog { DeadlineButton }
 import ./die_views { DieLegend }
+import ./layout { Field }
 
 pub view CoachButtons(survey: ShownSurvey) {
   live decision = calls.deciding_on(survey.plan)
@@ -37,14 +39,15 @@ pub view DraftView(survey: ShownSurvey) {
       <h2>"Ready to ask?"</h2>
       <p>"Only coaches see a draft. Once it's open, you can edit it until the first answer."</p>
     </hgroup>
-    <form class="row" on.submit={await Server.surveys.open(survey.id, @decision.seen)}>
+    <form class="opening" on.submit={await Server.surveys.open(survey.id, @decision.seen, form)}>
+      <Field label="Closing time (optional)" name="deadline" type="datetime-local"/>
       <button class="primary">"Open to athletes"</button>
     </form>
   </div>
   <PlanPreview plan={survey.plan}/>
 }
 
-pub view OpenView(survey: ShownSurvey) {
+pub view OpenView(survey: ShownSurvey, deadline: Moment?) {
   <div class="card stack turnout">
     <hgroup>
       <h2>{survey.answer_count.with_noun("answer", "answers")}</h2>
@@ -60,6 +63,7 @@ pub view OpenView(survey: ShownSurvey) {
     <Seats taken={survey.answer_count} total={survey.athlete_count}/>
     <div class="row">
       <CopyLink path="/surveys/{survey.id}"/>
+      <DeadlineButton id={survey.id} deadline={deadline}/>
       <CloseButton survey={survey}/>
     </div>
   </div>

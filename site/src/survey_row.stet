@@ -25,15 +25,16 @@ pub view SurveyRow(survey: ShownSurvey, names_team: Bool = false) {
 pub view StageBadge(survey: ShownSurvey) {
   match survey.stage {
     :draft => <span class="badge">"Draft"</span>
-    :open if survey.is_coach => <span class="badge success">"Open"</span>
-    :open if survey.has_answered => <span class="badge success">"Answered"</span>
-    :open => <span class="badge warning">"Needs your answer"</span>
+    :open(_) if survey.is_coach => <span class="badge success">"Open"</span>
+    :open(_) if survey.has_answered => <span class="badge success">"Answered"</span>
+    :open(_) => <span class="badge warning">"Needs your answer"</span>
     :closed(outcome) if outcome.estimates.is_empty() => <span class="badge">"No estimate"</span>
     :closed(_) => <span class="badge primary">"Results"</span>
   }
 }
 
 pub view Timing(stage: Stage) {
+  if stage is :open(some(deadline)) { <span>"Closes {locale.date_time(deadline)}"</span> }
   if stage is :closed(outcome) {
     <span>"Closed {locale.moment_date(outcome.closed_at)}"</span>
   }

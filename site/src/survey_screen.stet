@@ -20,8 +20,8 @@ view SurveyScreen(id: Text) at "/surveys/{id}" in Shell {
   </header>
   match @survey.stage {
     :draft => <DraftView survey={@survey}/>
-    :open if @survey.is_coach => <OpenView survey={@survey}/>
-    :open => <AnswerFlow survey={@survey}/>
+    :open(deadline) if @survey.is_coach => <OpenView survey={@survey} deadline={deadline}/>
+    :open(_) => <AnswerFlow survey={@survey}/>
     :closed(outcome) => <Results survey={@survey} outcome={outcome}/>
   }
 }
