@@ -48,3 +48,5 @@ The brief is silent on these. Each says what the app does for now.
 - An answer still counts after its athlete has left the team.
 - A survey may have a closing time. A coach can move that until it has passed.
 - A team can be deleted once it has no surveys, and nobody but its last coach.
+- A result is shown beside up to four earlier ones from its team, if they asked the same words. It's
+  only called higher or lower than the last if their ranges don't overlap.

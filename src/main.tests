@@ -2,7 +2,7 @@
 import server/scenarios
 
 import ./account { joined }            // so that stet eval has it
-import ./club { new_club, plan_with }  // so that stet eval has it
+import ./club { answer_together, new_club, plan_with }  // so that stet eval has it
 
 // Starts the server and runs a scene. Put any settings that the server needs here, as in "LIMIT=5".
 pub fn play(scene: fn()) {

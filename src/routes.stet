@@ -5,6 +5,7 @@ import ./account
 import ./account_mail
 import ./answers
 import ./closing
+import ./history
 import ./people
 import ./reset
 import ./roster
@@ -27,6 +28,7 @@ pub fn add(edit router: backend.Router) {
   // guess from their hash.
   router.with(http.Options { sensitive: true }, group => answers.add_routes(edit group))
   closing.add_routes(edit router)
+  history.add_routes(edit router)
   people.add_routes(edit router)
   reset.add_routes(edit router)
   roster.add_routes(edit router)

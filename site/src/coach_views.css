@@ -3,3 +3,5 @@
 .seat { width: 1.5rem; height: 1.5rem; border: 2px solid var(--input); border-radius: 0.4rem; transition: background 0.3s }
 .seat.taken { border-color: var(--primary); background: var(--primary) }
 .opening { display: grid; justify-items: start }
+
+@media print { .coach-buttons { display: none } }

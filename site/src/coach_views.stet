@@ -1,4 +1,4 @@
-// What a coach sees of a survey that hasn't closed.
+// The parts of a survey's screen that are only for coaches.
 import calls
 import icons { Icon }
 import router
@@ -23,8 +23,19 @@ pub view CoachButtons(survey: ShownSurvey) {
     }
   }
 
-  <div class="row">
-    <button class="ghost" on.click={await delete()}><Icon name={icons.trash_2}/>"Delete"</button>
+  fn ask_again() {
+    id = await Server.surveys.create(survey.team_id, survey.plan)
+    router.push("/surveys/{id}")
+  }
+
+  <div class="row coach-buttons">
+    if survey.answer_count == 0 {
+      <button class="ghost" on.click={await delete()}><Icon name={icons.trash_2}/>"Delete"</button>
+    }
+    if survey.stage is :closed(_) {
+      <button class="ghost" on.click={Window.print()}><Icon name={icons.printer}/>"Print"</button>
+      <button on.click={await ask_again()}><Icon name={icons.repeat}/>"Ask again"</button>
+    }
     if survey.why_locked is none {
       <a class="button" href="/surveys/{survey.id}/edit"><Icon name={icons.pencil}/>"Edit"</a>
     }

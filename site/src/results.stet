@@ -3,13 +3,15 @@ import icons { Icon }
 import ../../share/die { Die }
 import ../../share/estimate { Estimate, smallest_group }
 import ../../share/plan { Question }
+import ../../src/history { PastResult }
 import ../../src/state { Outcome }
 import ../../src/surveys { ShownSurvey }
 import ./die_views { DieLegend }
+import ./earlier_results { EarlierResults }
 import ./layout { Notice }
 import ./range_bar { RangeBar, Scale }
 
-pub view Results(survey: ShownSurvey, outcome: Outcome) {
+pub view Results(survey: ShownSurvey, outcome: Outcome, earlier: List<List<PastResult>>) {
   if outcome.estimates.is_empty() {
     <Notice icon={icons.shield} title="Too few answers for an estimate">
       <p>
@@ -25,12 +27,14 @@ pub view Results(survey: ShownSurvey, outcome: Outcome) {
     "rates among them, with the dice's forced answers taken away."
   </p>
   for i, question in survey.plan.questions {
-    <QuestionResult question={question} found={outcome.estimates[i]} size={survey.answer_count}/>
+    <QuestionResult question={question} found={outcome.estimates[i]} size={survey.answer_count}>
+      <EarlierResults found={outcome.estimates[i]} earlier={earlier.get(i) else []}/>
+    </QuestionResult>
   }
   <Method die={survey.plan.die} size={survey.answer_count}/>
 }
 
-view QuestionResult(question: Question, found: Estimate, size: Int) {
+view QuestionResult(question: Question, found: Estimate, size: Int, children: view()) {
   live fewest = (found.low * size).ceil_div(100)
   live most = found.high * size / 100
 
@@ -51,6 +55,7 @@ view QuestionResult(question: Question, found: Estimate, size: Int) {
         </p>
       }
     </div>
+    children()
   </article>
 }
 

@@ -1,4 +1,5 @@
 // One survey. What it shows depends on the survey's stage, and on who is looking.
+import ../../src/history
 import ../../src/surveys
 import ./answer_flow { AnswerFlow }
 import ./coach_views { CoachButtons, DraftView, OpenView }
@@ -8,6 +9,7 @@ import ./survey_row { StageBadge, Timing }
 
 view SurveyScreen(id: Text) at "/surveys/{id}" in Shell {
   live survey = await Server.surveys.one(id)
+  live earlier = await Server.history.earlier(id)
 
   <title>{@survey.plan.title}</title>
   <BackLink href="/teams/{@survey.team_id}">{@survey.team_name}</BackLink>
@@ -16,12 +18,12 @@ view SurveyScreen(id: Text) at "/surveys/{id}" in Shell {
       <h1>{@survey.plan.title}</h1>
       <p class="row"><StageBadge survey={@survey}/><Timing stage={@survey.stage}/></p>
     </hgroup>
-    if @survey.is_coach and @survey.answer_count == 0 { <CoachButtons survey={@survey}/> }
+    if @survey.is_coach { <CoachButtons survey={@survey}/> }
   </header>
   match @survey.stage {
     :draft => <DraftView survey={@survey}/>
     :open(deadline) if @survey.is_coach => <OpenView survey={@survey} deadline={deadline}/>
     :open(_) => <AnswerFlow survey={@survey}/>
-    :closed(outcome) => <Results survey={@survey} outcome={outcome}/>
+    :closed(outcome) => <Results survey={@survey} outcome={outcome} earlier={@earlier}/>
   }
 }

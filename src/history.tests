@@ -1,0 +1,58 @@
+import test_tabs { css, wait }
+import server/scenarios { TestClient }
+import ../share/plan { Plan }
+import ./club { Club, answer_together, new_club, plan_with }
+import ./main { play }
+import ./closing
+import ./surveys
+
+with scenarios, test_tabs
+
+// Returns the id of a survey that has closed, a day after the one before.
+fn run_survey(club: Club, athletes: [TestClient], asked: Plan, yes_counts: [Int]) -> Text {
+  wait(24h)
+  id = club.add_open_survey(asked)
+  answer_together(athletes, id, asked, yes_counts)
+  club.coach.send(Server.closing.close(id))
+  id
+}
+
+test "a result is set beside the earlier ones for the same question, wherever that came" {
+  play(() => {
+    club = new_club()
+    athletes = club.add_athletes(24)
+    first = run_survey(club, athletes, plan_with(["Hurt?", "Tired?", "Ill?"]), [12, 4, 12])
+    _ = run_survey(club, athletes, plan_with(["Ill?", "hurt?"]), [10, 20])
+    _ = run_survey(club, athletes[..9], plan_with(["Hurt?"]), [9])
+    last =
+      run_survey(club, athletes, plan_with(["Hurt?", "Tired?", "Ill?", "Cold?"]), [6, 18, 12, 0])
+
+    // With the usual die, the rate is the yeses less 4, out of 16.
+    tab = athletes[0].open_tab("/surveys/{last}")
+    expect tab.texts(css(".rate strong")) == ["13%", "88%", "50%", "0%"]
+    expect tab.texts(css(".past")) == [
+      "Mar 3, 2027 100%", "Mar 2, 2027 50%", "Mar 2, 2027 0%", "Mar 3, 2027 38%", "Mar 2, 2027 50%",
+    ]
+    expect tab.texts(css(".trend")) == [
+      "Lower than last time, by more than the dice would explain.",
+      "Higher than last time, by more than the dice would explain.",
+      "The range overlaps last time's, so any difference may be just the dice.",
+    ]
+    expect not tab.is_visible("Ask again")
+
+    tab.visit("/surveys/{first}")
+    expect tab.count(css(".past")) == 0
+  })
+}
+
+test "asking again starts a draft with the same questions and die" {
+  play(() => {
+    (club, asked) = (new_club(), plan_with(["Hurt?", "Tired?"]))
+    id = run_survey(club, [], asked, [])
+    tab = club.coach.open_tab("/surveys/{id}")
+    tab.click("Ask again")
+    listed = club.coach.send(Server.surveys.list(club.id))
+    expect listed.size == 2 and listed[0].stage is :draft and listed[0].plan == asked
+    expect tab.address() == "/surveys/{listed[0].id}"
+  })
+}
