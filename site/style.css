@@ -5,6 +5,7 @@
 
 :root { --radius: 0.75rem; --font-size: 1rem }
 
+body, .shell { background: var(--sidebar) }
 h1, h2, h3 { overflow-wrap: anywhere }
 .short-form { max-width: 28rem }
 .account-link { display: flex; align-items: center; gap: 0.5rem; color: inherit; text-decoration: none }

@@ -16,6 +16,10 @@ pub fn caller_email(tx: Tx) -> Text {
 
 export query my_name(user: User, db: State) -> Text { name_of(db, user.id) }
 
+export query name_if_signed_in(user: User?, db: State) -> Text? by anyone {
+  user.map(found => name_of(db, found.id))
+}
+
 export query is_staff(user: User) -> Bool { user.role >= Role.staff.rank() }
 export query is_admin(user: User) -> Bool { user.role >= Role.admin.rank() }
 

@@ -3,12 +3,13 @@ import ../../src/account
 import ./layout { Field, Shell }
 
 view AccountScreen() at "/account" in Shell {
+  live name = await Server.account.my_name()
   live is_staff = await Server.account.is_staff()
   var is_changed = false
 
   <title>"Your account"</title>
   <header>
-    <h1>"Your account"</h1>
+    <hgroup><h1>"Your account"</h1><p>{@name}</p></hgroup>
     if @is_staff { <a class="button" href="/people">"People"</a> }
   </header>
   <form

@@ -22,38 +22,42 @@ pub view Layout(children: view()) {
   if Server.session_ended { <title>"Sign in again"</title> }
 }
 
-// Goes around the screens that need an account.
+// Gives a screen the top bar, and keeps it up to date with what other people do.
 pub view Shell(children: view()) in Layout {
-  live name = await Server.account.my_name()
+  live name = await Server.account.name_if_signed_in()
 
   task live { await Server.follow_changes() }
 
   <div class="shell">
     <header>
-      <Brand/>
+      <a class="brand" href="/"><Icon name={icons.dices}/>"Dice Survey"</a>
       <nav>
         <a href="/" aria-current={if router.segments().is_empty() { "page" }}>
           <Icon name={icons.house}/>"Home"
         </a>
-      </nav>
-      <div class="row">
-        <a class="account-link" href="/account" aria-label="Your account">
-          <Avatar name={@name}/><span class="wide-only">{@name}</span>
+        <a
+          href="/how-it-works"
+          aria-current={if router.segments().first() == "how-it-works" { "page" }}
+        >
+          <Icon name={icons.lightbulb}/>"How it works"
         </a>
-        <button class="ghost small" on.click={Server.sign_out("/")}>"Sign out"</button>
-      </div>
+      </nav>
+      if @name is some(name) {
+        <div class="row">
+          <a class="account-link" href="/account" aria-label="Your account">
+            <Avatar name={name}/><span class="wide-only">{name}</span>
+          </a>
+          <button class="ghost small" on.click={Server.sign_out("/")}>"Sign out"</button>
+        </div>
+      }
     </header>
     <main class="flow">children()</main>
   </div>
 }
 
-// Goes around the short screens that a visitor can reach.
+// Goes around the screens for choosing a password.
 pub view Plain(children: view()) in Layout {
   <main class="flow narrow">children()</main>
-}
-
-pub view Brand() {
-  <a class="brand" href="/"><Icon name={icons.dices}/>"Dice Survey"</a>
 }
 
 pub view BackLink(children: view(), ...a) {

@@ -1,0 +1,39 @@
+// Explains the method to anyone, signed in or not. Athletes only answer honestly if they trust it.
+import icons { Icon }
+import ../../share/die { usual_die }
+import ../../share/estimate { smallest_group }
+import ./demo { Demo }
+import ./die_views { DieLegend }
+import ./layout { Shell }
+
+view AboutScreen() at "/how-it-works" in Shell {
+  <title>"How it works"</title>
+  <header>
+    <hgroup>
+      <h1>"A yes is never a confession"</h1>
+      <p>
+        "Before each question you roll a real die in private. Your coach chooses what it says, such as:"
+      </p>
+    </hgroup>
+  </header>
+  <DieLegend die={usual_die}/>
+  <ul class="points">
+    <Point icon={icons.dices} title="The die is your alibi">
+      "Only you know what you rolled. Even someone who watched you press Yes couldn't tell whether it's true."
+    </Point>
+    <Point icon={icons.sigma} title="The luck evens out">
+      "Across a team, about one in six is forced to say yes, and one in six no. Take those away, and what's left gives the team's rate."
+    </Point>
+    <Point icon={icons.lock} title="Only the team's rate is shown">
+      "It comes after the survey closes, and only with {smallest_group} answers or more. The odds are locked from the first answer."
+    </Point>
+  </ul>
+  <Demo/>
+}
+
+view Point(icon: icons.Drawing, title: Str, children: view()) {
+  <li class="card">
+    <h2><Icon name={icon}/>{title}</h2>
+    <p class="muted">children()</p>
+  </li>
+}
