@@ -5,6 +5,7 @@ import ./account { join_by_form, joined }
 import ./club { new_club }
 import ./main { play }
 import ./teams
+import ./home
 
 with scenarios
 
@@ -84,7 +85,7 @@ test "a team is only deleted once its coach is alone" {
     expect club.coach.send(Server.teams.delete(club.id)) fails e and e.kind is :invalid
     wes.send(Server.roster.leave(club.id))
     club.coach.send(Server.teams.delete(club.id))
-    expect club.coach.send(Server.teams.mine()).is_empty()
+    expect club.coach.send(Server.home.overview()).teams.is_empty()
   })
 }
 

@@ -6,6 +6,7 @@ import ./account_mail
 import ./answers
 import ./closing
 import ./history
+import ./home
 import ./people
 import ./reset
 import ./roster
@@ -29,6 +30,7 @@ pub fn add(edit router: backend.Router) {
   router.with(http.Options { sensitive: true }, group => answers.add_routes(edit group))
   closing.add_routes(edit router)
   history.add_routes(edit router)
+  home.add_routes(edit router)
   people.add_routes(edit router)
   reset.add_routes(edit router)
   roster.add_routes(edit router)

@@ -48,12 +48,6 @@ export query list(user: User, db: State, team_id: Text) -> List<ShownSurvey> {
   access.surveys(db, viewer).map(((id, survey)) => shown(db, viewer, id, survey))
 }
 
-// Gives the open surveys of all the user's teams.
-export query open_now(user: User, db: State) -> List<ShownSurvey> {
-  joined = access.places(db, user).filter(place => place.standing != :waiting)
-  joined.flat_map(place => list(user, db, place.team_id)).filter(survey => survey.stage is :open(_))
-}
-
 export query one(user: User, db: State, id: Text) -> ShownSurvey {
   survey = access.survey(db, user, id)
   shown(db, access.member(db, user, survey.team_id), id, survey)

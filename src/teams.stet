@@ -2,7 +2,7 @@
 import calls { Edit }
 import server/backend { Tx, User }
 import ../share/estimate { HeadCount }
-import ./access { Place }
+import ./access
 import ./account
 import ./state { Membership, State, Team }
 import ./team_code
@@ -12,15 +12,13 @@ pub type Standing = state.Standing
 
 // An athlete gets no code, and isn't told of anyone who is waiting.
 pub data TeamDetails {
-  id: Text,
+  key id: Text,
   name: TeamName,
   is_coach: Bool,
   code: Text?,
   athlete_count: HeadCount,
   waiting_count: Int,
 }
-
-export query mine(user: User, db: State) -> List<Place> { access.places(db, user) }
 
 export query details(user: User, db: State, id: Text) -> TeamDetails {
   viewer = access.member(db, user, id)

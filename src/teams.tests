@@ -2,6 +2,7 @@ import test_tabs { css, open_tab }
 import server/scenarios { anonymous, kill }
 import ./account { join_by_form, joined }
 import ./main { play }
+import ./home
 
 test "someone joins the site, starts a team, and is its coach" with scenarios, test_tabs {
   play(() => {
@@ -16,8 +17,8 @@ test "someone joins the site, starts a team, and is its coach" with scenarios, t
     tab.visit("/")
     expect tab.texts(css(".team-card h3")) == ["Otters"]
     expect tab.texts(css(".team-card .badge")) == ["Coach"]
-    expect joined("mal").send(Server.teams.mine()).is_empty()
-    expect anonymous().send(Server.teams.mine()) fails e and e.kind is :signed_out
+    expect joined("mal").send(Server.home.overview()).teams.is_empty()
+    expect anonymous().send(Server.home.overview()) fails e and e.kind is :signed_out
   })
 }
 
@@ -29,6 +30,6 @@ test "a team is started once, even if that's sent again after the server is kill
     kill()
     scenarios.start([])
     expect same_call.send(Server.teams.start("Otters")) == id
-    expect kim.send(Server.teams.mine()).size == 1
+    expect kim.send(Server.home.overview()).teams.size == 1
   })
 }

@@ -12,3 +12,5 @@ form { max-width: none }
 .choices button { height: 3.75rem; border: 2px solid var(--border); background: var(--card); font-size: 1.25rem; font-weight: 600 }
 .choices button:hover { background: var(--muted) }
 .choices button[aria-pressed=true] { border-color: var(--ring); background: var(--selected); color: var(--primary-text) }
+.choices strong { grid-column: 1 / -1 }
+footer { margin: 0; padding: 0; border: 0 }

@@ -108,6 +108,7 @@ view Questions(id: Text, plan: Plan) {
 // Both have the same color, so that an answer doesn't stand out from across a room.
 view YesOrNo(edit choice: Bool?) {
   <div class="choices" role="group" aria-labelledby="question">
+    <strong>"Your answer"</strong>
     <button type="button" aria-pressed={@choice == true} on.click={@choice = true}>"Yes"</button>
     <button type="button" aria-pressed={@choice == false} on.click={@choice = false}>"No"</button>
   </div>

@@ -1,110 +1,86 @@
-// The first screen, which lists a person's open surveys and their teams.
+// The first screen, which has a person's open surveys, their latest results and their teams.
 import icons { Icon }
-import router
-import widgets/dialog
 import ../../src/access { Place }
+import ../../src/home
 import ../../src/roster
-import ../../src/surveys
-import ../../src/teams { Standing }
-import ./layout { Field, Shell, StandingBadge }
+import ../../src/surveys { ShownSurvey }
+import ../../src/teams { TeamDetails }
+import ./layout { Notice, Shell, StandingBadge }
 import ./survey_row { SurveyRow }
+import ./team_dialogs { JoinTeamDialog, StartTeamDialog }
 
 view HomeScreen() at "/" in Shell {
-  live my_teams = await Server.teams.mine()
-  live open_surveys = await Server.surveys.open_now()
+  live overview = await Server.home.overview()
+
+  <title>"Dice Survey"</title>
+  <h1 class="sr-only">"Home"</h1>
+  if @overview.teams.is_empty() and @overview.requests.is_empty() {
+    <Notice icon={icons.users} title="You aren't on a team yet">
+      <p>"If you're an athlete, join with the code from your coach. If you coach, start a team."</p>
+      <TeamButtons/>
+    </Notice>
+    return
+  }
+
+  <SurveyGroup title="Open now" listed={@overview.open}/>
+  <SurveyGroup title="Latest results" listed={@overview.latest_results}/>
+  <div class="group">
+    <header><h2>"Your teams"</h2><TeamButtons/></header>
+    <ul class="cards">
+      for team in @overview.teams { <TeamCard team={team}/> }
+      for place in @overview.requests { <RequestCard place={place}/> }
+    </ul>
+  </div>
+}
+
+view SurveyGroup(title: Str, listed: List<ShownSurvey>) {
+  if listed.is_empty() { return }
+
+  <div class="group">
+    <h2>{title}</h2>
+    <ul class="survey-rows">
+      for survey in listed { <SurveyRow survey={survey} names_team/> }
+    </ul>
+  </div>
+}
+
+view TeamButtons() {
   var is_joining = false
   var is_starting = false
 
-  <title>"Your teams"</title>
-  if not @open_surveys.is_empty() {
-    <header><h1>"Open now"</h1></header>
-    <ul class="survey-rows">
-      for survey in @open_surveys { <SurveyRow survey={survey} names_team/> }
-    </ul>
-  }
-  <header>
-    <h1>"Your teams"</h1>
+  <div class="row">
     <button on.click={@is_joining = true}><Icon name={icons.users}/>"Join a team"</button>
     <button on.click={@is_starting = true}><Icon name={icons.plus}/>"Start a team"</button>
-  </header>
-  if @my_teams.is_empty() {
-    <p class="empty">
-      "You aren't on a team yet. Athletes join with a code, and coaches start their own."
-    </p>
-  }
-  <ul class="cards">
-    for place in @my_teams {
-      <TeamCard place={place} standing={place.standing else :waiting}/>
-    }
-  </ul>
+  </div>
   if @is_joining { <JoinTeamDialog on.close={@is_joining = false}/> }
   if @is_starting { <StartTeamDialog on.close={@is_starting = false}/> }
 }
 
-view TeamCard(place: Place, standing: Standing) {
+view TeamCard(team: TeamDetails) {
   <li class="card team-card">
-    if standing is :waiting {
-      <h3>{place.team_name}</h3>
-    } else {
-      <h3><a href="/teams/{place.team_id}">{place.team_name}</a></h3>
-    }
+    <h3><a href="/teams/{team.id}">{team.name}</a></h3>
+    <p class="muted">{team.athlete_count.with_noun("athlete", "athletes")}</p>
     <div class="row">
-      <StandingBadge standing={standing}/>
-      if standing is :waiting {
-        <button
-          class="link end"
-          aria-label="Withdraw from {place.team_name}"
-          on.click={await Server.roster.leave(place.team_id)}
-        >
-          "Withdraw"
-        </button>
+      <StandingBadge standing={if team.is_coach { :coach } else { :athlete }}/>
+      if team.waiting_count > 0 {
+        <span class="badge warning">"{team.waiting_count} waiting"</span>
       }
     </div>
   </li>
 }
 
-view JoinTeamDialog(on.close) {
-  // Asking first means that a wrong code is explained here, where it can be corrected.
-  fn look_up(code: Text) {
-    _ = await Server.roster.invitation(code)
-    router.push("/join/{code}")
-  }
-
-  <dialog.Dialog aria-label="Join a team" on.close={on.close()}>
-    <form on.submit={await look_up(form)}>
-      <h2>"Join a team"</h2>
-      <p class="muted">"Your coach has the team's code."</p>
-      <Field
-        label="Team code"
-        name="code"
-        placeholder="K7MQ-2XRD"
-        required
-        autofocus
-        autocomplete="off"
-      />
-      <footer>
-        <button type="button" on.click={on.close()}>"Cancel"</button>
-        <button class="primary">"Find team"</button>
-      </footer>
-    </form>
-  </dialog.Dialog>
-}
-
-view StartTeamDialog(on.close) {
-  <dialog.Dialog aria-label="Start a team" on.close={on.close()}>
-    <form
-      on.submit={
-        id = await Server.teams.start(form)
-        router.push("/teams/{id}/people")
-      }
-    >
-      <h2>"Start a team"</h2>
-      <p class="muted">"You'll be its coach, and get a link to send to your athletes."</p>
-      <Field label="Team name" name="name" required autofocus autocomplete="off"/>
-      <footer>
-        <button type="button" on.click={on.close()}>"Cancel"</button>
-        <button class="primary">"Create team"</button>
-      </footer>
-    </form>
-  </dialog.Dialog>
+view RequestCard(place: Place) {
+  <li class="card team-card">
+    <h3>{place.team_name}</h3>
+    <div class="row">
+      <StandingBadge standing={:waiting}/>
+      <button
+        class="link end"
+        aria-label="Withdraw from {place.team_name}"
+        on.click={await Server.roster.leave(place.team_id)}
+      >
+        "Withdraw"
+      </button>
+    </div>
+  </li>
 }

@@ -1,0 +1,38 @@
+// What a person's first screen shows, from all their teams.
+import server/backend { User }
+import ./access { Place }
+import ./state { State }
+import ./surveys { ShownSurvey }
+import ./teams { TeamDetails }
+
+pub data Overview {
+  open: List<ShownSurvey> = [],
+  latest_results: List<ShownSurvey> = [],  // at most one for each team
+  teams: List<TeamDetails> = [],
+  requests: List<Place> = [],  // the teams that haven't let them in yet
+}
+
+export query overview(user: User, db: State) -> Overview {
+  var found = Overview {}
+  for place in access.places(db, user) {
+    if place.standing == :waiting {
+      found.requests.push(place)
+      continue
+    }
+
+    listed = surveys.list(user, db, place.team_id)
+    found.teams.push(teams.details(user, db, place.team_id))
+    found.open += listed.filter(survey => survey.stage is :open(_))
+    with_results = listed.filter(survey => published_at(survey) is not none)
+    if with_results.max_by(survey => published_at(survey) else never) is some(latest) {
+      found.latest_results.push(latest)
+    }
+  }
+
+  found
+}
+
+fn published_at(survey: ShownSurvey) -> Moment? {
+  :closed(outcome) = survey.stage else return none
+  if outcome.estimates.is_empty() { none } else { outcome.closed_at }
+}

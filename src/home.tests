@@ -1,0 +1,37 @@
+import test_tabs { css }
+import server/scenarios
+import ./club { Club, answer_together, new_club, plan_with }
+import ./main { play }
+import ./closing
+
+with scenarios, test_tabs
+
+test "the home screen has each team's open surveys, latest result and people who are waiting" {
+  play(() => {
+    club = new_club()
+    athletes = club.add_athletes(10)
+    _ = club.add_newcomer("wes")
+    ids = ["Spring", "Summer", "Small", "Autumn"].map(title => {
+      asked = plan_with(["Hurt?"], title: title)
+      id = club.add_open_survey(asked)
+      answer_together(athletes[..if title == "Small" { 3 } else { 10 }], id, asked, [5])
+      id
+    })
+
+    // Spring is the last to close with an estimate, though it was the first to open.
+    for index in [1, 0, 2] { club.coach.send(Server.closing.close(ids[index])) }
+    seals = Club { id: club.coach.send(Server.teams.start("Seals")), coach: club.coach }
+    _ = seals.add_open_survey(plan_with(["Cold?"], title: "Winter"))
+
+    coach = club.coach.open_tab("/")
+    expect coach.texts(css(".survey-row h3")) == ["Autumn", "Winter", "Spring"]
+    expect coach.texts(css(".team-card p")) == ["10 athletes", "0 athletes"]
+    expect coach.texts(css(".team-card .badge")) == ["Coach", "1 waiting", "Coach"]
+
+    athlete = athletes[0].open_tab("/")
+    expect athlete.texts(css(".survey-row h3")) == ["Autumn", "Spring"]
+    expect athlete.texts(css(".survey-row .facts span"))[..3]
+      == ["Otters", "1 question", "10 answers"]
+    expect athlete.texts(css(".team-card .badge")) == ["Athlete"]
+  })
+}
