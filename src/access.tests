@@ -1,5 +1,7 @@
 import calls { Seen }
+import time
 import server/access_test { Customer }
+import server/request_search
 import server/scenarios { anonymous }
 import server/two_worlds
 import ./account { joined, signed_in }
@@ -8,6 +10,7 @@ import ./main { play }
 import ./people { invited }
 import ./state { Standing }
 import ./roster
+import ./surveys
 
 // This fails if a user can see or change what's another's, or use what's only for staff.
 // It finds each export by itself. What the app is meant to share is listed here.
@@ -41,6 +44,12 @@ test "only staff can tell what a member's email address is" with scenarios {
   })
 }
 
+// This sends thousands of made-up requests, moves the clock and restarts the server.
+test "no request breaks a rule or causes a panic" (seed: request_search.Seed) with scenarios {
+  set_time_limit(5m)
+  request_search.run(play, seed, set_up_users)
+}
+
 // List what a lower role may use after `except`, so that a route that's added later is refused too.
 const only_for_admins = """
   /_calls/people/* except /_calls/people/list /_calls/people/invite /_calls/people/withdraw
@@ -53,9 +62,8 @@ fn set_up_users(name: Str) -> Customer {
   (club, admin) = (new_club(name, name), signed_in("admin"))
   (athlete, dropped) = (club.add_athlete("ann-{name}"), club.add_athlete("dropped-{name}"))
   _ = club.add_draft(plan_with(["Is {name} tired?"], title: "A draft for {name}"))
-  asked = plan_with(["Is {name} hurt?"], title: "A survey for {name}")
+  asked = plan_with(["Is {name} hurt?", "Is {name} ill?"], title: "A survey for {name}")
   _ = club.add_open_survey(asked)
-  dropped.send(answer(club.add_open_survey(asked), asked, [true]))
   admin.send(Server.people.invite(name, "invited-{name}@example.com", :member))
   dropping = Server.roster.remove(club.id, club.id_of("dropped-{name}"), Seen.of(Standing.athlete))
 
@@ -63,6 +71,11 @@ fn set_up_users(name: Str) -> Customer {
   expect signed_out.post("/_calls/sign_out", "").status() == 204
   ((clerk, _), (leaver, leaver_id)) =
     (invited("clerk-{name}", :staff), invited("left-{name}", :staff))
+
+  // These only work once, so they come after everyone who should be refused them.
+  timed = club.add_draft(asked)
+  club.coach.send(Server.surveys.open(timed, Seen.of(asked), time.parse("2028-03-01T09:00:00Z")))
+  athlete.send(answer(timed, asked, [false, true]))
   Customer {
     people: [copy club.coach, athlete],
     staff: [copy admin, copy clerk],

@@ -121,6 +121,10 @@ pub const store_options: saved_state.Options = saved_state.Options {
     names: :confirmed_emails,
     top_role: Role.admin.rank(),  // so that an admin who leaves can be removed by another
   },
+
+  // Until they're erased, the store's files have each version of a tally, beside the receipt that
+  // was saved with it.
+  erase_within: 15m,
 }
 
 pub State is saved_state.Stored {
