@@ -1,5 +1,6 @@
 // A made-up team that shows the method at work. It has nothing to do with any real survey.
 import icons { Icon }
+import random
 import ../../share/die { Face, usual_die }
 import ../../share/estimate { Percent, estimate, smallest_group }
 import ./die_views { DieFace }
@@ -19,12 +20,17 @@ fn Athlete.says_yes(self) -> Bool {
   }
 }
 
-fn roll_for_everyone() -> List<Int> { List.filled_by(60, _ => Random.below(6) + 1) }
+// The rolls come from a seed, so that the server and the browser draw the same first screen.
+fn roll_dice(seed: u64, count: Size) -> List<Int> {
+  var dice = random.new(seed)
+  List.filled_by(count, _ => dice.below(6) + 1)
+}
 
 pub view Demo() {
   var size: TeamSize = 30
   var wanted_rate: Percent = 40
-  var rolls = roll_for_everyone()
+  var seed: u64 = 1
+  live rolls = roll_dice(@seed, @size)
   live injured_count = (@size * @wanted_rate + 50) / 100
   live team =
     List.filled_by(@size, i => Athlete { is_injured: i < @injured_count, roll: @rolls[i] })
@@ -50,7 +56,7 @@ pub view Demo() {
           value={edit @wanted_rate}
         />
       </label>
-      <button class="primary" on.click={@rolls = roll_for_everyone()}>
+      <button class="primary" on.click={@seed += 1}>
         <Icon name={icons.dices}/>"Roll again"
       </button>
     </div>
