@@ -1,4 +1,4 @@
-import calls { Seen }
+import calls { Edit, Seen }
 import time
 import server/access_test { Customer }
 import server/request_search
@@ -73,6 +73,9 @@ fn set_up_users(name: Str) -> Customer {
     (invited("clerk-{name}", :staff), invited("left-{name}", :staff))
 
   // These only work once, so they come after everyone who should be refused them.
+  (scrapped, reworded) = (club.add_draft(asked), plan_with(["Is {name} cold?"]))
+  _ = club.coach.send(Server.surveys.update(scrapped, Edit.of(asked, reworded)))
+  club.coach.send(Server.surveys.delete(scrapped, Seen.of(reworded)))
   timed = club.add_draft(asked)
   club.coach.send(Server.surveys.open(timed, Seen.of(asked), time.parse("2028-03-01T09:00:00Z")))
   athlete.send(answer(timed, asked, [false, true]))

@@ -1,17 +1,13 @@
 // Scenes in which athletes answer on the page.
 import calls { Edit }
-import test_tabs { BrowserTab, becomes_true, css, wait }
+import test_tabs { TabStorageArea, becomes_true, css, wait }
 import server/scenarios
 import ../share/die { Die }
-import ./club { answer, new_club, plan_with }
+import ./club { answer, click_through, new_club, plan_with }
 import ./main { play }
 import ./surveys
 
 with scenarios, test_tabs
-
-pub fn click_through(tab: BrowserTab, steps: [Str]) {
-  for step in steps { tab.click(step) }
-}
 
 const thanks = "Thank you. Your answers are in."
 
@@ -41,11 +37,12 @@ test "an athlete goes from the home screen through each question, and is never a
   })
 }
 
-test "answers that weren't sent are gone after a reload" {
+test "answers aren't stored on the device, so a reload loses them" {
   play(() => {
     club = new_club()
     tab = club.add_athlete("ann").open_tab("/surveys/{club.add_open_survey(plan_with(["Hurt?"]))}")
     click_through(tab, ["I have a die", "Yes"])
+    for area in TabStorageArea.all { expect tab.stored_keys(area).is_empty() }
     tab.reload()
     tab.click("I have a die")
     expect tab.count(css("[aria-pressed=true]")) == 0
@@ -96,7 +93,8 @@ test "a coach watches the count rise, and can no longer edit or delete" {
     expect tab.is_visible("1 more is needed for an estimate. The team has 12 athletes.")
     expect tab.count(css(".seat.taken")) == 9 and tab.count(css(".seat")) == 12
     expect not tab.is_visible("Edit") and not tab.is_visible("Delete")
-    expect editor.is_visible("Someone has answered, so the questions and the odds are locked.")
+    locked = "Someone has answered, so the questions and the odds are locked."
+    expect tab.is_visible(locked) and editor.is_visible(locked) and editor.count(css("form")) == 0
 
     athletes[9].send(answer(id, asked, [true]))
     enough = "That's enough for an estimate, and more will narrow it. The team has 12 athletes."

@@ -1,5 +1,6 @@
 // Helpers that set up a team for a scene.
 import calls { ExportCall, Seen }
+import test_tabs { BrowserTab }
 import server/scenarios { TestClient }
 import ../share/die { Die, usual_die }
 import ../share/plan { Plan, Question }
@@ -69,4 +70,8 @@ pub fn answer_together(athletes: [TestClient], id: Str, plan: Plan, yes_counts: 
   for i, athlete in athletes {
     athlete.send(answer(id, plan, yes_counts.map(count => i < count)))
   }
+}
+
+pub fn click_through(tab: BrowserTab, steps: [Str]) {
+  for step in steps { tab.click(step) }
 }

@@ -32,6 +32,9 @@ test "a survey closes by itself at the time that its coach last chose, in their 
 
     answer_together(athletes, id, asked, [5])
     tab.click("Change closing time")
+    tab.type("Closing time (optional)", "2027-03-01T09:30")
+    tab.click("Save")
+    expect tab.has_text(css("dialog"), "Choose a time that hasn't passed.")
     tab.type("Closing time (optional)", "2027-03-01T12:00")
     tab.click("Save")
     expect tab.has_text(css("main > header"), "Closes Mar 1, 2027, 12:00")

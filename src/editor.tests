@@ -2,7 +2,7 @@
 import test_tabs { becomes_true, css }
 import server/scenarios
 import ../share/die { Die }
-import ./club { new_club, plan_with }
+import ./club { click_through, new_club, plan_with }
 import ./main { play }
 import ./surveys
 
@@ -83,12 +83,12 @@ test "a coach opens one draft and deletes another, and an athlete sees only the 
     expect tab.is_visible("Invite 9 more athletes.") and tab.is_visible("1 waiting")
     expect tab.texts(css(".survey-row h3")) == ["Summer", "Spring"]
 
-    for step in ["Spring", "Open to athletes", "Otters"] { tab.click(step) }
+    click_through(tab, ["Spring", "Open to athletes", "Otters"])
     expect tab.texts(css(".survey-row .badge")) == ["Draft", "Open"]
     expect becomes_true(2s, () => ann.texts(css(".survey-row h3")) == ["Spring"])
     expect not ann.is_visible("New survey") and not ann.received_text().contains("Summer")
 
-    for step in ["Summer", "Delete", css("dialog button", text: "Delete")] { tab.click(step) }
+    click_through(tab, ["Summer", "Delete", css("dialog button", text: "Delete")])
     expect tab.texts(css(".survey-row h3")) == ["Spring"]
   })
 }

@@ -2,8 +2,7 @@
 import test_tabs { becomes_true, css, wait }
 import server/scenarios
 import ../share/die { Die }
-import ./answering { click_through }
-import ./club { answer_together, new_club, plan_with }
+import ./club { answer_together, click_through, new_club, plan_with }
 import ./main { play }
 
 with scenarios, test_tabs

@@ -2,7 +2,7 @@ import tasks
 import test_tabs { becomes_true, css, open_tab, wait }
 import server/scenarios
 import ./account { join_by_form, joined }
-import ./club { new_club }
+import ./club { click_through, new_club }
 import ./main { play }
 import ./teams
 import ./home
@@ -139,13 +139,13 @@ test "a coach lets everyone in, promotes one, removes another, and hands over" w
     (ann, _) = (club.add_newcomer("ann"), club.add_newcomer("bo"))
     tab = club.coach.open_tab("/teams/{club.id}/people")
     tab.click("Let all 2 in")
-    for step in ["Options for ann", "Make a coach", "Make coach"] { tab.click(step) }
-    for step in ["Options for bo", "Remove from team", "Remove"] { tab.click(step) }
+    click_through(tab, ["Options for ann", "Make a coach", "Make coach"])
+    click_through(tab, ["Options for bo", "Remove from team", "Remove"])
     expect tab.texts(css(".roster .badge")) == ["Coach", "Coach"]
 
-    for step in ["Team options", "Rename team"] { tab.click(step) }
+    click_through(tab, ["Team options", "Rename team"])
     tab.type("Team name", "Sea Otters")
-    for step in ["Save", "Team options", "Leave team", "Leave"] { tab.click(step) }
+    click_through(tab, ["Save", "Team options", "Leave team", "Leave"])
     expect tab.address() == "/" and tab.count(css(".team-card")) == 0
     expect ann.send(Server.teams.details(club.id)).name == "Sea Otters"
   })

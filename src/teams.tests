@@ -1,8 +1,11 @@
-import test_tabs { css, open_tab }
+import calls { Seen }
+import test_tabs { becomes_true, css, open_tab }
 import server/scenarios { anonymous, kill }
 import ./account { join_by_form, joined }
 import ./main { play }
+import ./club { click_through, new_club, plan_with }
 import ./home
+import ./roster
 
 test "someone joins the site, starts a team, and is its coach" with scenarios, test_tabs {
   play(() => {
@@ -31,5 +34,27 @@ test "a team is started once, even if that's sent again after the server is kill
     scenarios.start([])
     expect same_call.send(Server.teams.start("Otters")) == id
     expect kim.send(Server.home.overview()).teams.size == 1
+  })
+}
+
+test "the only coach is told why they can't leave, and deletes the team" with scenarios, test_tabs {
+  play(() => {
+    club = new_club()
+    tab = club.coach.open_tab("/teams/{club.id}")
+    click_through(tab, ["Team options", "Leave team", "Leave"])
+    expect tab.has_text(css("body"), "A team needs a coach. Make someone else one first.")
+    click_through(tab, ["Team options", "Delete team", "Delete"])
+    expect tab.address() == "/" and tab.is_visible("You aren't on a team yet")
+  })
+}
+
+test "an athlete who is removed loses the screen that they had open" with scenarios, test_tabs {
+  play(() => {
+    club = new_club()
+    tab = club.add_athlete("ann").open_tab("/surveys/{club.add_open_survey(plan_with(["Hurt?"]))}")
+    click_through(tab, ["I have a die", "Yes"])
+    club.coach.send(Server.roster.remove(club.id, club.id_of("ann"), Seen.of(Standing.athlete)))
+    gone = "That doesn't exist, or it belongs to a team that you aren't on."
+    expect becomes_true(5s, () => tab.is_visible(gone)) and not tab.is_visible("Hurt?")
   })
 }

@@ -55,7 +55,7 @@ pub view DraftView(survey: ShownSurvey) {
       <button class="primary">"Open to athletes"</button>
     </form>
   </div>
-  <PlanPreview plan={survey.plan}/>
+  <PlanPreview plan={survey.plan} why_locked={survey.why_locked}/>
 }
 
 pub view OpenView(survey: ShownSurvey, deadline: Moment?) {
@@ -78,7 +78,7 @@ pub view OpenView(survey: ShownSurvey, deadline: Moment?) {
       <CloseButton survey={survey}/>
     </div>
   </div>
-  <PlanPreview plan={survey.plan}/>
+  <PlanPreview plan={survey.plan} why_locked={survey.why_locked}/>
 }
 
 view CloseButton(survey: ShownSurvey) {
@@ -116,9 +116,12 @@ view Seats(taken: Int, total: Int) {
   </div>
 }
 
-view PlanPreview(plan: Plan) {
+view PlanPreview(plan: Plan, why_locked: Text?) {
   <div class="card stack">
-    <h2>"What athletes are asked"</h2>
+    <hgroup>
+      <h2>"What athletes are asked"</h2>
+      if why_locked is some(reason) { <p class="row"><Icon name={icons.lock}/>{reason}</p> }
+    </hgroup>
     if not plan.note.is_blank() { <blockquote class="note">{plan.note}</blockquote> }
     <ol class="questions">
       for question in plan.questions { <li>{question.text}</li> }
