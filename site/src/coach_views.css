@@ -5,3 +5,4 @@
 .opening { display: grid; justify-items: start }
 
 @media print { .coach-buttons { display: none } }
+@media (max-width: 34rem) { .turnout > .row > :global(button) { flex: 1 1 auto } }

@@ -101,17 +101,19 @@ view RosterTable(team_id: Text, people: List<Teammate>, is_coach: Bool) {
 
   live table = data_table.table(people, person => person.id, @columns, default_sort: "name")
 
-  <data_table.Table table={@table} label="People" class="roster">
-    view cell(person, field) {
-      match field {
-        "name" => <span class="person"><Avatar name={person.name}/><span>{person.name}</span></span>
-        "standing" => <StandingBadge standing={person.standing}/>
-        "email" => "{person.email else ""}"
-        else => if not person.is_me { <PersonMenu team_id={team_id} person={person}/> }
+  <div class="card">
+    <data_table.Table table={@table} label="People" class="roster">
+      view cell(person, field) {
+        match field {
+          "name" => <span class="person"><Avatar name={person.name}/><span>{person.name}</span></span>
+          "standing" => <StandingBadge standing={person.standing}/>
+          "email" => "{person.email else ""}"
+          else => if not person.is_me { <PersonMenu team_id={team_id} person={person}/> }
+        }
       }
-    }
-  </data_table.Table>
-  if @table.page_count > 1 { <data_table.Footer table={@table}/> }
+    </data_table.Table>
+    if @table.page_count > 1 { <data_table.Footer table={@table}/> }
+  </div>
 }
 
 view PersonMenu(team_id: Text, person: Teammate) {

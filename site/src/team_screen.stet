@@ -12,7 +12,7 @@ view TeamScreen(team_id: Text) at "/teams/{team_id}" in TeamLayout {
 
   if @team.is_coach { <CoachBar team={@team}/> }
   if @listed.is_empty() {
-    <p class="empty">
+    <p class="card empty">
       if @team.is_coach {
         "There are no surveys yet. What would you ask, if nobody had to own up?"
       } else {
