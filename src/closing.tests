@@ -16,13 +16,14 @@ test "each question gets the estimate for its own yeses, under the survey's own 
     (club, asked) = (new_club(), plan_with(["Hurt?", "Tired?"], die: die))
     (athletes, id) = (club.add_athletes(25), club.add_open_survey(asked))
     answer_together(athletes[..24], id, asked, [12, 14])
-    athletes[0].send(Server.roster.leave(club.id))
+    for leaver in athletes[..2] { leaver.send(Server.roster.leave(club.id)) }
     kill()
     start([])
     club.coach.send(Server.closing.close(id))
 
     // Of 24 answers, 8 should be forced yeses and 12 truthful.
     expect athletes[24].send(Server.surveys.one(id)).stage is :closed(outcome)
+      and outcome.athlete_count == 24
       and outcome.estimates
         == [Estimate { low: 0, rate: 33, high: 67 }, Estimate { low: 8, rate: 50, high: 84 }]
   })

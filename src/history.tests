@@ -38,10 +38,24 @@ test "a result is set beside the earlier ones for the same question, wherever th
       "Higher than last time, by more than the dice would explain.",
       "The range overlaps last time's, so any difference may be just the dice.",
     ]
+    expect tab.name_of(css(".result:nth-of-type(2) .earlier .range-bar"))
+      == "0%, between 0% and 25%"
     expect not tab.is_visible("Ask again")
 
     tab.visit("/surveys/{first}")
     expect tab.count(css(".past")) == 0
+  })
+}
+
+test "only the last four results are set beside a new one" {
+  play(() => {
+    club = new_club()
+    athletes = club.add_athletes(12)
+    ids = List.filled_by(6, i => run_survey(club, athletes, plan_with(["Hurt?"]), [2 + i]))
+
+    // The rate is the yeses less 2, out of 8.
+    earlier = club.coach.send(Server.history.earlier(ids[5]))[0]
+    expect earlier.map(past => Int(past.found.rate)) == [50, 38, 25, 13]
   })
 }
 

@@ -32,3 +32,9 @@ fn trend(before: Estimate, now: Estimate) -> Str {
 
   "The range overlaps last time's, so any difference may be just the dice."
 }
+
+test "rates that are far apart aren't called different while their ranges touch" {
+  lower = Estimate { low: 0, rate: 20, high: 45 }
+  higher = Estimate { low: 45, rate: 70, high: 95 }
+  expect trend(lower, higher).contains("overlaps") and trend(higher, lower).contains("overlaps")
+}

@@ -79,3 +79,5 @@ view Method(die: Die, size: Int) {
 
 // How many of `size` rolls should land on so many faces, to the nearest whole roll.
 fn share_of(size: Int, face_count: Int) -> Int { (size * face_count + 3) / 6 }
+
+expect share_of(22, 1) == 4 and share_of(20, 1) == 3
