@@ -11,6 +11,8 @@ The brief is silent on these. Each says what the app does for now.
 4. **Who is a coach?** Whoever starts a team, and anyone whom its coaches make one.
 5. **Who sees the results?** The whole team, as athletes have a right to know what's said of them.
 6. **Can a survey with answers be deleted?** No, so a coach can't bury a result.
+7. **How is "each athlete" told from "each account"?** By the coach, who lets each one in. So a coach
+   could pad a team with accounts of their own, and only the die would then protect its athletes.
 
 ## Who may see and do what
 | Who | May see | May do |
@@ -25,7 +27,7 @@ The brief is silent on these. Each says what the app does for now.
 ## Rules that must always hold
 1. Each athlete answers a survey once, even if they leave the team and come back.
 2. Only a team's athletes answer its surveys, and only while those are open. Coaches never do.
-3. Nobody sees an individual's answers, not even that athlete once they're sent.
+3. The app shows nobody an individual's answers, not even that athlete once they're sent.
 4. Nobody is told who else has answered, only how many have.
 5. The roll is never asked for, and the app never rolls for an athlete.
 6. The odds can't change after the first answer, and nor can the questions.
@@ -36,7 +38,8 @@ The brief is silent on these. Each says what the app does for now.
 10. A survey with fewer than 10 answers gets no estimate.
 11. A published rate and its range lie between 0% and 100%, and the rate lies in the range.
 12. A result never shows that everyone gave the same answer, which would give away each of them.
-13. Only a team's coaches change the team, its members or its surveys. Anyone may leave.
+13. Only a team's coaches change the team, its members or its surveys. Anyone but its last coach
+    may leave.
 14. A team always has a coach.
 15. Nobody outside a team sees its people, its surveys or its results.
 
