@@ -105,7 +105,9 @@ view RosterTable(team_id: Text, people: List<Teammate>, is_coach: Bool) {
     <data_table.Table table={@table} label="People" class="roster">
       view cell(person, field) {
         match field {
-          "name" => <span class="person"><Avatar name={person.name}/><span>{person.name}</span></span>
+          "name" => <span class="person">
+            <Avatar name={person.name}/><span>{person.name}</span>
+          </span>
           "standing" => <StandingBadge standing={person.standing}/>
           "email" => "{person.email else ""}"
           else => if not person.is_me { <PersonMenu team_id={team_id} person={person}/> }
