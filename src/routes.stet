@@ -26,7 +26,7 @@ pub fn add(edit router: backend.Router) {
   account.add_routes(edit router)
 
   // Otherwise a hash of each request is saved with its caller, and a few yeses and noes are easy to
-  // guess from their hash.
+  // guess from their hash. traces.tests would notice.
   router.with(http.Options { sensitive: true }, group => answers.add_routes(edit group))
   closing.add_routes(edit router)
   history.add_routes(edit router)

@@ -1,0 +1,43 @@
+// What an answer leaves behind on the server, where whoever runs it could look.
+import sim
+import server/scenarios { server_log, stored_rows, wait }
+import ./club { answer, new_club, plan_with }
+import ./main { play }
+
+with scenarios
+
+// Plays a scene on a new server, and returns all that it logged and all the rows that it saved.
+// Each such run has the same clock and random numbers, so two differ only as their answers do.
+fn traces_of(anns: [Bool], bos: [Bool]) -> List<Text> {
+  traces = sim.in_own_run(() => {
+    var lines = List<Text>()
+    play(() => {
+      (club, asked) = (new_club(), plan_with(["Hurt?", "Tired?"]))
+      (ann, bo, id) = (club.add_athlete("ann"), club.add_athlete("bo"), club.add_open_survey(asked))
+      ann.send(answer(id, asked, anns))
+      bo.send(answer(id, asked, bos))
+
+      // A refused answer mustn't leave a trace either.
+      expect ann.send(answer(id, asked, anns)) fails e and e.kind is :invalid
+      expect club.coach.send(answer(id, asked, bos)) fails e and e.kind is :forbidden
+      wait(1m)
+      lines = server_log() + stored_rows().map(row => "{row.table}: {row.key} = {row.value}")
+    })
+
+    lines.join("\n").into_bytes()
+  })
+
+  traces.utf8_lossy().lines().map(line => Text(line))
+}
+
+test "nothing that's logged or saved depends on the answers, apart from their totals" {
+  original = traces_of([true, false], [false, true])
+  swapped = traces_of([false, true], [true, false])
+  unanimous = traces_of([true, true], [true, true])
+  expect original.any(line => line.contains("POST /_calls/answers/send"))
+  expect swapped == original
+
+  differences = unanimous.filter(line => not original.has(line))
+  expect unanimous.size == original.size
+  expect differences is [totals] and totals.starts_with("tallies: ") and totals.contains("[2,2]")
+}
