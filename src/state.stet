@@ -123,7 +123,7 @@ pub const store_options: saved_state.Options = saved_state.Options {
   },
 
   // Until they're erased, the store's files have each version of a tally, beside the receipt that
-  // was saved with it.
+  // was saved with it. README.md promises this time, and traces.tests searches the files after it.
   erase_within: 15m,
 }
 

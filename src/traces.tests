@@ -1,8 +1,9 @@
 // What an answer leaves behind on the server, where whoever runs it could look.
 import sim
-import server/scenarios { server_log, stored_rows, wait }
+import server/scenarios { count_files_containing, kill, server_log, start, stored_rows, wait }
 import ./club { answer, new_club, plan_with }
 import ./main { play }
+import ./closing
 
 with scenarios
 
@@ -40,4 +41,40 @@ test "nothing that's logged or saved depends on the answers, apart from their to
   differences = unanimous.filter(line => not original.has(line))
   expect unanimous.size == original.size
   expect differences is [totals] and totals.starts_with("tallies: ") and totals.contains("[2,2]")
+}
+
+// The store writes a small count as one byte. No other row has these twelve in a row.
+const first_totals = "\u{1}\u{1}\u{0}\u{1}\u{0}\u{0}\u{1}\u{1}\u{1}\u{0}\u{1}\u{0}"
+const second_totals = "\u{2}\u{2}\u{1}\u{2}\u{1}\u{1}\u{2}\u{2}\u{2}\u{1}\u{2}\u{1}"
+
+// The difference between two versions of the totals is one athlete's answers.
+test "earlier totals leave the files within 15 minutes, and so do the last once it has closed" {
+  (idle, is_restarted) = (each(0m, 7m, 50m), each(false, true))
+  play(() => {
+    (club, asked) = (new_club(), plan_with("A B C D E F G H I J K L".words().list()))
+    (ann, bo, id) = (club.add_athlete("ann"), club.add_athlete("bo"), club.add_open_survey(asked))
+    wait(idle)
+    ann.send(answer(id, asked, first_totals.bytes.map(count => count == 1)))
+    bo.send(answer(id, asked, List.filled(12, true)))
+    expect count_files_containing(first_totals) > 0
+
+    wait_15_minutes(is_restarted)
+    expect count_files_containing(first_totals) == 0 and count_files_containing(second_totals) > 0
+
+    club.coach.send(Server.closing.close(id))
+    wait_15_minutes(is_restarted)
+    expect count_files_containing(second_totals) == 0
+  })
+}
+
+// A server that keeps crashing mustn't keep putting off the erasing.
+fn wait_15_minutes(is_restarted: Bool) {
+  for _ in 0..5 {
+    if is_restarted {
+      kill()
+      start([])
+    }
+
+    wait(3m)
+  }
 }
