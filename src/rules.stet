@@ -34,6 +34,13 @@ pub fn teams_have_coaches(before: State, after: State) -> Bool {
   })
 }
 
+// A survey is only shown to its team, so deleting the team would bury its result.
+pub fn teams_outlast_their_surveys(before: State, after: State) -> Bool {
+  after.teams.all_changes(before.teams, (team_id, _, team) => {
+    team is not none or after.surveys.count_by(it => it.team, team_id) == 0
+  })
+}
+
 // ## Surveys
 
 pub fn only_coaches_run_surveys(before: State, after: State, user_id: Str, now: Moment) -> Bool {
@@ -60,6 +67,23 @@ pub fn answered_plans_are_locked(before: State, after: State) -> Bool {
     was = old_survey else return true
     has_no_answers = was.answer_count == 0 and (new_survey?.answer_count else 0) == 0
     has_no_answers or (new_survey is some(edited) and edited.plan == was.plan)
+  })
+}
+
+// Athletes don't see a draft, and it never closes, so going back to one would bury a result.
+pub fn drafts_have_no_answers(before: State, after: State) -> Bool {
+  after.surveys.all_changes(before.surveys, (_, _, new_survey) => {
+    survey = new_survey else return true
+    survey.stage is not :draft or survey.answer_count == 0
+  })
+}
+
+// Once its closing time has passed, all that's left for a survey's stage is to close.
+pub fn passed_deadlines_are_final(before: State, after: State, now: Moment) -> Bool {
+  after.surveys.all_changes(before.surveys, (_, old_survey, new_survey) => {
+    (some(was), some(edited)) = (old_survey, new_survey) else return true
+    is_due = was.stage is :open(some(deadline)) and deadline <= now
+    not is_due or edited.stage == was.stage or edited.stage is :closed(_)
   })
 }
 

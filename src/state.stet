@@ -105,6 +105,9 @@ pub fn State.standing(self, team_id: Str, user_id: Str) -> Standing? {
 }
 
 pub fn State.coach_count(self, team_id: Str) -> Int {
+  // This checks the index, which the rules and the code both rely on.
+  claim (result > 0) == any user_id: Text { @standing(team_id, user_id) == :coach }
+
   @memberships.count_by(it => it.coaches, team_id)
 }
 
@@ -194,5 +197,23 @@ pub State is saved_state.Stored {
       rules.only_large_groups_get_estimates(before, after),
     )
     proved require kept_estimates
+
+    kept_drafts = tx.keeps_rule(
+      "a survey that has answers never goes back to a draft",
+      rules.drafts_have_no_answers(before, after),
+    )
+    proved require kept_drafts
+
+    kept_deadlines = tx.keeps_rule(
+      "a closing time that has passed can't be moved",
+      rules.passed_deadlines_are_final(before, after, tx.now),
+    )
+    proved require kept_deadlines
+
+    kept_results = tx.keeps_rule(
+      "a team that has surveys isn't deleted",
+      rules.teams_outlast_their_surveys(before, after),
+    )
+    proved require kept_results
   }
 }

@@ -155,3 +155,21 @@ test "closing gives estimates to ten or more, and deletes the totals" {
   estimated = closed_with([Estimate { low: 0, rate: 50, high: 100 }])
   expect broken_rule("kim", db => db.surveys.put("open", new_survey(estimated))) == rule
 }
+
+test "a survey that has answers never goes back to a draft" {
+  expect broken_rule("kim", db => change(edit db, "open", it => { it.stage = :draft })) == ""
+  expect broken_rule("kim", db => change(edit db, "answered", it => { it.stage = :draft }))
+    == "a survey that has answers never goes back to a draft"
+}
+
+test "a closing time that has passed can't be moved" {
+  stage: Stage = each(:open(none), :open(Moment.epoch() + 1h), :draft)
+  expect broken_rule("kim", db => change(edit db, "open", it => { it.stage = stage })) == ""
+  expect broken_rule("kim", db => change(edit db, "due", it => { it.stage = stage }))
+    == "a closing time that has passed can't be moved"
+}
+
+test "a team that has surveys isn't deleted" {
+  expect broken_rule("kim", db => db.teams.remove("otters"))
+    == "a team that has surveys isn't deleted"
+}
