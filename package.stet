@@ -15,6 +15,11 @@ limits src/main.stet
   only src/main may use Console, Stdout
   nobody may use saved_state.Tx.log_after_commit
 
+  // A query or a mutation can write rows, but has to ask src/access for any that it reads.
+  only src/access, src/counting, src/rules, src/state may use server/store except store.Table.insert, store.Table.put, store.Table.remove
+  only src/access, src/counting, src/rules, src/state may use src/state.State.standing, src/state.State.athlete_count
+  only src/state may use src/rules.stet
+
 // The sites that the page may load from or send to. It checks each address against this as it runs (stet doc NEEDS, Pages).
 limits site
   may connect to self

@@ -1,10 +1,10 @@
 // Who may see and do what. Queries and mutations get their rows from these functions, and don't
-// test the user themselves.
+// test the user themselves. The limits in package.stet keep them from reading a table.
 import calls
 import fields
 import server/backend { User }
-import ./account
-import ./state { Standing, State, Survey, Team }
+import ../share/estimate { HeadCount }
+import ./state { Membership, Standing, State, Survey, Team }
 import ./team_code
 
 // ## Teams
@@ -75,6 +75,25 @@ pub fn place_for_code(db: State, user: User, typed: Str) -> Place {
 
 // ## People
 
+pub fn own_standing(db: State, user: User, team_id: Str) -> Standing? {
+  db.standing(team_id, user.id)
+}
+
+pub fn athlete_count(db: State, viewer: Viewer) -> HeadCount { db.athlete_count(viewer.team_id) }
+
+// This counts those who are waiting, so it's only for coaches.
+pub fn has_others(db: State, viewer: Viewer) -> Bool {
+  proved require viewer.is_coach
+
+  db.memberships.count_under(viewer.team_id) > 1
+}
+
+pub fn membership(db: State, viewer: Viewer, person_id: Str) -> Membership? {
+  proved require viewer.is_coach
+
+  db.memberships.get((viewer.team_id, person_id))
+}
+
 pub data Teammate { key id: Text, name: Text, standing: Standing, email: Text?, is_me: Bool }
 
 pub Teammate is fields.Fields
@@ -87,7 +106,7 @@ pub fn teammates(db: State, viewer: Viewer) -> List<Teammate> {
     if membership.standing is :waiting and not viewer.is_coach { continue }
     found.push(Teammate {
       id,
-      name: account.name_of(db, id),
+      name: db.name_of(id),
       standing: membership.standing,
       email: if viewer.is_coach { membership.email } else { none },
       is_me: id == viewer.user_id,
@@ -139,6 +158,13 @@ pub fn survey_to_answer(db: State, user: User, id: Str) -> Survey {
 // A person can only ask this about themselves.
 pub fn has_answered(db: State, viewer: Viewer, survey_id: Str) -> Bool {
   db.receipts.has((survey_id, viewer.user_id))
+}
+
+// This counts drafts, so it's only for coaches.
+pub fn has_surveys(db: State, viewer: Viewer) -> Bool {
+  proved require viewer.is_coach
+
+  db.surveys.count_by(it => it.team, viewer.team_id) > 0
 }
 
 // The team's surveys and their ids, newest first.

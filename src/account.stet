@@ -8,16 +8,14 @@ import ./state { database, State }
 
 pub type UserName = state.UserName
 
-pub fn name_of(db: State, user_id: Str) -> Text { db.names.get(user_id) else "" }
-
 pub fn caller_email(tx: Tx) -> Text {
   tx.members.get(tx.user_id)?.name else panic("whoever is signed in has an account")
 }
 
-export query my_name(user: User, db: State) -> Text { name_of(db, user.id) }
+export query my_name(user: User, db: State) -> Text { db.name_of(user.id) }
 
 export query name_if_signed_in(user: User?, db: State) -> Text? by anyone {
-  user.map(found => name_of(db, found.id))
+  user.map(found => db.name_of(found.id))
 }
 
 export query is_staff(user: User) -> Bool { user.role >= Role.staff.rank() }

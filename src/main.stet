@@ -12,14 +12,13 @@ import server/earlier_pages
 import server/http
 import server/private_rows
 import server/saved_state
-import ./answers
-import ./closing
+import ./counting
 import ./people
 import ./routes
 import ./state { database }
 
 // Nothing else can look inside a saved tally, and neither of these returns anything.
-claim never uses private_rows.read_as except [answers.add_to_tally, closing.publish]
+claim never uses private_rows.read_as except [counting.add_to_tally, counting.publish]
 
 fn main() {
   system.private_file_modes()  // so that this machine's other users can't read what it saves

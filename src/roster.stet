@@ -25,14 +25,14 @@ export mutation ask_to_join(user: User, edit db: State, edit tx: Tx, code: Text)
 // The page names everyone that it showed, so a latecomer isn't let in unseen. This skips anyone who
 // has since withdrawn or been let in.
 export mutation let_in(user: User, edit db: State, team_id: Text, person_ids: List<Text>) {
-  _ = access.coach(db, user, team_id)
+  coach = access.coach(db, user, team_id)
   spec before = db.memberships
   for person_id in person_ids {
     invariant every key: (Text, Text) {
       if before.row(key)?.standing == :coach { db.memberships.row(key) == before.row(key) }
     }
 
-    var membership = db.memberships.get((team_id, person_id)) else continue
+    var membership = access.membership(db, coach, person_id) else continue
     if membership.standing is not :waiting { continue }
     membership.standing = :athlete
     db.memberships.put((team_id, person_id), membership)
@@ -40,11 +40,12 @@ export mutation let_in(user: User, edit db: State, team_id: Text, person_ids: Li
 }
 
 export mutation make_coach(user: User, edit db: State, team_id: Text, person_id: Text) {
-  _ = access.coach(db, user, team_id)
-  is_found =
-    db.memberships.update((team_id, person_id), membership => { membership.standing = :coach })
+  coach = access.coach(db, user, team_id)
+  var membership = access.membership(db, coach, person_id)
+    else fail calls.invalid("They're no longer on the team.")
 
-  if not is_found { fail calls.invalid("They're no longer on the team.") }
+  membership.standing = :coach
+  db.memberships.put((team_id, person_id), membership)
 }
 
 // With `seen`, turning someone down can't remove a person whom another coach has just let in.
@@ -55,19 +56,19 @@ export mutation remove(
   person_id: Text,
   seen: Seen<Standing>,
 ) {
-  _ = access.coach(db, user, team_id)
-  seen.check_unchanged(db.standing(team_id, person_id) else return)
+  coach = access.coach(db, user, team_id)
+  seen.check_unchanged(access.membership(db, coach, person_id)?.standing else return)
   take_off_team(edit db, team_id, person_id)
 }
 
 // This also withdraws a request to join.
 export mutation leave(user: User, edit db: State, team_id: Text) {
-  if db.standing(team_id, user.id) is not none { take_off_team(edit db, team_id, user.id) }
+  if access.own_standing(db, user, team_id) is not none { take_off_team(edit db, team_id, user.id) }
 }
 
 fn take_off_team(edit db: State, team_id: Str, person_id: Str) {
   db.memberships.remove((team_id, person_id))
-  if db.coach_count(team_id) == 0 {
+  if not db.has_coach(team_id) {
     fail calls.invalid("A team needs a coach. Make someone else one first.")
   }
 }

@@ -5,6 +5,7 @@ import ./account
 import ./account_mail
 import ./answers
 import ./closing
+import ./counting
 import ./history
 import ./home
 import ./people
@@ -37,7 +38,7 @@ pub fn add(edit router: backend.Router) {
   surveys.add_routes(edit router)
   teams.add_routes(edit router)
   backend.add_sign_out(edit router, database)
-  router.background(() => closing.close_at_deadlines())
+  router.background(() => counting.close_at_deadlines())
   router.background(() => account_mail.send_codes(database))
   router.background(() => account_mail.send_links(database))
 }

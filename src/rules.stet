@@ -26,11 +26,11 @@ pub fn only_coaches_choose_members(before: State, after: State, user_id: Str) ->
 
 pub fn teams_have_coaches(before: State, after: State) -> Bool {
   new_teams_do = after.teams.all_changes(before.teams, (team_id, old_team, _) => {
-    old_team is not none or after.coach_count(team_id) > 0
+    old_team is not none or after.has_coach(team_id)
   })
 
   new_teams_do and after.memberships.all_changes(before.memberships, (key, old_membership, _) => {
-    old_membership?.standing != :coach or not after.teams.has(key.0) or after.coach_count(key.0) > 0
+    old_membership?.standing != :coach or not after.teams.has(key.0) or after.has_coach(key.0)
   })
 }
 

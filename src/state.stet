@@ -97,6 +97,8 @@ pub type State {
 
 pub State is store.Tables
 
+pub fn State.name_of(self, user_id: Str) -> Text { @names.get(user_id) else "" }
+
 pub fn State.standing(self, team_id: Str, user_id: Str) -> Standing? {
   // The rules and the code both call this, so only this claim would notice a mistake in it.
   claim result == @memberships.row((team_id, user_id))?.standing
@@ -104,11 +106,11 @@ pub fn State.standing(self, team_id: Str, user_id: Str) -> Standing? {
   @memberships.get((team_id, user_id))?.standing
 }
 
-pub fn State.coach_count(self, team_id: Str) -> Int {
+pub fn State.has_coach(self, team_id: Str) -> Bool {
   // This checks the index, which the rules and the code both rely on.
-  claim (result > 0) == any user_id: Text { @standing(team_id, user_id) == :coach }
+  claim result == any user_id: Text { @standing(team_id, user_id) == :coach }
 
-  @memberships.count_by(it => it.coaches, team_id)
+  @memberships.count_by(it => it.coaches, team_id) > 0
 }
 
 pub fn State.athlete_count(self, team_id: Str) -> HeadCount {

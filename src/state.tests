@@ -2,9 +2,8 @@
 // would notice if a rule were weakened or removed.
 
 import ../share/die { Die }
-import ./answers
 import ./club { plan_with }
-import ./closing
+import ./counting
 
 // Kim coaches the Otters, who have a draft and an open survey. Ann and Bo are athletes there, and
 // Wes is waiting to be let in. A third survey has Bo's answer, a fourth has closed, and a fifth is
@@ -33,7 +32,7 @@ fn closed_with(estimates: [Estimate]) -> Stage {
 fn force_answer(edit db: State, id: Str, user_id: Str) {
   db.receipts.put((id, user_id), Receipt {})
   change(edit db, id, survey => { survey.answer_count += 1 })
-  answers.add_to_tally(edit db, id, [true])
+  counting.add_to_tally(edit db, id, [true])
 }
 
 fn new_survey(stage: Stage) -> Survey {
@@ -101,8 +100,8 @@ test "only a team's coaches run its surveys" {
 
 test "without a coach, a survey only closes once it's due" {
   rule = "only a team's coaches run its surveys"
-  expect broken_rule("", db => closing.publish(edit db, "due", Moment.epoch())) == ""
-  expect broken_rule("", db => closing.publish(edit db, "open", Moment.epoch())) == rule
+  expect broken_rule("", db => counting.publish(edit db, "due", Moment.epoch())) == ""
+  expect broken_rule("", db => counting.publish(edit db, "open", Moment.epoch())) == rule
   expect broken_rule("ann", db => db.surveys.put("due", new_survey(:open(none)))) == rule
 }
 
@@ -123,7 +122,7 @@ test "each answer is counted once, and nothing else is" {
   expect broken_rule("bo", db => force_answer(edit db, "answered", "bo")) == rule
   expect broken_rule("ann", db => db.receipts.put(("open", "ann"), Receipt {})) == rule
   expect broken_rule("kim", db => change(edit db, "open", it => { it.answer_count = 10 })) == rule
-  expect broken_rule("kim", db => answers.add_to_tally(edit db, "answered", [true])) == rule
+  expect broken_rule("kim", db => counting.add_to_tally(edit db, "answered", [true])) == rule
   expect broken_rule("kim", db => db.tallies.remove("answered")) == rule
   expect broken_rule("kim", db => db.surveys.remove("answered")) == rule
   expect broken_rule("ann", db => {
@@ -148,7 +147,7 @@ test "a closed survey never reopens or changes" {
 
 test "closing gives estimates to ten or more, and deletes the totals" {
   rule = "closing gives estimates to ten or more, and deletes the totals"
-  expect broken_rule("kim", db => closing.publish(edit db, "answered", Moment.epoch())) == ""
+  expect broken_rule("kim", db => counting.publish(edit db, "answered", Moment.epoch())) == ""
   expect broken_rule("kim", db => change(edit db, "answered", it => { it.stage = closed_with([]) }))
     == rule
 

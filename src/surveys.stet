@@ -29,7 +29,7 @@ fn shown(db: State, viewer: Viewer, id: Str, survey: Survey) -> ShownSurvey {
     plan: survey.plan,
     stage: survey.stage,
     answer_count: survey.answer_count,
-    athlete_count: db.athlete_count(survey.team_id),
+    athlete_count: access.athlete_count(db, viewer),
     is_coach: viewer.is_coach,
     has_answered: access.has_answered(db, viewer, id),
     why_locked: why_locked(survey),

@@ -27,7 +27,7 @@ export query details(user: User, db: State, id: Text) -> TeamDetails {
     name: access.team(db, viewer).name,
     is_coach: viewer.is_coach,
     code: access.code(db, viewer),
-    athlete_count: db.athlete_count(id),
+    athlete_count: access.athlete_count(db, viewer),
     waiting_count: access.teammates(db, viewer).count(person => person.standing is :waiting),
   }
 }
@@ -56,12 +56,12 @@ export mutation replace_code(user: User, edit db: State, id: Text) {
 }
 
 export mutation delete(user: User, edit db: State, id: Text) {
-  _ = access.coach(db, user, id)
-  if db.surveys.count_by(it => it.team, id) > 0 {
+  coach = access.coach(db, user, id)
+  if access.has_surveys(db, coach) {
     fail calls.invalid("A team that has surveys can't be deleted.")
   }
 
-  if db.memberships.count_under(id) > 1 {
+  if access.has_others(db, coach) {
     fail calls.invalid("Remove everyone else from the team before you delete it.")
   }
 

@@ -1,0 +1,44 @@
+// The only code that opens a tally. None of it returns a value, so no caller can use it to see one.
+import server/backend { Tx }
+import server/jobs
+import server/private_rows { Private }
+import ./state { Outcome, State, database }
+import ./tally { Tally }
+
+pub fn add_to_tally(edit db: State, id: Str, answers: [Bool]) {
+  so_far = match db.tallies.get(id) {
+    some(saved) => copy (saved.read(private_rows.read_as(id)) else panic("a survey owns its tally"))
+    none => Tally(answers.size)
+  }
+
+  db.tallies.put(id, Private(id, so_far.with_answers(answers)))
+}
+
+// The tally is then deleted, so the exact counts are gone even if there was no estimate.
+pub fn publish(edit db: State, id: Str, closed_at: Moment) {
+  var survey = db.surveys.get(id) else panic("the caller has found it")
+  totals = match db.tallies.get(id) {
+    some(saved) => copy (saved.read(private_rows.read_as(id)) else panic("a survey owns its tally"))
+    none => Tally(survey.plan.questions.size)
+  }
+
+  survey.stage = :closed(Outcome {
+    closed_at,
+    athlete_count: max(db.athlete_count(survey.team_id), survey.answer_count),
+    estimates: totals.estimates(survey.plan, survey.answer_count),
+  })
+
+  db.surveys.put(id, survey)
+  db.tallies.remove(id)
+}
+
+// Runs until the server stops.
+pub fn close_at_deadlines() {
+  jobs.when_due(database, db => db.surveys.times(it => it.deadline), close_if_due)
+}
+
+fn close_if_due(edit db: State, edit tx: Tx, id: Str) {
+  if db.surveys.get(id)?.stage is some(:open(some(deadline))) and deadline <= tx.now {
+    publish(edit db, id, deadline)
+  }
+}
