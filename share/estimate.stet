@@ -28,7 +28,7 @@ pub fn estimate(odds: Odds, size: HeadCount, yes_count: HeadCount) -> Estimate? 
 }
 
 // The textbook rate is (share of yeses - chance of a forced yes) / chance of the truth.
-spec fn is_nearest_rate(rate: Int, odds: Odds, size: Int, yes_count: Int) -> Bool {
+pub spec fn is_nearest_rate(rate: Int, odds: Odds, size: Int, yes_count: Int) -> Bool {
   (above, below) = (100 * (6 * yes_count - odds.yes * size), odds.truth * size)
   if above <= 0 {
     rate == 0

@@ -17,8 +17,12 @@ import ./people
 import ./routes
 import ./state { database }
 
-// Nothing else can look inside a saved tally, and neither of these returns anything.
-claim never uses private_rows.read_as except [counting.add_to_tally, counting.publish]
+// Nothing else can look inside a saved tally, and none of these returns anything.
+claim never uses private_rows.read_as except [
+  counting.add_to_tally,
+  counting.publish,
+  state.State.rules,
+]
 
 fn main() {
   system.private_file_modes()  // so that this machine's other users can't read what it saves

@@ -1,5 +1,7 @@
 // The rules that every change has to follow, which `State.rules` applies. Each compares the State
 // before a change with the State after it.
+import server/private_rows
+import ../share/estimate { HeadCount, estimate }
 import ./state { State, Survey }
 
 // ## Teams
@@ -103,6 +105,18 @@ pub fn only_large_groups_get_estimates(before: State, after: State) -> Bool {
   })
 }
 
+// Each figure comes from its own question's total, the survey's die and its number of answers.
+pub fn estimates_come_from_totals(before: State, after: State) -> Bool {
+  after.surveys.all_changes(before.surveys, (id, _, new_survey) => {
+    survey = new_survey else return true
+    :closed(outcome) = survey.stage else return true
+    (odds, size) = (survey.plan.die.odds(), survey.answer_count)
+    size == (before.surveys.get(id)?.answer_count else 0) and every i, found in outcome.estimates {
+      estimate(odds, size, yes_count(before, id, i)) == found
+    }
+  })
+}
+
 // ## Answers
 
 // A receipt is only ever added, so nobody can be rid of theirs and answer again.
@@ -133,6 +147,22 @@ pub fn only_answers_are_counted(before: State, after: State, user_id: Str) -> Bo
   })
 
   counts_follow and receipts_count and tallies_follow
+}
+
+// So nobody has more say than anyone else, or can take back another's yes.
+pub fn answers_add_at_most_one(before: State, after: State) -> Bool {
+  after.tallies.all_changes(before.tallies, (id, _, tally) => {
+    if tally is none { return true }
+    survey = after.surveys.get(id) else return false
+    every i in 0..survey.plan.questions.size {
+      0 <= yes_count(after, id, i) - yes_count(before, id, i) <= 1
+    }
+  })
+}
+
+fn yes_count(db: State, survey_id: Str, question: Size) -> HeadCount {
+  saved = db.tallies.get(survey_id) else return 0
+  saved.read(private_rows.read_as(survey_id))?.yes_counts.get(question) else 0
 }
 
 fn is_answering(before: State, after: State, survey_id: Str, user_id: Str) -> Bool {

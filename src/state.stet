@@ -200,6 +200,18 @@ pub State is saved_state.Stored {
     )
     proved require kept_estimates
 
+    kept_figures = tx.keeps_rule(
+      "each estimate comes from its question's total and the survey's die",
+      rules.estimates_come_from_totals(before, after),
+    )
+    proved require kept_figures
+
+    kept_totals = tx.keeps_rule(
+      "an answer adds one or nothing to each total",
+      rules.answers_add_at_most_one(before, after),
+    )
+    proved require kept_totals
+
     kept_drafts = tx.keeps_rule(
       "a survey that has answers never goes back to a draft",
       rules.drafts_have_no_answers(before, after),

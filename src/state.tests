@@ -1,13 +1,14 @@
 // These tests break each rule in `State.rules` on purpose. The mutations never do, so nothing else
 // would notice if a rule were weakened or removed.
 
-import ../share/die { Die }
+import ../share/die { Die, Odds }
+import ../share/estimate { estimate }
 import ./club { plan_with }
 import ./counting
 
 // Kim coaches the Otters, who have a draft and an open survey. Ann and Bo are athletes there, and
 // Wes is waiting to be let in. A third survey has Bo's answer, a fourth has closed, and a fifth is
-// due to.
+// due to. A sixth has enough answers for an estimate.
 fn sample_state() -> State {
   var sample = State {}
   sample.teams.insert("otters", Team { name: "Otters", code: "1" })
@@ -21,6 +22,12 @@ fn sample_state() -> State {
   sample.surveys.insert("closed", new_survey(closed_with([])))
   sample.surveys.insert("due", new_survey(:open(Moment.epoch())))
   force_answer(edit sample, "answered", "bo")
+  two_questions = plan_with(["Hurt?", "Tired?"])
+  sample.surveys.insert("full", Survey { ..new_survey(:open(none)), plan: two_questions })
+  for i in 0..12 {
+    force_answer(edit sample, "full", "former{i}", answers: [i < 4, i < 8])
+  }
+
   sample
 }
 
@@ -29,10 +36,10 @@ fn closed_with(estimates: [Estimate]) -> Stage {
 }
 
 // Records an answer without any of the mutation's checks.
-fn force_answer(edit db: State, id: Str, user_id: Str) {
+fn force_answer(edit db: State, id: Str, user_id: Str, answers: [Bool] = [true]) {
   db.receipts.put((id, user_id), Receipt {})
   change(edit db, id, survey => { survey.answer_count += 1 })
-  counting.add_to_tally(edit db, id, [true])
+  counting.add_to_tally(edit db, id, answers)
 }
 
 fn new_survey(stage: Stage) -> Survey {
@@ -171,4 +178,39 @@ test "a closing time that has passed can't be moved" {
 test "a team that has surveys isn't deleted" {
   expect broken_rule("kim", db => db.teams.remove("otters"))
     == "a team that has surveys isn't deleted"
+}
+
+// Returns the rule that stops Kim from publishing estimates from these figures for "full".
+fn rule_against_publishing(odds: Odds, size: HeadCount, yes_counts: [HeadCount]) -> Text {
+  stage = closed_with(yes_counts.filter_map(yes_count => estimate(odds, size, yes_count)))
+  broken_rule("kim", db => {
+    change(edit db, "full", it => { it.stage = stage })
+    db.tallies.remove("full")
+  })
+}
+
+test "each estimate comes from its question's total and the survey's die" {
+  rule = "each estimate comes from its question's total and the survey's die"
+  odds = Odds { yes: 1, no: 1, truth: 4 }
+  expect broken_rule("kim", db => counting.publish(edit db, "full", Moment.epoch())) == ""
+  expect rule_against_publishing(odds, 12, [4, 8]) == ""
+  expect rule_against_publishing(odds, 12, each([8, 4], [4, 4], [4, 9])) == rule
+  expect rule_against_publishing(odds, 13, [4, 8]) == rule
+  expect rule_against_publishing(Odds { yes: 2, no: 1, truth: 3 }, 12, [4, 8]) == rule
+  expect rule_against_publishing(odds, 12, [])
+    == "closing gives estimates to ten or more, and deletes the totals"
+}
+
+// Returns the rule that stops Ann's answer from leaving "full" with these totals.
+fn rule_against_totals(yes_counts: [HeadCount]) -> Text {
+  broken_rule("ann", db => {
+    force_answer(edit db, "full", "ann", answers: [false, false])
+    db.tallies.put("full", Private("full", Tally { yes_counts }))
+  })
+}
+
+test "an answer adds one or nothing to each total" {
+  expect rule_against_totals([each(4, 5), each(8, 9)]) == ""
+  expect rule_against_totals(each([6, 8], [4, 10], [3, 8], [1, 0]))
+    == "an answer adds one or nothing to each total"
 }
