@@ -3,7 +3,7 @@ import calls { Seen }
 import server/backend { Tx, User }
 import ../share/plan { Plan }
 import ./access
-import ./counting
+import ./counting { total }
 import ./state { Receipt, State }
 
 // Takes one answer for each question, which is true for yes. It saves that this athlete has
@@ -16,6 +16,21 @@ export mutation send(
   seen: Seen<Plan>,
   answers: List<Bool>,
 ) {
+  // It's accepted exactly when it should be, which includes that they were shown the saved plan.
+  claim succeeds
+    == (old db.surveys.row(id) is some(asked)
+      and old db.standing(asked.team_id, user.id) == :athlete
+      and old db.receipts.row((id, user.id)) is none
+      and asked.is_open_at(old tx.now)
+      and seen.value == asked.plan
+      and answers.size == asked.plan.questions.size)
+
+  claim if succeeds {
+    db.receipts.row((id, user.id)) is not none and every i, is_yes in answers {
+      total(db, id, i) == total(old db, id, i) + if is_yes { 1 } else { 0 }
+    }
+  }
+
   var survey = access.survey_to_answer(db, user, id)
   if access.has_answered(db, access.member(db, user, survey.team_id), id) {
     fail calls.invalid("You've already answered this survey.")

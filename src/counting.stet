@@ -5,6 +5,12 @@ import server/private_rows { Private }
 import ./state { Outcome, State, database }
 import ./tally { Tally }
 
+// How many have said yes to a question so far. Only claims can call this.
+pub spec fn total(db: State, id: Str, question: Int) -> Int {
+  saved = db.tallies.row(id) else return 0
+  saved.read(private_rows.read_as(id))?.yes_counts.get(question) else 0
+}
+
 pub fn add_to_tally(edit db: State, id: Str, answers: [Bool]) {
   so_far = match db.tallies.get(id) {
     some(saved) => copy (saved.read(private_rows.read_as(id)) else panic("a survey owns its tally"))

@@ -12,6 +12,7 @@ import server/earlier_pages
 import server/http
 import server/private_rows
 import server/saved_state
+import ./answers
 import ./counting
 import ./people
 import ./routes
@@ -23,6 +24,10 @@ claim never uses private_rows.read_as except [
   counting.publish,
   state.State.rules,
 ]
+
+// A tally only grows by answers that `send` has accepted.
+claim never uses private_rows.Private.new except [counting.add_to_tally]
+claim never uses counting.add_to_tally except [answers.send]
 
 fn main() {
   system.private_file_modes()  // so that this machine's other users can't read what it saves
