@@ -38,6 +38,9 @@ const not_yours = "That doesn't exist, or it belongs to a team that you aren't o
 
 pub fn coach(db: State, user: User, team_id: Str) -> Viewer {
   claim succeeds == (db.standing(team_id, user.id) == :coach)
+  claim if succeeds {
+    result.user_id == user.id and result.team_id == team_id and result.is_coach
+  }
 
   viewer = member(db, user, team_id)
   if not viewer.is_coach { fail calls.forbidden("Only the team's coaches can do that.") }
@@ -55,8 +58,17 @@ pub fn code(db: State, viewer: Viewer) -> Text? {
 // As much of a team as someone may see before they're let in.
 pub data Place { key team_id: Text, team_name: Text, standing: Standing? }
 
+pub spec fn is_own_place(db: State, user_id: Str, place: Place) -> Bool {
+  db.teams.row(place.team_id)?.name == place.team_name
+    and db.standing(place.team_id, user_id) == place.standing
+}
+
 // The teams that the user is on or has asked to join, oldest first.
 pub fn places(db: State, user: User) -> List<Place> {
+  claim every place in result {
+    is_own_place(db, user.id, place) and place.standing is not none
+  }
+
   db.memberships.all_with_key(it => it.person, user.id).keys().filter_map(((team_id, _)) => {
     Place {
       team_id,
@@ -67,6 +79,11 @@ pub fn places(db: State, user: User) -> List<Place> {
 }
 
 pub fn place_for_code(db: State, user: User, typed: Str) -> Place {
+  claim if succeeds {
+    is_own_place(db, user.id, result)
+      and db.teams.row(result.team_id)?.code == team_code.tidy(typed)
+  }
+
   (team_id, found) = db.teams.find(it => it.code, team_code.tidy(typed))
     else fail calls.not_found("No team has that code. Ask your coach for a new one.")
 
@@ -100,6 +117,11 @@ pub Teammate is fields.Fields
 
 // Only coaches see email addresses, and who is waiting.
 pub fn teammates(db: State, viewer: Viewer) -> List<Teammate> {
+  claim every person in result {
+    db.standing(viewer.team_id, person.id) == person.standing
+      and (viewer.is_coach or (person.standing is not :waiting and person.email is none))
+  }
+
   var found = List<Teammate>()
   for row in db.memberships.all().under(viewer.team_id) {
     (id, membership) = (row.key().1, row.value())
@@ -123,14 +145,17 @@ fn may_see(standing: Standing?, survey: Survey) -> Bool {
   standing == :coach or (standing == :athlete and survey.stage is not :draft)
 }
 
-pub fn survey(db: State, user: User, id: Str) -> Survey {
-  claim succeeds
-    == (db.surveys.row(id) is some(saved) and match db.standing(saved.team_id, user.id) {
-      some(:coach) => true
-      some(:athlete) => saved.stage is not :draft
-      some(:waiting) | none => false
-    })
+// The claims say it again, so that a slip in `may_see` would be noticed.
+pub spec fn is_visible_to(db: State, user_id: Str, saved: Survey) -> Bool {
+  match db.standing(saved.team_id, user_id) {
+    some(:coach) => true
+    some(:athlete) => saved.stage is not :draft
+    some(:waiting) | none => false
+  }
+}
 
+pub fn survey(db: State, user: User, id: Str) -> Survey {
+  claim succeeds == (db.surveys.row(id) is some(saved) and is_visible_to(db, user.id, saved))
   claim if succeeds {
     db.surveys.row(id) is some(saved) and identical(result, saved)
   }
@@ -169,6 +194,20 @@ pub fn has_surveys(db: State, viewer: Viewer) -> Bool {
 
 // The team's surveys and their ids, newest first.
 pub fn surveys(db: State, viewer: Viewer) -> List<(Text, Survey)> {
+  claim every (id, found) in result {
+    db.surveys.row(id) == found
+      and found.team_id == viewer.team_id
+      and is_visible_to(db, viewer.user_id, found)
+  }
+
+  claim every id: Text {
+    if db.surveys.row(id) is some(saved)
+        and saved.team_id == viewer.team_id
+        and is_visible_to(db, viewer.user_id, saved) {
+      any (listed_id, _) in result { listed_id == id }
+    }
+  }
+
   standing = db.standing(viewer.team_id, viewer.user_id)
   newest_first = db.surveys.all_with_key(it => it.team, viewer.team_id).reversed().to_list()
   newest_first.filter(((_, found)) => may_see(standing, found))

@@ -11,20 +11,57 @@ const most_shown = 4
 
 // Gives a list for each of a closed survey's questions, with the latest result first.
 export query earlier(user: User, db: State, id: Text) -> List<List<PastResult>> {
+  claim if succeeds {
+    db.surveys.row(id) is some(saved)
+      and access.is_visible_to(db, user.id, saved)
+      and every i, results in result {
+        every past in results {
+          is_published(db, saved.team_id, saved.plan.questions[i], past)
+        }
+      }
+  }
+
   survey = access.survey(db, user, id)
   :closed(outcome) = survey.stage else return []
   others = access.surveys(db, access.member(db, user, survey.team_id))
-  survey.plan.questions.map(question => {
-    var results = others.filter_map(((other_id, other)) => result_for(question, other_id, other))
-    results.retain(past => past.closed_at < outcome.closed_at)
-    results.sort_by(past => past.closed_at)
-    results.reverse()
-    results.truncate(most_shown)
-    results
-  })
+  survey.plan.questions.map(question => latest_results(question, others, outcome.closed_at))
+}
+
+// This team published that result, for a question with the same words.
+spec fn is_published(db: State, team_id: Str, question: Question, past: PastResult) -> Bool {
+  db.surveys.row(past.survey_id) is some(saved)
+    and saved.team_id == team_id
+    and is_result_of(saved, question, past)
+}
+
+spec fn is_result_of(survey: Survey, question: Question, past: PastResult) -> Bool {
+  survey.stage is :closed(outcome) and any i, asked in survey.plan.questions {
+    asked.wording_key() == question.wording_key() and outcome.estimates.get(i) == past.found
+  }
+}
+
+fn latest_results(
+  question: Question,
+  others: [(Text, Survey)],
+  before: Moment,
+) -> List<PastResult> {
+  claim every past in result {
+    any (id, other) in others { id == past.survey_id and is_result_of(other, question, past) }
+  }
+
+  var results = others.filter_map(((other_id, other)) => result_for(question, other_id, other))
+  results.retain(past => past.closed_at < before)
+  results.sort_by(past => past.closed_at)
+  results.reverse()
+  results.truncate(most_shown)
+  results
 }
 
 fn result_for(question: Question, survey_id: Str, survey: Survey) -> PastResult? {
+  claim if result is some(past) {
+    past.survey_id == survey_id and is_result_of(survey, question, past)
+  }
+
   :closed(outcome) = survey.stage else return none
   wanted = question.wording_key()
   index = try survey.plan.questions.find_where(asked => asked.wording_key() == wanted)

@@ -13,6 +13,15 @@ pub data Overview {
 }
 
 export query overview(user: User, db: State) -> Overview {
+  claim if succeeds {
+    result.open.all(survey => surveys.is_rightly_shown(db, user.id, survey))
+      and result.latest_results.all(survey => surveys.is_rightly_shown(db, user.id, survey))
+      and result.teams.all(team => teams.is_rightly_shown(db, user.id, team))
+      and result.requests.all(
+        place => access.is_own_place(db, user.id, place) and place.standing == :waiting
+      )
+  }
+
   var found = Overview {}
   for place in access.places(db, user) {
     if place.standing == :waiting {

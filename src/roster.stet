@@ -6,11 +6,22 @@ import ./account
 import ./state { Membership, Standing, State }
 
 export query list(user: User, db: State, team_id: Text) -> List<Teammate> {
+  spec standing = db.standing(team_id, user.id)
+  claim succeeds == (standing is some(:athlete | :coach))
+  claim if succeeds {
+    every person in result {
+      db.standing(team_id, person.id) == person.standing
+        and (standing == :coach or (person.standing is not :waiting and person.email is none))
+    }
+  }
+
   access.teammates(db, access.member(db, user, team_id))
 }
 
 // What someone who follows a team's link is shown.
 export query invitation(user: User, db: State, code: Text) -> Place {
+  claim if succeeds { access.is_own_place(db, user.id, result) }
+
   access.place_for_code(db, user, code)
 }
 

@@ -21,6 +21,19 @@ pub data ShownSurvey {
   why_locked: Text?,  // This is none while a coach may edit it.
 }
 
+// The user may see this survey, and is shown its plan, its count and its result just as they're
+// saved.
+pub spec fn is_rightly_shown(db: State, user_id: Str, survey: ShownSurvey) -> Bool {
+  db.surveys.row(survey.id) is some(saved)
+    and access.is_visible_to(db, user_id, saved)
+    and survey.team_id == saved.team_id
+    and db.teams.row(saved.team_id)?.name == survey.team_name
+    and survey.plan == saved.plan
+    and survey.stage == saved.stage
+    and survey.answer_count == saved.answer_count
+    and survey.has_answered == (db.receipts.row((survey.id, user_id)) is not none)
+}
+
 fn shown(db: State, viewer: Viewer, id: Str, survey: Survey) -> ShownSurvey {
   ShownSurvey {
     id,
@@ -44,11 +57,34 @@ fn why_locked(survey: Survey) -> Text? {
 
 // Gives the newest first.
 export query list(user: User, db: State, team_id: Text) -> List<ShownSurvey> {
+  claim if succeeds {
+    db.standing(team_id, user.id) is some(:athlete | :coach) and every survey in result {
+      survey.team_id == team_id and is_rightly_shown(db, user.id, survey)
+    }
+  }
+
+  // None is left out, which would bury its result.
+  claim if succeeds {
+    every id: Text {
+      if db.surveys.row(id) is some(saved)
+          and saved.team_id == team_id
+          and access.is_visible_to(db, user.id, saved) {
+        result.any(survey => survey.id == id)
+      }
+    }
+  }
+
   viewer = access.member(db, user, team_id)
   access.surveys(db, viewer).map(((id, survey)) => shown(db, viewer, id, survey))
 }
 
 export query one(user: User, db: State, id: Text) -> ShownSurvey {
+  claim succeeds
+    == (db.surveys.row(id) is some(saved)
+      and access.is_visible_to(db, user.id, saved)
+      and db.teams.row(saved.team_id) is not none)
+  claim if succeeds { result.id == id and is_rightly_shown(db, user.id, result) }
+
   survey = access.survey(db, user, id)
   shown(db, access.member(db, user, survey.team_id), id, survey)
 }

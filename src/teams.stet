@@ -20,7 +20,19 @@ pub data TeamDetails {
   waiting_count: Int,
 }
 
+pub spec fn is_rightly_shown(db: State, user_id: Str, team: TeamDetails) -> Bool {
+  db.teams.row(team.id) is some(saved)
+    and team.name == saved.name
+    and match db.standing(team.id, user_id) {
+      some(:coach) => team.is_coach and team.code == saved.code
+      some(:athlete) => not team.is_coach and team.code is none and team.waiting_count == 0
+      some(:waiting) | none => false
+    }
+}
+
 export query details(user: User, db: State, id: Text) -> TeamDetails {
+  claim if succeeds { result.id == id and is_rightly_shown(db, user.id, result) }
+
   viewer = access.member(db, user, id)
   TeamDetails {
     id,
