@@ -34,17 +34,28 @@ pub spec fn is_rightly_shown(db: State, user_id: Str, survey: ShownSurvey) -> Bo
     and survey.has_answered == (db.receipts.row((survey.id, user_id)) is not none)
 }
 
-fn shown(db: State, viewer: Viewer, id: Str, survey: Survey) -> ShownSurvey {
+// What's the same for all of a team's surveys.
+data TeamFacts { name: Text, athlete_count: HeadCount, is_coach: Bool }
+
+fn team_facts(db: State, viewer: Viewer) -> TeamFacts {
+  TeamFacts {
+    name: access.team(db, viewer).name,
+    athlete_count: access.athlete_count(db, viewer),
+    is_coach: viewer.is_coach,
+  }
+}
+
+fn shown(team: TeamFacts, id: Str, survey: Survey, has_answered: Bool) -> ShownSurvey {
   ShownSurvey {
     id,
     team_id: survey.team_id,
-    team_name: access.team(db, viewer).name,
+    team_name: team.name,
     plan: survey.plan,
     stage: survey.stage,
     answer_count: survey.answer_count,
-    athlete_count: access.athlete_count(db, viewer),
-    is_coach: viewer.is_coach,
-    has_answered: access.has_answered(db, viewer, id),
+    athlete_count: team.athlete_count,
+    is_coach: team.is_coach,
+    has_answered,
     why_locked: why_locked(survey),
   }
 }
@@ -75,7 +86,9 @@ export query list(user: User, db: State, team_id: Text) -> List<ShownSurvey> {
   }
 
   viewer = access.member(db, user, team_id)
-  access.surveys(db, viewer).map(((id, survey)) => shown(db, viewer, id, survey))
+  team = team_facts(db, viewer)
+  access.surveys(db, viewer)
+    .map(((id, survey)) => { shown(team, id, survey, access.has_answered(db, viewer, id)) })
 }
 
 export query one(user: User, db: State, id: Text) -> ShownSurvey {
@@ -86,7 +99,8 @@ export query one(user: User, db: State, id: Text) -> ShownSurvey {
   claim if succeeds { result.id == id and is_rightly_shown(db, user.id, result) }
 
   survey = access.survey(db, user, id)
-  shown(db, access.member(db, user, survey.team_id), id, survey)
+  viewer = access.member(db, user, survey.team_id)
+  shown(team_facts(db, viewer), id, survey, access.has_answered(db, viewer, id))
 }
 
 // Returns the new draft's id.

@@ -1,0 +1,81 @@
+// Proves that secrets make no difference to what the server sends or saves. Each pub function does
+// something twice, with only a secret changed. Nothing calls them, and `stet prove` proves them.
+import calls { Seen }
+import server/backend { Tx, User }
+import server/private_rows { Private }
+import ../share/plan { Plan }
+import ./access
+import ./answers
+import ./history
+import ./roster
+import ./state { Receipt, State }
+import ./surveys
+import ./tally { Tally }
+import ./teams
+
+// Whatever an athlete answers, they get the same reply, and only the totals differ afterward.
+pub fn answers_only_reach_the_totals(
+  user: User,
+  edit db: State,
+  edit tx: Tx,
+  id: Text,
+  seen: Seen<Plan>,
+  first: List<Bool>,
+  second: List<Bool>,
+) -> ProofOnly<Bool> fails nothing {
+  claim result
+
+  if first.size != second.size { return proof_only(true) }
+  var other_db = copy db, other_tx = copy tx
+  reply = outcome(() => answers.send(user, edit db, edit tx, id, seen, first))
+
+  // allow(lost-edit): the copies are only there to be compared.
+  other_reply = outcome(() => answers.send(user, edit other_db, edit other_tx, id, seen, second))
+  db.tallies = copy other_db.tallies
+  proof_only(identical(reply, other_reply) and identical(db, other_db) and identical(tx, other_tx))
+}
+
+// Other totals for a survey, and whether one athlete has answered it.
+pub data Secrets { survey_id: Text, totals: Private<Tally>?, athlete_id: Text, has_answered: Bool }
+
+// No query's reply depends on a survey's totals, or on who else has answered. Add a line for each
+// new query. `home.overview` is made from `access.places`, `surveys.list` and `teams.details`.
+pub fn queries_keep_secrets(user: User, db: State, id: Text, secrets: Secrets) -> ProofOnly<Bool>
+    fails nothing {
+  claim result
+
+  if secrets.athlete_id == user.id { return proof_only(true) }
+  other = with_secrets(db, secrets)
+  agreements = [
+    agree(db, other, it => access.places(it, user)),
+    agree(db, other, it => history.earlier(user, it, id)),
+    agree(db, other, it => roster.invitation(user, it, id)),
+    agree(db, other, it => roster.list(user, it, id)),
+    agree(db, other, it => surveys.list(user, it, id)),
+    agree(db, other, it => surveys.one(user, it, id)),
+    agree(db, other, it => teams.details(user, it, id)),
+  ]
+  proof_only(agreements.all(does_agree => does_agree))
+}
+
+fn with_secrets(db: State, secrets: Secrets) -> State {
+  Secrets { survey_id, totals, athlete_id, has_answered } = secrets
+  var other = copy db
+  other.tallies.remove(survey_id)
+  if totals is some(saved) { other.tallies.put(survey_id, saved) }
+  other.receipts.remove((survey_id, athlete_id))
+  if has_answered { other.receipts.put((survey_id, athlete_id), Receipt {}) }
+  other
+}
+
+fn agree<T, E>(db: State, other: State, ask: fn(State) -> T fails E) -> ProofOnly<Bool> {
+  (reply, other_reply) = (outcome(() => ask(db)), outcome(() => ask(other)))
+  proof_only(identical(reply, other_reply))
+}
+
+// A refusal could give a secret away too, so it's caught and compared.
+type Outcome<T, E> = replied(T) | refused(E)
+
+fn outcome<T, E>(call: fn() -> T fails E) -> Outcome<T, E> {
+  :replied(call() catch refusal { return :refused(refusal) })
+}
