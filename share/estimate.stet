@@ -22,8 +22,23 @@ pub fn estimate(odds: Odds, size: HeadCount, yes_count: HeadCount) -> Estimate? 
   claim never panics
   claim (result is none) == (size < 10)
   claim if result is some(found) { is_nearest_rate(found.rate, odds, size, yes_count) }
+  claim if result is some(found) {
+    every true_count in 0..=size {
+      if is_within_two_deviations(odds, size, yes_count, true_count) {
+        found.low * size <= 100 * true_count <= found.high * size
+      }
+    }
+  }
 
   if size < smallest_group { return none }
+  prove every true_count in 0..=size {
+    if is_within_two_deviations(odds, size, yes_count, true_count) {
+      is_plausible(odds, size, unforced_sixths(odds, size, yes_count), true_count)
+    }
+  } by {
+    clamping_only_helps(odds, size, yes_count, true_count)
+  }
+
   estimate_from(odds, size, unforced_sixths(odds, size, yes_count))
 }
 
@@ -37,6 +52,16 @@ pub spec fn is_nearest_rate(rate: Int, odds: Odds, size: Int, yes_count: Int) ->
   } else {
     -below <= 2 * (rate * below - above) <= below
   }
+}
+
+// Whether `yes_count` is within two standard deviations and half an answer of what `true_count`
+// leads to on average. The mean is in sixths, and the variance in thirty-sixths.
+spec fn is_within_two_deviations(odds: Odds, size: Int, yes_count: Int, true_count: Int) -> Bool {
+  Odds { yes, no, truth } = odds
+  mean = true_count * (yes + truth) + (size - true_count) * yes
+  variance = true_count * (yes + truth) * no + (size - true_count) * yes * (no + truth)
+  excess = (6 * yes_count - mean).abs() - 3
+  excess <= 0 or excess * excess <= 4 * variance
 }
 
 // A result that showed that everyone had said the same would give away each person's answer. So a
@@ -63,11 +88,23 @@ fn unforced_sixths(odds: Odds, size: HeadCount, yes_count: HeadCount) -> Int {
 
 // The range has every true count that the dice could plausibly have turned into these answers.
 fn estimate_from(odds: Odds, size: HeadCount, unforced: Int) -> Estimate {
-  require size > 0, 0 <= unforced <= odds.truth * size
+  require size >= smallest_group, 0 <= unforced <= odds.truth * size
+  claim every true_count in 0..=size {
+    if is_plausible(odds, size, unforced, true_count) {
+      result.low * size <= 100 * true_count <= result.high * size
+    }
+  }
 
   var fewest = unforced / odds.truth, most = unforced.ceil_div(odds.truth)
   while fewest > 0 and is_plausible(odds, size, unforced, fewest - 1) { fewest -= 1 }
   while most < size and is_plausible(odds, size, unforced, most + 1) { most += 1 }
+
+  prove every true_count in 0..=size {
+    if is_plausible(odds, size, unforced, true_count) { fewest <= true_count <= most }
+  } by {
+    if true_count < fewest { has_no_gaps(odds, size, unforced, true_count, fewest - 1) }
+    if true_count > most { has_no_gaps(odds, size, unforced, true_count, most + 1) }
+  }
 
   everyone = odds.truth * size
   Estimate {
@@ -85,4 +122,38 @@ fn is_plausible(odds: Odds, size: HeadCount, unforced: Int, true_count: HeadCoun
   variance = true_count * (6 - odds.no) * odds.no + (size - true_count) * (6 - odds.yes) * odds.yes
   gap = max(0, (unforced - odds.truth * true_count).abs() - 3)
   gap * gap <= 4 * variance
+}
+
+// A count that's between a plausible one and the estimate is plausible too. So the search for each
+// end of the range can stop at the first that isn't.
+proof fn has_no_gaps(odds: Odds, size: HeadCount, unforced: Int, far: HeadCount, near: HeadCount) {
+  require size >= smallest_group, 0 <= unforced <= odds.truth * size, far <= size, near <= size
+  require (far <= near and odds.truth * near <= unforced)
+    or (far >= near and odds.truth * near >= unforced)
+  claim if is_plausible(odds, size, unforced, far) { is_plausible(odds, size, unforced, near) }
+  decreases (near - far).abs()
+
+  if far != near {
+    next = if far < near { far + 1 } else { far - 1 }
+    prove if is_plausible(odds, size, unforced, far) {
+      is_plausible(odds, size, unforced, next)
+    } by {
+      cases odds.yes
+      cases odds.no
+    }
+
+    has_no_gaps(odds, size, unforced, next, near)
+  }
+}
+
+proof fn clamping_only_helps(
+  odds: Odds,
+  size: HeadCount,
+  yes_count: HeadCount,
+  true_count: HeadCount,
+) {
+  require true_count <= size, size >= smallest_group
+  claim if is_within_two_deviations(odds, size, yes_count, true_count) {
+    is_plausible(odds, size, unforced_sixths(odds, size, yes_count), true_count)
+  }
 }
