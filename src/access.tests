@@ -4,9 +4,11 @@ import server/access_test { Customer }
 import server/request_search
 import server/scenarios { anonymous }
 import server/two_worlds
+import ../share/die { Die, Face }
 import ./account { joined, signed_in }
-import ./club { answer, new_club, plan_with }
+import ./club { answer, new_club, plan_with, try_writes }
 import ./main { play }
+import ./people
 import ./people { invited }
 import ./state { Standing }
 import ./roster
@@ -34,13 +36,16 @@ test "each route keeps users apart" with scenarios {
 test "only staff can tell what a member's email address is" with scenarios {
   set_time_limit(5m)
   two_worlds.run(play, worlds => {
-    (admin, (bo, _)) = (signed_in("admin"), invited("bo"))
+    (admin, (bo, _), club) = (signed_in("admin"), invited("bo"), new_club())
+    id = club.add_open_survey(plan_with(["Hurt?"]))
     _ = worlds.secretly_either(
       owner: admin,
       outsiders: [bo, anonymous()],
       () => admin.post_call(Server.people.invite("Ann", "ann@example.com", :member)),
       () => admin.post_call(Server.people.invite("Ann", "amy@example.com", :member)),
     )
+
+    for outsider in [bo, anonymous()] { try_writes(outsider, club, id) }
   })
 }
 
@@ -61,18 +66,35 @@ const only_for_admins = """
 fn set_up_users(name: Str) -> Customer {
   (club, admin) = (new_club(name, name), signed_in("admin"))
   (athlete, dropped) = (club.add_athlete("ann-{name}"), club.add_athlete("dropped-{name}"))
-  _ = club.add_draft(plan_with(["Is {name} tired?"], title: "A draft for {name}"))
-  asked = plan_with(["Is {name} hurt?", "Is {name} ill?"], title: "A survey for {name}")
-  _ = club.add_open_survey(asked)
-  admin.send(Server.people.invite(name, "invited-{name}@example.com", :member))
   dropping = Server.roster.remove(club.id, club.id_of("dropped-{name}"), Seen.of(Standing.athlete))
-
+  sacked = club.add_coach("sacked-{name}")
+  sacking = Server.roster.remove(club.id, club.id_of("sacked-{name}"), Seen.of(Standing.coach))
   signed_out = joined("old-{name}")
   expect signed_out.post("/_calls/sign_out", "").status() == 204
   ((clerk, _), (leaver, leaver_id)) =
     (invited("clerk-{name}", :staff), invited("left-{name}", :staff))
 
+  // The leaver has all that an account can lose: they're on the staff, and coach the team.
+  leaver.send(Server.roster.ask_to_join(club.code()))
+  club.coach.send(Server.roster.make_coach(club.id, leaver_id))
+
+  // The tests send these again with other values, so they're about someone whom nothing else needs.
+  admin.send(Server.people.invite(name, "invited-{name}@example.com", :member))
+  admin.send(Server.people.set_role(people.id_of(admin, "invited-{name}"), :staff))
+
+  // The test wants to see each kind of face first on some die.
+  for first in Face.all {
+    die = Die { faces: [first, :yes, :no, :truth, :truth, :truth] }
+    _ = club.add_draft(plan_with(["Is {name} tired?"], die: die, title: "A draft for {name}"))
+  }
+
   // These only work once, so they come after everyone who should be refused them.
+  _ = club.add_newcomer("wes-{name}")
+  club.coach.send(
+    Server.roster.remove(club.id, club.id_of("wes-{name}"), Seen.of(Standing.waiting))
+  )
+  asked = plan_with(["Is {name} hurt?", "Is {name} ill?"], title: "A survey for {name}")
+  _ = club.add_open_survey(asked)
   (scrapped, reworded) = (club.add_draft(asked), plan_with(["Is {name} cold?"]))
   _ = club.coach.send(Server.surveys.update(scrapped, Edit.of(asked, reworded)))
   club.coach.send(Server.surveys.delete(scrapped, Seen.of(reworded)))
@@ -87,6 +109,7 @@ fn set_up_users(name: Str) -> Customer {
     leavers: [
       (leaver, admin.new_call(Server.people.set_disabled(leaver_id, true))),
       (dropped, club.coach.new_call(dropping)),
+      (sacked, club.coach.new_call(sacking)),
     ],
   }
 }

@@ -1,14 +1,17 @@
 // Helpers that set up a team for a scene.
-import calls { ExportCall, Seen }
+import calls { Edit, ExportCall, Seen }
 import test_tabs { BrowserTab }
-import server/scenarios { TestClient }
+import server/scenarios { TestClient, checkpoint }
 import ../share/die { Die, usual_die }
 import ../share/plan { Plan, Question }
-import ./account { joined }
+import ./account { joined, mailed_code, signed_in }
 import ./surveys { ShownSurvey }
 import ./teams
 import ./answers
 import ./roster
+import ./closing
+import ./people
+import ./reset
 
 // A team, and its first coach.
 pub data Club { id: Text, coach: TestClient }
@@ -70,6 +73,24 @@ pub fn answer_together(athletes: [TestClient], id: Str, plan: Plan, yes_counts: 
   for i, athlete in athletes {
     athlete.send(answer(id, plan, yes_counts.map(count => i < count)))
   }
+}
+
+// Sends the writes that two_worlds can't make up arguments for. It compares the replies, and then
+// tries each call again with other values.
+pub fn try_writes(outsider: TestClient, club: Club, id: Str) {
+  asked = club.survey(id).plan
+  _ = outsider.post_call(answer(id, asked, asked.questions.map(_ => true)))
+  _ = outsider.post_call(Server.closing.set_deadline(id, Edit.of(none, none)))
+  _ = outsider.post_call(Server.surveys.create(club.id, asked))
+  _ = outsider.post_call(Server.surveys.update(id, Edit.of(asked, asked)))
+  _ = outsider.post_call(Server.surveys.open(id, Seen.of(asked)))
+  _ = outsider.post_call(Server.surveys.delete(id, Seen.of(asked)))
+  _ = outsider.post_call(Server.people.withdraw(club.id_of("kim")))
+
+  // This takes a real code, so it's sent for someone who has just been invited.
+  since = checkpoint()
+  signed_in("admin").send(Server.people.invite("New", "new{since.at}@example.com", :member))
+  outsider.send(Server.reset.set_password(mailed_code("new{since.at}", since), "a-password"))
 }
 
 pub fn click_through(tab: BrowserTab, steps: [Str]) {

@@ -3,7 +3,7 @@
 import server/scenarios { Reply }
 import server/two_worlds
 import ./account { signed_in }
-import ./club { Club, answer, answer_together, new_club, plan_with }
+import ./club { Club, answer, answer_together, new_club, plan_with, try_writes }
 import ./main { play }
 import ./closing
 import ./surveys
@@ -26,9 +26,10 @@ test "nobody can tell what an athlete answered, while it's open or if it closes 
     (athletes, ann, id) =
       (club.add_athletes(others), club.add_athlete("ann"), club.add_open_survey(asked))
     answer_together(athletes, id, asked, [4])
+    outsiders = [copy club.coach, copy ann, copy athletes[0], signed_in("admin")]
     _ = worlds.secretly_either(
       owner: witness.coach,
-      outsiders: [copy club.coach, copy ann, copy athletes[0], signed_in("admin")],
+      outsiders: outsiders,
       () => {
         ann.send(answer(id, asked, [true]))
         mark_world(witness, "Yes")
@@ -39,6 +40,7 @@ test "nobody can tell what an athlete answered, while it's open or if it closes 
       },
     )
 
+    for outsider in outsiders { try_writes(outsider, club, id) }
     if closes { club.coach.send(Server.closing.close(id)) }
   })
 }
@@ -63,6 +65,7 @@ test "a published result doesn't tell which of two athletes said yes" {
       },
     )
 
+    for outsider in [club.coach, athletes[2]] { try_writes(outsider, club, id) }
     club.coach.send(Server.closing.close(id))
   })
 }
@@ -72,13 +75,15 @@ test "nobody else can tell which athlete has answered" {
   two_worlds.run(play, worlds => {
     (club, asked) = (new_club(), plan_with(["Hurt?"]))
     (athletes, id) = (club.add_athletes(3), club.add_open_survey(asked))
+    outsiders = [copy club.coach, copy athletes[2], signed_in("admin")]
     _ = worlds.secretly_either(
       owner: athletes[0],
-      outsiders: [copy club.coach, copy athletes[2], signed_in("admin")],
+      outsiders: outsiders,
       () => athletes[0].post_call(answer(id, asked, [true])),
       () => athletes[1].post_call(answer(id, asked, [true])),
     )
 
     athletes[2].send(answer(id, asked, [false]))
+    for outsider in outsiders { try_writes(outsider, club, id) }
   })
 }
