@@ -37,7 +37,8 @@ test "only staff can tell what a member's email address is" with scenarios {
   set_time_limit(5m)
   two_worlds.run(play, worlds => {
     (admin, (bo, _), club) = (signed_in("admin"), invited("bo"), new_club())
-    id = club.add_open_survey(plan_with(["Hurt?"]))
+    asked = plan_with(["Hurt?"])
+    id = club.add_open_survey(asked)
     _ = worlds.secretly_either(
       owner: admin,
       outsiders: [bo, anonymous()],
@@ -45,7 +46,7 @@ test "only staff can tell what a member's email address is" with scenarios {
       () => admin.post_call(Server.people.invite("Ann", "amy@example.com", :member)),
     )
 
-    for outsider in [bo, anonymous()] { try_writes(outsider, club, id) }
+    for outsider in [bo, anonymous()] { try_writes(outsider, club, id, asked) }
   })
 }
 

@@ -76,9 +76,8 @@ pub fn answer_together(athletes: [TestClient], id: Str, plan: Plan, yes_counts: 
 }
 
 // Sends the writes that two_worlds can't make up arguments for. It compares the replies, and then
-// tries each call again with other values.
-pub fn try_writes(outsider: TestClient, club: Club, id: Str) {
-  asked = club.survey(id).plan
+// tries each call again with other values. `asked` is the outsider's guess at the survey's plan.
+pub fn try_writes(outsider: TestClient, club: Club, id: Str, asked: Plan) {
   _ = outsider.post_call(answer(id, asked, asked.questions.map(_ => true)))
   _ = outsider.post_call(Server.closing.set_deadline(id, Edit.of(none, none)))
   _ = outsider.post_call(Server.surveys.create(club.id, asked))

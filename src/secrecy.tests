@@ -1,11 +1,13 @@
 // Each test plays a scene twice, changing only a secret. It then has the outsiders try every query
 // and mutation, and fails if any of them is sent something different.
-import server/scenarios { Reply }
+import calls { Edit }
+import server/scenarios { Reply, anonymous }
 import server/two_worlds
-import ./account { signed_in }
+import ./account { joined, signed_in }
 import ./club { Club, answer, answer_together, new_club, plan_with, try_writes }
 import ./main { play }
 import ./closing
+import ./roster
 import ./surveys
 
 with scenarios
@@ -40,7 +42,7 @@ test "nobody can tell what an athlete answered, while it's open or if it closes 
       },
     )
 
-    for outsider in outsiders { try_writes(outsider, club, id) }
+    for outsider in outsiders { try_writes(outsider, club, id, asked) }
     if closes { club.coach.send(Server.closing.close(id)) }
   })
 }
@@ -65,7 +67,7 @@ test "a published result doesn't tell which of two athletes said yes" {
       },
     )
 
-    for outsider in [club.coach, athletes[2]] { try_writes(outsider, club, id) }
+    for outsider in [club.coach, athletes[2]] { try_writes(outsider, club, id, asked) }
     club.coach.send(Server.closing.close(id))
   })
 }
@@ -84,6 +86,56 @@ test "nobody else can tell which athlete has answered" {
     )
 
     athletes[2].send(answer(id, asked, [false]))
-    for outsider in outsiders { try_writes(outsider, club, id) }
+    for outsider in outsiders { try_writes(outsider, club, id, asked) }
+  })
+}
+
+test "nobody outside a team can tell what it asks, or who is on it" {
+  set_time_limit(5m)
+  two_worlds.run(play, worlds => {
+    (club, asked, seals) = (new_club(), plan_with(["Hurt?"]), new_club("Seals", "sam"))
+    (former, wes, id) =
+      (club.add_athlete("ann"), club.add_newcomer("wes"), club.add_open_survey(asked))
+    _ = (club.add_newcomer("bo"), club.add_newcomer("cy"))
+    former.send(Server.roster.leave(club.id))
+    outsiders = [former, wes, copy seals.coach, signed_in("admin"), anonymous()]
+    _ = worlds.secretly_either(
+      owner: club.coach,
+      outsiders: outsiders,
+      () => admit_and_ask(club, id, "bo", "Tired?"),
+      () => admit_and_ask(club, id, "cy", "Hungry?"),
+    )
+
+    for outsider in outsiders { try_writes(outsider, club, id, plan_with(["Tired?"])) }
+  })
+}
+
+fn admit_and_ask(club: Club, id: Str, name: Str, question: Str) -> Reply {
+  club.coach.send(Server.roster.let_in(club.id, [club.id_of(name)]))
+  club.coach.post_call(Server.surveys.update(id, Edit.of(club.survey(id).plan, plan_with([
+    question,
+  ]))))
+}
+
+test "an athlete can't tell what a draft asks, or who is waiting to join" {
+  set_time_limit(5m)
+  two_worlds.run(play, worlds => {
+    (club, asked) = (new_club(), plan_with(["Hurt?"]))
+    (ann, bo, cy) = (club.add_athlete("ann"), joined("bo"), joined("cy"))
+    (id, draft_id, code) = (club.add_open_survey(asked), club.add_draft(asked), club.code())
+    _ = worlds.secretly_either(
+      owner: club.coach,
+      outsiders: [copy ann],
+      () => {
+        bo.send(Server.roster.ask_to_join(code))
+        club.coach.post_call(Server.surveys.update(draft_id, Edit.of(asked, plan_with(["Tired?"]))))
+      },
+      () => {
+        cy.send(Server.roster.ask_to_join(code))
+        club.coach.post_call(Server.surveys.update(draft_id, Edit.of(asked, plan_with(["Ill?"]))))
+      },
+    )
+
+    for target in [id, draft_id] { try_writes(ann, club, target, plan_with(["Tired?"])) }
   })
 }
