@@ -24,5 +24,9 @@ limits src/main.stet
 limits site
   may connect to self
 
+  // The app never rolls for an athlete. These make up a question's id, and the made-up team's rolls.
+  only site/src/question_editor may use Random
+  only site/src/demo may use random.new
+
 ui site/
 shared share/  // Both the server and the page may import these files, so anyone can read them.

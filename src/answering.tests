@@ -1,7 +1,7 @@
 // Scenes in which athletes answer on the page.
 import calls { Edit }
 import test_tabs { TabStorageArea, becomes_true, css, wait }
-import server/scenarios
+import server/scenarios { stored_rows }
 import ../share/die { Die }
 import ./club { answer, click_through, new_club, plan_with }
 import ./main { play }
@@ -34,6 +34,18 @@ test "an athlete goes from the home screen through each question, and is never a
     expect tab.is_visible(thanks)
     tab.click("Home")
     expect tab.texts(css(".survey-row .badge")) == ["Answered"]
+  })
+}
+
+test "each button that an athlete last pressed is counted, for its own question" {
+  play(() => {
+    club = new_club()
+    id = club.add_open_survey(plan_with(["Hurt?", "Tired?", "Ill?"]))
+    tab = club.add_athlete("ann").open_tab("/surveys/{id}")
+    click_through(tab, ["I have a die", "No", "Next", "No", "Yes", "Back", "Yes", "Next", "Next"])
+    click_through(tab, ["No", "Send my answers"])
+    expect tab.is_visible(thanks)
+    expect stored_rows("tallies") is [totals] and totals.value.contains(`"yes_counts":[1,1,0]`)
   })
 }
 

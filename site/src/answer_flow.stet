@@ -10,6 +10,9 @@ import ./die_views { DieLegend }
 import ./layout { Notice }
 
 pub view AnswerFlow(survey: ShownSurvey) {
+  claim never uses Storage
+  claim never uses Log
+
   // The plan that they're rolling under. A coach can still change it until the first answer.
   var begun: Plan? = none
 
