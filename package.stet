@@ -20,6 +20,9 @@ limits src/main.stet
   only src/access, src/counting, src/rules, src/state may use src/state.State.standing, src/state.State.athlete_count
   only src/state may use src/rules.stet
 
+  // So that the rules in src/state are proved for every change.
+  nobody may use saved_state.Tx.skip_proof
+
 // The sites that the page may load from or send to. It checks each address against this as it runs (stet doc NEEDS, Pages).
 limits site
   may connect to self
