@@ -43,7 +43,7 @@ pub fn estimate(odds: Odds, size: HeadCount, yes_count: HeadCount) -> Estimate? 
 }
 
 // The textbook rate is (share of yeses - chance of a forced yes) / chance of the truth.
-pub spec fn is_nearest_rate(rate: Int, odds: Odds, size: Int, yes_count: Int) -> Bool {
+spec fn is_nearest_rate(rate: Int, odds: Odds, size: Int, yes_count: Int) -> Bool {
   (above, below) = (100 * (6 * yes_count - odds.yes * size), odds.truth * size)
   if above <= 0 {
     rate == 0
@@ -146,6 +146,7 @@ proof fn has_no_gaps(odds: Odds, size: HeadCount, unforced: Int, far: HeadCount,
   }
 }
 
+// Holding the yeses between none and everyone's only brings them nearer to each true count.
 proof fn clamping_only_helps(
   odds: Odds,
   size: HeadCount,
