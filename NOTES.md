@@ -10,7 +10,8 @@ The brief is silent on these. Each says what the app does for now.
    the dice, and not for those who stayed away or ignored their die.
 4. **Who is a coach?** Whoever starts a team, and anyone whom its coaches make one.
 5. **Who sees the results?** The whole team, as athletes have a right to know what's said of them.
-6. **Can a survey with answers be deleted?** No, so a coach can't bury a result.
+6. **Can a survey with answers be deleted?** No, so a coach can't bury a result. But nothing makes
+   a coach close a survey, or stops them from removing the athletes who would see its result.
 7. **How is "each athlete" told from "each account"?** By the coach, who lets each one in. So a coach
    could pad a team with accounts of their own, and only the die would then protect its athletes.
 
@@ -42,6 +43,10 @@ The brief is silent on these. Each says what the app does for now.
     may leave.
 14. A team always has a coach.
 15. Nobody outside a team sees its people, its surveys or its results.
+16. A published figure comes from the answers that were sent to that question, and the survey's die.
+17. A survey that has answers is never deleted or made a draft again, and its team is never deleted.
+18. Answers are never logged, and are saved only as totals. Earlier totals are erased from the
+    server's files within 15 minutes.
 
 ## Other rules
 - A team's code only puts someone on the waiting list. A coach lets them in, so that one athlete

@@ -11,29 +11,51 @@ Create an account with the code that's printed, start a team, and send its link 
 [NOTES.md](NOTES.md) has the rules, and who may do what. In the code, start with share/estimate.stet for the arithmetic, src/state.stet and src/rules.stet for the data, and src/access.stet for who sees what. The page is in site/.
 
 ## What's proved
-For every change that the server can make:
-- An account answers a survey at most once, only as one of the team's athletes, and only while it's open. The count of answers goes up by one for each, and never otherwise.
-- The die and the questions can't change after the first answer, and the survey can't be deleted.
-- A closed survey never reopens or changes. It has an estimate for each question if ten or more answered, and none if fewer did. Its totals are deleted.
-- Only a team's coaches change the team, let people in, or write, open and close its surveys. A closing time can close one too.
-- A team keeps at least one coach. The index that counts them is only tested.
+These take Stet's store and sign-in on trust. They cover the changes that this code makes, and not rows that another release saved.
 
-For the arithmetic, with any die and any number of answers:
+**For every change that the server can make,** including any that's added later (src/rules.stet):
+- An account answers a survey at most once, only as one of the team's athletes, and only while it's open. The count of answers goes up by one for each, and never otherwise. Each answer adds one or nothing to each question's total.
+- After the first answer, the die and the questions can't change, and the survey can't be deleted or go back to a draft. A team that has surveys can't be deleted.
+- A closed survey never reopens or changes, though one that nobody answered can be deleted. A closing time that has passed can't be moved.
+- Closing gives each question an estimate if ten or more answered, and none if fewer did. Each is worked out from that question's own total, the survey's die and its count of answers. The totals are then deleted.
+- Only a team's coaches change the team, let people in, or write, open and close its surveys. A closing time can close one too. A team keeps at least one coach.
+
+**For sending answers** (src/answers.stet and src/privacy.stet):
+- They're accepted exactly when an athlete who hasn't answered gives one for each question of an open survey, and the die and questions that come with them are the saved ones. That the page sends the ones that it showed is only tested.
+- Each yes adds one to its own question's total, and each no adds nothing. The totals are the same whoever gave which answers.
+- What the athlete answered makes no difference to the reply, or to any of the app's rows but the totals.
+
+**For the arithmetic,** with any die and any number of answers, and so for each published figure (share/estimate.stet):
 - The rate is the textbook estimate, held between 0% and 100% and rounded to the nearest percent. It lies within its range, which also stays between 0% and 100%.
+- The range has every true count that puts the answers within two standard deviations and half an answer of their average. That it isn't much wider is only tested.
 - A unanimous group gets the same result as if one person had said the opposite, so a result never shows what everyone said.
-- Adding an athlete's answers to the totals adds one for each yes, and the totals are the same whoever gave which answers.
 
-The checks in src/access.stet pass just a team's members as members and its coaches as coaches, and give out a survey by its id just to them, or a draft just to the coaches. That each query uses those checks is only tested. The compiler checks that only two functions, which return nothing, can read a survey's totals. A die is checked for a forced yes, a forced no and a truth on every call.
+**For today's queries about teams and surveys.** A new query, or a new field in a reply, needs a claim of its own.
+- A team's people, surveys and results go only to its athletes and coaches. Its drafts, its code, its members' addresses and who is waiting go only to its coaches.
+- A survey's die, questions, count and result are sent as they're saved, and a team's list leaves out none that its reader may see. An earlier result is one that the same team published for the same words. Choosing which ones to show there and on the home screen is only tested.
+- No reply depends on a survey's totals, or on which other athletes have answered. For the home screen, that's proved of the lists that it's made from, and tested of the whole.
+
+## What the compiler checks
+These are in package.stet, src/main.stet and site/src/answer_flow.stet.
+- A query or a mutation can't read a table itself, and has to ask src/access.stet. Without that, it can only learn an account's name, or that a team has a coach.
+- Only two functions in src/counting.stet and the rules can look inside the totals, and none of them returns anything. Only sending answers can add to them.
+- Only the code for mail can write to the log. That doesn't cover the server library's own lines, or the message of a panic.
+- The screens for answering don't draw random numbers, log, or use the browser's storage.
+
+## What's checked as it runs
+- Every die that's sent has a forced yes, a forced no and a truth.
+- Only staff can set someone else's name.
 
 ## What's only tested
-- That the answers which were sent are the ones that are added up, and that those totals are the ones that are published.
-- That the range holds the true rate at least 19 times in 20. That's worked out exactly for every die, every group of 10 to 60, and every true count.
-- That no reply gives away what someone answered or who has answered, and that every query keeps teams apart.
-- That an answer is refused if the survey changed after its athlete read it.
-- Everything on the page, and races, lost replies, crashes and restarts.
+- That the range holds the true rate at least 19 times in 20. That's worked out exactly for every die, every group of 10 to 500, and every true count. For groups of up to 100,000, it's worked out for a sample of sizes and counts.
+- That nothing which the server logs or saves depends on the answers, apart from the totals. That includes the library's record of each request.
+- That earlier totals leave the server's files within 15 minutes, even if it keeps crashing.
+- That no mutation's reply gives away an answer or who has answered, and that no count or refusal gives away a team's questions, people or drafts. The tests try every route for those.
+- The number of athletes that's shown beside a survey.
+- Accounts, everything on the page, and races, lost replies, crashes and restarts.
 
 ## What it can't hide
-- **From whoever runs the server.** It saves totals and not answers, but it receives each answer. Its files keep the last 15 minutes of changes, which tie answers to accounts, and so does a backup of them. Its log shows who answered.
+- **From whoever runs the server.** It saves totals and not answers, but it receives each answer. Its files keep the last 15 minutes of changes, which tie answers to accounts, and so does a backup of them. A server that's stopped erases nothing. While a survey is open they also have its totals and who has answered, which gives away a lone or unanimous answer. Its log shows who answered.
 - **From people who collude.** A coach who fills a team with accounts of their own can subtract those answers. Athletes can see the list of members, but nothing prevents it.
 - **That someone took part,** if everyone did, or if they're seen answering as the count goes up.
 
