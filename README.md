@@ -39,8 +39,8 @@ These take Stet's store and sign-in on trust. They cover the changes that this c
 These are in package.stet, src/main.stet and site/src/answer_flow.stet.
 - A query or a mutation can't read a table itself, and has to ask src/access.stet. Without that, it can only learn an account's name, or that a team has a coach.
 - Only two functions in src/counting.stet and the rules can look inside the totals, and none of them returns anything. Only sending answers can add to them.
-- Only the code for mail can write to the log. That doesn't cover the server library's own lines, or the message of a panic.
-- The screens for answering don't draw random numbers, log, or use the browser's storage.
+- Only the code for mail can write to the log, and only main can print. That doesn't cover the server library's own lines, or the message of a panic.
+- The screens for answering don't log or use the browser's storage. In the page's own code, only the question editor and the made-up team draw random numbers.
 
 ## What's checked as it runs
 - Every die that's sent has a forced yes, a forced no and a truth.

@@ -1,4 +1,5 @@
-// The only code that opens a tally. None of it returns a value, so no caller can use it to see one.
+// Apart from the rules, this is the only code that opens a tally. None of it returns a value, so no
+// caller can use it to see one.
 import server/backend { Tx }
 import server/jobs
 import server/private_rows { Private }
