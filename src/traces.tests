@@ -1,4 +1,4 @@
-// What an answer leaves behind on the server, where whoever runs it could look.
+// What an answer leaves behind on its way, and on the server, where whoever runs it could look.
 import sim
 import server/scenarios { count_files_containing, kill, server_log, start, stored_rows, wait }
 import ./club { answer, new_club, plan_with }
@@ -6,6 +6,12 @@ import ./main { play }
 import ./closing
 
 with scenarios
+
+// Encryption doesn't hide a request's size, and proxies often log it.
+test "a yes and a no make requests of the same size" {
+  asked = plan_with(["Hurt?"])
+  expect answer("id", asked, [true]).body.size == answer("id", asked, [false]).body.size
+}
 
 // Plays a scene on a new server, and returns all that it logged and all the rows that it saved.
 // Each such run has the same clock and random numbers, so two differ only as their answers do.
