@@ -13,6 +13,12 @@ test "a yes and a no make requests of the same size" {
   expect answer("id", asked, [true]).body.size == answer("id", asked, [false]).body.size
 }
 
+test "a request's size only depends on the survey" (pairs: List<(Bool, Bool)>) {
+  asked = plan_with(["Hurt?"])
+  (first, second) = (pairs.map(pair => pair.0), pairs.map(pair => pair.1))
+  expect answer("id", asked, first).body.size == answer("id", asked, second).body.size
+}
+
 // Plays a scene on a new server, and returns all that it logged and all the rows that it saved.
 // Each such run has the same clock and random numbers, so two differ only as their answers do.
 fn traces_of(anns: [Bool], bos: [Bool]) -> List<Text> {
