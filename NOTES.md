@@ -47,6 +47,7 @@ The brief is silent on these. Each says what the app does for now.
 17. A survey that has answers is never deleted or made a draft again, and its team is never deleted.
 18. Answers are never logged, and are saved only as totals. Earlier totals are erased from the
     server's files within 15 minutes.
+19. The size of a request doesn't depend on the answers in it, since encryption doesn't hide that.
 
 ## Other rules
 - A team's code only puts someone on the waiting list. A coach lets them in, so that one athlete

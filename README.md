@@ -49,6 +49,7 @@ These are in package.stet, src/main.stet and site/src/answer_flow.stet.
 ## What's only tested
 - That the range holds the true rate at least 19 times in 20. That's worked out exactly for every die, every group of 10 to 500, and every true count. For groups of up to 100,000, it's worked out for a sample of sizes and counts.
 - That nothing which the server logs or saves depends on the answers, apart from the totals. That includes the library's record of each request.
+- That the size of the request that sends an athlete's answers doesn't depend on them.
 - That earlier totals leave the server's files within 15 minutes, even if it keeps crashing.
 - That no mutation's reply gives away an answer or who has answered, and that no count or refusal gives away a team's questions, people or drafts. The tests try every route for those.
 - The number of athletes that's shown beside a survey.

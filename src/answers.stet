@@ -6,15 +6,19 @@ import ./access
 import ./counting { total }
 import ./state { Receipt, State }
 
-// Takes one answer for each question, which is true for yes. It saves that this athlete has
-// answered, and apart from that, the new totals. Nothing here could hold a roll.
+// This is 1 for yes and 0 for no. `true` and `false` differ in length, so with a Bool, anyone who
+// saw the size of the encrypted request could count its yeses.
+pub type Answer = Int where 0 <= it <= 1
+
+// Takes one answer for each question. It saves that this athlete has answered, and apart from that,
+// the new totals. Nothing here could hold a roll.
 export mutation send(
   user: User,
   edit db: State,
   edit tx: Tx,
   id: Text,
   seen: Seen<Plan>,
-  answers: List<Bool>,
+  answers: List<Answer>,
 ) {
   // It's accepted exactly when it should be, which includes that they were shown the saved plan.
   claim succeeds
@@ -26,9 +30,8 @@ export mutation send(
       and answers.size == asked.plan.questions.size)
 
   claim if succeeds {
-    db.receipts.row((id, user.id)) is not none and every i, is_yes in answers {
-      total(db, id, i) == total(old db, id, i) + if is_yes { 1 } else { 0 }
-    }
+    db.receipts.row((id, user.id)) is not none
+      and every i, answer in answers { total(db, id, i) == total(old db, id, i) + answer }
   }
 
   var survey = access.survey_to_answer(db, user, id)
@@ -49,7 +52,7 @@ export mutation send(
     fail calls.invalid("Give one answer to each question.")
   }
 
-  counting.add_to_tally(edit db, id, answers)
+  counting.add_to_tally(edit db, id, answers.map(answer => answer == 1))
   db.receipts.insert((id, user.id), Receipt {})
   survey.answer_count += 1
   db.surveys.put(id, survey)

@@ -74,6 +74,16 @@ test "only an athlete answers, only an open survey, and only every question" {
   })
 }
 
+test "an answer that's neither a yes nor a no is refused" {
+  play(() => {
+    (club, asked) = (new_club(), plan_with(["Hurt?"]))
+    (ann, id) = (club.add_athlete("ann"), club.add_open_survey(asked))
+    yes = answer(id, asked, [true])
+    expect ann.post(yes.path, yes.body.replace("[1]", each("[2]", "[-1]"))).status() == 400
+    expect club.survey(id).answer_count == 0
+  })
+}
+
 test "the odds can change until the first answer, and an answer under the old ones is refused" {
   play(() => {
     (club, first, second) = (new_club(), plan_with(["Hurt?"]), plan_with(["Hurt?"], die: safer_die))

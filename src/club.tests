@@ -65,7 +65,7 @@ pub fn Club.add_open_survey(self, plan: Plan) -> Text {
 pub fn Club.survey(self, id: Str) -> ShownSurvey { @coach.send(Server.surveys.one(id)) }
 
 pub fn answer(id: Str, plan: Plan, yeses: [Bool]) -> ExportCall<()> {
-  Server.answers.send(id, Seen.of(plan), yeses)
+  Server.answers.send(id, Seen.of(plan), yeses.map(is_yes => if is_yes { 1 } else { 0 }))
 }
 
 // Has them all answer, so that each question gets its number of yeses.

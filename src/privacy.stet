@@ -5,7 +5,7 @@ import server/backend { Tx, User }
 import server/private_rows { Private }
 import ../share/plan { Plan }
 import ./access
-import ./answers
+import ./answers { Answer }
 import ./history
 import ./roster
 import ./state { Receipt, State }
@@ -20,8 +20,8 @@ pub fn answers_only_reach_the_totals(
   edit tx: Tx,
   id: Text,
   seen: Seen<Plan>,
-  first: List<Bool>,
-  second: List<Bool>,
+  first: List<Answer>,
+  second: List<Answer>,
 ) -> ProofOnly<Bool> fails nothing {
   claim result
 

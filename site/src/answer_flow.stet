@@ -4,7 +4,7 @@ import calls { Seen }
 import icons { Icon }
 import ../../share/estimate { smallest_group }
 import ../../share/plan { Plan }
-import ../../src/answers
+import ../../src/answers { Answer }
 import ../../src/surveys { ShownSurvey }
 import ./die_views { DieLegend }
 import ./layout { Notice }
@@ -66,7 +66,7 @@ view Introduction(plan: Plan, on.start) {
 }
 
 view Questions(id: Text, plan: Plan) {
-  var choices: List<Bool?> = List.filled(plan.questions.size, none)
+  var choices: List<Answer?> = List.filled(plan.questions.size, none)
   var index = 0
   live is_last = @index == plan.questions.size - 1
 
@@ -109,10 +109,10 @@ view Questions(id: Text, plan: Plan) {
 }
 
 // Both have the same color, so that an answer doesn't stand out from across a room.
-view YesOrNo(edit choice: Bool?) {
+view YesOrNo(edit choice: Answer?) {
   <div class="choices" role="group" aria-labelledby="question">
     <strong>"Your answer"</strong>
-    <button type="button" aria-pressed={@choice == true} on.click={@choice = true}>"Yes"</button>
-    <button type="button" aria-pressed={@choice == false} on.click={@choice = false}>"No"</button>
+    <button type="button" aria-pressed={@choice == 1} on.click={@choice = 1}>"Yes"</button>
+    <button type="button" aria-pressed={@choice == 0} on.click={@choice = 0}>"No"</button>
   </div>
 }
