@@ -16,6 +16,14 @@ test "nine answers get no estimate, and ten do" {
   expect estimate(usual, 10, 0) is not none
 }
 
+// Ann knows what she said. If the result showed that she was alone in it, she'd know what each of
+// her teammates had said.
+test "the only athlete to say yes, or to say no, can't tell that from the result" {
+  size = each(10, 11, 12)
+  expect estimate(usual, size, 1) == estimate(usual, size, 2)
+  expect estimate(usual, size, size - 1) == estimate(usual, size, size - 2)
+}
+
 test "fewer yeses than the dice should force is 0%, and still has a range" {
   expect estimate(usual, 24, each(0..=4)) == Estimate { low: 0, rate: 0, high: 25 }
   expect estimate(usual, 24, each(20..=24)) == Estimate { low: 75, rate: 100, high: 100 }
