@@ -72,6 +72,16 @@ pub proof fn hides_a_unanimous_group(odds: Odds, size: HeadCount) {
   claim estimate(odds, size, size) == estimate(odds, size, size - 1)
 }
 
+// An athlete can take their own answer away from a result. So if all the others said the same, it's
+// just what it would be if one of those had said the opposite.
+pub proof fn hides_unanimous_teammates(odds: Odds, size: HeadCount, has_said_yes: Bool) {
+  require size >= 2
+
+  spec (own, others) = (if has_said_yes { 1 } else { 0 }, size - 1)
+  claim estimate(odds, size, own) == estimate(odds, size, own + 1)
+  claim estimate(odds, size, own + others) == estimate(odds, size, own + others - 1)
+}
+
 // How many points a range reaches each way if the true rate is a half, and the dice are average.
 pub fn typical_margin(odds: Odds, size: HeadCount) -> Int {
   require size >= smallest_group
