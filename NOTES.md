@@ -3,7 +3,9 @@
 ## Open questions
 The brief is silent on these. Each says what the app does for now.
 
-1. **How small is too small?** Fewer than 10 answers. A coach can't lower that.
+1. **How small is too small?** Fewer than 12 answers. A coach can't lower that. With 10 or 11, one
+   athlete could sometimes work out all the others' answers (rule 12). Results that an earlier
+   release published for 10 or 11 are still shown, as a closed survey never changes.
 2. **May a die have no forced yes, or no forced no?** No, since one of the two answers would then
    always be a confession. It also needs a face for the truth, or there's nothing to estimate.
 3. **Whose rate is estimated?** That of the athletes who answered. The range allows for the luck of
@@ -36,9 +38,10 @@ The brief is silent on these. Each says what the app does for now.
 8. Every die has a face that forces a yes, one that forces a no, and one that calls for the truth.
 9. Nothing about the answers is shown until the survey closes, and a closed survey never reopens or
    changes. Otherwise two results could be subtracted to find one athlete's answer.
-10. A survey with fewer than 10 answers gets no estimate.
+10. A survey with fewer than 12 answers gets no estimate.
 11. A published rate and its range lie between 0% and 100%, and the rate lies in the range.
 12. A result never shows that everyone gave the same answer, which would give away each of them.
+    Nor does it show an athlete that all the others did.
 13. Only a team's coaches change the team, its members or its surveys. Anyone but its last coach
     may leave.
 14. A team always has a coach.

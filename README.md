@@ -6,7 +6,7 @@ Coaches want to know how many athletes train through injuries, but few would adm
     stet test           # needs Node 22.15 or later, and Chromium
     stet prove
 
-Create an account with the code that's printed, start a team, and send its link to your athletes. An estimate takes ten answers, so to see one at once, try the made-up team at /how-it-works.
+Create an account with the code that's printed, start a team, and send its link to your athletes. An estimate takes twelve answers, so to see one at once, try the made-up team at /how-it-works.
 
 [NOTES.md](NOTES.md) has the rules, and who may do what. In the code, start with share/estimate.stet for the arithmetic, src/state.stet and src/rules.stet for the data, and src/access.stet for who sees what. The page is in site/.
 
@@ -17,7 +17,7 @@ These take Stet's store and sign-in on trust. They cover the changes that this c
 - An account answers a survey at most once, only as one of the team's athletes, and only while it's open. The count of answers goes up by one for each, and never otherwise. Each answer adds one or nothing to each question's total.
 - After the first answer, the die and the questions can't change, and the survey can't be deleted or go back to a draft. A team that has surveys can't be deleted.
 - A closed survey never reopens or changes, though one that nobody answered can be deleted. A closing time that has passed can't be moved.
-- Closing gives each question an estimate if ten or more answered, and none if fewer did. Each is worked out from that question's own total, the survey's die and its count of answers. The totals are then deleted.
+- Closing gives each question an estimate if twelve or more answered, and none if fewer did. Each is worked out from that question's own total, the survey's die and its count of answers. The totals are then deleted.
 - Only a team's coaches change the team, let people in, or write, open and close its surveys. A closing time can close one too. A team keeps at least one coach.
 
 **For sending answers** (src/answers.stet and src/privacy.stet):
@@ -28,7 +28,7 @@ These take Stet's store and sign-in on trust. They cover the changes that this c
 **For the arithmetic,** with any die and any number of answers, and so for each published figure (share/estimate.stet):
 - The rate is the textbook estimate, held between 0% and 100% and rounded to the nearest percent. It lies within its range, which also stays between 0% and 100%.
 - The range has every true count that puts the answers within two standard deviations and half an answer of their average. That it isn't much wider is only tested.
-- A unanimous group gets the same result as if one person had said the opposite, so a result never shows what everyone said.
+- A unanimous group gets the same result as if one person had said the opposite, so a result never shows what everyone said. Nor does it show an athlete, who knows their own answer, that all the others said the same.
 
 **For today's queries about teams and surveys.** A new query, or a new field in a reply, needs a claim of its own.
 - A team's people, surveys and results go only to its athletes and coaches. Its drafts, its code, its members' addresses and who is waiting go only to its coaches.
@@ -47,7 +47,7 @@ These are in package.stet, src/main.stet and site/src/answer_flow.stet.
 - Only staff can set someone else's name.
 
 ## What's only tested
-- That the range holds the true rate at least 19 times in 20. That's worked out exactly for every die, every group of 10 to 500, and every true count. For groups of up to 100,000, it's worked out for a sample of sizes and counts.
+- That the range holds the true rate at least 19 times in 20. That's worked out exactly for every die, every group of 12 to 500, and every true count. For groups of up to 100,000, it's worked out for a sample of sizes and counts.
 - That nothing which the server logs or saves depends on the answers, apart from the totals. That includes the library's record of each request.
 - That the size of the request that sends an athlete's answers doesn't depend on them.
 - That earlier totals leave the server's files within 15 minutes, even if it keeps crashing.

@@ -4,8 +4,9 @@
 // numbers, and the server and the page always agree.
 import ./die { Odds }
 
-// A survey with fewer answers than this gets no estimate.
-pub const smallest_group = 10
+// A survey with fewer answers than this gets no estimate. It's the fewest for which one face forces
+// two answers on average, which is what `hides_unanimous_teammates` needs.
+pub const smallest_group = 12
 
 // This is far more accounts than a server can hold. It lets the prover rule out overflow.
 pub const largest_group = 100_000_000
@@ -20,7 +21,7 @@ pub data Estimate { low: Percent, rate: Percent, high: Percent } where low <= ra
 // Estimates how many of `size` people would truthfully say yes, given that `yes_count` said it.
 pub fn estimate(odds: Odds, size: HeadCount, yes_count: HeadCount) -> Estimate? {
   claim never panics
-  claim (result is none) == (size < 10)
+  claim (result is none) == (size < 12)
   claim if result is some(found) { is_nearest_rate(found.rate, odds, size, yes_count) }
   claim if result is some(found) {
     every true_count in 0..=size {

@@ -11,9 +11,9 @@ expect estimate(Odds { yes: 2, no: 1, truth: 3 }, 24, 12) == Estimate { low: 0, 
 expect estimate(Odds { yes: 1, no: 2, truth: 3 }, 24, 12)
   == Estimate { low: 33, rate: 67, high: 100 }
 
-test "nine answers get no estimate, and ten do" {
-  expect estimate(usual, each(0, 1, 9), 0) is none
-  expect estimate(usual, 10, 0) is not none
+test "eleven answers get no estimate, and twelve do" {
+  expect estimate(usual, each(0, 1, 11), 0) is none
+  expect estimate(usual, 12, 0) is not none
 }
 
 // Ann knows what she said. If the result showed that she was alone in it, she'd know what each of
@@ -51,7 +51,7 @@ test "for every die and true count, the range holds the true rate at least 19 ti
     add_person(edit all_true, odds.yes + odds.truth)
     for edit row in chances { add_person(edit row, odds.yes) }
     chances.push(all_true)
-    if size < 10 { continue }
+    if size < 12 { continue }
 
     estimates = List.filled_by(size + 1, yes_count => estimate(odds, size, yes_count) else never)
     for true_count, row in chances {

@@ -21,7 +21,7 @@ test "a visitor tries the made-up team, whose figures follow its dice" {
       expect tab.texts(css(".stats dt + dd")) == ["25%", "{yeses} of 24", "{rate}%"]
     }
 
-    tab.type("Athletes", "9")
+    tab.type("Athletes", "11")
     expect tab.texts(css(".stats dt + dd"))[2] == "None" and tab.count(css(".range-bar")) == 0
     tab.click("Home")
     expect tab.is_visible("Create an account")

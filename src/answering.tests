@@ -95,21 +95,21 @@ test "an athlete whose coach changes the odds midway has to start again" {
 test "a coach watches the count rise, and can no longer edit or delete" {
   play(() => {
     (club, asked) = (new_club(), plan_with(["Hurt?"]))
-    (athletes, id) = (club.add_athletes(12), club.add_open_survey(asked))
+    (athletes, id) = (club.add_athletes(14), club.add_open_survey(asked))
     (tab, editor) =
       (club.coach.open_tab("/surveys/{id}"), club.coach.open_tab("/surveys/{id}/edit"))
     expect tab.is_visible("Edit") and tab.is_visible("Delete")
 
-    for athlete in athletes[..9] { athlete.send(answer(id, asked, [true])) }
-    expect becomes_true(2s, () => tab.texts(css(".turnout h2")) == ["9 answers"])
-    expect tab.is_visible("1 more is needed for an estimate. The team has 12 athletes.")
-    expect tab.count(css(".seat.taken")) == 9 and tab.count(css(".seat")) == 12
+    for athlete in athletes[..11] { athlete.send(answer(id, asked, [true])) }
+    expect becomes_true(2s, () => tab.texts(css(".turnout h2")) == ["11 answers"])
+    expect tab.is_visible("1 more is needed for an estimate. The team has 14 athletes.")
+    expect tab.count(css(".seat.taken")) == 11 and tab.count(css(".seat")) == 14
     expect not tab.is_visible("Edit") and not tab.is_visible("Delete")
     locked = "Someone has answered, so the questions and the odds are locked."
     expect tab.is_visible(locked) and editor.is_visible(locked) and editor.count(css("form")) == 0
 
-    athletes[9].send(answer(id, asked, [true]))
-    enough = "That's enough for an estimate, and more will narrow it. The team has 12 athletes."
+    athletes[11].send(answer(id, asked, [true]))
+    enough = "That's enough for an estimate, and more will narrow it. The team has 14 athletes."
     expect becomes_true(2s, () => tab.is_visible(enough))
   })
 }

@@ -29,11 +29,11 @@ test "each question gets the estimate for its own yeses, under the survey's own 
   })
 }
 
-test "nine answers get no estimate, and ten do" {
+test "eleven answers get no estimate, and twelve do" {
   play(() => {
     (club, asked) = (new_club(), plan_with(["Hurt?"]))
-    athletes = club.add_athletes(10)
-    for (size, estimate_count) in [(0, 0), (9, 0), (10, 1)] {
+    athletes = club.add_athletes(12)
+    for (size, estimate_count) in [(0, 0), (11, 0), (12, 1)] {
       id = club.add_open_survey(asked)
       answer_together(athletes[..size], id, asked, [5])
       club.coach.send(Server.closing.close(id))
@@ -62,14 +62,14 @@ test "only a coach closes a survey, and it then takes no answers or edits, and n
   })
 }
 
-test "a tenth answer that races the close is either refused, or is in the estimate" {
+test "a twelfth answer that races the close is either refused, or is in the estimate" {
   play(() => {
     (club, asked) = (new_club(), plan_with(["Hurt?"]))
-    (athletes, id) = (club.add_athletes(10), club.add_open_survey(asked))
-    answer_together(athletes[..9], id, asked, [4])
+    (athletes, id) = (club.add_athletes(12), club.add_open_survey(asked))
+    answer_together(athletes[..11], id, asked, [5])
     simulate(only: [], () => {
       replies = tasks.map_index(2, i => {
-        if i == 0 { return athletes[9].post_call(answer(id, asked, [true])) }
+        if i == 0 { return athletes[11].post_call(answer(id, asked, [true])) }
         club.coach.post_call(Server.closing.close(id))
       })
 

@@ -18,7 +18,7 @@ fn today_at(hour: Int) -> Moment {
 test "a survey closes by itself at the time that its coach last chose, in their zone" {
   play(() => {
     (club, asked) = (new_club(), plan_with(["Hurt?"]))
-    (athletes, id) = (club.add_athletes(10), club.add_draft(asked))
+    (athletes, id) = (club.add_athletes(12), club.add_draft(asked))
     tab = open_blank_tab()
     tab.set_time_zone("Europe/Berlin")
     tab.visit("/surveys/{id}")
@@ -30,7 +30,7 @@ test "a survey closes by itself at the time that its coach last chose, in their 
     tab.click("Open to athletes")
     expect club.survey(id).stage == :open(today_at(10))
 
-    answer_together(athletes, id, asked, [5])
+    answer_together(athletes, id, asked, [6])
     tab.click("Change closing time")
     tab.type("Closing time (optional)", "2027-03-01T09:30")
     tab.click("Save")

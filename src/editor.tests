@@ -80,7 +80,7 @@ test "a coach opens one draft and deletes another, and an athlete sees only the 
     _ = club.add_draft(plan_with(["Hurt?", "Tired?"], title: "Spring"))
     _ = club.add_draft(plan_with(["Ill?"], title: "Summer"))
     tab = club.coach.open_tab("/teams/{club.id}")
-    expect tab.is_visible("Invite 9 more athletes.") and tab.is_visible("1 waiting")
+    expect tab.is_visible("Invite 11 more athletes.") and tab.is_visible("1 waiting")
     expect tab.texts(css(".survey-row h3")) == ["Summer", "Spring"]
 
     click_through(tab, ["Spring", "Open to athletes", "Otters"])

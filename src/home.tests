@@ -9,12 +9,12 @@ with scenarios, test_tabs
 test "the home screen has each team's open surveys, latest result and people who are waiting" {
   play(() => {
     club = new_club()
-    athletes = club.add_athletes(10)
+    athletes = club.add_athletes(12)
     _ = club.add_newcomer("wes")
     ids = ["Spring", "Summer", "Small", "Autumn"].map(title => {
       asked = plan_with(["Hurt?"], title: title)
       id = club.add_open_survey(asked)
-      answer_together(athletes[..if title == "Small" { 3 } else { 10 }], id, asked, [5])
+      answer_together(athletes[..if title == "Small" { 3 } else { 12 }], id, asked, [5])
       id
     })
 
@@ -25,13 +25,13 @@ test "the home screen has each team's open surveys, latest result and people who
 
     coach = club.coach.open_tab("/")
     expect coach.texts(css(".survey-row h3")) == ["Autumn", "Winter", "Spring"]
-    expect coach.texts(css(".team-card p")) == ["10 athletes", "0 athletes"]
+    expect coach.texts(css(".team-card p")) == ["12 athletes", "0 athletes"]
     expect coach.texts(css(".team-card .badge")) == ["Coach", "1 waiting", "Coach"]
 
     athlete = athletes[0].open_tab("/")
     expect athlete.texts(css(".survey-row h3")) == ["Autumn", "Spring"]
     expect athlete.texts(css(".survey-row .facts span"))[..3]
-      == ["Otters", "1 question", "10 answers"]
+      == ["Otters", "1 question", "12 answers"]
     expect athlete.texts(css(".team-card .badge")) == ["Athlete"]
   })
 }

@@ -44,9 +44,9 @@ test "the coach and the athletes see each rate, its range and its bar" {
 test "a coach is warned before closing too early, and a late athlete is told that it's closed" {
   play(() => {
     (club, asked) = (new_club(), plan_with(["Hurt?"]))
-    (athletes, id) = (club.add_athletes(10), club.add_open_survey(asked))
-    answer_together(athletes[..9], id, asked, [9])
-    late = athletes[9].open_tab("/surveys/{id}")
+    (athletes, id) = (club.add_athletes(12), club.add_open_survey(asked))
+    answer_together(athletes[..11], id, asked, [11])
+    late = athletes[11].open_tab("/surveys/{id}")
     click_through(late, ["I have a die", "Yes"])
     coach = club.coach.open_tab("/surveys/{id}")
     coach.click("Close survey")
@@ -56,7 +56,7 @@ test "a coach is warned before closing too early, and a late athlete is told tha
     late.click("Send my answers")
     coach.click("Close anyway")
     expect coach.is_visible("Too few answers for an estimate")
-    expect coach.has_text(css("main"), "closed with 9 answers")
+    expect coach.has_text(css("main"), "closed with 11 answers")
       and not coach.has_text(css("main"), "%")
     expect becomes_true(10s, () => {
       late.is_visible("This survey has closed, so your answers weren't counted.")

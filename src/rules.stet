@@ -100,7 +100,7 @@ pub fn only_large_groups_get_estimates(before: State, after: State) -> Bool {
   after.surveys.all_changes(before.surveys, (id, _, new_survey) => {
     survey = new_survey else return true
     :closed(outcome) = survey.stage else return true
-    expected = if survey.answer_count < 10 { 0 } else { survey.plan.questions.size }
+    expected = if survey.answer_count < 12 { 0 } else { survey.plan.questions.size }
     outcome.estimates.size == expected and not after.tallies.has(id)
   })
 }

@@ -20,7 +20,7 @@ fn mark_world(witness: Club, question: Str) -> Reply {
 
 test "nobody can tell what an athlete answered, while it's open or if it closes with too few" {
   set_time_limit(5m)
-  (others, closes) = each((10, false), (8, true))
+  (others, closes) = each((12, false), (10, true))
 
   // Closing a large group is meant to tell its rate. The next test covers that.
   two_worlds.run(play, except: ["POST /_calls/closing/close"], worlds => {
@@ -51,7 +51,7 @@ test "a published result doesn't tell which of two athletes said yes" {
   set_time_limit(5m)
   two_worlds.run(play, worlds => {
     (club, asked, witness) = (new_club(), plan_with(["Hurt?"]), new_club("Seals", "wit"))
-    (athletes, id) = (club.add_athletes(10), club.add_open_survey(asked))
+    (athletes, id) = (club.add_athletes(12), club.add_open_survey(asked))
     (ann, bo) = (copy athletes[0], copy athletes[1])
     answer_together(athletes[2..], id, asked, [4])
     _ = worlds.secretly_either(

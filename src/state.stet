@@ -195,7 +195,7 @@ pub State is saved_state.Stored {
     proved require kept_closed
 
     kept_estimates = tx.keeps_rule(
-      "closing gives estimates to ten or more, and deletes the totals",
+      "closing gives estimates to twelve or more, and deletes the totals",
       rules.only_large_groups_get_estimates(before, after),
     )
     proved require kept_estimates

@@ -152,8 +152,8 @@ test "a closed survey never reopens or changes" {
   expect broken_rule("kim", db => change(edit db, "closed", it => { it.plan.title = "X" })) == rule
 }
 
-test "closing gives estimates to ten or more, and deletes the totals" {
-  rule = "closing gives estimates to ten or more, and deletes the totals"
+test "closing gives estimates to twelve or more, and deletes the totals" {
+  rule = "closing gives estimates to twelve or more, and deletes the totals"
   expect broken_rule("kim", db => counting.publish(edit db, "answered", Moment.epoch())) == ""
   expect broken_rule("kim", db => change(edit db, "answered", it => { it.stage = closed_with([]) }))
     == rule
@@ -198,7 +198,7 @@ test "each estimate comes from its question's total and the survey's die" {
   expect rule_against_publishing(odds, 13, [4, 8]) == rule
   expect rule_against_publishing(Odds { yes: 2, no: 1, truth: 3 }, 12, [4, 8]) == rule
   expect rule_against_publishing(odds, 12, [])
-    == "closing gives estimates to ten or more, and deletes the totals"
+    == "closing gives estimates to twelve or more, and deletes the totals"
 }
 
 // Returns the rule that stops Ann's answer from leaving "full" with these totals.

@@ -28,7 +28,7 @@ pub fn Tally.with_answers(self, answers: [Bool]) -> Tally {
 // Returns an estimate for each question, or none at all if the group is too small.
 pub fn Tally.estimates(self, asked: Plan, size: HeadCount) -> List<Estimate> {
   require @yes_counts.size == asked.questions.size
-  claim result.size == if size < 10 { 0 } else { asked.questions.size }
+  claim result.size == if size < 12 { 0 } else { asked.questions.size }
   claim every i, found in result { estimate(asked.die.odds(), size, @yes_counts[i]) == found }
 
   var found = List<Estimate>()
