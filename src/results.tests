@@ -4,6 +4,8 @@ import server/scenarios
 import ../share/die { Die }
 import ./club { answer_together, click_through, new_club, plan_with }
 import ./main { play }
+import ./closing
+import ./roster
 
 with scenarios, test_tabs
 
@@ -38,6 +40,21 @@ test "the coach and the athletes see each rate, its range and its bar" {
       expect tab.attribute(css(".result:nth-of-type(2) .band"), "style") == "left: 8%; width: 76%;"
       expect tab.attribute(css(".result:first-of-type .marker"), "style") == "left: 33%;"
     }
+  })
+}
+
+test "those who answered and left don't make it look as if the whole team answered" {
+  play(() => {
+    (club, asked) = (new_club(), plan_with(["Hurt?"]))
+    (athletes, id) = (club.add_athletes(14), club.add_open_survey(asked))
+    answer_together(athletes[..12], id, asked, [6])
+    for leaver in athletes[..3] { leaver.send(Server.roster.leave(club.id)) }
+    club.coach.send(Server.closing.close(id))
+
+    tab = club.coach.open_tab("/surveys/{id}")
+    expect not tab.has_text(css(".turnout"), "12 of 12")
+    expect tab.has_text(css(".turnout"), "12 athletes answered, counting any who then left.")
+    expect tab.has_text(css(".turnout"), "The team had 11 when the survey closed.")
   })
 }
 
