@@ -206,6 +206,12 @@ pub State is saved_state.Stored {
     )
     proved require kept_figures
 
+    kept_sizes = tx.keeps_rule(
+      "a result gives the team's size when it closed",
+      rules.results_give_the_team_size(before, after),
+    )
+    proved require kept_sizes
+
     kept_totals = tx.keeps_rule(
       "an answer adds one or nothing to each total",
       rules.answers_add_at_most_one(before, after),

@@ -201,6 +201,13 @@ test "each estimate comes from its question's total and the survey's die" {
     == "closing gives estimates to twelve or more, and deletes the totals"
 }
 
+test "a result gives the team's size when it closed" {
+  athlete_count = each(1, 2, 3)
+  stage: Stage = :closed(Outcome { closed_at: Moment.epoch(), athlete_count, estimates: [] })
+  expect broken_rule("kim", db => db.surveys.put("open", new_survey(stage)))
+    == if athlete_count == 2 { "" } else { "a result gives the team's size when it closed" }
+}
+
 // Returns the rule that stops Ann's answer from leaving "full" with these totals.
 fn rule_against_totals(yes_counts: [HeadCount]) -> Text {
   broken_rule("ann", db => {
