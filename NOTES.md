@@ -57,7 +57,8 @@ The brief is silent on these. Each says what the app does for now.
   can't answer twice from two accounts.
 - A coach can't become an athlete again, except by leaving and being let back in.
 - A survey has 1 to 12 different questions. An athlete answers all or none, and rolls for each.
-- An answer still counts after its athlete has left the team.
+- An answer still counts after its athlete has left the team. So a result gives the number of answers
+  and the team's size separately. "12 of 14" would take knowing whether each leaver had answered.
 - A survey may have a closing time. A coach can move that until it has passed.
 - A team can be deleted once it has no surveys, and nobody but its last coach.
 - A result is shown beside up to four earlier ones from its team, if they asked the same words. It's

@@ -17,7 +17,7 @@ These take Stet's store and sign-in on trust. They cover the changes that this c
 - An account answers a survey at most once, only as one of the team's athletes, and only while it's open. The count of answers goes up by one for each, and never otherwise. Each answer adds one or nothing to each question's total.
 - After the first answer, the die and the questions can't change, and the survey can't be deleted or go back to a draft. A team that has surveys can't be deleted.
 - A closed survey never reopens or changes, though one that nobody answered can be deleted. A closing time that has passed can't be moved.
-- Closing gives each question an estimate if twelve or more answered, and none if fewer did. Each is worked out from that question's own total, the survey's die and its count of answers. The totals are then deleted.
+- Closing gives each question an estimate if twelve or more answered, and none if fewer did. Each is worked out from that question's own total, the survey's die and its count of answers. The totals are then deleted. The result gives the team's size at that moment, whoever has answered.
 - Only a team's coaches change the team, let people in, or write, open and close its surveys. A closing time can close one too. A team keeps at least one coach.
 
 **For sending answers** (src/answers.stet and src/privacy.stet):
@@ -52,7 +52,7 @@ These are in package.stet, src/main.stet and site/src/answer_flow.stet.
 - That the size of the request that sends an athlete's answers doesn't depend on them.
 - That earlier totals leave the server's files within 15 minutes, even if it keeps crashing.
 - That no mutation's reply gives away an answer or who has answered, and that no count or refusal gives away a team's questions, people or drafts. The tests try every route for those.
-- The number of athletes that's shown beside a survey.
+- The number of athletes that's shown beside a team or an open survey.
 - Accounts, everything on the page, and races, lost replies, crashes and restarts.
 
 ## What it can't hide

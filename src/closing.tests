@@ -23,7 +23,7 @@ test "each question gets the estimate for its own yeses, under the survey's own 
 
     // Of 24 answers, 8 should be forced yeses and 12 truthful.
     expect athletes[24].send(Server.surveys.one(id)).stage is :closed(outcome)
-      and outcome.athlete_count == 24
+      and outcome.athlete_count == 23
       and outcome.estimates
         == [Estimate { low: 0, rate: 33, high: 67 }, Estimate { low: 8, rate: 50, high: 84 }]
   })

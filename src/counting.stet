@@ -31,7 +31,7 @@ pub fn publish(edit db: State, id: Str, closed_at: Moment) {
 
   survey.stage = :closed(Outcome {
     closed_at,
-    athlete_count: max(db.athlete_count(survey.team_id), survey.answer_count),
+    athlete_count: db.athlete_count(survey.team_id),
     estimates: totals.estimates(survey.plan, survey.answer_count),
   })
 

@@ -33,7 +33,8 @@ test "the coach and the athletes see each rate, its range and its bar" {
         "Likely 8% to 84%, or 2 to 20 of the 24 who answered.",
         "Likely 62% to 100%, or 15 to 24 of the 24 who answered.",
       ]
-      expect tab.has_text(css(".turnout"), "24 of 26 athletes answered.")
+      expect tab.has_text(css(".turnout"), "24 athletes answered")
+      expect tab.has_text(css(".turnout"), "The team had 26 when")
       expect tab.has_text(css(".method"), "force about 8 to be yes and 4 to be no")
       expect tab.count(css(".caution")) == 1
         and tab.count(css(".result:first-of-type .caution")) == 1

@@ -23,8 +23,9 @@ pub view Results(survey: ShownSurvey, outcome: Outcome, earlier: List<List<PastR
   }
 
   <p class="turnout">
-    "{survey.answer_count} of {outcome.athlete_count} athletes answered. These are the estimated true "
-    "rates among them, with the dice's forced answers taken away."
+    "{survey.answer_count} athletes answered, counting any who then left. These are the estimated "
+    "true rates among them, with the dice's forced answers taken away. "
+    "The team had {outcome.athlete_count} when the survey closed."
   </p>
   for i, question in survey.plan.questions {
     <QuestionResult question={question} found={outcome.estimates[i]} size={survey.answer_count}>
