@@ -1,0 +1,36 @@
+// Anyone can create an account, so one account mustn't be able to fill the server.
+import calls { Edit }
+import server/scenarios { wait }
+import ./club { new_club, plan_with }
+import ./main { play }
+import ./surveys
+import ./teams
+
+with scenarios
+
+test "a coach's 101st new team or survey in a day waits until the next, and nobody else's does" {
+  play(() => {
+    (club, asked) = (new_club(), plan_with(["Hurt?"]))
+    for _ in 0..99 { _ = club.add_draft(asked) }
+    expect club.add_draft(asked) fails e
+      and e.message == "You can start 100 teams and surveys a day. Please try again tomorrow."
+
+    _ = club.add_coach("lee").send(Server.surveys.create(club.id, asked))
+    wait(24h)
+    _ = club.add_draft(asked)
+  })
+}
+
+// The server keeps each reply for a day, in case its request is repeated.
+test "an account can make 2,000 changes in a day" {
+  set_time_limit(2m)
+  play(() => {
+    club = new_club()
+    renaming = Server.teams.rename(club.id, Edit.of("Otters", "Otters"))
+    statuses = List.filled_by(2_001, number => {
+      club.coach.with_header("idempotency-key", "k{number}").post_call(renaming).status()
+    })
+
+    expect statuses[..1_999].all(status => status == 200) and statuses[2_000] == 429
+  })
+}
