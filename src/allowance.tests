@@ -1,6 +1,6 @@
 // Anyone can create an account, so one account mustn't be able to fill the server.
-import calls { Edit }
-import server/scenarios { wait }
+import calls { Edit, Seen }
+import server/scenarios { kill, start, wait }
 import ./club { new_club, plan_with }
 import ./main { play }
 import ./surveys
@@ -18,6 +18,38 @@ test "a coach's 101st new team or survey in a day waits until the next, and nobo
     _ = club.add_coach("lee").send(Server.surveys.create(club.id, asked))
     wait(24h)
     _ = club.add_draft(asked)
+  })
+}
+
+type Way = start_team | write_draft | write_and_delete | write_after_restart
+
+test "whatever an account makes, it makes just 100 in a day" (first: Way, later: List<Way>) {
+  set_time_limit(2m)
+  play(() => {
+    (club, asked) = (new_club(), plan_with(["Hurt?"]))
+    var made = 1
+    for number in 0..110 {
+      way = later.get(number / 10) else first
+      if way is :write_after_restart and number % 10 == 0 {
+        kill()
+        start([])
+      }
+
+      reply = if way is :start_team {
+        club.coach.post_call(Server.teams.start("Seals"))
+      } else {
+        club.coach.post_call(Server.surveys.create(club.id, asked))
+      }
+
+      if reply.status() != 200 { continue }
+      made += 1
+      if way is :write_and_delete {
+        newest = club.coach.send(Server.surveys.list(club.id))[0]
+        club.coach.send(Server.surveys.delete(newest.id, Seen.of(asked)))
+      }
+    }
+
+    expect made == 100
   })
 }
 
