@@ -60,6 +60,8 @@ The brief is silent on these. Each says what the app does for now.
 - An answer still counts after its athlete has left the team. So a result gives the number of answers
   and the team's size separately. "12 of 14" would take knowing whether each leaver had answered.
 - A survey may have a closing time. A coach can move that until it has passed.
+- An account can start 100 teams and surveys in a day, by UTC, and make 2,000 changes on the page in
+  24 hours. Deleting gives nothing back.
 - A team can be deleted once it has no surveys, and nobody but its last coach.
 - A result is shown beside up to four earlier ones from its team, if they asked the same words. It's
   only called higher or lower than the last if their ranges don't overlap.

@@ -45,6 +45,7 @@ These are in package.stet, src/main.stet and site/src/answer_flow.stet.
 ## What's checked as it runs
 - Every die that's sent has a forced yes, a forced no and a truth.
 - Only staff can set someone else's name.
+- No account makes more than 100 teams and surveys in a day. Counting them is only tested.
 
 ## What's only tested
 - That the range holds the true rate at least 19 times in 20. That's worked out exactly for every die, every group of 12 to 500, and every true count. For groups of up to 100,000, it's worked out for a sample of sizes and counts.

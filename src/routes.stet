@@ -15,7 +15,7 @@ import ./state { database }
 import ./surveys
 import ./teams
 
-// To keep one user from filling the server, add `calls_per_tenant` (`stet doc OVERLOAD`).
+// state.stet limits what one account saves. To limit its calls too, add `calls_per_tenant`.
 pub fn config() -> http.Config {
   http.Config {
     logged_params: ["id"],  // The log shows each mutation's id, so it mustn't be a secret.

@@ -1,5 +1,6 @@
 // What the server saves. Rows are held in memory, and each change is synced to a log on disk before
 // the reply is sent. rules.stet has the rules that every change has to follow.
+import time
 import server/members
 import server/private_rows { Private }
 import server/saved_state
@@ -80,6 +81,9 @@ pub SurveyIndexes is store.Indexes<Text, Survey> {
 // Says that someone has answered. It's empty on purpose, and doesn't even say when.
 pub data Receipt {}
 
+// How many teams and surveys someone made on the last day that they made any. The day is in UTC.
+pub data Usage { day: time.Date, count: Int }
+
 pub type State {
   pub names: store.Table<Text, UserName> = store.Table(),                           // by user id
   pub teams: store.Table<Text, Team, store.InMemory, TeamIndexes> = store.Table(),  // by id
@@ -93,6 +97,8 @@ pub type State {
 
   // By survey id, which is also the owner, so no person can read one.
   pub tallies: store.Table<Text, Private<Tally>> = store.Table(),
+
+  usage: store.Table<Text, Usage> = store.Table(),  // by user id
 }
 
 pub State is store.Tables
@@ -130,6 +136,9 @@ pub const store_options: saved_state.Options = saved_state.Options {
   // Until they're erased, the store's files have each version of a tally, beside the receipt that
   // was saved with it. README.md promises this time, and traces.tests searches the files after it.
   erase_within: 15m,
+
+  // Each change's reply is kept on disk for a day, and may hold a whole survey.
+  max_idempotency_keys_per_caller: 2_000,
 }
 
 pub State is saved_state.Stored {
@@ -137,16 +146,38 @@ pub State is saved_state.Stored {
   keeps_jobs = true
   staff_role = Role.staff.rank()  // The lowest rank for an export that takes `Staff`.
 
+  // Counting here covers every mutation. Deleting gives nothing back.
+  fn add_to_change(before: State, edit after: State, edit tx: saved_state.Tx) {
+    made = max(0, after.teams.size() - before.teams.size())
+      + max(0, after.surveys.size() - before.surveys.size())
+    if made == 0 { return }
+    day = time.date(tx.now)
+    earlier = if after.usage.get(tx.user_id) is some(used) and used.day == day {
+      used.count
+    } else {
+      0
+    }
+
+    after.usage.put(tx.user_id, Usage { day, count: earlier + made })
+  }
+
   // This runs after every change, whichever mutation, job or sign-up made it. If a rule is broken,
   // nothing is saved. `proved require` has the prover show that no change can break one.
   fn rules(before: State, after: State, edit tx: saved_state.Tx) {
     // A new table won't compile until it's listed here, as a reminder to give it a rule.
-    State { names, teams: _, memberships: _, surveys: _, receipts: _, tallies: _ } = after
+    State { names, teams: _, memberships: _, surveys: _, receipts: _, tallies: _, usage } = after
 
     only_own_name = names.all_changes(before.names, (member_id, _, _) => member_id == tx.user_id)
     tx.guard_rule(
       "only staff can set someone else's name",
       only_own_name or tx.role >= Role.staff.rank(),
+    )
+
+    // Anyone can create an account, and these rows are held in memory.
+    tx.guard_rule(
+      "nobody makes more than 100 teams and surveys in a day",
+      usage.all_new_values(before.usage, used => used.count, count => count <= 100),
+      message: "You can start 100 teams and surveys a day. Please try again tomorrow.",
     )
 
     kept_teams = tx.keeps_rule(

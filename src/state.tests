@@ -70,6 +70,13 @@ test "only staff can set someone else's name" {
   expect broken_rule("kim", Role.staff.rank(), db => db.names.put("ann", "Ann")) == ""
 }
 
+test "nobody makes more than 100 teams and surveys in a day" {
+  day = time.date(Moment.epoch())
+  expect broken_rule("kim", db => db.usage.put("kim", Usage { day, count: 100 })) == ""
+  expect broken_rule("kim", db => db.usage.put("kim", Usage { day, count: 101 }))
+    == "You can start 100 teams and surveys a day. Please try again tomorrow."
+}
+
 test "only its coaches change a team" {
   renamed = Team { name: "Seals", code: "2" }
   expect broken_rule("kim", db => db.teams.put("otters", renamed)) == ""
