@@ -37,6 +37,31 @@ test "a coach writes, reorders and removes questions, and chooses each face" {
   })
 }
 
+test "a coach is asked before leaving a survey that they haven't saved" {
+  play(() => {
+    club = new_club()
+    id = club.add_draft(plan_with(["Ill?"]))
+    address = each("/new-survey/{club.id}", "/surveys/{id}/edit")
+    tab = club.coach.open_tab(address)
+
+    // This tab says no whenever it's asked, and there's nothing to ask about yet.
+    tab.click("How it works")
+    expect tab.address() == "/how-it-works"
+    tab.back()
+
+    tab.type("Title", "Spring")
+    tab.type("Question 1", "Hurt?")
+    click_through(tab, ["Add a question", "More cover for both"])
+    tab.type("Question 2", "Tired?")
+    tab.click("How it works")
+    expect tab.address() == address
+    expect tab.value("Question 2") == "Tired?" and tab.value("On a 2") == "yes"
+
+    tab.click(each(css("footer .primary"), "Cancel"))
+    expect tab.address() != address
+  })
+}
+
 test "the form shows what each die costs and buys for a team of this size" {
   play(() => {
     club = new_club()
