@@ -59,6 +59,7 @@ The brief is silent on these. Each says what the app does for now.
 - A survey has 1 to 12 different questions. An athlete answers all or none, and rolls for each.
 - An answer still counts after its athlete has left the team. So a result gives the number of answers
   and the team's size separately. "12 of 14" would take knowing whether each leaver had answered.
+- A coach is asked before leaving a survey that they haven't saved. It isn't kept for them.
 - A survey may have a closing time. A coach can move that until it has passed.
 - An account can start 100 teams and surveys in a day, by UTC, and make 2,000 changes on the page in
   24 hours. Deleting gives nothing back.

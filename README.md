@@ -64,7 +64,7 @@ These are in package.stet, src/main.stet and site/src/answer_flow.stet.
 In each case the die still protects the athlete, since nobody can learn whether an answer was forced.
 
 ## Stet's parts
-The page uses the starter's look, data_table, sortable, dialog, menus, tabs, toasts, avatar and icons. It leaves out relative_time, since a closing time is clearer as a date, and range_slider, since a result's range is a drawing and not a control. There's no part for charts, so that bar is drawn by hand.
+The page uses the starter's look, data_table, sortable, dialog, menus, tabs, toasts, avatar and icons. It leaves out relative_time, since a closing time is clearer as a date, and range_slider, since a result's range is a drawing and not a control. It leaves out drafts.Autosave, since with it the compiler can't show that the screens for answering store nothing. There's no part for charts, so that bar is drawn by hand.
 
 ## Putting it online
 Stet's pages are experimental, and `stet doc KNOWN.pages` lists their known bugs.

@@ -1,5 +1,6 @@
 // The screens where a coach writes a survey, or changes one.
 import editing { Draft }
+import form_state
 import router
 import ../../share/die { usual_die }
 import ../../share/estimate { HeadCount }
@@ -25,6 +26,7 @@ view NewSurvey(team_id: Text) at "/new-survey/{team_id}" in Shell {
     return
   }
   <form
+    id="plan"
     edits={edit @draft}
     key={team_id}
     on.submit={
@@ -56,6 +58,7 @@ view EditSurvey(id: Text) at "/surveys/{id}/edit" in Shell {
     return
   }
   <form
+    id="plan"
     edits={edit @draft}
     key={id}
     on.submit={
@@ -71,7 +74,16 @@ view EditSurvey(id: Text) at "/surveys/{id}/edit" in Shell {
   </form>
 }
 
+// Goes in a form whose id is "plan".
 view PlanFields(edit plan: Draft<Plan>, athlete_count: HeadCount) {
+  // `drafts.Autosave` would keep the survey, but the compiler then can't show that AnswerFlow never
+  // uses Storage.
+  task warn_before_leaving {
+    run while form_state.is_dirty("plan")
+
+    await router.ask_before_leaving("Leave without saving this survey?")
+  }
+
   <div class="card stack">
     <Field label="Title" placeholder="Mid-season check-in" value={edit @plan.title} required/>
     <div>
