@@ -2,6 +2,7 @@
 import test_tabs { becomes_true, css, wait }
 import server/scenarios
 import ../share/die { Die }
+import ../share/plan { Plan }
 import ./club { answer_together, click_through, new_club, plan_with }
 import ./main { play }
 import ./closing
@@ -56,6 +57,38 @@ test "those who answered and left don't make it look as if the whole team answer
     expect not tab.has_text(css(".turnout"), "12 of 12")
     expect tab.has_text(css(".turnout"), "12 athletes answered, counting any who then left.")
     expect tab.has_text(css(".turnout"), "The team had 11 when the survey closed.")
+  })
+}
+
+test "the longest names and questions fit on a phone" {
+  play(() => {
+    club = new_club("W".repeat(60), "w".repeat(40))
+    athletes = club.add_athletes(12)
+    asked = Plan { ..plan_with(["W".repeat(200)], title: "W".repeat(80)), note: "W".repeat(600) }
+    (closed, open) = (club.add_open_survey(asked), club.add_open_survey(asked))
+    answer_together(athletes, closed, asked, [6])
+    club.coach.send(Server.closing.close(closed))
+    _ = club.add_newcomer("m".repeat(40))
+    paths: List<Text> = [
+      "/",
+      "/teams/{club.id}",
+      "/teams/{club.id}/people",
+      "/join/{club.code()}",
+      "/new-survey/{club.id}",
+      "/surveys/{open}",
+      "/surveys/{open}/edit",
+      "/surveys/{closed}",
+    ]
+    for reader in [club.coach, athletes[0]] {
+      tab = reader.open_tab("/")
+      tab.resize(390, 800)
+      too_wide = paths.filter(path => {
+        tab.visit(path)
+        tab.overflows_horizontally(css("html"))
+      })
+
+      expect too_wide == []
+    }
   })
 }
 
