@@ -26,7 +26,8 @@ fieldset[name=code] { display: contents }
 .notice-icon { display: grid; place-items: center; width: 3.5rem; height: 3.5rem; border-radius: 50%; background: var(--selected); color: var(--primary-text) }
 .notice-icon svg { width: 1.75rem; height: 1.75rem }
 
-.back { display: inline-flex; align-items: center; gap: 0.35rem; color: var(--muted-foreground); text-decoration: none }
+.back { display: inline-flex; align-items: center; gap: 0.35rem; color: var(--muted-foreground); text-decoration: none; overflow-wrap: anywhere }
+.back svg { flex: none }
 .back:hover { color: var(--foreground) }
 .note { padding-inline-start: 1rem; border-inline-start: 3px solid var(--ring); color: inherit; font-style: italic; white-space: pre-line; overflow-wrap: anywhere }
 .questions { overflow-wrap: anywhere }

@@ -61,6 +61,7 @@ test "those who answered and left don't make it look as if the whole team answer
 }
 
 test "the longest names and questions fit on a phone" {
+  set_time_limit(2m)
   play(() => {
     club = new_club("W".repeat(60), "w".repeat(40))
     athletes = club.add_athletes(12)

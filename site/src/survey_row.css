@@ -5,4 +5,5 @@
 .survey-row a { color: inherit; text-decoration: none }
 .survey-row a::after { content: ""; position: absolute; inset: 0 }
 .badge { flex: none }
+.facts { overflow-wrap: anywhere }
 .facts > span:not(:last-child)::after { content: " · " }
