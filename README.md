@@ -38,7 +38,7 @@ These take Stet's store and sign-in on trust. They cover the changes that this c
 ## What the compiler checks
 These are in package.stet, src/main.stet and site/src/answer_flow.stet.
 - A query or a mutation can't read a table itself, and has to ask src/access.stet. Without that, it can only learn an account's name, or that a team has a coach.
-- Only two functions in src/counting.stet and the rules can look inside the totals, and none of them returns anything. Only sending answers can add to them.
+- Only two functions in src/counting.stet and the rules can look inside the totals, and none of them returns anything. Only sending answers can add to them, and only closing a survey can turn them into a result.
 - Only the code for mail can write to the log, and only main can print. That doesn't cover the server library's own lines, or the message of a panic.
 - The screens for answering don't log or use the browser's storage. In the page's own code, only the question editor and the made-up team draw random numbers.
 

@@ -1,5 +1,5 @@
-// Apart from the rules, this is the only code that opens a tally. None of it returns a value, so no
-// caller can use it to see one.
+// Apart from the rules, this is the only code that opens a tally. None of it returns a value, but
+// `publish` puts a result in the State that it's given, so main.stet limits who calls it.
 import server/backend { Tx }
 import server/jobs
 import server/private_rows { Private }

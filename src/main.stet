@@ -13,6 +13,7 @@ import server/http
 import server/private_rows
 import server/saved_state
 import ./answers
+import ./closing
 import ./counting
 import ./people
 import ./privacy
@@ -29,6 +30,9 @@ claim never uses private_rows.read_as except [
 // A tally only grows by answers that `send` has accepted.
 claim never uses private_rows.Private.new except [counting.add_to_tally]
 claim never uses counting.add_to_tally except [answers.send]
+
+// A query could otherwise close a survey in a copy of the State, and show its result so far.
+claim never uses counting.publish except [closing.close, counting.close_at_deadlines]
 
 fn main() {
   system.private_file_modes()  // so that this machine's other users can't read what it saves
