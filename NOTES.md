@@ -15,7 +15,17 @@ The brief is silent on these. Each says what the app does for now.
 6. **Can a survey with answers be deleted?** No, so a coach can't bury a result. But nothing makes
    a coach close a survey, or stops them from removing the athletes who would see its result.
 7. **How is "each athlete" told from "each account"?** By the coach, who lets each one in. So a coach
-   could pad a team with accounts of their own, and only the die would then protect its athletes.
+   can pad a team with accounts of their own, and read one athlete's answers, although the page
+   promises that they never see them (README.md, What it can't hide). An athlete can also answer,
+   leave, and be let in again under another address. It would take someone other than the coach,
+   such as the site's staff, to vouch for each athlete. Taking answers only from those who were on
+   the team when the survey opened would stop the second trick, but would shut out latecomers.
+8. **What if a team's only coach is disabled, or has gone?** Nobody can run the team, and a survey
+   with no closing time stays open, with its totals. Staff could be allowed to name a coach, or
+   every survey could need a closing time.
+9. **When are two questions the same?** If they differ only in case, or in spaces at either end. So
+   a coach can ask one thing twelve ways, and an extra space inside a question hides its earlier
+   results.
 
 ## Who may see and do what
 | Who | May see | May do |
@@ -28,7 +38,7 @@ The brief is silent on these. Each says what the app does for now.
 | The site's staff and admins | The list of accounts, and nothing of a team that they aren't on | Invite and disable accounts |
 
 ## Rules that must always hold
-1. Each athlete answers a survey once, even if they leave the team and come back.
+1. Each athlete's account answers a survey once, even if it leaves the team and comes back.
 2. Only a team's athletes answer its surveys, and only while those are open. Coaches never do.
 3. The app shows nobody an individual's answers, not even that athlete once they're sent.
 4. Nobody is told who else has answered, only how many have.
@@ -53,8 +63,8 @@ The brief is silent on these. Each says what the app does for now.
 19. The size of a request doesn't depend on the answers in it, since encryption doesn't hide that.
 
 ## Other rules
-- A team's code only puts someone on the waiting list. A coach lets them in, so that one athlete
-  can't answer twice from two accounts.
+- A team's code only puts someone on the waiting list. A coach lets them in, and so can turn
+  down an athlete's second account.
 - A coach can't become an athlete again, except by leaving and being let back in.
 - A survey has 1 to 12 different questions. An athlete answers all or none, and rolls for each.
 - An answer still counts after its athlete has left the team. So a result gives the number of answers

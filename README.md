@@ -18,7 +18,7 @@ These take Stet's store and sign-in on trust. They cover the changes that this c
 - After the first answer, the die and the questions can't change, and the survey can't be deleted or go back to a draft. A team that has surveys can't be deleted.
 - A closed survey never reopens or changes, though one that nobody answered can be deleted. A closing time that has passed can't be moved.
 - Closing gives each question an estimate if twelve or more answered, and none if fewer did. Each is worked out from that question's own total, the survey's die and its count of answers. The totals are then deleted. The result gives the team's size at that moment, whoever has answered.
-- Only a team's coaches change the team, let people in, or write, open and close its surveys. A closing time can close one too. A team keeps at least one coach.
+- Only a team's coaches change the team, let people in, or write, open and close its surveys. A closing time can close one too. A team keeps at least one coach, though staff can disable that coach's account.
 
 **For sending answers** (src/answers.stet and src/privacy.stet):
 - They're accepted exactly when an athlete who hasn't answered gives one for each question of an open survey, and the die and questions that come with them are the saved ones. That the page sends the ones that it showed is only tested.
@@ -58,10 +58,10 @@ These are in package.stet, src/main.stet and site/src/answer_flow.stet.
 
 ## What it can't hide
 - **From whoever runs the server.** It saves totals and not answers, but it receives each answer. Its files keep the last 15 minutes of changes, which tie answers to accounts, and so does a backup of them. A server that's stopped erases nothing. While a survey is open they also have its totals and who has answered, which gives away a lone or unanimous answer. Its log shows who answered.
-- **From people who collude.** A coach who fills a team with accounts of their own can subtract those answers. Athletes can see the list of members, but nothing prevents it.
-- **That someone took part,** if everyone did, or if they're seen answering as the count goes up.
+- **From people who collude.** A coach who answers from eleven accounts of their own, and closes the survey after one athlete's answer, can read each of that athlete's answers. Those accounts can leave first, so the list of members needn't show them.
+- **That someone took part,** if everyone did, if they're seen answering as the count goes up, or if a coach has taken everyone else off the team meanwhile.
 
-In each case the die still protects the athlete, since nobody can learn whether an answer was forced.
+In each case nobody can learn whether an answer was forced. That only covers an athlete for one answer, though. Someone who reads their answers to the same question several times, in other words or in other surveys, can be nearly sure of the truth.
 
 ## Stet's parts
 The page uses the starter's look, data_table, sortable, dialog, menus, tabs, toasts, avatar and icons. It leaves out relative_time, since a closing time is clearer as a date, and range_slider, since a result's range is a drawing and not a control. It leaves out drafts.Autosave, since with it the compiler can't show that the screens for answering store nothing. There's no part for charts, so that bar is drawn by hand.

@@ -22,7 +22,7 @@ pub type Questions = List<Question>
 
 pub data Plan { title: Title, note: Note = "", questions: Questions, die: Die }
 
-// Questions that differ only in case or spacing are the same question.
+// Questions that differ only in case, or in spaces at either end, are the same question.
 pub fn Question.wording_key(self) -> Text { unicode.name_key(@text) }
 
 pub fn are_different(questions: [Question]) -> Bool {
