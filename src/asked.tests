@@ -3,6 +3,7 @@ import server/scenarios { TestClient }
 import ./club { answer, new_club, plan_with }
 import ./main { play }
 import ./closing
+import ./roster
 
 with scenarios
 
@@ -20,5 +21,25 @@ test "accounts that are let in later can't make up the numbers around one athlet
     club.coach.send(Server.closing.close(id))
     expect club.survey(id).answer_count == 1
     expect club.survey(id).stage is :closed(outcome) and outcome.estimates.is_empty()
+  })
+}
+
+test "a second address doesn't get a second answer, and someone who comes back keeps their one" {
+  play(() => {
+    (club, asked) = (new_club(), plan_with(["Hurt?"]))
+    (ann, bea, id) = (club.add_athlete("ann"), club.add_athlete("bea"), club.add_open_survey(asked))
+    yes = answer(id, asked, [true])
+    ann.send(yes)
+    ann.send(Server.roster.leave(club.id))
+    expect club.add_athlete("ann2").send(yes) fails e and e.message == too_late
+
+    bea.send(Server.roster.leave(club.id))
+    expect bea.send(yes) fails e and e.kind is :not_found
+    bea.send(Server.roster.ask_to_join(club.code()))
+    expect bea.send(yes) fails e and e.kind is :not_found
+    club.coach.send(Server.roster.let_in(club.id, [club.id_of("bea")]))
+    bea.send(yes)
+    expect bea.send(yes) fails e and e.message == "You've already answered this survey."
+    expect club.survey(id).answer_count == 2
   })
 }
