@@ -1,9 +1,12 @@
 // Who a survey asks: the team's athletes at the moment that it opens, and nobody else.
-import server/scenarios { TestClient }
+import calls { Seen }
+import server/scenarios { kill, start }
+import ./account { joined }
 import ./club { answer, new_club, plan_with }
 import ./main { play }
 import ./closing
 import ./roster
+import ./state { Standing }
 
 with scenarios
 
@@ -41,5 +44,66 @@ test "a second address doesn't get a second answer, and someone who comes back k
     bea.send(yes)
     expect bea.send(yes) fails e and e.message == "You've already answered this survey."
     expect club.survey(id).answer_count == 2
+  })
+}
+
+type Person = ann | bea | cy
+type Step = admit(Person) | ask_to_join(Person) | leave(Person) | promote(Person) | open | restart
+type Steps = List<(Step, Person?)> where it.size <= 16
+
+data ModelSurvey { id: Text, listed: List<Person>, answered: List<Person> = [] }
+
+// After each step, someone may try to answer every survey, and at the end they all do.
+test "whoever comes and goes, a survey takes one answer from each of its first athletes" (
+  steps: Steps,
+) {
+  set_time_limit(2m)
+  play(() => {
+    (club, asked) = (new_club(), plan_with(["Hurt?"]))
+    clients = [club.add_athlete("ann"), club.add_newcomer("bea"), joined("cy")]
+    var standings: List<Standing?> = [:athlete, :waiting, none]
+    var opened = List<ModelSurvey>()
+    opened.push(ModelSurvey { id: club.add_open_survey(asked), listed: [:ann] })
+    for (step, answerer) in steps + Person.all.map(person => (Step.admit(person), some(person))) {
+      match step {
+        :admit(person) | :ask_to_join(person) | :promote(person) => {
+          clients[Int(person)].send(Server.roster.ask_to_join(club.code()))
+          edit standing = standings[Int(person)]
+          if standing is none { standing = :waiting }
+          if step is :admit(_) {
+            club.coach.send(Server.roster.let_in(club.id, [club.id_of(person.name)]))
+            if standing == :waiting { standing = :athlete }
+          } else if step is :promote(_) {
+            club.coach.send(Server.roster.make_coach(club.id, club.id_of(person.name)))
+            standing = :coach
+          }
+        }
+        :leave(person) => {
+          clients[Int(person)].send(Server.roster.leave(club.id))
+          standings[Int(person)] = none
+        }
+        :open => {
+          listed = Person.all.filter(person => standings[Int(person)] == :athlete)
+          opened.push(ModelSurvey { id: club.add_open_survey(asked), listed })
+        }
+        :restart => {
+          kill()
+          start([])
+        }
+      }
+
+      for edit survey in opened {
+        if answerer is some(person) {
+          may_answer = survey.listed.has(person)
+            and standings[Int(person)] == :athlete
+            and not survey.answered.has(person)
+          reply = clients[Int(person)].post_call(answer(survey.id, asked, [true]))
+          expect (reply.status() == 200) == may_answer
+          if may_answer { survey.answered.push(person) }
+        }
+
+        expect club.survey(survey.id).answer_count == survey.answered.size
+      }
+    }
   })
 }
