@@ -33,13 +33,14 @@ The brief is silent on these. Each says what the app does for now.
 | A visitor | How the method works | Create an account |
 | Anyone signed in | The name of a team whose code they have | Start a team, or ask to join one |
 | Someone waiting to join | The team's name | Withdraw |
-| An athlete | Who is on the team, its open and closed surveys, how many have answered, whether they have themselves, and the results | Answer an open survey, or leave |
+| An athlete | Who is on the team, its open and closed surveys, how many have answered, whether they have themselves, and the results | Answer an open survey whose list they're on, or leave |
 | A coach | The same, and also drafts, the team's code, who is waiting, and email addresses | Write, open and close surveys. Let people in, remove them or make them coaches. Rename the team or replace its code |
 | The site's staff and admins | The list of accounts, and nothing of a team that they aren't on | Invite and disable accounts |
 
 ## Rules that must always hold
 1. Each athlete's account answers a survey once, even if it leaves the team and comes back.
-2. Only a team's athletes answer its surveys, and only while those are open. Coaches never do.
+2. Only someone who is on a survey's list, and is still one of the team's athletes, answers it, and
+   only while it's open. Coaches never do.
 3. The app shows nobody an individual's answers, not even that athlete once they're sent.
 4. Nobody is told who else has answered, only how many have.
 5. The roll is never asked for, and the app never rolls for an athlete.
@@ -61,11 +62,15 @@ The brief is silent on these. Each says what the app does for now.
 18. Answers are never logged, and are saved only as totals. Earlier totals are erased from the
     server's files within 15 minutes.
 19. The size of a request doesn't depend on the answers in it, since encryption doesn't hide that.
+20. A survey's list is the team's athletes at the moment that it opens, and not those who are
+    waiting. It never changes afterwards.
 
 ## Other rules
 - A team's code only puts someone on the waiting list. A coach lets them in, and so can turn
   down an athlete's second account.
 - A coach can't become an athlete again, except by leaving and being let back in.
+- Someone on a survey's list who leaves and is let back in may answer, if they haven't yet.
+- Editing an open survey keeps its list. Ask again makes a new survey, which gets its own.
 - A survey has 1 to 12 different questions. An athlete answers all or none, and rolls for each.
 - An answer still counts after its athlete has left the team. So a result gives the number of answers
   and the team's size separately. "12 of 14" would take knowing whether each leaver had answered.

@@ -4,7 +4,7 @@ import calls
 import fields
 import server/backend { User }
 import ../share/estimate { HeadCount }
-import ./state { Membership, Standing, State, Survey, Team }
+import ./state { AskedList, Membership, Standing, State, Survey, Team }
 import ./team_code
 
 // ## Teams
@@ -98,6 +98,8 @@ pub fn own_standing(db: State, user: User, team_id: Str) -> Standing? {
 
 pub fn athlete_count(db: State, viewer: Viewer) -> HeadCount { db.athlete_count(viewer.team_id) }
 
+pub fn athletes(db: State, viewer: Viewer) -> AskedList { db.athletes(viewer.team_id) }
+
 // This counts those who are waiting, so it's only for coaches.
 pub fn has_others(db: State, viewer: Viewer) -> Bool {
   proved require viewer.is_coach
@@ -175,6 +177,10 @@ pub fn survey_to_answer(db: State, user: User, id: Str) -> Survey {
   found = survey(db, user, id)
   if db.standing(found.team_id, user.id) != :athlete {
     fail calls.forbidden("Coaches don't answer their team's surveys.")
+  }
+
+  if not db.is_asked(id, user.id) {
+    fail calls.forbidden("This survey opened before you joined, so you can't answer it.")
   }
 
   found

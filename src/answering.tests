@@ -40,8 +40,9 @@ test "an athlete goes from the home screen through each question, and is never a
 test "each button that an athlete last pressed is counted, for its own question" {
   play(() => {
     club = new_club()
+    ann = club.add_athlete("ann")
     id = club.add_open_survey(plan_with(["Hurt?", "Tired?", "Ill?"]))
-    tab = club.add_athlete("ann").open_tab("/surveys/{id}")
+    tab = ann.open_tab("/surveys/{id}")
     click_through(tab, ["I have a die", "No", "Next", "No", "Yes", "Back", "Yes", "Next", "Next"])
     click_through(tab, ["No", "Send my answers"])
     expect tab.is_visible(thanks)
@@ -64,8 +65,8 @@ test "answers aren't stored on the device, so a reload loses them" {
 test "answers are counted once, whatever the network does" {
   play(() => {
     club = new_club()
-    id = club.add_open_survey(plan_with(["Hurt?"]))
-    tab = club.add_athlete("ann").open_tab("/surveys/{id}")
+    (ann, id) = (club.add_athlete("ann"), club.add_open_survey(plan_with(["Hurt?"])))
+    tab = ann.open_tab("/surveys/{id}")
     click_through(tab, ["I have a die", "Yes"])
     tab.set_network(each(:lost_request(1), :lost_reply(1), :repeat(5s)))
     tab.click("Send my answers")
@@ -78,8 +79,8 @@ test "answers are counted once, whatever the network does" {
 test "an athlete whose coach changes the odds midway has to start again" {
   play(() => {
     (club, first) = (new_club(), plan_with(["Hurt?"]))
-    id = club.add_open_survey(first)
-    tab = club.add_athlete("ann").open_tab("/surveys/{id}")
+    (ann, id) = (club.add_athlete("ann"), club.add_open_survey(first))
+    tab = ann.open_tab("/surveys/{id}")
     click_through(tab, ["I have a die", "Yes"])
     second = plan_with(["Hurt?"], die: Die { faces: [:no, :truth, :truth, :truth, :yes, :yes] })
     _ = club.coach.send(Server.surveys.update(id, Edit.of(first, second)))

@@ -24,6 +24,7 @@ export mutation send(
   claim succeeds
     == (old db.surveys.row(id) is some(asked)
       and old db.standing(asked.team_id, user.id) == :athlete
+      and old db.is_asked(id, user.id)
       and old db.receipts.row((id, user.id)) is none
       and asked.is_open_at(old tx.now)
       and seen.value == asked.plan

@@ -127,6 +127,34 @@ pub fn results_give_the_team_size(before: State, after: State) -> Bool {
   })
 }
 
+// ## Who is asked
+
+pub fn opening_lists_the_athletes(before: State, after: State) -> Bool {
+  after.surveys.all_changes(before.surveys, (id, _, new_survey) => {
+    survey = new_survey else return not after.lists.has(id)
+    not is_opening(before, after, id) or after.lists.get(id) == before.athletes(survey.team_id)
+  })
+}
+
+pub fn lists_never_change(before: State, after: State) -> Bool {
+  after.lists.all_changes(before.lists, (id, old_list, new_list) => {
+    if old_list is none { return is_opening(before, after, id) }
+    new_list is none and not after.surveys.has(id)
+  })
+}
+
+pub fn only_those_asked_answer(before: State, after: State) -> Bool {
+  after.receipts.all_changes(before.receipts, (key, _, _) => before.is_asked(key.0, key.1))
+}
+
+fn is_opening(before: State, after: State, survey_id: Str) -> Bool {
+  has_opened(after, survey_id) and not has_opened(before, survey_id)
+}
+
+fn has_opened(db: State, survey_id: Str) -> Bool {
+  db.surveys.get(survey_id)?.stage is some(:open(_) | :closed(_))
+}
+
 // ## Answers
 
 // A receipt is only ever added, so nobody can be rid of theirs and answer again.

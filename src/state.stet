@@ -78,6 +78,9 @@ pub SurveyIndexes is store.Indexes<Text, Survey> {
   }
 }
 
+// Who a survey asks: its team's athletes when it opened, by user id, with the names they had then.
+pub data AskedList { names: Map<Text, Text> }
+
 // Says that someone has answered. It's empty on purpose, and doesn't even say when.
 pub data Receipt {}
 
@@ -93,6 +96,7 @@ pub type State {
     store.Table(),
 
   pub surveys: store.Table<Text, Survey, store.InMemory, SurveyIndexes> = store.Table(),  // by id
+  pub lists: store.Table<Text, AskedList> = store.Table(),  // by survey id, once it has opened
   pub receipts: store.Table<(Text, Text), Receipt> = store.Table(),  // by survey id and user id
 
   // By survey id, which is also the owner, so no person can read one.
@@ -121,6 +125,24 @@ pub fn State.has_coach(self, team_id: Str) -> Bool {
 
 pub fn State.athlete_count(self, team_id: Str) -> HeadCount {
   @memberships.count_by(it => it.athletes, team_id)
+}
+
+// The list that a survey would get if it opened now.
+pub fn State.athletes(self, team_id: Str) -> AskedList {
+  // The rules and the code both call this, so only this claim would notice a mistake in it.
+  claim every user_id: Text {
+    result.names.get(user_id)
+      == if @standing(team_id, user_id) == :athlete { some(@name_of(user_id)) } else { none }
+  }
+
+  keys = @memberships.all_with_key(it => it.athletes, team_id).keys()
+  AskedList { names: Map.of(keys, key => (copy key.1, @name_of(key.1))) }
+}
+
+pub fn State.is_asked(self, survey_id: Str, user_id: Str) -> Bool {
+  claim result == (@lists.row(survey_id) is some(list) and list.names.has(user_id))
+
+  @lists.read(survey_id, list => list.names.has(user_id)) == true
 }
 
 pub const database = saved_state.Database<State>.new()
@@ -165,7 +187,16 @@ pub State is saved_state.Stored {
   // nothing is saved. `proved require` has the prover show that no change can break one.
   fn rules(before: State, after: State, edit tx: saved_state.Tx) {
     // A new table won't compile until it's listed here, as a reminder to give it a rule.
-    State { names, teams: _, memberships: _, surveys: _, receipts: _, tallies: _, usage } = after
+    State {
+      names,
+      teams: _,
+      memberships: _,
+      surveys: _,
+      lists: _,
+      receipts: _,
+      tallies: _,
+      usage,
+    } = after
 
     only_own_name = names.all_changes(before.names, (member_id, _, _) => member_id == tx.user_id)
     tx.guard_rule(
@@ -260,6 +291,24 @@ pub State is saved_state.Stored {
       rules.passed_deadlines_are_final(before, after, tx.now),
     )
     proved require kept_deadlines
+
+    kept_lists = tx.keeps_rule(
+      "a survey's list is its team's athletes when it opens",
+      rules.opening_lists_the_athletes(before, after),
+    )
+    proved require kept_lists
+
+    kept_fixed = tx.keeps_rule(
+      "a survey's list never changes, and only goes when the survey does",
+      rules.lists_never_change(before, after),
+    )
+    proved require kept_fixed
+
+    kept_asked = tx.keeps_rule(
+      "only those on a survey's list answer it",
+      rules.only_those_asked_answer(before, after),
+    )
+    proved require kept_asked
 
     kept_results = tx.keeps_rule(
       "a team that has surveys isn't deleted",

@@ -8,7 +8,7 @@ import ./counting
 
 // Kim coaches the Otters, who have a draft and an open survey. Ann and Bo are athletes there, and
 // Wes is waiting to be let in. A third survey has Bo's answer, a fourth has closed, and a fifth is
-// due to. A sixth has enough answers for an estimate.
+// due to. A sixth has enough answers for an estimate. A seventh opened before Bo joined.
 fn sample_state() -> State {
   var sample = State {}
   sample.teams.insert("otters", Team { name: "Otters", code: "1" })
@@ -16,6 +16,7 @@ fn sample_state() -> State {
   set_standing(edit sample, "ann", :athlete)
   set_standing(edit sample, "bo", :athlete)
   set_standing(edit sample, "wes", :waiting)
+  for id in ["kim", "ann", "bo", "wes"] { sample.names.insert(id, id.upper_ascii()) }
   sample.surveys.insert("draft", new_survey(:draft))
   sample.surveys.insert("open", new_survey(:open(none)))
   sample.surveys.insert("answered", new_survey(:open(none)))
@@ -28,7 +29,22 @@ fn sample_state() -> State {
     force_answer(edit sample, "full", "former{i}", answers: [i < 4, i < 8])
   }
 
+  for id in ["open", "answered", "closed", "due", "full"] {
+    sample.lists.insert(id, list_of(["ann", "bo"]))
+  }
+
+  sample.surveys.insert("early", new_survey(:open(none)))
+  sample.lists.insert("early", list_of(["ann"]))
   sample
+}
+
+fn list_of(user_ids: [Str]) -> AskedList {
+  AskedList { names: Map.of(user_ids, id => (Text(id), id.upper_ascii())) }
+}
+
+fn open_draft(edit db: State, list: AskedList) {
+  db.surveys.put("draft", new_survey(:open(none)))
+  db.lists.put("draft", list)
 }
 
 fn closed_with(estimates: [Estimate]) -> Stage {
@@ -106,7 +122,7 @@ test "only a team's coaches run its surveys" {
   rule = "only a team's coaches run its surveys"
   outcome = if user == "kim" { "" } else { rule }
   expect broken_rule(user, db => db.surveys.put("new", new_survey(:draft))) == outcome
-  expect broken_rule(user, db => db.surveys.put("draft", new_survey(:open(none)))) == outcome
+  expect broken_rule(user, db => open_draft(edit db, list_of(["ann", "bo"]))) == outcome
   expect broken_rule(user, db => db.surveys.remove("draft")) == outcome
   expect broken_rule(user, db => change(edit db, "open", it => { it.plan.title = "X" })) == outcome
   expect broken_rule(user, db => change(edit db, "open", it => { it.team_id = "seals" })) == rule
@@ -129,6 +145,42 @@ test "each athlete answers once, while the survey is open" {
   for user in ["kim", "wes", "mal"] {
     expect broken_rule(user, db => force_answer(edit db, "open", user)) == rule
   }
+}
+
+test "a survey's list is its team's athletes when it opens" {
+  rule = "a survey's list is its team's athletes when it opens"
+  expect broken_rule("kim", db => open_draft(edit db, list_of(["bo", "ann"]))) == ""
+  for wrong in [list_of(["ann"]), list_of(["ann", "bo", each("wes", "kim", "mal")])] {
+    expect broken_rule("kim", db => open_draft(edit db, wrong)) == rule
+  }
+
+  var misnamed = list_of(["ann", "bo"])
+  misnamed.names["bo"] = "Cy"
+  expect broken_rule("kim", db => open_draft(edit db, misnamed)) == rule
+  expect broken_rule("kim", db => db.surveys.put(each("draft", "new"), new_survey(:open(none))))
+    == rule
+  expect broken_rule("kim", db => db.surveys.remove("open")) == rule
+}
+
+test "a survey's list never changes, and only goes when the survey does" {
+  rule = "a survey's list never changes, and only goes when the survey does"
+  id = each("early", "open", "answered", "closed", "draft")
+  for other in [list_of(["bo"]), list_of(["ann", "bo", "wes"])] {
+    expect broken_rule("kim", db => db.lists.put(id, other)) == rule
+  }
+
+  expect broken_rule("kim", db => db.lists.put("early", list_of(["ann", "bo"]))) == rule
+  expect broken_rule("kim", db => db.lists.remove("open")) == rule
+  expect broken_rule("kim", db => {
+    db.surveys.remove("open")
+    db.lists.remove("open")
+  }) == ""
+}
+
+test "only those on a survey's list answer it" {
+  expect broken_rule("ann", db => force_answer(edit db, "early", "ann")) == ""
+  expect broken_rule("bo", db => force_answer(edit db, "early", "bo"))
+    == "only those on a survey's list answer it"
 }
 
 test "each answer is counted once, and nothing else is" {

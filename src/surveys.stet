@@ -132,6 +132,7 @@ export mutation open(
   if survey.stage is not :draft { fail calls.invalid("This survey has already been opened.") }
   seen.check_unchanged(survey.plan)
   closing.check_deadline(deadline, tx.now)
+  db.lists.insert(id, access.athletes(db, access.coach(db, user, survey.team_id)))
   survey.stage = :open(deadline)
   db.surveys.put(id, survey)
 }
@@ -144,4 +145,5 @@ export mutation delete(user: User, edit db: State, id: Text, seen: Seen<Plan>) {
 
   seen.check_unchanged(survey.plan)
   db.surveys.remove(id)
+  db.lists.remove(id)
 }
