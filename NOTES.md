@@ -70,6 +70,8 @@ The brief is silent on these. Each says what the app does for now.
   down an athlete's second account.
 - A coach can't become an athlete again, except by leaving and being let back in.
 - Someone on a survey's list who leaves and is let back in may answer, if they haven't yet.
+- A later athlete sees an open survey and then its result, is told that it opened before they
+  joined, and isn't prompted to answer it.
 - Editing an open survey keeps its list. Ask again makes a new survey, which gets its own.
 - A survey has 1 to 12 different questions. An athlete answers all or none, and rolls for each.
 - An answer still counts after its athlete has left the team. So a result gives the number of answers

@@ -191,6 +191,10 @@ pub fn has_answered(db: State, viewer: Viewer, survey_id: Str) -> Bool {
   db.receipts.has((survey_id, viewer.user_id))
 }
 
+pub fn is_asked(db: State, viewer: Viewer, survey_id: Str) -> Bool {
+  db.is_asked(survey_id, viewer.user_id)
+}
+
 // This counts drafts, so it's only for coaches.
 pub fn has_surveys(db: State, viewer: Viewer) -> Bool {
   proved require viewer.is_coach

@@ -1,5 +1,6 @@
 // Who a survey asks: the team's athletes at the moment that it opens, and nobody else.
 import calls { Seen }
+import test_tabs { css }
 import server/scenarios { kill, start }
 import ./account { joined }
 import ./club { answer, new_club, plan_with }
@@ -8,7 +9,7 @@ import ./closing
 import ./roster
 import ./state { Standing }
 
-with scenarios
+with scenarios, test_tabs
 
 const too_late = "This survey opened before you joined, so you can't answer it."
 
@@ -44,6 +45,24 @@ test "a second address doesn't get a second answer, and someone who comes back k
     bea.send(yes)
     expect bea.send(yes) fails e and e.message == "You've already answered this survey."
     expect club.survey(id).answer_count == 2
+  })
+}
+
+test "someone who was waiting when a survey opened sees it, and isn't prompted to answer" {
+  play(() => {
+    (club, asked) = (new_club(), plan_with(["Hurt?"]))
+    (_, wes, id) = (club.add_athletes(14), club.add_newcomer("wes"), club.add_open_survey(asked))
+    club.coach.send(Server.roster.let_in(club.id, [club.id_of("wes")]))
+
+    tab = wes.open_tab("/")
+    expect tab.texts(css(".survey-row .badge")) == ["Opened before you joined"]
+    tab.click("Otters")
+    expect tab.texts(css(".survey-row .badge")) == ["Opened before you joined"]
+    tab.click("Check-in")
+    expect tab.is_visible("This survey opened before you joined")
+    expect tab.count(css("main button")) == 0 and not tab.is_visible("Needs your answer")
+    expect wes.send(answer(id, asked, [true])) fails e and e.message == too_late
+    expect club.survey(id).answer_count == 0
   })
 }
 

@@ -17,6 +17,7 @@ pub data ShownSurvey {
   answer_count: HeadCount,
   athlete_count: HeadCount,
   is_coach: Bool,
+  is_asked: Bool,
   has_answered: Bool,
   why_locked: Text?,  // This is none while a coach may edit it.
 }
@@ -31,21 +32,21 @@ pub spec fn is_rightly_shown(db: State, user_id: Str, survey: ShownSurvey) -> Bo
     and survey.plan == saved.plan
     and survey.stage == saved.stage
     and survey.answer_count == saved.answer_count
+    and survey.is_asked == db.is_asked(survey.id, user_id)
     and survey.has_answered == (db.receipts.row((survey.id, user_id)) is not none)
 }
 
 // What's the same for all of a team's surveys.
-data TeamFacts { name: Text, athlete_count: HeadCount, is_coach: Bool }
+data TeamFacts { name: Text, athlete_count: HeadCount }
 
 fn team_facts(db: State, viewer: Viewer) -> TeamFacts {
   TeamFacts {
     name: access.team(db, viewer).name,
     athlete_count: access.athlete_count(db, viewer),
-    is_coach: viewer.is_coach,
   }
 }
 
-fn shown(team: TeamFacts, id: Str, survey: Survey, has_answered: Bool) -> ShownSurvey {
+fn shown(db: State, viewer: Viewer, team: TeamFacts, id: Str, survey: Survey) -> ShownSurvey {
   ShownSurvey {
     id,
     team_id: survey.team_id,
@@ -54,8 +55,9 @@ fn shown(team: TeamFacts, id: Str, survey: Survey, has_answered: Bool) -> ShownS
     stage: survey.stage,
     answer_count: survey.answer_count,
     athlete_count: team.athlete_count,
-    is_coach: team.is_coach,
-    has_answered,
+    is_coach: viewer.is_coach,
+    is_asked: access.is_asked(db, viewer, id),
+    has_answered: access.has_answered(db, viewer, id),
     why_locked: why_locked(survey),
   }
 }
@@ -87,8 +89,7 @@ export query list(user: User, db: State, team_id: Text) -> List<ShownSurvey> {
 
   viewer = access.member(db, user, team_id)
   team = team_facts(db, viewer)
-  access.surveys(db, viewer)
-    .map(((id, survey)) => { shown(team, id, survey, access.has_answered(db, viewer, id)) })
+  access.surveys(db, viewer).map(((id, survey)) => shown(db, viewer, team, id, survey))
 }
 
 export query one(user: User, db: State, id: Text) -> ShownSurvey {
@@ -100,7 +101,7 @@ export query one(user: User, db: State, id: Text) -> ShownSurvey {
 
   survey = access.survey(db, user, id)
   viewer = access.member(db, user, survey.team_id)
-  shown(team_facts(db, viewer), id, survey, access.has_answered(db, viewer, id))
+  shown(db, viewer, team_facts(db, viewer), id, survey)
 }
 
 // Returns the new draft's id.

@@ -24,6 +24,13 @@ pub view AnswerFlow(survey: ShownSurvey) {
       </p>
       <span class="badge">"{survey.answer_count.with_noun("answer", "answers")} so far"</span>
     </Notice>
+  } else if not survey.is_asked {
+    <Notice icon={icons.hourglass} title="This survey opened before you joined">
+      <p>
+        "It only asks the athletes who were on the team then. "
+        "The result will be here once the survey closes."
+      </p>
+    </Notice>
   } else if @begun is none {
     <Introduction plan={survey.plan} on.start={@begun = survey.plan}/>
   } else if @begun != survey.plan {
