@@ -4,8 +4,7 @@
 The brief is silent on these. Each says what the app does for now.
 
 1. **How small is too small?** Fewer than 12 answers. A coach can't lower that. With 10 or 11, one
-   athlete could sometimes work out all the others' answers (rule 12). Results that an earlier
-   release published for 10 or 11 are still shown, as a closed survey never changes.
+   athlete could sometimes work out all the others' answers (rule 12).
 2. **May a die have no forced yes, or no forced no?** No, since one of the two answers would then
    always be a confession. It also needs a face for the truth, or there's nothing to estimate.
 3. **Whose rate is estimated?** That of the athletes who answered. The range allows for the luck of
@@ -74,8 +73,8 @@ The brief is silent on these. Each says what the app does for now.
   joined, and isn't prompted to answer it.
 - Editing an open survey keeps its list. Ask again makes a new survey, which gets its own.
 - A survey has 1 to 12 different questions. An athlete answers all or none, and rolls for each.
-- An answer still counts after its athlete has left the team. So a result gives the number of answers
-  and the team's size separately. "12 of 14" would take knowing whether each leaver had answered.
+- Turnout, open or closed, is out of the list, as in "12 of the 14 who were asked". An answer still
+  counts after its athlete has left the team.
 - A coach is asked before leaving a survey that they haven't saved. It isn't kept for them.
 - A survey may have a closing time. A coach can move that until it has passed.
 - An account can start 100 teams and surveys in a day, by UTC, and make 2,000 changes on the page in

@@ -195,6 +195,11 @@ pub fn is_asked(db: State, viewer: Viewer, survey_id: Str) -> Bool {
   db.is_asked(survey_id, viewer.user_id)
 }
 
+// For a draft, that's how many it would ask if it opened now.
+pub fn asked_count(db: State, viewer: Viewer, survey_id: Str) -> HeadCount {
+  db.lists.read(survey_id, list => list.names.size) else athlete_count(db, viewer)
+}
+
 // This counts drafts, so it's only for coaches.
 pub fn has_surveys(db: State, viewer: Viewer) -> Bool {
   proved require viewer.is_coach

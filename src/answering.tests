@@ -5,6 +5,7 @@ import server/scenarios { stored_rows }
 import ../share/die { Die }
 import ./club { answer, click_through, new_club, plan_with }
 import ./main { play }
+import ./roster
 import ./surveys
 
 with scenarios, test_tabs
@@ -28,7 +29,7 @@ test "an athlete goes from the home screen through each question, and is never a
     tab.click("Back")
     expect tab.texts(css("[aria-pressed=true]")) == ["Yes"]
     click_through(tab, ["Next", "No", "Send my answers"])
-    expect tab.is_visible(thanks) and tab.is_visible("1 answer so far")
+    expect tab.is_visible(thanks) and tab.is_visible("Answered so far by 1 of the 1 who was asked.")
 
     tab.reload()
     expect tab.is_visible(thanks)
@@ -102,15 +103,17 @@ test "a coach watches the count rise, and can no longer edit or delete" {
     expect tab.is_visible("Edit") and tab.is_visible("Delete")
 
     for athlete in athletes[..11] { athlete.send(answer(id, asked, [true])) }
-    expect becomes_true(2s, () => tab.texts(css(".turnout h2")) == ["11 answers"])
-    expect tab.is_visible("1 more is needed for an estimate. The team has 14 athletes.")
+    athletes[0].send(Server.roster.leave(club.id))
+    turnout = "Answered by 11 of the 14 who were asked"
+    expect becomes_true(2s, () => tab.texts(css(".turnout h2")) == [turnout])
+    expect tab.is_visible("1 more is needed for an estimate.")
     expect tab.count(css(".seat.taken")) == 11 and tab.count(css(".seat")) == 14
     expect not tab.is_visible("Edit") and not tab.is_visible("Delete")
     locked = "Someone has answered, so the questions and the odds are locked."
     expect tab.is_visible(locked) and editor.is_visible(locked) and editor.count(css("form")) == 0
 
     athletes[11].send(answer(id, asked, [true]))
-    enough = "That's enough for an estimate, and more will narrow it. The team has 14 athletes."
+    enough = "That's enough for an estimate, and more will narrow it."
     expect becomes_true(2s, () => tab.is_visible(enough))
   })
 }

@@ -22,6 +22,9 @@ test "accounts that are let in later can't make up the numbers around one athlet
       expect puppet.send(answer(id, asked, [true, true, true])) fails e and e.message == too_late
     }
 
+    tab = club.coach.open_tab("/surveys/{id}")
+    expect tab.is_visible("Answered by 1 of the 1 who was asked")
+    expect tab.is_visible("There can be no estimate, since that takes 12 answers.")
     club.coach.send(Server.closing.close(id))
     expect club.survey(id).answer_count == 1
     expect club.survey(id).stage is :closed(outcome) and outcome.estimates.is_empty()
@@ -62,7 +65,7 @@ test "someone who was waiting when a survey opened sees it, and isn't prompted t
     expect tab.is_visible("This survey opened before you joined")
     expect tab.count(css("main button")) == 0 and not tab.is_visible("Needs your answer")
     expect wes.send(answer(id, asked, [true])) fails e and e.message == too_late
-    expect club.survey(id).answer_count == 0
+    expect club.coach.open_tab("/surveys/{id}").is_visible("Answered by 0 of the 14 who were asked")
   })
 }
 
@@ -121,7 +124,9 @@ test "whoever comes and goes, a survey takes one answer from each of its first a
           if may_answer { survey.answered.push(person) }
         }
 
-        expect club.survey(survey.id).answer_count == survey.answered.size
+        shown = club.survey(survey.id)
+        expect shown.answer_count == survey.answered.size
+        expect shown.asked_count == survey.listed.size
       }
     }
   })

@@ -22,8 +22,9 @@ test "each question gets the estimate for its own yeses, under the survey's own 
     club.coach.send(Server.closing.close(id))
 
     // Of 24 answers, 8 should be forced yeses and 12 truthful.
-    expect athletes[24].send(Server.surveys.one(id)).stage is :closed(outcome)
-      and outcome.athlete_count == 23
+    shown = athletes[24].send(Server.surveys.one(id))
+    expect shown.answer_count == 24 and shown.asked_count == 25
+    expect shown.stage is :closed(outcome)
       and outcome.estimates
         == [Estimate { low: 0, rate: 33, high: 67 }, Estimate { low: 8, rate: 50, high: 84 }]
   })

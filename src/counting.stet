@@ -29,11 +29,8 @@ pub fn publish(edit db: State, id: Str, closed_at: Moment) {
     none => Tally(survey.plan.questions.size)
   }
 
-  survey.stage = :closed(Outcome {
-    closed_at,
-    athlete_count: db.athlete_count(survey.team_id),
-    estimates: totals.estimates(survey.plan, survey.answer_count),
-  })
+  survey.stage =
+    :closed(Outcome { closed_at, estimates: totals.estimates(survey.plan, survey.answer_count) })
 
   db.surveys.put(id, survey)
   db.tallies.remove(id)

@@ -31,7 +31,7 @@ test "the home screen has each team's open surveys, latest result and people who
     athlete = athletes[0].open_tab("/")
     expect athlete.texts(css(".survey-row h3")) == ["Autumn", "Spring"]
     expect athlete.texts(css(".survey-row .facts span"))[..3]
-      == ["Otters", "1 question", "12 answers"]
+      == ["Otters", "1 question", "Answered by 12 of the 12 who were asked"]
     expect athlete.texts(css(".team-card .badge")) == ["Athlete"]
   })
 }

@@ -34,8 +34,7 @@ test "the coach and the athletes see each rate, its range and its bar" {
         "Likely 8% to 84%, or 2 to 20 of the 24 who answered.",
         "Likely 62% to 100%, or 15 to 24 of the 24 who answered.",
       ]
-      expect tab.has_text(css(".turnout"), "24 athletes answered")
-      expect tab.has_text(css(".turnout"), "The team had 26 when")
+      expect tab.has_text(css(".turnout"), "Answered by 24 of the 26 who were asked.")
       expect tab.has_text(css(".method"), "force about 8 to be yes and 4 to be no")
       expect tab.count(css(".caution")) == 1
         and tab.count(css(".result:first-of-type .caution")) == 1
@@ -45,18 +44,27 @@ test "the coach and the athletes see each rate, its range and its bar" {
   })
 }
 
-test "those who answered and left don't make it look as if the whole team answered" {
+test "turnout is out of those who were asked, whoever has since left or joined" {
   play(() => {
     (club, asked) = (new_club(), plan_with(["Hurt?"]))
     (athletes, id) = (club.add_athletes(14), club.add_open_survey(asked))
-    answer_together(athletes[..12], id, asked, [6])
+    answer_together(athletes[..12], id, asked, [5])
     for leaver in athletes[..3] { leaver.send(Server.roster.leave(club.id)) }
+    newcomers = List.filled_by(4, number => club.add_athlete("newcomer{number}"))
     club.coach.send(Server.closing.close(id))
 
-    tab = club.coach.open_tab("/surveys/{id}")
-    expect not tab.has_text(css(".turnout"), "12 of 12")
-    expect tab.has_text(css(".turnout"), "12 athletes answered, counting any who then left.")
-    expect tab.has_text(css(".turnout"), "The team had 11 when the survey closed.")
+    for reader in [club.coach, athletes[13], newcomers[0]] {
+      tab = reader.open_tab("/")
+      expect tab.has_text(css(".survey-row"), "Answered by 12 of the 14 who were asked")
+      tab.click("Check-in")
+      expect tab.has_text(css(".turnout"), "Answered by 12 of the 14 who were asked.")
+      expect tab.texts(css(".rate strong")) == ["38%"]
+      expect tab.texts(css(".range strong")) == ["Likely 0% to 75%"]
+    }
+
+    coach = club.coach.open_tab("/surveys/{id}")
+    click_through(coach, ["Ask again", "Open to athletes"])
+    expect coach.is_visible("Answered by 0 of the 15 who were asked")
   })
 }
 
@@ -108,7 +116,7 @@ test "a coach is warned before closing too early, and a late athlete is told tha
     late.click("Send my answers")
     coach.click("Close anyway")
     expect coach.is_visible("Too few answers for an estimate")
-    expect coach.has_text(css("main"), "closed with 11 answers")
+    expect coach.has_text(css("main"), "answered by 11 of the 12 who were asked")
       and not coach.has_text(css("main"), "%")
     expect becomes_true(10s, () => {
       late.is_visible("This survey has closed, so your answers weren't counted.")

@@ -117,16 +117,6 @@ pub fn estimates_come_from_totals(before: State, after: State) -> Bool {
   })
 }
 
-// It mustn't allow for who has answered. A coach could then remove an athlete before closing, and
-// tell from this figure whether they had.
-pub fn results_give_the_team_size(before: State, after: State) -> Bool {
-  after.surveys.all_changes(before.surveys, (_, _, new_survey) => {
-    survey = new_survey else return true
-    :closed(outcome) = survey.stage else return true
-    outcome.athlete_count == before.athlete_count(survey.team_id)
-  })
-}
-
 // ## Who is asked
 
 pub fn opening_lists_the_athletes(before: State, after: State) -> Bool {

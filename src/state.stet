@@ -54,7 +54,7 @@ pub fn Stage.deadline(self) -> Moment? {
 }
 
 // What a survey has published. `estimates` has one for each question, unless too few answered.
-pub data Outcome { closed_at: Moment, athlete_count: HeadCount, estimates: List<Estimate> }
+pub data Outcome { closed_at: Moment, estimates: List<Estimate> }
 
 pub data Survey { team_id: Text, plan: Plan, stage: Stage = :draft, answer_count: HeadCount = 0 }
 
@@ -267,12 +267,6 @@ pub State is saved_state.Stored {
       rules.estimates_come_from_totals(before, after),
     )
     proved require kept_figures
-
-    kept_sizes = tx.keeps_rule(
-      "a result gives the team's size when it closed",
-      rules.results_give_the_team_size(before, after),
-    )
-    proved require kept_sizes
 
     kept_totals = tx.keeps_rule(
       "an answer adds one or nothing to each total",

@@ -48,7 +48,7 @@ fn open_draft(edit db: State, list: AskedList) {
 }
 
 fn closed_with(estimates: [Estimate]) -> Stage {
-  :closed(Outcome { closed_at: Moment.epoch(), athlete_count: 2, estimates })
+  :closed(Outcome { closed_at: Moment.epoch(), estimates })
 }
 
 // Records an answer without any of the mutation's checks.
@@ -258,13 +258,6 @@ test "each estimate comes from its question's total and the survey's die" {
   expect rule_against_publishing(Odds { yes: 2, no: 1, truth: 3 }, 12, [4, 8]) == rule
   expect rule_against_publishing(odds, 12, [])
     == "closing gives estimates to twelve or more, and deletes the totals"
-}
-
-test "a result gives the team's size when it closed" {
-  athlete_count = each(1, 2, 3)
-  stage: Stage = :closed(Outcome { closed_at: Moment.epoch(), athlete_count, estimates: [] })
-  expect broken_rule("kim", db => db.surveys.put("open", new_survey(stage)))
-    == if athlete_count == 2 { "" } else { "a result gives the team's size when it closed" }
 }
 
 // Returns the rule that stops Ann's answer from leaving "full" with these totals.

@@ -15,14 +15,14 @@ pub data ShownSurvey {
   plan: Plan,
   stage: Stage,
   answer_count: HeadCount,
-  athlete_count: HeadCount,
+  asked_count: HeadCount,
   is_coach: Bool,
   is_asked: Bool,
   has_answered: Bool,
   why_locked: Text?,  // This is none while a coach may edit it.
 }
 
-// The user may see this survey, and is shown its plan, its count and its result just as they're
+// The user may see this survey, and is shown its plan, its turnout and its result just as they're
 // saved.
 pub spec fn is_rightly_shown(db: State, user_id: Str, survey: ShownSurvey) -> Bool {
   db.surveys.row(survey.id) is some(saved)
@@ -32,29 +32,20 @@ pub spec fn is_rightly_shown(db: State, user_id: Str, survey: ShownSurvey) -> Bo
     and survey.plan == saved.plan
     and survey.stage == saved.stage
     and survey.answer_count == saved.answer_count
+    and (if db.lists.row(survey.id) is some(asked) { survey.asked_count == asked.names.size })
     and survey.is_asked == db.is_asked(survey.id, user_id)
     and survey.has_answered == (db.receipts.row((survey.id, user_id)) is not none)
 }
 
-// What's the same for all of a team's surveys.
-data TeamFacts { name: Text, athlete_count: HeadCount }
-
-fn team_facts(db: State, viewer: Viewer) -> TeamFacts {
-  TeamFacts {
-    name: access.team(db, viewer).name,
-    athlete_count: access.athlete_count(db, viewer),
-  }
-}
-
-fn shown(db: State, viewer: Viewer, team: TeamFacts, id: Str, survey: Survey) -> ShownSurvey {
+fn shown(db: State, viewer: Viewer, team_name: Str, id: Str, survey: Survey) -> ShownSurvey {
   ShownSurvey {
     id,
     team_id: survey.team_id,
-    team_name: team.name,
+    team_name,
     plan: survey.plan,
     stage: survey.stage,
     answer_count: survey.answer_count,
-    athlete_count: team.athlete_count,
+    asked_count: access.asked_count(db, viewer, id),
     is_coach: viewer.is_coach,
     is_asked: access.is_asked(db, viewer, id),
     has_answered: access.has_answered(db, viewer, id),
@@ -88,8 +79,8 @@ export query list(user: User, db: State, team_id: Text) -> List<ShownSurvey> {
   }
 
   viewer = access.member(db, user, team_id)
-  team = team_facts(db, viewer)
-  access.surveys(db, viewer).map(((id, survey)) => shown(db, viewer, team, id, survey))
+  team = access.team(db, viewer)
+  access.surveys(db, viewer).map(((id, survey)) => shown(db, viewer, team.name, id, survey))
 }
 
 export query one(user: User, db: State, id: Text) -> ShownSurvey {
@@ -101,7 +92,7 @@ export query one(user: User, db: State, id: Text) -> ShownSurvey {
 
   survey = access.survey(db, user, id)
   viewer = access.member(db, user, survey.team_id)
-  shown(db, viewer, team_facts(db, viewer), id, survey)
+  shown(db, viewer, access.team(db, viewer).name, id, survey)
 }
 
 // Returns the new draft's id.

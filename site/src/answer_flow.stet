@@ -8,6 +8,7 @@ import ../../src/answers { Answer }
 import ../../src/surveys { ShownSurvey }
 import ./die_views { DieLegend }
 import ./layout { Notice }
+import ./survey_row { turnout }
 
 pub view AnswerFlow(survey: ShownSurvey) {
   claim never uses Storage
@@ -22,7 +23,7 @@ pub view AnswerFlow(survey: ShownSurvey) {
         "They've been added to the team's totals, and nobody can look them up, not even you. "
         "The result will be here once the survey closes."
       </p>
-      <span class="badge">"{survey.answer_count.with_noun("answer", "answers")} so far"</span>
+      <p>"Answered so far by {turnout(survey)}."</p>
     </Notice>
   } else if not survey.is_asked {
     <Notice icon={icons.hourglass} title="This survey opened before you joined">

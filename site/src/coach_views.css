@@ -1,4 +1,4 @@
-.turnout h2 { font-size: 2rem }
+.turnout h2 { font-size: clamp(1.3rem, 4vw, 2rem) }
 .seats { display: flex; flex-wrap: wrap; gap: 0.35rem }
 .seat { width: 1.5rem; height: 1.5rem; border: 2px solid var(--input); border-radius: 0.4rem; transition: background 0.3s }
 .seat.taken { border-color: var(--primary); background: var(--primary) }

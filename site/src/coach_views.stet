@@ -11,6 +11,7 @@ import ./copy_link { CopyLink }
 import ./deadline_dialog { DeadlineButton }
 import ./die_views { DieLegend }
 import ./layout { Field }
+import ./survey_row { turnout }
 
 pub view CoachButtons(survey: ShownSurvey) {
   live decision = calls.deciding_on(survey.plan)
@@ -61,17 +62,19 @@ pub view DraftView(survey: ShownSurvey) {
 pub view OpenView(survey: ShownSurvey, deadline: Moment?) {
   <div class="card stack turnout">
     <hgroup>
-      <h2>{survey.answer_count.with_noun("answer", "answers")}</h2>
+      <h2>"Answered by {turnout(survey)}"</h2>
       <p>
         match smallest_group - survey.answer_count {
-          1 => "1 more is needed for an estimate. "
-          missing if missing > 1 => "{missing} more are needed for an estimate. "
-          else => "That's enough for an estimate, and more will narrow it. "
+          _
+            if survey.asked_count
+              < smallest_group => "There can be no estimate, since that takes {smallest_group} answers."
+          1 => "1 more is needed for an estimate."
+          missing if missing > 1 => "{missing} more are needed for an estimate."
+          else => "That's enough for an estimate, and more will narrow it."
         }
-        "The team has {survey.athlete_count.with_noun("athlete", "athletes")}."
       </p>
     </hgroup>
-    <Seats taken={survey.answer_count} total={survey.athlete_count}/>
+    <Seats taken={survey.answer_count} total={survey.asked_count}/>
     <div class="row">
       <CopyLink path="/surveys/{survey.id}"/>
       <DeadlineButton id={survey.id} deadline={deadline}/>
@@ -110,7 +113,7 @@ view CloseButton(survey: ShownSurvey) {
 // The dots fill in from the start, and none of them stands for a particular athlete.
 view Seats(taken: Int, total: Int) {
   <div class="seats" aria-hidden="true">
-    for seat in 0..max(taken, total) key seat {
+    for seat in 0..total key seat {
       <span class="seat" class.taken={seat < taken}></span>
     }
   </div>

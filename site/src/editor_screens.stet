@@ -66,7 +66,7 @@ view EditSurvey(id: Text) at "/surveys/{id}/edit" in Shell {
       router.push("/surveys/{id}")
     }
   >
-    <PlanFields plan={edit @draft} athlete_count={@survey.athlete_count}/>
+    <PlanFields plan={edit @draft} athlete_count={@survey.asked_count}/>
     <footer>
       <button type="button" on.click={router.push("/surveys/{id}")}>"Cancel"</button>
       <button class="primary">"Save changes"</button>

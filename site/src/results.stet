@@ -10,22 +10,22 @@ import ./die_views { DieLegend }
 import ./earlier_results { EarlierResults }
 import ./layout { Notice }
 import ./range_bar { RangeBar, Scale }
+import ./survey_row { turnout }
 
 pub view Results(survey: ShownSurvey, outcome: Outcome, earlier: List<List<PastResult>>) {
   if outcome.estimates.is_empty() {
     <Notice icon={icons.shield} title="Too few answers for an estimate">
       <p>
-        "This survey closed with {survey.answer_count.with_noun("answer", "answers")}, and it takes "
-        "{smallest_group} to keep each of them hidden. Its totals have been deleted."
+        "This survey was answered by {turnout(survey)}, and an estimate takes {smallest_group} "
+        "answers. Its totals have been deleted."
       </p>
     </Notice>
     return
   }
 
   <p class="turnout">
-    "{survey.answer_count} athletes answered, counting any who then left. These are the estimated "
-    "true rates among them, with the dice's forced answers taken away. "
-    "The team had {outcome.athlete_count} when the survey closed."
+    "Answered by {turnout(survey)}. These are the estimated true rates among those who answered, "
+    "with the dice's forced answers taken away."
   </p>
   for i, question in survey.plan.questions {
     <QuestionResult question={question} found={outcome.estimates[i]} size={survey.answer_count}>

@@ -11,15 +11,18 @@ pub view SurveyRow(survey: ShownSurvey, names_team: Bool = false) {
       <p class="muted facts">
         if names_team { <span>{survey.team_name}</span> }
         <span>{survey.plan.questions.size.with_noun("question", "questions")}</span>
-        if survey.stage is not :draft {
-          <span>{survey.answer_count.with_noun("answer", "answers")}</span>
-        }
+        if survey.stage is not :draft { <span>"Answered by {turnout(survey)}"</span> }
         <Timing stage={survey.stage}/>
       </p>
     </div>
     <StageBadge survey={survey}/>
     <Icon name={icons.chevron_right}/>
   </li>
+}
+
+pub fn turnout(survey: ShownSurvey) -> Text {
+  verb = if survey.asked_count == 1 { "was" } else { "were" }
+  "{survey.answer_count} of the {survey.asked_count} who {verb} asked"
 }
 
 pub view StageBadge(survey: ShownSurvey) {
