@@ -71,6 +71,9 @@ The brief is silent on these. Each says what the app does for now.
 - Someone on a survey's list who leaves and is let back in may answer, if they haven't yet.
 - A later athlete sees an open survey and then its result, is told that it opened before they
   joined, and isn't prompted to answer it.
+- Before opening, a coach is told how many will be asked, and that nobody can be added later. They
+  have to confirm if anyone is waiting, or if that's fewer than 12. If either number has changed
+  since they were told, it doesn't open until they press again.
 - Editing an open survey keeps its list. Ask again makes a new survey, which gets its own.
 - A survey has 1 to 12 different questions. An athlete answers all or none, and rolls for each.
 - Turnout, open or closed, is out of the list, as in "12 of the 14 who were asked". An answer still

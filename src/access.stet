@@ -140,6 +140,10 @@ pub fn teammates(db: State, viewer: Viewer) -> List<Teammate> {
   found
 }
 
+pub fn waiting_count(db: State, viewer: Viewer) -> Int {
+  teammates(db, viewer).count(person => person.standing is :waiting)
+}
+
 // ## Surveys
 
 // Only coaches see drafts.

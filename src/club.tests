@@ -5,7 +5,7 @@ import server/scenarios { TestClient, checkpoint }
 import ../share/die { Die, usual_die }
 import ../share/plan { Plan, Question }
 import ./account { joined, mailed_code, signed_in }
-import ./surveys { ShownSurvey }
+import ./surveys { Opening, ShownSurvey }
 import ./teams
 import ./answers
 import ./roster
@@ -55,9 +55,13 @@ pub fn plan_with(texts: [Str], die: Die = usual_die, title: Str = "Check-in") ->
 
 pub fn Club.add_draft(self, plan: Plan) -> Text { @coach.send(Server.surveys.create(@id, plan)) }
 
+pub fn Club.opening(self, id: Str) -> Seen<Opening> {
+  Seen.of(@coach.send(Server.surveys.opening(id)))
+}
+
 pub fn Club.add_open_survey(self, plan: Plan) -> Text {
   id = @add_draft(plan)
-  @coach.send(Server.surveys.open(id, Seen.of(plan)))
+  @coach.send(Server.surveys.open(id, @opening(id)))
   id
 }
 
@@ -78,11 +82,12 @@ pub fn answer_together(athletes: [TestClient], id: Str, plan: Plan, yes_counts: 
 // Sends the writes that two_worlds can't make up arguments for. It compares the replies, and then
 // tries each call again with other values. `asked` is the outsider's guess at the survey's plan.
 pub fn try_writes(outsider: TestClient, club: Club, id: Str, asked: Plan) {
+  guess = Opening { plan: asked, athlete_count: 1, waiting_count: 1 }
   _ = outsider.post_call(answer(id, asked, asked.questions.map(_ => true)))
   _ = outsider.post_call(Server.closing.set_deadline(id, Edit.of(none, none)))
   _ = outsider.post_call(Server.surveys.create(club.id, asked))
   _ = outsider.post_call(Server.surveys.update(id, Edit.of(asked, asked)))
-  _ = outsider.post_call(Server.surveys.open(id, Seen.of(asked)))
+  _ = outsider.post_call(Server.surveys.open(id, Seen.of(guess)))
   _ = outsider.post_call(Server.surveys.delete(id, Seen.of(asked)))
   _ = outsider.post_call(Server.people.withdraw(club.id_of("kim")))
 

@@ -108,7 +108,7 @@ test "a coach opens one draft and deletes another, and an athlete sees only the 
     expect tab.is_visible("Invite 11 more athletes.") and tab.is_visible("1 waiting")
     expect tab.texts(css(".survey-row h3")) == ["Summer", "Spring"]
 
-    click_through(tab, ["Spring", "Open to athletes", "Otters"])
+    click_through(tab, ["Spring", "Open to athletes", "Open anyway", "Otters"])
     expect tab.texts(css(".survey-row .badge")) == ["Draft", "Open"]
     expect becomes_true(2s, () => ann.texts(css(".survey-row h3")) == ["Spring"])
     expect not ann.is_visible("New survey") and not ann.received_text().contains("Summer")

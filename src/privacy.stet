@@ -53,6 +53,7 @@ pub fn queries_keep_secrets(user: User, db: State, id: Text, secrets: Secrets) -
     agree(db, other, it => roster.list(user, it, id)),
     agree(db, other, it => surveys.list(user, it, id)),
     agree(db, other, it => surveys.one(user, it, id)),
+    agree(db, other, it => surveys.opening(user, it, id)),
     agree(db, other, it => teams.details(user, it, id)),
   ]
   proof_only(agreements.all(does_agree => does_agree))

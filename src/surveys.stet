@@ -111,18 +111,39 @@ export mutation update(user: User, edit db: State, id: Text, change: Edit<Plan>)
   survey.plan
 }
 
-// With `seen`, a coach can't open questions that another has just rewritten.
+// What a coach is told before they open a survey.
+pub data Opening { plan: Plan, athlete_count: HeadCount, waiting_count: Int }
+
+export query opening(user: User, db: State, id: Text) -> Opening {
+  claim if succeeds {
+    db.surveys.row(id) is some(saved)
+      and db.standing(saved.team_id, user.id) == :coach
+      and result.plan == saved.plan
+      and result.athlete_count == db.athlete_count(saved.team_id)
+  }
+
+  survey = access.survey(db, user, id)
+  coach = access.coach(db, user, survey.team_id)
+  Opening {
+    plan: survey.plan,
+    athlete_count: access.athlete_count(db, coach),
+    waiting_count: access.waiting_count(db, coach),
+  }
+}
+
+// With `seen`, a coach can't open questions that another has just rewritten, or miss a warning
+// because someone has just left or asked to join.
 export mutation open(
   user: User,
   edit db: State,
   edit tx: Tx,
   id: Text,
-  seen: Seen<Plan>,
+  seen: Seen<Opening>,
   deadline: Moment? = none,
 ) {
   var survey = access.survey_to_run(db, user, id)
   if survey.stage is not :draft { fail calls.invalid("This survey has already been opened.") }
-  seen.check_unchanged(survey.plan)
+  seen.check_unchanged(opening(user, db, id))
   closing.check_deadline(deadline, tx.now)
   db.lists.insert(id, access.athletes(db, access.coach(db, user, survey.team_id)))
   survey.stage = :open(deadline)

@@ -2,6 +2,8 @@ import server/scenarios
 import ./account { joined, signed_in }
 import ./club { Club, new_club, plan_with }
 import ./main { play }
+import ./roster
+import ./state { Standing }
 import ./teams
 
 with scenarios
@@ -14,7 +16,7 @@ test "athletes see a survey once it's opened, and strangers never do" {
     expect ann.send(Server.surveys.list(club.id)).is_empty()
     expect ann.send(Server.surveys.one(id)) fails e and e.kind is :not_found
 
-    club.coach.send(Server.surveys.open(id, Seen.of(plan_with(["Hurt?"]))))
+    club.coach.send(Server.surveys.open(id, club.opening(id)))
     expect ann.send(Server.surveys.list(club.id)).map(it => it.id) == [id]
     for outsider in [wes, joined("mal"), signed_in("admin")] {
       expect outsider.send(Server.surveys.one(id)) fails e and e.kind is :not_found
@@ -30,8 +32,20 @@ test "an athlete can't write, open or delete a survey" {
     expect ann.send(Server.surveys.create(club.id, first)) fails e and e.kind is :forbidden
     expect ann.send(Server.surveys.update(id, Edit.of(first, plan_with(["Tired?"])))) fails e
       and e.kind is :forbidden
-    expect ann.send(Server.surveys.open(id, Seen.of(first))) fails e and e.kind is :forbidden
+    expect ann.send(Server.surveys.opening(id)) fails e and e.kind is :forbidden
+    expect ann.send(Server.surveys.open(id, club.opening(id))) fails e and e.kind is :forbidden
     expect ann.send(Server.surveys.delete(id, Seen.of(first))) fails e and e.kind is :forbidden
+  })
+}
+
+test "an athlete or a coach who has been removed can't open a draft" {
+  play(() => {
+    club = new_club()
+    standing = each(Standing.athlete, :coach)
+    former = if standing is :coach { club.add_coach("lee") } else { club.add_athlete("lee") }
+    id = club.add_draft(plan_with(["Hurt?"]))
+    club.coach.send(Server.roster.remove(club.id, club.id_of("lee"), Seen.of(standing)))
+    expect former.send(Server.surveys.open(id, club.opening(id))) fails e and e.kind is :not_found
   })
 }
 
@@ -39,11 +53,9 @@ test "a coach can't open, delete or overwrite a draft that another has just rewr
   play(() => {
     (club, first, second) = (new_club(), plan_with(["Hurt?"]), plan_with(["Tired?"]))
     id = club.add_draft(first)
+    told = club.opening(id)
     _ = club.add_coach("lee").send(Server.surveys.update(id, Edit.of(first, second)))
-    for call in [
-      Server.surveys.open(id, Seen.of(first)),
-      Server.surveys.delete(id, Seen.of(first)),
-    ] {
+    for call in [Server.surveys.open(id, told), Server.surveys.delete(id, Seen.of(first))] {
       expect club.coach.send(call) fails e and e.code == "changed_elsewhere"
     }
 

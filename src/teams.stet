@@ -40,7 +40,7 @@ export query details(user: User, db: State, id: Text) -> TeamDetails {
     is_coach: viewer.is_coach,
     code: access.code(db, viewer),
     athlete_count: access.athlete_count(db, viewer),
-    waiting_count: access.teammates(db, viewer).count(person => person.standing is :waiting),
+    waiting_count: access.waiting_count(db, viewer),
   }
 }
 

@@ -6,7 +6,7 @@ import widgets/dialog
 import ../../share/estimate { smallest_group }
 import ../../share/plan { Plan }
 import ../../src/closing
-import ../../src/surveys { ShownSurvey }
+import ../../src/surveys { Opening, ShownSurvey }
 import ./copy_link { CopyLink }
 import ./deadline_dialog { DeadlineButton }
 import ./die_views { DieLegend }
@@ -44,19 +44,53 @@ pub view CoachButtons(survey: ShownSurvey) {
 }
 
 pub view DraftView(survey: ShownSurvey) {
-  live decision = calls.deciding_on(survey.plan)
+  live opening = Server.surveys.opening(survey.id)
 
   <div class="card stack">
     <hgroup>
       <h2>"Ready to ask?"</h2>
       <p>"Only coaches see a draft. Once it's open, you can edit it until the first answer."</p>
     </hgroup>
-    <form class="opening" on.submit={await Server.surveys.open(survey.id, @decision.seen, form)}>
-      <Field label="Closing time (optional)" name="deadline" type="datetime-local"/>
-      <button class="primary">"Open to athletes"</button>
-    </form>
+    if @opening is some(opening) { <OpeningForm id={survey.id} opening={opening}/> }
   </div>
   <PlanPreview plan={survey.plan} why_locked={survey.why_locked}/>
+}
+
+view OpeningForm(id: Text, opening: Opening) {
+  live decision = calls.deciding_on(opening)
+  live asked = opening.athlete_count.with_noun("athlete", "athletes")
+  live warnings = warnings_about(opening)
+
+  fn open(deadline: Moment?) {
+    if not @warnings.is_empty() {
+      detail = "{@warnings.join(" ")} Nobody can be added later."
+      is_sure = await dialog.confirm("Open it to {@asked}?", detail: detail, accept: "Open anyway")
+      if not is_sure { return }
+    }
+
+    await Server.surveys.open(id, @decision.seen, deadline)
+  }
+
+  <p><strong>"{@asked} will be asked."</strong>" Nobody can be added later."</p>
+  for warning in @warnings { <p class="alert warning">{warning}</p> }
+  <form class="opening" on.submit={await open(form)}>
+    <Field label="Closing time (optional)" name="deadline" type="datetime-local"/>
+    <button class="primary">"Open to athletes"</button>
+  </form>
+}
+
+fn warnings_about(opening: Opening) -> List<Text> {
+  var warnings = List<Text>()
+  if opening.waiting_count > 0 {
+    waiting = opening.waiting_count.with_noun("person who is", "people who are")
+    warnings.push("{waiting} waiting to join won't be asked, unless you let them in first.")
+  }
+
+  if opening.athlete_count < smallest_group {
+    warnings.push("There can be no estimate, since that takes {smallest_group} answers.")
+  }
+
+  warnings
 }
 
 pub view OpenView(survey: ShownSurvey, deadline: Moment?) {
