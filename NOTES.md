@@ -32,7 +32,7 @@ The brief is silent on these. Each says what the app does for now.
 | A visitor | How the method works | Create an account |
 | Anyone signed in | The name of a team whose code they have | Start a team, or ask to join one |
 | Someone waiting to join | The team's name | Withdraw |
-| An athlete | Who is on the team, its open and closed surveys, how many have answered, whether they have themselves, and the results | Answer an open survey whose list they're on, or leave |
+| An athlete | Who is on the team, its open and closed surveys, who an open one asks, how many have answered, whether they have themselves, and the results | Answer an open survey whose list they're on, or leave |
 | A coach | The same, and also drafts, the team's code, who is waiting, and email addresses | Write, open and close surveys. Let people in, remove them or make them coaches. Rename the team or replace its code |
 | The site's staff and admins | The list of accounts, and nothing of a team that they aren't on | Invite and disable accounts |
 
@@ -63,6 +63,7 @@ The brief is silent on these. Each says what the app does for now.
 19. The size of a request doesn't depend on the answers in it, since encryption doesn't hide that.
 20. A survey's list is the team's athletes at the moment that it opens, and not those who are
     waiting. It never changes afterwards.
+21. The list tells nobody who has answered, and nobody outside the team sees it.
 
 ## Other rules
 - A team's code only puts someone on the waiting list. A coach lets them in, and so can turn
@@ -74,6 +75,9 @@ The brief is silent on these. Each says what the app does for now.
 - Before opening, a coach is told how many will be asked, and that nobody can be added later. They
   have to confirm if anyone is waiting, or if that's fewer than 12. If either number has changed
   since they were told, it doesn't open until they press again.
+- While a survey is open, the team sees the names on its list as they were at opening, in
+  alphabetical order and without addresses. An athlete sees them before the first question. A closed
+  survey shows only how many were asked.
 - Editing an open survey keeps its list. Ask again makes a new survey, which gets its own.
 - A survey has 1 to 12 different questions. An athlete answers all or none, and rolls for each.
 - Turnout, open or closed, is out of the list, as in "12 of the 14 who were asked". An answer still

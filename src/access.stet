@@ -204,6 +204,13 @@ pub fn asked_count(db: State, viewer: Viewer, survey_id: Str) -> HeadCount {
   db.lists.read(survey_id, list => list.names.size) else athlete_count(db, viewer)
 }
 
+// They're sorted, so that their order doesn't tell whose account is the oldest.
+pub fn asked_names(db: State, user: User, id: Str) -> List<Text> {
+  if survey(db, user, id).stage is not :open(_) { return [] }
+  list = db.lists.get(id) else panic("a survey gets its list as it opens")
+  list.names.values().sorted()
+}
+
 // This counts drafts, so it's only for coaches.
 pub fn has_surveys(db: State, viewer: Viewer) -> Bool {
   proved require viewer.is_coach

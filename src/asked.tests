@@ -1,13 +1,16 @@
 // Who a survey asks: the team's athletes at the moment that it opens, and nobody else.
 import calls { Seen }
 import test_tabs { css }
-import server/scenarios { kill, start }
-import ./account { joined }
-import ./club { answer, new_club, plan_with }
+import server/scenarios { anonymous, checkpoint, kill, start }
+import ./account { joined, mailed_code, signed_in }
+import ./club { answer, answer_together, new_club, plan_with }
 import ./main { play }
 import ./closing
+import ./people
+import ./reset
 import ./roster
 import ./state { Standing }
+import ./surveys
 
 with scenarios, test_tabs
 
@@ -69,6 +72,72 @@ test "someone who was waiting when a survey opened sees it, and isn't prompted t
   })
 }
 
+test "before her first question, an athlete sees the whole list, whoever has answered or left" {
+  play(() => {
+    (club, asked) = (new_club(), plan_with(["Hurt?"]))
+    others =
+      "Zoe bea Cy dee Lou Flo gus Hal Ida jo Eve".words().list().map(it => club.add_athlete(it))
+    (ann, _, id) = (club.add_athlete("Ann"), club.add_newcomer("wes"), club.add_open_survey(asked))
+    tab = ann.open_tab("/surveys/{id}")
+    (at_first, first_reply) = (tab.screen(), ann.send(Server.surveys.asked_names(id)))
+
+    answer_together(others, id, asked, [5])
+    for leaver in others { leaver.send(Server.roster.leave(club.id)) }
+    _ = club.add_athlete("Abe")
+    tab.reload()
+    expect tab.texts(css(".names li")).join(" ") == "Ann bea Cy dee Eve Flo gus Hal Ida jo Lou Zoe"
+    expect tab.texts(css(".who-is-asked .alert")) == [
+      "Someone who knew all the other answers could work out yours. "
+        + "So answer only if these are really your teammates.",
+    ]
+    expect tab.screen() == at_first and ann.send(Server.surveys.asked_names(id)) == first_reply
+    expect not tab.is_visible("Hurt?") and not tab.received_text().contains("@example.com")
+  })
+}
+
+test "names are in alphabetical order, accents and all, and two that are the same both show" {
+  play(() => {
+    (club, admin) = (new_club(), signed_in("admin"))
+    for number, name in ["Zoe", "Émile", "Eve", "dee", "Zoe"] {
+      since = checkpoint()
+      admin.send(Server.people.invite(name, "a{number}@example.com", :member))
+      anonymous().send(Server.reset.set_password(mailed_code("a{number}", since), "a-password"))
+      signed_in("a{number}").send(Server.roster.ask_to_join(club.code()))
+    }
+
+    everyone = club.coach.send(Server.roster.list(club.id))
+    club.coach.send(Server.roster.let_in(club.id, everyone.map(person => person.id)))
+    tab = club.coach.open_tab("/surveys/{club.add_open_survey(plan_with(["Hurt?"]))}")
+    expect tab.texts(css(".names li")) == ["dee", "Émile", "Eve", "Zoe", "Zoe"]
+  })
+}
+
+test "the whole team sees the list while a survey is open, and nobody else ever does" {
+  play(() => {
+    (club, asked) = (new_club(), plan_with(["Hurt?"]))
+    (bea, ann, id) = (club.add_athlete("bea"), club.add_athlete("ann"), club.add_open_survey(asked))
+    ann.send(answer(id, asked, [true]))
+    bea.send(Server.roster.leave(club.id))
+    naming = Server.surveys.asked_names(id)
+    for outsider in [bea, club.add_newcomer("wes"), joined("mal"), signed_in("admin")] {
+      expect outsider.send(naming) fails e and e.kind is :not_found
+    }
+
+    team = [copy club.coach, ann, club.add_athlete("cy")]
+    for reader in team {
+      tab = reader.open_tab("/surveys/{id}")
+      expect tab.texts(css(".names li")) == ["ann", "bea"]
+      expect tab.has_text(css(".who-is-asked .alert"), "all the other answers could work out")
+    }
+
+    club.coach.send(Server.closing.close(id))
+    for reader in team {
+      expect reader.send(naming).is_empty()
+      expect reader.open_tab("/surveys/{id}").count(css(".who-is-asked")) == 0
+    }
+  })
+}
+
 type Person = ann | bea | cy
 type Step = admit(Person) | ask_to_join(Person) | leave(Person) | promote(Person) | open | restart
 type Steps = List<(Step, Person?)> where it.size <= 16
@@ -127,6 +196,8 @@ test "whoever comes and goes, a survey takes one answer from each of its first a
         shown = club.survey(survey.id)
         expect shown.answer_count == survey.answered.size
         expect shown.asked_count == survey.listed.size
+        expect club.coach.send(Server.surveys.asked_names(survey.id))
+          == survey.listed.map(person => Text(person.name))
       }
     }
   })

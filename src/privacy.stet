@@ -51,6 +51,7 @@ pub fn queries_keep_secrets(user: User, db: State, id: Text, secrets: Secrets) -
     agree(db, other, it => history.earlier(user, it, id)),
     agree(db, other, it => roster.invitation(user, it, id)),
     agree(db, other, it => roster.list(user, it, id)),
+    agree(db, other, it => surveys.asked_names(user, it, id)),
     agree(db, other, it => surveys.list(user, it, id)),
     agree(db, other, it => surveys.one(user, it, id)),
     agree(db, other, it => surveys.opening(user, it, id)),

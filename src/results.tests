@@ -60,11 +60,14 @@ test "turnout is out of those who were asked, whoever has since left or joined" 
       expect tab.has_text(css(".turnout"), "Answered by 12 of the 14 who were asked.")
       expect tab.texts(css(".rate strong")) == ["38%"]
       expect tab.texts(css(".range strong")) == ["Likely 0% to 75%"]
+      expect not tab.received_text().contains("athlete5")
     }
 
     coach = club.coach.open_tab("/surveys/{id}")
     click_through(coach, ["Ask again", "Open to athletes"])
     expect coach.is_visible("Answered by 0 of the 15 who were asked")
+    expect coach.texts(css(".names li"))
+      == List.filled_by(11, i => "athlete{i + 3}") + List.filled_by(4, i => "newcomer{i}")
   })
 }
 
@@ -73,6 +76,7 @@ test "the longest names and questions fit on a phone" {
   play(() => {
     club = new_club("W".repeat(60), "w".repeat(40))
     athletes = club.add_athletes(12)
+    _ = club.add_athlete("a".repeat(40))
     asked = Plan { ..plan_with(["W".repeat(200)], title: "W".repeat(80)), note: "W".repeat(600) }
     (closed, open) = (club.add_open_survey(asked), club.add_open_survey(asked))
     answer_together(athletes, closed, asked, [6])

@@ -112,6 +112,7 @@ test "nobody outside a team can tell what it asks, or who is on it" {
 
 fn admit_and_ask(club: Club, id: Str, name: Str, question: Str) -> Reply {
   club.coach.send(Server.roster.let_in(club.id, [club.id_of(name)]))
+  _ = club.add_open_survey(plan_with(["Ill?"]))  // so that its list differs too
   club.coach.post_call(Server.surveys.update(id, Edit.of(club.survey(id).plan, plan_with([
     question,
   ]))))

@@ -1,10 +1,12 @@
 // These tests break each rule in `State.rules` on purpose. The mutations never do, so nothing else
 // would notice if a rule were weakened or removed.
 
+import server/backend
 import ../share/die { Die, Odds }
 import ../share/estimate { estimate }
 import ./club { plan_with }
 import ./counting
+import ./surveys
 
 // Kim coaches the Otters, who have a draft and an open survey. Ann and Bo are athletes there, and
 // Wes is waiting to be let in. A third survey has Bo's answer, a fourth has closed, and a fifth is
@@ -175,6 +177,13 @@ test "a survey's list never changes, and only goes when the survey does" {
     db.surveys.remove("open")
     db.lists.remove("open")
   }) == ""
+}
+
+// No route changes a name yet, so this edits the State.
+test "a list keeps the names that its athletes had when it opened" {
+  var db = sample_state()
+  db.names.put("bo", "Al")
+  expect surveys.asked_names(backend.fake_user("ann"), db, "open") == ["ANN", "BO"]
 }
 
 test "only those on a survey's list answer it" {

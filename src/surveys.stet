@@ -95,6 +95,20 @@ export query one(user: User, db: State, id: Text) -> ShownSurvey {
   shown(db, viewer, access.team(db, viewer).name, id, survey)
 }
 
+// The names on an open survey's list, as they were when it opened. Any other survey gives none.
+export query asked_names(user: User, db: State, id: Text) -> List<Text> {
+  claim succeeds == (db.surveys.row(id) is some(saved) and access.is_visible_to(db, user.id, saved))
+  claim if succeeds {
+    if db.surveys.row(id)?.stage is some(:open(_)) {
+      db.lists.row(id) is some(asked) and is_permutation(result, asked.names.values())
+    } else {
+      result.is_empty()
+    }
+  }
+
+  access.asked_names(db, user, id)
+}
+
 // Returns the new draft's id.
 export mutation create(user: User, edit db: State, edit tx: Tx, team_id: Text, plan: Plan) -> Text {
   _ = access.coach(db, user, team_id)

@@ -6,11 +6,12 @@ import ../../share/estimate { smallest_group }
 import ../../share/plan { Plan }
 import ../../src/answers { Answer }
 import ../../src/surveys { ShownSurvey }
+import ./asked_list { WhoIsAsked }
 import ./die_views { DieLegend }
 import ./layout { Notice }
 import ./survey_row { turnout }
 
-pub view AnswerFlow(survey: ShownSurvey) {
+pub view AnswerFlow(survey: ShownSurvey, names: List<Text>) {
   claim never uses Storage
   claim never uses Log
 
@@ -25,6 +26,7 @@ pub view AnswerFlow(survey: ShownSurvey) {
       </p>
       <p>"Answered so far by {turnout(survey)}."</p>
     </Notice>
+    <div class="card"><WhoIsAsked names={names}/></div>
   } else if not survey.is_asked {
     <Notice icon={icons.hourglass} title="This survey opened before you joined">
       <p>
@@ -32,8 +34,9 @@ pub view AnswerFlow(survey: ShownSurvey) {
         "The result will be here once the survey closes."
       </p>
     </Notice>
+    <div class="card"><WhoIsAsked names={names}/></div>
   } else if @begun is none {
-    <Introduction plan={survey.plan} on.start={@begun = survey.plan}/>
+    <Introduction plan={survey.plan} names={names} on.start={@begun = survey.plan}/>
   } else if @begun != survey.plan {
     <Notice icon={icons.refresh_cw} title="Your coach has just changed this survey">
       <p>"Nothing was sent. Read the new instructions, and roll afresh for each question."</p>
@@ -44,7 +47,7 @@ pub view AnswerFlow(survey: ShownSurvey) {
   }
 }
 
-view Introduction(plan: Plan, on.start) {
+view Introduction(plan: Plan, names: List<Text>, on.start) {
   <div class="card stack">
     if not plan.note.is_blank() { <blockquote class="note">{plan.note}</blockquote> }
     <hgroup>
@@ -66,6 +69,7 @@ view Introduction(plan: Plan, on.start) {
         "Only the team's rate is shown, and only if at least {smallest_group} of you answer."
       </li>
     </ul>
+    <WhoIsAsked names={names} may_answer/>
     <div class="row">
       <button class="primary" on.click={on.start()}>"I have a die"</button>
       <span class="muted">{plan.questions.size.with_noun("question", "questions")}</span>

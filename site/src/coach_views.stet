@@ -7,6 +7,7 @@ import ../../share/estimate { smallest_group }
 import ../../share/plan { Plan }
 import ../../src/closing
 import ../../src/surveys { Opening, ShownSurvey }
+import ./asked_list { WhoIsAsked }
 import ./copy_link { CopyLink }
 import ./deadline_dialog { DeadlineButton }
 import ./die_views { DieLegend }
@@ -93,7 +94,7 @@ fn warnings_about(opening: Opening) -> List<Text> {
   warnings
 }
 
-pub view OpenView(survey: ShownSurvey, deadline: Moment?) {
+pub view OpenView(survey: ShownSurvey, names: List<Text>, deadline: Moment?) {
   <div class="card stack turnout">
     <hgroup>
       <h2>"Answered by {turnout(survey)}"</h2>
@@ -115,6 +116,7 @@ pub view OpenView(survey: ShownSurvey, deadline: Moment?) {
       <CloseButton survey={survey}/>
     </div>
   </div>
+  <div class="card"><WhoIsAsked names={names}/></div>
   <PlanPreview plan={survey.plan} why_locked={survey.why_locked}/>
 }
 

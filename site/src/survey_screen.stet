@@ -9,6 +9,7 @@ import ./survey_row { StageBadge, Timing }
 
 view SurveyScreen(id: Text) at "/surveys/{id}" in Shell {
   live survey = await Server.surveys.one(id)
+  live names = await Server.surveys.asked_names(id)
   live earlier = await Server.history.earlier(id)
 
   <title>{@survey.plan.title}</title>
@@ -22,8 +23,8 @@ view SurveyScreen(id: Text) at "/surveys/{id}" in Shell {
   </header>
   match @survey.stage {
     :draft => <DraftView survey={@survey}/>
-    :open(deadline) if @survey.is_coach => <OpenView survey={@survey} deadline={deadline}/>
-    :open(_) => <AnswerFlow survey={@survey}/>
+    :open(deadline) if @survey.is_coach => <OpenView survey={@survey} names={@names} deadline={deadline}/>
+    :open(_) => <AnswerFlow survey={@survey} names={@names}/>
     :closed(outcome) => <Results survey={@survey} outcome={outcome} earlier={@earlier}/>
   }
 }
