@@ -1,10 +1,11 @@
 // What the page promises about an athlete's answers. Someone who knew all the others could work
 // them out, so it mustn't say that a coach never can.
-import test_tabs { css }
+import test_tabs { css, open_tab }
 import server/scenarios
 import ./account { joined }
-import ./club { new_club, plan_with }
+import ./club { answer, answer_together, new_club, plan_with }
 import ./main { play }
+import ./closing
 
 with scenarios, test_tabs
 
@@ -14,5 +15,62 @@ test "an athlete isn't told that their coach never sees their answers" {
     (ann, id) = (club.add_athlete("ann"), club.add_open_survey(plan_with(["Hurt?"])))
     expect not ann.open_tab("/surveys/{id}").has_text(css("main"), "never sees your answers")
     expect not joined("bea").open_tab("/join/{club.code()}").has_text(css("main"), "never")
+  })
+}
+
+// Add a sentence only if it's true of a team whose coach has made up every other account.
+const true_assurances: List<Text> = [
+  "Ask the question that nobody wants to answer",
+  "In Dice Survey, a private roll sometimes dictates the answer",
+  "Let in one account for each athlete, so that nobody answers twice",
+  "Nobody else can answer it",
+  "The app doesn't show your coach your answers, only how many of you have answered",
+  "They've been added to the team's totals, and the app doesn't show them again, even to you",
+  "You're never asked what you rolled, so any answer could be the die's",
+  "It can't allow for athletes who didn't answer, or who didn't follow their die",
+]
+
+fn is_assurance(sentence: Str) -> Bool {
+  words = "never|nobody|no one|can't|cannot|doesn't|won't|anonym|secret|private|hidden|confiden"
+  lower = sentence.lower_ascii()
+  is_about_answers = lower.contains("answer") or lower.contains("totals")
+  is_about_answers and words.split('|').list().any(word => lower.contains(word))
+}
+
+test "whatever a screen says to reassure someone about answers is known to be true" {
+  set_time_limit(3m)
+  play(() => {
+    (club, asked) = (new_club(), plan_with(["Hurt?"]))
+    athletes = club.add_athletes(13)
+    ids = List.filled_by(3, _ => club.add_open_survey(asked))
+    for id in ids[..2] { answer_together(athletes[..12], id, asked, [5]) }
+    for id in ids[1..] { club.coach.send(Server.closing.close(id)) }
+    paths: List<Text> = [
+      "/",
+      "/how-it-works",
+      "/account",
+      "/join/{club.code()}",
+      "/teams/{club.id}",
+      "/teams/{club.id}/people",
+      "/new-survey/{club.id}",
+    ]
+    survey_paths = (ids + [club.add_draft(asked)]).map(id => "/surveys/{id}")
+    (late, waiting, stranger) = (club.add_athlete("lou"), club.add_newcomer("wes"), joined("mal"))
+    readers = [copy club.coach, copy athletes[0], copy athletes[12], late, waiting, stranger]
+
+    var shown = List<Text>()
+    for tab in readers.map(reader => reader.open_tab("/")) + [open_tab("/")] {
+      for path in paths + survey_paths {
+        tab.visit(path)
+        shown += tab.screen().replace("?", ".").lines().map(line => Text(line))
+      }
+
+      tab.close()
+    }
+
+    sentences = shown.flat_map(line => line.split('.').list().map(part => Text(part.trim())))
+    assurances = Set.of(sentences.filter(sentence => is_assurance(sentence))).keys()
+    expect assurances.filter(sentence => not true_assurances.has(sentence)) == []
+    expect assurances.size == true_assurances.size
   })
 }
