@@ -64,6 +64,8 @@ The brief is silent on these. Each says what the app does for now.
 20. A survey's list is the team's athletes at the moment that it opens, and not those who are
     waiting. It never changes afterwards.
 21. The list tells nobody who has answered, and nobody outside the team sees it.
+22. No page promises flatly that a coach can never learn an athlete's answers. The list, and How it
+    works, say that someone who knew all the other answers could work them out.
 
 ## Other rules
 - A team's code only puts someone on the waiting list. A coach lets them in, and so can turn

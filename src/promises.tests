@@ -74,3 +74,14 @@ test "whatever a screen says to reassure someone about answers is known to be tr
     expect assurances.size == true_assurances.size
   })
 }
+
+test "How it works says when someone could work out an athlete's answers" {
+  play(() => {
+    tab = open_tab("/how-it-works")
+    expect tab.has_text(
+      css(".points"),
+      "Someone who knew all the other answers could work out yours",
+    )
+    expect tab.has_text(css(".points"), "answer only if those are really your teammates")
+  })
+}

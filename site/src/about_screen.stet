@@ -27,6 +27,9 @@ view AboutScreen() at "/how-it-works" in Shell {
     <Point icon={icons.lock} title="Only the team's rate is shown">
       "It comes after the survey closes, and only with {smallest_group} answers or more. The odds are locked from the first answer."
     </Point>
+    <Point icon={icons.users} title="Check who you're hidden among">
+      "A survey asks those who were on the team when it opened, and shows you their names first. Someone who knew all the other answers could work out yours, as a coach with made-up accounts would. So answer only if those are really your teammates."
+    </Point>
   </ul>
   <Demo/>
 }

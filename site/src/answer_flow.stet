@@ -21,7 +21,7 @@ pub view AnswerFlow(survey: ShownSurvey, names: List<Text>) {
   if survey.has_answered {
     <Notice icon={icons.check} title="Thank you. Your answers are in.">
       <p>
-        "They've been added to the team's totals, and nobody can look them up, not even you. "
+        "They've been added to the team's totals, and the app doesn't show them again, even to you. "
         "The result will be here once the survey closes."
       </p>
       <p>"Answered so far by {turnout(survey)}."</p>
@@ -62,7 +62,7 @@ view Introduction(plan: Plan, names: List<Text>, on.start) {
       </li>
       <li>
         <Icon name={icons.eye_off}/>
-        "Your coach never sees your answers, only how many of you have answered."
+        "The app doesn't show your coach your answers, only how many of you have answered."
       </li>
       <li>
         <Icon name={icons.users}/>

@@ -9,7 +9,10 @@ view JoinScreen(code: Text) at "/join/{code}" in Shell {
   <title>"Join {@place.team_name}"</title>
   match @place.standing {
     none => <Notice icon={icons.users} title="Join {@place.team_name}">
-      <p>"Its coaches will see your name and email address, but never your answers."</p>
+      <p>
+        "Its coaches will see your name and email address. "
+        <a href="/how-it-works">"See how far your answers are protected."</a>
+      </p>
       <button class="primary" on.click={await Server.roster.ask_to_join(code)}>
         "Ask to join"
       </button>
