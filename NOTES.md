@@ -1,30 +1,7 @@
 # Notes
 
 ## Open questions
-The brief is silent on these. Each says what the app does for now.
-
-1. **How small is too small?** Fewer than 12 answers. A coach can't lower that. With 10 or 11, one
-   athlete could sometimes work out all the others' answers (rule 12).
-2. **May a die have no forced yes, or no forced no?** No, since one of the two answers would then
-   always be a confession. It also needs a face for the truth, or there's nothing to estimate.
-3. **Whose rate is estimated?** That of the athletes who answered. The range allows for the luck of
-   the dice, and not for those who stayed away or ignored their die.
-4. **Who is a coach?** Whoever starts a team, and anyone whom its coaches make one.
-5. **Who sees the results?** The whole team, as athletes have a right to know what's said of them.
-6. **Can a survey with answers be deleted?** No, so a coach can't bury a result. But nothing makes
-   a coach close a survey, or stops them from removing the athletes who would see its result.
-7. **How is "each athlete" told from "each account"?** By the coach, who lets each one in. So a coach
-   can pad a team with accounts of their own, and read one athlete's answers, although the page
-   promises that they never see them (README.md, What it can't hide). An athlete can also answer,
-   leave, and be let in again under another address. It would take someone other than the coach,
-   such as the site's staff, to vouch for each athlete. Taking answers only from those who were on
-   the team when the survey opened would stop the second trick, but would shut out latecomers.
-8. **What if a team's only coach is disabled, or has gone?** Nobody can run the team, and a survey
-   with no closing time stays open, with its totals. Staff could be allowed to name a coach, or
-   every survey could need a closing time.
-9. **When are two questions the same?** If they differ only in case, or in spaces at either end. So
-   a coach can ask one thing twelve ways, and an extra space inside a question hides its earlier
-   results.
+None.
 
 ## Who may see and do what
 | Who | May see | May do |
@@ -71,6 +48,7 @@ The brief is silent on these. Each says what the app does for now.
 - A team's code only puts someone on the waiting list. A coach lets them in, and so can turn
   down an athlete's second account.
 - A coach can't become an athlete again, except by leaving and being let back in.
+- An athlete whose account is disabled is still on the team, and so on a new survey's list.
 - Someone on a survey's list who leaves and is let back in may answer, if they haven't yet.
 - A later athlete sees an open survey and then its result, is told that it opened before they
   joined, and isn't prompted to answer it.
@@ -86,8 +64,24 @@ The brief is silent on these. Each says what the app does for now.
   counts after its athlete has left the team.
 - A coach is asked before leaving a survey that they haven't saved. It isn't kept for them.
 - A survey may have a closing time. A coach can move that until it has passed.
-- An account can start 100 teams and surveys in a day, by UTC, and make 2,000 changes on the page in
-  24 hours. Deleting gives nothing back.
 - A team can be deleted once it has no surveys, and nobody but its last coach.
 - A result is shown beside up to four earlier ones from its team, if they asked the same words. It's
   only called higher or lower than the last if their ranges don't overlap.
+
+### Decided by the owner
+The brief is silent on these.
+- Fewer than 12 answers is too small a group, and a coach can't lower that. With 10 or 11, one
+  athlete could sometimes work out all the others' answers (rule 12).
+- A die needs a forced yes and a forced no, or one of the two answers would always be a confession.
+- The rate is that of the athletes who answered. The range allows for the luck of the dice, and not
+  for those who stayed away or ignored their die.
+- A coach is whoever starts a team, and anyone whom its coaches make one.
+- The whole team sees the results, as athletes have a right to know what's said of them.
+- A survey with answers can't be deleted. But nothing makes a coach close it, or stops them from
+  removing the athletes who would see its result.
+- Coaches vouch that each account is one athlete, and athletes check that against a survey's list.
+- If a team's only coach is disabled or has gone, nobody can run it, and a survey with no closing
+  time stays open, with its totals.
+- Two questions are the same if they differ only in case, or in spaces at either end. So a coach can
+  ask one thing twelve ways, and an extra space inside a question hides its earlier results.
+- The daily limits are those in README.md.

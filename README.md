@@ -6,22 +6,26 @@ Coaches want to know how many athletes train through injuries, but few would adm
     stet test           # needs Node 22.15 or later, and Chromium
     stet prove
 
-Create an account with the code that's printed, start a team, and send its link to your athletes. An estimate takes twelve answers, so to see one at once, try the made-up team at /how-it-works.
+Create an account with the code that's printed, start a team, and send its link to your athletes. Let them in before you open a survey, since it only asks those who are on the team at that moment. An estimate takes twelve answers, so to see one at once, try the made-up team at /how-it-works.
 
 [NOTES.md](NOTES.md) has the rules, and who may do what. In the code, start with share/estimate.stet for the arithmetic, src/state.stet and src/rules.stet for the data, and src/access.stet for who sees what. The page is in site/.
+
+## Daily limits
+An account can start 100 teams and surveys in a day, by UTC, and make 2,000 changes on the page in 24 hours. Deleting gives nothing back.
 
 ## What's proved
 These take Stet's store and sign-in on trust. They cover the changes that this code makes, and not rows that another release saved.
 
 **For every change that the server can make,** including any that's added later (src/rules.stet):
-- An account answers a survey at most once, only as one of the team's athletes, and only while it's open. The count of answers goes up by one for each, and never otherwise. Each answer adds one or nothing to each question's total.
+- Opening a survey saves its list, which has just the accounts that are the team's athletes at that moment. The list then never changes, and is only deleted with its survey.
+- An account answers a survey at most once, only if it's on the list and still one of the team's athletes, and only while it's open. The count of answers goes up by one for each, and never otherwise. Each answer adds one or nothing to each question's total.
 - After the first answer, the die and the questions can't change, and the survey can't be deleted or go back to a draft. A team that has surveys can't be deleted.
 - A closed survey never reopens or changes, though one that nobody answered can be deleted. A closing time that has passed can't be moved.
-- Closing gives each question an estimate if twelve or more answered, and none if fewer did. Each is worked out from that question's own total, the survey's die and its count of answers. The totals are then deleted. The result gives the team's size at that moment, whoever has answered.
+- Closing gives each question an estimate if twelve or more answered, and none if fewer did. Each is worked out from that question's own total, the survey's die and its count of answers. The totals are then deleted.
 - Only a team's coaches change the team, let people in, or write, open and close its surveys. A closing time can close one too. A team keeps at least one coach, though staff can disable that coach's account.
 
 **For sending answers** (src/answers.stet and src/privacy.stet):
-- They're accepted exactly when an athlete who hasn't answered gives one for each question of an open survey, and the die and questions that come with them are the saved ones. That the page sends the ones that it showed is only tested.
+- They're accepted exactly when an athlete who is on the list and hasn't answered gives one for each question of an open survey, and the die and questions that come with them are the saved ones. That the page sends the ones that it showed is only tested.
 - Each yes adds one to its own question's total, and each no adds nothing. The totals are the same whoever gave which answers.
 - What the athlete answered makes no difference to the reply, or to any of the app's rows but the totals.
 
@@ -33,6 +37,7 @@ These take Stet's store and sign-in on trust. They cover the changes that this c
 **For today's queries about teams and surveys.** A new query, or a new field in a reply, needs a claim of its own.
 - A team's people, surveys and results go only to its athletes and coaches. Its drafts, its code, its members' addresses and who is waiting go only to its coaches.
 - A survey's die, questions, count and result are sent as they're saved, and a team's list leaves out none that its reader may see. An earlier result is one that the same team published for the same words. Choosing which ones to show there and on the home screen is only tested.
+- Turnout is out of the survey's list. While the survey is open, its team is sent every name on that list and no other. Once it has closed they're sent none, and nobody outside the team ever is.
 - No reply depends on a survey's totals, or on which other athletes have answered. For the home screen, that's proved of the lists that it's made from, and tested of the whole.
 
 ## What the compiler checks
@@ -53,18 +58,23 @@ These are in package.stet, src/main.stet and site/src/answer_flow.stet.
 - That the size of the request that sends an athlete's answers doesn't depend on them.
 - That earlier totals leave the server's files within 15 minutes, even if it keeps crashing.
 - That no mutation's reply gives away an answer or who has answered, and that no count or refusal gives away a team's questions, people or drafts. The tests try every route for those.
-- The number of athletes that's shown beside a team or an open survey.
+- The number of athletes that's shown beside a team. The numbers that a coach is told before opening, and that a survey doesn't open once they've changed.
+- That a list has the right name for each account, and is shown in alphabetical order before the first question.
+- That each face of a die is drawn with the right number of pips. An athlete's instructions are checked for all 540 dice.
+- That no screen promises too much about answers. The test picks out such sentences by their words, so it could miss a new way of putting it.
 - Accounts, everything on the page, and races, lost replies, crashes and restarts.
 
 ## What it can't hide
 - **From whoever runs the server.** It saves totals and not answers, but it receives each answer. Its files keep the last 15 minutes of changes, which tie answers to accounts, and so does a backup of them. A server that's stopped erases nothing. While a survey is open they also have its totals and who has answered, which gives away a lone or unanimous answer. Its log shows who answered.
-- **From people who collude.** A coach who answers from eleven accounts of their own, and closes the survey after one athlete's answer, can read each of that athlete's answers. Those accounts can leave first, so the list of members needn't show them.
-- **That someone took part,** if everyone did, if they're seen answering as the count goes up, or if a coach has taken everyone else off the team meanwhile.
+- **From someone who knows all the other answers.** A coach who lets in eleven accounts of their own before opening a survey, answers from each, and closes it after one athlete's answer, can read each of that athlete's answers. So can eleven teammates who collude, if theirs are the only other answers. The accounts are on the list that the athlete is shown, even if they leave, and the page says to answer only if those are really teammates. But the app can't check that. Anyone can choose any name, including a real teammate's, and real teammates on the list give no cover unless they answer.
+- **That someone took part,** if the turnout shows that everyone on the list did, or everyone but whoever is reading it, if they're seen answering as the count goes up, or if a coach has taken everyone else off the team meanwhile.
 
 In each case nobody can learn whether an answer was forced. That only covers an athlete for one answer, though. Someone who reads their answers to the same question several times, in other words or in other surveys, can be nearly sure of the truth.
 
+Nor can the app tell that two accounts are one person. An athlete who has two on the team when a survey opens is on its list twice, and can answer from each.
+
 ## Stet's parts
-The page uses the starter's look, data_table, sortable, dialog, menus, tabs, toasts, avatar and icons. It leaves out relative_time, since a closing time is clearer as a date, and range_slider, since a result's range is a drawing and not a control. It leaves out drafts.Autosave, since with it the compiler can't show that the screens for answering store nothing. There's no part for charts, so that bar is drawn by hand.
+The page uses the starter's look, data_table, sortable, dialog, menus, tabs, toasts, avatar and icons. It leaves out relative_time, since a closing time is clearer as a date, and range_slider, since a result's range is a drawing and not a control. It leaves out drafts.Autosave, since with it the compiler can't show that the screens for answering store nothing. A survey's list is a plain list and not a data_table, since it has one column and has to show every name at once. There's no part for charts, so that bar is drawn by hand.
 
 ## Putting it online
 Stet's pages are experimental, and `stet doc KNOWN.pages` lists their known bugs.
