@@ -14,6 +14,8 @@ import ./die_views { DieLegend }
 import ./layout { Field }
 import ./survey_row { turnout }
 
+const no_estimate: Text = "There can be no estimate, since that takes {smallest_group} answers."
+
 pub view CoachButtons(survey: ShownSurvey) {
   live decision = calls.deciding_on(survey.plan)
 
@@ -87,10 +89,7 @@ fn warnings_about(opening: Opening) -> List<Text> {
     warnings.push("{waiting} waiting to join won't be asked, unless you let them in first.")
   }
 
-  if opening.athlete_count < smallest_group {
-    warnings.push("There can be no estimate, since that takes {smallest_group} answers.")
-  }
-
+  if opening.athlete_count < smallest_group { warnings.push(no_estimate) }
   warnings
 }
 
@@ -98,16 +97,7 @@ pub view OpenView(survey: ShownSurvey, names: List<Text>, deadline: Moment?) {
   <div class="card stack turnout">
     <hgroup>
       <h2>"Answered by {turnout(survey)}"</h2>
-      <p>
-        match smallest_group - survey.answer_count {
-          _
-            if survey.asked_count
-              < smallest_group => "There can be no estimate, since that takes {smallest_group} answers."
-          1 => "1 more is needed for an estimate."
-          missing if missing > 1 => "{missing} more are needed for an estimate."
-          else => "That's enough for an estimate, and more will narrow it."
-        }
-      </p>
+      <p>{prospects(survey)}</p>
     </hgroup>
     <Seats taken={survey.answer_count} total={survey.asked_count}/>
     <div class="row">
@@ -118,6 +108,15 @@ pub view OpenView(survey: ShownSurvey, names: List<Text>, deadline: Moment?) {
   </div>
   <div class="card"><WhoIsAsked names={names}/></div>
   <PlanPreview plan={survey.plan} why_locked={survey.why_locked}/>
+}
+
+fn prospects(survey: ShownSurvey) -> Text {
+  if survey.asked_count < smallest_group { return no_estimate }
+  match smallest_group - survey.answer_count {
+    1 => "1 more is needed for an estimate."
+    missing if missing > 1 => "{missing} more are needed for an estimate."
+    else => "That's enough for an estimate, and more will narrow it."
+  }
 }
 
 view CloseButton(survey: ShownSurvey) {

@@ -23,7 +23,11 @@ view SurveyScreen(id: Text) at "/surveys/{id}" in Shell {
   </header>
   match @survey.stage {
     :draft => <DraftView survey={@survey}/>
-    :open(deadline) if @survey.is_coach => <OpenView survey={@survey} names={@names} deadline={deadline}/>
+    :open(deadline) if @survey.is_coach => <OpenView
+      survey={@survey}
+      names={@names}
+      deadline={deadline}
+    />
     :open(_) => <AnswerFlow survey={@survey} names={@names}/>
     :closed(outcome) => <Results survey={@survey} outcome={outcome} earlier={@earlier}/>
   }
