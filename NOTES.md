@@ -10,17 +10,23 @@ None.
 | Anyone signed in | The name of a team whose code they have | Start a team, or ask to join one |
 | Someone waiting to join | The team's name | Withdraw |
 | An athlete | Who is on the team, its open and closed surveys, who an open one asks, how many have answered, whether they have themselves, and the results | Answer an open survey whose list they're on, or leave |
-| A coach | The same, and also drafts, the team's code, who is waiting, and email addresses | Write, open and close surveys. Let people in, remove them or make them coaches. Rename the team or replace its code |
+| A coach | The same, and also drafts, the team's code, who is waiting, and email addresses | Write, open and close surveys. Let people in, remove them or make them coaches. Rename the team or replace its code. Invite other teams to a draft, or drop them |
+| A coach of an invited team | The draft, its host, and the names of the other teams invited | Accept or decline, until it opens |
+| Anyone on a team in a joint survey | That survey as if it were their team's, which teams take part, and nothing else of those teams | Answer, as in rule 2. Only the host's coaches run it |
 | The site's staff and admins | The list of accounts, and nothing of a team that they aren't on | Invite and disable accounts |
 
 ## Rules that must always hold
-1. Each athlete's account answers a survey once, even if it leaves the team and comes back.
-2. Only someone who is on a survey's list, and is still one of the team's athletes, answers it, and
-   only while it's open. Coaches never do.
+A survey's teams are its host, whose draft it was, and any that had accepted when it opened.
+
+1. Each athlete's account answers a survey once, however many of its teams it's on, and even if it
+   leaves and comes back.
+2. Only someone who is on a survey's list, is an athlete of at least one of its teams, and coaches
+   none of them, answers it, and only while it's open.
 3. The app shows nobody an individual's answers, not even that athlete once they're sent.
 4. Nobody is told who else has answered, only how many have.
 5. The roll is never asked for, and the app never rolls for an athlete.
-6. The odds can't change after the first answer, and nor can the questions.
+6. The odds can't change after the first answer, and nor can the questions. A joint survey's can't
+   change once it's open.
 7. An answer counts only under the odds and the questions that its athlete was shown.
 8. Every die has a face that forces a yes, one that forces a no, and one that calls for the truth.
 9. Nothing about the answers is shown until the survey closes, and a closed survey never reopens or
@@ -29,20 +35,26 @@ None.
 11. A published rate and its range lie between 0% and 100%, and the rate lies in the range.
 12. A result never shows that everyone gave the same answer, which would give away each of them.
     Nor does it show an athlete that all the others did.
-13. Only a team's coaches change the team, its members or its surveys. Anyone but its last coach
-    may leave.
+13. Only a team's coaches change the team, its members or the surveys that it hosts, or reply to
+    its invitations. Anyone but its last coach may leave.
 14. A team always has a coach.
-15. Nobody outside a team sees its people, its surveys or its results.
+15. Nobody outside a team sees its people, its surveys or its results, except that an invited
+    team's coaches see that draft, and a joint survey's teams all see it and its list.
 16. A published figure comes from the answers that were sent to that question, and the survey's die.
-17. A survey that has answers is never deleted or made a draft again, and its team is never deleted.
+17. A survey that has answers is never deleted or made a draft again. A team is never deleted while
+    a survey that it took part in exists.
 18. Answers are never logged, and are saved only as totals. Earlier totals are erased from the
     server's files within 15 minutes.
 19. The size of a request doesn't depend on the answers in it, since encryption doesn't hide that.
-20. A survey's list is the team's athletes at the moment that it opens, and not those who are
-    waiting. It never changes afterwards.
-21. The list tells nobody who has answered, and nobody outside the team sees it.
+20. A survey's list is its teams' athletes at the moment that it opens, each account once, and not
+    those who are waiting or who coach any of those teams. Neither it nor the teams change afterwards.
+21. The list tells nobody who has answered, and nobody outside the survey's teams sees it.
 22. No page promises flatly that a coach can never learn an athlete's answers. The list, and How it
     works, say that someone who knew all the other answers could work them out.
+23. A team's athletes are asked only what one of its own coaches opened or accepted, and their names
+    go only to teams that this coach was shown.
+24. What a person is shown never depends on which teams the other people's answers came from. There's
+    one turnout and one result, and nothing is given team by team.
 
 ## Other rules
 - A team's code only puts someone on the waiting list. A coach lets them in, and so can turn
@@ -64,9 +76,32 @@ None.
   counts after its athlete has left the team.
 - A coach is asked before leaving a survey that they haven't saved. It isn't kept for them.
 - A survey may have a closing time. A coach can move that until it has passed.
-- A team can be deleted once it has no surveys, and nobody but its last coach.
-- A result is shown beside up to four earlier ones from its team, if they asked the same words. It's
-  only called higher or lower than the last if their ranges don't overlap.
+- A team can be deleted once it hosts no surveys, has taken part in none that still exist, and has
+  nobody but its last coach. Its invitations go with it, even those that it has accepted.
+- A result is shown beside up to four earlier ones from exactly the same teams, whichever was host,
+  if they asked the same words. It's only called higher or lower than the last if their ranges don't
+  overlap.
+
+### Joint surveys
+- A draft's coaches invite up to nine other teams, each by its code. One that has declined counts
+  among the nine, and can't be invited again, until it's dropped.
+- An invited team's coaches have the invitation on their home screen and their team's page until they
+  decline, or the survey opens. Someone who coaches two invited teams replies for each.
+- An invitation names every other team on the draft, and doesn't say how they have replied.
+- Changing the draft or inviting another team takes back every acceptance, and the host is warned
+  first. Dropping or renaming a team doesn't, and nor does saving the draft unchanged.
+- An acceptance is refused if the draft or its teams aren't as the coach's page showed them.
+- Before opening, the host's coach is told which teams take part, how many will be asked in all, and
+  only the host's number of waiting people. They have to confirm that unanswered invitations will
+  lapse. If any of that has changed since they were told, it doesn't open until they press again.
+- If no team has accepted, it opens as an ordinary survey.
+- A joint list gives each name with its team or teams, named as they were at opening. It tells
+  athletes to count only on the people they know. Elsewhere a team goes by its present name.
+- Someone who isn't on a joint list is told that it opened before they joined, or while they coached
+  one of its teams.
+- A joint survey is on each team's page, and at most once on a home screen.
+- Ask again invites the teams that took part, even if their codes have changed, and not those that
+  declined or lapsed. Each has to accept again.
 
 ### Decided by the owner
 The brief is silent on these.
