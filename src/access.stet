@@ -4,7 +4,7 @@ import calls
 import fields
 import server/backend { User }
 import ../share/estimate { HeadCount }
-import ./state { AskedList, Membership, Standing, State, Survey, Team }
+import ./state { AskedList, Membership, Response, Standing, State, Survey, Team }
 import ./team_code
 
 // ## Teams
@@ -88,6 +88,11 @@ pub fn place_for_code(db: State, user: User, typed: Str) -> Place {
     else fail calls.not_found("No team has that code. Ask your coach for a new one.")
 
   Place { team_id, team_name: found.name, standing: db.standing(team_id, user.id) }
+}
+
+// For a coach who is inviting the team that has this code.
+pub fn team_id_for_code(db: State, typed: Str) -> Text? {
+  (try db.teams.find(it => it.code, team_code.tidy(typed))).0
 }
 
 // ## People
@@ -237,4 +242,34 @@ pub fn surveys(db: State, viewer: Viewer) -> List<(Text, Survey)> {
   standing = db.standing(viewer.team_id, viewer.user_id)
   newest_first = db.surveys.all_with_key(it => it.team, viewer.team_id).reversed().to_list()
   newest_first.filter(((_, found)) => may_see(standing, found))
+}
+
+// ## Invitations
+
+// All that a team sees of another. Two teams can have the same name.
+pub data NamedTeam { key id: Text, name: Text }
+
+fn named(db: State, id: Str) -> NamedTeam {
+  NamedTeam { id, name: db.teams.get(id)?.name else panic("a survey only names teams that exist") }
+}
+
+pub data Guest { team: NamedTeam, response: Response }
+
+// The teams that are invited to a draft, which only its own coaches are told.
+pub fn guests(db: State, viewer: Viewer, survey: Survey) -> List<Guest> {
+  if not viewer.is_coach or viewer.team_id != survey.team_id { return [] }
+  survey.invitations.map((id, response) => Guest { team: named(db, id), response })
+}
+
+pub fn draft_to_run(db: State, user: User, id: Str) -> Survey {
+  found = survey_to_run(db, user, id)
+  if found.stage is not :draft { fail calls.invalid("This survey has already been opened.") }
+  found
+}
+
+// The drafts that the team is invited to and their ids, whatever it has said, newest first.
+pub fn invited_to(db: State, viewer: Viewer) -> List<(Text, Survey)> {
+  proved require viewer.is_coach
+
+  db.surveys.all_with_key(it => it.invited, viewer.team_id).reversed().to_list()
 }

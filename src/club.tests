@@ -8,6 +8,7 @@ import ./account { joined, mailed_code, signed_in }
 import ./surveys { Opening, ShownSurvey }
 import ./teams
 import ./answers
+import ./invitations
 import ./roster
 import ./closing
 import ./people
@@ -54,6 +55,15 @@ pub fn plan_with(texts: [Str], die: Die = usual_die, title: Str = "Check-in") ->
 }
 
 pub fn Club.add_draft(self, plan: Plan) -> Text { @coach.send(Server.surveys.create(@id, plan)) }
+
+pub fn Club.invite(self, id: Str, guest: Club) {
+  @coach.send(Server.invitations.send(id, guest.code()))
+}
+
+// Each team that a draft invites, as in "Seals invited".
+pub fn Club.guests(self, id: Str) -> List<Text> {
+  @survey(id).guests.map(guest => "{guest.team.name} {guest.response.name}")
+}
 
 pub fn Club.opening(self, id: Str) -> Seen<Opening> {
   Seen.of(@coach.send(Server.surveys.opening(id)))

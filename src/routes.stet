@@ -8,6 +8,7 @@ import ./closing
 import ./counting
 import ./history
 import ./home
+import ./invitations
 import ./people
 import ./reset
 import ./roster
@@ -32,6 +33,7 @@ pub fn add(edit router: backend.Router) {
   closing.add_routes(edit router)
   history.add_routes(edit router)
   home.add_routes(edit router)
+  invitations.add_routes(edit router)
   people.add_routes(edit router)
   reset.add_routes(edit router)
   roster.add_routes(edit router)

@@ -43,12 +43,19 @@ pub fn teams_outlast_their_surveys(before: State, after: State) -> Bool {
   })
 }
 
+pub fn invitations_go_with_their_team(before: State, after: State) -> Bool {
+  after.teams.all_changes(before.teams, (team_id, _, team) => {
+    team is not none or after.surveys.count_by(it => it.invited, team_id) == 0
+  })
+}
+
 // ## Surveys
 
 pub fn only_coaches_run_surveys(before: State, after: State, user_id: Str, now: Moment) -> Bool {
   after.surveys.all_changes(before.surveys, (_, old_survey, new_survey) => {
     match (old_survey, new_survey) {
       (some(was), some(edited)) => needs_no_coach(was, edited, now)
+        or is_guests_own_change(before, was, edited, user_id)
         or (edited.team_id == was.team_id and before.standing(was.team_id, user_id) == :coach)
       (some(survey), none) | (none, some(survey)) =>
         before.standing(survey.team_id, user_id) == :coach
@@ -62,6 +69,15 @@ fn needs_no_coach(was: Survey, edited: Survey, now: Moment) -> Bool {
   is_due = was.stage is :open(some(deadline)) and deadline <= now
   edited == Survey { ..was, answer_count: edited.answer_count }
     or (is_due and edited.stage is :closed(_) and edited == Survey { ..was, stage: edited.stage })
+}
+
+// An invited team's coach may change that team's invitation, and nothing else.
+fn is_guests_own_change(db: State, was: Survey, edited: Survey, user_id: Str) -> Bool {
+  edited == Survey { ..was, invitations: edited.invitations }
+    and edited.invitations.all((team_id, _) => was.invitations.has(team_id))
+    and was.invitations.all((team_id, response) => {
+      edited.invitations.get(team_id) == response or db.standing(team_id, user_id) == :coach
+    })
 }
 
 pub fn answered_plans_are_locked(before: State, after: State) -> Bool {

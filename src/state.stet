@@ -6,6 +6,7 @@ import server/private_rows { Private }
 import server/saved_state
 import server/store
 import ../share/estimate { Estimate, HeadCount }
+import ../share/joint { max_guests }
 import ../share/plan { Plan }
 import ./roles { Role }
 import ./rules
@@ -56,7 +57,19 @@ pub fn Stage.deadline(self) -> Moment? {
 // What a survey has published. `estimates` has one for each question, unless too few answered.
 pub data Outcome { closed_at: Moment, estimates: List<Estimate> }
 
-pub data Survey { team_id: Text, plan: Plan, stage: Stage = :draft, answer_count: HeadCount = 0 }
+// What a team has said to an invitation.
+pub type Response = invited | accepted | declined
+
+pub data Survey {
+  team_id: Text,  // its host
+  plan: Plan,
+  stage: Stage = :draft,
+  answer_count: HeadCount = 0,
+  invitations: Map<Text, Response> = Map(),  // by team id, while it's a draft
+}
+  where invitations.size <= max_guests
+    and not invitations.has(team_id)
+    and (stage is :draft or invitations.is_empty())
 
 // The job that closes a survey may run late, so this looks at the deadline too.
 pub fn Survey.is_open_at(self, now: Moment) -> Bool {
@@ -69,11 +82,12 @@ pub fn Survey.is_open_at(self, now: Moment) -> Bool {
   @stage is :open(deadline) and not (deadline is some(end) and end <= now)
 }
 
-pub data SurveyIndexes { team: store.Index<Text>, deadline: store.Due }
+pub data SurveyIndexes { team: store.Index<Text>, invited: store.Index<Text>, deadline: store.Due }
 
 pub SurveyIndexes is store.Indexes<Text, Survey> {
   fn add_keys(edit self, _id: Text, survey: Survey) {
     @team.add(survey.team_id)
+    for team_id, _ in survey.invitations { @invited.add(team_id) }
     if survey.stage is :open(some(deadline)) { @deadline.add(deadline) }
   }
 }
@@ -309,5 +323,11 @@ pub State is saved_state.Stored {
       rules.teams_outlast_their_surveys(before, after),
     )
     proved require kept_results
+
+    kept_invitations = tx.keeps_rule(
+      "a team's invitations go when it does",
+      rules.invitations_go_with_their_team(before, after),
+    )
+    proved require kept_invitations
   }
 }

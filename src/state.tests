@@ -11,6 +11,7 @@ import ./surveys
 // Kim coaches the Otters, who have a draft and an open survey. Ann and Bo are athletes there, and
 // Wes is waiting to be let in. A third survey has Bo's answer, a fourth has closed, and a fifth is
 // due to. A sixth has enough answers for an estimate. A seventh opened before Bo joined.
+// An eighth is a draft that invites Lee's Seals and Tom's Terns.
 fn sample_state() -> State {
   var sample = State {}
   sample.teams.insert("otters", Team { name: "Otters", code: "1" })
@@ -37,7 +38,23 @@ fn sample_state() -> State {
 
   sample.surveys.insert("early", new_survey(:open(none)))
   sample.lists.insert("early", list_of(["ann"]))
+  for (team_id, coach) in [("seals", "lee"), ("terns", "tom")] {
+    sample.teams.insert(team_id, Team { name: team_id.upper_ascii(), code: team_id })
+    set_standing(edit sample, coach, :coach, team_id: team_id)
+  }
+
+  sample.surveys.insert("inviting", new_survey(:draft))
+  respond(edit sample, "seals", :invited)
+  respond(edit sample, "terns", :invited)
   sample
+}
+
+// With none, this takes the invitation away.
+fn respond(edit db: State, team_id: Str, response: Response?) {
+  change(edit db, "inviting", survey => {
+    survey.invitations.swap_remove(team_id)
+    if response is some(given) { survey.invitations[team_id] = given }
+  })
 }
 
 fn list_of(user_ids: [Str]) -> AskedList {
@@ -116,7 +133,7 @@ test "a team always has a coach" {
   rule = "a team always has a coach"
   expect broken_rule("kim", db => db.memberships.remove(("otters", "kim"))) == rule
   expect broken_rule("kim", db => set_standing(edit db, "kim", :athlete)) == rule
-  expect broken_rule("kim", db => db.teams.put("seals", Team { name: "Seals", code: "2" })) == rule
+  expect broken_rule("kim", db => db.teams.put("eels", Team { name: "Eels", code: "2" })) == rule
 }
 
 test "only a team's coaches run its surveys" {
@@ -246,6 +263,24 @@ test "a closing time that has passed can't be moved" {
 test "a team that has surveys isn't deleted" {
   expect broken_rule("kim", db => db.teams.remove("otters"))
     == "a team that has surveys isn't deleted"
+}
+
+test "a team's invitations go when it does" {
+  expect broken_rule("lee", db => db.teams.remove("seals"))
+    == "a team's invitations go when it does"
+  expect broken_rule("lee", db => {
+    db.teams.remove("seals")
+    respond(edit db, "seals", none)
+  }) == ""
+}
+
+test "an invited team's coach changes nothing but its own invitation" {
+  rule = "only a team's coaches run its surveys"
+  expect broken_rule("lee", db => respond(edit db, "terns", none)) == rule
+  expect broken_rule("lee", db => respond(edit db, "eels", :invited)) == rule
+  expect broken_rule("lee", db => change(edit db, "inviting", it => { it.plan.title = "X" }))
+    == rule
+  expect broken_rule("lee", db => db.surveys.remove("inviting")) == rule
 }
 
 // Returns the rule that stops Kim from publishing estimates from these figures for "full".

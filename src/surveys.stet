@@ -3,7 +3,7 @@ import calls { Edit, Seen }
 import server/backend { Tx, User }
 import ../share/estimate { HeadCount }
 import ../share/plan { Plan }
-import ./access { Viewer }
+import ./access { Guest, Viewer }
 import ./closing
 import ./state { Stage, State, Survey }
 
@@ -19,7 +19,8 @@ pub data ShownSurvey {
   is_coach: Bool,
   is_asked: Bool,
   has_answered: Bool,
-  why_locked: Text?,  // This is none while a coach may edit it.
+  why_locked: Text?,    // This is none while a coach may edit it.
+  guests: List<Guest>,  // the teams that a draft invites
 }
 
 // The user may see this survey, and is shown its plan, its turnout and its result just as they're
@@ -50,6 +51,7 @@ fn shown(db: State, viewer: Viewer, team_name: Str, id: Str, survey: Survey) -> 
     is_asked: access.is_asked(db, viewer, id),
     has_answered: access.has_answered(db, viewer, id),
     why_locked: why_locked(survey),
+    guests: access.guests(db, viewer, survey),
   }
 }
 
@@ -126,7 +128,12 @@ export mutation update(user: User, edit db: State, id: Text, change: Edit<Plan>)
 }
 
 // What a coach is told before they open a survey.
-pub data Opening { plan: Plan, athlete_count: HeadCount, waiting_count: Int }
+pub data Opening {
+  plan: Plan,
+  guests: List<Guest> = [],
+  athlete_count: HeadCount,
+  waiting_count: Int,
+}
 
 export query opening(user: User, db: State, id: Text) -> Opening {
   claim if succeeds {
@@ -140,6 +147,7 @@ export query opening(user: User, db: State, id: Text) -> Opening {
   coach = access.coach(db, user, survey.team_id)
   Opening {
     plan: survey.plan,
+    guests: access.guests(db, coach, survey),
     athlete_count: access.athlete_count(db, coach),
     waiting_count: access.waiting_count(db, coach),
   }
@@ -155,13 +163,11 @@ export mutation open(
   seen: Seen<Opening>,
   deadline: Moment? = none,
 ) {
-  var survey = access.survey_to_run(db, user, id)
-  if survey.stage is not :draft { fail calls.invalid("This survey has already been opened.") }
+  survey = access.draft_to_run(db, user, id)
   seen.check_unchanged(opening(user, db, id))
   closing.check_deadline(deadline, tx.now)
   db.lists.insert(id, access.athletes(db, access.coach(db, user, survey.team_id)))
-  survey.stage = :open(deadline)
-  db.surveys.put(id, survey)
+  db.surveys.put(id, Survey { ..survey, stage: :open(deadline), invitations: Map() })
 }
 
 export mutation delete(user: User, edit db: State, id: Text, seen: Seen<Plan>) {

@@ -77,6 +77,12 @@ export mutation delete(user: User, edit db: State, id: Text) {
     fail calls.invalid("Remove everyone else from the team before you delete it.")
   }
 
+  for (survey_id, draft) in access.invited_to(db, coach) {
+    var survey = copy draft
+    survey.invitations.swap_remove(id)
+    db.surveys.put(survey_id, survey)
+  }
+
   db.memberships.remove((id, user.id))
   db.teams.remove(id)
 }

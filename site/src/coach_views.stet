@@ -1,6 +1,7 @@
 // The parts of a survey's screen that are only for coaches.
 import calls
 import icons { Icon }
+import locale
 import router
 import widgets/dialog
 import ../../share/estimate { smallest_group }
@@ -11,6 +12,7 @@ import ./asked_list { WhoIsAsked }
 import ./copy_link { CopyLink }
 import ./deadline_dialog { DeadlineButton }
 import ./die_views { DieLegend }
+import ./guest_list { GuestList }
 import ./layout { Field }
 import ./survey_row { turnout }
 
@@ -56,6 +58,7 @@ pub view DraftView(survey: ShownSurvey) {
     </hgroup>
     if @opening is some(opening) { <OpeningForm id={survey.id} opening={opening}/> }
   </div>
+  <GuestList id={survey.id} guests={survey.guests}/>
   <PlanPreview plan={survey.plan} why_locked={survey.why_locked}/>
 }
 
@@ -84,6 +87,12 @@ view OpeningForm(id: Text, opening: Opening) {
 
 fn warnings_about(opening: Opening) -> List<Text> {
   var warnings = List<Text>()
+  unanswered = opening.guests.filter(guest => guest.response is :invited)
+  if not unanswered.is_empty() {
+    count = unanswered.size.with_noun("unanswered invitation", "unanswered invitations")
+    warnings.push("{count} will lapse: {locale.list(unanswered.map(it => copy it.team.name))}.")
+  }
+
   if opening.waiting_count > 0 {
     waiting = opening.waiting_count.with_noun("person who is", "people who are")
     warnings.push("{waiting} waiting to join won't be asked, unless you let them in first.")

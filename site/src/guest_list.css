@@ -1,0 +1,3 @@
+.name { min-width: 0; overflow-wrap: anywhere }
+.guests li > .row { flex: none }
+.guests form { display: grid; justify-items: start }
