@@ -4,6 +4,7 @@ import calls
 import fields
 import server/backend { User }
 import ../share/estimate { HeadCount }
+import ../share/plan { Plan }
 import ./state { AskedList, Membership, Response, Standing, State, Survey, Team }
 import ./team_code
 
@@ -272,4 +273,47 @@ pub fn invited_to(db: State, viewer: Viewer) -> List<(Text, Survey)> {
   proved require viewer.is_coach
 
   db.surveys.all_with_key(it => it.invited, viewer.team_id).reversed().to_list()
+}
+
+// A team that has declined sees no more of a draft.
+fn is_shown_draft(viewer: Viewer, survey: Survey) -> Bool {
+  viewer.is_coach and survey.invitations.get(viewer.team_id) is some(:invited | :accepted)
+}
+
+// What a team is asked to accept. It doesn't say how the others have replied.
+pub data Offer { plan: Plan, host: NamedTeam, others: List<NamedTeam> }
+
+pub data Invitation { survey_id: Text, team: NamedTeam, has_accepted: Bool, offer: Offer }
+
+pub fn draft_to_reply_to(db: State, viewer: Viewer, id: Str) -> Survey {
+  if db.surveys.get(id) is some(found) and is_shown_draft(viewer, found) { return found }
+  fail calls.not_found(
+    "There's no such invitation now. If your team is taking part, the survey is on its page."
+  )
+}
+
+pub fn invitation(db: State, viewer: Viewer, id: Str) -> Invitation {
+  as_invitation(db, viewer, id, draft_to_reply_to(db, viewer, id))
+}
+
+// Newest first. An athlete has none.
+pub fn invitations(db: State, viewer: Viewer) -> List<Invitation> {
+  if not viewer.is_coach { return [] }
+  invited_to(db, viewer).filter_map(((id, survey)) => {
+    if is_shown_draft(viewer, survey) { as_invitation(db, viewer, id, survey) } else { none }
+  })
+}
+
+fn as_invitation(db: State, viewer: Viewer, survey_id: Str, survey: Survey) -> Invitation {
+  others = survey.invitations.keys().filter(id => id != viewer.team_id)
+  Invitation {
+    survey_id,
+    team: named(db, viewer.team_id),
+    has_accepted: survey.invitations.get(viewer.team_id) == :accepted,
+    offer: Offer {
+      plan: survey.plan,
+      host: named(db, survey.team_id),
+      others: others.map(id => named(db, id)),
+    },
+  }
 }

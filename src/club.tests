@@ -4,6 +4,7 @@ import test_tabs { BrowserTab }
 import server/scenarios { TestClient, checkpoint }
 import ../share/die { Die, usual_die }
 import ../share/plan { Plan, Question }
+import ./access { Offer }
 import ./account { joined, mailed_code, signed_in }
 import ./surveys { Opening, ShownSurvey }
 import ./teams
@@ -59,6 +60,14 @@ pub fn Club.add_draft(self, plan: Plan) -> Text { @coach.send(Server.surveys.cre
 pub fn Club.invite(self, id: Str, guest: Club) {
   @coach.send(Server.invitations.send(id, guest.code()))
 }
+
+pub fn Club.offer(self, id: Str) -> Seen<Offer> {
+  Seen.of(@coach.send(Server.invitations.one(@id, id)).offer)
+}
+
+pub fn Club.accept(self, id: Str) { @coach.send(Server.invitations.accept(@id, id, @offer(id))) }
+
+pub fn Club.decline(self, id: Str) { @coach.send(Server.invitations.decline(@id, id)) }
 
 // Each team that a draft invites, as in "Seals invited".
 pub fn Club.guests(self, id: Str) -> List<Text> {

@@ -1,9 +1,11 @@
 // Inviting other teams to answer a draft together with its own.
-import calls
+import calls { Seen }
 import server/backend { User }
 import ../share/joint { max_guests }
-import ./access
+import ./access { Invitation, Offer }
 import ./state { State }
+
+// ## The host
 
 export mutation send(user: User, edit db: State, id: Text, code: Text) {
   var survey = access.draft_to_run(db, user, id)
@@ -14,6 +16,7 @@ export mutation send(user: User, edit db: State, id: Text, code: Text) {
     fail calls.invalid("You can invite up to {max_guests} other teams. Drop one to make room.")
   }
 
+  survey.take_back_acceptances()
   survey.invitations[team_id] = :invited
   db.surveys.put(id, survey)
 }
@@ -23,5 +26,30 @@ fn wrong_code(reason: Str) -> calls.CallError { calls.invalid(reason, field: "co
 export mutation drop(user: User, edit db: State, id: Text, team_id: Text) {
   var survey = access.draft_to_run(db, user, id)
   survey.invitations.swap_remove(team_id)
+  db.surveys.put(id, survey)
+}
+
+// ## An invited team
+
+export query list(user: User, db: State, team_id: Text) -> List<Invitation> {
+  access.invitations(db, access.member(db, user, team_id))
+}
+
+export query one(user: User, db: State, team_id: Text, id: Text) -> Invitation {
+  access.invitation(db, access.coach(db, user, team_id), id)
+}
+
+// With `seen`, a coach can't accept other questions, or other teams, than they were shown.
+export mutation accept(user: User, edit db: State, team_id: Text, id: Text, seen: Seen<Offer>) {
+  coach = access.coach(db, user, team_id)
+  seen.check_unchanged(access.invitation(db, coach, id).offer)
+  var survey = access.draft_to_reply_to(db, coach, id)
+  survey.invitations[team_id] = :accepted
+  db.surveys.put(id, survey)
+}
+
+export mutation decline(user: User, edit db: State, team_id: Text, id: Text) {
+  var survey = access.draft_to_reply_to(db, access.coach(db, user, team_id), id)
+  survey.invitations[team_id] = :declined
   db.surveys.put(id, survey)
 }

@@ -1,4 +1,5 @@
-// Scenes in which a draft's coach invites other teams.
+// Scenes in which a draft's coach invites other teams, and their coaches reply.
+import calls { Edit }
 import test_tabs { css }
 import server/scenarios
 import ./club { click_through, new_club, plan_with }
@@ -87,12 +88,123 @@ test "a coach has to confirm that unanswered invitations will lapse" {
 test "a team that has only been invited is deleted, and disappears from each draft" {
   play(() => {
     (otters, seals, terns) = (new_club(), new_club("Seals", "lee"), new_club("Terns", "tom"))
-    ids = List.filled_by(2, _ => otters.add_draft(plan_with(["Hurt?"])))
+    ids = List.filled_by(3, _ => otters.add_draft(plan_with(["Hurt?"])))
     for id in ids {
       for guest in [terns, seals] { otters.invite(id, guest) }
     }
 
+    terns.accept(ids[0])
+    terns.decline(ids[1])
     terns.coach.send(Server.teams.delete(terns.id))
     for id in ids { expect otters.guests(id) == ["Seals invited"] }
+  })
+}
+
+test "any coach of an invited team sees the draft and replies, and nobody else does" {
+  play(() => {
+    (otters, seals, terns) = (new_club(), new_club("Seals", "lee"), new_club("Terns", "tom"))
+    (asked, assistant) = (plan_with(["Hurt?"]), seals.add_coach("liz"))
+    id = otters.add_draft(asked)
+    for guest in [seals, terns] { otters.invite(id, guest) }
+    offer = seals.offer(id)
+    expect offer.value.plan == asked and offer.value.host.name == "Otters"
+    expect offer.value.others.map(team => copy team.name) == ["Terns"]
+
+    sue = seals.add_athlete("sue")
+    expect sue.send(Server.invitations.list(seals.id)).is_empty()
+    expect sue.send(Server.surveys.list(seals.id)).is_empty()
+    for other in [sue, seals.add_newcomer("wes"), copy otters.coach, copy terns.coach] {
+      expect other.send(Server.invitations.one(seals.id, id)) fails _
+      expect other.send(Server.invitations.accept(seals.id, id, offer)) fails _
+      expect other.send(Server.invitations.decline(seals.id, id)) fails _
+    }
+
+    assistant.send(Server.invitations.accept(seals.id, id, offer))
+    expect otters.guests(id) == ["Seals accepted", "Terns invited"]
+    seals.decline(id)
+    expect otters.guests(id) == ["Seals declined", "Terns invited"]
+  })
+}
+
+test "a team that has declined sees no more of a draft, unless it's dropped and invited afresh" {
+  play(() => {
+    (otters, seals, asked) = (new_club(), new_club("Seals", "lee"), plan_with(["Hurt?"]))
+    id = otters.add_draft(asked)
+    otters.invite(id, seals)
+    accepting = Server.invitations.accept(seals.id, id, seals.offer(id))
+    seals.decline(id)
+    expect seals.coach.send(accepting) fails e and e.kind is :not_found
+
+    _ = otters.coach.send(Server.surveys.update(id, Edit.of(asked, plan_with(["Tired?"]))))
+    otters.invite(id, new_club("Terns", "tom"))
+    expect otters.invite(id, seals) fails e and e.message == "That team has already been invited."
+    expect seals.coach.send(Server.invitations.list(seals.id)).is_empty()
+    expect seals.offer(id) fails e and e.kind is :not_found
+
+    otters.coach.send(Server.invitations.drop(id, seals.id))
+    otters.invite(id, seals)
+    expect seals.coach.send(Server.invitations.list(seals.id)).size == 1
+  })
+}
+
+test "rewording a draft or inviting another team takes back acceptances, and refuses old ones" {
+  play(() => {
+    (otters, seals, terns) = (new_club(), new_club("Seals", "lee"), new_club("Terns", "tom"))
+    (first, second) = (plan_with(["Hurt?"]), plan_with(["Injured?"]))
+    (_, sue, id) = (otters.add_athletes(2), seals.add_athlete("sue"), otters.add_draft(first))
+    otters.invite(id, seals)
+    for is_rewording in [true, false] {
+      old_page = Server.invitations.accept(seals.id, id, seals.offer(id))
+      seals.coach.send(old_page)
+      expect otters.guests(id) == ["Seals accepted"]
+      if is_rewording {
+        _ = otters.coach.send(Server.surveys.update(id, Edit.of(first, second)))
+      } else {
+        otters.invite(id, terns)
+      }
+
+      expect seals.coach.send(old_page) fails e and e.code == "changed_elsewhere"
+      expect otters.guests(id)[0] == "Seals invited"
+    }
+
+    tab = otters.coach.open_tab("/surveys/{id}")
+    tab.click("Open to athletes")
+    expect tab.has_text(css("dialog"), "2 unanswered invitations will lapse: Seals and Terns.")
+    tab.click("Open anyway")
+    expect otters.survey(id).asked_count == 2 and otters.survey(id).why_locked is none
+    for outsider in [sue, seals.coach, terns.coach] {
+      expect outsider.send(Server.surveys.one(id)) fails e and e.kind is :not_found
+    }
+
+    for guest in [seals, terns] {
+      expect guest.coach.send(Server.invitations.list(guest.id)).is_empty()
+      expect guest.coach.send(Server.surveys.list(guest.id)).is_empty()
+    }
+  })
+}
+
+test "an old acceptance is refused if a team has been swapped for another of the same name" {
+  play(() => {
+    (otters, seals, terns) = (new_club(), new_club("Seals", "lee"), new_club("Terns", "tom"))
+    id = otters.add_draft(plan_with(["Hurt?"]))
+    for guest in [seals, terns] { otters.invite(id, guest) }
+    old_page = Server.invitations.accept(seals.id, id, seals.offer(id))
+    otters.coach.send(Server.invitations.drop(id, terns.id))
+    otters.invite(id, new_club("Terns", "mal"))
+    expect seals.coach.send(old_page) fails e and e.code == "changed_elsewhere"
+  })
+}
+
+test "an acceptance outlasts an unchanged save, a refused invitation and a dropped team" {
+  play(() => {
+    (otters, seals, terns) = (new_club(), new_club("Seals", "lee"), new_club("Terns", "tom"))
+    asked = plan_with(["Hurt?"])
+    id = otters.add_draft(asked)
+    for guest in [seals, terns] { otters.invite(id, guest) }
+    seals.accept(id)
+    _ = otters.coach.send(Server.surveys.update(id, Edit.of(asked, asked)))
+    expect otters.invite(id, terns) fails _
+    otters.coach.send(Server.invitations.drop(id, terns.id))
+    expect otters.guests(id) == ["Seals accepted"]
   })
 }

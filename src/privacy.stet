@@ -7,6 +7,7 @@ import ../share/plan { Plan }
 import ./access
 import ./answers { Answer }
 import ./history
+import ./invitations
 import ./roster
 import ./state { Receipt, State }
 import ./surveys
@@ -39,8 +40,9 @@ pub fn answers_only_reach_the_totals(
 pub data Secrets { survey_id: Text, totals: Private<Tally>?, athlete_id: Text, has_answered: Bool }
 
 // No query's reply depends on a survey's totals, or on who else has answered. Add a line for each
-// new query. `home.overview` is made from `access.places`, `surveys.list` and `teams.details`.
-pub fn queries_keep_secrets(user: User, db: State, id: Text, secrets: Secrets) -> ProofOnly<Bool>
+// new query. `home.overview` is made from `access.places`, `invitations.list`, `surveys.list` and
+// `teams.details`.
+pub fn queries_keep_secrets(user: User, db: State, id: Text, team_id: Text, secrets: Secrets) -> ProofOnly<Bool>
     fails nothing {
   claim result
 
@@ -49,6 +51,8 @@ pub fn queries_keep_secrets(user: User, db: State, id: Text, secrets: Secrets) -
   agreements = [
     agree(db, other, it => access.places(it, user)),
     agree(db, other, it => history.earlier(user, it, id)),
+    agree(db, other, it => invitations.list(user, it, team_id)),
+    agree(db, other, it => invitations.one(user, it, team_id, id)),
     agree(db, other, it => roster.invitation(user, it, id)),
     agree(db, other, it => roster.list(user, it, id)),
     agree(db, other, it => surveys.asked_names(user, it, id)),

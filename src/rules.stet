@@ -133,6 +133,29 @@ pub fn estimates_come_from_totals(before: State, after: State) -> Bool {
   })
 }
 
+// ## Other teams
+
+// A team is added to a draft as invited, and only its own coach answers for it. Its acceptance
+// doesn't outlast a change to the plan, or the coming of a team that could be sent its names.
+pub fn acceptances_are_for_the_draft_as_it_stands(before: State, after: State, user_id: Str) -> Bool {
+  after.surveys.all_changes(before.surveys, (_, old_survey, new_survey) => {
+    survey = new_survey else return true
+    was = old_survey else return survey.invitations.all((_, response) => response is :invited)
+    is_as_shown = survey.plan == was.plan
+      and survey.invitations.all((team_id, _) => was.invitations.has(team_id))
+
+    survey.invitations.all((team_id, response) => {
+      earlier = was.invitations.get(team_id)
+      is_own_word = earlier == response or before.standing(team_id, user_id) == :coach
+      match response {
+        :invited => earlier != :declined
+        :accepted => earlier is some(:invited | :accepted) and is_own_word and is_as_shown
+        :declined => is_own_word
+      }
+    })
+  })
+}
+
 // ## Who is asked
 
 pub fn opening_lists_the_athletes(before: State, after: State) -> Bool {

@@ -71,6 +71,13 @@ pub data Survey {
     and not invitations.has(team_id)
     and (stage is :draft or invitations.is_empty())
 
+// For when a draft is no longer what its invited teams were shown.
+pub fn Survey.take_back_acceptances(edit self) {
+  @invitations = Map.of(@invitations.keys(), id => {
+    (copy id, if @invitations[id] is :declined { Response.declined } else { Response.invited })
+  })
+}
+
 // The job that closes a survey may run late, so this looks at the deadline too.
 pub fn Survey.is_open_at(self, now: Moment) -> Bool {
   claim result == match @stage {
@@ -245,6 +252,12 @@ pub State is saved_state.Stored {
       rules.only_coaches_run_surveys(before, after, tx.user_id, tx.now),
     )
     proved require kept_surveys
+
+    kept_consent = tx.keeps_rule(
+      "only a team's coaches accept for it, and only the draft as it stands",
+      rules.acceptances_are_for_the_draft_as_it_stands(before, after, tx.user_id),
+    )
+    proved require kept_consent
 
     kept_once = tx.keeps_rule(
       "each athlete answers once, while the survey is open",

@@ -11,7 +11,8 @@ import ./surveys
 // Kim coaches the Otters, who have a draft and an open survey. Ann and Bo are athletes there, and
 // Wes is waiting to be let in. A third survey has Bo's answer, a fourth has closed, and a fifth is
 // due to. A sixth has enough answers for an estimate. A seventh opened before Bo joined.
-// An eighth is a draft that invites Lee's Seals and Tom's Terns.
+// An eighth is a draft that invites Lee's Seals, Tom's Terns, who have accepted, and Pat's Pikes,
+// who have declined.
 fn sample_state() -> State {
   var sample = State {}
   sample.teams.insert("otters", Team { name: "Otters", code: "1" })
@@ -38,14 +39,15 @@ fn sample_state() -> State {
 
   sample.surveys.insert("early", new_survey(:open(none)))
   sample.lists.insert("early", list_of(["ann"]))
-  for (team_id, coach) in [("seals", "lee"), ("terns", "tom")] {
+  for (team_id, coach) in [("seals", "lee"), ("terns", "tom"), ("pikes", "pat")] {
     sample.teams.insert(team_id, Team { name: team_id.upper_ascii(), code: team_id })
     set_standing(edit sample, coach, :coach, team_id: team_id)
   }
 
   sample.surveys.insert("inviting", new_survey(:draft))
   respond(edit sample, "seals", :invited)
-  respond(edit sample, "terns", :invited)
+  respond(edit sample, "terns", :accepted)
+  respond(edit sample, "pikes", :declined)
   sample
 }
 
@@ -281,6 +283,23 @@ test "an invited team's coach changes nothing but its own invitation" {
   expect broken_rule("lee", db => change(edit db, "inviting", it => { it.plan.title = "X" }))
     == rule
   expect broken_rule("lee", db => db.surveys.remove("inviting")) == rule
+}
+
+test "only a team's coaches accept for it, and only the draft as it stands" {
+  rule = "only a team's coaches accept for it, and only the draft as it stands"
+  response = each(Response.accepted, :declined)
+  expect broken_rule("lee", db => respond(edit db, "seals", response)) == ""
+  expect broken_rule("kim", db => respond(edit db, each("seals", "eels"), response)) == rule
+  expect broken_rule("kim", db => db.surveys.put("new", db.surveys.get("inviting") else never))
+    == rule
+  expect broken_rule("kim", db => respond(edit db, "pikes", :invited)) == rule
+  expect broken_rule("pat", db => respond(edit db, "pikes", :accepted)) == rule
+
+  takes_back = each(true, false)
+  expect broken_rule("kim", db => change(edit db, "inviting", survey => {
+    if takes_back { survey.take_back_acceptances() }
+    if each(true, false) { survey.plan.note = "X" } else { survey.invitations["eels"] = :invited }
+  })) == if takes_back { "" } else { rule }
 }
 
 // Returns the rule that stops Kim from publishing estimates from these figures for "full".

@@ -122,7 +122,9 @@ export mutation create(user: User, edit db: State, edit tx: Tx, team_id: Text, p
 export mutation update(user: User, edit db: State, id: Text, change: Edit<Plan>) -> Plan {
   var survey = access.survey_to_run(db, user, id)
   if why_locked(survey) is some(reason) { fail calls.invalid(reason) }
-  survey.plan = change.over(survey.plan)
+  plan = change.over(survey.plan)
+  if plan != survey.plan { survey.take_back_acceptances() }
+  survey.plan = plan
   db.surveys.put(id, survey)
   survey.plan
 }
