@@ -1,11 +1,13 @@
 // What a person's first screen shows, from all their teams.
 import server/backend { User }
-import ./access { Place }
+import ./access { Invitation, Place }
+import ./invitations
 import ./state { State }
 import ./surveys { ShownSurvey }
 import ./teams { TeamDetails }
 
 pub data Overview {
+  invitations: List<Invitation> = [],
   open: List<ShownSurvey> = [],
   latest_results: List<ShownSurvey> = [],  // at most one for each team
   teams: List<TeamDetails> = [],
@@ -31,6 +33,7 @@ export query overview(user: User, db: State) -> Overview {
 
     listed = surveys.list(user, db, place.team_id)
     found.teams.push(teams.details(user, db, place.team_id))
+    found.invitations += invitations.list(user, db, place.team_id)
     found.open += listed.filter(survey => survey.stage is :open(_))
     with_results = listed.filter(survey => published_at(survey) is not none)
     if with_results.max_by(survey => published_at(survey) else never) is some(latest) {

@@ -1,6 +1,6 @@
 // Scenes in which a draft's coach invites other teams, and their coaches reply.
 import calls { Edit }
-import test_tabs { css }
+import test_tabs { css, wait }
 import server/scenarios
 import ./club { click_through, new_club, plan_with }
 import ./main { play }
@@ -206,5 +206,72 @@ test "an acceptance outlasts an unchanged save, a refused invitation and a dropp
     expect otters.invite(id, terns) fails _
     otters.coach.send(Server.invitations.drop(id, terns.id))
     expect otters.guests(id) == ["Seals accepted"]
+  })
+}
+
+test "a coach finds an invitation at home and on the team's page, accepts it, and then declines" {
+  play(() => {
+    (otters, seals, terns) = (new_club(), new_club("Seals", "lee"), new_club("Terns", "tom"))
+    (sue, id) = (seals.add_athlete("sue"), otters.add_draft(plan_with(["Hurt?", "Ill?"])))
+    for guest in [seals, terns] { otters.invite(id, guest) }
+    (tab, athlete) = (seals.coach.open_tab("/"), sue.open_tab("/"))
+    for path in ["/", "/teams/{seals.id}"] {
+      for reader in [tab, athlete] { reader.visit(path) }
+      expect tab.texts(css(".facts span")) == ["Invitation from Otters to Seals", "2 questions"]
+      expect tab.texts(css(".survey-row .badge")) == ["Needs your reply"]
+      expect not athlete.received_text().contains("Otters")
+    }
+
+    tab.click("Check-in")
+    expect tab.is_visible("An invitation from Otters") and tab.is_visible("Also invited: Terns.")
+    expect tab.is_visible("Your athletes' names will be shown to every team that takes part.")
+    expect tab.texts(css(".questions li")) == ["Hurt?", "Ill?"]
+    expect tab.texts(css(".legend small"))[0] == "if you roll 1"
+    tab.click("Accept")
+    expect tab.texts(css(".badge")) == ["Accepted"]
+    host = otters.coach.open_tab("/surveys/{id}")
+    expect host.texts(css(".guests .badge")) == ["Accepted", "Invited"]
+
+    click_through(tab, ["Decline", "Decline it"])
+    expect tab.address() == "/teams/{seals.id}" and tab.count(css(".survey-row")) == 0
+    wait(2s)
+    expect host.texts(css(".guests .badge")) == ["Declined", "Invited"]
+  })
+}
+
+test "a coach whose page shows a reworded draft has to press Accept again" {
+  play(() => {
+    (otters, seals, asked) = (new_club(), new_club("Seals", "lee"), plan_with(["Hurt?"]))
+    id = otters.add_draft(asked)
+    otters.invite(id, seals)
+    tab = seals.coach.open_tab("/invitations/{seals.id}/{id}")
+    _ = otters.coach.send(Server.surveys.update(id, Edit.of(asked, plan_with(["Tired?"]))))
+    wait(2s)
+    tab.click("Accept")
+    expect otters.guests(id) == ["Seals invited"] and tab.texts(css(".questions li")) == ["Tired?"]
+    tab.click("Accept")
+    expect otters.guests(id) == ["Seals accepted"]
+  })
+}
+
+test "the host is warned before a change or another invitation takes back acceptances" {
+  play(() => {
+    (otters, seals, terns) = (new_club(), new_club("Seals", "lee"), new_club("Terns", "tom"))
+    id = otters.add_draft(plan_with(["Hurt?"]))
+    otters.invite(id, seals)
+    seals.accept(id)
+    (path, field, typed, button, anyway): (Text, Str, Text, Str, Str) = each(
+      ("/surveys/{id}/edit", "Question 1", "Tired?", "Save changes", "Save anyway"),
+      ("/surveys/{id}", "Team code", terns.code(), "Invite team", "Invite anyway"),
+    )
+    tab = otters.coach.open_tab(path)
+    expect tab.has_text(css(".take-back"), "takes back every acceptance")
+    tab.type(field, typed)
+    tab.click(button)
+    expect tab.has_text(css("dialog"), "Seals will have to accept again.")
+    tab.click(css("dialog button", text: "Cancel"))
+    expect otters.guests(id) == ["Seals accepted"] and tab.value(field) == typed
+    click_through(tab, [button, anyway])
+    expect otters.guests(id)[0] == "Seals invited" and tab.address() == "/surveys/{id}"
   })
 }

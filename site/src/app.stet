@@ -7,6 +7,7 @@ import ./about_screen
 import ./account_screen
 import ./editor_screens
 import ./home_screen
+import ./invitation_screen
 import ./join_screen
 import ./people_screen
 import ./reset_screens

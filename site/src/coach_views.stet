@@ -12,7 +12,7 @@ import ./asked_list { WhoIsAsked }
 import ./copy_link { CopyLink }
 import ./deadline_dialog { DeadlineButton }
 import ./die_views { DieLegend }
-import ./guest_list { GuestList }
+import ./guest_list { GuestList, names_of }
 import ./layout { Field }
 import ./survey_row { turnout }
 
@@ -87,10 +87,10 @@ view OpeningForm(id: Text, opening: Opening) {
 
 fn warnings_about(opening: Opening) -> List<Text> {
   var warnings = List<Text>()
-  unanswered = opening.guests.filter(guest => guest.response is :invited)
+  unanswered = names_of(opening.guests, :invited)
   if not unanswered.is_empty() {
     count = unanswered.size.with_noun("unanswered invitation", "unanswered invitations")
-    warnings.push("{count} will lapse: {locale.list(unanswered.map(it => copy it.team.name))}.")
+    warnings.push("{count} will lapse: {locale.list(unanswered)}.")
   }
 
   if opening.waiting_count > 0 {
@@ -163,7 +163,7 @@ view Seats(taken: Int, total: Int) {
   </div>
 }
 
-view PlanPreview(plan: Plan, why_locked: Text?) {
+pub view PlanPreview(plan: Plan, why_locked: Text?) {
   <div class="card stack">
     <hgroup>
       <h2>"What athletes are asked"</h2>

@@ -8,6 +8,7 @@ import ../../share/plan { Plan }
 import ../../src/surveys
 import ../../src/teams
 import ./die_designer { DieDesigner }
+import ./guest_list { TakeBackWarning, may_take_back }
 import ./layout { BackLink, Field, Shell }
 import ./question_editor { QuestionEditor }
 
@@ -57,13 +58,17 @@ view EditSurvey(id: Text) at "/surveys/{id}/edit" in Shell {
     <p class="alert">{reason}</p>
     return
   }
+  <TakeBackWarning guests={@survey.guests} change="Changing this draft"/>
   <form
     id="plan"
     edits={edit @draft}
     key={id}
     on.submit={
-      await Server.surveys.update(id, form)
-      router.push("/surveys/{id}")
+      is_changed = @draft.value() != @survey.plan
+      if not is_changed or await may_take_back(@survey.guests, "Change this draft?", accept: "Save anyway") {
+        await Server.surveys.update(id, form)
+        router.push("/surveys/{id}")
+      }
     }
   >
     <PlanFields plan={edit @draft} athlete_count={@survey.asked_count}/>

@@ -6,7 +6,7 @@ import ../../src/roster
 import ../../src/surveys { ShownSurvey }
 import ../../src/teams { TeamDetails }
 import ./layout { Notice, Shell, StandingBadge }
-import ./survey_row { SurveyRow }
+import ./survey_row { InvitationRows, SurveyRow }
 import ./team_dialogs { JoinTeamDialog, StartTeamDialog }
 
 view HomeScreen() at "/" in Shell {
@@ -22,6 +22,9 @@ view HomeScreen() at "/" in Shell {
     return
   }
 
+  if not @overview.invitations.is_empty() {
+    <div class="group"><h2>"Invitations"</h2><InvitationRows listed={@overview.invitations}/></div>
+  }
   <SurveyGroup title="Open now" listed={@overview.open}/>
   <SurveyGroup title="Latest results" listed={@overview.latest_results}/>
   <div class="group">

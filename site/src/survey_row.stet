@@ -1,6 +1,7 @@
-// A survey as it's shown in a list.
+// A survey, or an invitation to one, as it's shown in a list.
 import icons { Icon }
 import locale
+import ../../src/access { Invitation }
 import ../../src/state { Stage }
 import ../../src/surveys { ShownSurvey }
 
@@ -41,5 +42,32 @@ pub view Timing(stage: Stage) {
   if stage is :open(some(deadline)) { <span>"Closes {locale.date_time(deadline)}"</span> }
   if stage is :closed(outcome) {
     <span>"Closed {locale.moment_date(outcome.closed_at)}"</span>
+  }
+}
+
+pub view InvitationRows(listed: List<Invitation>) {
+  <ul class="survey-rows">
+    for invitation in listed key (invitation.survey_id, invitation.team.id) {
+      Invitation { survey_id, team, offer, .. } = invitation
+      <li class="card survey-row">
+        <div>
+          <h3><a href="/invitations/{team.id}/{survey_id}">{offer.plan.title}</a></h3>
+          <p class="muted facts">
+            <span>"Invitation from {offer.host.name} to {team.name}"</span>
+            <span>{offer.plan.questions.size.with_noun("question", "questions")}</span>
+          </p>
+        </div>
+        <InvitationBadge invitation={invitation}/>
+        <Icon name={icons.chevron_right}/>
+      </li>
+    }
+  </ul>
+}
+
+pub view InvitationBadge(invitation: Invitation) {
+  if invitation.has_accepted {
+    <span class="badge success">"Accepted"</span>
+  } else {
+    <span class="badge warning">"Needs your reply"</span>
   }
 }

@@ -1,17 +1,20 @@
 // A team's surveys.
 import icons { Icon }
 import ../../share/estimate { smallest_group }
+import ../../src/invitations
 import ../../src/surveys
 import ../../src/teams { TeamDetails }
-import ./survey_row { SurveyRow }
+import ./survey_row { InvitationRows, SurveyRow }
 import ./team_layout { TeamLayout }
 
 view TeamScreen(team_id: Text) at "/teams/{team_id}" in TeamLayout {
   live team = await Server.teams.details(team_id)
   live listed = await Server.surveys.list(team_id)
+  live invited = await Server.invitations.list(team_id)
 
   if @team.is_coach { <CoachBar team={@team}/> }
-  if @listed.is_empty() {
+  <InvitationRows listed={@invited}/>
+  if @listed.is_empty() and @invited.is_empty() {
     <p class="card empty">
       if @team.is_coach {
         "There are no surveys yet. What would you ask, if nobody had to own up?"

@@ -1,0 +1,1 @@
+.terms { overflow-wrap: anywhere }
