@@ -104,7 +104,10 @@ pub fn own_standing(db: State, user: User, team_id: Str) -> Standing? {
 
 pub fn athlete_count(db: State, viewer: Viewer) -> HeadCount { db.athlete_count(viewer.team_id) }
 
-pub fn athletes(db: State, viewer: Viewer) -> AskedList { db.athletes(viewer.team_id) }
+// Who one of the coach's drafts would ask, from its host and the teams that have accepted.
+pub fn athletes(db: State, user: User, id: Str) -> AskedList {
+  db.athletes(survey_to_run(db, user, id).opened(none))
+}
 
 // This counts those who are waiting, so it's only for coaches.
 pub fn has_others(db: State, viewer: Viewer) -> Bool {
@@ -159,10 +162,9 @@ fn may_see(standing: Standing?, survey: Survey) -> Bool {
 
 // The claims say it again, so that a slip in `may_see` would be noticed.
 pub spec fn is_visible_to(db: State, user_id: Str, saved: Survey) -> Bool {
-  match db.standing(saved.team_id, user_id) {
-    some(:coach) => true
-    some(:athlete) => saved.stage is not :draft
-    some(:waiting) | none => false
+  if saved.stage is :draft { return db.standing(saved.team_id, user_id) == :coach }
+  any team_id: Text {
+    saved.has_team(team_id) and db.standing(team_id, user_id) is some(:athlete | :coach)
   }
 }
 
@@ -173,24 +175,57 @@ pub fn survey(db: State, user: User, id: Str) -> Survey {
   }
 
   found = db.surveys.get(id) else fail calls.not_found(not_yours)
-  if not may_see(db.standing(found.team_id, user.id), found) { fail calls.not_found(not_yours) }
+  if not may_see(db.standing_in(found, user.id), found) { fail calls.not_found(not_yours) }
   found
+}
+
+// The user, on the first of a survey's teams that they're on.
+pub fn member_of_any(db: State, user: User, found: Survey) -> Viewer {
+  team_id = found.teams().first_where(id => db.standing(id, user.id) is some(:athlete | :coach))
+    else fail calls.not_found(not_yours)
+
+  member(db, user, team_id)
+}
+
+pub fn coaches_any(db: State, viewer: Viewer, found: Survey) -> Bool {
+  db.standing_in(found, viewer.user_id) == :coach
+}
+
+pub fn may_run(db: State, viewer: Viewer, found: Survey) -> Bool {
+  db.standing(found.team_id, viewer.user_id) == :coach
+}
+
+// The names of the teams that take part, with the host's first.
+pub fn team_names(db: State, viewer: Viewer, found: Survey) -> List<Text> {
+  proved require found.has_team(viewer.team_id)
+
+  found.teams().map(id => named(db, id).name)
 }
 
 pub fn survey_to_run(db: State, user: User, id: Str) -> Survey {
   found = survey(db, user, id)
+  if found.is_joint() and db.standing(found.team_id, user.id) != :coach {
+    fail calls.forbidden("Only the host team's coaches can do that.")
+  }
+
   _ = coach(db, user, found.team_id)
   found
 }
 
 pub fn survey_to_answer(db: State, user: User, id: Str) -> Survey {
   found = survey(db, user, id)
-  if db.standing(found.team_id, user.id) != :athlete {
+  if db.standing_in(found, user.id) != :athlete {
     fail calls.forbidden("Coaches don't answer their team's surveys.")
   }
 
   if not db.is_asked(id, user.id) {
-    fail calls.forbidden("This survey opened before you joined, so you can't answer it.")
+    when = if found.is_joint() {
+      "before you joined, or while you coached one of its teams"
+    } else {
+      "before you joined"
+    }
+
+    fail calls.forbidden("This survey opened {when}, so you can't answer it.")
   }
 
   found
@@ -205,7 +240,7 @@ pub fn is_asked(db: State, viewer: Viewer, survey_id: Str) -> Bool {
   db.is_asked(survey_id, viewer.user_id)
 }
 
-// For a draft, that's how many it would ask if it opened now.
+// For a draft, that's the host's own athletes.
 pub fn asked_count(db: State, viewer: Viewer, survey_id: Str) -> HeadCount {
   db.lists.read(survey_id, list => list.names.size) else athlete_count(db, viewer)
 }
@@ -217,24 +252,25 @@ pub fn asked_names(db: State, user: User, id: Str) -> List<Text> {
   list.names.values().sorted()
 }
 
-// This counts drafts, so it's only for coaches.
+// This counts joint surveys, and the team's own drafts, so it's only for coaches.
 pub fn has_surveys(db: State, viewer: Viewer) -> Bool {
   proved require viewer.is_coach
 
   db.surveys.count_by(it => it.team, viewer.team_id) > 0
 }
 
-// The team's surveys and their ids, newest first.
+// The surveys that the team takes part in and their ids, newest first.
 pub fn surveys(db: State, viewer: Viewer) -> List<(Text, Survey)> {
   claim every (id, found) in result {
     db.surveys.row(id) == found
-      and found.team_id == viewer.team_id
+      and found.has_team(viewer.team_id)
       and is_visible_to(db, viewer.user_id, found)
   }
 
   claim every id: Text {
     if db.surveys.row(id) is some(saved)
-        and saved.team_id == viewer.team_id
+        and saved.has_team(viewer.team_id)
+        and db.standing(viewer.team_id, viewer.user_id) is some(:athlete | :coach)
         and is_visible_to(db, viewer.user_id, saved) {
       any (listed_id, _) in result { listed_id == id }
     }

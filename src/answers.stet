@@ -23,7 +23,7 @@ export mutation send(
   // It's accepted exactly when it should be, which includes that they were shown the saved plan.
   claim succeeds
     == (old db.surveys.row(id) is some(asked)
-      and old db.standing(asked.team_id, user.id) == :athlete
+      and old db.standing_in(asked, user.id) == :athlete
       and old db.is_asked(id, user.id)
       and old db.receipts.row((id, user.id)) is none
       and asked.is_open_at(old tx.now)
@@ -36,7 +36,7 @@ export mutation send(
   }
 
   var survey = access.survey_to_answer(db, user, id)
-  if access.has_answered(db, access.member(db, user, survey.team_id), id) {
+  if access.has_answered(db, access.member_of_any(db, user, survey), id) {
     fail calls.invalid("You've already answered this survey.")
   }
 

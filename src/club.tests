@@ -41,8 +41,14 @@ pub fn Club.add_athlete(self, name: Str) -> TestClient {
   athlete
 }
 
-pub fn Club.add_athletes(self, count: Int) -> List<TestClient> {
-  List.filled_by(count, number => @add_athlete("athlete{number}"))
+pub fn Club.add_athletes(self, count: Int, prefix: Str = "athlete") -> List<TestClient> {
+  List.filled_by(count, number => @add_athlete("{prefix}{number}"))
+}
+
+// For someone who already has an account.
+pub fn Club.admit(self, person: TestClient, name: Str) {
+  person.send(Server.roster.ask_to_join(@code()))
+  @coach.send(Server.roster.let_in(@id, [@id_of(name)]))
 }
 
 pub fn Club.add_coach(self, name: Str) -> TestClient {
@@ -78,8 +84,16 @@ pub fn Club.opening(self, id: Str) -> Seen<Opening> {
   Seen.of(@coach.send(Server.surveys.opening(id)))
 }
 
-pub fn Club.add_open_survey(self, plan: Plan) -> Text {
+// Returns a draft that each of `partners` has accepted.
+pub fn Club.add_joint_draft(self, plan: Plan, partners: [Club]) -> Text {
   id = @add_draft(plan)
+  for partner in partners { @invite(id, partner) }
+  for partner in partners { partner.accept(id) }
+  id
+}
+
+pub fn Club.add_open_survey(self, plan: Plan, partners: [Club] = []) -> Text {
+  id = @add_joint_draft(plan, partners)
   @coach.send(Server.surveys.open(id, @opening(id)))
   id
 }

@@ -23,7 +23,7 @@ export query earlier(user: User, db: State, id: Text) -> List<List<PastResult>> 
 
   survey = access.survey(db, user, id)
   :closed(outcome) = survey.stage else return []
-  others = access.surveys(db, access.member(db, user, survey.team_id))
+  others = access.surveys(db, access.member_of_any(db, user, survey))
   survey.plan.questions.map(question => latest_results(question, others, outcome.closed_at))
 }
 

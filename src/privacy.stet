@@ -42,8 +42,13 @@ pub data Secrets { survey_id: Text, totals: Private<Tally>?, athlete_id: Text, h
 // No query's reply depends on a survey's totals, or on who else has answered. Add a line for each
 // new query. `home.overview` is made from `access.places`, `invitations.list`, `surveys.list` and
 // `teams.details`.
-pub fn queries_keep_secrets(user: User, db: State, id: Text, team_id: Text, secrets: Secrets) -> ProofOnly<Bool>
-    fails nothing {
+pub fn queries_keep_secrets(
+  user: User,
+  db: State,
+  id: Text,
+  team_id: Text,
+  secrets: Secrets,
+) -> ProofOnly<Bool> fails nothing {
   claim result
 
   if secrets.athlete_id == user.id { return proof_only(true) }

@@ -36,7 +36,7 @@ pub fn teams_have_coaches(before: State, after: State) -> Bool {
   })
 }
 
-// A survey is only shown to its team, so deleting the team would bury its result.
+// A survey is only shown to its teams, so deleting one would bury its result.
 pub fn teams_outlast_their_surveys(before: State, after: State) -> Bool {
   after.teams.all_changes(before.teams, (team_id, _, team) => {
     team is not none or after.surveys.count_by(it => it.team, team_id) == 0
@@ -137,7 +137,11 @@ pub fn estimates_come_from_totals(before: State, after: State) -> Bool {
 
 // A team is added to a draft as invited, and only its own coach answers for it. Its acceptance
 // doesn't outlast a change to the plan, or the coming of a team that could be sent its names.
-pub fn acceptances_are_for_the_draft_as_it_stands(before: State, after: State, user_id: Str) -> Bool {
+pub fn acceptances_are_for_the_draft_as_it_stands(
+  before: State,
+  after: State,
+  user_id: Str,
+) -> Bool {
   after.surveys.all_changes(before.surveys, (_, old_survey, new_survey) => {
     survey = new_survey else return true
     was = old_survey else return survey.invitations.all((_, response) => response is :invited)
@@ -156,12 +160,26 @@ pub fn acceptances_are_for_the_draft_as_it_stands(before: State, after: State, u
   })
 }
 
+// With the rule above, a team is only ever asked the plan that its coach accepted.
+pub fn only_teams_that_accepted_take_part(before: State, after: State) -> Bool {
+  after.surveys.all_changes(before.surveys, (_, old_survey, new_survey) => {
+    survey = new_survey else return true
+    was = old_survey else return not survey.is_joint()
+    if survey.is_joint() and survey.plan != was.plan { return false }
+    if was.stage is not :draft or survey.stage is :draft { return survey.partners == was.partners }
+    survey.partners.all(team_id => was.invitations.get(team_id) == :accepted)
+      and was.invitations.all(
+        (team_id, response) => response is not :accepted or survey.partners.has(team_id)
+      )
+  })
+}
+
 // ## Who is asked
 
 pub fn opening_lists_the_athletes(before: State, after: State) -> Bool {
   after.surveys.all_changes(before.surveys, (id, _, new_survey) => {
     survey = new_survey else return not after.lists.has(id)
-    not is_opening(before, after, id) or after.lists.get(id) == before.athletes(survey.team_id)
+    not is_opening(before, after, id) or after.lists.get(id) == before.athletes(survey)
   })
 }
 
@@ -193,7 +211,7 @@ pub fn athletes_answer_once(before: State, after: State, user_id: Str, now: Mome
     survey = before.surveys.get(survey_id) else return false
     old_receipt is none
       and person_id == user_id
-      and before.standing(survey.team_id, user_id) == :athlete
+      and before.standing_in(survey, user_id) == :athlete
       and survey.is_open_at(now)
   })
 }

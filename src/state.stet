@@ -66,10 +66,24 @@ pub data Survey {
   stage: Stage = :draft,
   answer_count: HeadCount = 0,
   invitations: Map<Text, Response> = Map(),  // by team id, while it's a draft
+  partners: List<Text> = [],                 // the teams that had accepted when it opened
 }
   where invitations.size <= max_guests
     and not invitations.has(team_id)
-    and (stage is :draft or invitations.is_empty())
+    and if stage is :draft { partners.is_empty() } else { invitations.is_empty() }
+
+pub fn Survey.is_joint(self) -> Bool { not @partners.is_empty() }
+
+// The teams that take part, with the host first.
+pub fn Survey.teams(self) -> List<Text> { [copy @team_id] + @partners }
+
+pub fn Survey.has_team(self, team_id: Str) -> Bool { team_id == @team_id or @partners.has(team_id) }
+
+// What a draft becomes. Any invitation that hasn't been accepted lapses.
+pub fn Survey.opened(self, deadline: Moment?) -> Survey {
+  partners = @invitations.keys().filter(id => @invitations.get(id) == :accepted)
+  Survey { ..self, stage: :open(deadline), invitations: Map(), partners }
+}
 
 // For when a draft is no longer what its invited teams were shown.
 pub fn Survey.take_back_acceptances(edit self) {
@@ -93,13 +107,13 @@ pub data SurveyIndexes { team: store.Index<Text>, invited: store.Index<Text>, de
 
 pub SurveyIndexes is store.Indexes<Text, Survey> {
   fn add_keys(edit self, _id: Text, survey: Survey) {
-    @team.add(survey.team_id)
+    for team_id in survey.teams() { @team.add(team_id) }
     for team_id, _ in survey.invitations { @invited.add(team_id) }
     if survey.stage is :open(some(deadline)) { @deadline.add(deadline) }
   }
 }
 
-// Who a survey asks: its team's athletes when it opened, by user id, with the names they had then.
+// Who a survey asks: its teams' athletes when it opened, by user id, with the names they had then.
 pub data AskedList { names: Map<Text, Text> }
 
 // Says that someone has answered. It's empty on purpose, and doesn't even say when.
@@ -137,6 +151,19 @@ pub fn State.standing(self, team_id: Str, user_id: Str) -> Standing? {
   @memberships.get((team_id, user_id))?.standing
 }
 
+// Whoever coaches any of a survey's teams is a coach to it, even if they're an athlete on another.
+pub fn State.standing_in(self, survey: Survey, user_id: Str) -> Standing? {
+  // The rules and the code both call this, so only this claim would notice a mistake in it.
+  spec coaches = any id: Text { survey.has_team(id) and @standing(id, user_id) == :coach }
+  spec plays = any id: Text { survey.has_team(id) and @standing(id, user_id) == :athlete }
+  claim result
+    == if coaches { some(Standing.coach) } else if plays { some(Standing.athlete) } else { none }
+
+  teams = survey.teams()
+  if teams.any(id => @standing(id, user_id) == :coach) { return :coach }
+  if teams.any(id => @standing(id, user_id) == :athlete) { :athlete } else { none }
+}
+
 pub fn State.has_coach(self, team_id: Str) -> Bool {
   // This checks the index, which the rules and the code both rely on.
   claim result == any user_id: Text { @standing(team_id, user_id) == :coach }
@@ -148,16 +175,23 @@ pub fn State.athlete_count(self, team_id: Str) -> HeadCount {
   @memberships.count_by(it => it.athletes, team_id)
 }
 
-// The list that a survey would get if it opened now.
-pub fn State.athletes(self, team_id: Str) -> AskedList {
+// The list that a survey of these teams would get if it opened now.
+pub fn State.athletes(self, survey: Survey) -> AskedList {
   // The rules and the code both call this, so only this claim would notice a mistake in it.
   claim every user_id: Text {
     result.names.get(user_id)
-      == if @standing(team_id, user_id) == :athlete { some(@name_of(user_id)) } else { none }
+      == if @standing_in(survey, user_id) == :athlete { some(@name_of(user_id)) } else { none }
   }
 
-  keys = @memberships.all_with_key(it => it.athletes, team_id).keys()
-  AskedList { names: Map.of(keys, key => (copy key.1, @name_of(key.1))) }
+  teams = survey.teams()
+  keys = teams.flat_map(id => @memberships.all_with_key(it => it.athletes, id).keys())
+  coaches = Set.of(
+    teams
+      .flat_map(id => @memberships.all_with_key(it => it.coaches, id).keys())
+      .map(key => copy key.1)
+  )
+  asked = keys.filter(key => not coaches.has(key.1))
+  AskedList { names: Map.of(asked, key => (copy key.1, @name_of(key.1))) }
 }
 
 pub fn State.is_asked(self, survey_id: Str, user_id: Str) -> Bool {
@@ -259,6 +293,12 @@ pub State is saved_state.Stored {
     )
     proved require kept_consent
 
+    kept_partners = tx.keeps_rule(
+      "a survey opens to the teams that accepted it, and neither they nor it then change",
+      rules.only_teams_that_accepted_take_part(before, after),
+    )
+    proved require kept_partners
+
     kept_once = tx.keeps_rule(
       "each athlete answers once, while the survey is open",
       rules.athletes_answer_once(before, after, tx.user_id, tx.now),
@@ -314,7 +354,7 @@ pub State is saved_state.Stored {
     proved require kept_deadlines
 
     kept_lists = tx.keeps_rule(
-      "a survey's list is its team's athletes when it opens",
+      "a survey's list is its teams' athletes when it opens",
       rules.opening_lists_the_athletes(before, after),
     )
     proved require kept_lists

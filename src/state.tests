@@ -12,7 +12,7 @@ import ./surveys
 // Wes is waiting to be let in. A third survey has Bo's answer, a fourth has closed, and a fifth is
 // due to. A sixth has enough answers for an estimate. A seventh opened before Bo joined.
 // An eighth is a draft that invites Lee's Seals, Tom's Terns, who have accepted, and Pat's Pikes,
-// who have declined.
+// who have declined. A ninth is open to the Terns too, whose athlete is Tia. Bo now coaches them.
 fn sample_state() -> State {
   var sample = State {}
   sample.teams.insert("otters", Team { name: "Otters", code: "1" })
@@ -20,7 +20,7 @@ fn sample_state() -> State {
   set_standing(edit sample, "ann", :athlete)
   set_standing(edit sample, "bo", :athlete)
   set_standing(edit sample, "wes", :waiting)
-  for id in ["kim", "ann", "bo", "wes"] { sample.names.insert(id, id.upper_ascii()) }
+  for id in ["kim", "ann", "bo", "wes", "tia"] { sample.names.insert(id, id.upper_ascii()) }
   sample.surveys.insert("draft", new_survey(:draft))
   sample.surveys.insert("open", new_survey(:open(none)))
   sample.surveys.insert("answered", new_survey(:open(none)))
@@ -48,6 +48,10 @@ fn sample_state() -> State {
   respond(edit sample, "seals", :invited)
   respond(edit sample, "terns", :accepted)
   respond(edit sample, "pikes", :declined)
+  set_standing(edit sample, "tia", :athlete, team_id: "terns")
+  set_standing(edit sample, "bo", :coach, team_id: "terns")
+  sample.surveys.insert("joint", Survey { ..new_survey(:open(none)), partners: ["terns"] })
+  sample.lists.insert("joint", list_of(["ann", "bo", "tia"]))
   sample
 }
 
@@ -168,8 +172,8 @@ test "each athlete answers once, while the survey is open" {
   }
 }
 
-test "a survey's list is its team's athletes when it opens" {
-  rule = "a survey's list is its team's athletes when it opens"
+test "a survey's list is its teams' athletes when it opens" {
+  rule = "a survey's list is its teams' athletes when it opens"
   expect broken_rule("kim", db => open_draft(edit db, list_of(["bo", "ann"]))) == ""
   for wrong in [list_of(["ann"]), list_of(["ann", "bo", each("wes", "kim", "mal")])] {
     expect broken_rule("kim", db => open_draft(edit db, wrong)) == rule
@@ -335,4 +339,45 @@ test "an answer adds one or nothing to each total" {
   expect rule_against_totals([each(4, 5), each(8, 9)]) == ""
   expect rule_against_totals(each([6, 8], [4, 10], [3, 8], [1, 0]))
     == "an answer adds one or nothing to each total"
+}
+
+// Opens the draft that the Terns have accepted, without any of the mutation's checks.
+fn open_with(edit db: State, partners: List<Text>, title: Text = "Check-in") {
+  joint = Survey { ..new_survey(:open(none)), plan: plan_with(["Hurt?"], title: title), partners }
+  db.surveys.put("inviting", joint)
+  db.lists.put("inviting", db.athletes(joint))
+}
+
+test "a survey opens to the teams that accepted it, and neither they nor it then change" {
+  rule = "a survey opens to the teams that accepted it, and neither they nor it then change"
+  expect broken_rule("kim", db => open_with(edit db, ["terns"])) == ""
+  expect broken_rule("kim", db => open_with(edit db, ["terns"], title: "X")) == rule
+  expect broken_rule(
+    "kim",
+    db => open_with(edit db, each([], ["terns", "seals"], ["terns", "pikes"])),
+  ) == rule
+  expect broken_rule("kim", db => change(edit db, "joint", it => { it.plan.title = "X" })) == rule
+  expect broken_rule("kim", db => change(edit db, each("open", "joint"), it => {
+    it.partners = ["pikes"]
+  })) == rule
+
+  expect broken_rule("kim", db => db.surveys.put("joint", new_survey(each(:draft, :open(none)))))
+    == rule
+  expect broken_rule("kim", db => db.surveys.put("new", db.surveys.get("joint") else never)) == rule
+}
+
+test "the rules for a survey cover each of its teams" {
+  expect broken_rule("tia", db => force_answer(edit db, "joint", "tia")) == ""
+  expect broken_rule("bo", db => force_answer(edit db, "joint", "bo"))
+    == "each athlete answers once, while the survey is open"
+  expect broken_rule("tom", db => counting.publish(edit db, "joint", Moment.epoch()))
+    == "only a team's coaches run its surveys"
+  expect broken_rule("tom", db => db.teams.remove("terns"))
+    == "a team that has surveys isn't deleted"
+  for wrong in [list_of(["ann"]), list_of(["ann", "bo", "tia"])] {
+    expect broken_rule("kim", db => {
+      open_with(edit db, ["terns"])
+      db.lists.put("inviting", wrong)
+    }) == "a survey's list is its teams' athletes when it opens"
+  }
 }

@@ -1,4 +1,4 @@
-// Writing a survey, and opening it to a team's athletes.
+// Writing a survey, and opening it to its teams' athletes.
 import calls { Edit, Seen }
 import server/backend { Tx, User }
 import ../share/estimate { HeadCount }
@@ -7,16 +7,18 @@ import ./access { Guest, Viewer }
 import ./closing
 import ./state { Stage, State, Survey }
 
-// A survey as one member of its team sees it.
+// A survey as a member of one of its teams sees it.
 pub data ShownSurvey {
   key id: Text,
-  team_id: Text,
+  team_id: Text,  // the reader's own, which needn't be the host
   team_name: Text,
+  teams: List<Text>,  // the names of all that take part, with the host's first
   plan: Plan,
   stage: Stage,
   answer_count: HeadCount,
   asked_count: HeadCount,
-  is_coach: Bool,
+  is_coach: Bool,  // of any of its teams
+  may_run: Bool,
   is_asked: Bool,
   has_answered: Bool,
   why_locked: Text?,    // This is none while a coach may edit it.
@@ -28,8 +30,8 @@ pub data ShownSurvey {
 pub spec fn is_rightly_shown(db: State, user_id: Str, survey: ShownSurvey) -> Bool {
   db.surveys.row(survey.id) is some(saved)
     and access.is_visible_to(db, user_id, saved)
-    and survey.team_id == saved.team_id
-    and db.teams.row(saved.team_id)?.name == survey.team_name
+    and saved.has_team(survey.team_id)
+    and db.teams.row(survey.team_id)?.name == survey.team_name
     and survey.plan == saved.plan
     and survey.stage == saved.stage
     and survey.answer_count == saved.answer_count
@@ -39,15 +41,19 @@ pub spec fn is_rightly_shown(db: State, user_id: Str, survey: ShownSurvey) -> Bo
 }
 
 fn shown(db: State, viewer: Viewer, team_name: Str, id: Str, survey: Survey) -> ShownSurvey {
+  proved require survey.has_team(viewer.team_id)
+
   ShownSurvey {
     id,
-    team_id: survey.team_id,
+    team_id: viewer.team_id,
     team_name,
+    teams: access.team_names(db, viewer, survey),
     plan: survey.plan,
     stage: survey.stage,
     answer_count: survey.answer_count,
     asked_count: access.asked_count(db, viewer, id),
-    is_coach: viewer.is_coach,
+    is_coach: access.coaches_any(db, viewer, survey),
+    may_run: access.may_run(db, viewer, survey),
     is_asked: access.is_asked(db, viewer, id),
     has_answered: access.has_answered(db, viewer, id),
     why_locked: why_locked(survey),
@@ -57,6 +63,7 @@ fn shown(db: State, viewer: Viewer, team_name: Str, id: Str, survey: Survey) -> 
 
 fn why_locked(survey: Survey) -> Text? {
   if survey.stage is :closed(_) { return "This survey has closed, so it can't be changed." }
+  if survey.is_joint() { return "A joint survey can't be changed once it's open." }
   if survey.answer_count == 0 { return none }
   "Someone has answered, so the questions and the odds are locked."
 }
@@ -73,7 +80,7 @@ export query list(user: User, db: State, team_id: Text) -> List<ShownSurvey> {
   claim if succeeds {
     every id: Text {
       if db.surveys.row(id) is some(saved)
-          and saved.team_id == team_id
+          and saved.has_team(team_id)
           and access.is_visible_to(db, user.id, saved) {
         result.any(survey => survey.id == id)
       }
@@ -86,14 +93,14 @@ export query list(user: User, db: State, team_id: Text) -> List<ShownSurvey> {
 }
 
 export query one(user: User, db: State, id: Text) -> ShownSurvey {
-  claim succeeds
-    == (db.surveys.row(id) is some(saved)
-      and access.is_visible_to(db, user.id, saved)
-      and db.teams.row(saved.team_id) is not none)
+  spec may_see = db.surveys.row(id) is some(saved) and access.is_visible_to(db, user.id, saved)
+  spec has_teams = db.surveys.row(id) is some(saved)
+    and every team_id in saved.teams() { db.teams.row(team_id) is not none }
+  claim if succeeds { may_see } else { not (may_see and has_teams) }
   claim if succeeds { result.id == id and is_rightly_shown(db, user.id, result) }
 
   survey = access.survey(db, user, id)
-  viewer = access.member(db, user, survey.team_id)
+  viewer = access.member_of_any(db, user, survey)
   shown(db, viewer, access.team(db, viewer).name, id, survey)
 }
 
@@ -142,21 +149,21 @@ export query opening(user: User, db: State, id: Text) -> Opening {
     db.surveys.row(id) is some(saved)
       and db.standing(saved.team_id, user.id) == :coach
       and result.plan == saved.plan
-      and result.athlete_count == db.athlete_count(saved.team_id)
+      and result.athlete_count == db.athletes(saved.opened(none)).names.size
   }
 
-  survey = access.survey(db, user, id)
+  survey = access.survey_to_run(db, user, id)
   coach = access.coach(db, user, survey.team_id)
   Opening {
     plan: survey.plan,
     guests: access.guests(db, coach, survey),
-    athlete_count: access.athlete_count(db, coach),
+    athlete_count: access.athletes(db, user, id).names.size,
     waiting_count: access.waiting_count(db, coach),
   }
 }
 
-// With `seen`, a coach can't open questions that another has just rewritten, or miss a warning
-// because someone has just left or asked to join.
+// With `seen`, a coach can't open questions that another has just rewritten, open them to a team
+// that they weren't shown, or miss a warning because someone has just left or asked to join.
 export mutation open(
   user: User,
   edit db: State,
@@ -168,8 +175,8 @@ export mutation open(
   survey = access.draft_to_run(db, user, id)
   seen.check_unchanged(opening(user, db, id))
   closing.check_deadline(deadline, tx.now)
-  db.lists.insert(id, access.athletes(db, access.coach(db, user, survey.team_id)))
-  db.surveys.put(id, Survey { ..survey, stage: :open(deadline), invitations: Map() })
+  db.lists.insert(id, access.athletes(db, user, id))
+  db.surveys.put(id, survey.opened(deadline))
 }
 
 export mutation delete(user: User, edit db: State, id: Text, seen: Seen<Plan>) {

@@ -65,7 +65,8 @@ view EditSurvey(id: Text) at "/surveys/{id}/edit" in Shell {
     key={id}
     on.submit={
       is_changed = @draft.value() != @survey.plan
-      if not is_changed or await may_take_back(@survey.guests, "Change this draft?", accept: "Save anyway") {
+      if not is_changed
+          or await may_take_back(@survey.guests, "Change this draft?", accept: "Save anyway") {
         await Server.surveys.update(id, form)
         router.push("/surveys/{id}")
       }

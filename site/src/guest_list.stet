@@ -9,7 +9,10 @@ import ./layout { Field }
 
 pub view GuestList(id: Text, guests: List<Guest>) {
   fn invite(code: Text) -> Bool {
-    if not await may_take_back(guests, "Invite another team?", accept: "Invite anyway") { return false }
+    if not await may_take_back(guests, "Invite another team?", accept: "Invite anyway") {
+      return false
+    }
+
     await Server.invitations.send(id, code)
     true
   }
@@ -38,7 +41,9 @@ pub view GuestList(id: Text, guests: List<Guest>) {
 // This shows before anyone has accepted too, since an acceptance may be on its way.
 pub view TakeBackWarning(guests: List<Guest>, change: Str) {
   if guests.any(guest => guest.response is not :declined) {
-    <p class="alert take-back">"{change} takes back every acceptance, so each team has to accept again."</p>
+    <p class="alert take-back">
+      "{change} takes back every acceptance, so each team has to accept again."
+    </p>
   }
 }
 
@@ -46,7 +51,11 @@ pub view TakeBackWarning(guests: List<Guest>, change: Str) {
 pub fn may_take_back(guests: List<Guest>, question: Str, accept: Str) -> Bool {
   names = names_of(guests, :accepted)
   if names.is_empty() { return true }
-  await dialog.confirm(question, detail: "{locale.list(names)} will have to accept again.", accept: accept)
+  await dialog.confirm(
+    question,
+    detail: "{locale.list(names)} will have to accept again.",
+    accept: accept,
+  )
 }
 
 pub fn names_of(guests: [Guest], response: Response) -> List<Text> {

@@ -30,7 +30,12 @@ view Terms(invitation: Invitation) {
 
   fn decline() {
     detail = "Your team won't see this survey again, unless it's invited afresh."
-    if await dialog.confirm("Decline this survey?", detail: detail, accept: "Decline it", is_destructive: true) {
+    if await dialog.confirm(
+      "Decline this survey?",
+      detail: detail,
+      accept: "Decline it",
+      is_destructive: true,
+    ) {
       await Server.invitations.decline(invitation.team.id, invitation.survey_id)
       router.replace("/teams/{invitation.team.id}")
     }
@@ -45,7 +50,11 @@ view Terms(invitation: Invitation) {
       </p>
     </hgroup>
     <p class="others">
-      if @others.is_empty() { "No other team is invited." } else { "Also invited: {locale.list(@others)}." }
+      if @others.is_empty() {
+        "No other team is invited."
+      } else {
+        "Also invited: {locale.list(@others)}."
+      }
     </p>
     <p class="alert warning">"Your athletes' names will be shown to every team that takes part."</p>
     <p class="muted">
@@ -56,7 +65,11 @@ view Terms(invitation: Invitation) {
       if not invitation.has_accepted {
         <button
           class="primary"
-          on.click={await Server.invitations.accept(invitation.team.id, invitation.survey_id, @decision.seen)}
+          on.click={
+            await Server.invitations.accept(
+              invitation.team.id, invitation.survey_id, @decision.seen,
+            )
+          }
         >
           "Accept"
         </button>
