@@ -19,7 +19,7 @@ limits src/main.stet
   only src/access, src/counting, src/rules, src/state may use server/store except store.Table.insert, store.Table.put, store.Table.remove
   only src/access, src/rules, src/state may use src/state.State.standing, src/state.State.athlete_count
   only src/access, src/rules, src/state may use src/state.State.athletes, src/state.State.is_asked
-  only src/access, src/rules, src/state may use src/state.State.standing_in
+  only src/access, src/rules, src/state may use src/state.State.standing_in, src/state.State.team_name
   only src/state may use src/rules.stet
 
   // So that the rules in src/state are proved for every change.

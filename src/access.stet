@@ -199,7 +199,7 @@ pub fn may_run(db: State, viewer: Viewer, found: Survey) -> Bool {
 pub fn team_names(db: State, viewer: Viewer, found: Survey) -> List<Text> {
   proved require found.has_team(viewer.team_id)
 
-  found.teams().map(id => named(db, id).name)
+  found.teams().map(id => db.team_name(id))
 }
 
 pub fn survey_to_run(db: State, user: User, id: Str) -> Survey {
@@ -245,11 +245,16 @@ pub fn asked_count(db: State, viewer: Viewer, survey_id: Str) -> HeadCount {
   db.lists.read(survey_id, list => list.names.size) else athlete_count(db, viewer)
 }
 
+// Someone on a survey's list. `teams` is empty unless it's a joint survey.
+pub data Listed { name: Text, teams: List<Text> = [] }
+
 // They're sorted, so that their order doesn't tell whose account is the oldest.
-pub fn asked_names(db: State, user: User, id: Str) -> List<Text> {
+pub fn asked_names(db: State, user: User, id: Str) -> List<Listed> {
   if survey(db, user, id).stage is not :open(_) { return [] }
   list = db.lists.get(id) else panic("a survey gets its list as it opens")
-  list.names.values().sorted()
+  list.names
+    .map((user_id, name) => Listed { name, teams: list.teams_of(user_id) })
+    .sorted_by(person => (copy person.name, copy person.teams))
 }
 
 // This counts joint surveys, and the team's own drafts, so it's only for coaches.
@@ -286,9 +291,7 @@ pub fn surveys(db: State, viewer: Viewer) -> List<(Text, Survey)> {
 // All that a team sees of another. Two teams can have the same name.
 pub data NamedTeam { key id: Text, name: Text }
 
-fn named(db: State, id: Str) -> NamedTeam {
-  NamedTeam { id, name: db.teams.get(id)?.name else panic("a survey only names teams that exist") }
-}
+fn named(db: State, id: Str) -> NamedTeam { NamedTeam { id, name: db.team_name(id) } }
 
 pub data Guest { team: NamedTeam, response: Response }
 

@@ -196,8 +196,7 @@ test "whoever comes and goes, a survey takes one answer from each of its first a
         shown = club.survey(survey.id)
         expect shown.answer_count == survey.answered.size
         expect shown.asked_count == survey.listed.size
-        expect club.coach.send(Server.surveys.asked_names(survey.id))
-          == survey.listed.map(person => Text(person.name))
+        expect club.listed(survey.id) == survey.listed.map(person => Text(person.name))
       }
     }
   })

@@ -101,6 +101,12 @@ pub fn Club.add_open_survey(self, plan: Plan, partners: [Club] = []) -> Text {
 // The survey as the coach sees it.
 pub fn Club.survey(self, id: Str) -> ShownSurvey { @coach.send(Server.surveys.one(id)) }
 
+// An open survey's list, as in "ann" or, on a joint one, "ann Otters Seals".
+pub fn Club.listed(self, id: Str) -> List<Text> {
+  @coach.send(Server.surveys.asked_names(id))
+    .map(person => ([copy person.name] + person.teams).join(" "))
+}
+
 pub fn answer(id: Str, plan: Plan, yeses: [Bool]) -> ExportCall<()> {
   Server.answers.send(id, Seen.of(plan), yeses.map(is_yes => if is_yes { 1 } else { 0 }))
 }

@@ -1,8 +1,8 @@
 // Scenes in which several teams answer one survey. Kim coaches the Otters, and Lee the Seals.
 import calls { Edit, Seen }
-import test_tabs
+import test_tabs { css }
 import server/scenarios
-import ./club { answer, answer_together, new_club, plan_with }
+import ./club { answer, answer_together, click_through, new_club, plan_with }
 import ./main { play }
 import ./closing
 import ./invitations
@@ -22,7 +22,7 @@ test "to answer, someone has to be on the list, an athlete of one of its teams, 
     id = otters.add_open_survey(asked, partners: [copy seals])
     yes = answer(id, asked, [true])
     expect wes.send(Server.surveys.one(id)) fails e and e.kind is :not_found
-    expect otters.coach.send(Server.surveys.asked_names(id)) == ["bea", "cy"]
+    expect otters.listed(id) == ["bea Otters", "cy Otters"]
     expect seals.coach.send(yes) fails e and e.kind is :forbidden
 
     bea.send(Server.roster.leave(otters.id))
@@ -77,7 +77,7 @@ test "only the host's coaches run a joint survey, and nobody edits it or takes a
       and e.message == "A joint survey can't be changed once it's open."
     expect seals.survey(id).teams == ["Otters", "Seals"]
 
-    expect kim.send(Server.surveys.asked_names(id)) == ["sue"]
+    expect otters.listed(id) == ["sue Seals"]
     expect kim.send(Server.roster.list(seals.id)) fails e and e.kind is :not_found
     expect kim.send(Server.teams.details(seals.id)) fails e and e.kind is :not_found
     expect kim.send(Server.surveys.list(seals.id)) fails e and e.kind is :not_found
@@ -101,5 +101,31 @@ test "a team isn't deleted while a survey that it took part in exists" {
     if has_answer { return }
     otters.coach.send(Server.surveys.delete(id, Seen.of(asked)))
     seals.coach.send(Server.teams.delete(seals.id))
+  })
+}
+
+test "a joint list gives each name once, with its teams as they were at opening, and a warning" {
+  play(() => {
+    (otters, seals, asked) = (new_club(), new_club("Seals", "lee"), plan_with(["Hurt?"]))
+    (_, ann, bea) = (otters.add_athlete("zoe"), otters.add_athlete("ann"), seals.add_athlete("bea"))
+    seals.admit(ann, "ann")
+    id = otters.add_open_survey(asked, partners: [copy seals])
+    ann.send(Server.roster.leave(seals.id))
+    otters.admit(bea, "bea")
+    _ = seals.coach.send(Server.teams.rename(seals.id, Edit.of("Seals", "Sea Lions")))
+
+    for reader in [otters.coach, seals.coach, ann, bea] {
+      tab = reader.open_tab("/surveys/{id}")
+      expect tab.texts(css(".names li")) == ["ann Otters and Seals", "bea Seals", "zoe Otters"]
+      expect tab.has_text(css(".who-is-asked .alert"), "count only on the people")
+      expect not tab.received_text().contains("@example.com")
+    }
+
+    expect bea.open_tab("/surveys/{id}").texts(css(".who-is-asked .alert")) == [
+      "Someone who knew all the other answers could work out yours. "
+        + "Any of these names could be made up, so count only on the people you know.",
+    ]
+    otters.coach.send(Server.closing.close(id))
+    expect seals.listed(id).is_empty()
   })
 }

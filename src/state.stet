@@ -114,7 +114,19 @@ pub SurveyIndexes is store.Indexes<Text, Survey> {
 }
 
 // Who a survey asks: its teams' athletes when it opened, by user id, with the names they had then.
-pub data AskedList { names: Map<Text, Text> }
+// Only a joint survey has `squads`.
+pub data AskedList { names: Map<Text, Text>, squads: List<Squad> = [] }
+
+// One of a joint survey's teams, as it was when that opened.
+pub data Squad { name: Text, athlete_ids: Set<Text> }
+
+pub fn AskedList.teams_of(self, user_id: Str) -> List<Text> {
+  @squads.filter_map(squad => if squad.athlete_ids.has(user_id) {
+    some(copy squad.name)
+  } else {
+    none
+  })
+}
 
 // Says that someone has answered. It's empty on purpose, and doesn't even say when.
 pub data Receipt {}
@@ -143,6 +155,10 @@ pub type State {
 pub State is store.Tables
 
 pub fn State.name_of(self, user_id: Str) -> Text { @names.get(user_id) else "" }
+
+pub fn State.team_name(self, team_id: Str) -> Text {
+  @teams.get(team_id)?.name else panic("a survey only names teams that exist")
+}
 
 pub fn State.standing(self, team_id: Str, user_id: Str) -> Standing? {
   // The rules and the code both call this, so only this claim would notice a mistake in it.
@@ -191,7 +207,15 @@ pub fn State.athletes(self, survey: Survey) -> AskedList {
       .map(key => copy key.1)
   )
   asked = keys.filter(key => not coaches.has(key.1))
-  AskedList { names: Map.of(asked, key => (copy key.1, @name_of(key.1))) }
+  AskedList {
+    names: Map.of(asked, key => (copy key.1, @name_of(key.1))),
+    squads: if survey.is_joint() { teams.map(id => @squad(id)) } else { [] },
+  }
+}
+
+fn State.squad(self, team_id: Str) -> Squad {
+  keys = @memberships.all_with_key(it => it.athletes, team_id).keys()
+  Squad { name: @team_name(team_id), athlete_ids: Set.of(keys.map(key => copy key.1)) }
 }
 
 pub fn State.is_asked(self, survey_id: Str, user_id: Str) -> Bool {

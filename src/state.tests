@@ -4,6 +4,7 @@
 import server/backend
 import ../share/die { Die, Odds }
 import ../share/estimate { estimate }
+import ./access { Listed }
 import ./club { plan_with }
 import ./counting
 import ./surveys
@@ -206,7 +207,8 @@ test "a survey's list never changes, and only goes when the survey does" {
 test "a list keeps the names that its athletes had when it opened" {
   var db = sample_state()
   db.names.put("bo", "Al")
-  expect surveys.asked_names(backend.fake_user("ann"), db, "open") == ["ANN", "BO"]
+  expect surveys.asked_names(backend.fake_user("ann"), db, "open")
+    == [Listed { name: "ANN" }, Listed { name: "BO" }]
 }
 
 test "only those on a survey's list answer it" {

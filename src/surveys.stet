@@ -3,7 +3,7 @@ import calls { Edit, Seen }
 import server/backend { Tx, User }
 import ../share/estimate { HeadCount }
 import ../share/plan { Plan }
-import ./access { Guest, Viewer }
+import ./access { Guest, Listed, Viewer }
 import ./closing
 import ./state { Stage, State, Survey }
 
@@ -13,6 +13,7 @@ pub data ShownSurvey {
   team_id: Text,  // the reader's own, which needn't be the host
   team_name: Text,
   teams: List<Text>,  // the names of all that take part, with the host's first
+  is_joint: Bool,
   plan: Plan,
   stage: Stage,
   answer_count: HeadCount,
@@ -48,6 +49,7 @@ fn shown(db: State, viewer: Viewer, team_name: Str, id: Str, survey: Survey) -> 
     team_id: viewer.team_id,
     team_name,
     teams: access.team_names(db, viewer, survey),
+    is_joint: survey.is_joint(),
     plan: survey.plan,
     stage: survey.stage,
     answer_count: survey.answer_count,
@@ -104,12 +106,16 @@ export query one(user: User, db: State, id: Text) -> ShownSurvey {
   shown(db, viewer, access.team(db, viewer).name, id, survey)
 }
 
-// The names on an open survey's list, as they were when it opened. Any other survey gives none.
-export query asked_names(user: User, db: State, id: Text) -> List<Text> {
+// The people on an open survey's list, as they were when it opened. Any other survey gives none.
+export query asked_names(user: User, db: State, id: Text) -> List<Listed> {
   claim succeeds == (db.surveys.row(id) is some(saved) and access.is_visible_to(db, user.id, saved))
   claim if succeeds {
     if db.surveys.row(id)?.stage is some(:open(_)) {
-      db.lists.row(id) is some(asked) and is_permutation(result, asked.names.values())
+      db.lists.row(id) is some(asked)
+        and is_permutation(result, asked.names.map((user_id, name) => Listed {
+          name,
+          teams: asked.teams_of(user_id),
+        }))
     } else {
       result.is_empty()
     }

@@ -4,6 +4,7 @@ import calls { Seen }
 import icons { Icon }
 import ../../share/estimate { smallest_group }
 import ../../share/plan { Plan }
+import ../../src/access { Listed }
 import ../../src/answers { Answer }
 import ../../src/surveys { ShownSurvey }
 import ./asked_list { WhoIsAsked }
@@ -11,7 +12,7 @@ import ./die_views { DieLegend }
 import ./layout { Notice }
 import ./survey_row { turnout }
 
-pub view AnswerFlow(survey: ShownSurvey, names: List<Text>) {
+pub view AnswerFlow(survey: ShownSurvey, names: List<Listed>) {
   claim never uses Storage
   claim never uses Log
 
@@ -26,7 +27,7 @@ pub view AnswerFlow(survey: ShownSurvey, names: List<Text>) {
       </p>
       <p>"Answered so far by {turnout(survey)}."</p>
     </Notice>
-    <div class="card"><WhoIsAsked names={names}/></div>
+    <div class="card"><WhoIsAsked names={names} is_joint={survey.is_joint}/></div>
   } else if not survey.is_asked {
     <Notice icon={icons.hourglass} title="This survey opened before you joined">
       <p>
@@ -34,9 +35,14 @@ pub view AnswerFlow(survey: ShownSurvey, names: List<Text>) {
         "The result will be here once the survey closes."
       </p>
     </Notice>
-    <div class="card"><WhoIsAsked names={names}/></div>
+    <div class="card"><WhoIsAsked names={names} is_joint={survey.is_joint}/></div>
   } else if @begun is none {
-    <Introduction plan={survey.plan} names={names} on.start={@begun = survey.plan}/>
+    <Introduction
+      plan={survey.plan}
+      is_joint={survey.is_joint}
+      names={names}
+      on.start={@begun = survey.plan}
+    />
   } else if @begun != survey.plan {
     <Notice icon={icons.refresh_cw} title="Your coach has just changed this survey">
       <p>"Nothing was sent. Read the new instructions, and roll afresh for each question."</p>
@@ -47,7 +53,7 @@ pub view AnswerFlow(survey: ShownSurvey, names: List<Text>) {
   }
 }
 
-view Introduction(plan: Plan, names: List<Text>, on.start) {
+view Introduction(plan: Plan, is_joint: Bool, names: List<Listed>, on.start) {
   <div class="card stack">
     if not plan.note.is_blank() { <blockquote class="note">{plan.note}</blockquote> }
     <hgroup>
@@ -69,7 +75,7 @@ view Introduction(plan: Plan, names: List<Text>, on.start) {
         "Only the team's rate is shown, and only if at least {smallest_group} of you answer."
       </li>
     </ul>
-    <WhoIsAsked names={names} may_answer/>
+    <WhoIsAsked names={names} is_joint={is_joint} may_answer/>
     <div class="row">
       <button class="primary" on.click={on.start()}>"I have a die"</button>
       <span class="muted">{plan.questions.size.with_noun("question", "questions")}</span>

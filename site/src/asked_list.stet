@@ -1,35 +1,46 @@
 // Whom an open survey's athletes are hidden among, and how far that hides them.
 import locale
+import ../../src/access { Listed }
 
-// It's given only the names, so it can't mark who has answered.
-pub view WhoIsAsked(names: List<Text>, may_answer: Bool = false) {
+// It's given only the names and their teams, so it can't mark who has answered.
+pub view WhoIsAsked(names: List<Listed>, is_joint: Bool, may_answer: Bool = false) {
   <div class="stack who-is-asked">
     <hgroup>
       <h2>"Who is asked"</h2>
-      <p>
-        if names.is_empty() {
-          "The team had no athletes when the survey opened, and nobody can be added."
-        } else {
-          "These were the team's athletes when the survey opened. Nobody else can answer it."
-        }
-      </p>
+      <p>{explanation(is_joint, names.is_empty())}</p>
     </hgroup>
     <ul class="names">
-      for i, name in alphabetical(names) key i { <li>{name}</li> }
+      for i, person in alphabetical(names) key i {
+        <li>
+          {person.name}
+          if is_joint {
+            " " <small class="muted">{locale.list(person.teams)}</small>
+          }
+        </li>
+      }
     </ul>
     <p class="alert warning">
-      "Someone who knew all the other answers could work out "
-      if may_answer {
-        "yours. So answer only if these are really your teammates."
-      } else {
-        "an athlete's. So athletes should answer only if these are really their teammates."
-      }
+      "Someone who knew all the other answers could work out {advice(is_joint, may_answer)}"
     </p>
   </div>
 }
 
-fn alphabetical(take names: List<Text>) -> List<Text> {
+table explanation(is_joint: Bool, is_empty: Bool) -> Str {
+  false | true  => "The team had no athletes when the survey opened, and nobody can be added."
+  false | false => "These were the team's athletes when the survey opened. Nobody else can answer it."
+  true  | true  => "The teams had no athletes to ask when the survey opened, and nobody can be added."
+  true  | false => "These were the teams' athletes when the survey opened, leaving out any of their coaches. Nobody else can answer it."
+}
+
+table advice(is_joint: Bool, may_answer: Bool) -> Str {
+  false | true  => "yours. So answer only if these are really your teammates."
+  false | false => "an athlete's. So athletes should answer only if these are really their teammates."
+  true  | true  => "yours. Any of these names could be made up, so count only on the people you know."
+  true  | false => "an athlete's. Any of these names could be made up, so athletes should count only on the people they know."
+}
+
+fn alphabetical(take names: List<Listed>) -> List<Listed> {
   var sorted = names
-  locale.sort_by(edit sorted, name => name)
+  locale.sort_by(edit sorted, person => person.name)
   sorted
 }

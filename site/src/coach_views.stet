@@ -6,6 +6,7 @@ import router
 import widgets/dialog
 import ../../share/estimate { smallest_group }
 import ../../share/plan { Plan }
+import ../../src/access { Listed }
 import ../../src/closing
 import ../../src/surveys { Opening, ShownSurvey }
 import ./asked_list { WhoIsAsked }
@@ -102,7 +103,7 @@ fn warnings_about(opening: Opening) -> List<Text> {
   warnings
 }
 
-pub view OpenView(survey: ShownSurvey, names: List<Text>, deadline: Moment?) {
+pub view OpenView(survey: ShownSurvey, names: List<Listed>, deadline: Moment?) {
   <div class="card stack turnout">
     <hgroup>
       <h2>"Answered by {turnout(survey)}"</h2>
@@ -115,7 +116,7 @@ pub view OpenView(survey: ShownSurvey, names: List<Text>, deadline: Moment?) {
       <CloseButton survey={survey}/>
     </div>
   </div>
-  <div class="card"><WhoIsAsked names={names}/></div>
+  <div class="card"><WhoIsAsked names={names} is_joint={survey.is_joint}/></div>
   <PlanPreview plan={survey.plan} why_locked={survey.why_locked}/>
 }
 
