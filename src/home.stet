@@ -41,7 +41,12 @@ export query overview(user: User, db: State) -> Overview {
     }
   }
 
-  found
+  Overview { ..found, open: once_each(found.open), latest_results: once_each(found.latest_results) }
+}
+
+// Someone who is on two of a joint survey's teams has it from each.
+fn once_each(listed: [ShownSurvey]) -> List<ShownSurvey> {
+  Map.of(listed, survey => (copy survey.id, copy survey)).values()
 }
 
 fn published_at(survey: ShownSurvey) -> Moment? {

@@ -1,6 +1,7 @@
 // Scenes in which several teams answer one survey. Kim coaches the Otters, and Lee the Seals.
 import calls { Edit, Seen }
-import test_tabs { css }
+import tasks
+import test_tabs { css, wait }
 import server/scenarios
 import ./club { answer, answer_together, click_through, new_club, plan_with }
 import ./main { play }
@@ -127,5 +128,112 @@ test "a joint list gives each name once, with its teams as they were at opening,
     ]
     otters.coach.send(Server.closing.close(id))
     expect seals.listed(id).is_empty()
+  })
+}
+
+test "two teams get one turnout and one result, and an athlete on both is asked once" {
+  play(() => {
+    (otters, seals, asked) = (new_club(), new_club("Seals", "lee"), plan_with(["Hurt?"]))
+    (ann, others) =
+      (otters.add_athlete("ann"), otters.add_athletes(8) + seals.add_athletes(7, prefix: "seal"))
+    seals.admit(ann, "ann")
+    id = otters.add_joint_draft(asked, [copy seals])
+    kim = otters.coach.open_tab("/surveys/{id}")
+    expect kim.is_visible("16 athletes will be asked. Nobody can be added later.")
+    expect kim.has_text(css(".partners"), "It opens to your team and Seals.")
+    kim.click("Open to athletes")
+    expect kim.count(css(".names li")) == 16 and not kim.is_visible("Edit")
+
+    tab = ann.open_tab("/")
+    expect tab.texts(css(".survey-row .badge")) == ["Needs your answer"]
+    expect tab.texts(css(".facts span"))[0] == "Otters and Seals"
+    click_through(tab, ["Check-in", "I have a die", "Yes", "Send my answers"])
+    expect ann.send(answer(id, asked, [true])) fails e
+      and e.message == "You've already answered this survey."
+    answer_together(others[..13], id, asked, [5])
+
+    lee = seals.coach.open_tab("/surveys/{id}")
+    expect lee.is_visible("Answered by 14 of the 16 who were asked")
+    expect lee.texts(css("main button")) == ["Copy link"]
+    wait(2s)
+    click_through(kim, ["Close survey", "Close and publish"])
+
+    for (reader, club) in [
+      (otters.coach, otters),
+      (others[0], otters),
+      (seals.coach, seals),
+      (others[14], seals),
+      (ann, seals),
+    ] {
+      page = reader.open_tab("/")
+      expect page.texts(css(".survey-row .badge")) == ["Results"]
+      page.visit("/teams/{club.id}")
+      page.click("Check-in")
+      expect page.is_visible("A joint survey of Otters and Seals, hosted by Otters.")
+      expect page.texts(css(".rate strong")) == ["39%"]
+      expect page.texts(css(".range strong")) == ["Likely 7% to 72%"]
+      expect page.has_text(css(".turnout"), "Answered by 14 of the 16 who were asked.")
+    }
+
+    expect lee.texts(css("main button")) == ["Print"]
+    lee.click("Seals")
+    expect lee.address() == "/teams/{seals.id}"
+  })
+}
+
+test "the host hears of its own waiting people only, and of any change in who takes part" {
+  play(() => {
+    (otters, seals) = (new_club(), new_club("Seals", "lee"))
+    _ = (
+      otters.add_athletes(12),
+      otters.add_newcomer("wes"),
+      seals.add_newcomer("wim"),
+      seals.add_newcomer("wu"),
+    )
+    id = otters.add_joint_draft(plan_with(["Hurt?"]), [copy seals])
+    expect otters.coach.open_tab("/surveys/{id}").texts(css(".alert.warning")) == [
+      "1 person who is waiting to join your team won't be asked as part of it, unless you let them in first.",
+    ]
+
+    // The Seals have no athletes, so the number that will be asked stays the same.
+    told = otters.opening(id)
+    seals.decline(id)
+    expect otters.coach.send(Server.surveys.open(id, told)) fails e
+      and e.code == "changed_elsewhere"
+  })
+}
+
+test "a team that declines as a survey opens either stops it opening, or is too late" {
+  play(() => {
+    simulate(only: [], () => {
+      (otters, seals, asked) = (new_club(), new_club("Seals", "lee"), plan_with(["Hurt?"]))
+      (_, id) = (seals.add_athlete("sue"), otters.add_joint_draft(asked, [copy seals]))
+      (opening, declining) =
+        (Server.surveys.open(id, otters.opening(id)), Server.invitations.decline(seals.id, id))
+      replies = tasks.map_index(2, i => {
+        if i == 0 { otters.coach.post_call(opening) } else { seals.coach.post_call(declining) }
+      })
+
+      has_opened = replies[0].status() == 200
+      expect has_opened != (replies[1].status() == 200)
+      expect otters.listed(id) == if has_opened { ["sue Seals"] } else { [] }
+    })
+  })
+}
+
+test "an acceptance that's sent as the draft is reworded never stands" {
+  play(() => {
+    simulate(only: [], () => {
+      (otters, seals, asked) = (new_club(), new_club("Seals", "lee"), plan_with(["Hurt?"]))
+      id = otters.add_draft(asked)
+      otters.invite(id, seals)
+      rewording = Server.surveys.update(id, Edit.of(asked, plan_with(["Tired?"])))
+      accepting = Server.invitations.accept(seals.id, id, seals.offer(id))
+      replies = tasks.map_index(2, i => {
+        if i == 0 { otters.coach.post_call(rewording) } else { seals.coach.post_call(accepting) }
+      })
+
+      expect replies[0].status() == 200 and otters.guests(id) == ["Seals invited"]
+    })
   })
 }

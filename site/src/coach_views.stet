@@ -36,12 +36,14 @@ pub view CoachButtons(survey: ShownSurvey) {
   }
 
   <div class="row coach-buttons">
-    if survey.answer_count == 0 {
+    if survey.may_run and survey.answer_count == 0 {
       <button class="ghost" on.click={await delete()}><Icon name={icons.trash_2}/>"Delete"</button>
     }
     if survey.stage is :closed(_) {
       <button class="ghost" on.click={Window.print()}><Icon name={icons.printer}/>"Print"</button>
-      <button on.click={await ask_again()}><Icon name={icons.repeat}/>"Ask again"</button>
+      if survey.may_run {
+        <button on.click={await ask_again()}><Icon name={icons.repeat}/>"Ask again"</button>
+      }
     }
     if survey.why_locked is none {
       <a class="button" href="/surveys/{survey.id}/edit"><Icon name={icons.pencil}/>"Edit"</a>
@@ -55,7 +57,14 @@ pub view DraftView(survey: ShownSurvey) {
   <div class="card stack">
     <hgroup>
       <h2>"Ready to ask?"</h2>
-      <p>"Only coaches see a draft. Once it's open, you can edit it until the first answer."</p>
+      <p>
+        "Only coaches see a draft. Once it's open, "
+        if names_of(survey.guests, :accepted).is_empty() {
+          "you can edit it until the first answer."
+        } else {
+          "a joint survey can't be edited, and its teams can't change."
+        }
+      </p>
     </hgroup>
     if @opening is some(opening) { <OpeningForm id={survey.id} opening={opening}/> }
   </div>
@@ -66,6 +75,7 @@ pub view DraftView(survey: ShownSurvey) {
 view OpeningForm(id: Text, opening: Opening) {
   live decision = calls.deciding_on(opening)
   live asked = opening.athlete_count.with_noun("athlete", "athletes")
+  live partners = names_of(opening.guests, :accepted)
   live warnings = warnings_about(opening)
 
   fn open(deadline: Moment?) {
@@ -79,6 +89,12 @@ view OpeningForm(id: Text, opening: Opening) {
   }
 
   <p><strong>"{@asked} will be asked."</strong>" Nobody can be added later."</p>
+  if not @partners.is_empty() {
+    <p class="partners">
+      "It opens to {locale.list(["your team"] + @partners)}. "
+      "Your athletes' names will be shown to every team that takes part."
+    </p>
+  }
   for warning in @warnings { <p class="alert warning">{warning}</p> }
   <form class="opening" on.submit={await open(form)}>
     <Field label="Closing time (optional)" name="deadline" type="datetime-local"/>
@@ -96,7 +112,15 @@ fn warnings_about(opening: Opening) -> List<Text> {
 
   if opening.waiting_count > 0 {
     waiting = opening.waiting_count.with_noun("person who is", "people who are")
-    warnings.push("{waiting} waiting to join won't be asked, unless you let them in first.")
+
+    // On a joint survey, they may be asked anyway, as another team's athlete.
+    outcome = if names_of(opening.guests, :accepted).is_empty() {
+      "won't be asked"
+    } else {
+      "your team won't be asked as part of it"
+    }
+
+    warnings.push("{waiting} waiting to join {outcome}, unless you let them in first.")
   }
 
   if opening.athlete_count < smallest_group { warnings.push(no_estimate) }
@@ -112,8 +136,10 @@ pub view OpenView(survey: ShownSurvey, names: List<Listed>, deadline: Moment?) {
     <Seats taken={survey.answer_count} total={survey.asked_count}/>
     <div class="row">
       <CopyLink path="/surveys/{survey.id}"/>
-      <DeadlineButton id={survey.id} deadline={deadline}/>
-      <CloseButton survey={survey}/>
+      if survey.may_run {
+        <DeadlineButton id={survey.id} deadline={deadline}/>
+        <CloseButton survey={survey}/>
+      }
     </div>
   </div>
   <div class="card"><WhoIsAsked names={names} is_joint={survey.is_joint}/></div>
@@ -134,7 +160,8 @@ view CloseButton(survey: ShownSurvey) {
 
   fn close() {
     (detail, accept) = if @has_enough {
-      ("The whole team will see the result. A survey can't be reopened.", "Close and publish")
+      readers = if survey.is_joint { "Everyone on its teams" } else { "The whole team" }
+      ("{readers} will see the result. A survey can't be reopened.", "Close and publish")
     } else {
       (
         "Too few have answered, so there will be no estimate. A survey can't be reopened.",

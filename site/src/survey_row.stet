@@ -10,7 +10,7 @@ pub view SurveyRow(survey: ShownSurvey, names_team: Bool = false) {
     <div>
       <h3><a href="/surveys/{survey.id}">{survey.plan.title}</a></h3>
       <p class="muted facts">
-        if names_team { <span>{survey.team_name}</span> }
+        if names_team or survey.is_joint { <span>{locale.list(survey.teams)}</span> }
         <span>{survey.plan.questions.size.with_noun("question", "questions")}</span>
         if survey.stage is not :draft { <span>"Answered by {turnout(survey)}"</span> }
         <Timing stage={survey.stage}/>

@@ -1,4 +1,5 @@
 // One survey. What it shows depends on the survey's stage, and on who is looking.
+import locale
 import ../../src/history
 import ../../src/surveys
 import ./answer_flow { AnswerFlow }
@@ -17,6 +18,11 @@ view SurveyScreen(id: Text) at "/surveys/{id}" in Shell {
   <header>
     <hgroup>
       <h1>{@survey.plan.title}</h1>
+      if @survey.is_joint {
+        <p class="taking-part">
+          "A joint survey of {locale.list(@survey.teams)}, hosted by {@survey.teams[0]}."
+        </p>
+      }
       <p class="row"><StageBadge survey={@survey}/><Timing stage={@survey.stage}/></p>
     </hgroup>
     if @survey.is_coach { <CoachButtons survey={@survey}/> }

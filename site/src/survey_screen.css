@@ -1,0 +1,1 @@
+.taking-part { overflow-wrap: anywhere }
