@@ -3,6 +3,7 @@ import calls { Edit, Seen }
 import server/scenarios { kill, start, wait }
 import ./club { new_club, plan_with }
 import ./main { play }
+import ./closing
 import ./surveys
 import ./teams
 
@@ -21,13 +22,15 @@ test "a coach's 101st new team or survey in a day waits until the next, and nobo
   })
 }
 
-type Way = start_team | write_draft | write_and_delete | write_after_restart
+type Way = start_team | write_draft | ask_again | write_and_delete | write_after_restart
 
 test "whatever an account makes, it makes just 100 in a day" (first: Way, later: List<Way>) {
   set_time_limit(2m)
   play(() => {
     (club, asked) = (new_club(), plan_with(["Hurt?"]))
-    var made = 1
+    closed = club.add_open_survey(asked)
+    club.coach.send(Server.closing.close(closed))
+    var made = 2
     for number in 0..110 {
       way = later.get(number / 10) else first
       if way is :write_after_restart and number % 10 == 0 {
@@ -37,6 +40,8 @@ test "whatever an account makes, it makes just 100 in a day" (first: Way, later:
 
       reply = if way is :start_team {
         club.coach.post_call(Server.teams.start("Seals"))
+      } else if way is :ask_again {
+        club.coach.post_call(Server.surveys.ask_again(closed))
       } else {
         club.coach.post_call(Server.surveys.create(club.id, asked))
       }

@@ -1,4 +1,4 @@
-// What a team's earlier surveys found when they asked the same questions.
+// What earlier surveys of the same teams found when they asked the same questions.
 import server/backend { User }
 import ../share/estimate { Estimate }
 import ../share/plan { Question }
@@ -15,22 +15,26 @@ export query earlier(user: User, db: State, id: Text) -> List<List<PastResult>> 
     db.surveys.row(id) is some(saved)
       and access.is_visible_to(db, user.id, saved)
       and every i, results in result {
-        every past in results {
-          is_published(db, saved.team_id, saved.plan.questions[i], past)
-        }
+        every past in results { is_published(db, saved, saved.plan.questions[i], past) }
       }
   }
 
   survey = access.survey(db, user, id)
   :closed(outcome) = survey.stage else return []
   others = access.surveys(db, access.member_of_any(db, user, survey))
+    .filter(((_, other)) => has_same_teams(survey, other))
   survey.plan.questions.map(question => latest_results(question, others, outcome.closed_at))
 }
 
-// This team published that result, for a question with the same words.
-spec fn is_published(db: State, team_id: Str, question: Question, past: PastResult) -> Bool {
+// It doesn't matter which was host.
+fn has_same_teams(survey: Survey, other: Survey) -> Bool {
+  survey.teams().all(id => other.has_team(id)) and other.teams().all(id => survey.has_team(id))
+}
+
+// Exactly this survey's teams published that result, for a question with the same words.
+spec fn is_published(db: State, survey: Survey, question: Question, past: PastResult) -> Bool {
   db.surveys.row(past.survey_id) is some(saved)
-    and saved.team_id == team_id
+    and (every team_id: Text { saved.has_team(team_id) == survey.has_team(team_id) })
     and is_result_of(saved, question, past)
 }
 

@@ -68,8 +68,9 @@ pub data Survey {
   invitations: Map<Text, Response> = Map(),  // by team id, while it's a draft
   partners: List<Text> = [],                 // the teams that had accepted when it opened
 }
-  where invitations.size <= max_guests
+  where invitations.size + partners.size <= max_guests
     and not invitations.has(team_id)
+    and not partners.has(team_id)
     and if stage is :draft { partners.is_empty() } else { invitations.is_empty() }
 
 pub fn Survey.is_joint(self) -> Bool { not @partners.is_empty() }

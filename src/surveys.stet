@@ -5,7 +5,7 @@ import ../share/estimate { HeadCount }
 import ../share/plan { Plan }
 import ./access { Guest, Listed, Viewer }
 import ./closing
-import ./state { Stage, State, Survey }
+import ./state { Response, Stage, State, Survey }
 
 // A survey as a member of one of its teams sees it.
 pub data ShownSurvey {
@@ -130,6 +130,22 @@ export mutation create(user: User, edit db: State, edit tx: Tx, team_id: Text, p
   id = tx.new_id()
   db.surveys.insert(id, Survey { team_id, plan })
   id
+}
+
+// Returns the id of a new draft, which invites the teams that took part.
+export mutation ask_again(user: User, edit db: State, edit tx: Tx, id: Text) -> Text {
+  survey = access.survey_to_run(db, user, id)
+  if survey.stage is not :closed(_) { fail calls.invalid("This survey hasn't closed.") }
+  invitations = Map.of(survey.partners, team_id => (copy team_id, Response.invited))
+  draft_id = tx.new_id()
+  db.surveys.insert(draft_id, Survey {
+    team_id: survey.team_id,
+    plan: survey.plan,
+    invitations,
+    partners: [],
+  })
+
+  draft_id
 }
 
 export mutation update(user: User, edit db: State, id: Text, change: Edit<Plan>) -> Plan {

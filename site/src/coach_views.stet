@@ -31,7 +31,7 @@ pub view CoachButtons(survey: ShownSurvey) {
   }
 
   fn ask_again() {
-    id = await Server.surveys.create(survey.team_id, survey.plan)
+    id = await Server.surveys.ask_again(survey.id)
     router.push("/surveys/{id}")
   }
 
