@@ -3,7 +3,7 @@
 import test_tabs { css, open_tab }
 import server/scenarios
 import ./account { joined }
-import ./club { answer, answer_together, new_club, plan_with }
+import ./club { Club, answer, answer_together, click_through, new_club, plan_with }
 import ./main { play }
 import ./closing
 
@@ -18,14 +18,14 @@ test "an athlete isn't told that their coach never sees their answers" {
   })
 }
 
-// Add a sentence only if it's true of a team whose coach has made up every other account.
+// Add a sentence only if it's true of a team whose coach has made up every other account, and of a
+// joint survey whose host has.
 const true_assurances: List<Text> = [
   "Ask the question that nobody wants to answer",
   "In Dice Survey, a private roll sometimes dictates the answer",
-  "Let in one account for each athlete, so that nobody answers twice",
   "Nobody else can answer it",
-  "The app doesn't show your coach your answers, only how many of you have answered",
-  "They've been added to the team's totals, and the app doesn't show them again, even to you",
+  "The app doesn't show any coach your answers, only how many of you have answered",
+  "They've been added to the survey's totals, and the app doesn't show them again, even to you",
   "You're never asked what you rolled, so any answer could be the die's",
   "It can't allow for athletes who didn't answer, or who didn't follow their die",
 ]
@@ -41,10 +41,15 @@ test "whatever a screen says to reassure someone about answers is known to be tr
   set_time_limit(3m)
   play(() => {
     (club, asked) = (new_club(), plan_with(["Hurt?"]))
-    athletes = club.add_athletes(13)
-    ids = List.filled_by(3, _ => club.add_open_survey(asked))
-    for id in ids[..2] { answer_together(athletes[..12], id, asked, [5]) }
-    for id in ids[1..] { club.coach.send(Server.closing.close(id)) }
+    (athletes, seals) = (club.add_athletes(13), new_club("Seals", "lee"))
+    var ids = List<Text>()
+    for partners in [List<Club>(), [copy seals]] {
+      opened = List.filled_by(3, _ => club.add_open_survey(asked, partners: partners))
+      for id in opened[..2] { answer_together(athletes[..12], id, asked, [5]) }
+      for id in opened[1..] { club.coach.send(Server.closing.close(id)) }
+      ids += opened + [club.add_joint_draft(asked, partners)]
+    }
+
     paths: List<Text> = [
       "/",
       "/how-it-works",
@@ -53,10 +58,19 @@ test "whatever a screen says to reassure someone about answers is known to be tr
       "/teams/{club.id}",
       "/teams/{club.id}/people",
       "/new-survey/{club.id}",
+      "/invitations/{seals.id}/{ids[7]}",
     ]
-    survey_paths = (ids + [club.add_draft(asked)]).map(id => "/surveys/{id}")
+    survey_paths = ids.map(id => "/surveys/{id}")
     (late, waiting, stranger) = (club.add_athlete("lou"), club.add_newcomer("wes"), joined("mal"))
-    readers = [copy club.coach, copy athletes[0], copy athletes[12], late, waiting, stranger]
+    readers = [
+      copy club.coach,
+      copy athletes[0],
+      copy athletes[12],
+      late,
+      waiting,
+      stranger,
+      copy seals.coach,
+    ]
 
     var shown = List<Text>()
     for tab in readers.map(reader => reader.open_tab("/")) + [open_tab("/")] {
@@ -83,5 +97,40 @@ test "How it works says when someone could work out an athlete's answers" {
       "Someone who knew all the other answers could work out yours",
     )
     expect tab.has_text(css(".points"), "answer only if those are really your teammates")
+  })
+}
+
+test "How it works and the joining page say what a joint survey shares" {
+  play(() => {
+    tab = joined("ann").open_tab("/join/{new_club().code()}")
+    expect tab.has_text(css("main"), "joint survey, the other teams will see your name")
+    tab.visit("/how-it-works")
+    for point in [
+      "one rate for everyone together, with nothing team by team",
+      "every team that takes part sees your name and your team",
+      "count only on the people you know",
+    ] {
+      expect tab.has_text(css(".points"), point)
+    }
+  })
+}
+
+test "a joint survey doesn't speak as if it were one team's" {
+  play(() => {
+    (otters, seals, asked) = (new_club(), new_club("Seals", "lee"), plan_with(["Hurt?"]))
+    (sue, id) = (seals.add_athlete("sue"), otters.add_joint_draft(asked, [copy seals]))
+    coach = otters.coach.open_tab("/surveys/{id}")
+    expect coach.has_text(css("main"), "Once it's open, a joint survey can't be edited")
+    click_through(coach, ["Open to athletes", "Open anyway"])
+
+    tab = sue.open_tab("/surveys/{id}")
+    expect tab.has_text(css(".promises"), "One rate is shown for all the teams together")
+    expect not tab.screen().contains("the team's") and not tab.screen().contains("teammates")
+
+    late = seals.add_athlete("wes").open_tab("/")
+    expect late.texts(css(".survey-row .badge")) == ["Not on its list"]
+    late.click("Check-in")
+    expect late.has_text(css("main"), "It opened before you joined, or while you coached")
+    expect late.count(css("main button")) == 0
   })
 }

@@ -2,6 +2,7 @@
 import icons { Icon }
 import ../../share/die { usual_die }
 import ../../share/estimate { smallest_group }
+import ../../share/joint { max_guests }
 import ./demo { Demo }
 import ./die_views { DieLegend }
 import ./layout { Shell }
@@ -12,7 +13,7 @@ view AboutScreen() at "/how-it-works" in Shell {
     <hgroup>
       <h1>"A yes is never a confession"</h1>
       <p>
-        "Before each question you roll a real die in private. Your coach chooses what it says, such as:"
+        "Before each question you roll a real die in private. The coach who writes the survey chooses what it says, such as:"
       </p>
     </hgroup>
   </header>
@@ -24,11 +25,17 @@ view AboutScreen() at "/how-it-works" in Shell {
     <Point icon={icons.sigma} title="The luck evens out">
       "Across a team, about one in six is forced to say yes, and one in six no. Take those away, and what's left gives the team's rate."
     </Point>
-    <Point icon={icons.lock} title="Only the team's rate is shown">
+    <Point icon={icons.lock} title="Only the group's rate is shown">
       "It comes after the survey closes, and only with {smallest_group} answers or more. The odds are locked from the first answer."
     </Point>
     <Point icon={icons.users} title="Check who you're hidden among">
-      "A survey asks those who were on the team when it opened, and shows you their names first. Someone who knew all the other answers could work out yours, as a coach with made-up accounts would. So answer only if those are really your teammates."
+      "A survey asks those who were on its team or teams when it opened, and shows you their names first. Someone who knew all the other answers could work out yours, as a coach with made-up accounts would. So on your own team's survey, answer only if those are really your teammates."
+    </Point>
+    <Point icon={icons.handshake} title="Teams can answer together">
+      "More answers give a narrower range, so one team can host a joint survey and invite up to {max_guests} others. You're only asked what one of your own coaches has opened or accepted. It takes {smallest_group} answers in all, and gives one rate for everyone together, with nothing team by team."
+    </Point>
+    <Point icon={icons.eye} title="A joint survey shares your name">
+      "While it's open, every team that takes part sees your name and your team on its list. You won't know everyone there, and another team's coach could have made names up. So count only on the people you know."
     </Point>
   </ul>
   <Demo/>

@@ -22,12 +22,20 @@ pub view AnswerFlow(survey: ShownSurvey, names: List<Listed>) {
   if survey.has_answered {
     <Notice icon={icons.check} title="Thank you. Your answers are in.">
       <p>
-        "They've been added to the team's totals, and the app doesn't show them again, even to you. "
+        "They've been added to the survey's totals, and the app doesn't show them again, even to you. "
         "The result will be here once the survey closes."
       </p>
       <p>"Answered so far by {turnout(survey)}."</p>
     </Notice>
     <div class="card"><WhoIsAsked names={names} is_joint={survey.is_joint}/></div>
+  } else if not survey.is_asked and survey.is_joint {
+    <Notice icon={icons.hourglass} title="This survey doesn't ask you">
+      <p>
+        "It opened before you joined, or while you coached one of its teams. "
+        "The result will be here once the survey closes."
+      </p>
+    </Notice>
+    <div class="card"><WhoIsAsked names={names} is_joint/></div>
   } else if not survey.is_asked {
     <Notice icon={icons.hourglass} title="This survey opened before you joined">
       <p>
@@ -68,11 +76,15 @@ view Introduction(plan: Plan, is_joint: Bool, names: List<Listed>, on.start) {
       </li>
       <li>
         <Icon name={icons.eye_off}/>
-        "The app doesn't show your coach your answers, only how many of you have answered."
+        "The app doesn't show any coach your answers, only how many of you have answered."
       </li>
       <li>
         <Icon name={icons.users}/>
-        "Only the team's rate is shown, and only if at least {smallest_group} of you answer."
+        if is_joint {
+          "One rate is shown for all the teams together, and only if at least {smallest_group} answer in all."
+        } else {
+          "Only the team's rate is shown, and only if at least {smallest_group} of you answer."
+        }
       </li>
     </ul>
     <WhoIsAsked names={names} is_joint={is_joint} may_answer/>

@@ -10,7 +10,8 @@ view JoinScreen(code: Text) at "/join/{code}" in Shell {
   match @place.standing {
     none => <Notice icon={icons.users} title="Join {@place.team_name}">
       <p>
-        "Its coaches will see your name and email address. "
+        "Its coaches will see your name and email address. If it takes part in a joint survey, "
+        "the other teams will see your name. "
         <a href="/how-it-works">"See how far your answers are protected."</a>
       </p>
       <button class="primary" on.click={await Server.roster.ask_to_join(code)}>

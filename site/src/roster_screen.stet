@@ -34,7 +34,9 @@ view Invitation(team_id: Text, code: Text) {
   <div class="card invitation">
     <div>
       <h2>"Invite your athletes"</h2>
-      <p class="muted">"Send them the link, or read out the code. You then let each one in."</p>
+      <p class="muted">
+        "Send them the link, or read out the code. You then let each one in. Another team's coach can also use the code to invite you to a joint survey."
+      </p>
     </div>
     <code class="team-code">{code}</code>
     <div class="row">
@@ -49,7 +51,7 @@ view WaitingList(team_id: Text, waiting: List<Teammate>) {
     <div class="row">
       <div>
         <h2>"Waiting to join"</h2>
-        <p class="muted">"Let in one account for each athlete, so that nobody answers twice."</p>
+        <p class="muted">"Let in one account for each athlete, since each account can answer."</p>
       </div>
       if waiting.size > 1 {
         <button

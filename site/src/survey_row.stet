@@ -31,6 +31,9 @@ pub view StageBadge(survey: ShownSurvey) {
     :draft => <span class="badge">"Draft"</span>
     :open(_) if survey.is_coach => <span class="badge success">"Open"</span>
     :open(_) if survey.has_answered => <span class="badge success">"Answered"</span>
+    :open(_) if not survey.is_asked and survey.is_joint => <span class="badge">
+      "Not on its list"
+    </span>
     :open(_) if not survey.is_asked => <span class="badge">"Opened before you joined"</span>
     :open(_) => <span class="badge warning">"Needs your answer"</span>
     :closed(outcome) if outcome.estimates.is_empty() => <span class="badge">"No estimate"</span>

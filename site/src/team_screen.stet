@@ -40,6 +40,7 @@ view CoachBar(team: TeamDetails) {
         <a href="/teams/{team.id}/people">
           "Invite {missing.with_noun("more athlete", "more athletes")}."
         </a>
+        " Or ask together with other teams."
       </span>
     </p>
   }
