@@ -7,6 +7,8 @@ import server/two_worlds
 import ../share/die { Die, Face }
 import ./account { joined, signed_in }
 import ./club { Club, answer, new_club, plan_with, try_writes }
+import ./closing
+import ./invitations
 import ./main { play }
 import ./people
 import ./people { invited }
@@ -28,6 +30,10 @@ test "each route keeps users apart" with scenarios {
     :shared_input("/_calls/roster/invitation", "code"),
     :shared_input("/_calls/roster/ask_to_join", "code"),
     :grants_access("/_calls/roster/ask_to_join"),
+
+    // It also lets a coach invite that team to a draft, which its coaches are then shown.
+    :shared_input("/_calls/invitations/send", "code"),
+    :grants_access("/_calls/invitations/send"),
   ])
 }
 
@@ -115,6 +121,20 @@ fn set_up_users(name: Str) -> Customer {
   athlete.send(Server.roster.ask_to_join(pair.code()))
   club.coach.send(Server.roster.let_in(pair.id, [athlete_id]))
   athlete.send(answer(pair.add_open_survey(asked), asked, [true, false]))
+
+  // The athlete is on both teams of a joint survey. Asking it again leaves an invitation waiting.
+  joint = pair.add_open_survey(asked, partners: [copy club])
+  athlete.send(answer(joint, asked, [true, true]))
+  club.coach.send(Server.closing.close(joint))
+  again = club.coach.send(Server.surveys.ask_again(joint))
+  club.decline(again)
+  club.coach.send(Server.invitations.drop(again, club.id))
+  pair.invite(again, club)
+  running = pair.add_open_survey(asked, partners: [copy club])
+  _ = pair.listed(running)
+  _ = club.coach.send(
+    Server.closing.set_deadline(running, Edit.of(none, time.parse("2028-03-01T09:00:00Z")))
+  )
   Customer {
     people: [copy club.coach, athlete],
     staff: [copy admin, copy clerk],

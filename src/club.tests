@@ -4,7 +4,7 @@ import test_tabs { BrowserTab }
 import server/scenarios { TestClient, checkpoint }
 import ../share/die { Die, usual_die }
 import ../share/plan { Plan, Question }
-import ./access { Offer }
+import ./access { NamedTeam, Offer }
 import ./account { joined, mailed_code, signed_in }
 import ./surveys { Opening, ShownSurvey }
 import ./teams
@@ -128,7 +128,16 @@ pub fn try_writes(outsider: TestClient, club: Club, id: Str, asked: Plan) {
   _ = outsider.post_call(Server.surveys.update(id, Edit.of(asked, asked)))
   _ = outsider.post_call(Server.surveys.open(id, Seen.of(guess)))
   _ = outsider.post_call(Server.surveys.delete(id, Seen.of(asked)))
-  _ = outsider.post_call(Server.people.withdraw(club.id_of("kim")))
+  offer = Offer { plan: asked, host: NamedTeam { id: club.id, name: "Otters" }, others: [] }
+  _ = outsider.post_call(Server.invitations.accept(club.id, id, Seen.of(offer)))
+  _ = outsider.post_call(Server.invitations.one(club.id, id))
+  draft = club.add_draft(asked)
+  guest = Club { id: club.coach.send(Server.teams.start("Guests")), coach: club.coach }
+  _ = outsider.post_call(Server.invitations.send(draft, guest.code()))
+  _ = outsider.post_call(Server.invitations.drop(draft, guest.id))
+  _ = outsider.post_call(Server.surveys.ask_again(id))
+  coach = club.coach.send(Server.roster.list(club.id)).first_where(it => it.is_me) else never
+  _ = outsider.post_call(Server.people.withdraw(coach.id))
 
   // This takes a real code, so it's sent for someone who has just been invited.
   since = checkpoint()

@@ -237,3 +237,29 @@ test "an acceptance that's sent as the draft is reworded never stands" {
     })
   })
 }
+
+test "each coach's screen is the same whether or not a team's only athlete answered" {
+  (count, result) = each((14, "39%"), (11, "Too few answers for an estimate"))
+  play(() => {
+    (otters, terns, asked) = (new_club(), new_club("Terns", "tom"), plan_with(["Hurt?"]))
+    (athletes, tia) = (otters.add_athletes(20), terns.add_athlete("tia"))
+
+    // Both are open at once and close at the same moment, so neither is earlier than the other.
+    deadline = Clock.now() + 1h
+    ids = [[tia] + athletes, copy athletes].map(answerers => {
+      id = otters.add_joint_draft(asked, [copy terns])
+      otters.coach.send(Server.surveys.open(id, otters.opening(id), deadline))
+      answer_together(answerers[..count], id, asked, [6])
+      id
+    })
+
+    for is_closed in [false, true] {
+      if is_closed { wait(2h) }
+      for coach in [otters.coach, terns.coach] {
+        screens = ids.map(id => coach.open_tab("/surveys/{id}").screen().replace(id, "ID"))
+        expect screens[0] == screens[1] and screens[0].contains("{count} of the 21 who were asked")
+        expect screens[0].contains(result) == is_closed
+      }
+    }
+  })
+}

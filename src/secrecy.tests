@@ -1,8 +1,9 @@
 // Each test plays a scene twice, changing only a secret. It then has the outsiders try every query
 // and mutation, and fails if any of them is sent something different.
 import calls { Edit }
-import server/scenarios { Reply, anonymous }
+import server/scenarios { Reply, TestClient, anonymous }
 import server/two_worlds
+import ../share/plan { Plan }
 import ./account { joined, signed_in }
 import ./club { Club, answer, answer_together, new_club, plan_with, try_writes }
 import ./main { play }
@@ -138,5 +139,73 @@ test "an athlete can't tell what a draft asks, or who is waiting to join" {
     )
 
     for target in [id, draft_id] { try_writes(ann, club, target, plan_with(["Tired?"])) }
+  })
+}
+
+test "nobody else can tell which team an answer came from, while it's open or once it has closed" {
+  set_time_limit(5m)
+  two_worlds.run(play, worlds => {
+    (otters, terns, asked) = (new_club(), new_club("Terns", "tom"), plan_with(["Hurt?"]))
+    (athletes, tia) = (otters.add_athletes(14), terns.add_athlete("tia"))
+    ids = List.filled_by(2, _ => otters.add_open_survey(asked, partners: [copy terns]))
+    for id in ids { answer_together(athletes[..13], id, asked, [5]) }
+    outsiders = [copy otters.coach, copy terns.coach, copy athletes[0]]
+    _ = worlds.secretly_either(
+      owner: tia,
+      outsiders: outsiders,
+      () => say_yes_to_both(tia, ids, asked),
+      () => say_yes_to_both(athletes[13], ids, asked),
+    )
+
+    otters.coach.send(Server.closing.close(ids[0]))
+    for outsider in outsiders { try_writes(outsider, otters, ids[1], asked) }
+  })
+}
+
+fn say_yes_to_both(athlete: TestClient, ids: [Text], asked: Plan) -> Reply {
+  athlete.send(answer(ids[0], asked, [true]))
+  athlete.post_call(answer(ids[1], asked, [true]))
+}
+
+test "a joint survey's teams can't tell what else each other asks, or who has asked to join" {
+  set_time_limit(5m)
+  two_worlds.run(play, worlds => {
+    (otters, seals, asked) = (new_club(), new_club("Seals", "lee"), plan_with(["Hurt?"]))
+    (ann, _, _) = (otters.add_athlete("ann"), seals.add_athlete("sue"), seals.add_newcomer("bo"))
+    (_, own) = (seals.add_newcomer("cy"), seals.add_open_survey(asked))
+    joint = otters.add_open_survey(asked, partners: [copy seals])
+    outsiders = [copy otters.coach, ann]
+    _ = worlds.secretly_either(
+      owner: seals.coach,
+      outsiders: outsiders,
+      () => admit_and_ask(seals, own, "bo", "Tired?"),
+      () => admit_and_ask(seals, own, "cy", "Hungry?"),
+    )
+
+    for outsider in outsiders { try_writes(outsider, seals, joint, asked) }
+  })
+}
+
+test "neither an invited team's athletes nor a team that has declined can tell what a draft asks" {
+  set_time_limit(5m)
+  two_worlds.run(play, worlds => {
+    (otters, seals, terns) = (new_club(), new_club("Seals", "lee"), new_club("Terns", "tom"))
+    (sue, _, asked) = (seals.add_athlete("sue"), terns.add_athlete("tia"), plan_with(["Hurt?"]))
+    id = otters.add_joint_draft(asked, [copy seals, copy terns])
+    terns.decline(id)
+    _ = worlds.secretly_either(
+      owner: otters.coach,
+      outsiders: [copy sue, copy terns.coach],
+      () => otters.coach.post_call(Server.surveys.update(id, Edit.of(asked, plan_with([
+        "Tired?",
+      ])))),
+      () => otters.coach.post_call(Server.surveys.update(id, Edit.of(asked, plan_with(["Ill?"])))),
+    )
+
+    try_writes(sue, seals, id, plan_with(["Tired?"]))
+    try_writes(terns.coach, terns, id, plan_with(["Tired?"]))
+    for outsider in [sue, terns.coach] {
+      _ = outsider.post_call(Server.roster.make_coach(terns.id, terns.id_of("tia")))
+    }
   })
 }
