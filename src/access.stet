@@ -267,7 +267,8 @@ pub fn has_surveys(db: State, viewer: Viewer) -> Bool {
 // The surveys that the team takes part in and their ids, newest first.
 pub fn surveys(db: State, viewer: Viewer) -> List<(Text, Survey)> {
   claim every (id, found) in result {
-    db.surveys.row(id) == found
+    db.surveys.row(id) is some(saved)
+      and identical(saved, found)
       and found.has_team(viewer.team_id)
       and is_visible_to(db, viewer.user_id, found)
   }
@@ -291,12 +292,32 @@ pub fn surveys(db: State, viewer: Viewer) -> List<(Text, Survey)> {
 // All that a team sees of another. Two teams can have the same name.
 pub data NamedTeam { key id: Text, name: Text }
 
+pub spec fn is_rightly_named(db: State, team: NamedTeam) -> Bool {
+  db.teams.row(team.id)?.name == team.name
+}
+
 fn named(db: State, id: Str) -> NamedTeam { NamedTeam { id, name: db.team_name(id) } }
 
 pub data Guest { team: NamedTeam, response: Response }
 
+// These are just the draft's invitations, as they're saved.
+pub spec fn are_guests_of(db: State, saved: Survey, guests: [Guest]) -> Bool {
+  (every guest in guests {
+    saved.invitations.get(guest.team.id) == guest.response and is_rightly_named(db, guest.team)
+  })
+    and every id, _ in saved.invitations {
+      any guest in guests { guest.team.id == id }
+    }
+}
+
 // The teams that are invited to a draft, which only its own coaches are told.
 pub fn guests(db: State, viewer: Viewer, survey: Survey) -> List<Guest> {
+  claim if viewer.is_coach and viewer.team_id == survey.team_id {
+    are_guests_of(db, survey, result)
+  } else {
+    result.is_empty()
+  }
+
   if not viewer.is_coach or viewer.team_id != survey.team_id { return [] }
   survey.invitations.map((id, response) => Guest { team: named(db, id), response })
 }
@@ -324,6 +345,29 @@ pub data Offer { plan: Plan, host: NamedTeam, others: List<NamedTeam> }
 
 pub data Invitation { survey_id: Text, team: NamedTeam, has_accepted: Bool, offer: Offer }
 
+// It has the draft's plan and its host, and every team but this one that could take part.
+pub spec fn is_offer_of(db: State, saved: Survey, team_id: Str, offer: Offer) -> Bool {
+  offer.plan == saved.plan
+    and offer.host.id == saved.team_id
+    and is_rightly_named(db, offer.host)
+    and (every other in offer.others {
+      saved.invitations.has(other.id) and is_rightly_named(db, other)
+    })
+    and every id, _ in saved.invitations {
+      id == team_id or any other in offer.others { other.id == id }
+    }
+}
+
+// The user coaches a team that's invited to this draft and hasn't declined.
+pub spec fn is_own_invitation(db: State, user_id: Str, shown: Invitation) -> Bool {
+  db.standing(shown.team.id, user_id) == :coach
+    and db.surveys.row(shown.survey_id) is some(saved)
+    and saved.stage is :draft
+    and saved.invitations.get(shown.team.id)
+      == if shown.has_accepted { Response.accepted } else { Response.invited }
+    and is_offer_of(db, saved, shown.team.id, shown.offer)
+}
+
 pub fn draft_to_reply_to(db: State, viewer: Viewer, id: Str) -> Survey {
   if db.surveys.get(id) is some(found) and is_shown_draft(viewer, found) { return found }
   fail calls.not_found(
@@ -344,6 +388,10 @@ pub fn invitations(db: State, viewer: Viewer) -> List<Invitation> {
 }
 
 fn as_invitation(db: State, viewer: Viewer, survey_id: Str, survey: Survey) -> Invitation {
+  claim result.survey_id == survey_id and result.team.id == viewer.team_id
+  claim result.has_accepted == (survey.invitations.get(viewer.team_id) == :accepted)
+  claim is_offer_of(db, survey, viewer.team_id, result.offer)
+
   others = survey.invitations.keys().filter(id => id != viewer.team_id)
   Invitation {
     survey_id,

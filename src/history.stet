@@ -28,6 +28,8 @@ export query earlier(user: User, db: State, id: Text) -> List<List<PastResult>> 
 
 // It doesn't matter which was host.
 fn has_same_teams(survey: Survey, other: Survey) -> Bool {
+  claim result == every team_id: Text { other.has_team(team_id) == survey.has_team(team_id) }
+
   survey.teams().all(id => other.has_team(id)) and other.teams().all(id => survey.has_team(id))
 }
 

@@ -16,7 +16,8 @@ pub data Overview {
 
 export query overview(user: User, db: State) -> Overview {
   claim if succeeds {
-    result.open.all(survey => surveys.is_rightly_shown(db, user.id, survey))
+    result.invitations.all(shown => access.is_own_invitation(db, user.id, shown))
+      and result.open.all(survey => surveys.is_rightly_shown(db, user.id, survey))
       and result.latest_results.all(survey => surveys.is_rightly_shown(db, user.id, survey))
       and result.teams.all(team => teams.is_rightly_shown(db, user.id, team))
       and result.requests.all(
@@ -34,19 +35,18 @@ export query overview(user: User, db: State) -> Overview {
     listed = surveys.list(user, db, place.team_id)
     found.teams.push(teams.details(user, db, place.team_id))
     found.invitations += invitations.list(user, db, place.team_id)
-    found.open += listed.filter(survey => survey.stage is :open(_))
+
+    // Someone who is on two of a joint survey's teams has it from each.
+    seen = Set.of(found.open.map(survey => copy survey.id))
+    found.open += listed.filter(survey => survey.stage is :open(_) and not seen.has(survey.id))
     with_results = listed.filter(survey => published_at(survey) is not none)
-    if with_results.max_by(survey => published_at(survey) else never) is some(latest) {
+    if with_results.max_by(survey => published_at(survey) else never) is some(latest)
+        and not found.latest_results.any(survey => survey.id == latest.id) {
       found.latest_results.push(latest)
     }
   }
 
-  Overview { ..found, open: once_each(found.open), latest_results: once_each(found.latest_results) }
-}
-
-// Someone who is on two of a joint survey's teams has it from each.
-fn once_each(listed: [ShownSurvey]) -> List<ShownSurvey> {
-  Map.of(listed, survey => (copy survey.id, copy survey)).values()
+  found
 }
 
 fn published_at(survey: ShownSurvey) -> Moment? {

@@ -32,15 +32,34 @@ export mutation drop(user: User, edit db: State, id: Text, team_id: Text) {
 // ## An invited team
 
 export query list(user: User, db: State, team_id: Text) -> List<Invitation> {
+  claim if succeeds {
+    every shown in result {
+      shown.team.id == team_id and access.is_own_invitation(db, user.id, shown)
+    }
+  }
+
   access.invitations(db, access.member(db, user, team_id))
 }
 
 export query one(user: User, db: State, team_id: Text, id: Text) -> Invitation {
+  claim succeeds
+    == (db.standing(team_id, user.id) == :coach
+      and db.surveys.row(id)?.invitations.get(team_id) is some(:invited | :accepted))
+  claim if succeeds {
+    result.survey_id == id
+      and result.team.id == team_id
+      and access.is_own_invitation(db, user.id, result)
+  }
+
   access.invitation(db, access.coach(db, user, team_id), id)
 }
 
 // With `seen`, a coach can't accept other questions, or other teams, than they were shown.
 export mutation accept(user: User, edit db: State, team_id: Text, id: Text, seen: Seen<Offer>) {
+  claim if succeeds {
+    old db.surveys.row(id) is some(saved) and access.is_offer_of(old db, saved, team_id, seen.value)
+  }
+
   coach = access.coach(db, user, team_id)
   seen.check_unchanged(access.invitation(db, coach, id).offer)
   var survey = access.draft_to_reply_to(db, coach, id)

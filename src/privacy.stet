@@ -39,34 +39,36 @@ pub fn answers_only_reach_the_totals(
 // Other totals for a survey, and whether one athlete has answered it.
 pub data Secrets { survey_id: Text, totals: Private<Tally>?, athlete_id: Text, has_answered: Bool }
 
-// No query's reply depends on a survey's totals, or on who else has answered. Add a line for each
-// new query. `home.overview` is made from `access.places`, `invitations.list`, `surveys.list` and
-// `teams.details`.
+// No query's reply depends on a survey's totals, or on who else has answered, and so on which teams
+// they're on. Add a line for each new query. `home.overview` is made from `access.places`,
+// `invitations.list`, `surveys.list` and `teams.details`.
 pub fn queries_keep_secrets(
   user: User,
   db: State,
   id: Text,
   team_id: Text,
   secrets: Secrets,
+  query_number: Int,
 ) -> ProofOnly<Bool> fails nothing {
   claim result
 
   if secrets.athlete_id == user.id { return proof_only(true) }
   other = with_secrets(db, secrets)
-  agreements = [
-    agree(db, other, it => access.places(it, user)),
-    agree(db, other, it => history.earlier(user, it, id)),
-    agree(db, other, it => invitations.list(user, it, team_id)),
-    agree(db, other, it => invitations.one(user, it, team_id, id)),
-    agree(db, other, it => roster.invitation(user, it, id)),
-    agree(db, other, it => roster.list(user, it, id)),
-    agree(db, other, it => surveys.asked_names(user, it, id)),
-    agree(db, other, it => surveys.list(user, it, id)),
-    agree(db, other, it => surveys.one(user, it, id)),
-    agree(db, other, it => surveys.opening(user, it, id)),
-    agree(db, other, it => teams.details(user, it, id)),
-  ]
-  proof_only(agreements.all(does_agree => does_agree))
+
+  // The claim is for every number. Taking the queries one at a time keeps each proof small.
+  match query_number {
+    0 => agree(db, other, it => access.places(it, user))
+    1 => agree(db, other, it => history.earlier(user, it, id))
+    2 => agree(db, other, it => invitations.list(user, it, id))
+    3 => agree(db, other, it => invitations.one(user, it, team_id, id))
+    4 => agree(db, other, it => roster.invitation(user, it, id))
+    5 => agree(db, other, it => roster.list(user, it, id))
+    6 => agree(db, other, it => surveys.asked_names(user, it, id))
+    7 => agree(db, other, it => surveys.list(user, it, id))
+    8 => agree(db, other, it => surveys.one(user, it, id))
+    9 => agree(db, other, it => surveys.opening(user, it, id))
+    else => agree(db, other, it => teams.details(user, it, id))
+  }
 }
 
 fn with_secrets(db: State, secrets: Secrets) -> State {

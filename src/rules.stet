@@ -90,10 +90,11 @@ pub fn answered_plans_are_locked(before: State, after: State) -> Bool {
 
 // Athletes don't see a draft, and it never closes, so going back to one would bury a result.
 pub fn drafts_have_no_answers(before: State, after: State) -> Bool {
-  after.surveys.all_changes(before.surveys, (_, _, new_survey) => {
-    survey = new_survey else return true
-    survey.stage is not :draft or survey.answer_count == 0
-  })
+  after.surveys.all_new_values(
+    before.surveys,
+    survey => survey.stage is not :draft or survey.answer_count == 0,
+    is_sound => is_sound,
+  )
 }
 
 // Once its closing time has passed, all that's left for a survey's stage is to close.

@@ -76,12 +76,20 @@ pub data Survey {
 pub fn Survey.is_joint(self) -> Bool { not @partners.is_empty() }
 
 // The teams that take part, with the host first.
-pub fn Survey.teams(self) -> List<Text> { [copy @team_id] + @partners }
+pub fn Survey.teams(self) -> List<Text> {
+  claim every team_id: Text { result.has(team_id) == @has_team(team_id) }
+
+  [copy @team_id] + @partners
+}
 
 pub fn Survey.has_team(self, team_id: Str) -> Bool { team_id == @team_id or @partners.has(team_id) }
 
 // What a draft becomes. Any invitation that hasn't been accepted lapses.
 pub fn Survey.opened(self, deadline: Moment?) -> Survey {
+  claim every team_id: Text {
+    result.partners.has(team_id) == (@invitations.get(team_id) == :accepted)
+  }
+
   partners = @invitations.keys().filter(id => @invitations.get(id) == :accepted)
   Survey { ..self, stage: :open(deadline), invitations: Map(), partners }
 }
@@ -108,6 +116,11 @@ pub data SurveyIndexes { team: store.Index<Text>, invited: store.Index<Text>, de
 
 pub SurveyIndexes is store.Indexes<Text, Survey> {
   fn add_keys(edit self, _id: Text, survey: Survey) {
+    claim every id: Text { @team.has(id) == (old @team.has(id) or survey.has_team(id)) }
+    claim every id: Text {
+      @invited.has(id) == (old @invited.has(id) or survey.invitations.has(id))
+    }
+
     for team_id in survey.teams() { @team.add(team_id) }
     for team_id, _ in survey.invitations { @invited.add(team_id) }
     if survey.stage is :open(some(deadline)) { @deadline.add(deadline) }
@@ -200,29 +213,81 @@ pub fn State.athletes(self, survey: Survey) -> AskedList {
       == if @standing_in(survey, user_id) == :athlete { some(@name_of(user_id)) } else { none }
   }
 
+  claim result.squads.size == if survey.is_joint() { survey.teams().size } else { 0 }
+  claim every i, squad in result.squads { @is_squad_of(survey.teams()[i], squad) }
+
   teams = survey.teams()
-  keys = teams.flat_map(id => @memberships.all_with_key(it => it.athletes, id).keys())
-  coaches = Set.of(
-    teams
-      .flat_map(id => @memberships.all_with_key(it => it.coaches, id).keys())
-      .map(key => copy key.1)
-  )
-  asked = keys.filter(key => not coaches.has(key.1))
+  coaches = Set.of(@people_on(teams, :coach))
+  asked = @people_on(teams, :athlete).filter(user_id => not coaches.has(user_id))
   AskedList {
-    names: Map.of(asked, key => (copy key.1, @name_of(key.1))),
+    names: Map.of(asked, user_id => (copy user_id, @name_of(user_id))),
     squads: if survey.is_joint() { teams.map(id => @squad(id)) } else { [] },
   }
 }
 
+// Someone who is on several of the teams comes once for each.
+fn State.people_on(self, team_ids: [Text], standing: Standing) -> List<Text> {
+  require standing is not :waiting
+  claim every user_id: Text {
+    result.has(user_id) == any id in team_ids { @standing(id, user_id) == standing }
+  }
+
+  var found = List<Text>()
+  for at, id in team_ids {
+    invariant every user_id: Text {
+      found.has(user_id) == any i in 0..at { @standing(team_ids[i], user_id) == standing }
+    }
+
+    found += if standing is :coach { @coach_ids(id) } else { @athlete_ids(id) }
+  }
+
+  found
+}
+
+fn State.coach_ids(self, team_id: Str) -> List<Text> {
+  claim every user_id: Text {
+    result.has(user_id) == (@standing(team_id, user_id) == :coach)
+  }
+
+  @memberships.all_with_key(it => it.coaches, team_id).keys().map(key => copy key.1)
+}
+
+fn State.athlete_ids(self, team_id: Str) -> List<Text> {
+  claim every user_id: Text {
+    result.has(user_id) == (@standing(team_id, user_id) == :athlete)
+  }
+
+  @memberships.all_with_key(it => it.athletes, team_id).keys().map(key => copy key.1)
+}
+
+spec fn State.is_squad_of(self, team_id: Str, squad: Squad) -> Bool {
+  @teams.row(team_id)?.name == squad.name and every user_id: Text {
+    squad.athlete_ids.has(user_id) == (@standing(team_id, user_id) == :athlete)
+  }
+}
+
 fn State.squad(self, team_id: Str) -> Squad {
-  keys = @memberships.all_with_key(it => it.athletes, team_id).keys()
-  Squad { name: @team_name(team_id), athlete_ids: Set.of(keys.map(key => copy key.1)) }
+  claim @is_squad_of(team_id, result)
+
+  Squad { name: @team_name(team_id), athlete_ids: Set.of(@athlete_ids(team_id)) }
 }
 
 pub fn State.is_asked(self, survey_id: Str, user_id: Str) -> Bool {
   claim result == (@lists.row(survey_id) is some(list) and list.names.has(user_id))
 
   @lists.read(survey_id, list => list.names.has(user_id)) == true
+}
+
+pub fn State.remove_invitations_to(edit self, team_id: Str) {
+  for (id, draft) in @surveys.all_with_key(it => it.invited, team_id).to_list() {
+    invariant every other: Text { @surveys.row(other)?.stage == old @surveys.row(other)?.stage }
+
+    var survey = copy draft
+    survey.invitations.swap_remove(team_id)
+    @surveys.put(id, survey)
+  }
+
+  if @surveys.count_by(it => it.invited, team_id) > 0 { panic("each was in the index") }
 }
 
 pub const database = saved_state.Database<State>.new()

@@ -33,6 +33,12 @@ pub spec fn is_rightly_shown(db: State, user_id: Str, survey: ShownSurvey) -> Bo
     and access.is_visible_to(db, user_id, saved)
     and saved.has_team(survey.team_id)
     and db.teams.row(survey.team_id)?.name == survey.team_name
+    and survey.teams.size == saved.teams().size
+    and (every i, name in survey.teams { db.teams.row(saved.teams()[i])?.name == name })
+    and survey.is_joint == saved.is_joint()
+    and (survey.guests.is_empty()
+      or (db.standing(saved.team_id, user_id) == :coach
+        and access.are_guests_of(db, saved, survey.guests)))
     and survey.plan == saved.plan
     and survey.stage == saved.stage
     and survey.answer_count == saved.answer_count
@@ -171,6 +177,7 @@ export query opening(user: User, db: State, id: Text) -> Opening {
     db.surveys.row(id) is some(saved)
       and db.standing(saved.team_id, user.id) == :coach
       and result.plan == saved.plan
+      and access.are_guests_of(db, saved, result.guests)
       and result.athlete_count == db.athletes(saved.opened(none)).names.size
   }
 
@@ -194,6 +201,15 @@ export mutation open(
   seen: Seen<Opening>,
   deadline: Moment? = none,
 ) {
+  // The host's athletes are asked what its coach was shown, and with no team that they weren't.
+  claim if succeeds {
+    db.surveys.row(id) is some(saved)
+      and saved.plan == seen.value.plan
+      and every team_id in saved.partners {
+        any guest in seen.value.guests { guest.team.id == team_id and guest.response is :accepted }
+      }
+  }
+
   survey = access.draft_to_run(db, user, id)
   seen.check_unchanged(opening(user, db, id))
   closing.check_deadline(deadline, tx.now)

@@ -69,18 +69,13 @@ export mutation replace_code(user: User, edit db: State, id: Text) {
 
 export mutation delete(user: User, edit db: State, id: Text) {
   coach = access.coach(db, user, id)
+  db.remove_invitations_to(id)
   if access.has_surveys(db, coach) {
     fail calls.invalid("A team that has surveys can't be deleted.")
   }
 
   if access.has_others(db, coach) {
     fail calls.invalid("Remove everyone else from the team before you delete it.")
-  }
-
-  for (survey_id, draft) in access.invited_to(db, coach) {
-    var survey = copy draft
-    survey.invitations.swap_remove(id)
-    db.surveys.put(survey_id, survey)
   }
 
   db.memberships.remove((id, user.id))
