@@ -82,6 +82,11 @@ test "the longest names and questions fit on a phone" {
     answer_together(athletes, closed, asked, [6])
     club.coach.send(Server.closing.close(closed))
     _ = club.add_newcomer("m".repeat(40))
+    guests = ["M", "N"].map(letter => new_club(letter.repeat(60), "coach-{letter.lower_ascii()}"))
+    (joint, draft) =
+      (club.add_open_survey(asked, partners: guests), club.add_joint_draft(asked, guests[..1]))
+    club.invite(draft, guests[1])
+    guests[0].accept(draft)
     paths: List<Text> = [
       "/",
       "/teams/{club.id}",
@@ -91,8 +96,12 @@ test "the longest names and questions fit on a phone" {
       "/surveys/{open}",
       "/surveys/{open}/edit",
       "/surveys/{closed}",
+      "/surveys/{joint}",
+      "/surveys/{draft}",
+      "/teams/{guests[0].id}",
+      "/invitations/{guests[0].id}/{draft}",
     ]
-    for reader in [club.coach, athletes[0]] {
+    for reader in [club.coach, athletes[0], guests[0].coach] {
       tab = reader.open_tab("/")
       tab.resize(390, 800)
       too_wide = paths.filter(path => {

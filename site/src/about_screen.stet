@@ -23,7 +23,7 @@ view AboutScreen() at "/how-it-works" in Shell {
       "Only you know what you rolled. Even someone who watched you press Yes couldn't tell whether it's true."
     </Point>
     <Point icon={icons.sigma} title="The luck evens out">
-      "Across a team, about one in six is forced to say yes, and one in six no. Take those away, and what's left gives the team's rate."
+      "Across a group, about one in six is forced to say yes, and one in six no. Take those away, and what's left gives the group's rate."
     </Point>
     <Point icon={icons.lock} title="Only the group's rate is shown">
       "It comes after the survey closes, and only with {smallest_group} answers or more. The odds are locked from the first answer."

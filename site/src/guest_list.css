@@ -1,3 +1,3 @@
-.name { min-width: 0; overflow-wrap: anywhere }
+.name { align-self: center; min-width: 0; overflow-wrap: anywhere }
 .guests li > .row { flex: none }
 .guests form { display: grid; justify-items: start }
