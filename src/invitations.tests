@@ -23,6 +23,10 @@ test "a coach invites teams by their codes, and drops one" {
     expect tab.texts(css(".guests .badge")) == ["Invited", "Invited"]
     tab.click("Drop Seals")
     expect tab.texts(css(".guests .name")) == ["Terns"]
+
+    // Her own changes don't make her press twice.
+    click_through(tab, ["Open to athletes", "Open anyway"])
+    expect tab.is_visible("Answered by 0 of the 0 who were asked")
   })
 }
 

@@ -20,10 +20,12 @@ test "to answer, someone has to be on the list, an athlete of one of its teams, 
     otters.admit(seals.coach, "lee")
     (bea, cy, wes) =
       (otters.add_athlete("bea"), otters.add_athlete("cy"), seals.add_newcomer("wes"))
+    others = seals.add_athletes(11, prefix: "seal")
     id = otters.add_open_survey(asked, partners: [copy seals])
     yes = answer(id, asked, [true])
     expect wes.send(Server.surveys.one(id)) fails e and e.kind is :not_found
-    expect otters.listed(id) == ["bea Otters", "cy Otters"]
+    expect otters.listed(id).filter(line => not line.starts_with("seal"))
+      == ["bea Otters", "cy Otters"]
     expect seals.coach.send(yes) fails e and e.kind is :forbidden
 
     bea.send(Server.roster.leave(otters.id))
@@ -43,9 +45,11 @@ test "to answer, someone has to be on the list, an athlete of one of its teams, 
         and e.message.starts_with("This survey opened before you joined, or")
     }
 
+    answer_together(others, id, asked, [4])
     otters.coach.send(Server.closing.close(id))
-    shown = wes.send(Server.surveys.one(id))
-    expect shown.stage is :closed(_) and shown.answer_count == 1 and shown.asked_count == 2
+    tab = wes.open_tab("/surveys/{id}")
+    expect tab.texts(css(".rate strong")) == ["38%"]
+    expect tab.has_text(css(".turnout"), "Answered by 12 of the 13 who were asked.")
   })
 }
 
