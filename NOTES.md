@@ -57,8 +57,8 @@ A survey's teams are its host, whose draft it was, and any that had accepted whe
     one turnout and one result, and nothing is given team by team.
 
 ## Other rules
-- A team's code only puts someone on the waiting list. A coach lets them in, and so can turn
-  down an athlete's second account.
+- A team's code only puts someone on the waiting list, or lets a coach invite the team to a draft.
+  A coach lets people in, and so can turn down an athlete's second account.
 - A coach can't become an athlete again, except by leaving and being let back in.
 - An athlete whose account is disabled is still on the team, and so on a new survey's list.
 - Someone on a survey's list who leaves and is let back in may answer, if they haven't yet.
@@ -70,7 +70,7 @@ A survey's teams are its host, whose draft it was, and any that had accepted whe
 - While a survey is open, the team sees the names on its list as they were at opening, in
   alphabetical order and without addresses. An athlete sees them before the first question. A closed
   survey shows only how many were asked.
-- Editing an open survey keeps its list. Ask again makes a new survey, which gets its own.
+- Editing an open, ordinary survey keeps its list. Ask again makes a new survey, which gets its own.
 - A survey has 1 to 12 different questions. An athlete answers all or none, and rolls for each.
 - Turnout, open or closed, is out of the list, as in "12 of the 14 who were asked". An answer still
   counts after its athlete has left the team.

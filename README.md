@@ -2,6 +2,8 @@
 
 Coaches want to know how many athletes train through injuries, but few would admit it. In this web app, a coach writes yes or no questions, and chooses which faces of a die force a yes, force a no or call for the truth. Each athlete rolls a real die in private and answers accordingly. When the survey closes, the team sees an estimated rate for each question with its range, beside what it was before.
 
+One team's range is wide, so up to ten teams can answer a joint survey. A draft's coach invites the others by their codes, each team's own coaches accept or decline, and everyone gets one result, with nothing team by team.
+
     stet run --watch    # serves it at http://127.0.0.1:8081, and prints the mail that it would send
     stet test           # needs Node 22.15 or later, and Chromium
     stet prove
@@ -17,17 +19,23 @@ An account can start 100 teams and surveys in a day, by UTC, and make 2,000 chan
 These take Stet's store and sign-in on trust. They cover the changes that this code makes, and not rows that another release saved.
 
 **For every change that the server can make,** including any that's added later (src/rules.stet):
-- Opening a survey saves its list, which has just the accounts that are the team's athletes at that moment. The list then never changes, and is only deleted with its survey.
-- An account answers a survey at most once, only if it's on the list and still one of the team's athletes, and only while it's open. The count of answers goes up by one for each, and never otherwise. Each answer adds one or nothing to each question's total.
-- After the first answer, the die and the questions can't change, and the survey can't be deleted or go back to a draft. A team that has surveys can't be deleted.
+- Only a team's own coach accepts or declines for it. An acceptance doesn't outlast a change to the draft or another team's being invited, and a team that has declined stays so until it's dropped.
+- A survey opens to just its host and the teams that have accepted, and they never change. A joint survey's questions and die are those that were accepted, and never change either.
+- Opening a survey saves its list, which has just the accounts that are athletes of its teams at that moment and coach none of them, each once. A joint list also has each team's name and athletes. The list then never changes, and is only deleted with its survey.
+- An account answers a survey at most once, however many of its teams it's on. It has to be on the list, be an athlete of one of the teams and coach none, and the survey has to be open. The count of answers goes up by one for each, and never otherwise. Each answer adds one or nothing to each question's total.
+- After the first answer, the die and the questions can't change, and the survey can't be deleted or go back to a draft. A team can't be deleted while a survey that it hosts or took part in exists, and its invitations go with it.
 - A closed survey never reopens or changes, though one that nobody answered can be deleted. A closing time that has passed can't be moved.
 - Closing gives each question an estimate if twelve or more answered, and none if fewer did. Each is worked out from that question's own total, the survey's die and its count of answers. The totals are then deleted.
-- Only a team's coaches change the team, let people in, or write, open and close its surveys. A closing time can close one too. A team keeps at least one coach, though staff can disable that coach's account.
+- Only a team's coaches change the team, let people in, or write, open and close the surveys that it hosts. An invited team's coaches change nothing but its own invitation. A closing time can close one too. A team keeps at least one coach, though staff can disable that coach's account.
 
 **For sending answers** (src/answers.stet and src/privacy.stet):
 - They're accepted exactly when an athlete who is on the list and hasn't answered gives one for each question of an open survey, and the die and questions that come with them are the saved ones. That the page sends the ones that it showed is only tested.
 - Each yes adds one to its own question's total, and each no adds nothing. The totals are the same whoever gave which answers.
 - What the athlete answered makes no difference to the reply, or to any of the app's rows but the totals.
+
+**For accepting and opening** (src/invitations.stet and src/surveys.stet). That the page sends what it showed, and that a proper request succeeds, are only tested.
+- An acceptance only counts if it comes with the saved draft, its host, and every other team that's invited.
+- A survey only opens if the request comes with its saved draft, and names every team that will take part with the host.
 
 **For the arithmetic,** with any die and any number of answers, and so for each published figure (share/estimate.stet):
 - The rate is the textbook estimate, held between 0% and 100% and rounded to the nearest percent. It lies within its range, which also stays between 0% and 100%.
@@ -35,10 +43,11 @@ These take Stet's store and sign-in on trust. They cover the changes that this c
 - A unanimous group gets the same result as if one person had said the opposite, so a result never shows what everyone said. Nor does it show an athlete, who knows their own answer, that all the others said the same.
 
 **For today's queries about teams and surveys.** A new query, or a new field in a reply, needs a claim of its own.
-- A team's people, surveys and results go only to its athletes and coaches. Its drafts, its code, its members' addresses and who is waiting go only to its coaches.
-- A survey's die, questions, count and result are sent as they're saved, and a team's list leaves out none that its reader may see. An earlier result is one that the same team published for the same words. Choosing which ones to show there and on the home screen is only tested.
-- Turnout is out of the survey's list. While the survey is open, its team is sent every name on that list and no other. Once it has closed they're sent none, and nobody outside the team ever is.
-- No reply depends on a survey's totals, or on which other athletes have answered. For the home screen, that's proved of the lists that it's made from, and tested of the whole.
+- A team's roster goes only to its athletes and coaches, and a survey and its result only to those of the teams that take part. A team's code, its members' addresses and who is waiting go only to its coaches.
+- A draft goes only to its host's coaches, and as an invitation to the coaches of an invited team that hasn't declined. Only the host's are told how other teams have replied.
+- A survey's die, questions, teams, count and result are sent as they're saved, and a team's list leaves out none that its reader may see. An earlier result is one that exactly the same teams published for the same words. Choosing which ones to show there and on the home screen, and showing each once, is only tested.
+- Turnout is out of the survey's list. While the survey is open, its teams are sent every name on that list and no other. Once it has closed they're sent none, and nobody outside them ever is.
+- No reply depends on a survey's totals, or on which other athletes have answered, and so on which teams the answers came from. For the home screen, that's proved of the lists that it's made from, and tested of the whole.
 
 ## What the compiler checks
 These are in package.stet, src/main.stet and site/src/answer_flow.stet.
@@ -49,6 +58,7 @@ These are in package.stet, src/main.stet and site/src/answer_flow.stet.
 
 ## What's checked as it runs
 - Every die that's sent has a forced yes, a forced no and a truth.
+- A survey has at most nine teams besides its host.
 - Only staff can set someone else's name.
 - No account makes more than 100 teams and surveys in a day. Counting them is only tested.
 
@@ -59,7 +69,8 @@ These are in package.stet, src/main.stet and site/src/answer_flow.stet.
 - That earlier totals leave the server's files within 15 minutes, even if it keeps crashing.
 - That no mutation's reply gives away an answer or who has answered, and that no count or refusal gives away a team's questions, people or drafts. The tests try every route for those.
 - The number of athletes that's shown beside a team. The numbers that a coach is told before opening, and that a survey doesn't open once they've changed.
-- That a list has the right name for each account, and is shown in alphabetical order before the first question.
+- That a coach is shown each of their team's invitations, that the host is warned before taking acceptances back, and which teams Ask again invites.
+- That a list shows the right name and teams for each account, and is shown in alphabetical order before the first question.
 - That each face of a die is drawn with the right number of pips. An athlete's instructions are checked for all 540 dice.
 - That no screen promises too much about answers. The test picks out such sentences by their words, so it could miss a new way of putting it.
 - Accounts, everything on the page, and races, lost replies, crashes and restarts.
@@ -67,14 +78,15 @@ These are in package.stet, src/main.stet and site/src/answer_flow.stet.
 ## What it can't hide
 - **From whoever runs the server.** It saves totals and not answers, but it receives each answer. Its files keep the last 15 minutes of changes, which tie answers to accounts, and so does a backup of them. A server that's stopped erases nothing. While a survey is open they also have its totals and who has answered, which gives away a lone or unanimous answer. Its log shows who answered.
 - **From someone who knows all the other answers.** A coach who lets in eleven accounts of their own before opening a survey, answers from each, and closes it after one athlete's answer, can read each of that athlete's answers. So can eleven teammates who collude, if theirs are the only other answers. The accounts are on the list that the athlete is shown, even if they leave, and the page says to answer only if those are really teammates. But the app can't check that. Anyone can choose any name, including a real teammate's, and real teammates on the list give no cover unless they answer.
+- **From another team's coach, in the same way.** A joint survey takes twelve answers in all, so a host with eleven made-up accounts can close it after one guest's answer, and read it. Accepting doesn't show a coach the other teams' athletes, and those can change until it opens. The list tells athletes to count only on the people they know. A team whose athletes pool what they answered can also subtract that, and learn the other teams' total.
 - **That someone took part,** if the turnout shows that everyone on the list did, or everyone but whoever is reading it, if they're seen answering as the count goes up, or if a coach has taken everyone else off the team meanwhile.
 
 In each case nobody can learn whether an answer was forced. That only covers an athlete for one answer, though. Someone who reads their answers to the same question several times, in other words or in other surveys, can be nearly sure of the truth.
 
-Nor can the app tell that two accounts are one person. An athlete who has two on the team when a survey opens is on its list twice, and can answer from each.
+Nor can the app tell that two accounts are one person. An athlete who has two on a survey's teams when it opens is on its list twice, and can answer from each. Nor does it check a team's name, so a coach should ask the host before accepting.
 
 ## Stet's parts
-The page uses the starter's look, data_table, sortable, dialog, menus, tabs, toasts, avatar and icons. It leaves out relative_time, since a closing time is clearer as a date, and range_slider, since a result's range is a drawing and not a control. It leaves out drafts.Autosave, since with it the compiler can't show that the screens for answering store nothing. A survey's list is a plain list and not a data_table, since it has one column and has to show every name at once. There's no part for charts, so that bar is drawn by hand.
+The page uses the starter's look, data_table, sortable, dialog, menus, tabs, toasts, avatar and icons. It leaves out relative_time, since a closing time is clearer as a date, and range_slider, since a result's range is a drawing and not a control. It leaves out drafts.Autosave, since with it the compiler can't show that the screens for answering store nothing. A survey's list is a plain list and not a data_table, since it has one column and has to show every name at once. A draft's invited teams are a plain list too, as there are at most nine, with nothing to sort or search. There's no part for charts, so that bar is drawn by hand.
 
 ## Putting it online
 Stet's pages are experimental, and `stet doc KNOWN.pages` lists their known bugs.
