@@ -310,7 +310,7 @@ pub spec fn are_guests_of(db: State, saved: Survey, guests: [Guest]) -> Bool {
     }
 }
 
-// The teams that are invited to a draft, which only its own coaches are told.
+// The teams that are invited to a draft, which only its host's coaches are told.
 pub fn guests(db: State, viewer: Viewer, survey: Survey) -> List<Guest> {
   claim if viewer.is_coach and viewer.team_id == survey.team_id {
     are_guests_of(db, survey, result)
@@ -326,13 +326,6 @@ pub fn draft_to_run(db: State, user: User, id: Str) -> Survey {
   found = survey_to_run(db, user, id)
   if found.stage is not :draft { fail calls.invalid("This survey has already been opened.") }
   found
-}
-
-// The drafts that the team is invited to and their ids, whatever it has said, newest first.
-pub fn invited_to(db: State, viewer: Viewer) -> List<(Text, Survey)> {
-  proved require viewer.is_coach
-
-  db.surveys.all_with_key(it => it.invited, viewer.team_id).reversed().to_list()
 }
 
 // A team that has declined sees no more of a draft.
@@ -382,7 +375,8 @@ pub fn invitation(db: State, viewer: Viewer, id: Str) -> Invitation {
 // Newest first. An athlete has none.
 pub fn invitations(db: State, viewer: Viewer) -> List<Invitation> {
   if not viewer.is_coach { return [] }
-  invited_to(db, viewer).filter_map(((id, survey)) => {
+  drafts = db.surveys.all_with_key(it => it.invited, viewer.team_id).reversed().to_list()
+  drafts.filter_map(((id, survey)) => {
     if is_shown_draft(viewer, survey) { as_invitation(db, viewer, id, survey) } else { none }
   })
 }

@@ -135,10 +135,8 @@ pub data AskedList { names: Map<Text, Text>, squads: List<Squad> = [] }
 pub data Squad { name: Text, athlete_ids: Set<Text> }
 
 pub fn AskedList.teams_of(self, user_id: Str) -> List<Text> {
-  @squads.filter_map(squad => if squad.athlete_ids.has(user_id) {
-    some(copy squad.name)
-  } else {
-    none
+  @squads.filter_map(squad => {
+    if squad.athlete_ids.has(user_id) { some(copy squad.name) } else { none }
   })
 }
 
