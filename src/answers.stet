@@ -54,6 +54,7 @@ export mutation send(
   }
 
   counting.add_to_tally(edit db, id, answers.map(answer => answer == 1))
+  prove every i, answer in answers { total(db, id, i) == total(old db, id, i) + answer }
   db.receipts.insert((id, user.id), Receipt {})
   survey.answer_count += 1
   db.surveys.put(id, survey)
