@@ -1,7 +1,10 @@
 # Notes
 
 ## Open questions
-None.
+- Is it all right that `said_yes` is empty when fewer than three said yes, or fewer than three said
+  no? The ticket asks for the number, but rule 12 outranks it. A 0 would give away everyone's answer,
+  and a 1 would give the others' away to the athlete who said yes. So would an empty cell that could
+  only mean 0 or 1, which is why 2 is left out too. The same goes for noes.
 
 ## Who may see and do what
 | Who | May see | May do |
@@ -9,7 +12,7 @@ None.
 | A visitor | How the method works | Create an account |
 | Anyone signed in | The name of a team whose code they have | Start a team, or ask to join one |
 | Someone waiting to join | The team's name | Withdraw |
-| An athlete | Who is on the team, its open and closed surveys, who an open one asks, how many have answered, whether they have themselves, and the results | Answer an open survey whose list they're on, or leave |
+| An athlete | Who is on the team, its open and closed surveys, who an open one asks, how many have answered, whether they have themselves, and the results | Answer an open survey whose list they're on, download the results, or leave |
 | A coach | The same, and also drafts, the team's code, who is waiting, and email addresses | Write, open and close surveys. Let people in, remove them or make them coaches. Rename the team or replace its code. Invite other teams to a draft, or drop them |
 | A coach of an invited team | The draft, its host, and the names of the other teams invited | Accept or decline, until it opens |
 | Anyone on a team in a joint survey | That survey as if it were their team's, which teams take part, and nothing else of those teams | Answer, as in rule 2. Only the host's coaches run it |
@@ -34,7 +37,8 @@ A survey's teams are its host, whose draft it was, and any that had accepted whe
 10. A survey with fewer than 12 answers gets no estimate.
 11. A published rate and its range lie between 0% and 100%, and the rate lies in the range.
 12. A result never shows that everyone gave the same answer, which would give away each of them.
-    Nor does it show an athlete that all the others did.
+    Nor does it show an athlete that all the others did. That covers its number of yeses, and what
+    can be told from that being left out.
 13. Only a team's coaches change the team, its members or the surveys that it hosts, or reply to
     its invitations. Anyone but its last coach may leave.
 14. A team always has a coach.
@@ -55,6 +59,8 @@ A survey's teams are its host, whose draft it was, and any that had accepted whe
     go only to teams that this coach was shown.
 24. What a person is shown never depends on which teams the other people's answers came from. There's
     one turnout and one result, and nothing is given team by team.
+25. A downloaded file has only results that its reader may see.
+26. Every figure in that file is exact, and its rates and ranges are those on the page.
 
 ## Other rules
 - A team's code only puts someone on the waiting list, or lets a coach invite the team to a draft.
@@ -68,8 +74,9 @@ A survey's teams are its host, whose draft it was, and any that had accepted whe
   have to confirm if anyone is waiting, or if that's fewer than 12. If either number has changed
   since they were told, it doesn't open until they press again.
 - While a survey is open, the team sees the names on its list as they were at opening, in
-  alphabetical order and without addresses. An athlete sees them before the first question. A closed
-  survey shows only how many were asked.
+  alphabetical order and without addresses, under the warning. An athlete can read them all before
+  the first question, and can start without scrolling past them. A closed survey shows only how many
+  were asked.
 - Editing an open, ordinary survey keeps its list. Ask again makes a new survey, which gets its own.
 - A survey has 1 to 12 different questions. An athlete answers all or none, and rolls for each.
 - Turnout, open or closed, is out of the list, as in "12 of the 14 who were asked". An answer still
@@ -81,6 +88,21 @@ A survey's teams are its host, whose draft it was, and any that had accepted whe
 - A result is shown beside up to four earlier ones from exactly the same teams, whichever was host,
   if they asked the same words. It's only called higher or lower than the last if their ranges don't
   overlap.
+
+### The spreadsheet
+- Once a team has an estimate, its page offers its coaches and athletes "Download results", which
+  saves results.csv. Its columns are closed, survey, teams, question, asked, answered, said_yes,
+  yes_faces, no_faces, rate, low and high.
+- It has a row for each question, in order, of each of the team's surveys that has estimates, joint
+  ones too. The earliest closing comes first, by its time, and in a tie, the survey that was started
+  first.
+- `closed` is the date in UTC. `teams` has their present names, host first, joined by "; ".
+- `said_yes` counts forced yeses too. It's empty unless at least three said yes and three said no, and
+  for a survey that closed before these numbers were kept. A number that's left out isn't saved.
+- Text that starts with =, +, - or @ gets an apostrophe in front. Text with a comma, a double quote
+  or a line break is then quoted, with its quotes doubled.
+- The file is UTF-8 with a byte-order mark, which Excel needs to show accents. Rows end in CR LF.
+- Before they answer, athletes are told that the number of yeses will be shown.
 
 ### Joint surveys
 - A draft's coaches invite up to nine other teams, each by its code. One that has declined counts
