@@ -65,12 +65,23 @@ spec fn is_within_two_deviations(odds: Odds, size: Int, yes_count: Int, true_cou
   excess <= 0 or excess * excess <= 4 * variance
 }
 
+// The number of yeses, if it's safe to publish. None would give away everyone's answer, and one
+// would give the others' away to whoever said it. So would a gap that could only mean none or one,
+// which is why two is left out as well. The same goes for noes.
+pub fn publishable_count(size: HeadCount, yes_count: HeadCount) -> HeadCount? {
+  claim result == if size >= 12 and 3 <= yes_count <= size - 3 { some(yes_count) } else { none }
+
+  if size < smallest_group or min(yes_count, size - yes_count) <= 2 { none } else { yes_count }
+}
+
 // A result that showed that everyone had said the same would give away each person's answer. So a
 // unanimous group gets just what it would if one of them had said the opposite.
 pub proof fn hides_a_unanimous_group(odds: Odds, size: HeadCount) {
   require size > 0
   claim estimate(odds, size, 0) == estimate(odds, size, 1)
   claim estimate(odds, size, size) == estimate(odds, size, size - 1)
+  claim publishable_count(size, 0) == publishable_count(size, 1)
+  claim publishable_count(size, size) == publishable_count(size, size - 1)
 }
 
 // An athlete can take their own answer away from a result. So if all the others said the same, it's
@@ -81,6 +92,8 @@ pub proof fn hides_unanimous_teammates(odds: Odds, size: HeadCount, has_said_yes
   spec (own, others) = (if has_said_yes { 1 } else { 0 }, size - 1)
   claim estimate(odds, size, own) == estimate(odds, size, own + 1)
   claim estimate(odds, size, own + others) == estimate(odds, size, own + others - 1)
+  claim publishable_count(size, own) == publishable_count(size, own + 1)
+  claim publishable_count(size, own + others) == publishable_count(size, own + others - 1)
 }
 
 // How many points a range reaches each way if the true rate is a half, and the dice are average.

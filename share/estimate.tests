@@ -24,6 +24,13 @@ test "the only athlete to say yes, or to say no, can't tell that from the result
   expect estimate(usual, size, size - 1) == estimate(usual, size, size - 2)
 }
 
+test "the number of yeses is only published if three said yes and three said no" {
+  expect publishable_count(12, each(0, 1, 2, 10, 11, 12)) is none
+  expect publishable_count(12, 3) == 3 and publishable_count(12, 9) == 9
+  expect publishable_count(80, 3) == 3 and publishable_count(80, 78) is none
+  expect publishable_count(11, 5) is none
+}
+
 test "fewer yeses than the dice should force is 0%, and still has a range" {
   expect estimate(usual, 24, each(0..=4)) == Estimate { low: 0, rate: 0, high: 25 }
   expect estimate(usual, 24, each(20..=24)) == Estimate { low: 75, rate: 100, high: 100 }

@@ -30,6 +30,22 @@ test "each question gets the estimate for its own yeses, under the survey's own 
   })
 }
 
+test "closing keeps the numbers of yeses that give nobody away, and none for too small a group" {
+  play(() => {
+    (club, asked) = (new_club(), plan_with("A B C D E F G H".words().list()))
+    athletes = club.add_athletes(13)
+    kept = [12, 11].map(size => {
+      id = club.add_open_survey(asked)
+      answer_together(athletes[..size], id, asked, [0, 1, 2, 3, 9, 10, 11, 12])
+      club.coach.send(Server.closing.close(id))
+      :closed(outcome) = club.survey(id).stage else never
+      copy outcome.said_yes
+    })
+
+    expect kept[0] == [none, none, none, 3, 9, none, none, none] and kept[1].is_empty()
+  })
+}
+
 test "eleven answers get no estimate, and twelve do" {
   play(() => {
     (club, asked) = (new_club(), plan_with(["Hurt?"]))

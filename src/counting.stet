@@ -21,7 +21,7 @@ pub fn add_to_tally(edit db: State, id: Str, answers: [Bool]) {
   db.tallies.put(id, Private(id, so_far.with_answers(answers)))
 }
 
-// The tally is then deleted, so the exact counts are gone even if there was no estimate.
+// The tally is then deleted, so a count that isn't published is gone.
 pub fn publish(edit db: State, id: Str, closed_at: Moment) {
   var survey = db.surveys.get(id) else panic("the caller has found it")
   totals = match db.tallies.get(id) {
@@ -29,8 +29,11 @@ pub fn publish(edit db: State, id: Str, closed_at: Moment) {
     none => Tally(survey.plan.questions.size)
   }
 
-  survey.stage =
-    :closed(Outcome { closed_at, estimates: totals.estimates(survey.plan, survey.answer_count) })
+  survey.stage = :closed(Outcome {
+    closed_at,
+    estimates: totals.estimates(survey.plan, survey.answer_count),
+    said_yes: totals.publishable_counts(survey.answer_count),
+  })
 
   db.surveys.put(id, survey)
   db.tallies.remove(id)

@@ -134,6 +134,18 @@ pub fn estimates_come_from_totals(before: State, after: State) -> Bool {
   })
 }
 
+// A result with estimates has each question's own total, if three said yes and three said no.
+pub fn only_safe_totals_are_kept(before: State, after: State) -> Bool {
+  after.surveys.all_changes(before.surveys, (id, _, new_survey) => {
+    survey = new_survey else return true
+    :closed(outcome) = survey.stage else return true
+    outcome.said_yes.size == outcome.estimates.size and every i, kept in outcome.said_yes {
+      total = yes_count(before, id, i)
+      kept == if 3 <= total <= survey.answer_count - 3 { some(total) } else { none }
+    }
+  })
+}
+
 // ## Other teams
 
 // A team is added to a draft as invited, and only its own coach answers for it. Its acceptance

@@ -55,7 +55,9 @@ pub fn Stage.deadline(self) -> Moment? {
 }
 
 // What a survey has published. `estimates` has one for each question, unless too few answered.
-pub data Outcome { closed_at: Moment, estimates: List<Estimate> }
+// So does `said_yes`, unless the survey closed before it was kept. A number that would give
+// answers away is none.
+pub data Outcome { closed_at: Moment, estimates: List<Estimate>, said_yes: List<HeadCount?> = [] }
 
 // What a team has said to an invitation.
 pub type Response = invited | accepted | declined
@@ -422,6 +424,12 @@ pub State is saved_state.Stored {
       rules.estimates_come_from_totals(before, after),
     )
     proved require kept_figures
+
+    kept_yeses = tx.keeps_rule(
+      "closing keeps each number of yeses exactly, unless it would give answers away",
+      rules.only_safe_totals_are_kept(before, after),
+    )
+    proved require kept_yeses
 
     kept_totals = tx.keeps_rule(
       "an answer adds one or nothing to each total",

@@ -73,8 +73,8 @@ fn open_draft(edit db: State, list: AskedList) {
   db.lists.put("draft", list)
 }
 
-fn closed_with(estimates: [Estimate]) -> Stage {
-  :closed(Outcome { closed_at: Moment.epoch(), estimates })
+fn closed_with(estimates: [Estimate], said_yes: [HeadCount?] = []) -> Stage {
+  :closed(Outcome { closed_at: Moment.epoch(), estimates, said_yes })
 }
 
 // Records an answer without any of the mutation's checks.
@@ -98,7 +98,10 @@ fn set_standing(edit db: State, user_id: Str, standing: Standing, team_id: Str =
 
 // Returns the name of the rule that stops `user_id` from making this edit, or "" if none does.
 fn broken_rule(user_id: Str, role: Int = 0, make_edit: fn(edit State)) -> Text {
-  before = sample_state()
+  broken_rule_from(sample_state(), user_id, role, make_edit)
+}
+
+fn broken_rule_from(before: State, user_id: Str, role: Int = 0, make_edit: fn(edit State)) -> Text {
   var after = copy before, tx = saved_state.fake_tx(user_id, Moment.epoch(), role)
   make_edit(edit after)
   saved_state.run_rules(before, after, edit tx)
@@ -310,7 +313,8 @@ test "only a team's coaches accept for it, and only the draft as it stands" {
 
 // Returns the rule that stops Kim from publishing estimates from these figures for "full".
 fn rule_against_publishing(odds: Odds, size: HeadCount, yes_counts: [HeadCount]) -> Text {
-  stage = closed_with(yes_counts.filter_map(yes_count => estimate(odds, size, yes_count)))
+  estimates = yes_counts.filter_map(yes_count => estimate(odds, size, yes_count))
+  stage = closed_with(estimates, said_yes: [4, 8])
   broken_rule("kim", db => {
     change(edit db, "full", it => { it.stage = stage })
     db.tallies.remove("full")
@@ -327,6 +331,39 @@ test "each estimate comes from its question's total and the survey's die" {
   expect rule_against_publishing(Odds { yes: 2, no: 1, truth: 3 }, 12, [4, 8]) == rule
   expect rule_against_publishing(odds, 12, [])
     == "closing gives estimates to twelve or more, and deletes the totals"
+}
+
+// Returns the rule that stops Kim from closing a survey of twelve, of whom `yeses` said yes, and
+// keeping `said_yes`.
+fn rule_against_keeping(yeses: HeadCount, said_yes: [HeadCount?]) -> Text {
+  var before = sample_state()
+  for i in 0..12 {
+    force_answer(edit before, "open", "former{i}", answers: [i < yeses])
+  }
+
+  found = estimate(Odds { yes: 1, no: 1, truth: 4 }, 12, yeses) else never
+  broken_rule_from(before, "kim", db => {
+    change(edit db, "open", it => { it.stage = closed_with([found], said_yes: said_yes) })
+    db.tallies.remove("open")
+  })
+}
+
+test "closing keeps each number of yeses exactly, unless it would give answers away" {
+  rule = "closing keeps each number of yeses exactly, unless it would give answers away"
+  for yeses in [3, 9] {
+    expect rule_against_keeping(yeses, [yeses]) == ""
+    expect rule_against_keeping(yeses, [yeses + 1]) == rule
+    expect rule_against_keeping(yeses, [none]) == rule and rule_against_keeping(yeses, []) == rule
+  }
+
+  for yeses in [0, 1, 2, 10, 11, 12] {
+    expect rule_against_keeping(yeses, [none]) == ""
+    expect rule_against_keeping(yeses, [yeses]) == rule
+  }
+
+  expect broken_rule("kim", db => change(edit db, "open", it => {
+    it.stage = closed_with([], said_yes: [none])
+  })) == rule
 }
 
 // Returns the rule that stops Ann's answer from leaving "full" with these totals.

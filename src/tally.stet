@@ -1,5 +1,5 @@
 // All that's kept of a survey's answers: how many said yes to each question.
-import ../share/estimate { Estimate, HeadCount, estimate, largest_group }
+import ../share/estimate { Estimate, HeadCount, estimate, largest_group, publishable_count, smallest_group }
 import ../share/plan { Plan }
 
 pub data Tally { yes_counts: List<HeadCount> }
@@ -37,6 +37,12 @@ pub fn Tally.estimates(self, asked: Plan, size: HeadCount) -> List<Estimate> {
   }
 
   found
+}
+
+// Returns an item for each question, or none at all if the group is too small.
+pub fn Tally.publishable_counts(self, size: HeadCount) -> List<HeadCount?> {
+  if size < smallest_group { return [] }
+  @yes_counts.map(count => publishable_count(size, count))
 }
 
 // If two athletes had given each other's answers, the tally would be the same.
