@@ -24,7 +24,7 @@ const true_assurances: List<Text> = [
   "Ask the question that nobody wants to answer",
   "In Dice Survey, a private roll sometimes dictates the answer",
   "Nobody else can answer it",
-  "The app doesn't show any coach your answers, only how many of you have answered",
+  "The app doesn't show any coach your answers, only totals for the whole group",
   "They've been added to the survey's totals, and the app doesn't show them again, even to you",
   "You're never asked what you rolled, so any answer could be the die's",
   "It can't allow for athletes who didn't answer, or who didn't follow their die",
@@ -86,6 +86,18 @@ test "whatever a screen says to reassure someone about answers is known to be tr
     assurances = Set.of(sentences.filter(sentence => is_assurance(sentence))).keys()
     expect assurances.filter(sentence => not true_assurances.has(sentence)) == []
     expect assurances.size == true_assurances.size
+  })
+}
+
+test "an athlete is told beforehand that the number of yeses will be shown" {
+  play(() => {
+    (club, asked) = (new_club(), plan_with(["Hurt?"]))
+    tab = club.add_athlete("ann").open_tab("/how-it-works")
+    expect tab.has_text(css(".points"), "a rate and a number of yeses")
+    for partners in [List<Club>(), [new_club("Seals", "lee")]] {
+      tab.visit("/surveys/{club.add_open_survey(asked, partners: partners)}")
+      expect tab.has_text(css(".promises"), "number of yeses")
+    }
   })
 }
 

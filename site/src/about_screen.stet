@@ -25,8 +25,8 @@ view AboutScreen() at "/how-it-works" in Shell {
     <Point icon={icons.sigma} title="The luck evens out">
       "Across a group, about one in six is forced to say yes, and one in six no. Take those away, and what's left gives the group's rate."
     </Point>
-    <Point icon={icons.lock} title="Only the group's rate is shown">
-      "It comes after the survey closes, and only with {smallest_group} answers or more. The odds are locked from the first answer."
+    <Point icon={icons.lock} title="Only the group's result is shown">
+      "That's a rate and a number of yeses, which is left out unless at least three said yes and three said no. It comes after the survey closes, and only with {smallest_group} answers or more. The odds are locked from the first answer."
     </Point>
     <Point icon={icons.users} title="Check who you're hidden among">
       "A survey asks those who were on its team or teams when it opened, and shows you their names first. Someone who knew all the other answers could work out yours, as a coach with made-up accounts would. So on your own team's survey, answer only if those are really your teammates."

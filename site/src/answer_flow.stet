@@ -76,14 +76,14 @@ view Introduction(plan: Plan, is_joint: Bool, names: List<Listed>, on.start) {
       </li>
       <li>
         <Icon name={icons.eye_off}/>
-        "The app doesn't show any coach your answers, only how many of you have answered."
+        "The app doesn't show any coach your answers, only totals for the whole group."
       </li>
       <li>
         <Icon name={icons.users}/>
         if is_joint {
-          "One rate is shown for all the teams together, and only if at least {smallest_group} answer in all."
+          "One rate is shown for all the teams together, with their number of yeses, and only if at least {smallest_group} answer in all."
         } else {
-          "Only the team's rate is shown, and only if at least {smallest_group} of you answer."
+          "Only the team's rate and its number of yeses are shown, and only if at least {smallest_group} of you answer."
         }
       </li>
     </ul>
