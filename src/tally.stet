@@ -1,5 +1,7 @@
 // All that's kept of a survey's answers: how many said yes to each question.
-import ../share/estimate { Estimate, HeadCount, estimate, largest_group, publishable_count, smallest_group }
+import ../share/estimate {
+  Estimate, HeadCount, estimate, largest_group, publishable_count, smallest_group,
+}
 import ../share/plan { Plan }
 
 pub data Tally { yes_counts: List<HeadCount> }

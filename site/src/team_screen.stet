@@ -4,6 +4,7 @@ import ../../share/estimate { smallest_group }
 import ../../src/invitations
 import ../../src/surveys
 import ../../src/teams { TeamDetails }
+import ./spreadsheet { DownloadButton, has_estimates }
 import ./survey_row { InvitationRows, SurveyRow }
 import ./team_layout { TeamLayout }
 
@@ -11,8 +12,19 @@ view TeamScreen(team_id: Text) at "/teams/{team_id}" in TeamLayout {
   live team = await Server.teams.details(team_id)
   live listed = await Server.surveys.list(team_id)
   live invited = await Server.invitations.list(team_id)
+  live may_download = @listed.any(has_estimates)
 
-  if @team.is_coach { <CoachBar team={@team}/> }
+  if @team.is_coach or @may_download {
+    <div class="row">
+      if @team.is_coach {
+        <a class="button primary" href="/new-survey/{team_id}">
+          <Icon name={icons.plus}/>"New survey"
+        </a>
+      }
+      if @may_download { <DownloadButton team_id={team_id}/> }
+    </div>
+  }
+  if @team.is_coach { <SmallTeamWarning team={@team}/> }
   <InvitationRows listed={@invited}/>
   if @listed.is_empty() and @invited.is_empty() {
     <p class="card empty">
@@ -28,10 +40,7 @@ view TeamScreen(team_id: Text) at "/teams/{team_id}" in TeamLayout {
   </ul>
 }
 
-view CoachBar(team: TeamDetails) {
-  <div class="row">
-    <a class="button primary" href="/new-survey/{team.id}"><Icon name={icons.plus}/>"New survey"</a>
-  </div>
+view SmallTeamWarning(team: TeamDetails) {
   if team.athlete_count < smallest_group {
     missing = smallest_group - team.athlete_count
     <p class="alert warning">

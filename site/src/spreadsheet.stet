@@ -1,0 +1,73 @@
+// A team's results as a CSV file. It's made from the list that the team's page shows, so it can't
+// have anything that its reader may not see, or a rate that differs from the page's.
+import browser
+import csv
+import icons { Icon }
+import time
+import ../../src/state { Outcome }
+import ../../src/surveys { ShownSurvey }
+
+const header: List<Text> = [
+  "closed", "survey", "teams", "question", "asked", "answered", "said_yes", "yes_faces", "no_faces",
+  "rate", "low", "high",
+]
+
+// Without this, Excel garbles accents.
+const byte_order_mark = "\u{feff}"
+
+pub view DownloadButton(team_id: Text) {
+  // The screen may be out of date, or its reader may have left the team, so this asks afresh.
+  fn download() {
+    listed = await Server.surveys.list(team_id)
+    Files.download(File([byte_order_mark + as_csv(listed)], "results.csv", type: "text/csv"))
+  }
+
+  <button on.click={await download()}><Icon name={icons.download}/>"Download results"</button>
+}
+
+pub fn has_estimates(survey: ShownSurvey) -> Bool {
+  survey.stage is :closed(outcome) and not outcome.estimates.is_empty()
+}
+
+fn as_csv(listed: [ShownSurvey]) -> Text {
+  // `Writer.for_people` has rules of its own for apostrophes and quotes, which aren't the file's.
+  var sheet = csv.Writer.for_programs(',')
+  sheet.write_row(header)
+
+  // An id sorts after those of older surveys.
+  for survey in listed.filter(has_estimates)
+      .sorted_by(it => (outcome_of(it).closed_at, copy it.id)) {
+    for i in 0..survey.plan.questions.size { sheet.write_row(cells(survey, i)) }
+  }
+
+  sheet.take_text()
+}
+
+fn outcome_of(survey: ShownSurvey) -> read Outcome {
+  :closed(outcome) = survey.stage else panic("only a closed survey has estimates")
+  outcome
+}
+
+fn cells(survey: ShownSurvey, question: Size) -> List<Text> {
+  outcome = outcome_of(survey)
+  (odds, found) = (survey.plan.die.odds(), outcome.estimates[question])
+  [
+    "{time.date(outcome.closed_at)}",
+    inert(survey.plan.title),
+    inert(survey.teams.join("; ")),
+    inert(survey.plan.questions[question].text),
+    "{survey.asked_count}",
+    "{survey.answer_count}",
+    if outcome.said_yes.get(question) is some(some(count)) { "{count}" } else { "" },
+    "{odds.yes}",
+    "{odds.no}",
+    "{found.rate}",
+    "{found.low}",
+    "{found.high}",
+  ]
+}
+
+// A spreadsheet would run text that starts like a formula.
+fn inert(text: Str) -> Text {
+  if text.bytes.first() is some('=' | '+' | '-' | '@') { "'{text}" } else { Text(text) }
+}
