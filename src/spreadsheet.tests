@@ -1,7 +1,8 @@
 // Scenes that download a team's results, and read the file back.
+import calls { Edit }
 import test_tabs { BrowserTab, css, open_blank_tab }
 import time
-import server/scenarios { TestClient, kill, move_clock, start }
+import server/scenarios { TestClient, kill, move_clock, start, wait }
 import ../share/die { Die }
 import ./account { sign_in_by_form }
 import ./club { Club, answer_together, new_club, plan_with }
@@ -9,6 +10,7 @@ import ./main { play }
 import ./closing
 import ./roster
 import ./surveys
+import ./teams
 
 with scenarios, test_tabs
 
@@ -126,5 +128,79 @@ test "there's no download until a survey has estimates, and then it has only tha
 
     close_at(club, open, "2027-03-01T12:00:00Z")
     for reader in readers { expect rows_for(reader, club) == [check_in] }
+  })
+}
+
+test "answers from before a restart are in the number of yeses" {
+  play(() => {
+    (gulls, asked) = (new_club("Gulls"), plan_with(["Hurt?"]))
+    (athletes, id) = (gulls.add_athletes(12), gulls.add_open_survey(asked))
+    answer_together(athletes[..8], id, asked, [4])
+    kill()
+    start([])
+    answer_together(athletes[8..], id, asked, [1])
+    close_at(gulls, id, "2027-03-01T12:00:00Z")
+    expect rows_for(gulls.coach, gulls) == ["2027-03-01,Check-in,Gulls,Hurt?,12,12,5,1,1,38,0,75"]
+  })
+}
+
+// If the rows for one yes and for two differed, an athlete who said yes could tell that she was
+// alone.
+test "a row doesn't show that everyone, or everyone else, gave the same answer" {
+  play(() => {
+    (club, asked) = (new_club(), plan_with("A B C D E F G H".words().list()))
+    (athletes, id) = (club.add_athletes(24), club.add_open_survey(asked))
+    answer_together(athletes, id, asked, [0, 1, 2, 3, 21, 22, 23, 24])
+    close_at(club, id, "2027-03-01T12:00:00Z")
+    expect rows_for(athletes[0], club) == [
+      "2027-03-01,Check-in,Otters,A,24,24,,1,1,0,0,25",
+      "2027-03-01,Check-in,Otters,B,24,24,,1,1,0,0,25",
+      "2027-03-01,Check-in,Otters,C,24,24,,1,1,0,0,25",
+      "2027-03-01,Check-in,Otters,D,24,24,3,1,1,0,0,25",
+      "2027-03-01,Check-in,Otters,E,24,24,21,1,1,100,75,100",
+      "2027-03-01,Check-in,Otters,F,24,24,,1,1,100,75,100",
+      "2027-03-01,Check-in,Otters,G,24,24,,1,1,100,75,100",
+      "2027-03-01,Check-in,Otters,H,24,24,,1,1,100,75,100",
+    ]
+    expect club.coach.open_tab("/teams/{club.id}").has_text(css("main"), "fewer than three said")
+  })
+}
+
+test "the earliest closing comes first, then the older survey, under the teams' present names" {
+  play(() => {
+    (otters, seals) = (new_club(), new_club("Seals", "lee"))
+    athletes = otters.add_athletes(12)
+    plans = ["Late", "Older", "Newer", "Early"].map(title => plan_with(["Z?", "A?"], title: title))
+    ids = plans.map(plan => seals.add_joint_draft(plan, [copy otters]))
+
+    // They open newest first, and all close on the same day.
+    deadline = Clock.now() + 2h
+    for i in reverse 0..4 {
+      closes = if i == 1 or i == 2 { some(deadline) } else { none }
+      seals.coach.send(Server.surveys.open(ids[i], seals.opening(ids[i]), closes))
+      answer_together(athletes, ids[i], plans[i], [5, 6])
+    }
+
+    seals.coach.send(Server.closing.close(ids[3]))
+    wait(3h)
+    seals.coach.send(Server.closing.close(ids[0]))
+    _ = seals.coach.send(Server.teams.rename(seals.id, Edit.of("Seals", "Walruses")))
+    expect rows_for(athletes[0], otters) == ["Early", "Older", "Newer", "Late"].flat_map(title => [
+      "2027-03-01,{title},Walruses; Otters,Z?,12,12,5,1,1,38,0,75",
+      "2027-03-01,{title},Walruses; Otters,A?,12,12,6,1,1,50,16,84",
+    ])
+  })
+}
+
+test "someone who has left gets no file from a page that was already open" {
+  play(() => {
+    (otters, athletes) = otters_after_check_in()
+    tab = athletes[0].open_tab("/teams/{otters.id}")
+    tab.set_network(:offline)
+    athletes[0].send(Server.roster.leave(otters.id))
+    tab.click("Download results")
+    tab.set_network(:ok)
+    wait(1m)
+    expect tab.downloads().is_empty()
   })
 }

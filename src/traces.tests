@@ -1,7 +1,7 @@
 // What an answer leaves behind on its way, and on the server, where whoever runs it could look.
 import sim
 import server/scenarios { count_files_containing, kill, server_log, start, stored_rows, wait }
-import ./club { answer, new_club, plan_with }
+import ./club { answer, answer_together, new_club, plan_with }
 import ./main { play }
 import ./closing
 
@@ -89,4 +89,29 @@ fn wait_15_minutes(is_restarted: Bool) {
 
     wait(3m)
   }
+}
+
+// Returns all the rows that are saved once twelve have answered, and the survey has closed.
+fn rows_after_closing(yes_count: Int) -> Text {
+  saved = sim.in_own_run(() => {
+    var rows = List<Text>()
+    play(() => {
+      (club, asked) = (new_club(), plan_with(["Hurt?"]))
+      (athletes, id) = (club.add_athletes(12), club.add_open_survey(asked))
+      answer_together(athletes, id, asked, [yes_count])
+      club.coach.send(Server.closing.close(id))
+      rows = stored_rows().map(row => "{row.table}: {row.key} = {row.value}")
+    })
+
+    rows.join("\n").into_bytes()
+  })
+
+  saved.utf8_lossy()
+}
+
+test "a number of yeses that isn't published isn't saved either" {
+  (unanimous, next) = each((0, [1, 2]), (12, [11, 10]))
+  saved = rows_after_closing(unanimous)
+  expect saved.contains("said_yes")
+  for yes_count in next { expect rows_after_closing(yes_count) == saved }
 }

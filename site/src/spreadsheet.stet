@@ -23,6 +23,9 @@ pub view DownloadButton(team_id: Text) {
   }
 
   <button on.click={await download()}><Icon name={icons.download}/>"Download results"</button>
+  <small class="muted">
+    "said_yes is empty if fewer than three said yes, or no, and for some older surveys."
+  </small>
 }
 
 pub fn has_estimates(survey: ShownSurvey) -> Bool {

@@ -1,0 +1,70 @@
+import ../../share/die { usual_die }
+import ../../share/estimate { Estimate }
+import ../../share/plan { Plan, Question, Title, Wording }
+
+// Twelve Gulls answered this before numbers of yeses were kept.
+fn old_survey(
+  title: Title = "Check-in",
+  team: Text = "Gulls",
+  text: Wording = "Hurt?",
+) -> ShownSurvey {
+  ShownSurvey {
+    id: "1",
+    team_id: "gulls",
+    team_name: team,
+    teams: [team],
+    is_joint: false,
+    plan: Plan { title, questions: [Question { id: 0, text }], die: usual_die },
+    stage: :closed(Outcome {
+      closed_at: time.parse("2027-03-01T12:00:00Z") else never,
+      estimates: [Estimate { low: 0, rate: 38, high: 75 }],
+    }),
+    answer_count: 12,
+    asked_count: 12,
+    is_coach: false,
+    may_run: false,
+    is_asked: true,
+    has_answered: true,
+    why_locked: none,
+    guests: [],
+  }
+}
+
+fn only_row(survey: ShownSurvey) -> Text { Text(as_csv([survey]).cut_text("\r\n").1 else never) }
+
+test "a survey that closed before numbers of yeses were kept gets a row without one" {
+  expect only_row(old_survey()) == "2027-03-01,Check-in,Gulls,Hurt?,12,12,,1,1,38,0,75\r\n"
+}
+
+test "a title, a team's name and a question are each made safe, and otherwise left alone" {
+  for (text, cell) in [
+    ("=1", "'=1"),
+    ("+1", "'+1"),
+    ("-1", "'-1"),
+    ("@a", "'@a"),
+    ("a=b; -c", "a=b; -c"),
+    ("'a", "'a"),
+    (" 007 ", " 007 "),
+    ("a,b", `"a,b"`),
+    (`a"b`, `"a""b"`),
+    ("a\nb", "\"a\nb\""),
+    ("a\rb", "\"a\rb\""),
+    (`=a,"b"`, `"'=a,""b"""`),
+  ] {
+    expect only_row(old_survey(title: text, team: text, text: text))
+      == "2027-03-01,{cell},{cell},{cell},12,12,,1,1,38,0,75\r\n"
+  }
+}
+
+test "whatever is written, it reads back in its own cell" (
+  title: Title,
+  team: Text,
+  text: Wording,
+) {
+  [_, row] = csv.rows(as_csv([old_survey(title: title, team: team, text: text)]), ',') else never
+  expect row[4..].join(" ") == "12 12  1 1 38 0 75"
+  for i, written in [title, team, text] {
+    is_formula = ["=", "+", "-", "@"].any(sign => written.starts_with(sign))
+    expect row[i + 1] == if is_formula { "'{written}" } else { Text(written) }
+  }
+}
