@@ -87,11 +87,10 @@ view Introduction(plan: Plan, is_joint: Bool, names: List<Listed>, on.start) {
         }
       </li>
     </ul>
-    <WhoIsAsked names={names} is_joint={is_joint} may_answer/>
-    <div class="row">
+    <WhoIsAsked names={names} is_joint={is_joint} may_answer>
       <button class="primary" on.click={on.start()}>"I have a die"</button>
       <span class="muted">{plan.questions.size.with_noun("question", "questions")}</span>
-    </div>
+    </WhoIsAsked>
   </div>
 }
 

@@ -2,26 +2,41 @@
 import locale
 import ../../src/access { Listed }
 
-// It's given only the names and their teams, so it can't mark who has answered.
-pub view WhoIsAsked(names: List<Listed>, is_joint: Bool, may_answer: Bool = false) {
+// It's given only the names and their teams, so it can't mark who has answered. The children are
+// the way to start, for someone who may answer, and never show before the warning has.
+pub view WhoIsAsked(
+  names: List<Listed>,
+  is_joint: Bool,
+  may_answer: Bool = false,
+  children: view(),
+) {
   <div class="stack who-is-asked">
     <hgroup>
       <h2>"Who is asked"</h2>
       <p>{explanation(is_joint, names.is_empty())}</p>
     </hgroup>
-    <ul class="names">
-      for i, person in alphabetical(names) key i {
-        <li>
-          {person.name}
-          if is_joint {
-            " " <small class="muted">{locale.list(person.teams)}</small>
-          }
-        </li>
-      }
-    </ul>
     <p class="alert warning">
       "Someone who knew all the other answers could work out {advice(is_joint, may_answer)}"
     </p>
+    <div>
+      <ul class="names">
+        for i, person in alphabetical(names) key i {
+          <li>
+            {person.name}
+            if is_joint {
+              " " <small class="muted">{locale.list(person.teams)}</small>
+            }
+          </li>
+        }
+      </ul>
+      if may_answer {
+        // The count shows that there may be more names below.
+        <div class="row start">
+          children()
+          <span class="muted end">{names.size.with_noun("name", "names")}</span>
+        </div>
+      }
+    </div>
   </div>
 }
 
