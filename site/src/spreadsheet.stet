@@ -24,7 +24,8 @@ pub view DownloadButton(team_id: Text) {
 
   <button on.click={await download()}><Icon name={icons.download}/>"Download results"</button>
   <small class="muted">
-    "said_yes is empty if fewer than three said yes, or no, and for some older surveys."
+    "The file has no number of yeses if fewer than three said yes or fewer than three said no, or "
+    "if the survey closed before those were kept."
   </small>
 }
 
