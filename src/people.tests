@@ -1,6 +1,6 @@
 import test_tabs { open_tab }
-import server/scenarios { TestClient, anonymous, checkpoint }
-import ./account { mailed_code, signed_in }
+import server/scenarios { TestClient, anonymous, checkpoint, stored_rows }
+import ./account { joined, mailed_code, signed_in }
 import ./main { play }
 import ./people
 import ./reset
@@ -73,5 +73,26 @@ test "only staff withdraw an invitation, which ends its link, and only until it'
 
     expect admin.post_call(Server.people.withdraw(bo_id)).status() == 409
     expect admin.send(Server.people.list()).map(it => it.name).sorted() == ["Admin", "bo"]
+  })
+}
+
+// The list of people only has accounts, so it wouldn't show a name that was left behind.
+fn saved_names() -> List<Text> {
+  stored_rows("names").map(row => row.value.replace(`"`, "")).sorted()
+}
+
+test "staff withdraw an invitation, which deletes its name and no other, and frees its address"
+    with scenarios {
+  play(() => {
+    ((clerk, _), (_, bo_id)) = (invited("clerk", :staff), invited("bo"))
+    clerk.send(Server.people.invite("Ann", "ann@example.com", :member))
+    clerk.send(Server.people.invite("Cy", "cy@example.com", :member))
+    expect clerk.post_call(Server.people.withdraw(bo_id)).status() == 409
+    expect saved_names() == ["Admin", "Ann", "Cy", "bo", "clerk"]
+
+    clerk.send(Server.people.withdraw(id_of(clerk, "ann")))
+    expect saved_names() == ["Admin", "Cy", "bo", "clerk"]
+    expect clerk.send(Server.people.list()).map(it => it.name).sorted() == saved_names()
+    expect joined("ann").send(Server.account.my_name()) == "ann"
   })
 }
