@@ -73,5 +73,7 @@ fn cells(survey: ShownSurvey, question: Size) -> List<Text> {
 
 // A spreadsheet would run text that starts like a formula.
 fn inert(text: Str) -> Text {
+  claim result.is_empty() or every sign in "=+-@".bytes { result[0] != sign }
+
   if text.bytes.first() is some('=' | '+' | '-' | '@') { "'{text}" } else { Text(text) }
 }
