@@ -1,6 +1,6 @@
 # Dice Survey
 
-Coaches want to know how many athletes train through injuries, but few would admit it. In this web app, a coach writes yes or no questions, and chooses which faces of a die force a yes, force a no or call for the truth. Each athlete rolls a real die in private and answers accordingly. When the survey closes, the team sees an estimated rate for each question with its range, beside what it was before.
+Coaches want to know how many athletes train through injuries, but few would admit it. In this web app, a coach writes yes or no questions, and chooses which faces of a die force a yes, force a no or call for the truth. Each athlete rolls a real die in private and answers accordingly. When the survey closes, the team sees an estimated rate for each question with its range, beside what it was before. Its page also offers all its results as a spreadsheet, which adds each question's number of yeses.
 
 One team's range is wide, so up to ten teams can answer a joint survey. A draft's coach invites the others by their codes, each team's own coaches accept or decline, and everyone gets one result, with nothing team by team.
 
@@ -25,7 +25,8 @@ These take Stet's store and sign-in on trust. They cover the changes that this c
 - An account answers a survey at most once, however many of its teams it's on. It has to be on the list, be an athlete of one of the teams and coach none, and the survey has to be open. The count of answers goes up by one for each, and never otherwise. Each answer adds one or nothing to each question's total.
 - After the first answer, the die and the questions can't change, and the survey can't be deleted or go back to a draft. A team can't be deleted while a survey that it hosts or took part in exists, and its invitations go with it.
 - A closed survey never reopens or changes, though one that nobody answered can be deleted. A closing time that has passed can't be moved.
-- Closing gives each question an estimate if twelve or more answered, and none if fewer did. Each is worked out from that question's own total, the survey's die and its count of answers. The totals are then deleted.
+- Closing gives each question an estimate if twelve or more answered, and none if fewer did. Each is worked out from that question's own total, the survey's die and its count of answers.
+- Beside each estimate, closing keeps that question's exact number of yeses if at least three said yes and three said no, and otherwise keeps none. The running totals are then deleted.
 - Only a team's coaches change the team, let people in, or write, open and close the surveys that it hosts. An invited team's coaches change nothing but its own invitation. A closing time can close one too. A team keeps at least one coach, though staff can disable that coach's account.
 
 **For sending answers** (src/answers.stet and src/privacy.stet):
@@ -40,14 +41,17 @@ These take Stet's store and sign-in on trust. They cover the changes that this c
 **For the arithmetic,** with any die and any number of answers, and so for each published figure (share/estimate.stet):
 - The rate is the textbook estimate, held between 0% and 100% and rounded to the nearest percent. It lies within its range, which also stays between 0% and 100%.
 - The range has every true count that puts the answers within two standard deviations and half an answer of their average. That it isn't much wider is only tested.
-- A unanimous group gets the same result as if one person had said the opposite, so a result never shows what everyone said. Nor does it show an athlete, who knows their own answer, that all the others said the same.
+- A unanimous group gets the same result as if one person had said the opposite, so a result never shows what everyone said. Nor does it show an athlete, who knows their own answer, that all the others said the same. Both hold for its number of yeses too, and for that being left out.
 
 **For today's queries about teams and surveys.** A new query, or a new field in a reply, needs a claim of its own.
 - A team's roster goes only to its athletes and coaches, and a survey and its result only to those of the teams that take part. A team's code, its members' addresses and who is waiting go only to its coaches.
 - A draft goes only to its host's coaches, and as an invitation to the coaches of an invited team that hasn't declined. Only the host's are told how other teams have replied.
 - A survey's die, questions, teams, count and result are sent as they're saved, and a team's list leaves out none that its reader may see. An earlier result is one that exactly the same teams published for the same words. Choosing which ones to show there and on the home screen, and showing each once, is only tested.
 - Turnout is out of the survey's list. While the survey is open, its teams are sent every name on that list and no other. Once it has closed they're sent none, and nobody outside them ever is.
-- No reply depends on a survey's totals, or on which other athletes have answered, and so on which teams the answers came from. For the home screen, that's proved of the lists that it's made from, and tested of the whole.
+- No reply depends on an open survey's running totals, or on which other athletes have answered, and so on which teams the answers came from. For the home screen, that's proved of the lists that it's made from, and tested of the whole.
+
+**For the spreadsheet** (site/src/spreadsheet.stet). The page makes it from the team's list of surveys, so the server sends nothing for it that the proofs above don't cover.
+- The function that guards its text never returns any that starts with =, +, - or @. That each title, name and question goes through it is only tested.
 
 ## What the compiler checks
 These are in package.stet, src/main.stet and site/src/answer_flow.stet.
@@ -71,6 +75,8 @@ These are in package.stet, src/main.stet and site/src/answer_flow.stet.
 - The number of athletes that's shown beside a team. The numbers that a coach is told before opening, and that a survey doesn't open once they've changed.
 - That a coach is shown each of their team's invitations, that the host is warned before taking acceptances back, and which teams Ask again invites.
 - That a list shows the right name and teams for each account, and is shown in alphabetical order before the first question.
+- That the spreadsheet has the right rows in the right order, with each figure in its column and its text quoted.
+- That on a phone the warning comes before the names, and an athlete can start without scrolling past them.
 - That each face of a die is drawn with the right number of pips. An athlete's instructions are checked for all 540 dice.
 - That no screen promises too much about answers. The test picks out such sentences by their words, so it could miss a new way of putting it.
 - Accounts, everything on the page, and races, lost replies, crashes and restarts.
@@ -79,6 +85,7 @@ These are in package.stet, src/main.stet and site/src/answer_flow.stet.
 - **From whoever runs the server.** It saves totals and not answers, but it receives each answer. Its files keep the last 15 minutes of changes, which tie answers to accounts, and so does a backup of them. A server that's stopped erases nothing. While a survey is open they also have its totals and who has answered, which gives away a lone or unanimous answer. Its log shows who answered.
 - **From someone who knows all the other answers.** A coach who lets in eleven accounts of their own before opening a survey, answers from each, and closes it after one athlete's answer, can read each of that athlete's answers. So can eleven teammates who collude, if theirs are the only other answers. The accounts are on the list that the athlete is shown, even if they leave, and the page says to answer only if those are really teammates. But the app can't check that. Anyone can choose any name, including a real teammate's, and real teammates on the list give no cover unless they answer.
 - **From another team's coach, in the same way.** A joint survey takes twelve answers in all, so a host with eleven made-up accounts can close it after one guest's answer, and read it. Accepting doesn't show a coach the other teams' athletes, and those can change until it opens. The list tells athletes to count only on the people they know. A team whose athletes pool what they answered can also subtract that, and learn the other teams' total.
+- **From athletes who pool their answers.** The number of yeses is exact, so they can subtract their own. If three who said yes see a 3, they know that everyone else said no. So do two who see it left out beside 0%.
 - **That someone took part,** if the turnout shows that everyone on the list did, or everyone but whoever is reading it, if they're seen answering as the count goes up, or if a coach has taken everyone else off the team meanwhile.
 
 In each case nobody can learn whether an answer was forced. That only covers an athlete for one answer, though. Someone who reads their answers to the same question several times, in other words or in other surveys, can be nearly sure of the truth.
@@ -86,7 +93,7 @@ In each case nobody can learn whether an answer was forced. That only covers an 
 Nor can the app tell that two accounts are one person. An athlete who has two on a survey's teams when it opens is on its list twice, and can answer from each. Nor does it check a team's name, so a coach should ask the host before accepting.
 
 ## Stet's parts
-The page uses the starter's look, data_table, sortable, dialog, menus, tabs, toasts, avatar and icons. It leaves out relative_time, since a closing time is clearer as a date, and range_slider, since a result's range is a drawing and not a control. It leaves out drafts.Autosave, since with it the compiler can't show that the screens for answering store nothing. A survey's list is a plain list and not a data_table, since it has one column and has to show every name at once. A draft's invited teams are a plain list too, as there are at most nine, with nothing to sort or search. There's no part for charts, so that bar is drawn by hand.
+The page uses the starter's look, data_table, sortable, dialog, menus, tabs, toasts, avatar and icons. It leaves out relative_time, since a closing time is clearer as a date, and range_slider, since a result's range is a drawing and not a control. It leaves out drafts.Autosave, since with it the compiler can't show that the screens for answering store nothing. A survey's list is a plain list and not a data_table, since it has one column and has to show every name at once. A draft's invited teams are a plain list too, as there are at most nine, with nothing to sort or search. The spreadsheet is written by csv's `for_programs` with its own apostrophes, since `for_people` marks and quotes other cells than the owner asked for. There's no part for charts, so that bar is drawn by hand.
 
 ## Putting it online
 Stet's pages are experimental, and `stet doc KNOWN.pages` lists their known bugs.
