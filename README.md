@@ -16,42 +16,48 @@ Create an account with the code that's printed, start a team, and send its link 
 An account can start 100 teams and surveys in a day, by UTC, and make 2,000 changes on the page in 24 hours. Deleting gives nothing back.
 
 ## What's proved
-These take Stet's store and sign-in on trust. They cover the changes that this code makes, and not rows that another release saved.
+Nearly all the proofs are about what the server saves and sends. That the page shows it rightly, and sends back what was shown and pressed, is only tested. Apart from sending answers, it's also only tested that a proper request isn't refused. The proofs take Stet's store and sign-in on trust, and don't cover rows that another release saved.
+
+A survey's *list* is the athletes whom it asks. Its *totals* are each question's number of yeses so far.
 
 **For every change that the server can make,** including any that's added later (src/rules.stet):
-- Only a team's own coach accepts or declines for it. An acceptance doesn't outlast a change to the draft or another team's being invited, and a team that has declined stays so until it's dropped.
-- A survey opens to just its host and the teams that have accepted, and they never change. A joint survey's questions and die are those that were accepted, and never change either.
-- Opening a survey saves its list, which has just the accounts that are athletes of its teams at that moment and coach none of them, each once. A joint list also has each team's name and athletes. The list then never changes, and is only deleted with its survey.
-- An account answers a survey at most once, however many of its teams it's on. It has to be on the list, be an athlete of one of the teams and coach none, and the survey has to be open. The count of answers goes up by one for each, and never otherwise. Each answer adds one or nothing to each question's total.
-- After the first answer, the die and the questions can't change, and the survey can't be deleted or go back to a draft. A team can't be deleted while a survey that it hosts or took part in exists, and its invitations go with it.
-- A closed survey never reopens or changes, though one that nobody answered can be deleted. A closing time that has passed can't be moved.
+- Only a team's coaches change the team, let people in, or write, open and close the surveys that it hosts, though a closing time can close one too. A team keeps at least one coach, though staff can disable that coach's account.
+- Only a team's own coach accepts or declines an invitation for it, and that's all that they can change in another team's survey. Changing the draft or inviting another team takes back every acceptance. A team that has declined stays out, unless it's dropped and invited afresh.
+- A survey opens to just its host and the teams that have accepted, and those teams never change. A joint survey's questions and die are the ones that were accepted, and never change either.
+- A survey's list has just the athletes of its teams at the moment that it opens, each account once, leaving out anyone who coaches one of them. A joint list also has each team's name and athletes. The list never changes, and is only deleted with its survey.
+- An account answers a survey at most once, however many of its teams it's on, and only while it's open. It has to be on the list, be an athlete of one of the teams, and coach none of them.
+- Each athlete who answers adds one to the count of answers, and one or nothing to each total. Nothing else adds to them.
+- After the first answer, the die and the questions can't change, and the survey can't be deleted or go back to a draft. A team can't be deleted while a survey that it hosts or took part in exists.
+- Once its closing time has passed, a survey takes no more answers, and that time can't be moved. That it then closes by itself, and the date that a closed survey is given, are only tested.
+- A closed survey never reopens or changes, though one that nobody answered can be deleted.
 - Closing gives each question an estimate if twelve or more answered, and none if fewer did. Each is worked out from that question's own total, the survey's die and its count of answers.
-- Beside each estimate, closing keeps that question's exact number of yeses if at least three said yes and three said no, and otherwise keeps none. The running totals are then deleted.
-- Only a team's coaches change the team, let people in, or write, open and close the surveys that it hosts. An invited team's coaches change nothing but its own invitation. A closing time can close one too. A team keeps at least one coach, though staff can disable that coach's account.
+- Beside each estimate, closing keeps the exact number of yeses if at least three said yes and three said no. Otherwise it keeps no number. The totals are then deleted.
 
 **For sending answers** (src/answers.stet and src/privacy.stet):
-- They're accepted exactly when an athlete who is on the list and hasn't answered gives one for each question of an open survey, and the die and questions that come with them are the saved ones. That the page sends the ones that it showed is only tested.
+- An athlete who may answer has their answers accepted exactly when there's one for each question, and they were given under the survey's present die and questions.
 - Each yes adds one to its own question's total, and each no adds nothing. The totals are the same whoever gave which answers.
 - What the athlete answered makes no difference to the reply, or to any of the app's rows but the totals.
 
-**For accepting and opening** (src/invitations.stet and src/surveys.stet). That the page sends what it showed, and that a proper request succeeds, are only tested.
-- An acceptance only counts if it comes with the saved draft, its host, and every other team that's invited.
-- A survey only opens if the request comes with its saved draft, and names every team that will take part with the host.
+**For accepting and opening** (src/invitations.stet and src/surveys.stet):
+- A coach can't accept from an old page that has another version of the draft, or that lacks an invited team.
+- Nor can a coach open a survey from an old page that has another version of the draft, or that lacks a team that will take part.
 
 **For the arithmetic,** with any die and any number of answers, and so for each published figure (share/estimate.stet):
-- The rate is the textbook estimate, held between 0% and 100% and rounded to the nearest percent. It lies within its range, which also stays between 0% and 100%.
-- The range has every true count that puts the answers within two standard deviations and half an answer of their average. That it isn't much wider is only tested.
-- A unanimous group gets the same result as if one person had said the opposite, so a result never shows what everyone said. Nor does it show an athlete, who knows their own answer, that all the others said the same. Both hold for its number of yeses too, and for that being left out.
+- The rate is the share of yeses once the expected forced answers are taken away, held between 0% and 100% and rounded to the nearest percent. It lies within its range, which also stays between 0% and 100%.
+- The range takes in every true rate that the dice could plausibly have turned into these answers, which means to within two standard deviations and half an answer. That it isn't much wider, and is right 19 times in 20, is only tested.
+- A result, with its number of yeses, never makes it certain that everyone gave the same answer, since it would be the same if one of them had said the opposite. Nor can an athlete, who knows their own answer, be certain that all the others said the same. It can still show that nearly everyone agreed, as when it's 0% and there were too few yeses to give their number.
 
 **For today's queries about teams and surveys.** A new query, or a new field in a reply, needs a claim of its own.
-- A team's roster goes only to its athletes and coaches, and a survey and its result only to those of the teams that take part. A team's code, its members' addresses and who is waiting go only to its coaches.
-- A draft goes only to its host's coaches, and as an invitation to the coaches of an invited team that hasn't declined. Only the host's are told how other teams have replied.
-- A survey's die, questions, teams, count and result are sent as they're saved, and a team's list leaves out none that its reader may see. An earlier result is one that exactly the same teams published for the same words. Choosing which ones to show there and on the home screen, and showing each once, is only tested.
-- Turnout is out of the survey's list. While the survey is open, its teams are sent every name on that list and no other. Once it has closed they're sent none, and nobody outside them ever is.
-- No reply depends on an open survey's running totals, or on which other athletes have answered, and so on which teams the answers came from. For the home screen, that's proved of the lists that it's made from, and tested of the whole.
+- A team's roster goes only to its athletes and coaches. Its code, its members' addresses and who is waiting go only to its coaches. Outside these queries, the site's staff see every account's name and address.
+- An open or closed survey, and its result, go only to the athletes and coaches of the teams that take part.
+- A draft goes only to its host's coaches, and as an invitation to the coaches of an invited team that hasn't declined. Only the host's coaches are told how other teams have replied.
+- A survey's die, questions, teams, count and result are sent as they're saved, and turnout is out of its list. A team's page is sent all of its surveys that the reader may see.
+- A result that's given for comparison is one that exactly the same teams published for the same words. That it's an earlier one, which ones are chosen there and on the home screen, and that each comes once, are only tested.
+- While a survey is open, its teams are sent every name on its list and no other. Once it has closed they're sent none, and nobody outside them ever is.
+- No query's reply depends on an open survey's totals, or on which other athletes have answered, and so on which teams the answers came from. For the home screen, that's proved of its parts, and tested of the whole.
 
-**For the spreadsheet** (site/src/spreadsheet.stet). The page makes it from the team's list of surveys, so the server sends nothing for it that the proofs above don't cover.
-- The function that guards its text never returns any that starts with =, +, - or @. That each title, name and question goes through it is only tested.
+**For the spreadsheet** (site/src/spreadsheet.stet). The page makes it from the surveys that a team's page is sent, so the rules above cover who can get its figures.
+- Text that has been guarded never starts with =, +, - or @. That every cell of text is guarded is only tested. The guard covers just a cell's first character, so a spreadsheet that splits cells at semicolons could still run a formula in a title, a question or a team's name.
 
 ## What the compiler checks
 These are in package.stet, src/main.stet and site/src/answer_flow.stet.
@@ -63,6 +69,7 @@ These are in package.stet, src/main.stet and site/src/answer_flow.stet.
 ## What's checked as it runs
 - Every die that's sent has a forced yes, a forced no and a truth.
 - A survey has at most nine teams besides its host.
+- A deleted team's invitations go with it.
 - Only staff can set someone else's name.
 - No account makes more than 100 teams and surveys in a day. Counting them is only tested.
 
@@ -83,7 +90,7 @@ These are in package.stet, src/main.stet and site/src/answer_flow.stet.
 
 ## What it can't hide
 - **From whoever runs the server.** It saves totals and not answers, but it receives each answer. Its files keep the last 15 minutes of changes, which tie answers to accounts, and so does a backup of them. A server that's stopped erases nothing. While a survey is open they also have its totals and who has answered, which gives away a lone or unanimous answer. Its log shows who answered.
-- **From someone who knows all the other answers.** A coach who lets in eleven accounts of their own before opening a survey, answers from each, and closes it after one athlete's answer, can read each of that athlete's answers. So can eleven teammates who collude, if theirs are the only other answers. The accounts are on the list that the athlete is shown, even if they leave, and the page says to answer only if those are really teammates. But the app can't check that. Anyone can choose any name, including a real teammate's, and real teammates on the list give no cover unless they answer.
+- **From someone who knows all the other answers.** A coach who lets in eleven accounts of their own before opening a survey, answers from each, and closes it after one athlete's answer, can read each of that athlete's answers. So can eleven teammates who collude, if theirs are the only other answers. The accounts are on the list that the athlete is shown, even if they leave, and the page says to answer only if those are really teammates. But the app can't check that. Anyone can choose any name, including a real teammate's or one that shows as a blank, and real teammates on the list give no cover unless they answer.
 - **From another team's coach, in the same way.** A joint survey takes twelve answers in all, so a host with eleven made-up accounts can close it after one guest's answer, and read it. Accepting doesn't show a coach the other teams' athletes, and those can change until it opens. The list tells athletes to count only on the people they know. A team whose athletes pool what they answered can also subtract that, and learn the other teams' total.
 - **From athletes who pool their answers.** The number of yeses is exact, so they can subtract their own. If three who said yes see a 3, they know that everyone else said no. So do two who see it left out beside 0%.
 - **That someone took part,** if the turnout shows that everyone on the list did, or everyone but whoever is reading it, if they're seen answering as the count goes up, or if a coach has taken everyone else off the team meanwhile.
