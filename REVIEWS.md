@@ -30,3 +30,41 @@ README.md or NOTES.md names the first five. I tried each, and each could hurt so
 5. **Whoever runs the server can read recent answers.** Just after two athletes had answered, its files had the totals from after each. A coach who has removed everyone else can also tell that the last athlete took part.
 6. **Another team can put a formula in your file.** A guest named `x;=1+1;` gives the row `2027-01-09,…,Otters; x;=1+1;,…`, as the ticket's rules ask. Split at semicolons, as spreadsheets do in much of Europe, that has the cell `=1+1`. I had no spreadsheet to open it in.
 7. **In a large group, "it may be nobody" can be too reassuring.** With 196 yeses from 1,000 and the usual die, the page says "The dice alone could account for the yeses". They would give that many less than once in 100 times. The range is rounded outward to 0% to 8%, and the sentence agrees with that.
+
+## 9 January 2027, second review, at a54fb22
+The code hasn't changed since the review above, so its two bugs are still open.
+
+### What I tried
+I ran the built server, with the page in Chromium, and looked where that review didn't. Apart from what's below, these were right:
+- Joining with a wrong code, a second code and a short password. Resetting a password, a call from another site, and disabling or removing someone whose page is open.
+- The editor: moving, removing and repeating questions, each way of leaving unsaved work, and two edits that together would leave no question, 13, a repeat or a die with no forced yes.
+- Closing times that are half typed, removed, at a change of the clocks, or passed while the server was down. Answers racing a close, a closing time, an edit and a delete. Answers sent offline, and arriving too late.
+- Accepting a draft that has just changed, earlier results of surveys closed out of order, markup in names, 64-bit question ids, a roster's second page, and both daily limits.
+- A second server on one data folder, and a damaged file. An answer that a crash left half written was erased in seven minutes.
+- 1,000 athletes answering within a minute, each following changes. The totals were exact, and the slowest answer took 59 ms.
+
+I couldn't try a backup, since `stet deploy docker` doesn't run with this copy of the toolchain.
+
+### Bugs
+**1. A host can get a guest team's own result, which the invitation says there won't be.**
+- *Input.* A coach starts the Otters, lets nobody in, and invites only the Seals, who have 16 athletes. Their coach accepts. The host opens it, 13 Seals answer, eight of them yes, and the host closes it.
+- *Right answer.* The invitation says "There will be one result for everyone together, and none for your team alone", and NOTES.md's rule 24 says that nothing is given team by team. So the host gets no such result, or the Seals' coach isn't promised that.
+- *What it did.* The host saw the Seals' own rate, "67%, likely 30% to 100%". Nothing warned either coach. The invitation didn't show that the host had no athletes, and once the list showed it, the Seals couldn't withdraw. Unlike the gaps that README.md names, this takes no made-up account, and nobody pools answers.
+- *It can be hidden, too.* A host with 14 real athletes removed them just after opening. The list still had all 38 names, and the result, "24 of the 38", was the guest team's alone.
+
+**2. A coach lets in someone whom she never saw.**
+- *Input.* Twelve athletes are waiting. On a phone of 390 by 844, their coach has "Let all 12 in" in view. A stranger who has the team's code asks to join, and 0.3 seconds later she presses the button.
+- *Right answer.* Only the twelve get in, or the press is stopped, as it is for Accept and for Open to athletes. Coaches vouch for each account, and src/roster.stet says that "a latecomer isn't let in unseen".
+- *What it did.* It let in all 13, and the stranger downloaded the team's results. His row was a whole screen below the bottom of hers, and only the button's number had changed. It was the same after five seconds.
+- *It happens with one person, too.* Ann and Bea are waiting, and the coach points at Ann's "Let in". A stranger whose account is older asks to join, and his row takes the place of Ann's. A click 0.2 seconds later let him in, and left Ann waiting.
+
+**3. A stranger's address can look exactly like an athlete's.**
+- *Input.* Someone joins under an athlete's name and address, but with the Cyrillic letter U+0430 for the "a" of `example.com`, and asks to join her team. The code is mailed to `xn--exmple-4nf.com`, so he has to own that domain. I read it from the printed mail.
+- *Right answer.* The address is refused, or the coach can see that it's another. Anyone can choose any name, so the address is all that she has to go by, as src/state.stet says.
+- *What it did.* "Waiting to join" showed the real Ann and the false one with the same name, and addresses that looked identical. Such an account, once let in, read the team's results. The same letter is also accepted before the @.
+
+### For the owner to decide
+1. **A past host can invite a team for ever.** NOTES.md says that Ask again works after a team's code has changed. I replaced the Seals' code, and the host then sent 98 invitations before reaching the daily limit. They filled twelve screens above everything else on the coach's home screen. Each is declined separately, and there's no way to block a team.
+2. **Someone whom staff once invited can't create an account,** even six weeks later, when the link has long expired. They're told to ask to be invited again, though anyone else may join unasked, and their coach can't help.
+3. **A data file that's cut short can reopen a closed survey.** I killed the server just after a close, and cut 100 bytes from the file, as an unfinished copy might. It started, said so in its log, and the survey was open again with its 12 answers. A second result could then be subtracted from the first (rule 9). After a clean stop, it refused such a file.
+4. **With forced colors, as in Windows' high contrast mode, a result's bar isn't drawn.** Its scale is, and the figures are still given in words.
