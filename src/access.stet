@@ -4,6 +4,7 @@ import calls
 import fields
 import server/backend { User }
 import ../share/estimate { HeadCount }
+import ../share/names { Name }
 import ../share/plan { Plan }
 import ./state { AskedList, Membership, Response, Standing, State, Survey, Team }
 import ./team_code
@@ -57,7 +58,7 @@ pub fn code(db: State, viewer: Viewer) -> Text? {
 }
 
 // As much of a team as someone may see before they're let in.
-pub data Place { key team_id: Text, team_name: Text, standing: Standing? }
+pub data Place { key team_id: Text, team_name: Name, standing: Standing? }
 
 pub spec fn is_own_place(db: State, user_id: Str, place: Place) -> Bool {
   db.teams.row(place.team_id)?.name == place.team_name
@@ -122,7 +123,7 @@ pub fn membership(db: State, viewer: Viewer, person_id: Str) -> Membership? {
   db.memberships.get((viewer.team_id, person_id))
 }
 
-pub data Teammate { key id: Text, name: Text, standing: Standing, email: Text?, is_me: Bool }
+pub data Teammate { key id: Text, name: Name, standing: Standing, email: Text?, is_me: Bool }
 
 pub Teammate is fields.Fields
 
@@ -196,7 +197,7 @@ pub fn may_run(db: State, viewer: Viewer, found: Survey) -> Bool {
 }
 
 // The names of the teams that take part, with the host's first.
-pub fn team_names(db: State, viewer: Viewer, found: Survey) -> List<Text> {
+pub fn team_names(db: State, viewer: Viewer, found: Survey) -> List<Name> {
   proved require found.has_team(viewer.team_id)
 
   found.teams().map(id => db.team_name(id))
@@ -246,7 +247,7 @@ pub fn asked_count(db: State, viewer: Viewer, survey_id: Str) -> HeadCount {
 }
 
 // Someone on a survey's list. `teams` is empty unless it's a joint survey.
-pub data Listed { name: Text, teams: List<Text> = [] }
+pub data Listed { name: Name, teams: List<Name> = [] }
 
 // They're sorted, so that their order doesn't tell whose account is the oldest.
 pub fn asked_names(db: State, user: User, id: Str) -> List<Listed> {
@@ -290,7 +291,7 @@ pub fn surveys(db: State, viewer: Viewer) -> List<(Text, Survey)> {
 // ## Invitations
 
 // All that a team sees of another. Two teams can have the same name.
-pub data NamedTeam { key id: Text, name: Text }
+pub data NamedTeam { key id: Text, name: Name }
 
 pub spec fn is_rightly_named(db: State, team: NamedTeam) -> Bool {
   db.teams.row(team.id)?.name == team.name

@@ -2,6 +2,7 @@
 import calls
 import server/backend { Password, Session, Tx, User }
 import ../share/joining { anyone_may_join }
+import ../share/names { Name }
 import ./account_mail
 import ./roles { Role }
 import ./state { database, State }
@@ -12,9 +13,9 @@ pub fn caller_email(tx: Tx) -> Text {
   tx.members.get(tx.user_id)?.name else panic("whoever is signed in has an account")
 }
 
-export query my_name(user: User, db: State) -> Text { db.name_of(user.id) }
+export query my_name(user: User, db: State) -> Name { db.name_of(user.id) }
 
-export query name_if_signed_in(user: User?, db: State) -> Text? by anyone {
+export query name_if_signed_in(user: User?, db: State) -> Name? by anyone {
   user.map(found => db.name_of(found.id))
 }
 

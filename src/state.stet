@@ -7,6 +7,7 @@ import server/saved_state
 import server/store
 import ../share/estimate { Estimate, HeadCount }
 import ../share/joint { max_guests }
+import ../share/names { Name }
 import ../share/plan { Plan }
 import ./roles { Role }
 import ./rules
@@ -136,7 +137,7 @@ pub data AskedList { names: Map<Text, Text>, squads: List<Squad> = [] }
 // One of a joint survey's teams, as it was when that opened.
 pub data Squad { name: Text, athlete_ids: Set<Text> }
 
-pub fn AskedList.teams_of(self, user_id: Str) -> List<Text> {
+pub fn AskedList.teams_of(self, user_id: Str) -> List<Name> {
   @squads.filter_map(squad => {
     if squad.athlete_ids.has(user_id) { some(copy squad.name) } else { none }
   })

@@ -2,6 +2,7 @@
 import calls { Edit, Seen }
 import server/backend { Tx, User }
 import ../share/estimate { HeadCount }
+import ../share/names { Name }
 import ../share/plan { Plan }
 import ./access { Guest, Listed, Viewer }
 import ./closing
@@ -11,8 +12,8 @@ import ./state { Response, Stage, State, Survey }
 pub data ShownSurvey {
   key id: Text,
   team_id: Text,  // the reader's own, which needn't be the host
-  team_name: Text,
-  teams: List<Text>,  // the names of all that take part, with the host's first
+  team_name: Name,
+  teams: List<Name>,  // the names of all that take part, with the host's first
   is_joint: Bool,
   plan: Plan,
   stage: Stage,

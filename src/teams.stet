@@ -2,6 +2,7 @@
 import calls { Edit }
 import server/backend { Tx, User }
 import ../share/estimate { HeadCount }
+import ../share/names { Name }
 import ./access
 import ./account
 import ./state { Membership, State, Team }
@@ -13,7 +14,7 @@ pub type Standing = state.Standing
 // An athlete gets no code, and isn't told of anyone who is waiting.
 pub data TeamDetails {
   key id: Text,
-  name: TeamName,
+  name: Name,
   is_coach: Bool,
   code: Text?,
   athlete_count: HeadCount,

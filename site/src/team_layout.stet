@@ -88,7 +88,7 @@ view TeamMenu(team: TeamDetails) {
 }
 
 view RenameDialog(team: TeamDetails, on.close) {
-  var draft = Draft.of(team.name)
+  var draft = Draft<teams.TeamName>.of(team.name)
 
   <dialog.Dialog aria-label="Rename the team" on.close={on.close()}>
     <form
