@@ -61,8 +61,11 @@ A survey's teams are its host, whose draft it was, and any that had accepted whe
     one turnout and one result, and nothing is given team by team.
 25. A downloaded file has only results that its reader may see.
 26. Every figure in that file is exact, and its rates and ranges are those on the page.
+27. Every account on a survey's list shows there as something that an athlete can read.
 
 ## Other rules
+- A person's or a team's name needs a letter or digit that shows, in any script. One that was saved
+  without any is shown as "(no name)" everywhere, the spreadsheet included.
 - A team's code only puts someone on the waiting list, or lets a coach invite the team to a draft.
   A coach lets people in, and so can turn down an athlete's second account.
 - A coach can't become an athlete again, except by leaving and being let back in.

@@ -51,7 +51,7 @@ A survey's *list* is the athletes whom it asks. Its *totals* are each question's
 - A team's roster goes only to its athletes and coaches. Its code, its members' addresses and who is waiting go only to its coaches. Outside these queries, the site's staff see every account's name and address.
 - An open or closed survey, and its result, go only to the athletes and coaches of the teams that take part.
 - A draft goes only to its host's coaches, and as an invitation to the coaches of an invited team that hasn't declined. Only the host's coaches are told how other teams have replied.
-- A survey's die, questions, teams, count and result are sent as they're saved, and turnout is out of its list. A team's page is sent all of its surveys that the reader may see.
+- A survey's die, questions, teams, count and result are sent as they're saved, and turnout is out of its list. A saved name is only replaced if it has nothing to read. A team's page is sent all of its surveys that the reader may see.
 - A result that's given for comparison is one that exactly the same teams published for the same words. That it's an earlier one, which ones are chosen there and on the home screen, and that each comes once, are only tested.
 - While a survey is open, its teams are sent every name on its list and no other. Once it has closed they're sent none, and nobody outside them ever is.
 - No query's reply depends on an open survey's totals, or on which other athletes have answered, and so on which teams the answers came from. For the home screen, that's proved of its parts, and tested of the whole.
@@ -71,6 +71,7 @@ These are in package.stet, src/main.stet and site/src/answer_flow.stet.
 - A survey has at most nine teams besides its host.
 - A deleted team's invitations go with it.
 - Only staff can set someone else's name.
+- Every name that's entered, or that the page is sent, has a letter or digit that shows (share/names.stet). Which characters count is only tested.
 - No account makes more than 100 teams and surveys in a day. Counting them is only tested.
 
 ## What's only tested
@@ -90,7 +91,7 @@ These are in package.stet, src/main.stet and site/src/answer_flow.stet.
 
 ## What it can't hide
 - **From whoever runs the server.** It saves totals and not answers, but it receives each answer. Its files keep the last 15 minutes of changes, which tie answers to accounts, and so does a backup of them. A server that's stopped erases nothing. While a survey is open they also have its totals and who has answered, which gives away a lone or unanimous answer. Its log shows who answered.
-- **From someone who knows all the other answers.** A coach who lets in eleven accounts of their own before opening a survey, answers from each, and closes it after one athlete's answer, can read each of that athlete's answers. So can eleven teammates who collude, if theirs are the only other answers. The accounts are on the list that the athlete is shown, even if they leave, and the page says to answer only if those are really teammates. But the app can't check that. Anyone can choose any name, including a real teammate's or one that shows as a blank, and real teammates on the list give no cover unless they answer.
+- **From someone who knows all the other answers.** A coach who lets in eleven accounts of their own before opening a survey, answers from each, and closes it after one athlete's answer, can read each of that athlete's answers. So can eleven teammates who collude, if theirs are the only other answers. The accounts are on the list that the athlete is shown, even if they leave, and the page says to answer only if those are really teammates. But the app can't check that. Anyone can choose any name, including a real teammate's, and real teammates on the list give no cover unless they answer.
 - **From another team's coach, in the same way.** A joint survey takes twelve answers in all, so a host with eleven made-up accounts can close it after one guest's answer, and read it. Accepting doesn't show a coach the other teams' athletes, and those can change until it opens. The list tells athletes to count only on the people they know. A team whose athletes pool what they answered can also subtract that, and learn the other teams' total.
 - **From athletes who pool their answers.** The number of yeses is exact, so they can subtract their own. If three who said yes see a 3, they know that everyone else said no. So do two who see it left out beside 0%.
 - **That someone took part,** if the turnout shows that everyone on the list did, or everyone but whoever is reading it, if they're seen answering as the count goes up, or if a coach has taken everyone else off the team meanwhile.

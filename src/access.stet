@@ -4,7 +4,7 @@ import calls
 import fields
 import server/backend { User }
 import ../share/estimate { HeadCount }
-import ../share/names { Name }
+import ../share/names { Name, shown_name }
 import ../share/plan { Plan }
 import ./state { AskedList, Membership, Response, Standing, State, Survey, Team }
 import ./team_code
@@ -61,7 +61,7 @@ pub fn code(db: State, viewer: Viewer) -> Text? {
 pub data Place { key team_id: Text, team_name: Name, standing: Standing? }
 
 pub spec fn is_own_place(db: State, user_id: Str, place: Place) -> Bool {
-  db.teams.row(place.team_id)?.name == place.team_name
+  db.is_name_of_team(place.team_id, place.team_name)
     and db.standing(place.team_id, user_id) == place.standing
 }
 
@@ -74,7 +74,7 @@ pub fn places(db: State, user: User) -> List<Place> {
   db.memberships.all_with_key(it => it.person, user.id).keys().filter_map(((team_id, _)) => {
     Place {
       team_id,
-      team_name: (try db.teams.get(team_id)).name,
+      team_name: shown_name((try db.teams.get(team_id)).name),
       standing: db.standing(team_id, user.id),
     }
   })
@@ -89,7 +89,7 @@ pub fn place_for_code(db: State, user: User, typed: Str) -> Place {
   (team_id, found) = db.teams.find(it => it.code, team_code.tidy(typed))
     else fail calls.not_found("No team has that code. Ask your coach for a new one.")
 
-  Place { team_id, team_name: found.name, standing: db.standing(team_id, user.id) }
+  Place { team_id, team_name: shown_name(found.name), standing: db.standing(team_id, user.id) }
 }
 
 // For a coach who is inviting the team that has this code.
@@ -254,7 +254,7 @@ pub fn asked_names(db: State, user: User, id: Str) -> List<Listed> {
   if survey(db, user, id).stage is not :open(_) { return [] }
   list = db.lists.get(id) else panic("a survey gets its list as it opens")
   list.names
-    .map((user_id, name) => Listed { name, teams: list.teams_of(user_id) })
+    .map((user_id, name) => Listed { name: shown_name(name), teams: list.teams_of(user_id) })
     .sorted_by(person => (copy person.name, copy person.teams))
 }
 
@@ -294,7 +294,7 @@ pub fn surveys(db: State, viewer: Viewer) -> List<(Text, Survey)> {
 pub data NamedTeam { key id: Text, name: Name }
 
 pub spec fn is_rightly_named(db: State, team: NamedTeam) -> Bool {
-  db.teams.row(team.id)?.name == team.name
+  db.is_name_of_team(team.id, team.name)
 }
 
 fn named(db: State, id: Str) -> NamedTeam { NamedTeam { id, name: db.team_name(id) } }

@@ -2,12 +2,10 @@
 import calls
 import server/backend { Password, Session, Tx, User }
 import ../share/joining { anyone_may_join }
-import ../share/names { Name }
+import ../share/names { Name, UserName }
 import ./account_mail
 import ./roles { Role }
 import ./state { database, State }
-
-pub type UserName = state.UserName
 
 pub fn caller_email(tx: Tx) -> Text {
   tx.members.get(tx.user_id)?.name else panic("whoever is signed in has an account")

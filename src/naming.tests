@@ -3,7 +3,11 @@ import calls { Edit }
 import test_tabs { BrowserTab, css, open_tab }
 import server/scenarios { anonymous, checkpoint }
 import ./account { mailed_code, signed_in }
-import ./club { Club, click_through, new_club, plan_with }
+import ./club { Club, answer_together, click_through, new_club, plan_with }
+import ./closing
+import ./home
+import ./invitations
+import ./surveys
 import ./main { play, play_on_old_data }
 import ./people
 import ./teams
@@ -117,12 +121,12 @@ test "accounts that were saved with blank names still sign in, and show as (no n
       expect signed_in("blank{number}").open_tab("/account").texts(css("hgroup p")) == [no_name]
     }
 
-    athletes = List.filled(11, Text(no_name)) + List.filled_by(13, n => "athlete{n}").sorted()
+    athletes = List.filled(11, Text(no_name)) + List.filled_by(13, n => "athlete{n}")
     tab = signed_in("athlete1").open_tab("/")
     tab.click("Own")
     expect tab.texts(css(".names li")) == athletes
     click_through(tab, ["Otters", "People"])
-    expect tab.texts(css(".roster .person > :last-child")).sorted() == athletes + ["kim"]
+    expect tab.texts(css(".roster .person > :last-child")).sorted() == athletes.sorted() + ["kim"]
   })
 }
 
@@ -132,11 +136,48 @@ test "a team that was saved with a blank name shows as (no name), and can be ren
     expect tab.texts(css(".team-card h3")) == [no_name]
     tab.click("Joint")
     expect tab.is_visible("A joint survey of (no name) and Otters, hosted by (no name).")
-    expect tab.is_visible("athlete0 (no name) and Otters")
+    expect tab.texts(css(".names li")).has("athlete0 (no name) and Otters")
 
     click_through(tab, [no_name, "Team options", "Rename team"])
     tab.type("Team name", "Seals")
     tab.click("Save")
     expect tab.texts(css("h1")) == ["Seals"]
+  })
+}
+
+test "a blank name that was saved reaches no screen, and no spreadsheet" {
+  set_time_limit(2m)
+  play_on_old_data(() => {
+    (kim, lee) = (signed_in("kim"), signed_in("lee"))
+    [otters, theirs] = [kim, lee].map(coach => {
+      Club { id: coach.send(Server.home.overview()).teams[0].id, coach }
+    }) else never
+
+    var paths: List<Text> = ["/", "/account", "/people", "/join/{theirs.code()}"]
+    for club in [otters, theirs] {
+      paths += ["/teams/{club.id}", "/teams/{club.id}/people"]
+      paths += club.coach.send(Server.surveys.list(club.id)).map(it => "/surveys/{it.id}")
+      paths += club.coach.send(Server.invitations.list(club.id))
+        .map(it => "/invitations/{club.id}/{it.survey_id}")
+    }
+
+    for reader in [kim, lee, signed_in("blank0"), signed_in("admin")] {
+      tab = reader.open_tab("/")
+      shown = paths
+        .map(path => {
+          tab.visit(path)
+          tab.screen()
+        })
+        .join(" ")
+
+      expect shown.contains(no_name) and not blank_names[..4].any(name => shown.contains(name))
+    }
+
+    [joint] = lee.send(Server.home.overview()).open else never
+    answer_together(List.filled_by(12, n => signed_in("athlete{n}")), joint.id, joint.plan, [5])
+    lee.send(Server.closing.close(joint.id))
+    tab = kim.open_tab("/teams/{otters.id}")
+    tab.click("Download results")
+    expect tab.downloads()[0].body.contains(",Joint,(no name); Otters,Hurt?,24,12,5,")
   })
 }

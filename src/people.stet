@@ -7,8 +7,7 @@
 import server/backend { After, Staff, Tx }
 import server/members
 import server/password_reset
-import ../share/names { Name }
-import ./account { UserName }
+import ../share/names { Name, UserName }
 import ./account_mail
 import ./roles
 import ./roles { Role }

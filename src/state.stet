@@ -7,21 +7,18 @@ import server/saved_state
 import server/store
 import ../share/estimate { Estimate, HeadCount }
 import ../share/joint { max_guests }
-import ../share/names { Name }
+import ../share/names { Name, shown_name }
 import ../share/plan { Plan }
 import ./roles { Role }
 import ./rules
 import ./tally { Tally }
 
-// A form shows the message that follows each `where`.
-pub type UserName = Text
-  where not it.is_blank() and it.char_count() <= 100, "Enter a name of up to 100 characters."
-
-pub type TeamName = Text
-  where not it.is_blank() and it.char_count() <= 60, "Enter a name of up to 60 characters."
+// These allow more than share/names.stet does, so that what earlier releases saved still opens.
+pub type SavedUserName = Text where not it.is_blank() and it.char_count() <= 100
+pub type SavedTeamName = Text where not it.is_blank() and it.char_count() <= 60
 
 // Whoever has a team's code can ask to join it.
-pub data Team { name: TeamName, code: Text }
+pub data Team { name: SavedTeamName, code: Text }
 
 pub data TeamIndexes { code: store.Index<Text> }
 
@@ -139,7 +136,7 @@ pub data Squad { name: Text, athlete_ids: Set<Text> }
 
 pub fn AskedList.teams_of(self, user_id: Str) -> List<Name> {
   @squads.filter_map(squad => {
-    if squad.athlete_ids.has(user_id) { some(copy squad.name) } else { none }
+    if squad.athlete_ids.has(user_id) { some(shown_name(squad.name)) } else { none }
   })
 }
 
@@ -150,7 +147,7 @@ pub data Receipt {}
 pub data Usage { day: time.Date, count: Int }
 
 pub type State {
-  pub names: store.Table<Text, UserName> = store.Table(),                           // by user id
+  pub names: store.Table<Text, SavedUserName> = store.Table(),                      // by user id
   pub teams: store.Table<Text, Team, store.InMemory, TeamIndexes> = store.Table(),  // by id
 
   // By team id and user id.
@@ -169,10 +166,16 @@ pub type State {
 
 pub State is store.Tables
 
-pub fn State.name_of(self, user_id: Str) -> Text { @names.get(user_id) else "" }
+pub fn State.name_of(self, user_id: Str) -> Name { shown_name(@names.get(user_id) else "") }
 
-pub fn State.team_name(self, team_id: Str) -> Text {
-  @teams.get(team_id)?.name else panic("a survey only names teams that exist")
+pub fn State.team_name(self, team_id: Str) -> Name {
+  claim @is_name_of_team(team_id, result)
+
+  shown_name(@teams.get(team_id)?.name else panic("a survey only names teams that exist"))
+}
+
+pub spec fn State.is_name_of_team(self, team_id: Str, name: Str) -> Bool {
+  @teams.row(team_id) is some(team) and name == shown_name(team.name)
 }
 
 pub fn State.standing(self, team_id: Str, user_id: Str) -> Standing? {
@@ -262,7 +265,7 @@ fn State.athlete_ids(self, team_id: Str) -> List<Text> {
 }
 
 spec fn State.is_squad_of(self, team_id: Str, squad: Squad) -> Bool {
-  @teams.row(team_id)?.name == squad.name and every user_id: Text {
+  @is_name_of_team(team_id, squad.name) and every user_id: Text {
     squad.athlete_ids.has(user_id) == (@standing(team_id, user_id) == :athlete)
   }
 }

@@ -2,7 +2,7 @@
 import calls { Edit, Seen }
 import server/backend { Tx, User }
 import ../share/estimate { HeadCount }
-import ../share/names { Name }
+import ../share/names { Name, shown_name }
 import ../share/plan { Plan }
 import ./access { Guest, Listed, Viewer }
 import ./closing
@@ -33,9 +33,9 @@ pub spec fn is_rightly_shown(db: State, user_id: Str, survey: ShownSurvey) -> Bo
   db.surveys.row(survey.id) is some(saved)
     and access.is_visible_to(db, user_id, saved)
     and saved.has_team(survey.team_id)
-    and db.teams.row(survey.team_id)?.name == survey.team_name
+    and db.is_name_of_team(survey.team_id, survey.team_name)
     and survey.teams.size == saved.teams().size
-    and (every i, name in survey.teams { db.teams.row(saved.teams()[i])?.name == name })
+    and (every i, name in survey.teams { db.is_name_of_team(saved.teams()[i], name) })
     and survey.is_joint == saved.is_joint()
     and (survey.guests.is_empty()
       or (db.standing(saved.team_id, user_id) == :coach
@@ -54,7 +54,7 @@ fn shown(db: State, viewer: Viewer, team_name: Str, id: Str, survey: Survey) -> 
   ShownSurvey {
     id,
     team_id: viewer.team_id,
-    team_name,
+    team_name: shown_name(team_name),
     teams: access.team_names(db, viewer, survey),
     is_joint: survey.is_joint(),
     plan: survey.plan,
@@ -120,7 +120,7 @@ export query asked_names(user: User, db: State, id: Text) -> List<Listed> {
     if db.surveys.row(id)?.stage is some(:open(_)) {
       db.lists.row(id) is some(asked)
         and is_permutation(result, asked.names.map((user_id, name) => Listed {
-          name,
+          name: shown_name(name),
           teams: asked.teams_of(user_id),
         }))
     } else {

@@ -2,13 +2,12 @@
 import calls { Edit }
 import server/backend { Tx, User }
 import ../share/estimate { HeadCount }
-import ../share/names { Name }
+import ../share/names { Name, TeamName, shown_name }
 import ./access
 import ./account
 import ./state { Membership, State, Team }
 import ./team_code
 
-pub type TeamName = state.TeamName
 pub type Standing = state.Standing
 
 // An athlete gets no code, and isn't told of anyone who is waiting.
@@ -23,7 +22,7 @@ pub data TeamDetails {
 
 pub spec fn is_rightly_shown(db: State, user_id: Str, team: TeamDetails) -> Bool {
   db.teams.row(team.id) is some(saved)
-    and team.name == saved.name
+    and team.name == shown_name(saved.name)
     and match db.standing(team.id, user_id) {
       some(:coach) => team.is_coach and team.code == saved.code
       some(:athlete) => not team.is_coach and team.code is none and team.waiting_count == 0
@@ -37,7 +36,7 @@ export query details(user: User, db: State, id: Text) -> TeamDetails {
   viewer = access.member(db, user, id)
   TeamDetails {
     id,
-    name: access.team(db, viewer).name,
+    name: shown_name(access.team(db, viewer).name),
     is_coach: viewer.is_coach,
     code: access.code(db, viewer),
     athlete_count: access.athlete_count(db, viewer),
@@ -56,9 +55,10 @@ export mutation start(user: User, edit db: State, edit tx: Tx, name: TeamName) -
 
 export mutation rename(user: User, edit db: State, id: Text, name: Edit<TeamName>) -> TeamName {
   var team = access.team(db, access.coach(db, user, id))
-  team.name = name.over(team.name)
+  chosen = name.over(shown_name(team.name))
+  team.name = chosen
   db.teams.put(id, team)
-  team.name
+  chosen
 }
 
 // For a code that has got out. Those who have already asked to join keep waiting.

@@ -14,6 +14,9 @@ test "someone joins the site, starts a team, and is its coach" with scenarios, t
     tab.click("Start a team")
     tab.type("Team name", " ")
     tab.click("Create team")
+    expect tab.is_visible("A name needs a letter or digit that shows.")
+    tab.type("Team name", "W".repeat(61))
+    tab.click("Create team")
     expect tab.is_visible("Enter a name of up to 60 characters.")
     tab.type("Team name", "Otters")
     tab.click("Create team")

@@ -5,6 +5,7 @@ import router
 import widgets/dialog
 import widgets/menus
 import widgets/tabs
+import ../../share/names { TeamName }
 import ../../src/roster
 import ../../src/teams { TeamDetails }
 import ./layout { Field, Shell }
@@ -88,7 +89,7 @@ view TeamMenu(team: TeamDetails) {
 }
 
 view RenameDialog(team: TeamDetails, on.close) {
-  var draft = Draft<teams.TeamName>.of(team.name)
+  var draft = Draft<TeamName>.of(team.name)
 
   <dialog.Dialog aria-label="Rename the team" on.close={on.close()}>
     <form
