@@ -14,7 +14,7 @@ import ./surveys
 with scenarios
 
 type Side = otters | seals | terns
-type Person = ann | bea | cy
+type Person = ann | bea | cy | dee
 
 type Step =
   | invite(Side)
@@ -47,12 +47,20 @@ fn Model.is_only_athlete(self, person: Person) -> Bool {
   not @sides(person, :athlete).is_empty() and @sides(person, :coach).is_empty()
 }
 
-fn Model.open(edit self) {
-  @taking_part = Side.all.filter(side => side is :otters or @responses.get(side) == :accepted)
-  @responses.clear()
+fn Model.opened(self) -> Model {
+  taking_part = Side.all.filter(side => side is :otters or @responses.get(side) == :accepted)
+  var opened = Model { ..self, taking_part, responses: Map() }
   for person in Person.all {
-    if @is_only_athlete(person) { @listed[person] = @sides(person, :athlete) }
+    if opened.is_only_athlete(person) { opened.listed[person] = opened.sides(person, :athlete) }
   }
+
+  opened
+}
+
+fn Model.is_joint_for_one_team(self) -> Bool {
+  @taking_part.size > 1
+    and not @listed.is_empty()
+    and @taking_part.any(side => @listed.all((_, sides) => sides.has(side)))
 }
 
 fn Model.take_back(edit self) {
@@ -113,7 +121,7 @@ fn Model.list(self) -> List<Text> {
 // These come first, so that most runs have a joint survey with someone on two of its teams.
 const first_steps: List<Step> = [
   :admit(:ann, :otters), :admit(:ann, :seals), :admit(:bea, :seals), :admit(:cy, :terns),
-  :invite(:seals), :invite(:terns), :accept(:seals),
+  :admit(:dee, :otters), :invite(:seals), :invite(:terns), :accept(:seals),
 ]
 
 test "whatever its teams and people do, a survey asks and shows what the model says" (
@@ -131,9 +139,11 @@ test "whatever its teams and people do, a survey asks and shows what the model s
         + after
         + Person.all.map(person => Step.answer(person)) {
       if number == first_steps.size + before.size {
-        model.open()
-        expect host.opening(id).value.athlete_count == model.listed.size
-        host.coach.send(Server.surveys.open(id, host.opening(id)))
+        opened = model.opened()
+        expect host.opening(id).value.athlete_count == opened.listed.size
+        reply = host.coach.post_call(Server.surveys.open(id, host.opening(id)))
+        expect reply.status() == if opened.is_joint_for_one_team() { 400 } else { 200 }
+        if not opened.is_joint_for_one_team() { model = opened }
       }
 
       plan = copy host.survey(id).plan

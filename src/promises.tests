@@ -1,5 +1,6 @@
 // What the page promises about an athlete's answers. Someone who knew all the others could work
-// them out, so it mustn't say that a coach never can.
+// them out, so it mustn't say that a coach never can. Nor may it say that a joint survey never gives
+// away one team's own result.
 import test_tabs { css, open_tab }
 import server/scenarios
 import ./account { joined }
@@ -19,7 +20,7 @@ test "an athlete isn't told that their coach never sees their answers" {
 }
 
 // Add a sentence only if it's true of a team whose coach has made up every other account, and of a
-// joint survey whose host has.
+// joint survey whose host has, or that only one team answers.
 const true_assurances: List<Text> = [
   "Ask the question that nobody wants to answer",
   "In Dice Survey, a private roll sometimes dictates the answer",
@@ -28,20 +29,28 @@ const true_assurances: List<Text> = [
   "They've been added to the survey's totals, and the app doesn't show them again, even to you",
   "You're never asked what you rolled, so any answer could be the die's",
   "It can't allow for athletes who didn't answer, or who didn't follow their die",
+  "So nobody has to own up, and the team still learns its true rate",
+  "Only the team's rate and its number of yeses are shown, and only if at least 12 of you answer",
+  "One rate is shown for all the teams together, with their number of yeses, and only if at least 12 answer in all",
 ]
 
 fn is_assurance(sentence: Str) -> Bool {
-  words = "never|nobody|no one|can't|cannot|doesn't|won't|anonym|secret|private|hidden|confiden"
-  lower = sentence.lower_ascii()
-  is_about_answers = lower.contains("answer") or lower.contains("totals")
-  is_about_answers and words.split('|').list().any(word => lower.contains(word))
+  denials = "never|nobody|no one|can't|cannot|doesn't|won't|anonym|secret|private|hidden|confiden"
+  is_about_a_team = has_any(sentence, "team") and has_any(sentence, "result|rate")
+  (has_any(sentence, "answer|totals") and has_any(sentence, denials))
+    or (is_about_a_team and has_any(sentence, "{denials}|no |not |none|nothing|alone|only"))
 }
 
-test "whatever a screen says to reassure someone about answers is known to be true" {
+fn has_any(sentence: Str, words: Str) -> Bool {
+  words.split('|').list().any(word => sentence.lower_ascii().contains(word))
+}
+
+test "whatever a screen says to reassure someone about answers or results is known to be true" {
   set_time_limit(3m)
   play(() => {
     (club, asked) = (new_club(), plan_with(["Hurt?"]))
     (athletes, seals) = (club.add_athletes(13), new_club("Seals", "lee"))
+    _ = seals.add_athlete("sue")
     var ids = List<Text>()
     for partners in [List<Club>(), [copy seals]] {
       opened = List.filled_by(3, _ => club.add_open_survey(asked, partners: partners))

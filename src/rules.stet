@@ -196,6 +196,16 @@ pub fn opening_lists_the_athletes(before: State, after: State) -> Bool {
   })
 }
 
+// Otherwise its result could only be one team's own, and the other teams would see it.
+pub fn joint_lists_go_beyond_each_team(before: State, after: State) -> Bool {
+  after.lists.all_changes(before.lists, (id, _, new_list) => {
+    (some(list), some(survey)) = (new_list, after.surveys.get(id)) else return true
+    not survey.is_joint() or list.names.is_empty() or survey.teams().all(team_id => {
+      list.names.any((user_id, _) => before.standing(team_id, user_id) != :athlete)
+    })
+  })
+}
+
 pub fn lists_never_change(before: State, after: State) -> Bool {
   after.lists.all_changes(before.lists, (id, old_list, new_list) => {
     if old_list is none { return is_opening(before, after, id) }

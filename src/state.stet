@@ -465,6 +465,12 @@ pub State is saved_state.Stored {
     )
     proved require kept_fixed
 
+    kept_joint = tx.keeps_rule(
+      "a joint survey doesn't open to just one team's athletes",
+      rules.joint_lists_go_beyond_each_team(before, after),
+    )
+    proved require kept_joint
+
     kept_asked = tx.keeps_rule(
       "only those on a survey's list answer it",
       rules.only_those_asked_answer(before, after),

@@ -405,6 +405,25 @@ test "a survey opens to the teams that accepted it, and neither they nor it then
   expect broken_rule("kim", db => db.surveys.put("new", db.surveys.get("joint") else never)) == rule
 }
 
+test "a joint survey doesn't open to just one team's athletes" {
+  // Bo is an Otter too, but he coaches the Terns, so he wouldn't be asked.
+  (otters, terns, is_refused): (List<Text>, List<Text>, Bool) = each(
+    (["ann"], ["tia"], false),
+    ([], [], false),
+    (["ann"], [], true),
+    ([], ["tia"], true),
+    (["ann"], ["ann", "tia"], true),
+  )
+  var before = sample_state()
+  for (team_id, athletes) in [("otters", otters), ("terns", terns)] {
+    for id in ["ann", "tia"] { before.memberships.remove((team_id, id)) }
+    for id in athletes { set_standing(edit before, id, :athlete, team_id: team_id) }
+  }
+
+  expect broken_rule_from(before, "kim", db => open_with(edit db, ["terns"]))
+    == if is_refused { "a joint survey doesn't open to just one team's athletes" } else { "" }
+}
+
 test "the rules for a survey cover each of its teams" {
   expect broken_rule("tia", db => force_answer(edit db, "joint", "tia")) == ""
   expect broken_rule("bo", db => force_answer(edit db, "joint", "bo"))
