@@ -58,10 +58,12 @@ A survey's teams are its host, whose draft it was, and any that had accepted whe
 23. A team's athletes are asked only what one of its own coaches opened or accepted, and their names
     go only to teams that this coach was shown.
 24. What a person is shown never depends on which teams the other people's answers came from. There's
-    one turnout and one result, and nothing is given team by team.
+    one turnout and one result.
 25. A downloaded file has only results that its reader may see.
 26. Every figure in that file is exact, and its rates and ranges are those on the page.
 27. Every account on a survey's list shows there as something that an athlete can read.
+28. No page promises that one team's own result can't be learned. The invitation and How it works say
+    that if few from other teams answer, the result is in effect one team's own, and every team sees it.
 
 ## Other rules
 - A person's or a team's name needs a letter or digit that shows, in any script. One that was saved
@@ -119,6 +121,8 @@ A survey's teams are its host, whose draft it was, and any that had accepted whe
 - Before opening, the host's coach is told which teams take part, how many will be asked in all, and
   only the host's number of waiting people. They have to confirm that unanswered invitations will
   lapse. If any of that has changed since they were told, it doesn't open until they press again.
+- It doesn't open if its list isn't empty and one of its teams has everyone on it as an athlete. The
+  host's coach is told why, and the draft keeps its acceptances. One that's already open goes on.
 - If no team has accepted, it opens as an ordinary survey.
 - A joint list gives each name with its team or teams, named as they were at opening. It tells
   athletes to count only on the people they know. Elsewhere a team goes by its present name.

@@ -2,7 +2,7 @@
 
 Coaches want to know how many athletes train through injuries, but few would admit it. In this web app, a coach writes yes or no questions, and chooses which faces of a die force a yes, force a no or call for the truth. Each athlete rolls a real die in private and answers accordingly. When the survey closes, the team sees an estimated rate for each question with its range, beside what it was before. Its page also offers all its results as a spreadsheet, which adds each question's number of yeses.
 
-One team's range is wide, so up to ten teams can answer a joint survey. A draft's coach invites the others by their codes, each team's own coaches accept or decline, and everyone gets one result, with nothing team by team.
+One team's range is wide, so up to ten teams can answer a joint survey. A draft's coach invites the others by their codes, each team's own coaches accept or decline, and everyone gets one result. If few from other teams answer, the result is in effect one team's own, and every team sees it.
 
     stet run --watch    # serves it at http://127.0.0.1:8081, and prints the mail that it would send
     stet test           # needs Node 22.15 or later, and Chromium
@@ -25,6 +25,7 @@ A survey's *list* is the athletes whom it asks. Its *totals* are each question's
 - Only a team's own coach accepts or declines an invitation for it, and that's all that they can change in another team's survey. Changing the draft or inviting another team takes back every acceptance. A team that has declined stays out, unless it's dropped and invited afresh.
 - A survey opens to just its host and the teams that have accepted, and those teams never change. A joint survey's questions and die are the ones that were accepted, and never change either.
 - A survey's list has just the athletes of its teams at the moment that it opens, each account once, leaving out anyone who coaches one of them. A joint list also has each team's name and athletes. The list never changes, and is only deleted with its survey.
+- A joint survey never opens to a list on which everyone is an athlete of the same team, unless that list is empty. That says nothing about who then answers.
 - An account answers a survey at most once, however many of its teams it's on, and only while it's open. It has to be on the list, be an athlete of one of the teams, and coach none of them.
 - Each athlete who answers adds one to the count of answers, and one or nothing to each total. Nothing else adds to them.
 - After the first answer, the die and the questions can't change, and the survey can't be deleted or go back to a draft. A team can't be deleted while a survey that it hosts or took part in exists.
@@ -86,13 +87,14 @@ These are in package.stet, src/main.stet and site/src/answer_flow.stet.
 - That the spreadsheet has the right rows in the right order, with each figure in its column and its text quoted.
 - That on a phone the warning comes before the names, and an athlete can start without scrolling past them.
 - That each face of a die is drawn with the right number of pips. An athlete's instructions are checked for all 540 dice.
-- That no screen promises too much about answers. The test picks out such sentences by their words, so it could miss a new way of putting it.
+- That no screen promises too much about answers, or about one team's result. The test picks out such sentences by their words, so it could miss a new way of putting it.
 - Accounts, everything on the page, and races, lost replies, crashes and restarts.
 
 ## What it can't hide
 - **From whoever runs the server.** It saves totals and not answers, but it receives each answer. Its files keep the last 15 minutes of changes, which tie answers to accounts, and so does a backup of them. A server that's stopped erases nothing. While a survey is open they also have its totals and who has answered, which gives away a lone or unanimous answer. Its log shows who answered.
 - **From someone who knows all the other answers.** A coach who lets in eleven accounts of their own before opening a survey, answers from each, and closes it after one athlete's answer, can read each of that athlete's answers. So can eleven teammates who collude, if theirs are the only other answers. The accounts are on the list that the athlete is shown, even if they leave, and the page says to answer only if those are really teammates. But the app can't check that. Anyone can choose any name, including a real teammate's, and real teammates on the list give no cover unless they answer.
 - **From another team's coach, in the same way.** A joint survey takes twelve answers in all, so a host with eleven made-up accounts can close it after one guest's answer, and read it. Accepting doesn't show a coach the other teams' athletes, and those can change until it opens. The list tells athletes to count only on the people they know. A team whose athletes pool what they answered can also subtract that, and learn the other teams' total.
+- **A team's own result, from the other teams in a joint survey,** if few of theirs answer. They may stay away, or be removed once it's open. The app shows the result all the same, since holding it back would tell which teams the answers came from.
 - **From athletes who pool their answers.** The number of yeses is exact, so they can subtract their own. If three who said yes see a 3, they know that everyone else said no. So do two who see it left out beside 0%.
 - **That someone took part,** if the turnout shows that everyone on the list did, or everyone but whoever is reading it, if they're seen answering as the count goes up, or if a coach has taken everyone else off the team meanwhile.
 

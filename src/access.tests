@@ -122,7 +122,9 @@ fn set_up_users(name: Str) -> Customer {
   club.coach.send(Server.roster.let_in(pair.id, [athlete_id]))
   athlete.send(answer(pair.add_open_survey(asked), asked, [true, false]))
 
-  // The athlete is on both teams of a joint survey. Asking it again leaves an invitation waiting.
+  // The athlete is on both teams of a joint survey, which can't open unless each has one of its
+  // own. Asking it again leaves an invitation waiting.
+  _ = pair.add_athlete("bo-{name}")
   joint = pair.add_open_survey(asked, partners: [copy club])
   athlete.send(answer(joint, asked, [true, true]))
   club.coach.send(Server.closing.close(joint))

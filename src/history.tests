@@ -83,6 +83,7 @@ test "earlier results come only from surveys of exactly the same teams, whicheve
     (otters, seals, terns) = (new_club(), new_club("Seals", "lee"), new_club("Terns", "tom"))
     (athletes, asked) =
       (otters.add_athletes(12) + seals.add_athletes(4, prefix: "seal"), plan_with(["Hurt?"]))
+    _ = terns.add_athlete("tia")
     ids = [
       run_survey(otters, athletes[..12], asked, [5]),
       run_survey(otters, athletes[..14], asked, [6], partners: [copy seals]),

@@ -57,6 +57,7 @@ test "only the host's coaches run a joint survey, and nobody edits it or takes a
   play(() => {
     (otters, seals, terns) = (new_club(), new_club("Seals", "lee"), new_club("Terns", "tom"))
     (asked, _, _) = (plan_with(["Hurt?"]), seals.add_athlete("sue"), seals.add_newcomer("wes"))
+    _ = otters.add_athlete("ann")
     (own, id) =
       (seals.add_open_survey(asked), otters.add_joint_draft(asked, [copy seals, copy terns]))
     terns.decline(id)
@@ -82,7 +83,7 @@ test "only the host's coaches run a joint survey, and nobody edits it or takes a
       and e.message == "A joint survey can't be changed once it's open."
     expect seals.survey(id).teams == ["Otters", "Seals"]
 
-    expect otters.listed(id) == ["sue Seals"]
+    expect otters.listed(id) == ["ann Otters", "sue Seals"]
     expect kim.send(Server.roster.list(seals.id)) fails e and e.kind is :not_found
     expect kim.send(Server.teams.details(seals.id)) fails e and e.kind is :not_found
     expect kim.send(Server.surveys.list(seals.id)) fails e and e.kind is :not_found
@@ -95,7 +96,7 @@ test "only the host's coaches run a joint survey, and nobody edits it or takes a
 test "a team isn't deleted while a survey that it took part in exists" {
   play(() => {
     (otters, seals, asked) = (new_club(), new_club("Seals", "lee"), plan_with(["Hurt?"]))
-    (sue, has_answer) = (seals.add_athlete("sue"), each(true, false))
+    (_, sue, has_answer) = (otters.add_athlete("ann"), seals.add_athlete("sue"), each(true, false))
     id = otters.add_open_survey(asked, partners: [copy seals])
     if has_answer { answer_together([sue], id, asked, [1]) }
     otters.coach.send(Server.closing.close(id))
@@ -211,7 +212,8 @@ test "a team that declines as a survey opens either stops it opening, or is too 
   play(() => {
     simulate(only: [], () => {
       (otters, seals, asked) = (new_club(), new_club("Seals", "lee"), plan_with(["Hurt?"]))
-      (_, id) = (seals.add_athlete("sue"), otters.add_joint_draft(asked, [copy seals]))
+      _ = (otters.add_athlete("ann"), seals.add_athlete("sue"))
+      id = otters.add_joint_draft(asked, [copy seals])
       (opening, declining) =
         (Server.surveys.open(id, otters.opening(id)), Server.invitations.decline(seals.id, id))
       replies = tasks.map_index(2, i => {
@@ -220,7 +222,7 @@ test "a team that declines as a survey opens either stops it opening, or is too 
 
       has_opened = replies[0].status() == 200
       expect has_opened != (replies[1].status() == 200)
-      expect otters.listed(id) == if has_opened { ["sue Seals"] } else { [] }
+      expect otters.listed(id) == if has_opened { ["ann Otters", "sue Seals"] } else { [] }
     })
   })
 }

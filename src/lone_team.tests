@@ -30,8 +30,7 @@ test "a host with no athletes is told why it can't ask one guest, and opens once
 
     terns.accept(id)
     wait(2s)
-    tab.reload()
-    tab.click("Open to athletes")
+    click_through(tab, ["Open to athletes", "Open to athletes"])  // The teams have changed.
     expect tab.is_visible("Answered by 0 of the 21 who were asked")
   })
 }

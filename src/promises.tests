@@ -1,6 +1,6 @@
 // What the page promises about an athlete's answers. Someone who knew all the others could work
-// them out, so it mustn't say that a coach never can. Nor may it say that a joint survey never gives
-// away one team's own result.
+// them out, so it mustn't say that a coach never can. Nor may it say that a joint survey never
+// gives away one team's own result.
 import test_tabs { css, open_tab }
 import server/scenarios
 import ./account { joined }
@@ -100,10 +100,10 @@ test "whatever a screen says to reassure someone about answers or results is kno
 
 test "an athlete is told beforehand that the number of yeses will be shown" {
   play(() => {
-    (club, asked) = (new_club(), plan_with(["Hurt?"]))
-    tab = club.add_athlete("ann").open_tab("/how-it-works")
+    (club, seals, asked) = (new_club(), new_club("Seals", "lee"), plan_with(["Hurt?"]))
+    (tab, _) = (club.add_athlete("ann").open_tab("/how-it-works"), seals.add_athlete("sue"))
     expect tab.has_text(css(".points"), "a rate and a number of yeses")
-    for partners in [List<Club>(), [new_club("Seals", "lee")]] {
+    for partners in [List<Club>(), [copy seals]] {
       tab.visit("/surveys/{club.add_open_survey(asked, partners: partners)}")
       expect tab.has_text(css(".promises"), "number of yeses")
     }
@@ -127,7 +127,7 @@ test "How it works and the joining page say what a joint survey shares" {
     expect tab.has_text(css("main"), "joint survey, the other teams will see your name")
     tab.visit("/how-it-works")
     for point in [
-      "one rate for everyone together, with nothing team by team",
+      "one rate for everyone together",
       "every team that takes part sees your name and your team",
       "count only on the people you know",
     ] {
@@ -139,7 +139,8 @@ test "How it works and the joining page say what a joint survey shares" {
 test "a joint survey doesn't speak as if it were one team's" {
   play(() => {
     (otters, seals, asked) = (new_club(), new_club("Seals", "lee"), plan_with(["Hurt?"]))
-    (sue, id) = (seals.add_athlete("sue"), otters.add_joint_draft(asked, [copy seals]))
+    (_, sue) = (otters.add_athlete("ann"), seals.add_athlete("sue"))
+    id = otters.add_joint_draft(asked, [copy seals])
     coach = otters.coach.open_tab("/surveys/{id}")
     expect coach.has_text(css("main"), "Once it's open, a joint survey can't be edited")
     click_through(coach, ["Open to athletes", "Open anyway"])

@@ -83,6 +83,7 @@ test "the longest names and questions fit on a phone" {
     club.coach.send(Server.closing.close(closed))
     _ = club.add_newcomer("m".repeat(40))
     guests = ["M", "N"].map(letter => new_club(letter.repeat(60), "coach-{letter.lower_ascii()}"))
+    _ = guests[0].add_athlete("g".repeat(40))
     (joint, draft) =
       (club.add_open_survey(asked, partners: guests), club.add_joint_draft(asked, guests[..1]))
     club.invite(draft, guests[1])

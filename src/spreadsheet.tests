@@ -169,7 +169,7 @@ test "a row doesn't show that everyone, or everyone else, gave the same answer" 
 test "the earliest closing comes first, then the older survey, under the teams' present names" {
   play(() => {
     (otters, seals) = (new_club(), new_club("Seals", "lee"))
-    athletes = otters.add_athletes(12)
+    athletes = otters.add_athletes(11) + [seals.add_athlete("sue")]
     plans = ["Late", "Older", "Newer", "Early"].map(title => plan_with(["Z?", "A?"], title: title))
     ids = plans.map(plan => seals.add_joint_draft(plan, [copy otters]))
 

@@ -140,6 +140,12 @@ pub fn AskedList.teams_of(self, user_id: Str) -> List<Name> {
   })
 }
 
+// True if this is a joint survey's list, and one of its teams has everyone on it.
+pub fn AskedList.is_all_one_squad(self) -> Bool {
+  not @names.is_empty()
+    and @squads.any(squad => @names.all((user_id, _) => squad.athlete_ids.has(user_id)))
+}
+
 // Says that someone has answered. It's empty on purpose, and doesn't even say when.
 pub data Receipt {}
 

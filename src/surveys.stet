@@ -214,7 +214,21 @@ export mutation open(
   survey = access.draft_to_run(db, user, id)
   seen.check_unchanged(opening(user, db, id))
   closing.check_deadline(deadline, tx.now)
-  db.lists.insert(id, access.athletes(db, user, id))
+  asked = access.athletes(db, user, id)
+  if asked.is_all_one_squad() {
+    fail calls.invalid(
+      "This joint survey can't open, since everyone that it would ask is an athlete of the same "
+        + "team. Its result would be that team's own."
+    )
+  }
+
+  prove every team_id in survey.opened(deadline).teams() {
+    if not asked.squads.is_empty() and not asked.names.is_empty() {
+      any user_id, _ in asked.names { db.standing(team_id, user_id) != :athlete }
+    }
+  }
+
+  db.lists.insert(id, asked)
   db.surveys.put(id, survey.opened(deadline))
 }
 

@@ -32,7 +32,7 @@ view AboutScreen() at "/how-it-works" in Shell {
       "A survey asks those who were on its team or teams when it opened, and shows you their names first. Someone who knew all the other answers could work out yours, as a coach with made-up accounts would. So on your own team's survey, answer only if those are really your teammates."
     </Point>
     <Point icon={icons.handshake} title="Teams can answer together">
-      "More answers give a narrower range, so one team can host a joint survey and invite up to {max_guests} others. You're only asked what one of your own coaches has opened or accepted. It takes {smallest_group} answers in all, and gives one rate for everyone together, with nothing team by team."
+      "More answers give a narrower range, so one team can host a joint survey and invite up to {max_guests} others. You're only asked what one of your own coaches has opened or accepted. It takes {smallest_group} answers in all, and gives one rate for everyone together. If few from other teams answer, the result is in effect one team's own, and every team sees it."
     </Point>
     <Point icon={icons.eye} title="A joint survey shares your name">
       "While it's open, every team that takes part sees your name and your team on its list. You won't know everyone there, and another team's coach could have made names up. So count only on the people you know."

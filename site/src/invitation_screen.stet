@@ -46,7 +46,7 @@ view Terms(invitation: Invitation) {
       <h2>"An invitation from {invitation.offer.host.name}"</h2>
       <p>
         "They host this survey, so their coaches open and close it. There will be one result for "
-        "everyone together, and none for your team alone."
+        "everyone together."
       </p>
     </hgroup>
     <p class="others">
@@ -57,6 +57,9 @@ view Terms(invitation: Invitation) {
       }
     </p>
     <p class="alert warning">"Your athletes' names will be shown to every team that takes part."</p>
+    <p class="alert warning">
+      "If few from other teams answer, the result is in effect your team's own, and every team sees it."
+    </p>
     <p class="muted">
       "You can decline until it opens, even after accepting. If the draft changes or another team is "
       "invited, you'll be asked again."
