@@ -8,13 +8,20 @@ with scenarios, test_tabs
 
 fn bottom_of(box: BoundingBox) -> F64 { box.y + box.height }
 
-// The top and the bottom of what a phone's two bars leave of the window.
-fn between_bars(tab: BrowserTab) -> (F64, F64) {
-  (bottom_of(tab.bounding_box(css(".shell > header"))), tab.bounding_box(css("nav")).y)
+// The top and the bottom of what the bars leave of the window. Only a phone has one at the bottom.
+fn between_bars(tab: BrowserTab, height: Int) -> (F64, F64) {
+  (top, nav) = (bottom_of(tab.bounding_box(css(".shell > header"))), tab.bounding_box(css("nav")))
+  (top, if nav.y > top { nav.y } else { F64(height) })
 }
 
+// Each button, and the number of the question that it brings up.
+const presses: List<(Str, Int)> = [
+  ("I have a die", 1), ("Next", 2), ("Next", 3), ("Back", 2), ("Back", 1),
+]
+
 fn press_at_end(tab: BrowserTab, button: Str) {
-  if button == "Next" { tab.click("No") }
+  // A click would miss No if it were partly behind the bottom bar.
+  if button == "Next" { tab.press_in("No", "enter") }
   tab.scroll_by(css(".shell > header"), 0.0, 10_000.0)
   tab.click(button)
 }
@@ -33,11 +40,9 @@ test "on a small phone, each question comes up between the bars" {
     for (width, height) in [(375, 553), (360, 640), (390, 844)] {
       tab = athletes[0].open_tab("/surveys/{id}")
       tab.resize(width, height)
-      for (button, number) in [
-        ("I have a die", 1), ("Next", 2), ("Next", 3), ("Back", 2), ("Back", 1),
-      ] {
+      for (button, number) in presses {
         press_at_end(tab, button)
-        (top, bottom) = between_bars(tab)
+        (top, bottom) = between_bars(tab, height)
         for shown in ["Question {number} of 3", texts[number - 1]] {
           box = tab.bounding_box(css("form :is(span, h2)", text: shown))
           expect top <= box.y and bottom_of(box) <= bottom
@@ -45,6 +50,43 @@ test "on a small phone, each question comes up between the bars" {
       }
 
       tab.close()
+    }
+  })
+}
+
+const margin = 20.0  // There may be this much room above a question's number.
+
+type Width = Int where 320 <= it <= 1200
+type Height = Int where 300 <= it <= 900
+type WordCount = Int where 0 <= it <= 38
+
+// A long note stands in for a long list of names.
+test "whatever the window and the words, a question shows from its number down, as far as it fits" (
+  width: Width,
+  height: Height,
+  word_counts: [WordCount; 3],
+  has_long_heading: Bool,
+) {
+  set_time_limit(2m)
+  play(() => {
+    texts = List.filled_by(3, i => "Is {i}{" WWWW".repeat(word_counts[i])}?")
+    var asked = plan_with(texts.map(text => text[..]))
+    if has_long_heading {
+      (asked.title, asked.note) = ("WWW ".repeat(20), "A\n".repeat(100))
+    }
+
+    club = new_club()
+    tab = club.add_athlete("ann").open_tab("/surveys/{club.add_open_survey(asked)}")
+    tab.resize(width, height)
+    for (button, number) in presses {
+      press_at_end(tab, button)
+      (top, bottom) = between_bars(tab, height)
+      first = tab.bounding_box(css("form span", text: "Question {number} of 3"))
+      question = tab.bounding_box(css("form h2", text: texts[number - 1]))
+      expect top <= first.y and first.y <= question.y and question.y + 40.0 <= bottom
+      if bottom_of(question) - first.y <= bottom - top - margin {
+        expect bottom_of(question) <= bottom
+      }
     }
   })
 }
