@@ -82,6 +82,9 @@ A survey's teams are its host, whose draft it was, and any that had accepted whe
   alphabetical order and without addresses, under the warning. An athlete can read them all before
   the first question, and can start without scrolling past them. A closed survey shows only how many
   were asked.
+- On starting, and after Next or Back, the question's number and the question are in view below the
+  top bar. One that's too long for the screen shows from its first line. A notice that takes the
+  questions' place is in view too.
 - Editing an open, ordinary survey keeps its list. Ask again makes a new survey, which gets its own.
 - A survey has 1 to 12 different questions. An athlete answers all or none, and rolls for each.
 - Turnout, open or closed, is out of the list, as in "12 of the 14 who were asked". An answer still

@@ -85,7 +85,7 @@ These are in package.stet, src/main.stet and site/src/answer_flow.stet.
 - That a coach is shown each of their team's invitations, that the host is warned before taking acceptances back, and which teams Ask again invites.
 - That a list shows the right name and teams for each account, and is shown in alphabetical order before the first question.
 - That the spreadsheet has the right rows in the right order, with each figure in its column and its text quoted.
-- That on a phone the warning comes before the names, and an athlete can start without scrolling past them.
+- That on a phone the warning comes before the names, and an athlete can start without scrolling past them. That each question then comes up in view, in windows from 320 by 300 up.
 - That each face of a die is drawn with the right number of pips. An athlete's instructions are checked for all 540 dice.
 - That no screen promises too much about answers, or about one team's result. The test picks out such sentences by their words, so it could miss a new way of putting it.
 - Accounts, everything on the page, and races, lost replies, crashes and restarts.

@@ -1,8 +1,10 @@
 // Scenes in Chromium, which measure whether an athlete can see the question that she's answering.
-import test_tabs { BoundingBox, BrowserTab, css }
+import calls { Edit }
+import test_tabs { BoundingBox, BrowserTab, css, wait }
 import server/scenarios
 import ./club { new_club, plan_with }
 import ./main { play }
+import ./surveys
 
 with scenarios, test_tabs
 
@@ -51,6 +53,27 @@ test "on a small phone, each question comes up between the bars" {
 
       tab.close()
     }
+  })
+}
+
+test "a notice that takes the questions' place comes up between the bars too" {
+  play(() => {
+    (club, asked) = (new_club(), plan_with(["Hurt?"]))
+    (athletes, id) = (club.add_athletes(24), club.add_open_survey(asked))
+    tab = athletes[0].open_tab("/surveys/{id}")
+    tab.resize(375, 553)
+    press_at_end(tab, "I have a die")
+    tab.press_in("No", "enter")
+    if each(true, false) {
+      press_at_end(tab, "Send my answers")
+    } else {
+      tab.scroll_by(css(".shell > header"), 0.0, 10_000.0)
+      _ = club.coach.send(Server.surveys.update(id, Edit.of(asked, plan_with(["Ill?"]))))
+      wait(2s)
+    }
+
+    ((top, bottom), title) = (between_bars(tab, 553), tab.bounding_box(css(".notice h2")))
+    expect top <= title.y and bottom_of(title) <= bottom
   })
 }
 

@@ -6,6 +6,8 @@ form { max-width: none }
 .promises :global(svg), .roll :global(svg) { flex: none; width: 1.25rem; height: 1.5rem; color: var(--primary-text) }
 
 .progress { display: flex; align-items: center; gap: 1rem; color: var(--muted-foreground); white-space: nowrap }
+/* The top bar is 3.25rem high. */
+.progress { scroll-margin-top: 4rem }
 .progress progress { flex: 1 }
 
 .choices { display: grid; gap: 0.5rem; grid-template-columns: 1fr 1fr }

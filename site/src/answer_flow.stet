@@ -19,6 +19,13 @@ pub view AnswerFlow(survey: ShownSurvey, names: List<Listed>) {
   // The plan that they're rolling under. A coach can still change it until the first answer.
   var begun: Plan? = none
 
+  // A notice that takes the questions' place could be above where they had been scrolled to.
+  task show_notice {
+    run while @begun is not none and (survey.has_answered or @begun != survey.plan)
+
+    Window.scroll("html", 0, 0)
+  }
+
   if survey.has_answered {
     <Notice icon={icons.check} title="Thank you. Your answers are in.">
       <p>
@@ -104,17 +111,20 @@ view Questions(id: Text, plan: Plan) {
     await Server.answers.send(id, Seen.of(plan), @choices.filter_map(choice => choice))
   }
 
-  fn go_to(next: Int) {
-    @index = next
+  // The focus alone wouldn't do, since a browser takes what's behind the top bar to be in view.
+  task show_question {
+    restart on @index
+
     Window.focus("question")
+    Window.scroll_to("progress")
   }
 
-  <form class="card stack" on.submit={if @is_last { await send() } else { go_to(@index + 1) }}>
-    <div class="progress">
+  <form class="card stack" on.submit={if @is_last { await send() } else { @index += 1 }}>
+    <div class="progress" id="progress">
       <span>"Question {@index + 1} of {plan.questions.size}"</span>
       <progress aria-hidden="true" value={@index + 1} max={plan.questions.size}></progress>
     </div>
-    <h2 id="question" tabindex="-1" autofocus>{plan.questions[@index].text}</h2>
+    <h2 id="question" tabindex="-1">{plan.questions[@index].text}</h2>
     <p class="roll">
       <Icon name={icons.dices}/>
       if @index == 0 {
@@ -128,7 +138,7 @@ view Questions(id: Text, plan: Plan) {
     <YesOrNo choice={edit @choices[@index]}/>
     <footer>
       if @index > 0 {
-        <button type="button" on.click={go_to(@index - 1)}>"Back"</button>
+        <button type="button" on.click={@index -= 1}>"Back"</button>
       }
       <button class="primary" disabled={@choices[@index] is none}>
         if @is_last { "Send my answers" } else { "Next" }

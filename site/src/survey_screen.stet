@@ -34,7 +34,7 @@ view SurveyScreen(id: Text) at "/surveys/{id}" in Shell {
       names={@names}
       deadline={deadline}
     />
-    :open(_) => <AnswerFlow survey={@survey} names={@names}/>
+    :open(_) => <AnswerFlow key={id} survey={@survey} names={@names}/>
     :closed(outcome) => <Results survey={@survey} outcome={outcome} earlier={@earlier}/>
   }
 }
