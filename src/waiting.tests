@@ -1,6 +1,6 @@
 // Scenes in which people ask to join while a coach has the People page open.
 import test_tabs { BrowserTab, css, wait }
-import server/scenarios
+import server/scenarios { TestClient }
 import ./account { joined }
 import ./club { Club, new_club }
 import ./main { play }
@@ -64,5 +64,99 @@ test "a newcomer's row goes below the others, and not under the coach's pointer"
     tab.pointer_up()
     expect club.people(:athlete) == ["ann"]
     expect rows(tab) == ["bea@example.com", "mal@example.com"]
+  })
+}
+
+type Person = ann | bea | cy | dee
+
+// What other people do. Someone who asks again withdraws first, too quickly for the page to see.
+type Event = ask(Person) | ask_again(Person) | withdraw(Person) | admit(Person) | nothing
+type Row = Int where 0 <= it <= 2
+
+// A press's event comes while she's deciding: before she confirms, or after she has pointed.
+type Step = elsewhere(Event) | let_all_in(Event, confirms: Bool) | let_in(Row, Event)
+type Steps = List<Step> where it.size <= 8
+
+data Request { name: Text, number: Int }  // Those from before the page opened are number 0.
+
+data Scene {
+  club: Club,
+  clients: List<TestClient>,
+  waiting: List<Request>,  // in the order that the page should have them
+  athletes: List<Text> = [],
+  request_count: Int = 0,
+}
+
+fn Scene.make_happen(edit self, event: Event) {
+  :ask(person) | :ask_again(person) | :withdraw(person) | :admit(person) = event else return
+  (client, name) = (copy @clients[Int(person)], person.name)
+  if event is :ask_again(_) | :withdraw(_) {
+    client.send(Server.roster.leave(@club.id))
+    @waiting.retain(it => it.name != name)
+    @athletes.retain(it => it != name)
+  }
+
+  is_waiting = @waiting.any(it => it.name == name)
+  if event is :ask(_) | :ask_again(_) and not is_waiting and not @athletes.has(name) {
+    client.send(Server.roster.ask_to_join(@club.code()))
+    @request_count += 1
+    @waiting.push(Request { name, number: @request_count })
+  } else if event is :admit(_) and is_waiting {
+    @club.admit(client, name)
+    @let_in(@waiting.filter(it => it.name == name))
+  }
+
+  wait(2s)
+}
+
+fn Scene.let_in(edit self, take requests: List<Request>) {
+  @athletes += @waiting.filter(it => requests.has(it)).map(it => copy it.name)
+  @waiting.retain(it => not requests.has(it))
+}
+
+fn addresses(requests: [Request]) -> List<Text> { requests.map(it => "{it.name}@example.com") }
+
+test "whoever comes and goes, a newcomer only gets in if the coach chose them or was told" (
+  steps: Steps,
+) {
+  set_time_limit(2m)
+  play(() => {
+    (club, clients) = (new_club(), Person.all.map(person => joined(person.name)))
+    for client in clients[2..] { client.send(Server.roster.ask_to_join(club.code())) }
+    tab = club.coach.open_tab("/teams/{club.id}/people")
+    waiting = ["cy", "dee"].map(name => Request { name, number: 0 })
+    var scene = Scene { club, clients, waiting }
+    for step in steps + [Step.let_all_in(:nothing, confirms: true)] {
+      shown = copy scene.waiting
+      match step {
+        :elsewhere(event) => scene.make_happen(event)
+        :let_all_in(event, confirms) => {
+          if shown.size < 2 { continue }
+          tab.click("Let all {shown.size} in")
+          newcomers = shown.filter(it => it.number > 0)
+          expect tab.texts(css("dialog small")) == addresses(newcomers)
+          if not newcomers.is_empty() {
+            scene.make_happen(event)
+            tab.click(if confirms { css("dialog .primary") } else { "Cancel" })
+          }
+
+          if newcomers.is_empty() or confirms { scene.let_in(shown) }
+        }
+        :let_in(row, event) => {
+          chosen = shown.get(row) else continue
+          scene.make_happen(event)
+          pressed = copy (scene.waiting.get(row) else continue)
+          tab.click(css(".waiting > ul > :nth-child({row + 1}) button", text: "Let in"))
+          is_told = tab.texts(css("dialog small")) == addresses([copy pressed])
+          expect pressed == chosen or pressed.number == 0 or is_told
+          if is_told { tab.click(css("dialog .primary")) }
+          scene.let_in([pressed])
+        }
+      }
+
+      wait(1s)
+      expect rows(tab) == addresses(scene.waiting)
+      expect club.people(:athlete) == scene.athletes.sorted()
+    }
   })
 }
