@@ -196,12 +196,13 @@ pub fn opening_lists_the_athletes(before: State, after: State) -> Bool {
   })
 }
 
-// Otherwise its result could only be one team's own, and the other teams would see it.
+// Otherwise its result could only be one team's own, and the other teams would see it. By the rule
+// above, a joint list's squads are its teams' athletes.
 pub fn joint_lists_go_beyond_each_team(before: State, after: State) -> Bool {
-  after.lists.all_changes(before.lists, (id, _, new_list) => {
-    (some(list), some(survey)) = (new_list, after.surveys.get(id)) else return true
-    not survey.is_joint() or list.names.is_empty() or survey.teams().all(team_id => {
-      list.names.any((user_id, _) => before.standing(team_id, user_id) != :athlete)
+  after.lists.all_changes(before.lists, (_, _, new_list) => {
+    list = new_list else return true
+    list.names.is_empty() or list.squads.all(squad => {
+      list.names.any((user_id, _) => not squad.athlete_ids.has(user_id))
     })
   })
 }

@@ -222,12 +222,6 @@ export mutation open(
     )
   }
 
-  prove every team_id in survey.opened(deadline).teams() {
-    if not asked.squads.is_empty() and not asked.names.is_empty() {
-      any user_id, _ in asked.names { db.standing(team_id, user_id) != :athlete }
-    }
-  }
-
   db.lists.insert(id, asked)
   db.surveys.put(id, survey.opened(deadline))
 }
