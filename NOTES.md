@@ -64,12 +64,20 @@ A survey's teams are its host, whose draft it was, and any that had accepted whe
 27. Every account on a survey's list shows there as something that an athlete can read.
 28. No page promises that one team's own result can't be learned. The invitation and How it works say
     that if few from other teams answer, the result is in effect one team's own, and every team sees it.
+29. Nobody who asks to join while a coach's page is open gets in unless she chose them, or was told
+    of them.
 
 ## Other rules
 - A person's or a team's name needs a letter or digit that shows, in any script. One that was saved
   without any is shown as "(no name)" everywhere, the spreadsheet included.
 - A team's code only puts someone on the waiting list, or lets a coach invite the team to a draft.
   A coach lets people in, and so can turn down an athlete's second account.
+- Those who are waiting are listed in the order that they asked. Someone who withdraws or is turned
+  down, and asks again, has asked afresh.
+- If anyone who's waiting has asked since the coach opened the page, "Let all in" first names just
+  those people, with their addresses, and she has to confirm. Whoever asks after she pressed stays
+  waiting. Such a person's own "Let in" does the same if their row has moved up because someone above
+  withdrew, or was dealt with elsewhere.
 - A coach can't become an athlete again, except by leaving and being let back in.
 - An athlete whose account is disabled is still on the team, and so on a new survey's list.
 - Someone on a survey's list who leaves and is let back in may answer, if they haven't yet.

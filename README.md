@@ -82,6 +82,7 @@ These are in package.stet, src/main.stet and site/src/answer_flow.stet.
 - That earlier totals leave the server's files within 15 minutes, even if it keeps crashing.
 - That no mutation's reply gives away an answer or who has answered, and that no count or refusal gives away a team's questions, people or drafts. The tests try every route for those.
 - The number of athletes that's shown beside a team. The numbers that a coach is told before opening, and that a survey doesn't open once they've changed.
+- That a coach is told of whoever has asked to join since she opened the page before she lets them all in, and that a newcomer's row goes below the others.
 - That a coach is shown each of their team's invitations, that the host is warned before taking acceptances back, and which teams Ask again invites.
 - That a list shows the right name and teams for each account, and is shown in alphabetical order before the first question.
 - That the spreadsheet has the right rows in the right order, with each figure in its column and its text quoted.
@@ -103,7 +104,7 @@ In each case nobody can learn whether an answer was forced. That only covers an 
 Nor can the app tell that two accounts are one person. An athlete who has two on a survey's teams when it opens is on its list twice, and can answer from each. Nor does it check a team's name, so a coach should ask the host before accepting.
 
 ## Stet's parts
-The page uses the starter's look, data_table, sortable, dialog, menus, tabs, toasts, avatar and icons. It leaves out relative_time, since a closing time is clearer as a date, and range_slider, since a result's range is a drawing and not a control. It leaves out drafts.Autosave, since with it the compiler can't show that the screens for answering store nothing. A survey's list is a plain list and not a data_table, since it has one column and has to show every name at once. A draft's invited teams are a plain list too, as there are at most nine, with nothing to sort or search. The spreadsheet is written by csv's `for_programs` with its own apostrophes, since `for_people` marks and quotes other cells than the owner asked for. There's no part for charts, so that bar is drawn by hand.
+The page uses the starter's look, data_table, sortable, dialog, menus, tabs, toasts, avatar and icons. It leaves out relative_time, since a closing time is clearer as a date, and range_slider, since a result's range is a drawing and not a control. It leaves out drafts.Autosave, since with it the compiler can't show that the screens for answering store nothing. A survey's list is a plain list and not a data_table, since it has one column and has to show every name at once. A draft's invited teams are a plain list too, as there are at most nine, with nothing to sort or search. Newcomers are named in a dialog of the page's own, since `dialog.confirm` only takes plain text, in which a name could pass for an address. The spreadsheet is written by csv's `for_programs` with its own apostrophes, since `for_people` marks and quotes other cells than the owner asked for. There's no part for charts, so that bar is drawn by hand.
 
 ## Putting it online
 Stet's pages are experimental, and `stet doc KNOWN.pages` lists their known bugs.

@@ -123,15 +123,26 @@ pub fn membership(db: State, viewer: Viewer, person_id: Str) -> Membership? {
   db.memberships.get((viewer.team_id, person_id))
 }
 
-pub data Teammate { key id: Text, name: Name, standing: Standing, email: Text?, is_me: Bool }
+pub data Teammate {
+  key id: Text,
+  name: Name,
+  standing: Standing,
+  email: Text?,
+  request_id: Text?,
+  is_me: Bool,
+}
 
 pub Teammate is fields.Fields
 
-// Only coaches see email addresses, and who is waiting.
+// Only coaches see email addresses, who is waiting, and their requests.
+pub spec fn is_for_athletes(person: Teammate) -> Bool {
+  person.standing is not :waiting and person.email is none and person.request_id is none
+}
+
 pub fn teammates(db: State, viewer: Viewer) -> List<Teammate> {
   claim every person in result {
     db.standing(viewer.team_id, person.id) == person.standing
-      and (viewer.is_coach or (person.standing is not :waiting and person.email is none))
+      and (viewer.is_coach or is_for_athletes(person))
   }
 
   var found = List<Teammate>()
@@ -143,6 +154,7 @@ pub fn teammates(db: State, viewer: Viewer) -> List<Teammate> {
       name: db.name_of(id),
       standing: membership.standing,
       email: if viewer.is_coach { membership.email } else { none },
+      request_id: if membership.standing is :waiting { membership.request_id } else { none },
       is_me: id == viewer.user_id,
     })
   }

@@ -11,7 +11,7 @@ export query list(user: User, db: State, team_id: Text) -> List<Teammate> {
   claim if succeeds {
     every person in result {
       db.standing(team_id, person.id) == person.standing
-        and (standing == :coach or (person.standing is not :waiting and person.email is none))
+        and (standing == :coach or access.is_for_athletes(person))
     }
   }
 
@@ -29,12 +29,17 @@ export query invitation(user: User, db: State, code: Text) -> Place {
 export mutation ask_to_join(user: User, edit db: State, edit tx: Tx, code: Text) {
   place = access.place_for_code(db, user, code)
   if place.standing is not none { return }
-  newcomer = Membership { standing: :waiting, email: account.caller_email(tx) }
+  newcomer = Membership {
+    standing: :waiting,
+    email: account.caller_email(tx),
+    request_id: tx.new_id(),
+  }
+
   db.memberships.insert((place.team_id, user.id), newcomer)
 }
 
-// The page names everyone that it showed, so a latecomer isn't let in unseen. This skips anyone who
-// has since withdrawn or been let in.
+// The page lists whom the coach chose, so whoever asks meanwhile stays waiting. This skips anyone
+// who has since withdrawn or been let in.
 export mutation let_in(user: User, edit db: State, team_id: Text, person_ids: List<Text>) {
   coach = access.coach(db, user, team_id)
   spec before = db.memberships

@@ -30,7 +30,9 @@ pub TeamIndexes is store.Indexes<Text, Team> {
 pub type Standing = waiting | athlete | coach
 
 // Anyone can choose any name, so coaches go by the address to tell who is asking to join.
-pub data Membership { standing: Standing, email: Text }
+// `request_id` is new each time that they ask, and sorts after earlier ones. It's empty for whoever
+// started the team, or asked before those were kept.
+pub data Membership { standing: Standing, email: Text, request_id: Text = "" }
 
 pub data MembershipIndexes {
   person: store.Index<Text>,

@@ -1,9 +1,10 @@
 // Scenes in which people ask to join while a coach has the People page open.
 import test_tabs { BrowserTab, css, wait }
 import server/scenarios { TestClient }
-import ./account { joined }
-import ./club { Club, new_club }
-import ./main { play }
+import ./account { joined, signed_in }
+import ./club { Club, click_through, new_club }
+import ./home
+import ./main { play, play_on_old_data }
 import ./roster
 import ./state { Standing }
 
@@ -64,6 +65,51 @@ test "a newcomer's row goes below the others, and not under the coach's pointer"
     tab.pointer_up()
     expect club.people(:athlete) == ["ann"]
     expect rows(tab) == ["bea@example.com", "mal@example.com"]
+  })
+}
+
+test "a newcomer is let in by one press, unless someone else's doing has moved their row up" {
+  play(() => {
+    club = new_club()
+    tab = club.coach.open_tab("/teams/{club.id}/people")
+    newcomers = ["ann", "bea", "cy", "dee", "mal"].map(name => club.add_newcomer(name))
+    wait(2s)
+    click_through(tab, ["Let ann in", "Turn down bea", "Let cy in"])
+    newcomers[3].send(Server.roster.leave(club.id))
+    wait(2s)
+    tab.click("Let mal in")
+    expect club.people(:athlete) == ["ann", "cy"]
+    expect tab.texts(css("dialog small")) == ["mal@example.com"]
+    tab.click("Let them in")
+    expect club.people(:athlete) == ["ann", "cy", "mal"] and tab.count(css("dialog")) == 0
+  })
+}
+
+test "someone who was waiting before requests had ids stays above a newcomer, and isn't named" {
+  play_on_old_data(() => {
+    lee = signed_in("lee")
+    club = Club { id: lee.send(Server.home.overview()).teams[0].id, coach: lee }
+    tab = lee.open_tab("/teams/{club.id}/people")
+    signed_in("athlete1").send(Server.roster.ask_to_join(club.code()))
+    wait(2s)
+    expect rows(tab) == ["blank0@example.com", "athlete1@example.com"]
+    tab.click("Let all 2 in")
+    expect tab.texts(css("dialog small")) == ["athlete1@example.com"]
+  })
+}
+
+test "on a phone, a long list of newcomers opens at its first name, and fits" {
+  set_time_limit(2m)
+  play(() => {
+    club = new_club()
+    tab = club.coach.open_tab("/teams/{club.id}/people")
+    tab.resize(375, 553)
+    for number in 0..20 { _ = club.add_newcomer("{"w".repeat(40)}{number}") }
+    wait(2s)
+    tab.click("Let all 20 in")
+    first = tab.bounding_boxes(css("dialog li"))[0]
+    expect 0.0 <= first.y and first.y + first.height <= 553.0
+    expect not tab.overflows_horizontally(css("dialog"))
   })
 }
 

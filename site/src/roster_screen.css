@@ -2,8 +2,3 @@
 .invitation > :first-child { flex: 1 1 18rem }
 .team-code { padding: 0.4rem 0.9rem; font-size: 1.5rem; font-weight: 600; letter-spacing: 0.08em; user-select: all }
 .person { display: inline-flex; align-items: center; gap: 0.75rem }
-
-/* A coach goes by the address, so it's never cut short. */
-.waiting li { flex-wrap: wrap }
-.waiting li > div { flex: 1 1 12rem }
-.waiting small { overflow-wrap: anywhere; white-space: normal }

@@ -11,6 +11,7 @@ import ../../src/teams
 import ./copy_link { CopyLink }
 import ./layout { StandingBadge }
 import ./team_layout { TeamLayout }
+import ./waiting_list { WaitingList }
 
 view RosterScreen(team_id: Text) at "/teams/{team_id}/people" in TeamLayout {
   live team = await Server.teams.details(team_id)
@@ -19,7 +20,7 @@ view RosterScreen(team_id: Text) at "/teams/{team_id}/people" in TeamLayout {
   live let_in = @everyone.filter(person => person.standing is not :waiting)
 
   if @team.code is some(code) { <Invitation team_id={team_id} code={code}/> }
-  if not @waiting.is_empty() { <WaitingList team_id={team_id} waiting={@waiting}/> }
+  <WaitingList team_id={team_id} people={@waiting}/>
   <RosterTable team_id={team_id} people={@let_in} is_coach={@team.is_coach}/>
 }
 
@@ -44,52 +45,6 @@ view Invitation(team_id: Text, code: Text) {
       <button class="ghost" on.click={await replace_code()}>"New code"</button>
     </div>
   </div>
-}
-
-view WaitingList(team_id: Text, waiting: List<Teammate>) {
-  <div class="card stack waiting">
-    <div class="row">
-      <div>
-        <h2>"Waiting to join"</h2>
-        <p class="muted">"Let in one account for each athlete, since each account can answer."</p>
-      </div>
-      if waiting.size > 1 {
-        <button
-          class="primary end"
-          on.click={await Server.roster.let_in(team_id, waiting.map(person => person.id))}
-        >
-          "Let all {waiting.size} in"
-        </button>
-      }
-    </div>
-    <ul class="list" tabindex="-1">
-      for person in waiting { <WaitingRow team_id={team_id} person={person}/> }
-    </ul>
-  </div>
-}
-
-view WaitingRow(team_id: Text, person: Teammate) {
-  live decision = calls.deciding_on(person.standing)
-
-  <li>
-    <Avatar name={person.name}/>
-    <div>{person.name}<small>{person.email else ""}</small></div>
-    <span class="row end">
-      <button
-        class="ghost"
-        aria-label="Turn down {person.name}"
-        on.click={await Server.roster.remove(team_id, person.id, @decision.seen)}
-      >
-        "Turn down"
-      </button>
-      <button
-        aria-label="Let {person.name} in"
-        on.click={await Server.roster.let_in(team_id, [person.id])}
-      >
-        "Let in"
-      </button>
-    </span>
-  </li>
 }
 
 view RosterTable(team_id: Text, people: List<Teammate>, is_coach: Bool) {
