@@ -112,6 +112,21 @@ test "text is quoted and can't run, and the date is in UTC wherever the reader i
   })
 }
 
+test "another team's name can't put a formula in the file, even if it's split at semicolons" {
+  play(() => {
+    (otters, guests) = (new_club(), new_club("x;=1+1;", "lee"))
+    asked = plan_with(["Hurt; -or ill?", `Ill;"@home"?`], title: "a;b=c")
+    athletes = otters.add_athletes(8) + guests.add_athletes(8, prefix: "guest")
+    id = otters.add_open_survey(asked, partners: [copy guests])
+    answer_together(athletes[..14], id, asked, [6, 6])
+    close_at(otters, id, "2027-03-01T12:00:00Z")
+    expect rows_for(otters.coach, otters) == [
+      "2027-03-01,a;b=c,Otters; x;'=1+1;,Hurt; '-or ill?,16,14,6,1,1,39,7,72",
+      `2027-03-01,a;b=c,Otters; x;'=1+1;,"Ill;""'@home""?",16,14,6,1,1,39,7,72`,
+    ]
+  })
+}
+
 test "there's no download until a survey has estimates, and then it has only that survey" {
   play(() => {
     (club, asked) = (new_club(), plan_with(["Hurt?"]))
