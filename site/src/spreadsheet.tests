@@ -1,11 +1,12 @@
 import ../../share/die { usual_die }
 import ../../share/estimate { Estimate }
+import ../../share/names { Name }
 import ../../share/plan { Plan, Question, Title, Wording }
 
 // Twelve Gulls answered this before numbers of yeses were kept.
 fn old_survey(
   title: Title = "Check-in",
-  team: Text = "Gulls",
+  team: Name = "Gulls",
   text: Wording = "Hurt?",
 ) -> ShownSurvey {
   ShownSurvey {
@@ -58,7 +59,7 @@ test "a title, a team's name and a question are each made safe, and otherwise le
 
 test "whatever is written, it reads back in its own cell" (
   title: Title,
-  team: Text,
+  team: Name,
   text: Wording,
 ) {
   [_, row] = csv.rows(as_csv([old_survey(title: title, team: team, text: text)]), ',') else never
