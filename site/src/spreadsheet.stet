@@ -71,9 +71,18 @@ fn cells(survey: ShownSurvey, question: Size) -> List<Text> {
   ]
 }
 
-// A spreadsheet would run text that starts like a formula.
+// Some spreadsheets split cells at semicolons or tabs, and skip the spaces and quotes that follow.
+spec fn follows_a_split(text: [u8], at: Int) -> Bool {
+  any split in 0..at {
+    text[split] is ';' | '\t' | '\r' | '\n' and every i in split + 1..at { text[i] is ' ' | '"' }
+  }
+}
+
+// A spreadsheet would run a cell that starts like a formula.
 fn inert(text: Str) -> Text {
-  claim result.is_empty() or every sign in "=+-@".bytes { result[0] != sign }
+  claim every at in 0..result.size {
+    if result[at] is '=' | '+' | '-' | '@' { at > 0 and not follows_a_split(result.bytes, at) }
+  }
 
   if text.bytes.first() is some('=' | '+' | '-' | '@') { "'{text}" } else { Text(text) }
 }

@@ -1,3 +1,4 @@
+import unicode
 import ../../share/die { usual_die }
 import ../../share/estimate { Estimate }
 import ../../share/names { Name }
@@ -68,4 +69,33 @@ test "whatever is written, it reads back in its own cell" (
     is_formula = ["=", "+", "-", "@"].any(sign => written.starts_with(sign))
     expect row[i + 1] == if is_formula { "'{written}" } else { Text(written) }
   }
+}
+
+type Pick = Int where 0 <= it <= 13
+type Picks = List<Pick> where it.size <= 12
+
+// Random text would seldom have these side by side.
+fn awkward(picks: Picks) -> Text {
+  pieces = ["=", "+", "-", "@", ";", "\t", "\r", "\n", " ", `"`, ",", "'", "a", "é"]
+  picks.map(pick => Text(pieces[pick])).join("") + "z"
+}
+
+test "wherever a spreadsheet splits the file, no cell starts like a formula" (
+  title: Picks,
+  host: Picks,
+  guest: Picks,
+  text: Picks,
+) {
+  var survey = old_survey(title: awkward(title), team: awkward(host), text: awkward(text))
+  survey.teams.push(awkward(guest))
+  file = as_csv([survey])
+  for piece in unicode.split_where(file, c => c is ';' | '\t' | '\r' | '\n') {
+    expect not starts_like_a_formula(piece.replace(" ", "").replace(`"`, ""))
+  }
+
+  expect not csv.rows(file, ',').any(row => row.any(cell => starts_like_a_formula(cell)))
+}
+
+fn starts_like_a_formula(cell: Str) -> Bool {
+  ["=", "+", "-", "@"].any(sign => cell.starts_with(sign))
 }
