@@ -115,8 +115,10 @@ A survey's teams are its host, whose draft it was, and any that had accepted whe
 - `closed` is the date in UTC. `teams` has their present names, host first, joined by "; ".
 - `said_yes` counts forced yeses too. It's empty unless at least three said yes and three said no, and
   for a survey that closed before these numbers were kept. A number that's left out isn't saved.
-- Text that starts with =, +, - or @ gets an apostrophe in front. Text with a comma, a double quote
-  or a line break is then quoted, with its quotes doubled.
+- An apostrophe goes directly before an =, +, - or @ that starts a cell's text, or that follows a
+  semicolon, a tab or a line break (CR or LF) with at most spaces and double quotes between. Team
+  names are joined first. Text with a comma, a double quote or a line break is then quoted, with its
+  quotes doubled.
 - The file is UTF-8 with a byte-order mark, which Excel needs to show accents. Rows end in CR LF.
 - Before they answer, athletes are told that the number of yeses will be shown.
 

@@ -58,7 +58,7 @@ A survey's *list* is the athletes whom it asks. Its *totals* are each question's
 - No query's reply depends on an open survey's totals, or on which other athletes have answered, and so on which teams the answers came from. For the home screen, that's proved of its parts, and tested of the whole.
 
 **For the spreadsheet** (site/src/spreadsheet.stet). The page makes it from the surveys that a team's page is sent, so the rules above cover who can get its figures.
-- Text that has been guarded never starts with =, +, - or @. That every cell of text is guarded is only tested. The guard covers just a cell's first character, so a spreadsheet that splits cells at semicolons could still run a formula in a title, a question or a team's name.
+- Text that has been guarded never starts with =, +, - or @. Nor does one of those follow a semicolon, a tab or a line break in it with just spaces and double quotes between. That every cell of text is guarded, and is otherwise as it was written, is only tested.
 
 ## What the compiler checks
 These are in package.stet, src/main.stet and site/src/answer_flow.stet.

@@ -78,11 +78,28 @@ spec fn follows_a_split(text: [u8], at: Int) -> Bool {
   }
 }
 
+spec fn starts_no_formula(text: [u8]) -> Bool {
+  every at in 0..text.size {
+    if text[at] is '=' | '+' | '-' | '@' { at > 0 and not follows_a_split(text, at) }
+  }
+}
+
 // A spreadsheet would run a cell that starts like a formula.
 fn inert(text: Str) -> Text {
-  claim every at in 0..result.size {
-    if result[at] is '=' | '+' | '-' | '@' { at > 0 and not follows_a_split(result.bytes, at) }
+  claim starts_no_formula(result.bytes)
+
+  var guarded = List<u8>(), is_after_split = false
+  for byte in text.bytes {
+    invariant starts_no_formula(guarded)
+    invariant is_after_split or not follows_a_split(guarded, guarded.size)
+
+    if byte is '=' | '+' | '-' | '@' and (guarded.is_empty() or is_after_split) {
+      guarded.push('\'')
+    }
+
+    guarded.push(byte)
+    is_after_split = byte is ';' | '\t' | '\r' | '\n' or (is_after_split and byte is ' ' | '"')
   }
 
-  if text.bytes.first() is some('=' | '+' | '-' | '@') { "'{text}" } else { Text(text) }
+  Text(guarded.utf8() else panic("an apostrophe only goes before an ASCII sign"))
 }

@@ -44,7 +44,12 @@ test "a title, a team's name and a question are each made safe, and otherwise le
     ("+1", "'+1"),
     ("-1", "'-1"),
     ("@a", "'@a"),
-    ("a=b; -c", "a=b; -c"),
+    ("a=b; -c", "a=b; '-c"),
+    ("a\t+b;;@c", "a\t'+b;;'@c"),
+    ("a\r\n =b", "\"a\r\n '=b\""),
+    (`a; " "-b`, `"a; "" ""'-b"`),
+    ("é;=-1", "é;'=-1"),
+    (" =a;'=b;c-d", " =a;'=b;c-d"),
     ("'a", "'a"),
     (" 007 ", " 007 "),
     ("a,b", `"a,b"`),
@@ -65,10 +70,19 @@ test "whatever is written, it reads back in its own cell" (
 ) {
   [_, row] = csv.rows(as_csv([old_survey(title: title, team: team, text: text)]), ',') else never
   expect row[4..].join(" ") == "12 12  1 1 38 0 75"
-  for i, written in [title, team, text] {
-    is_formula = ["=", "+", "-", "@"].any(sign => written.starts_with(sign))
-    expect row[i + 1] == if is_formula { "'{written}" } else { Text(written) }
+  for i, written in [title, team, text] { expect row[i + 1] == with_apostrophes(written) }
+}
+
+// A slow model, which looks back from each sign.
+fn with_apostrophes(written: Str) -> Text {
+  var cell = ""
+  for c in written.chars {
+    last = cell.bytes.last_where(byte => byte is not ' ' | '"')
+    is_exposed = cell.is_empty() or last is some(';' | '\t' | '\r' | '\n')
+    cell.add(if is_exposed and starts_like_a_formula("{c}") { "'{c}" } else { "{c}" })
   }
+
+  cell
 }
 
 type Pick = Int where 0 <= it <= 13
@@ -93,7 +107,9 @@ test "wherever a spreadsheet splits the file, no cell starts like a formula" (
     expect not starts_like_a_formula(piece.replace(" ", "").replace(`"`, ""))
   }
 
-  expect not csv.rows(file, ',').any(row => row.any(cell => starts_like_a_formula(cell)))
+  [_, row] = csv.rows(file, ',') else never
+  expect not row.any(cell => starts_like_a_formula(cell))
+  expect row[2] == with_apostrophes("{awkward(host)}; {awkward(guest)}")
 }
 
 fn starts_like_a_formula(cell: Str) -> Bool {
