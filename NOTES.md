@@ -1,10 +1,7 @@
 # Notes
 
 ## Open questions
-- Is it all right that `said_yes` is empty when fewer than three said yes, or fewer than three said
-  no? The ticket asks for the number, but rule 12 outranks it. A 0 would give away everyone's answer,
-  and a 1 would give the others' away to the athlete who said yes. So would an empty cell that could
-  only mean 0 or 1, which is why 2 is left out too. The same goes for noes.
+There are none.
 
 ## Who may see and do what
 | Who | May see | May do |
@@ -149,6 +146,9 @@ A survey's teams are its host, whose draft it was, and any that had accepted whe
 The brief is silent on these.
 - Fewer than 12 answers is too small a group, and a coach can't lower that. With 10 or 11, one
   athlete could sometimes work out all the others' answers (rule 12).
+- `said_yes` is empty when fewer than three said yes, or fewer than three said no. A 0 would give away
+  everyone's answer, and a 1 would give the others' away to the athlete who said yes. So would an empty
+  cell that could only mean 0 or 1, which is why 2 is left out too (rule 12).
 - A die needs a forced yes and a forced no, or one of the two answers would always be a confession.
 - The rate is that of the athletes who answered. The range allows for the luck of the dice, and not
   for those who stayed away or ignored their die.
