@@ -3,7 +3,7 @@ import test_tabs { css, open_tab, wait }
 import server/scenarios
 import ./account { signed_in }
 import ./club { Club, answer_together, click_through, new_club, plan_with }
-import ./main { play, play_on_old_data }
+import ./main { old_disk, play, play_on }
 import ./closing
 import ./home
 import ./surveys
@@ -57,7 +57,7 @@ test "opening is refused just when one team has everyone who would be asked" {
 }
 
 test "a joint survey that an earlier release opened to one team's athletes goes on" {
-  play_on_old_data(() => {
+  play_on(old_disk, () => {
     lee = signed_in("lee")
     [joint] = lee.send(Server.home.overview()).open else never
     answer_together(List.filled_by(12, n => signed_in("athlete{n}")), joint.id, joint.plan, [5])

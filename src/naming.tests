@@ -8,7 +8,7 @@ import ./closing
 import ./home
 import ./invitations
 import ./surveys
-import ./main { play, play_on_old_data }
+import ./main { old_disk, play, play_on }
 import ./people
 import ./teams
 
@@ -116,7 +116,7 @@ test "each form takes a name in any script, and it's shown as it was typed" {
 }
 
 test "accounts that were saved with blank names still sign in, and show as (no name)" {
-  play_on_old_data(() => {
+  play_on(old_disk, () => {
     for number in 0..11 {
       expect signed_in("blank{number}").open_tab("/account").texts(css("hgroup p")) == [no_name]
     }
@@ -131,7 +131,7 @@ test "accounts that were saved with blank names still sign in, and show as (no n
 }
 
 test "a team that was saved with a blank name shows as (no name), and can be renamed" {
-  play_on_old_data(() => {
+  play_on(old_disk, () => {
     tab = signed_in("lee").open_tab("/")
     expect tab.texts(css(".team-card h3")) == [no_name]
     tab.click("Joint")
@@ -147,7 +147,7 @@ test "a team that was saved with a blank name shows as (no name), and can be ren
 
 test "a blank name that was saved reaches no screen, and no spreadsheet" {
   set_time_limit(2m)
-  play_on_old_data(() => {
+  play_on(old_disk, () => {
     (kim, lee) = (signed_in("kim"), signed_in("lee"))
     [otters, theirs] = [kim, lee].map(coach => {
       Club { id: coach.send(Server.home.overview()).teams[0].id, coach }

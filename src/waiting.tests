@@ -4,7 +4,7 @@ import server/scenarios { TestClient }
 import ./account { joined, signed_in }
 import ./club { Club, click_through, new_club }
 import ./home
-import ./main { play, play_on_old_data }
+import ./main { old_disk, play, play_on }
 import ./roster
 import ./state { Standing }
 
@@ -86,7 +86,7 @@ test "a newcomer is let in by one press, unless someone else's doing has moved t
 }
 
 test "someone who was waiting before requests had ids stays above a newcomer, and isn't named" {
-  play_on_old_data(() => {
+  play_on(old_disk, () => {
     lee = signed_in("lee")
     club = Club { id: lee.send(Server.home.overview()).teams[0].id, coach: lee }
     tab = lee.open_tab("/teams/{club.id}/people")
