@@ -19,24 +19,25 @@ pub view WaitingList(team_id: Text, people: List<Teammate>) {
   task keep_places {
     restart on @waiting
 
-    @places += @waiting.filter(person => not @places.has(person))
+    @places += without(@waiting, @places)
   }
 
-  fn newcomers(chosen: List<Teammate>) -> List<Teammate> {
-    chosen.filter(person => not @at_opening.has(person))
-  }
-
-  fn forget(decided: List<Teammate>) { @places.retain(person => not decided.has(person)) }
+  fn forget(decided: List<Teammate>) { @places = without(@places, decided) }
 
   fn let_in(chosen: List<Teammate>) {
     // Someone who has withdrawn and asked again since she pressed has another request.
-    ids = chosen.filter(person => @waiting.has(person)).map(person => person.id)
+    still_waiting = Set.of(people)
+    ids = chosen.filter(person => still_waiting.has(person)).map(person => person.id)
     await Server.roster.let_in(team_id, ids)
     forget(chosen)
   }
 
   fn let_in_if_seen(chosen: List<Teammate>) {
-    if newcomers(chosen).is_empty() { await let_in(chosen) } else { @to_confirm = chosen }
+    if without(chosen, @at_opening).is_empty() {
+      await let_in(chosen)
+    } else {
+      @to_confirm = chosen
+    }
   }
 
   // A row that has moved up may have come under a pointer that was on someone else's.
@@ -72,7 +73,7 @@ pub view WaitingList(team_id: Text, people: List<Teammate>) {
   }
   if @to_confirm is some(chosen) {
     <NewcomersDialog
-      newcomers={newcomers(chosen)}
+      newcomers={without(chosen, @at_opening)}
       total={chosen.size}
       on.confirm={
         await let_in(chosen)
@@ -81,6 +82,11 @@ pub view WaitingList(team_id: Text, people: List<Teammate>) {
       on.close={@to_confirm = none}
     />
   }
+}
+
+fn without(people: [Teammate], others: [Teammate]) -> List<Teammate> {
+  left_out = Set.of(others)
+  people.filter(person => not left_out.has(person))
 }
 
 view WaitingRow(team_id: Text, person: Teammate, on.let_in, on.turned_down) {
