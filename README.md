@@ -52,7 +52,7 @@ A survey's *list* is the athletes whom it asks. Its *totals* are each question's
 - A team's roster goes only to its athletes and coaches. Its code, its members' addresses and who is waiting go only to its coaches. Outside these queries, the site's staff see every account's name and address.
 - An open or closed survey, and its result, go only to the athletes and coaches of the teams that take part.
 - A draft goes only to its host's coaches, and as an invitation to the coaches of an invited team that hasn't declined. Only the host's coaches are told how other teams have replied.
-- A survey's die, questions, teams, count and result are sent as they're saved, and turnout is out of its list. A saved name is only replaced if it has nothing to read. A team's page is sent all of its surveys that the reader may see.
+- A survey's die, questions, teams, count and result are sent as they're saved, and turnout is out of its list. A team's name, or one on a list, is only replaced if it has nothing to read. A team's page is sent all of its surveys that the reader may see.
 - A result that's given for comparison is one that exactly the same teams published for the same words. That it's an earlier one, which ones are chosen there and on the home screen, and that each comes once, are only tested.
 - While a survey is open, its teams are sent every name on its list and no other. Once it has closed they're sent none, and nobody outside them ever is.
 - No query's reply depends on an open survey's totals, or on which other athletes have answered, and so on which teams the answers came from. For the home screen, that's proved of its parts, and tested of the whole.
@@ -86,7 +86,7 @@ These are in package.stet, src/main.stet and site/src/answer_flow.stet.
 - That a coach is shown each of their team's invitations, that the host is warned before taking acceptances back, and which teams Ask again invites.
 - That a list shows the right name and teams for each account, and is shown in alphabetical order before the first question.
 - That the spreadsheet has the right rows in the right order, with each figure in its column and its text quoted.
-- That on a phone the warning comes before the names, and an athlete can start without scrolling past them. That each question then comes up in view, in windows from 320 by 300 up.
+- That on a phone the warning comes before the names, and an athlete can start without scrolling past them. That each question then comes up in view, in windows from 320 by 300 to 1,200 by 900.
 - That each face of a die is drawn with the right number of pips. An athlete's instructions are checked for all 540 dice.
 - That no screen promises too much about answers, or about one team's result. The test picks out such sentences by their words, so it could miss a new way of putting it.
 - Accounts, everything on the page, and races, lost replies, crashes and restarts.
