@@ -35,6 +35,14 @@ export mutation send(
       and every i, answer in answers { total(db, id, i) == total(old db, id, i) + answer }
   }
 
+  // This follows from the claims above, and spares the proof of the rule about totals a long
+  // search.
+  claim if succeeds {
+    db.surveys.row(id) is some(asked) and every i in 0..asked.plan.questions.size {
+      0 <= total(db, id, i) - total(old db, id, i) <= 1
+    }
+  }
+
   var survey = access.survey_to_answer(db, user, id)
   if access.has_answered(db, access.member_of_any(db, user, survey), id) {
     fail calls.invalid("You've already answered this survey.")
