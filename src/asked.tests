@@ -1,5 +1,5 @@
 // Who a survey asks: the team's athletes at the moment that it opens, and nobody else.
-import calls { Seen }
+import calls { Edit, Seen }
 import test_tabs { BoundingBox, css }
 import server/scenarios { TestClient, anonymous, checkpoint, kill, start }
 import ./account { joined, mailed_code, signed_in }
@@ -69,6 +69,32 @@ test "someone who was waiting when a survey opened sees it, and isn't prompted t
     expect tab.count(css("main button")) == 0 and not tab.is_visible("Needs your answer")
     expect wes.send(answer(id, asked, [true])) fails e and e.message == too_late
     expect club.coach.open_tab("/surveys/{id}").is_visible("Answered by 0 of the 14 who were asked")
+  })
+}
+
+test "rewording an open survey keeps its list" {
+  play(() => {
+    (club, first, second) = (new_club(), plan_with(["Hurt?"]), plan_with(["Injured?"]))
+    (ann, _, id) = (club.add_athlete("ann"), club.add_athlete("bea"), club.add_open_survey(first))
+    cy = club.add_athlete("cy")
+    _ = club.coach.send(Server.surveys.update(id, Edit.of(first, second)))
+    expect club.listed(id) == ["ann", "bea"]
+    expect cy.send(answer(id, second, [true])) fails e and e.message == too_late
+    ann.send(answer(id, second, [true]))
+    expect club.coach.open_tab("/surveys/{id}").is_visible("Answered by 1 of the 2 who were asked")
+  })
+}
+
+test "an athlete whose account is disabled is still asked" {
+  play(() => {
+    club = new_club()
+    _ = (club.add_athlete("ann"), club.add_athletes(11))
+    signed_in("admin").send(Server.people.set_disabled(club.id_of("ann"), true))
+    tab = club.coach.open_tab("/surveys/{club.add_draft(plan_with(["Hurt?"]))}")
+    expect tab.is_visible("12 athletes will be asked. Nobody can be added later.")
+    tab.click("Open to athletes")
+    expect tab.texts(css(".names li")).has("ann")
+    expect tab.is_visible("12 more are needed for an estimate.")
   })
 }
 

@@ -134,3 +134,22 @@ test "asking a joint survey again invites the same teams, and each has to accept
     expect tab.is_visible("40 athletes will be asked. Nobody can be added later.")
   })
 }
+
+test "only a closed survey is asked again, and without the teams that declined or didn't reply" {
+  play(() => {
+    (otters, seals) = (new_club(), new_club("Seals", "lee"))
+    (terns, pikes) = (new_club("Terns", "tom"), new_club("Pikes", "pat"))
+    _ = (otters.add_athlete("ann"), seals.add_athlete("sue"))
+    id = otters.add_draft(plan_with(["Hurt?"]))
+    for guest in [seals, terns, pikes] { otters.invite(id, guest) }
+    seals.accept(id)
+    terns.decline(id)
+    otters.coach.send(Server.surveys.open(id, otters.opening(id)))
+    expect otters.coach.send(Server.surveys.ask_again(id)) fails e
+      and e.message == "This survey hasn't closed."
+
+    otters.coach.send(Server.closing.close(id))
+    draft = otters.coach.send(Server.surveys.ask_again(id))
+    expect otters.survey(draft).stage is :draft and otters.guests(draft) == ["Seals invited"]
+  })
+}

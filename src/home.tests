@@ -1,8 +1,9 @@
 import test_tabs { css }
 import server/scenarios
-import ./club { Club, answer_together, new_club, plan_with }
+import ./club { Club, answer, answer_together, click_through, new_club, plan_with }
 import ./main { play }
 import ./closing
+import ./roster
 
 with scenarios, test_tabs
 
@@ -33,5 +34,28 @@ test "the home screen has each team's open surveys, latest result and people who
     expect athlete.texts(css(".survey-row .facts span"))[..3]
       == ["Otters", "1 question", "Answered by 12 of the 12 who were asked"]
     expect athlete.texts(css(".team-card .badge")) == ["Athlete"]
+  })
+}
+
+test "a survey's badge follows an athlete who answers it, is made a coach, and closes it" {
+  play(() => {
+    (club, asked) = (new_club(), plan_with(["Hurt?"]))
+    (ann, others) = (club.add_athlete("ann"), club.add_athletes(11))
+    id = club.add_open_survey(asked)
+    (tab, badge) = (ann.open_tab("/"), css(".survey-row .badge"))
+    expect tab.texts(badge) == ["Needs your answer"]
+    ann.send(answer(id, asked, [true]))
+    tab.reload()
+    expect tab.texts(badge) == ["Answered"]
+    club.coach.send(Server.roster.make_coach(club.id, club.id_of("ann")))
+    tab.reload()
+    expect tab.texts(badge) == ["Open"]
+
+    answer_together(others, id, asked, [4])
+    click_through(tab, ["Check-in", "Close survey", "Close and publish"])
+    expect tab.has_text(css(".turnout"), "Answered by 12 of the 12 who were asked.")
+    expect tab.texts(css(".rate strong, .range strong")) == ["38%", "Likely 0% to 75%"]
+    tab.click("Home")
+    expect tab.texts(badge) == ["Results"]
   })
 }

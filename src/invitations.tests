@@ -2,7 +2,7 @@
 import calls { Edit }
 import test_tabs { css, wait }
 import server/scenarios
-import ./club { click_through, new_club, plan_with }
+import ./club { Club, click_through, new_club, plan_with }
 import ./main { play }
 import ./surveys
 import ./teams
@@ -240,6 +240,25 @@ test "a coach finds an invitation at home and on the team's page, accepts it, an
     expect tab.address() == "/teams/{seals.id}" and tab.count(css(".survey-row")) == 0
     wait(2s)
     expect host.texts(css(".guests .badge")) == ["Declined", "Invited"]
+  })
+}
+
+test "someone who coaches two invited teams replies for each, under its present name" {
+  play(() => {
+    (otters, seals) = (new_club(), new_club("Seals", "lee"))
+    terns = Club { id: seals.coach.send(Server.teams.start("Terns")), coach: seals.coach }
+    id = otters.add_draft(plan_with(["Hurt?"]))
+    for guest in [seals, terns] { otters.invite(id, guest) }
+    seals.accept(id)
+    _ = seals.coach.send(Server.teams.rename(seals.id, Edit.of("Seals", "Sea Lions")))
+
+    lee = seals.coach.open_tab("/")
+    expect lee.texts(css(".facts span:first-child"))
+      == ["Invitation from Otters to Sea Lions", "Invitation from Otters to Terns"]
+    expect lee.texts(css(".survey-row .badge")) == ["Accepted", "Needs your reply"]
+    kim = otters.coach.open_tab("/surveys/{id}")
+    expect kim.texts(css(".guests .name")) == ["Sea Lions", "Terns"]
+    expect kim.texts(css(".guests .badge")) == ["Accepted", "Invited"]
   })
 }
 

@@ -93,6 +93,25 @@ test "only the host's coaches run a joint survey, and nobody edits it or takes a
   })
 }
 
+test "someone who may not close a survey is told whose job it is, if they may see it at all" {
+  play(() => {
+    (otters, seals, asked) = (new_club(), new_club("Seals", "lee"), plan_with(["Hurt?"]))
+    (ann, sue, wes) =
+      (otters.add_athlete("ann"), seals.add_athlete("sue"), otters.add_newcomer("wes"))
+    own = Server.closing.close(otters.add_open_survey(asked))
+    joint = Server.closing.close(otters.add_open_survey(asked, partners: [copy seals]))
+    expect ann.send(own) fails e and e.message == "Only the team's coaches can do that."
+    for reader in [ann, sue, seals.coach] {
+      expect reader.send(joint) fails e and e.message == "Only the host team's coaches can do that."
+    }
+
+    for (outsider, call) in [(sue, own), (seals.coach, own), (wes, own), (wes, joint)] {
+      expect outsider.send(call) fails e
+        and e.message == "That doesn't exist, or it belongs to a team that you aren't on."
+    }
+  })
+}
+
 test "a team isn't deleted while a survey that it took part in exists" {
   play(() => {
     (otters, seals, asked) = (new_club(), new_club("Seals", "lee"), plan_with(["Hurt?"]))
@@ -133,6 +152,25 @@ test "a joint list gives each name once, with its teams as they were at opening,
     ]
     otters.coach.send(Server.closing.close(id))
     expect seals.listed(id).is_empty()
+  })
+}
+
+test "a joint survey links back to the first of its teams that the reader is still on" {
+  play(() => {
+    (otters, seals) = (new_club(), new_club("Seals", "lee"))
+    (ann, _, _) = (otters.add_athlete("ann"), otters.add_athlete("bea"), seals.add_athlete("sue"))
+    seals.admit(ann, "ann")
+    _ = otters.add_open_survey(plan_with(["Hurt?"]), partners: [copy seals])
+    tab = ann.open_tab("/teams/{seals.id}")
+    tab.click("Check-in")
+    expect tab.texts(css(".back")) == ["Otters"]
+
+    ann.send(Server.roster.leave(otters.id))
+    tab.reload()
+    expect tab.texts(css(".back")) == ["Seals"]
+    expect tab.texts(css(".names li")) == ["ann Otters and Seals", "bea Otters", "sue Seals"]
+    click_through(tab, ["I have a die", "Yes", "Send my answers"])
+    expect tab.is_visible("Answered so far by 1 of the 3 who were asked.")
   })
 }
 

@@ -145,6 +145,19 @@ test "a team that was saved with a blank name shows as (no name), and can be ren
   })
 }
 
+test "someone who was waiting to join a team with a blank name is let in, under a new code" {
+  play_on(old_disk, () => {
+    lee = signed_in("lee")
+    club = Club { id: lee.send(Server.home.overview()).teams[0].id, coach: lee }
+    lee.send(Server.teams.replace_code(club.id))
+    tab = signed_in("blank0").open_tab("/join/{club.code()}")
+    expect tab.is_visible("You've asked to join (no name)")
+    lee.open_tab("/teams/{club.id}/people").click("Let (no name) in")
+    tab.reload()
+    expect tab.is_visible("You're on (no name)")
+  })
+}
+
 test "a blank name that was saved reaches no screen, and no spreadsheet" {
   set_time_limit(2m)
   play_on(old_disk, () => {
