@@ -6,16 +6,16 @@ import server/scenarios { anonymous }
 import server/two_worlds
 import ../share/die { Die, Face }
 import ./account { joined, signed_in }
-import ./club { Club, answer, new_club, plan_with, try_writes }
+import ./club { answer, new_club, plan_with }
 import ./closing
 import ./invitations
 import ./main { play }
+import ./outsider { try_writes }
 import ./people
 import ./people { invited }
 import ./state { Standing }
 import ./roster
 import ./surveys
-import ./teams
 
 // This fails if a user can see or change what's another's, or use what's only for staff.
 // It finds each export by itself. What the app is meant to share is listed here.
@@ -107,13 +107,11 @@ fn set_up_users(name: Str) -> Customer {
   _ = club.coach.send(Server.surveys.update(scrapped, Edit.of(asked, reworded)))
   club.coach.send(Server.surveys.delete(scrapped, Seen.of(reworded)))
   timed = club.add_draft(asked)
-  club.coach.send(
-    Server.surveys.open(timed, club.opening(timed), time.parse("2028-03-01T09:00:00Z"))
-  )
+  club.open(timed, deadline: time.parse("2028-03-01T09:00:00Z"))
   athlete.send(answer(timed, asked, [false, true]))
 
   // Opening is refused once a team's numbers have changed, so the search needs a team of its own.
-  pair = Club { id: club.coach.send(Server.teams.start("Pair of {name}")), coach: club.coach }
+  pair = club.start_another("Pair of {name}")
   _ = pair.add_open_survey(asked)
   athlete.send(Server.roster.ask_to_join(pair.code()))
   athlete_id = pair.id_of("ann-{name}")

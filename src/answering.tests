@@ -3,7 +3,8 @@ import calls { Edit }
 import test_tabs { TabStorageArea, becomes_true, css, wait }
 import server/scenarios { stored_rows }
 import ../share/die { Die }
-import ./club { answer, click_through, new_club, plan_with }
+import ./clicks { click_through }
+import ./club { answer, new_club, plan_with }
 import ./main { play }
 import ./roster
 import ./surveys

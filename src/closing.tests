@@ -72,7 +72,7 @@ test "only a coach closes a survey, and it then takes no answers or edits, and n
     club.coach.send(Server.closing.close(id))
     expect ann.send(answer(id, asked, [true])) fails e
       and e.message == "This survey has closed, so your answers weren't counted."
-    expect club.coach.send(Server.surveys.open(id, club.opening(id))) fails e and e.kind is :invalid
+    expect club.open(id) fails e and e.kind is :invalid
     expect club.coach.send(Server.surveys.update(id, Edit.of(asked, plan_with(["Ill?"])))) fails e
       and e.message == "This survey has closed, so it can't be changed."
     expect club.survey(id) == closed

@@ -1,19 +1,16 @@
-// Helpers that set up a team for a scene.
-import calls { Edit, ExportCall, Seen }
-import test_tabs { BrowserTab }
-import server/scenarios { TestClient, checkpoint }
+// Helpers that set up a team for a scene, and run its surveys.
+import calls { ExportCall, Seen }
+import server/scenarios { TestClient }
 import ../share/die { Die, usual_die }
 import ../share/plan { Plan, Question }
-import ./access { NamedTeam, Offer }
-import ./account { joined, mailed_code, signed_in }
-import ./surveys { Opening, ShownSurvey }
-import ./teams
+import ./access { Offer }
+import ./account { joined, signed_in }
 import ./answers
+import ./home
 import ./invitations
 import ./roster
-import ./closing
-import ./people
-import ./reset
+import ./surveys { Opening, ShownSurvey }
+import ./teams
 
 // A team, and its first coach.
 pub data Club { id: Text, coach: TestClient }
@@ -21,6 +18,17 @@ pub data Club { id: Text, coach: TestClient }
 pub fn new_club(name: Str = "Otters", coach_name: Str = "kim") -> Club {
   coach = joined(coach_name)
   Club { id: coach.send(Server.teams.start(name)), coach }
+}
+
+// A coach's first team, in a scene that starts on saved data.
+pub fn saved_club(coach_name: Str) -> Club {
+  coach = signed_in(coach_name)
+  Club { id: coach.send(Server.home.overview()).teams[0].id, coach }
+}
+
+// A second team with the same coach.
+pub fn Club.start_another(self, name: Str) -> Club {
+  Club { id: @coach.send(Server.teams.start(name)), coach: @coach }
 }
 
 pub fn Club.code(self) -> Text { @coach.send(Server.teams.details(@id)).code else never }
@@ -92,9 +100,13 @@ pub fn Club.add_joint_draft(self, plan: Plan, partners: [Club]) -> Text {
   id
 }
 
+pub fn Club.open(self, id: Str, deadline: Moment? = none) {
+  @coach.send(Server.surveys.open(id, @opening(id), deadline))
+}
+
 pub fn Club.add_open_survey(self, plan: Plan, partners: [Club] = []) -> Text {
   id = @add_joint_draft(plan, partners)
-  @coach.send(Server.surveys.open(id, @opening(id)))
+  @open(id)
   id
 }
 
@@ -116,35 +128,4 @@ pub fn answer_together(athletes: [TestClient], id: Str, plan: Plan, yes_counts: 
   for i, athlete in athletes {
     athlete.send(answer(id, plan, yes_counts.map(count => i < count)))
   }
-}
-
-// Sends the writes that two_worlds can't make up arguments for. It compares the replies, and then
-// tries each call again with other values. `asked` is the outsider's guess at the survey's plan.
-pub fn try_writes(outsider: TestClient, club: Club, id: Str, asked: Plan) {
-  guess = Opening { plan: asked, athlete_count: 1, waiting_count: 1 }
-  _ = outsider.post_call(answer(id, asked, asked.questions.map(_ => true)))
-  _ = outsider.post_call(Server.closing.set_deadline(id, Edit.of(none, none)))
-  _ = outsider.post_call(Server.surveys.create(club.id, asked))
-  _ = outsider.post_call(Server.surveys.update(id, Edit.of(asked, asked)))
-  _ = outsider.post_call(Server.surveys.open(id, Seen.of(guess)))
-  _ = outsider.post_call(Server.surveys.delete(id, Seen.of(asked)))
-  offer = Offer { plan: asked, host: NamedTeam { id: club.id, name: "Otters" }, others: [] }
-  _ = outsider.post_call(Server.invitations.accept(club.id, id, Seen.of(offer)))
-  _ = outsider.post_call(Server.invitations.one(club.id, id))
-  draft = club.add_draft(asked)
-  guest = Club { id: club.coach.send(Server.teams.start("Guests")), coach: club.coach }
-  _ = outsider.post_call(Server.invitations.send(draft, guest.code()))
-  _ = outsider.post_call(Server.invitations.drop(draft, guest.id))
-  _ = outsider.post_call(Server.surveys.ask_again(id))
-  coach = club.coach.send(Server.roster.list(club.id)).first_where(it => it.is_me) else never
-  _ = outsider.post_call(Server.people.withdraw(coach.id))
-
-  // This takes a real code, so it's sent for someone who has just been invited.
-  since = checkpoint()
-  signed_in("admin").send(Server.people.invite("New", "new{since.at}@example.com", :member))
-  outsider.send(Server.reset.set_password(mailed_code("new{since.at}", since), "a-password"))
-}
-
-pub fn click_through(tab: BrowserTab, steps: [Str]) {
-  for step in steps { tab.click(step) }
 }

@@ -6,7 +6,6 @@ import server/scenarios { kill, start }
 import ./account { sign_in_by_form }
 import ./club { answer, answer_together, new_club, plan_with }
 import ./main { play }
-import ./surveys
 import ./closing
 
 with scenarios, test_tabs
@@ -53,7 +52,7 @@ test "a closing time that passes while the server is down still holds" {
   play(() => {
     (club, asked) = (new_club(), plan_with(["Hurt?"]))
     (ann, id) = (club.add_athlete("ann"), club.add_draft(asked))
-    club.coach.send(Server.surveys.open(id, club.opening(id), today_at(10)))
+    club.open(id, deadline: today_at(10))
     kill()
     wait(2h)
     start([])
@@ -70,7 +69,7 @@ test "only a coach moves the closing time, never into the past, and they can rem
   play(() => {
     (club, asked, at_ten) = (new_club(), plan_with(["Hurt?"]), some(today_at(10)))
     (ann, id) = (club.add_athlete("ann"), club.add_draft(asked))
-    club.coach.send(Server.surveys.open(id, club.opening(id), at_ten))
+    club.open(id, deadline: at_ten)
     removing = Server.closing.set_deadline(id, Edit.of(at_ten, none))
     expect ann.send(removing) fails e and e.kind is :forbidden
     expect club.coach.send(

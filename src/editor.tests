@@ -2,7 +2,8 @@
 import test_tabs { becomes_true, css }
 import server/scenarios
 import ../share/die { Die }
-import ./club { click_through, new_club, plan_with }
+import ./clicks { click_through }
+import ./club { new_club, plan_with }
 import ./main { play }
 import ./surveys
 

@@ -144,7 +144,7 @@ test "only a closed survey is asked again, and without the teams that declined o
     for guest in [seals, terns, pikes] { otters.invite(id, guest) }
     seals.accept(id)
     terns.decline(id)
-    otters.coach.send(Server.surveys.open(id, otters.opening(id)))
+    otters.open(id)
     expect otters.coach.send(Server.surveys.ask_again(id)) fails e
       and e.message == "This survey hasn't closed."
 

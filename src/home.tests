@@ -1,6 +1,7 @@
 import test_tabs { css }
 import server/scenarios
-import ./club { Club, answer, answer_together, click_through, new_club, plan_with }
+import ./clicks { click_through }
+import ./club { answer, answer_together, new_club, plan_with }
 import ./main { play }
 import ./closing
 import ./roster
@@ -21,7 +22,7 @@ test "the home screen has each team's open surveys, latest result and people who
 
     // Spring is the last to close with an estimate, though it was the first to open.
     for index in [1, 0, 2] { club.coach.send(Server.closing.close(ids[index])) }
-    seals = Club { id: club.coach.send(Server.teams.start("Seals")), coach: club.coach }
+    seals = club.start_another("Seals")
     _ = seals.add_open_survey(plan_with(["Cold?"], title: "Winter"))
 
     coach = club.coach.open_tab("/")

@@ -2,7 +2,8 @@
 import calls { Edit }
 import test_tabs { css, wait }
 import server/scenarios
-import ./club { Club, click_through, new_club, plan_with }
+import ./clicks { click_through }
+import ./club { new_club, plan_with }
 import ./main { play }
 import ./surveys
 import ./teams
@@ -62,7 +63,7 @@ test "only the host's coaches invite or drop a team, and only before opening" {
       expect seals.coach.send(change) fails e and e.kind is :not_found
     }
 
-    otters.coach.send(Server.surveys.open(id, otters.opening(id)))
+    otters.open(id)
     for change in changes {
       expect otters.coach.send(change) fails e
         and e.message == "This survey has already been opened."
@@ -246,7 +247,7 @@ test "a coach finds an invitation at home and on the team's page, accepts it, an
 test "someone who coaches two invited teams replies for each, under its present name" {
   play(() => {
     (otters, seals) = (new_club(), new_club("Seals", "lee"))
-    terns = Club { id: seals.coach.send(Server.teams.start("Terns")), coach: seals.coach }
+    terns = seals.start_another("Terns")
     id = otters.add_draft(plan_with(["Hurt?"]))
     for guest in [seals, terns] { otters.invite(id, guest) }
     seals.accept(id)

@@ -3,7 +3,8 @@ import calls { Edit, Seen }
 import tasks
 import test_tabs { css, wait }
 import server/scenarios
-import ./club { answer, answer_together, click_through, new_club, plan_with }
+import ./clicks { click_through }
+import ./club { answer, answer_together, new_club, plan_with }
 import ./main { play }
 import ./closing
 import ./invitations
@@ -61,7 +62,7 @@ test "only the host's coaches run a joint survey, and nobody edits it or takes a
     (own, id) =
       (seals.add_open_survey(asked), otters.add_joint_draft(asked, [copy seals, copy terns]))
     terns.decline(id)
-    otters.coach.send(Server.surveys.open(id, otters.opening(id)))
+    otters.open(id)
 
     (kim, lee) = (copy otters.coach, copy seals.coach)
     rewording = Server.surveys.update(id, Edit.of(asked, plan_with(["Tired?"])))
@@ -292,7 +293,7 @@ test "each coach's screen is the same whether or not a team's only athlete answe
     deadline = Clock.now() + 1h
     ids = [[tia] + athletes, copy athletes].map(answerers => {
       id = otters.add_joint_draft(asked, [copy terns])
-      otters.coach.send(Server.surveys.open(id, otters.opening(id), deadline))
+      otters.open(id, deadline: deadline)
       answer_together(answerers[..count], id, asked, [6])
       id
     })

@@ -2,18 +2,16 @@
 import test_tabs { css, open_tab, wait }
 import server/scenarios
 import ./account { signed_in }
-import ./club { Club, answer_together, click_through, new_club, plan_with }
+import ./clicks { click_through }
+import ./club { answer_together, new_club, plan_with }
 import ./main { old_disk, play, play_on }
 import ./closing
 import ./home
-import ./surveys
 
 with scenarios, test_tabs
 
 const reason: Text = "This joint survey can't open, since everyone that it would ask is an athlete "
   + "of the same team. Its result would be that team's own."
-
-fn open(host: Club, id: Str) { host.coach.send(Server.surveys.open(id, host.opening(id))) }
 
 test "a host with no athletes is told why it can't ask one guest, and opens once another accepts" {
   play(() => {
@@ -47,10 +45,10 @@ test "opening is refused just when one team has everyone who would be asked" {
 
     id = otters.add_joint_draft(plan_with(["Hurt?"]), [copy seals])
     if asked_count is some(count) {
-      open(otters, id)
+      otters.open(id)
       expect otters.survey(id).is_joint and otters.survey(id).asked_count == count
     } else {
-      expect open(otters, id) fails e and e.message == reason
+      expect otters.open(id) fails e and e.message == reason
       expect otters.guests(id) == ["Seals accepted"]
     }
   })
@@ -94,7 +92,7 @@ test "both teams see the same result, whether or not its answers all came from o
     deadline = Clock.now() + 1h
     ids = [0, 6].map(host_count => {
       id = otters.add_joint_draft(asked, [copy seals])
-      otters.coach.send(Server.surveys.open(id, otters.opening(id), deadline))
+      otters.open(id, deadline: deadline)
       answer_together(hosts[..host_count] + guests[..13 - host_count], id, asked, [8])
       id
     })

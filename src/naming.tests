@@ -3,7 +3,8 @@ import calls { Edit }
 import test_tabs { BrowserTab, css, open_tab }
 import server/scenarios { anonymous, checkpoint }
 import ./account { mailed_code, signed_in }
-import ./club { Club, answer_together, click_through, new_club, plan_with }
+import ./clicks { click_through }
+import ./club { Club, answer_together, new_club, saved_club }
 import ./closing
 import ./home
 import ./invitations
@@ -147,12 +148,11 @@ test "a team that was saved with a blank name shows as (no name), and can be ren
 
 test "someone who was waiting to join a team with a blank name is let in, under a new code" {
   play_on(old_disk, () => {
-    lee = signed_in("lee")
-    club = Club { id: lee.send(Server.home.overview()).teams[0].id, coach: lee }
-    lee.send(Server.teams.replace_code(club.id))
+    club = saved_club("lee")
+    club.coach.send(Server.teams.replace_code(club.id))
     tab = signed_in("blank0").open_tab("/join/{club.code()}")
     expect tab.is_visible("You've asked to join (no name)")
-    lee.open_tab("/teams/{club.id}/people").click("Let (no name) in")
+    club.coach.open_tab("/teams/{club.id}/people").click("Let (no name) in")
     tab.reload()
     expect tab.is_visible("You're on (no name)")
   })
@@ -161,11 +161,8 @@ test "someone who was waiting to join a team with a blank name is let in, under 
 test "a blank name that was saved reaches no screen, and no spreadsheet" {
   set_time_limit(2m)
   play_on(old_disk, () => {
-    (kim, lee) = (signed_in("kim"), signed_in("lee"))
-    [otters, theirs] = [kim, lee].map(coach => {
-      Club { id: coach.send(Server.home.overview()).teams[0].id, coach }
-    }) else never
-
+    (otters, theirs) = (saved_club("kim"), saved_club("lee"))
+    (kim, lee) = (copy otters.coach, copy theirs.coach)
     var paths: List<Text> = ["/", "/account", "/people", "/join/{theirs.code()}"]
     for club in [otters, theirs] {
       paths += ["/teams/{club.id}", "/teams/{club.id}/people"]

@@ -2,7 +2,8 @@
 import tasks
 import test_tabs { css, wait }
 import server/scenarios
-import ./club { answer, click_through, new_club, plan_with }
+import ./clicks { click_through }
+import ./club { answer, new_club, plan_with }
 import ./main { play }
 import ./roster
 import ./surveys

@@ -4,7 +4,8 @@ import random
 import test_tabs { BoundingBox, BrowserTab, css, open_tab, wait }
 import server/scenarios
 import ../share/die { Die, Face }
-import ./club { answer_together, click_through, new_club, plan_with }
+import ./clicks { click_through }
+import ./club { answer_together, new_club, plan_with }
 import ./main { play }
 import ./closing
 import ./surveys

@@ -4,7 +4,8 @@
 import test_tabs { css, open_tab }
 import server/scenarios
 import ./account { joined }
-import ./club { Club, answer, answer_together, click_through, new_club, plan_with }
+import ./clicks { click_through }
+import ./club { Club, answer, answer_together, new_club, plan_with }
 import ./main { play }
 import ./closing
 

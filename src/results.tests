@@ -3,7 +3,8 @@ import test_tabs { becomes_true, css, wait }
 import server/scenarios
 import ../share/die { Die }
 import ../share/plan { Plan }
-import ./club { answer_together, click_through, new_club, plan_with }
+import ./clicks { click_through }
+import ./club { answer_together, new_club, plan_with }
 import ./main { play }
 import ./closing
 import ./roster

@@ -2,7 +2,8 @@ import tasks
 import test_tabs { becomes_true, css, open_tab, wait }
 import server/scenarios
 import ./account { join_by_form, joined }
-import ./club { click_through, new_club }
+import ./clicks { click_through }
+import ./club { new_club }
 import ./main { play }
 import ./teams
 import ./home

@@ -5,8 +5,9 @@ import server/scenarios { Reply, TestClient, anonymous }
 import server/two_worlds
 import ../share/plan { Plan }
 import ./account { joined, signed_in }
-import ./club { Club, answer, answer_together, new_club, plan_with, try_writes }
+import ./club { Club, answer, answer_together, new_club, plan_with }
 import ./main { play }
+import ./outsider { try_writes }
 import ./closing
 import ./roster
 import ./surveys

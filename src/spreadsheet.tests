@@ -67,7 +67,7 @@ test "a joint survey is in each of its teams' files, and nobody else gets a row"
     (guests, asked) = (seals.add_athletes(84, prefix: "seal"), plan_with(["Hurt?", "Hid it?"]))
     id = otters.add_joint_draft(asked, [copy seals, copy terns])
     terns.decline(id)
-    otters.coach.send(Server.surveys.open(id, otters.opening(id)))
+    otters.open(id)
     answer_together(athletes + guests[..64], id, asked, [29, 7])
     close_at(otters, id, "2027-03-08T12:00:00Z")
 
@@ -192,7 +192,7 @@ test "the earliest closing comes first, then the older survey, under the teams' 
     deadline = Clock.now() + 2h
     for i in reverse 0..4 {
       closes = if i == 1 or i == 2 { some(deadline) } else { none }
-      seals.coach.send(Server.surveys.open(ids[i], seals.opening(ids[i]), closes))
+      seals.open(ids[i], deadline: closes)
       answer_together(athletes, ids[i], plans[i], [5, 6])
     }
 

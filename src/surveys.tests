@@ -16,7 +16,7 @@ test "athletes see a survey once it's opened, and strangers never do" {
     expect ann.send(Server.surveys.list(club.id)).is_empty()
     expect ann.send(Server.surveys.one(id)) fails e and e.kind is :not_found
 
-    club.coach.send(Server.surveys.open(id, club.opening(id)))
+    club.open(id)
     expect ann.send(Server.surveys.list(club.id)).map(it => it.id) == [id]
     for outsider in [wes, joined("mal"), signed_in("admin")] {
       expect outsider.send(Server.surveys.one(id)) fails e and e.kind is :not_found

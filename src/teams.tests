@@ -3,7 +3,8 @@ import test_tabs { becomes_true, css, open_tab }
 import server/scenarios { anonymous, kill }
 import ./account { join_by_form, joined }
 import ./main { play }
-import ./club { click_through, new_club, plan_with }
+import ./clicks { click_through }
+import ./club { new_club, plan_with }
 import ./home
 import ./roster
 

@@ -2,8 +2,8 @@
 import test_tabs { BrowserTab, css, wait }
 import server/scenarios { TestClient }
 import ./account { joined, signed_in }
-import ./club { Club, click_through, new_club }
-import ./home
+import ./clicks { click_through }
+import ./club { Club, new_club, saved_club }
 import ./main { old_disk, play, play_on }
 import ./roster
 import ./state { Standing }
@@ -87,9 +87,8 @@ test "a newcomer is let in by one press, unless someone else's doing has moved t
 
 test "someone who was waiting before requests had ids stays above a newcomer, and isn't named" {
   play_on(old_disk, () => {
-    lee = signed_in("lee")
-    club = Club { id: lee.send(Server.home.overview()).teams[0].id, coach: lee }
-    tab = lee.open_tab("/teams/{club.id}/people")
+    club = saved_club("lee")
+    tab = club.coach.open_tab("/teams/{club.id}/people")
     signed_in("athlete1").send(Server.roster.ask_to_join(club.code()))
     wait(2s)
     expect rows(tab) == ["blank0@example.com", "athlete1@example.com"]
