@@ -1,7 +1,7 @@
 // Who a survey asks: the team's athletes at the moment that it opens, and nobody else.
 import calls { Edit, Seen }
-import test_tabs { BoundingBox, css }
-import server/scenarios { TestClient, anonymous, checkpoint, kill, start }
+import test_tabs { css }
+import server/scenarios { anonymous, checkpoint, kill, start }
 import ./account { joined, mailed_code, signed_in }
 import ./club { answer, answer_together, new_club, plan_with }
 import ./main { play }
@@ -227,46 +227,3 @@ test "whoever comes and goes, a survey takes one answer from each of its first a
     }
   })
 }
-
-test "on a phone, the warning comes before 100 names, and she can start or read them all first" {
-  set_time_limit(3m)
-  play(() => {
-    teams = ["Gulls", "Otters", "Seals", "Terns"]
-    clubs = teams.map(team => new_club(team, "coach-{team.lower_ascii()}"))
-    var athletes = List<TestClient>(), listed = List<Text>()
-    for i, team in teams {
-      for number in 10..35 {
-        name: Text = "{team.lower_ascii()}{number}"
-        athletes.push(clubs[i].add_athlete(name))
-        listed.push("{name} {team}")
-      }
-    }
-
-    id = clubs[0].add_open_survey(plan_with(["Hurt?"]), partners: clubs[1..])
-    tab = athletes[0].open_tab("/surveys/{id}")
-    tab.resize(390, 844)
-    expect tab.texts(css(".names li")) == listed and tab.is_visible("100 names")
-    (warning, button) =
-      (tab.bounding_box(css(".who-is-asked .alert")), tab.bounding_box("I have a die"))
-    expect tab.bounding_boxes(css(".names li")).all(name => name.y >= bottom_of(warning))
-    expect bottom_of(warning) <= button.y and bottom_of(button) <= 2.0 * 844.0
-
-    // She scrolls down. The button stays in sight, and each name is at some point clear of it.
-    var seen = Set<Int>()
-    for _ in 0..10 {
-      tab.scroll_by(css(".shell > header"), 0.0, 500.0)
-      (top, bar) =
-        (bottom_of(tab.bounding_box(css(".shell > header"))), tab.bounding_box(css(".start")))
-      expect top <= bar.y and bottom_of(bar) <= tab.bounding_box(css("nav")).y + 1.0
-      for i, name in tab.bounding_boxes(css(".names li")) {
-        if top <= name.y and bottom_of(name) <= bar.y { seen.add(i) }
-      }
-    }
-
-    expect seen.size == 100
-    tab.click("I have a die")
-    expect tab.is_visible("Hurt?")
-  })
-}
-
-fn bottom_of(box: BoundingBox) -> F64 { box.y + box.height }

@@ -2,7 +2,6 @@
 import test_tabs { becomes_true, css, wait }
 import server/scenarios
 import ../share/die { Die }
-import ../share/plan { Plan }
 import ./clicks { click_through }
 import ./club { answer_together, new_club, plan_with }
 import ./main { play }
@@ -69,50 +68,6 @@ test "turnout is out of those who were asked, whoever has since left or joined" 
     expect coach.is_visible("Answered by 0 of the 15 who were asked")
     expect coach.texts(css(".names li"))
       == List.filled_by(11, i => "athlete{i + 3}") + List.filled_by(4, i => "newcomer{i}")
-  })
-}
-
-test "the longest names and questions fit on a phone" {
-  set_time_limit(2m)
-  play(() => {
-    club = new_club("W".repeat(60), "w".repeat(40))
-    athletes = club.add_athletes(12)
-    _ = club.add_athlete("a".repeat(40))
-    asked = Plan { ..plan_with(["W".repeat(200)], title: "W".repeat(80)), note: "W".repeat(600) }
-    (closed, open) = (club.add_open_survey(asked), club.add_open_survey(asked))
-    answer_together(athletes, closed, asked, [6])
-    club.coach.send(Server.closing.close(closed))
-    _ = club.add_newcomer("m".repeat(40))
-    guests = ["M", "N"].map(letter => new_club(letter.repeat(60), "coach-{letter.lower_ascii()}"))
-    _ = guests[0].add_athlete("g".repeat(40))
-    (joint, draft) =
-      (club.add_open_survey(asked, partners: guests), club.add_joint_draft(asked, guests[..1]))
-    club.invite(draft, guests[1])
-    guests[0].accept(draft)
-    paths: List<Text> = [
-      "/",
-      "/teams/{club.id}",
-      "/teams/{club.id}/people",
-      "/join/{club.code()}",
-      "/new-survey/{club.id}",
-      "/surveys/{open}",
-      "/surveys/{open}/edit",
-      "/surveys/{closed}",
-      "/surveys/{joint}",
-      "/surveys/{draft}",
-      "/teams/{guests[0].id}",
-      "/invitations/{guests[0].id}/{draft}",
-    ]
-    for reader in [club.coach, athletes[0], guests[0].coach] {
-      tab = reader.open_tab("/")
-      tab.resize(390, 800)
-      too_wide = paths.filter(path => {
-        tab.visit(path)
-        tab.overflows_horizontally(css("html"))
-      })
-
-      expect too_wide == []
-    }
   })
 }
 

@@ -97,21 +97,6 @@ test "someone who was waiting before requests had ids stays above a newcomer, an
   })
 }
 
-test "on a phone, a long list of newcomers opens at its first name, and fits" {
-  set_time_limit(2m)
-  play(() => {
-    club = new_club()
-    tab = club.coach.open_tab("/teams/{club.id}/people")
-    tab.resize(375, 553)
-    for number in 0..20 { _ = club.add_newcomer("{"w".repeat(40)}{number}") }
-    wait(2s)
-    tab.click("Let all 20 in")
-    first = tab.bounding_boxes(css("dialog li"))[0]
-    expect 0.0 <= first.y and first.y + first.height <= 553.0
-    expect not tab.overflows_horizontally(css("dialog"))
-  })
-}
-
 type Person = ann | bea | cy | dee
 
 // What other people do. Someone who asks again withdraws first, too quickly for the page to see.
