@@ -9,11 +9,20 @@ import ./club { plan_with }
 import ./counting
 import ./surveys
 
-// Kim coaches the Otters, who have a draft and an open survey. Ann and Bo are athletes there, and
-// Wes is waiting to be let in. A third survey has Bo's answer, a fourth has closed, and a fifth is
-// due to. A sixth has enough answers for an estimate. A seventh opened before Bo joined.
-// An eighth is a draft that invites Lee's Seals, Tom's Terns, who have accepted, and Pat's Pikes,
-// who have declined. A ninth is open to the Terns too, whose athlete is Tia. Bo now coaches them.
+// Kim coaches the Otters. Ann and Bo are athletes there, and Wes is waiting to be let in. Lee
+// coaches the Seals, and Pat the Pikes. Tom and Bo coach the Terns, whose athlete is Tia.
+//
+// The Otters host these surveys. Once open, each asks Ann and Bo, unless it says otherwise here.
+// - "draft" hasn't been opened.
+// - "open" has no answers.
+// - "answered" has Bo's answer.
+// - "closed" has closed with no answers.
+// - "due" is still open, though its closing time has come.
+// - "full" has twelve answers to two questions, with four yeses and eight.
+// - "early" opened before Bo joined, so it only asks Ann.
+// - "inviting" is a draft. The Seals haven't replied, the Terns have accepted, and the Pikes have
+//   declined.
+// - "joint" is open to the Terns too. It also asks Tia, and opened before Bo coached them.
 fn sample_state() -> State {
   var sample = State {}
   sample.teams.insert("otters", Team { name: "Otters", code: "1" })
@@ -149,11 +158,11 @@ test "a team always has a coach" {
 test "only a team's coaches run its surveys" {
   user = each("kim", "ann", "wes", "mal")
   rule = "only a team's coaches run its surveys"
-  outcome = if user == "kim" { "" } else { rule }
-  expect broken_rule(user, db => db.surveys.put("new", new_survey(:draft))) == outcome
-  expect broken_rule(user, db => open_draft(edit db, list_of(["ann", "bo"]))) == outcome
-  expect broken_rule(user, db => db.surveys.remove("draft")) == outcome
-  expect broken_rule(user, db => change(edit db, "open", it => { it.plan.title = "X" })) == outcome
+  expected = if user == "kim" { "" } else { rule }
+  expect broken_rule(user, db => db.surveys.put("new", new_survey(:draft))) == expected
+  expect broken_rule(user, db => open_draft(edit db, list_of(["ann", "bo"]))) == expected
+  expect broken_rule(user, db => db.surveys.remove("draft")) == expected
+  expect broken_rule(user, db => change(edit db, "open", it => { it.plan.title = "X" })) == expected
   expect broken_rule(user, db => change(edit db, "open", it => { it.team_id = "seals" })) == rule
 }
 
