@@ -1,5 +1,6 @@
 // Scenes in which a draft's coach invites other teams, and their coaches reply.
 import calls { Edit }
+import tasks
 import test_tabs { css, wait }
 import server/scenarios
 import ./clicks { click_through }
@@ -297,5 +298,22 @@ test "the host is warned before a change or another invitation takes back accept
     expect otters.guests(id) == ["Seals accepted"] and tab.value(field) == typed
     click_through(tab, [button, anyway])
     expect otters.guests(id)[0] == "Seals invited" and tab.address() == "/surveys/{id}"
+  })
+}
+
+test "an acceptance that's sent as the draft is reworded never stands" {
+  play(() => {
+    simulate(only: [], () => {
+      (otters, seals, asked) = (new_club(), new_club("Seals", "lee"), plan_with(["Hurt?"]))
+      id = otters.add_draft(asked)
+      otters.invite(id, seals)
+      rewording = Server.surveys.update(id, Edit.of(asked, plan_with(["Tired?"])))
+      accepting = Server.invitations.accept(seals.id, id, seals.offer(id))
+      replies = tasks.map_index(2, i => {
+        if i == 0 { otters.coach.post_call(rewording) } else { seals.coach.post_call(accepting) }
+      })
+
+      expect replies[0].status() == 200 and otters.guests(id) == ["Seals invited"]
+    })
   })
 }

@@ -1,8 +1,7 @@
 // Scenes in which several teams answer one survey. Kim coaches the Otters, and Lee the Seals.
 import calls { Edit, Seen }
-import tasks
-import test_tabs { css, wait }
-import server/scenarios
+import test_tabs { BrowserTab, css, wait }
+import server/scenarios { TestClient }
 import ./clicks { click_through }
 import ./club { answer, answer_together, new_club, plan_with }
 import ./main { play }
@@ -225,86 +224,51 @@ test "two teams get one turnout and one result, and an athlete on both is asked 
   })
 }
 
-test "the host hears of its own waiting people only, and of any change in who takes part" {
+// Two surveys get the same answers, and `from_seals` says how many of each come from the Seals. In
+// the first two rows their only athlete answers or doesn't. In the last, they may give every
+// answer.
+test "both teams see the same turnout and result, whichever of them the answers came from" {
+  set_time_limit(2m)
+  (otter_count, seal_count, from_seals, count, yeses, figures) = each(
+    (20, 1, [1, 0], 14, 6, some(("39%", "Likely 7% to 72%"))),
+    (20, 1, [1, 0], 11, 6, none),
+    (14, 16, [13, 7], 13, 8, some(("67%", "Likely 30% to 100%"))),
+  )
   play(() => {
-    (otters, seals) = (new_club(), new_club("Seals", "lee"))
-    _ = (
-      otters.add_athletes(12),
-      otters.add_newcomer("wes"),
-      seals.add_newcomer("wim"),
-      seals.add_newcomer("wu"),
-    )
-    id = otters.add_joint_draft(plan_with(["Hurt?"]), [copy seals])
-    expect otters.coach.open_tab("/surveys/{id}").texts(css(".alert.warning")) == [
-      "1 person who is waiting to join your team won't be asked as part of it, unless you let them in first.",
-    ]
+    (otters, seals, asked) = (new_club(), new_club("Seals", "lee"), plan_with(["Hurt?"]))
+    (hosts, guests) =
+      (otters.add_athletes(otter_count), seals.add_athletes(seal_count, prefix: "seal"))
 
-    // The Seals have no athletes, so the number that will be asked stays the same.
-    told = otters.opening(id)
-    seals.decline(id)
-    expect otters.coach.send(Server.surveys.open(id, told)) fails e
-      and e.code == "changed_elsewhere"
-  })
-}
-
-test "a team that declines as a survey opens either stops it opening, or is too late" {
-  play(() => {
-    simulate(only: [], () => {
-      (otters, seals, asked) = (new_club(), new_club("Seals", "lee"), plan_with(["Hurt?"]))
-      _ = (otters.add_athlete("ann"), seals.add_athlete("sue"))
-      id = otters.add_joint_draft(asked, [copy seals])
-      (opening, declining) =
-        (Server.surveys.open(id, otters.opening(id)), Server.invitations.decline(seals.id, id))
-      replies = tasks.map_index(2, i => {
-        if i == 0 { otters.coach.post_call(opening) } else { seals.coach.post_call(declining) }
-      })
-
-      has_opened = replies[0].status() == 200
-      expect has_opened != (replies[1].status() == 200)
-      expect otters.listed(id) == if has_opened { ["ann Otters", "sue Seals"] } else { [] }
-    })
-  })
-}
-
-test "an acceptance that's sent as the draft is reworded never stands" {
-  play(() => {
-    simulate(only: [], () => {
-      (otters, seals, asked) = (new_club(), new_club("Seals", "lee"), plan_with(["Hurt?"]))
-      id = otters.add_draft(asked)
-      otters.invite(id, seals)
-      rewording = Server.surveys.update(id, Edit.of(asked, plan_with(["Tired?"])))
-      accepting = Server.invitations.accept(seals.id, id, seals.offer(id))
-      replies = tasks.map_index(2, i => {
-        if i == 0 { otters.coach.post_call(rewording) } else { seals.coach.post_call(accepting) }
-      })
-
-      expect replies[0].status() == 200 and otters.guests(id) == ["Seals invited"]
-    })
-  })
-}
-
-test "each coach's screen is the same whether or not a team's only athlete answered" {
-  (count, result) = each((14, "39%"), (11, "Too few answers for an estimate"))
-  play(() => {
-    (otters, terns, asked) = (new_club(), new_club("Terns", "tom"), plan_with(["Hurt?"]))
-    (athletes, tia) = (otters.add_athletes(20), terns.add_athlete("tia"))
-
-    // Both are open at once and close at the same moment, so neither is earlier than the other.
+    // They close at the same moment, so neither is shown as the other's earlier result.
     deadline = Clock.now() + 1h
-    ids = [[tia] + athletes, copy athletes].map(answerers => {
-      id = otters.add_joint_draft(asked, [copy terns])
+    ids = from_seals.map(share => {
+      id = otters.add_joint_draft(asked, [copy seals])
       otters.open(id, deadline: deadline)
-      answer_together(answerers[..count], id, asked, [6])
+      answer_together(guests[..share] + hosts[..count - share], id, asked, [yeses])
       id
     })
 
-    for is_closed in [false, true] {
-      if is_closed { wait(2h) }
-      for coach in [otters.coach, terns.coach] {
-        screens = ids.map(id => coach.open_tab("/surveys/{id}").screen().replace(id, "ID"))
-        expect screens[0] == screens[1] and screens[0].contains("{count} of the 21 who were asked")
-        expect screens[0].contains(result) == is_closed
-      }
+    turnout: Text = "{count} of the {otter_count + seal_count} who were asked"
+    result = figures?.0 else "Too few answers for an estimate"
+    for coach in [otters.coach, seals.coach] {
+      screen = same_on_both(coach, ids).screen()
+      expect screen.contains(turnout) and not screen.contains(result)
+    }
+
+    wait(2h)
+    for reader in [otters.coach, seals.coach, hosts[0], guests[0]] {
+      tab = same_on_both(reader, ids)
+      expect tab.screen().contains(turnout) and tab.screen().contains(result)
+      (rate, range) = figures else continue
+      expect tab.has_text(css(".turnout"), "Answered by {turnout}.")
+      expect tab.texts(css(".rate strong, .range strong")) == [rate, range]
     }
   })
+}
+
+// Expects two surveys' screens to differ only in their ids, and returns the first's tab.
+fn same_on_both(reader: TestClient, ids: [Text]) -> BrowserTab {
+  (first, second) = (reader.open_tab("/surveys/{ids[0]}"), reader.open_tab("/surveys/{ids[1]}"))
+  expect first.screen().replace(ids[0], ids[1]) == second.screen()
+  first
 }

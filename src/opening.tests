@@ -2,9 +2,13 @@
 import tasks
 import test_tabs { css, wait }
 import server/scenarios
+import ./account { signed_in }
 import ./clicks { click_through }
-import ./club { answer, new_club, plan_with }
-import ./main { play }
+import ./club { answer, answer_together, new_club, plan_with }
+import ./main { old_disk, play, play_on }
+import ./closing
+import ./home
+import ./invitations
 import ./roster
 import ./surveys
 
@@ -87,5 +91,102 @@ test "someone who is let in as a survey opens is either left off its list, or st
       expect (club.survey(id).stage is :open(_)) == (replies[0].status() == 200)
       expect wes.send(answer(id, asked, [true])) fails _
     })
+  })
+}
+
+// ## Joint surveys
+
+const one_team_only: Text = "This joint survey can't open, since everyone that it would ask is an "
+  + "athlete of the same team. Its result would be that team's own."
+
+test "the host hears of its own waiting people only, and of any change in who takes part" {
+  play(() => {
+    (otters, seals) = (new_club(), new_club("Seals", "lee"))
+    _ = (
+      otters.add_athletes(12),
+      otters.add_newcomer("wes"),
+      seals.add_newcomer("wim"),
+      seals.add_newcomer("wu"),
+    )
+    id = otters.add_joint_draft(plan_with(["Hurt?"]), [copy seals])
+    expect otters.coach.open_tab("/surveys/{id}").texts(css(".alert.warning")) == [
+      "1 person who is waiting to join your team won't be asked as part of it, unless you let them in first.",
+    ]
+
+    // The Seals have no athletes, so the number that will be asked stays the same.
+    told = otters.opening(id)
+    seals.decline(id)
+    expect otters.coach.send(Server.surveys.open(id, told)) fails e
+      and e.code == "changed_elsewhere"
+  })
+}
+
+test "a team that declines as a survey opens either stops it opening, or is too late" {
+  play(() => {
+    simulate(only: [], () => {
+      (otters, seals, asked) = (new_club(), new_club("Seals", "lee"), plan_with(["Hurt?"]))
+      _ = (otters.add_athlete("ann"), seals.add_athlete("sue"))
+      id = otters.add_joint_draft(asked, [copy seals])
+      (opening, declining) =
+        (Server.surveys.open(id, otters.opening(id)), Server.invitations.decline(seals.id, id))
+      replies = tasks.map_index(2, i => {
+        if i == 0 { otters.coach.post_call(opening) } else { seals.coach.post_call(declining) }
+      })
+
+      has_opened = replies[0].status() == 200
+      expect has_opened != (replies[1].status() == 200)
+      expect otters.listed(id) == if has_opened { ["ann Otters", "sue Seals"] } else { [] }
+    })
+  })
+}
+
+test "a host with no athletes is told why it can't ask one guest, and opens once another accepts" {
+  play(() => {
+    (otters, seals, terns) = (new_club(), new_club("Seals", "lee"), new_club("Terns", "tom"))
+    _ = (seals.add_athletes(16), terns.add_athletes(5, prefix: "tern"))
+    id = otters.add_draft(plan_with(["Hurt?"]))
+    for guest in [seals, terns] { otters.invite(id, guest) }
+    seals.accept(id)
+
+    tab = otters.coach.open_tab("/surveys/{id}")
+    click_through(tab, ["Open to athletes", "Open anyway"])
+    expect tab.is_visible(one_team_only) and otters.survey(id).stage is :draft
+    expect tab.texts(css(".guests .badge")) == ["Accepted", "Invited"]
+
+    terns.accept(id)
+    wait(2s)
+    click_through(tab, ["Open to athletes", "Open to athletes"])  // The teams have changed.
+    expect tab.is_visible("Answered by 0 of the 21 who were asked")
+  })
+}
+
+test "opening is refused just when one team has everyone who would be asked" {
+  (only_otters, on_both, only_seals, asked_count): (Int, Int, Int, Int?) =
+    each((14, 0, 0, none), (0, 3, 13, none), (8, 0, 8, 16), (1, 3, 1, 5), (0, 0, 0, 0))
+  play(() => {
+    (otters, seals) = (new_club(), new_club("Seals", "lee"))
+    _ = (otters.add_athletes(only_otters), seals.add_athletes(only_seals, prefix: "seal"))
+    for number, athlete in otters.add_athletes(on_both, prefix: "both") {
+      seals.admit(athlete, "both{number}")
+    }
+
+    id = otters.add_joint_draft(plan_with(["Hurt?"]), [copy seals])
+    if asked_count is some(count) {
+      otters.open(id)
+      expect otters.survey(id).is_joint and otters.survey(id).asked_count == count
+    } else {
+      expect otters.open(id) fails e and e.message == one_team_only
+      expect otters.guests(id) == ["Seals accepted"]
+    }
+  })
+}
+
+test "a joint survey that an earlier release opened to one team's athletes goes on" {
+  play_on(old_disk, () => {
+    lee = signed_in("lee")
+    [joint] = lee.send(Server.home.overview()).open else never
+    answer_together(List.filled_by(12, n => signed_in("athlete{n}")), joint.id, joint.plan, [5])
+    lee.send(Server.closing.close(joint.id))
+    expect lee.open_tab("/surveys/{joint.id}").texts(css(".rate strong")) == ["38%"]
   })
 }

@@ -137,6 +137,24 @@ test "How it works and the joining page say what a joint survey shares" {
   })
 }
 
+test "a coach reads before accepting that the result could be her team's own, as anyone can" {
+  play(() => {
+    (otters, seals) = (new_club(), new_club("Seals", "lee"))
+    id = otters.add_draft(plan_with(["Hurt?"]))
+    otters.invite(id, seals)
+    tab = seals.coach.open_tab("/invitations/{seals.id}/{id}")
+    expect not tab.screen().contains("none for your team alone")
+    expect tab.has_text(
+      css(".terms"),
+      "If few from other teams answer, the result is in effect your team's own, and every team sees it.",
+    )
+    expect open_tab("/how-it-works").has_text(
+      css(".points"),
+      "If few from other teams answer, the result is in effect one team's own, and every team sees it.",
+    )
+  })
+}
+
 test "a joint survey doesn't speak as if it were one team's" {
   play(() => {
     (otters, seals, asked) = (new_club(), new_club("Seals", "lee"), plan_with(["Hurt?"]))
