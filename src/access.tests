@@ -38,8 +38,8 @@ test "each route keeps users apart" with scenarios {
 }
 
 // The test above lets a `:shared` route send anything. This one plays a scene twice, changing only
-// a secret, and fails if any route then sends an outsider something different. Copy it for each
-// thing that your app hides, such as a private title or a bid.
+// a secret, and fails if any route then sends an outsider something different. secrecy.tests does
+// the same for answers, drafts and who is on a team.
 test "only staff can tell what a member's email address is" with scenarios {
   set_time_limit(5m)
   two_worlds.run(play, worlds => {
@@ -63,7 +63,7 @@ test "no request breaks a rule or causes a panic" (seed: request_search.Seed) wi
   request_search.run(play, seed, set_up_users)
 }
 
-// List what a lower role may use after `except`, so that a route that's added later is refused too.
+// What staff may use comes after `except`, so a route that's added later has to refuse them too.
 const only_for_admins = """
   /_calls/people/* except /_calls/people/list /_calls/people/invite /_calls/people/withdraw
   /_calls/people/set_disabled

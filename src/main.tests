@@ -7,7 +7,7 @@ import ./club { answer_together, new_club, plan_with }  // so that stet eval has
 // Starts the server and runs a scene.
 pub fn play(scene: fn()) { play_on([], scene) }
 
-// Put any settings that the server needs here, as in "LIMIT=5".
+// The same, on a disk that has these files. The settings add an admin, and catch the mail.
 pub fn play_on(files: [(Str, [u8])], scene: fn()) {
   settings: [Str] = [
     "ADMIN_EMAIL=admin@example.com",

@@ -16,7 +16,7 @@ import ./state { database }
 import ./surveys
 import ./teams
 
-// state.stet limits what one account saves. To limit its calls too, add `calls_per_tenant`.
+// The store limits what one account saves in a day. Nothing here limits how often it calls.
 pub fn config() -> http.Config {
   http.Config {
     logged_params: ["id"],  // The log shows each mutation's id, so it mustn't be a secret.
