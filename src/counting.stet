@@ -6,7 +6,8 @@ import server/private_rows { Private }
 import ./state { Outcome, State, database }
 import ./tally { Tally }
 
-// How many have said yes to a question so far. Only claims can call this.
+// How many have said yes to a question so far. Only claims can call this. The rules have their own
+// version, on purpose.
 pub spec fn total(db: State, id: Str, question: Int) -> Int {
   saved = db.tallies.row(id) else return 0
   saved.read(private_rows.read_as(id))?.yes_counts.get(question) else 0

@@ -1,5 +1,8 @@
 // The rules that every change has to follow, which `State.rules` applies. Each compares the State
 // before a change with the State after it.
+//
+// They check the code, so they have their own numbers and their own versions of its functions, on
+// purpose. Don't merge those with the code's, or one slip would change both and nothing would fail.
 import server/private_rows
 import ../share/estimate { HeadCount, estimate }
 import ./state { State, Survey }
@@ -113,6 +116,7 @@ pub fn closed_surveys_are_final(before: State, after: State) -> Bool {
   })
 }
 
+// The 12 isn't `smallest_group`, so that lowering that would break this rule.
 pub fn only_large_groups_get_estimates(before: State, after: State) -> Bool {
   after.surveys.all_changes(before.surveys, (id, _, new_survey) => {
     survey = new_survey else return true
@@ -134,7 +138,8 @@ pub fn estimates_come_from_totals(before: State, after: State) -> Bool {
   })
 }
 
-// A result with estimates has each question's own total, if three said yes and three said no.
+// A result with estimates has each question's own total, if three said yes and three said no. This
+// doesn't call `publishable_count`, which it's here to check.
 pub fn only_safe_totals_are_kept(before: State, after: State) -> Bool {
   after.surveys.all_changes(before.surveys, (id, _, new_survey) => {
     survey = new_survey else return true
@@ -197,7 +202,8 @@ pub fn opening_lists_the_athletes(before: State, after: State) -> Bool {
 }
 
 // Otherwise its result could only be one team's own, and the other teams would see it. By the rule
-// above, a joint list's squads are its teams' athletes.
+// above, a joint list's squads are its teams' athletes. This doesn't call `is_all_one_squad`, which
+// it's here to check.
 pub fn joint_lists_go_beyond_each_team(before: State, after: State) -> Bool {
   after.lists.all_changes(before.lists, (_, _, new_list) => {
     list = new_list else return true
@@ -269,6 +275,8 @@ pub fn answers_add_at_most_one(before: State, after: State) -> Bool {
   })
 }
 
+// This is kept apart from `counting.total`, by which `answers.send` states its claims, so that a slip
+// in one doesn't weaken both.
 fn yes_count(db: State, survey_id: Str, question: Size) -> HeadCount {
   saved = db.tallies.get(survey_id) else return 0
   saved.read(private_rows.read_as(survey_id))?.yes_counts.get(question) else 0

@@ -142,7 +142,8 @@ pub fn AskedList.teams_of(self, user_id: Str) -> List<Name> {
   })
 }
 
-// True if this is a joint survey's list, and one of its teams has everyone on it.
+// True if this is a joint survey's list, and one of its teams has everyone on it. The rules have
+// their own version, on purpose.
 pub fn AskedList.is_all_one_squad(self) -> Bool {
   not @names.is_empty()
     and @squads.any(squad => @names.all((user_id, _) => squad.athlete_ids.has(user_id)))
