@@ -275,8 +275,8 @@ pub fn answers_add_at_most_one(before: State, after: State) -> Bool {
   })
 }
 
-// This is kept apart from `counting.total`, by which `answers.send` states its claims, so that a slip
-// in one doesn't weaken both.
+// This is kept apart from `counting.total`, by which `answers.send` states its claims, so that a
+// slip in one doesn't weaken both.
 fn yes_count(db: State, survey_id: Str, question: Size) -> HeadCount {
   saved = db.tallies.get(survey_id) else return 0
   saved.read(private_rows.read_as(survey_id))?.yes_counts.get(question) else 0

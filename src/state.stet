@@ -1,17 +1,16 @@
-// What the server saves. Rows are held in memory, and each change is synced to a log on disk before
-// the reply is sent. rules.stet has the rules that every change has to follow.
+// What the server saves, and how to look it up. Rows are held in memory, and each change is synced
+// to a log on disk before the reply is sent. rules.stet has the rules that every change has to
+// follow.
 import time
-import server/members
 import server/private_rows { Private }
-import server/saved_state
 import server/store
 import ../share/estimate { Estimate, HeadCount }
 import ../share/joint { max_guests }
 import ../share/names { Name, shown_name }
 import ../share/plan { Plan }
-import ./roles { Role }
-import ./rules
 import ./tally { Tally }
+
+part state/each_change, state/lists, state/settings
 
 // These allow more than share/names.stet does, so that what earlier releases saved still opens.
 pub type SavedUserName = Text where not it.is_blank() and it.char_count() <= 100
@@ -218,73 +217,6 @@ pub fn State.athlete_count(self, team_id: Str) -> HeadCount {
   @memberships.count_by(it => it.athletes, team_id)
 }
 
-// The list that a survey of these teams would get if it opened now.
-pub fn State.athletes(self, survey: Survey) -> AskedList {
-  // The rules and the code both call this, so only this claim would notice a mistake in it.
-  claim every user_id: Text {
-    result.names.get(user_id)
-      == if @standing_in(survey, user_id) == :athlete { some(@name_of(user_id)) } else { none }
-  }
-
-  claim result.squads.size == if survey.is_joint() { survey.teams().size } else { 0 }
-  claim every i, squad in result.squads { @is_squad_of(survey.teams()[i], squad) }
-
-  teams = survey.teams()
-  coaches = Set.of(@people_on(teams, :coach))
-  asked = @people_on(teams, :athlete).filter(user_id => not coaches.has(user_id))
-  AskedList {
-    names: Map.of(asked, user_id => (copy user_id, @name_of(user_id))),
-    squads: if survey.is_joint() { teams.map(id => @squad(id)) } else { [] },
-  }
-}
-
-// Someone who is on several of the teams comes once for each.
-fn State.people_on(self, team_ids: [Text], standing: Standing) -> List<Text> {
-  require standing is not :waiting
-  claim every user_id: Text {
-    result.has(user_id) == any id in team_ids { @standing(id, user_id) == standing }
-  }
-
-  var found = List<Text>()
-  for at, id in team_ids {
-    invariant every user_id: Text {
-      found.has(user_id) == any i in 0..at { @standing(team_ids[i], user_id) == standing }
-    }
-
-    found += if standing is :coach { @coach_ids(id) } else { @athlete_ids(id) }
-  }
-
-  found
-}
-
-fn State.coach_ids(self, team_id: Str) -> List<Text> {
-  claim every user_id: Text {
-    result.has(user_id) == (@standing(team_id, user_id) == :coach)
-  }
-
-  @memberships.all_with_key(it => it.coaches, team_id).keys().map(key => copy key.1)
-}
-
-fn State.athlete_ids(self, team_id: Str) -> List<Text> {
-  claim every user_id: Text {
-    result.has(user_id) == (@standing(team_id, user_id) == :athlete)
-  }
-
-  @memberships.all_with_key(it => it.athletes, team_id).keys().map(key => copy key.1)
-}
-
-spec fn State.is_squad_of(self, team_id: Str, squad: Squad) -> Bool {
-  @is_name_of_team(team_id, squad.name) and every user_id: Text {
-    squad.athlete_ids.has(user_id) == (@standing(team_id, user_id) == :athlete)
-  }
-}
-
-fn State.squad(self, team_id: Str) -> Squad {
-  claim @is_squad_of(team_id, result)
-
-  Squad { name: @team_name(team_id), athlete_ids: Set.of(@athlete_ids(team_id)) }
-}
-
 pub fn State.is_asked(self, survey_id: Str, user_id: Str) -> Bool {
   claim result == (@lists.row(survey_id) is some(list) and list.names.has(user_id))
 
@@ -301,201 +233,4 @@ pub fn State.remove_invitations_to(edit self, team_id: Str) {
   }
 
   if @surveys.count_by(it => it.invited, team_id) > 0 { panic("each was in the index") }
-}
-
-pub const database = saved_state.Database<State>.new()
-
-// Users sign in with an email address that they've shown is theirs. Their session is in a cookie.
-pub const store_options: saved_state.Options = saved_state.Options {
-  members: members.Options {
-    token_transport: :cookie,
-    names: :confirmed_emails,
-    top_role: Role.admin.rank(),  // so that an admin who leaves can be removed by another
-  },
-
-  // Until they're erased, the store's files have each version of a tally, beside the receipt that
-  // was saved with it. README.md promises this time, and traces.tests searches the files after it.
-  erase_within: 15m,
-
-  // Each change's reply is kept on disk for a day, and may hold a whole survey.
-  max_idempotency_keys_per_caller: 2_000,
-}
-
-pub State is saved_state.Stored {
-  keeps_members = true
-  keeps_jobs = true
-  staff_role = Role.staff.rank()  // The lowest rank for an export that takes `Staff`.
-
-  // Counting here covers every mutation. Deleting gives nothing back.
-  fn add_to_change(before: State, edit after: State, edit tx: saved_state.Tx) {
-    made = max(0, after.teams.size() - before.teams.size())
-      + max(0, after.surveys.size() - before.surveys.size())
-    if made == 0 { return }
-    day = time.date(tx.now)
-    earlier = if after.usage.get(tx.user_id) is some(used) and used.day == day {
-      used.count
-    } else {
-      0
-    }
-
-    after.usage.put(tx.user_id, Usage { day, count: earlier + made })
-  }
-
-  // This runs after every change, whichever mutation, job or sign-up made it. If a rule is broken,
-  // nothing is saved. `proved require` has the prover show that no change can break one.
-  fn rules(before: State, after: State, edit tx: saved_state.Tx) {
-    // A new table won't compile until it's listed here, as a reminder to give it a rule.
-    State {
-      names,
-      teams: _,
-      memberships: _,
-      surveys: _,
-      lists: _,
-      receipts: _,
-      tallies: _,
-      usage,
-    } = after
-
-    only_own_name = names.all_changes(before.names, (member_id, _, _) => member_id == tx.user_id)
-    tx.guard_rule(
-      "only staff can set someone else's name",
-      only_own_name or tx.role >= Role.staff.rank(),
-    )
-
-    // Anyone can create an account, and these rows are held in memory.
-    tx.guard_rule(
-      "nobody makes more than 100 teams and surveys in a day",
-      usage.all_new_values(before.usage, used => used.count, count => count <= 100),
-      message: "You can start 100 teams and surveys a day. Please try again tomorrow.",
-    )
-
-    kept_teams = tx.keeps_rule(
-      "only its coaches change a team",
-      rules.only_coaches_change_teams(before, after, tx.user_id),
-    )
-    proved require kept_teams
-
-    kept_members = tx.keeps_rule(
-      "only its coaches decide who is on a team",
-      rules.only_coaches_choose_members(before, after, tx.user_id),
-    )
-    proved require kept_members
-
-    kept_coach = tx.keeps_rule("a team always has a coach", rules.teams_have_coaches(before, after))
-    proved require kept_coach
-
-    kept_surveys = tx.keeps_rule(
-      "only a team's coaches run its surveys",
-      rules.only_coaches_run_surveys(before, after, tx.user_id, tx.now),
-    )
-    proved require kept_surveys
-
-    kept_consent = tx.keeps_rule(
-      "only a team's coaches accept for it, and only the draft as it stands",
-      rules.acceptances_are_for_the_draft_as_it_stands(before, after, tx.user_id),
-    )
-    proved require kept_consent
-
-    kept_partners = tx.keeps_rule(
-      "a survey opens to the teams that accepted it, and neither they nor it then change",
-      rules.only_teams_that_accepted_take_part(before, after),
-    )
-    proved require kept_partners
-
-    kept_once = tx.keeps_rule(
-      "each athlete answers once, while the survey is open",
-      rules.athletes_answer_once(before, after, tx.user_id, tx.now),
-    )
-    proved require kept_once
-
-    kept_counts = tx.keeps_rule(
-      "each answer is counted once, and nothing else is",
-      rules.only_answers_are_counted(before, after, tx.user_id),
-    )
-    proved require kept_counts
-
-    kept_odds = tx.keeps_rule(
-      "the odds and the questions can't change after the first answer",
-      rules.answered_plans_are_locked(before, after),
-    )
-    proved require kept_odds
-
-    kept_closed = tx.keeps_rule(
-      "a closed survey never reopens or changes",
-      rules.closed_surveys_are_final(before, after),
-    )
-    proved require kept_closed
-
-    kept_estimates = tx.keeps_rule(
-      "closing gives estimates to twelve or more, and deletes the totals",
-      rules.only_large_groups_get_estimates(before, after),
-    )
-    proved require kept_estimates
-
-    kept_figures = tx.keeps_rule(
-      "each estimate comes from its question's total and the survey's die",
-      rules.estimates_come_from_totals(before, after),
-    )
-    proved require kept_figures
-
-    kept_yeses = tx.keeps_rule(
-      "closing keeps each number of yeses exactly, unless it would give answers away",
-      rules.only_safe_totals_are_kept(before, after),
-    )
-    proved require kept_yeses
-
-    kept_totals = tx.keeps_rule(
-      "an answer adds one or nothing to each total",
-      rules.answers_add_at_most_one(before, after),
-    )
-    proved require kept_totals
-
-    kept_drafts = tx.keeps_rule(
-      "a survey that has answers never goes back to a draft",
-      rules.drafts_have_no_answers(before, after),
-    )
-    proved require kept_drafts
-
-    kept_deadlines = tx.keeps_rule(
-      "a closing time that has passed can't be moved",
-      rules.passed_deadlines_are_final(before, after, tx.now),
-    )
-    proved require kept_deadlines
-
-    kept_lists = tx.keeps_rule(
-      "a survey's list is its teams' athletes when it opens",
-      rules.opening_lists_the_athletes(before, after),
-    )
-    proved require kept_lists
-
-    kept_fixed = tx.keeps_rule(
-      "a survey's list never changes, and only goes when the survey does",
-      rules.lists_never_change(before, after),
-    )
-    proved require kept_fixed
-
-    kept_joint = tx.keeps_rule(
-      "a joint survey doesn't open to just one team's athletes",
-      rules.joint_lists_go_beyond_each_team(before, after),
-    )
-    proved require kept_joint
-
-    kept_asked = tx.keeps_rule(
-      "only those on a survey's list answer it",
-      rules.only_those_asked_answer(before, after),
-    )
-    proved require kept_asked
-
-    kept_results = tx.keeps_rule(
-      "a team that has surveys isn't deleted",
-      rules.teams_outlast_their_surveys(before, after),
-    )
-    proved require kept_results
-
-    kept_invitations = tx.keeps_rule(
-      "a team's invitations go when it does",
-      rules.invitations_go_with_their_team(before, after),
-    )
-    proved require kept_invitations
-  }
 }
