@@ -1,5 +1,5 @@
-// The rules that every change has to follow, which `State.rules` applies. Each compares the State
-// before a change with the State after it.
+// The rules that every change has to follow, which state/each_change.stet applies in this order. Each
+// compares the State before a change with the State after it.
 //
 // They check the code, so they have their own numbers and their own versions of its functions, on
 // purpose. Don't merge those with the code's, or one slip would change both and nothing would fail.
@@ -52,7 +52,7 @@ pub fn invitations_go_with_their_team(before: State, after: State) -> Bool {
   })
 }
 
-// ## Surveys
+// ## Who runs a survey
 
 pub fn only_coaches_run_surveys(before: State, after: State, user_id: Str, now: Moment) -> Bool {
   after.surveys.all_changes(before.surveys, (_, old_survey, new_survey) => {
@@ -82,76 +82,6 @@ fn is_guests_own_change(db: State, was: Survey, edited: Survey, user_id: Str) ->
       edited.invitations.get(team_id) == response or db.standing(team_id, user_id) == :coach
     })
 }
-
-pub fn answered_plans_are_locked(before: State, after: State) -> Bool {
-  after.surveys.all_changes(before.surveys, (_, old_survey, new_survey) => {
-    was = old_survey else return true
-    has_no_answers = was.answer_count == 0 and (new_survey?.answer_count else 0) == 0
-    has_no_answers or (new_survey is some(edited) and edited.plan == was.plan)
-  })
-}
-
-// Athletes don't see a draft, and it never closes, so going back to one would bury a result.
-pub fn drafts_have_no_answers(before: State, after: State) -> Bool {
-  after.surveys.all_new_values(
-    before.surveys,
-    survey => survey.stage is not :draft or survey.answer_count == 0,
-    is_sound => is_sound,
-  )
-}
-
-// Once its closing time has passed, all that's left for a survey's stage is to close.
-pub fn passed_deadlines_are_final(before: State, after: State, now: Moment) -> Bool {
-  after.surveys.all_changes(before.surveys, (_, old_survey, new_survey) => {
-    (some(was), some(edited)) = (old_survey, new_survey) else return true
-    is_due = was.stage is :open(some(deadline)) and deadline <= now
-    not is_due or edited.stage == was.stage or edited.stage is :closed(_)
-  })
-}
-
-// One that nobody answered may still be deleted.
-pub fn closed_surveys_are_final(before: State, after: State) -> Bool {
-  after.surveys.all_changes(before.surveys, (_, old_survey, new_survey) => {
-    old_survey?.stage is not some(:closed(_)) or new_survey is none or new_survey == old_survey
-  })
-}
-
-// The 12 isn't `smallest_group`, so that lowering that would break this rule.
-pub fn only_large_groups_get_estimates(before: State, after: State) -> Bool {
-  after.surveys.all_changes(before.surveys, (id, _, new_survey) => {
-    survey = new_survey else return true
-    :closed(outcome) = survey.stage else return true
-    expected = if survey.answer_count < 12 { 0 } else { survey.plan.questions.size }
-    outcome.estimates.size == expected and not after.tallies.has(id)
-  })
-}
-
-// Each figure comes from its own question's total, the survey's die and its number of answers.
-pub fn estimates_come_from_totals(before: State, after: State) -> Bool {
-  after.surveys.all_changes(before.surveys, (id, _, new_survey) => {
-    survey = new_survey else return true
-    :closed(outcome) = survey.stage else return true
-    (odds, size) = (survey.plan.die.odds(), survey.answer_count)
-    size == (before.surveys.get(id)?.answer_count else 0) and every i, found in outcome.estimates {
-      estimate(odds, size, yes_count(before, id, i)) == found
-    }
-  })
-}
-
-// A result with estimates has each question's own total, if three said yes and three said no. This
-// doesn't call `publishable_count`, which it's here to check.
-pub fn only_safe_totals_are_kept(before: State, after: State) -> Bool {
-  after.surveys.all_changes(before.surveys, (id, _, new_survey) => {
-    survey = new_survey else return true
-    :closed(outcome) = survey.stage else return true
-    outcome.said_yes.size == outcome.estimates.size and every i, kept in outcome.said_yes {
-      total = yes_count(before, id, i)
-      kept == if 3 <= total <= survey.answer_count - 3 { some(total) } else { none }
-    }
-  })
-}
-
-// ## Other teams
 
 // A team is added to a draft as invited, and only its own coach answers for it. Its acceptance
 // doesn't outlast a change to the plan, or the coming of a team that could be sent its names.
@@ -190,46 +120,6 @@ pub fn only_teams_that_accepted_take_part(before: State, after: State) -> Bool {
         (team_id, response) => response is not :accepted or survey.partners.has(team_id)
       )
   })
-}
-
-// ## Who is asked
-
-pub fn opening_lists_the_athletes(before: State, after: State) -> Bool {
-  after.surveys.all_changes(before.surveys, (id, _, new_survey) => {
-    survey = new_survey else return not after.lists.has(id)
-    not is_opening(before, after, id) or after.lists.get(id) == before.athletes(survey)
-  })
-}
-
-// Otherwise its result could only be one team's own, and the other teams would see it. By the rule
-// above, a joint list's squads are its teams' athletes. This doesn't call `is_all_one_squad`, which
-// it's here to check.
-pub fn joint_lists_go_beyond_each_team(before: State, after: State) -> Bool {
-  after.lists.all_changes(before.lists, (_, _, new_list) => {
-    list = new_list else return true
-    list.names.is_empty() or list.squads.all(squad => {
-      list.names.any((user_id, _) => not squad.athlete_ids.has(user_id))
-    })
-  })
-}
-
-pub fn lists_never_change(before: State, after: State) -> Bool {
-  after.lists.all_changes(before.lists, (id, old_list, new_list) => {
-    if old_list is none { return is_opening(before, after, id) }
-    new_list is none and not after.surveys.has(id)
-  })
-}
-
-pub fn only_those_asked_answer(before: State, after: State) -> Bool {
-  after.receipts.all_changes(before.receipts, (key, _, _) => before.is_asked(key.0, key.1))
-}
-
-fn is_opening(before: State, after: State, survey_id: Str) -> Bool {
-  has_opened(after, survey_id) and not has_opened(before, survey_id)
-}
-
-fn has_opened(db: State, survey_id: Str) -> Bool {
-  db.surveys.get(survey_id)?.stage is some(:open(_) | :closed(_))
 }
 
 // ## Answers
@@ -284,4 +174,116 @@ fn yes_count(db: State, survey_id: Str, question: Size) -> HeadCount {
 
 fn is_answering(before: State, after: State, survey_id: Str, user_id: Str) -> Bool {
   after.receipts.has((survey_id, user_id)) and not before.receipts.has((survey_id, user_id))
+}
+
+// ## What can no longer change
+
+pub fn answered_plans_are_locked(before: State, after: State) -> Bool {
+  after.surveys.all_changes(before.surveys, (_, old_survey, new_survey) => {
+    was = old_survey else return true
+    has_no_answers = was.answer_count == 0 and (new_survey?.answer_count else 0) == 0
+    has_no_answers or (new_survey is some(edited) and edited.plan == was.plan)
+  })
+}
+
+// Athletes don't see a draft, and it never closes, so going back to one would bury a result.
+pub fn drafts_have_no_answers(before: State, after: State) -> Bool {
+  after.surveys.all_new_values(
+    before.surveys,
+    survey => survey.stage is not :draft or survey.answer_count == 0,
+    is_sound => is_sound,
+  )
+}
+
+// Once its closing time has passed, all that's left for a survey's stage is to close.
+pub fn passed_deadlines_are_final(before: State, after: State, now: Moment) -> Bool {
+  after.surveys.all_changes(before.surveys, (_, old_survey, new_survey) => {
+    (some(was), some(edited)) = (old_survey, new_survey) else return true
+    is_due = was.stage is :open(some(deadline)) and deadline <= now
+    not is_due or edited.stage == was.stage or edited.stage is :closed(_)
+  })
+}
+
+// One that nobody answered may still be deleted.
+pub fn closed_surveys_are_final(before: State, after: State) -> Bool {
+  after.surveys.all_changes(before.surveys, (_, old_survey, new_survey) => {
+    old_survey?.stage is not some(:closed(_)) or new_survey is none or new_survey == old_survey
+  })
+}
+
+// ## Results
+
+// The 12 isn't `smallest_group`, so that lowering that would break this rule.
+pub fn only_large_groups_get_estimates(before: State, after: State) -> Bool {
+  after.surveys.all_changes(before.surveys, (id, _, new_survey) => {
+    survey = new_survey else return true
+    :closed(outcome) = survey.stage else return true
+    expected = if survey.answer_count < 12 { 0 } else { survey.plan.questions.size }
+    outcome.estimates.size == expected and not after.tallies.has(id)
+  })
+}
+
+// Each figure comes from its own question's total, the survey's die and its number of answers.
+pub fn estimates_come_from_totals(before: State, after: State) -> Bool {
+  after.surveys.all_changes(before.surveys, (id, _, new_survey) => {
+    survey = new_survey else return true
+    :closed(outcome) = survey.stage else return true
+    (odds, size) = (survey.plan.die.odds(), survey.answer_count)
+    size == (before.surveys.get(id)?.answer_count else 0) and every i, found in outcome.estimates {
+      estimate(odds, size, yes_count(before, id, i)) == found
+    }
+  })
+}
+
+// A result with estimates has each question's own total, if three said yes and three said no. This
+// doesn't call `publishable_count`, which it's here to check.
+pub fn only_safe_totals_are_kept(before: State, after: State) -> Bool {
+  after.surveys.all_changes(before.surveys, (id, _, new_survey) => {
+    survey = new_survey else return true
+    :closed(outcome) = survey.stage else return true
+    outcome.said_yes.size == outcome.estimates.size and every i, kept in outcome.said_yes {
+      total = yes_count(before, id, i)
+      kept == if 3 <= total <= survey.answer_count - 3 { some(total) } else { none }
+    }
+  })
+}
+
+// ## Who is asked
+
+pub fn opening_lists_the_athletes(before: State, after: State) -> Bool {
+  after.surveys.all_changes(before.surveys, (id, _, new_survey) => {
+    survey = new_survey else return not after.lists.has(id)
+    not is_opening(before, after, id) or after.lists.get(id) == before.athletes(survey)
+  })
+}
+
+// Otherwise its result could only be one team's own, and the other teams would see it. By the rule
+// above, a joint list's squads are its teams' athletes. This doesn't call `is_all_one_squad`, which
+// it's here to check.
+pub fn joint_lists_go_beyond_each_team(before: State, after: State) -> Bool {
+  after.lists.all_changes(before.lists, (_, _, new_list) => {
+    list = new_list else return true
+    list.names.is_empty() or list.squads.all(squad => {
+      list.names.any((user_id, _) => not squad.athlete_ids.has(user_id))
+    })
+  })
+}
+
+pub fn lists_never_change(before: State, after: State) -> Bool {
+  after.lists.all_changes(before.lists, (id, old_list, new_list) => {
+    if old_list is none { return is_opening(before, after, id) }
+    new_list is none and not after.surveys.has(id)
+  })
+}
+
+pub fn only_those_asked_answer(before: State, after: State) -> Bool {
+  after.receipts.all_changes(before.receipts, (key, _, _) => before.is_asked(key.0, key.1))
+}
+
+fn is_opening(before: State, after: State, survey_id: Str) -> Bool {
+  has_opened(after, survey_id) and not has_opened(before, survey_id)
+}
+
+fn has_opened(db: State, survey_id: Str) -> Bool {
+  db.surveys.get(survey_id)?.stage is some(:open(_) | :closed(_))
 }

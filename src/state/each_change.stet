@@ -26,7 +26,8 @@ pub State is saved_state.Stored {
   }
 
   // This runs after every change, whichever mutation, job or sign-up made it. If a rule is broken,
-  // nothing is saved. `proved require` has the prover show that no change can break one.
+  // nothing is saved. `proved require` has the prover show that no change can break one. Those
+  // that are proved come in the same order, and under the same headings, as in rules.stet.
   fn rules(before: State, after: State, edit tx: saved_state.Tx) {
     // A new table won't compile until it's listed here, as a reminder to give it a rule.
     State {
@@ -53,6 +54,8 @@ pub State is saved_state.Stored {
       message: "You can start 100 teams and surveys a day. Please try again tomorrow.",
     )
 
+    // ## Teams
+
     kept_teams = tx.keeps_rule(
       "only its coaches change a team",
       rules.only_coaches_change_teams(before, after, tx.user_id),
@@ -68,17 +71,31 @@ pub State is saved_state.Stored {
     kept_coach = tx.keeps_rule("a team always has a coach", rules.teams_have_coaches(before, after))
     proved require kept_coach
 
+    kept_teams_with_surveys = tx.keeps_rule(
+      "a team that has surveys isn't deleted",
+      rules.teams_outlast_their_surveys(before, after),
+    )
+    proved require kept_teams_with_surveys
+
+    kept_invitations = tx.keeps_rule(
+      "a team's invitations go when it does",
+      rules.invitations_go_with_their_team(before, after),
+    )
+    proved require kept_invitations
+
+    // ## Who runs a survey
+
     kept_surveys = tx.keeps_rule(
       "only a team's coaches run its surveys",
       rules.only_coaches_run_surveys(before, after, tx.user_id, tx.now),
     )
     proved require kept_surveys
 
-    kept_consent = tx.keeps_rule(
+    kept_acceptances = tx.keeps_rule(
       "only a team's coaches accept for it, and only the draft as it stands",
       rules.acceptances_are_for_the_draft_as_it_stands(before, after, tx.user_id),
     )
-    proved require kept_consent
+    proved require kept_acceptances
 
     kept_partners = tx.keeps_rule(
       "a survey opens to the teams that accepted it, and neither they nor it then change",
@@ -86,11 +103,13 @@ pub State is saved_state.Stored {
     )
     proved require kept_partners
 
-    kept_once = tx.keeps_rule(
+    // ## Answers
+
+    kept_receipts = tx.keeps_rule(
       "each athlete answers once, while the survey is open",
       rules.athletes_answer_once(before, after, tx.user_id, tx.now),
     )
-    proved require kept_once
+    proved require kept_receipts
 
     kept_counts = tx.keeps_rule(
       "each answer is counted once, and nothing else is",
@@ -98,41 +117,19 @@ pub State is saved_state.Stored {
     )
     proved require kept_counts
 
-    kept_odds = tx.keeps_rule(
-      "the odds and the questions can't change after the first answer",
-      rules.answered_plans_are_locked(before, after),
-    )
-    proved require kept_odds
-
-    kept_closed = tx.keeps_rule(
-      "a closed survey never reopens or changes",
-      rules.closed_surveys_are_final(before, after),
-    )
-    proved require kept_closed
-
-    kept_estimates = tx.keeps_rule(
-      "closing gives estimates to twelve or more, and deletes the totals",
-      rules.only_large_groups_get_estimates(before, after),
-    )
-    proved require kept_estimates
-
-    kept_figures = tx.keeps_rule(
-      "each estimate comes from its question's total and the survey's die",
-      rules.estimates_come_from_totals(before, after),
-    )
-    proved require kept_figures
-
-    kept_yeses = tx.keeps_rule(
-      "closing keeps each number of yeses exactly, unless it would give answers away",
-      rules.only_safe_totals_are_kept(before, after),
-    )
-    proved require kept_yeses
-
     kept_totals = tx.keeps_rule(
       "an answer adds one or nothing to each total",
       rules.answers_add_at_most_one(before, after),
     )
     proved require kept_totals
+
+    // ## What can no longer change
+
+    kept_plans = tx.keeps_rule(
+      "the odds and the questions can't change after the first answer",
+      rules.answered_plans_are_locked(before, after),
+    )
+    proved require kept_plans
 
     kept_drafts = tx.keeps_rule(
       "a survey that has answers never goes back to a draft",
@@ -146,40 +143,56 @@ pub State is saved_state.Stored {
     )
     proved require kept_deadlines
 
-    kept_lists = tx.keeps_rule(
+    kept_closed_surveys = tx.keeps_rule(
+      "a closed survey never reopens or changes",
+      rules.closed_surveys_are_final(before, after),
+    )
+    proved require kept_closed_surveys
+
+    // ## Results
+
+    kept_group_size = tx.keeps_rule(
+      "closing gives estimates to twelve or more, and deletes the totals",
+      rules.only_large_groups_get_estimates(before, after),
+    )
+    proved require kept_group_size
+
+    kept_estimates = tx.keeps_rule(
+      "each estimate comes from its question's total and the survey's die",
+      rules.estimates_come_from_totals(before, after),
+    )
+    proved require kept_estimates
+
+    kept_said_yes = tx.keeps_rule(
+      "closing keeps each number of yeses exactly, unless it would give answers away",
+      rules.only_safe_totals_are_kept(before, after),
+    )
+    proved require kept_said_yes
+
+    // ## Who is asked
+
+    kept_new_lists = tx.keeps_rule(
       "a survey's list is its teams' athletes when it opens",
       rules.opening_lists_the_athletes(before, after),
     )
-    proved require kept_lists
+    proved require kept_new_lists
 
-    kept_fixed = tx.keeps_rule(
-      "a survey's list never changes, and only goes when the survey does",
-      rules.lists_never_change(before, after),
-    )
-    proved require kept_fixed
-
-    kept_joint = tx.keeps_rule(
+    kept_joint_lists = tx.keeps_rule(
       "a joint survey doesn't open to just one team's athletes",
       rules.joint_lists_go_beyond_each_team(before, after),
     )
-    proved require kept_joint
+    proved require kept_joint_lists
 
-    kept_asked = tx.keeps_rule(
+    kept_old_lists = tx.keeps_rule(
+      "a survey's list never changes, and only goes when the survey does",
+      rules.lists_never_change(before, after),
+    )
+    proved require kept_old_lists
+
+    kept_to_the_list = tx.keeps_rule(
       "only those on a survey's list answer it",
       rules.only_those_asked_answer(before, after),
     )
-    proved require kept_asked
-
-    kept_results = tx.keeps_rule(
-      "a team that has surveys isn't deleted",
-      rules.teams_outlast_their_surveys(before, after),
-    )
-    proved require kept_results
-
-    kept_invitations = tx.keeps_rule(
-      "a team's invitations go when it does",
-      rules.invitations_go_with_their_team(before, after),
-    )
-    proved require kept_invitations
+    proved require kept_to_the_list
   }
 }
