@@ -18,7 +18,7 @@ limits src/main.stet
   // A query or a mutation can write rows, but has to ask src/access for any that it reads.
   only src/access, src/counting, src/rules, src/state may use server/store except store.Table.insert, store.Table.put, store.Table.remove
   only src/access, src/rules, src/state may use src/state.State.standing, src/state.State.athlete_count
-  only src/access, src/rules, src/state may use src/state.State.athletes, src/state.State.is_asked
+  only src/access, src/rules, src/state may use src/state.State.new_list, src/state.State.is_asked
   only src/access, src/rules, src/state may use src/state.State.standing_in, src/state.State.team_name
   only src/state may use src/rules.stet
 

@@ -106,8 +106,8 @@ pub fn own_standing(db: State, user: User, team_id: Str) -> Standing? {
 pub fn athlete_count(db: State, viewer: Viewer) -> HeadCount { db.athlete_count(viewer.team_id) }
 
 // Who one of the coach's drafts would ask, from its host and the teams that have accepted.
-pub fn athletes(db: State, user: User, id: Str) -> AskedList {
-  db.athletes(survey_to_run(db, user, id).opened(none))
+pub fn list_if_opened(db: State, user: User, id: Str) -> AskedList {
+  db.new_list(survey_to_run(db, user, id).opened(none))
 }
 
 // This counts those who are waiting, so it's only for coaches.

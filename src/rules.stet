@@ -253,7 +253,7 @@ pub fn only_safe_totals_are_kept(before: State, after: State) -> Bool {
 pub fn opening_lists_the_athletes(before: State, after: State) -> Bool {
   after.surveys.all_changes(before.surveys, (id, _, new_survey) => {
     survey = new_survey else return not after.lists.has(id)
-    not is_opening(before, after, id) or after.lists.get(id) == before.athletes(survey)
+    not is_opening(before, after, id) or after.lists.get(id) == before.new_list(survey)
   })
 }
 

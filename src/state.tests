@@ -393,7 +393,7 @@ test "an answer adds one or nothing to each total" {
 fn open_with(edit db: State, partners: List<Text>, title: Text = "Check-in") {
   joint = Survey { ..new_survey(:open(none)), plan: plan_with(["Hurt?"], title: title), partners }
   db.surveys.put("inviting", joint)
-  db.lists.put("inviting", db.athletes(joint))
+  db.lists.put("inviting", db.new_list(joint))
 }
 
 test "a survey opens to the teams that accepted it, and neither they nor it then change" {

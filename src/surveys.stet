@@ -179,7 +179,7 @@ export query opening(user: User, db: State, id: Text) -> Opening {
       and db.standing(saved.team_id, user.id) == :coach
       and result.plan == saved.plan
       and access.are_guests_of(db, saved, result.guests)
-      and result.athlete_count == db.athletes(saved.opened(none)).names.size
+      and result.athlete_count == db.new_list(saved.opened(none)).names.size
   }
 
   survey = access.survey_to_run(db, user, id)
@@ -187,7 +187,7 @@ export query opening(user: User, db: State, id: Text) -> Opening {
   Opening {
     plan: survey.plan,
     guests: access.guests(db, coach, survey),
-    athlete_count: access.athletes(db, user, id).names.size,
+    athlete_count: access.list_if_opened(db, user, id).names.size,
     waiting_count: access.waiting_count(db, coach),
   }
 }
@@ -214,7 +214,7 @@ export mutation open(
   survey = access.draft_to_run(db, user, id)
   seen.check_unchanged(opening(user, db, id))
   closing.check_deadline(deadline, tx.now)
-  asked = access.athletes(db, user, id)
+  asked = access.list_if_opened(db, user, id)
   if asked.is_all_one_squad() {
     fail calls.invalid(
       "This joint survey can't open, since everyone that it would ask is an athlete of the same "
