@@ -9,6 +9,10 @@ import ../share/plan { Plan }
 import ./state { AskedList, Membership, Response, Standing, State, Survey, Team }
 import ./team_code
 
+const not_yours = "That doesn't exist, or it belongs to a team that you aren't on."
+const only_coaches = "Only the team's coaches can do that."
+const only_hosts_coaches = "Only the host team's coaches can do that."
+
 // ## Teams
 
 // Someone who has been let on to a team. Only this module can make one, so a query can't skip the
@@ -36,8 +40,6 @@ pub fn member(db: State, user: User, team_id: Str) -> Viewer {
   }
 }
 
-const not_yours = "That doesn't exist, or it belongs to a team that you aren't on."
-
 pub fn coach(db: State, user: User, team_id: Str) -> Viewer {
   claim succeeds == (db.standing(team_id, user.id) == :coach)
   claim if succeeds {
@@ -45,13 +47,15 @@ pub fn coach(db: State, user: User, team_id: Str) -> Viewer {
   }
 
   viewer = member(db, user, team_id)
-  if not viewer.is_coach { fail calls.forbidden("Only the team's coaches can do that.") }
+  if not viewer.is_coach { fail calls.forbidden(only_coaches) }
   viewer
 }
 
 pub fn team(db: State, viewer: Viewer) -> Team {
   db.teams.get(viewer.team_id) else fail calls.not_found(not_yours)
 }
+
+pub fn team_name(db: State, viewer: Viewer) -> Name { db.team_name(viewer.team_id) }
 
 pub fn code(db: State, viewer: Viewer) -> Text? {
   if viewer.is_coach { team(db, viewer).code } else { none }
@@ -71,13 +75,8 @@ pub fn places(db: State, user: User) -> List<Place> {
     is_own_place(db, user.id, place) and place.standing is not none
   }
 
-  db.memberships.all_with_key(it => it.person, user.id).keys().filter_map(((team_id, _)) => {
-    Place {
-      team_id,
-      team_name: shown_name((try db.teams.get(team_id)).name),
-      standing: db.standing(team_id, user.id),
-    }
-  })
+  keys = db.memberships.all_with_key(it => it.person, user.id).keys()
+  keys.map(((team_id, _)) => place_on(db, user, team_id))
 }
 
 pub fn place_for_code(db: State, user: User, typed: Str) -> Place {
@@ -86,13 +85,17 @@ pub fn place_for_code(db: State, user: User, typed: Str) -> Place {
       and db.teams.row(result.team_id)?.code == team_code.tidy(typed)
   }
 
-  (team_id, found) = db.teams.find(it => it.code, team_code.tidy(typed))
+  team_id = team_id_for_code(db, typed)
     else fail calls.not_found("No team has that code. Ask your coach for a new one.")
 
-  Place { team_id, team_name: shown_name(found.name), standing: db.standing(team_id, user.id) }
+  place_on(db, user, team_id)
 }
 
-// For a coach who is inviting the team that has this code.
+fn place_on(db: State, user: User, team_id: Str) -> Place {
+  Place { team_id, team_name: db.team_name(team_id), standing: db.standing(team_id, user.id) }
+}
+
+// Whoever has a team's code may ask to join it, or invite it to a draft.
 pub fn team_id_for_code(db: State, typed: Str) -> Text? {
   (try db.teams.find(it => it.code, team_code.tidy(typed))).0
 }
@@ -200,12 +203,12 @@ pub fn member_of_any(db: State, user: User, found: Survey) -> Viewer {
   member(db, user, team_id)
 }
 
-pub fn coaches_any(db: State, viewer: Viewer, found: Survey) -> Bool {
-  db.standing_in(found, viewer.user_id) == :coach
+pub fn coaches_any(db: State, user: User, found: Survey) -> Bool {
+  db.standing_in(found, user.id) == :coach
 }
 
-pub fn may_run(db: State, viewer: Viewer, found: Survey) -> Bool {
-  db.standing(found.team_id, viewer.user_id) == :coach
+pub fn may_run(db: State, user: User, found: Survey) -> Bool {
+  db.standing(found.team_id, user.id) == :coach
 }
 
 // The names of the teams that take part, with the host's first.
@@ -217,11 +220,10 @@ pub fn team_names(db: State, viewer: Viewer, found: Survey) -> List<Name> {
 
 pub fn survey_to_run(db: State, user: User, id: Str) -> Survey {
   found = survey(db, user, id)
-  if found.is_joint() and db.standing(found.team_id, user.id) != :coach {
-    fail calls.forbidden("Only the host team's coaches can do that.")
+  if not may_run(db, user, found) {
+    fail calls.forbidden(if found.is_joint() { only_hosts_coaches } else { only_coaches })
   }
 
-  _ = coach(db, user, found.team_id)
   found
 }
 
@@ -231,7 +233,7 @@ pub fn survey_to_answer(db: State, user: User, id: Str) -> Survey {
     fail calls.forbidden("Coaches don't answer their team's surveys.")
   }
 
-  if not db.is_asked(id, user.id) {
+  if not is_asked(db, user, id) {
     when = if found.is_joint() {
       "before you joined, or while you coached one of its teams"
     } else {
@@ -245,12 +247,12 @@ pub fn survey_to_answer(db: State, user: User, id: Str) -> Survey {
 }
 
 // A person can only ask this about themselves.
-pub fn has_answered(db: State, viewer: Viewer, survey_id: Str) -> Bool {
-  db.receipts.has((survey_id, viewer.user_id))
+pub fn has_answered(db: State, user: User, survey_id: Str) -> Bool {
+  db.receipts.has((survey_id, user.id))
 }
 
-pub fn is_asked(db: State, viewer: Viewer, survey_id: Str) -> Bool {
-  db.is_asked(survey_id, viewer.user_id)
+pub fn is_asked(db: State, user: User, survey_id: Str) -> Bool {
+  db.is_asked(survey_id, user.id)
 }
 
 // For a draft, that's the host's own athletes.

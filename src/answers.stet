@@ -44,7 +44,7 @@ export mutation send(
   }
 
   var survey = access.survey_to_answer(db, user, id)
-  if access.has_answered(db, access.member_of_any(db, user, survey), id) {
+  if access.has_answered(db, user, id) {
     fail calls.invalid("You've already answered this survey.")
   }
 

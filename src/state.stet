@@ -179,7 +179,8 @@ pub fn State.name_of(self, user_id: Str) -> Name { shown_name(@names.get(user_id
 pub fn State.team_name(self, team_id: Str) -> Name {
   claim @is_name_of_team(team_id, result)
 
-  shown_name(@teams.get(team_id)?.name else panic("a survey only names teams that exist"))
+  @teams.read(team_id, team => shown_name(team.name))
+    else panic("a team isn't deleted while it has members, surveys or invitations")
 }
 
 pub spec fn State.is_name_of_team(self, team_id: Str, name: Str) -> Bool {

@@ -48,23 +48,30 @@ pub spec fn is_rightly_shown(db: State, user_id: Str, survey: ShownSurvey) -> Bo
     and survey.has_answered == (db.receipts.row((survey.id, user_id)) is not none)
 }
 
-fn shown(db: State, viewer: Viewer, team_name: Str, id: Str, survey: Survey) -> ShownSurvey {
+fn shown(
+  db: State,
+  user: User,
+  viewer: Viewer,
+  team_name: Name,
+  id: Str,
+  survey: Survey,
+) -> ShownSurvey {
   proved require survey.has_team(viewer.team_id)
 
   ShownSurvey {
     id,
     team_id: viewer.team_id,
-    team_name: shown_name(team_name),
+    team_name,
     teams: access.team_names(db, viewer, survey),
     is_joint: survey.is_joint(),
     plan: survey.plan,
     stage: survey.stage,
     answer_count: survey.answer_count,
     asked_count: access.asked_count(db, viewer, id),
-    is_coach: access.coaches_any(db, viewer, survey),
-    may_run: access.may_run(db, viewer, survey),
-    is_asked: access.is_asked(db, viewer, id),
-    has_answered: access.has_answered(db, viewer, id),
+    is_coach: access.coaches_any(db, user, survey),
+    may_run: access.may_run(db, user, survey),
+    is_asked: access.is_asked(db, user, id),
+    has_answered: access.has_answered(db, user, id),
     why_locked: why_locked(survey),
     guests: access.guests(db, viewer, survey),
   }
@@ -97,8 +104,8 @@ export query list(user: User, db: State, team_id: Text) -> List<ShownSurvey> {
   }
 
   viewer = access.member(db, user, team_id)
-  team = access.team(db, viewer)
-  access.surveys(db, viewer).map(((id, survey)) => shown(db, viewer, team.name, id, survey))
+  team_name = access.team_name(db, viewer)
+  access.surveys(db, viewer).map(((id, survey)) => shown(db, user, viewer, team_name, id, survey))
 }
 
 export query one(user: User, db: State, id: Text) -> ShownSurvey {
@@ -110,7 +117,7 @@ export query one(user: User, db: State, id: Text) -> ShownSurvey {
 
   survey = access.survey(db, user, id)
   viewer = access.member_of_any(db, user, survey)
-  shown(db, viewer, access.team(db, viewer).name, id, survey)
+  shown(db, user, viewer, access.team_name(db, viewer), id, survey)
 }
 
 // The people on an open survey's list, as they were when it opened. Any other survey gives none.

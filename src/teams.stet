@@ -36,7 +36,7 @@ export query details(user: User, db: State, id: Text) -> TeamDetails {
   viewer = access.member(db, user, id)
   TeamDetails {
     id,
-    name: shown_name(access.team(db, viewer).name),
+    name: access.team_name(db, viewer),
     is_coach: viewer.is_coach,
     code: access.code(db, viewer),
     athlete_count: access.athlete_count(db, viewer),
@@ -54,8 +54,9 @@ export mutation start(user: User, edit db: State, edit tx: Tx, name: TeamName) -
 }
 
 export mutation rename(user: User, edit db: State, id: Text, name: Edit<TeamName>) -> TeamName {
-  var team = access.team(db, access.coach(db, user, id))
-  chosen = name.over(shown_name(team.name))
+  coach = access.coach(db, user, id)
+  chosen = name.over(access.team_name(db, coach))
+  var team = access.team(db, coach)
   team.name = chosen
   db.teams.put(id, team)
   chosen
