@@ -28,10 +28,10 @@ pub fn answers_only_reach_the_totals(
 
   if first.size != second.size { return proof_only(true) }
   var other_db = copy db, other_tx = copy tx
-  reply = outcome(() => answers.send(user, edit db, edit tx, id, seen, first))
+  reply = reply_to(() => answers.send(user, edit db, edit tx, id, seen, first))
 
   // allow(lost-edit): the copies are only there to be compared.
-  other_reply = outcome(() => answers.send(user, edit other_db, edit other_tx, id, seen, second))
+  other_reply = reply_to(() => answers.send(user, edit other_db, edit other_tx, id, seen, second))
   db.tallies = copy other_db.tallies
   proof_only(identical(reply, other_reply) and identical(db, other_db) and identical(tx, other_tx))
 }
@@ -82,13 +82,13 @@ fn with_secrets(db: State, secrets: Secrets) -> State {
 }
 
 fn agree<T, E>(db: State, other: State, ask: fn(State) -> T fails E) -> ProofOnly<Bool> {
-  (reply, other_reply) = (outcome(() => ask(db)), outcome(() => ask(other)))
+  (reply, other_reply) = (reply_to(() => ask(db)), reply_to(() => ask(other)))
   proof_only(identical(reply, other_reply))
 }
 
 // A refusal could give a secret away too, so it's caught and compared.
-type Outcome<T, E> = replied(T) | refused(E)
+type Reply<T, E> = given(T) | refused(E)
 
-fn outcome<T, E>(call: fn() -> T fails E) -> Outcome<T, E> {
-  :replied(call() catch refusal { return :refused(refusal) })
+fn reply_to<T, E>(call: fn() -> T fails E) -> Reply<T, E> {
+  :given(call() catch refusal { return :refused(refusal) })
 }

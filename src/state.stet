@@ -61,13 +61,25 @@ pub data Outcome { closed_at: Moment, estimates: List<Estimate>, said_yes: List<
 // What a team has said to an invitation.
 pub type Response = invited | accepted | declined
 
+// These words are saved or sent, so they can't be renamed, though several look alike.
+// - The *host* is the team that wrote a survey. That's `Survey.team_id`, whereas
+//   `ShownSurvey.team_id` is the reader's own team, which needn't be the host.
+// - A *guest* is a team that a draft invites, however it has replied. The guests are saved as
+//   `Survey.invitations`, and the host's coaches are sent them as `guests`.
+// - `Offer.others` are the guests too, as one of them sees the rest: without their replies.
+// - The *partners* are the guests that had accepted when it opened. A survey has no guests from
+//   then on, and it's *joint* if it has partners.
+// - Its *teams* are the host and the partners. A *squad* is one of them as it was at opening.
+// - An `Invitation` is a draft as a guest's coach sees it. The query `roster.invitation` has nothing
+//   to do with that, and gives what a team's link shows. Nor has `people.invite`, which adds an
+//   account.
 pub data Survey {
-  team_id: Text,  // its host
+  team_id: Text,
   plan: Plan,
   stage: Stage = :draft,
   answer_count: HeadCount = 0,
-  invitations: Map<Text, Response> = Map(),  // by team id, while it's a draft
-  partners: List<Text> = [],                 // the teams that had accepted when it opened
+  invitations: Map<Text, Response> = Map(),  // by team id
+  partners: List<Text> = [],
 }
   where invitations.size + partners.size <= max_guests
     and not invitations.has(team_id)

@@ -11,7 +11,7 @@ import ./state { Response, Stage, State, Survey }
 // A survey as a member of one of its teams sees it.
 pub data ShownSurvey {
   key id: Text,
-  team_id: Text,  // the reader's own, which needn't be the host
+  team_id: Text,  // the reader's own (see the words above `Survey`, in state.stet)
   team_name: Name,
   teams: List<Name>,  // the names of all that take part, with the host's first
   is_joint: Bool,

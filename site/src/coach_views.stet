@@ -114,13 +114,13 @@ fn warnings_about(opening: Opening) -> List<Text> {
     waiting = opening.waiting_count.with_noun("person who is", "people who are")
 
     // On a joint survey, they may be asked anyway, as another team's athlete.
-    outcome = if names_of(opening.guests, :accepted).is_empty() {
+    effect = if names_of(opening.guests, :accepted).is_empty() {
       "won't be asked"
     } else {
       "your team won't be asked as part of it"
     }
 
-    warnings.push("{waiting} waiting to join {outcome}, unless you let them in first.")
+    warnings.push("{waiting} waiting to join {effect}, unless you let them in first.")
   }
 
   if opening.athlete_count < smallest_group { warnings.push(no_estimate) }

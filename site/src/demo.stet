@@ -82,7 +82,7 @@ view AthleteTile(athlete: Athlete) {
 view Verdict(team: List<Athlete>) {
   live yes_count = team.count(athlete => athlete.says_yes())
   live true_rate = (200 * team.count(athlete => athlete.is_injured) + team.size) / (2 * team.size)
-  live outcome = estimate(usual_die.odds(), team.size, @yes_count)
+  live estimated = estimate(usual_die.odds(), team.size, @yes_count)
 
   <dl class="stats">
     <div><dt>"The truth"</dt><dd>"{@true_rate}%"</dd><dd>"which nobody knows"</dd></div>
@@ -91,7 +91,7 @@ view Verdict(team: List<Athlete>) {
     </div>
     <div>
       <dt>"The estimate"</dt>
-      if @outcome is some(found) {
+      if @estimated is some(found) {
         <dd>"{found.rate}%"</dd>
         <dd>"likely {found.low}% to {found.high}%"</dd>
       } else {
@@ -100,7 +100,7 @@ view Verdict(team: List<Athlete>) {
       }
     </div>
   </dl>
-  if @outcome is some(found) {
+  if @estimated is some(found) {
     <div class="chart"><RangeBar found={found}/><Scale/></div>
   }
 }

@@ -19,12 +19,12 @@ view RosterScreen(team_id: Text) at "/teams/{team_id}/people" in TeamLayout {
   live waiting = @everyone.filter(person => person.standing is :waiting)
   live let_in = @everyone.filter(person => person.standing is not :waiting)
 
-  if @team.code is some(code) { <Invitation team_id={team_id} code={code}/> }
+  if @team.code is some(code) { <TeamCodeCard team_id={team_id} code={code}/> }
   <WaitingList team_id={team_id} people={@waiting}/>
   <RosterTable team_id={team_id} people={@let_in} is_coach={@team.is_coach}/>
 }
 
-view Invitation(team_id: Text, code: Text) {
+view TeamCodeCard(team_id: Text, code: Text) {
   fn replace_code() {
     detail = "The old code and its link will stop working. Nobody is removed."
     if await dialog.confirm("Replace the team's code?", detail: detail, accept: "Replace") {
@@ -32,7 +32,7 @@ view Invitation(team_id: Text, code: Text) {
     }
   }
 
-  <div class="card invitation">
+  <div class="card code-card">
     <div>
       <h2>"Invite your athletes"</h2>
       <p class="muted">
