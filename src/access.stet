@@ -235,9 +235,7 @@ pub fn coaches_any(db: State, user: User, found: Survey) -> Bool {
   db.standing_in(found, user.id) == :coach
 }
 
-pub fn is_asked(db: State, user: User, survey_id: Str) -> Bool {
-  db.is_asked(survey_id, user.id)
-}
+pub fn is_asked(db: State, user: User, survey_id: Str) -> Bool { db.is_asked(survey_id, user.id) }
 
 // A person can only ask this about themselves.
 pub fn has_answered(db: State, user: User, survey_id: Str) -> Bool {

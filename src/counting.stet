@@ -3,7 +3,8 @@
 import server/backend { Tx }
 import server/jobs
 import server/private_rows { Private }
-import ./state { Outcome, State, database }
+import ../share/stage { Outcome }
+import ./state { State, database }
 import ./tally { Tally }
 
 // How many have said yes to a question so far. Only claims can call this. The rules have their own

@@ -39,17 +39,12 @@ export query overview(user: User, db: State) -> Overview {
     // Someone who is on two of a joint survey's teams has it from each.
     seen = Set.of(found.open.map(survey => copy survey.id))
     found.open += listed.filter(survey => survey.stage is :open(_) and not seen.has(survey.id))
-    with_results = listed.filter(survey => published_at(survey) is not none)
-    if with_results.max_by(survey => published_at(survey) else never) is some(latest)
+    with_results = listed.filter(survey => survey.stage.result() is not none)
+    if with_results.max_by(survey => survey.stage.result()?.closed_at else never) is some(latest)
         and not found.latest_results.any(survey => survey.id == latest.id) {
       found.latest_results.push(latest)
     }
   }
 
   found
-}
-
-fn published_at(survey: ShownSurvey) -> Moment? {
-  :closed(outcome) = survey.stage else return none
-  if outcome.estimates.is_empty() { none } else { outcome.closed_at }
 }

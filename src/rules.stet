@@ -1,5 +1,5 @@
-// The rules that every change has to follow, which state/each_change.stet applies in this order. Each
-// compares the State before a change with the State after it.
+// The rules that every change has to follow, which state/each_change.stet applies in this order.
+// Each compares the State before a change with the State after it.
 //
 // They check the code, so they have their own numbers and their own versions of its functions, on
 // purpose. Don't merge those with the code's, or one slip would change both and nothing would fail.

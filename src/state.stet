@@ -8,6 +8,7 @@ import ../share/estimate { Estimate, HeadCount }
 import ../share/joint { max_guests }
 import ../share/names { Name, shown_name }
 import ../share/plan { Plan }
+import ../share/stage { Stage }
 import ./tally { Tally }
 
 part state/each_change, state/lists, state/settings
@@ -47,17 +48,6 @@ pub MembershipIndexes is store.Indexes<(Text, Text), Membership> {
   }
 }
 
-pub type Stage = draft | open(deadline: Moment?) | closed(Outcome)
-
-pub fn Stage.deadline(self) -> Moment? {
-  if self is :open(deadline) { deadline } else { none }
-}
-
-// What a survey has published. `estimates` has one for each question, unless too few answered.
-// So does `said_yes`, unless the survey closed before it was kept. A number that would give
-// answers away is none.
-pub data Outcome { closed_at: Moment, estimates: List<Estimate>, said_yes: List<HeadCount?> = [] }
-
 // What a team has said to an invitation.
 pub type Response = invited | accepted | declined
 
@@ -70,9 +60,9 @@ pub type Response = invited | accepted | declined
 // - The *partners* are the guests that had accepted when it opened. A survey has no guests from
 //   then on, and it's *joint* if it has partners.
 // - Its *teams* are the host and the partners. A *squad* is one of them as it was at opening.
-// - An `Invitation` is a draft as a guest's coach sees it. The query `roster.invitation` has nothing
-//   to do with that, and gives what a team's link shows. Nor has `people.invite`, which adds an
-//   account.
+// - An `Invitation` is a draft as a guest's coach sees it. The query `roster.invitation` has
+//   nothing to do with that, and gives what a team's link shows. Nor has `people.invite`, which
+//   adds an account.
 pub data Survey {
   team_id: Text,
   plan: Plan,

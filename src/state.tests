@@ -4,6 +4,7 @@
 import server/backend
 import ../share/die { Die, Odds }
 import ../share/estimate { estimate }
+import ../share/stage { Outcome }
 import ./access { Listed }
 import ./club { plan_with }
 import ./counting

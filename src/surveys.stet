@@ -4,9 +4,10 @@ import server/backend { Tx, User }
 import ../share/estimate { HeadCount }
 import ../share/names { Name, shown_name }
 import ../share/plan { Plan }
+import ../share/stage { Stage }
 import ./access { Guest, Listed, Viewer }
 import ./closing
-import ./state { Response, Stage, State, Survey }
+import ./state { Response, State, Survey }
 
 // A survey as a member of one of its teams sees it.
 pub data ShownSurvey {

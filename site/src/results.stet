@@ -3,8 +3,8 @@ import icons { Icon }
 import ../../share/die { Die }
 import ../../share/estimate { Estimate, smallest_group }
 import ../../share/plan { Question }
+import ../../share/stage { Outcome }
 import ../../src/history { PastResult }
-import ../../src/state { Outcome }
 import ../../src/surveys { ShownSurvey }
 import ./die_views { DieLegend }
 import ./earlier_results { EarlierResults }
@@ -12,17 +12,16 @@ import ./layout { Notice }
 import ./range_bar { RangeBar, Scale }
 import ./survey_row { turnout }
 
-pub view Results(survey: ShownSurvey, outcome: Outcome, earlier: List<List<PastResult>>) {
-  if outcome.estimates.is_empty() {
-    <Notice icon={icons.shield} title="Too few answers for an estimate">
-      <p>
-        "This survey was answered by {turnout(survey)}, and an estimate takes {smallest_group} "
-        "answers. Its totals have been deleted."
-      </p>
-    </Notice>
-    return
-  }
+pub view NoResult(survey: ShownSurvey) {
+  <Notice icon={icons.shield} title="Too few answers for an estimate">
+    <p>
+      "This survey was answered by {turnout(survey)}, and an estimate takes {smallest_group} "
+      "answers. Its totals have been deleted."
+    </p>
+  </Notice>
+}
 
+pub view Results(survey: ShownSurvey, outcome: Outcome, earlier: List<List<PastResult>>) {
   <p class="turnout">
     "Answered by {turnout(survey)}. These are the estimated true rates among those who answered, "
     "with the dice's forced answers taken away."

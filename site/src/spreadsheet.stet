@@ -4,7 +4,7 @@ import browser
 import csv
 import icons { Icon }
 import time
-import ../../src/state { Outcome }
+import ../../share/stage { Outcome }
 import ../../src/surveys { ShownSurvey }
 
 const header: List<Text> = [
@@ -29,31 +29,27 @@ pub view DownloadButton(team_id: Text) {
   </small>
 }
 
-pub fn has_estimates(survey: ShownSurvey) -> Bool {
-  survey.stage is :closed(outcome) and not outcome.estimates.is_empty()
-}
-
 fn as_csv(listed: [ShownSurvey]) -> Text {
   // `Writer.for_people` has rules of its own for apostrophes and quotes, which aren't the file's.
   var sheet = csv.Writer.for_programs(',')
   sheet.write_row(header)
 
   // An id sorts after those of older surveys.
-  for survey in listed.filter(has_estimates)
-      .sorted_by(it => (outcome_of(it).closed_at, copy it.id)) {
+  for survey in listed
+      .filter(it => it.stage.result() is not none)
+      .sorted_by(it => (result_of(it).closed_at, copy it.id)) {
     for i in 0..survey.plan.questions.size { sheet.write_row(cells(survey, i)) }
   }
 
   sheet.take_text()
 }
 
-fn outcome_of(survey: ShownSurvey) -> read Outcome {
-  :closed(outcome) = survey.stage else panic("only a closed survey has estimates")
-  outcome
+fn result_of(survey: ShownSurvey) -> read Outcome {
+  survey.stage.result() else panic("only a survey that has a result gets rows")
 }
 
 fn cells(survey: ShownSurvey, question: Size) -> List<Text> {
-  outcome = outcome_of(survey)
+  outcome = result_of(survey)
   (odds, found) = (survey.plan.die.odds(), outcome.estimates[question])
   [
     "{time.date(outcome.closed_at)}",

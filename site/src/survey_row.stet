@@ -1,8 +1,8 @@
 // A survey, or an invitation to one, as it's shown in a list.
 import icons { Icon }
 import locale
+import ../../share/stage { Stage }
 import ../../src/access { Invitation }
-import ../../src/state { Stage }
 import ../../src/surveys { ShownSurvey }
 
 pub view SurveyRow(survey: ShownSurvey, names_team: Bool = false) {
@@ -36,7 +36,7 @@ pub view StageBadge(survey: ShownSurvey) {
     </span>
     :open(_) if not survey.is_asked => <span class="badge">"Opened before you joined"</span>
     :open(_) => <span class="badge warning">"Needs your answer"</span>
-    :closed(outcome) if outcome.estimates.is_empty() => <span class="badge">"No estimate"</span>
+    :closed(_) if survey.stage.result() is none => <span class="badge">"No estimate"</span>
     :closed(_) => <span class="badge primary">"Results"</span>
   }
 }

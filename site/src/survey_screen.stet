@@ -5,7 +5,7 @@ import ../../src/surveys
 import ./answer_flow { AnswerFlow }
 import ./coach_views { CoachButtons, DraftView, OpenView }
 import ./layout { BackLink, Shell }
-import ./results { Results }
+import ./results { NoResult, Results }
 import ./survey_row { StageBadge, Timing }
 
 view SurveyScreen(id: Text) at "/surveys/{id}" in Shell {
@@ -35,6 +35,10 @@ view SurveyScreen(id: Text) at "/surveys/{id}" in Shell {
       deadline={deadline}
     />
     :open(_) => <AnswerFlow key={id} survey={@survey} names={@names}/>
-    :closed(outcome) => <Results survey={@survey} outcome={outcome} earlier={@earlier}/>
+    :closed(_) => if @survey.stage.result() is some(outcome) {
+      <Results survey={@survey} outcome={outcome} earlier={@earlier}/>
+    } else {
+      <NoResult survey={@survey}/>
+    }
   }
 }

@@ -4,7 +4,7 @@ import ../../share/estimate { smallest_group }
 import ../../src/invitations
 import ../../src/surveys
 import ../../src/teams { TeamDetails }
-import ./spreadsheet { DownloadButton, has_estimates }
+import ./spreadsheet { DownloadButton }
 import ./survey_row { InvitationRows, SurveyRow }
 import ./team_layout { TeamLayout }
 
@@ -12,7 +12,7 @@ view TeamScreen(team_id: Text) at "/teams/{team_id}" in TeamLayout {
   live team = await Server.teams.details(team_id)
   live listed = await Server.surveys.list(team_id)
   live invited = await Server.invitations.list(team_id)
-  live may_download = @listed.any(has_estimates)
+  live may_download = @listed.any(survey => survey.stage.result() is not none)
 
   if @team.is_coach or @may_download {
     <div class="row">
