@@ -10,23 +10,25 @@ import ../../src/surveys { ShownSurvey }
 import ./asked_list { WhoIsAsked }
 import ./die_views { DieLegend }
 import ./layout { Notice }
-import ./survey_row { turnout }
+import ./survey_status { status_of, turnout }
 
 pub view AnswerFlow(survey: ShownSurvey, names: List<Listed>) {
   claim never uses Storage
   claim never uses Log
+
+  live status = status_of(survey)
 
   // The plan that they're rolling under. A coach can still change it until the first answer.
   var begun: Plan? = none
 
   // A notice that takes the questions' place could be above where they had been scrolled to.
   task show_notice {
-    run while @begun is not none and (survey.has_answered or @begun != survey.plan)
+    run while @begun is not none and (@status is :answered or @begun != survey.plan)
 
     Window.scroll("html", 0, 0)
   }
 
-  if survey.has_answered {
+  if @status is :answered {
     <Notice icon={icons.check} title="Thank you. Your answers are in.">
       <p>
         "They've been added to the survey's totals, and the app doesn't show them again, even to you. "
@@ -35,20 +37,9 @@ pub view AnswerFlow(survey: ShownSurvey, names: List<Listed>) {
       <p>"Answered so far by {turnout(survey)}."</p>
     </Notice>
     <div class="card"><WhoIsAsked names={names} is_joint={survey.is_joint}/></div>
-  } else if not survey.is_asked and survey.is_joint {
-    <Notice icon={icons.hourglass} title="This survey doesn't ask you">
-      <p>
-        "It opened before you joined, or while you coached one of its teams. "
-        "The result will be here once the survey closes."
-      </p>
-    </Notice>
-    <div class="card"><WhoIsAsked names={names} is_joint/></div>
-  } else if not survey.is_asked {
-    <Notice icon={icons.hourglass} title="This survey opened before you joined">
-      <p>
-        "It only asks the athletes who were on the team then. "
-        "The result will be here once the survey closes."
-      </p>
+  } else if @status is :not_asked(why) {
+    <Notice icon={icons.hourglass} title={why.title()}>
+      <p>"{why.reason()} The result will be here once the survey closes."</p>
     </Notice>
     <div class="card"><WhoIsAsked names={names} is_joint={survey.is_joint}/></div>
   } else if @begun is none {

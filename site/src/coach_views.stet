@@ -15,7 +15,7 @@ import ./deadline_dialog { DeadlineButton }
 import ./die_views { DieLegend }
 import ./guest_list { GuestList, names_of }
 import ./layout { Field }
-import ./survey_row { turnout }
+import ./survey_status { turnout }
 
 const no_estimate: Text = "There can be no estimate, since that takes {smallest_group} answers."
 

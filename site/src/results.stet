@@ -10,7 +10,7 @@ import ./die_views { DieLegend }
 import ./earlier_results { EarlierResults }
 import ./layout { Notice }
 import ./range_bar { RangeBar, Scale }
-import ./survey_row { turnout }
+import ./survey_status { turnout }
 
 pub view NoResult(survey: ShownSurvey) {
   <Notice icon={icons.shield} title="Too few answers for an estimate">

@@ -6,11 +6,11 @@
 .survey-row a::after { content: ""; position: absolute; inset: 0 }
 .badge { flex: none }
 .facts { overflow-wrap: anywhere }
-.facts > span:not(:last-child)::after { content: " · " }
+.facts > :global(span):not(:last-child)::after { content: " · " }
 
 /* On a phone, a long badge would leave little room for the rest. */
 @media (max-width: 34rem) {
   .survey-row { display: grid; gap: 0.5rem 0.75rem; grid-template-columns: minmax(0, 1fr) auto }
-  .survey-row > .badge { grid-row: 2; justify-self: start }
+  .survey-row > :global(.badge) { grid-row: 2; justify-self: start }
   .survey-row > :global(svg) { grid-area: 1 / 2 / 3 }
 }

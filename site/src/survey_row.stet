@@ -1,9 +1,9 @@
 // A survey, or an invitation to one, as it's shown in a list.
 import icons { Icon }
 import locale
-import ../../share/stage { Stage }
 import ../../src/access { Invitation }
 import ../../src/surveys { ShownSurvey }
+import ./survey_status { StageBadge, Timing, turnout }
 
 pub view SurveyRow(survey: ShownSurvey, names_team: Bool = false) {
   <li class="card survey-row">
@@ -19,33 +19,6 @@ pub view SurveyRow(survey: ShownSurvey, names_team: Bool = false) {
     <StageBadge survey={survey}/>
     <Icon name={icons.chevron_right}/>
   </li>
-}
-
-pub fn turnout(survey: ShownSurvey) -> Text {
-  verb = if survey.asked_count == 1 { "was" } else { "were" }
-  "{survey.answer_count} of the {survey.asked_count} who {verb} asked"
-}
-
-pub view StageBadge(survey: ShownSurvey) {
-  match survey.stage {
-    :draft => <span class="badge">"Draft"</span>
-    :open(_) if survey.is_coach => <span class="badge success">"Open"</span>
-    :open(_) if survey.has_answered => <span class="badge success">"Answered"</span>
-    :open(_) if not survey.is_asked and survey.is_joint => <span class="badge">
-      "Not on its list"
-    </span>
-    :open(_) if not survey.is_asked => <span class="badge">"Opened before you joined"</span>
-    :open(_) => <span class="badge warning">"Needs your answer"</span>
-    :closed(_) if survey.stage.result() is none => <span class="badge">"No estimate"</span>
-    :closed(_) => <span class="badge primary">"Results"</span>
-  }
-}
-
-pub view Timing(stage: Stage) {
-  if stage is :open(some(deadline)) { <span>"Closes {locale.date_time(deadline)}"</span> }
-  if stage is :closed(outcome) {
-    <span>"Closed {locale.moment_date(outcome.closed_at)}"</span>
-  }
 }
 
 pub view InvitationRows(listed: List<Invitation>) {

@@ -6,7 +6,7 @@ import ./answer_flow { AnswerFlow }
 import ./coach_views { CoachButtons, DraftView, OpenView }
 import ./layout { BackLink, Shell }
 import ./results { NoResult, Results }
-import ./survey_row { StageBadge, Timing }
+import ./survey_status { StageBadge, Timing }
 
 view SurveyScreen(id: Text) at "/surveys/{id}" in Shell {
   live survey = await Server.surveys.one(id)

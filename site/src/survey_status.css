@@ -1,0 +1,1 @@
+.badge { flex: none }
