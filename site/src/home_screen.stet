@@ -5,8 +5,9 @@ import ../../src/home
 import ../../src/roster
 import ../../src/surveys { ShownSurvey }
 import ../../src/teams { TeamDetails }
+import ./invitation_rows { InvitationRows }
 import ./layout { Notice, Shell, StandingBadge }
-import ./survey_row { InvitationRows, SurveyRow }
+import ./survey_row { SurveyRow }
 import ./team_dialogs { JoinTeamDialog, StartTeamDialog }
 
 view HomeScreen() at "/" in Shell {

@@ -6,8 +6,8 @@ import widgets/dialog
 import ../../src/access { Invitation }
 import ../../src/invitations
 import ./coach_views { PlanPreview }
+import ./invitation_rows { InvitationBadge }
 import ./layout { BackLink, Shell }
-import ./survey_row { InvitationBadge }
 
 view InvitationScreen(team_id: Text, id: Text) at "/invitations/{team_id}/{id}" in Shell {
   live invitation = await Server.invitations.one(team_id, id)

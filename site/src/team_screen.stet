@@ -4,8 +4,9 @@ import ../../share/estimate { smallest_group }
 import ../../src/invitations
 import ../../src/surveys
 import ../../src/teams { TeamDetails }
+import ./invitation_rows { InvitationRows }
 import ./spreadsheet { DownloadButton }
-import ./survey_row { InvitationRows, SurveyRow }
+import ./survey_row { SurveyRow }
 import ./team_layout { TeamLayout }
 
 view TeamScreen(team_id: Text) at "/teams/{team_id}" in TeamLayout {

@@ -4,7 +4,7 @@
 .survey-row p { margin: 0.15rem 0 0 }
 .survey-row a { color: inherit; text-decoration: none }
 .survey-row a::after { content: ""; position: absolute; inset: 0 }
-.badge { flex: none }
+.survey-row > :global(.badge) { flex: none }
 .facts { overflow-wrap: anywhere }
 .facts > :global(span):not(:last-child)::after { content: " · " }
 

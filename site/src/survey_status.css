@@ -1,1 +1,0 @@
-.badge { flex: none }
