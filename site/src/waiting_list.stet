@@ -1,49 +1,41 @@
-// The people who have asked to join a team. A newcomer is one who has asked since the coach opened
-// the page, so she may not have seen their row.
+// The people who have asked to join a team, whom its coach lets in or turns down.
 import avatar { Avatar }
 import calls
 import widgets/dialog
-import ../../src/access { Teammate }
 import ../../src/roster
+import ./requests { Request, RequestsSeen }
 
 // Draw this even while nobody is waiting, so that it knows who was there when the page opened.
-pub view WaitingList(team_id: Text, people: List<Teammate>) {
+pub view WaitingList(team_id: Text, people: List<Request>) {
   live waiting = people.sorted_by(person => person.request_id else "")
-  var at_opening = copy people
+  var seen = RequestsSeen(people)
+  var to_confirm: List<Request>? = none
 
-  // The rows as they'd be if only this coach took any away.
-  var places = List<Teammate>()
-
-  var to_confirm: List<Teammate>? = none
-
-  task keep_places {
+  task follow_rows {
     restart on @waiting
 
-    @places += without(@waiting, @places)
+    @seen.add_new_rows(@waiting)
   }
 
-  fn forget(decided: List<Teammate>) { @places = without(@places, decided) }
-
-  fn let_in(chosen: List<Teammate>) {
+  fn let_in(chosen: List<Request>) {
     // Someone who has withdrawn and asked again since she pressed has another request.
     still_waiting = Set.of(people)
     ids = chosen.filter(person => still_waiting.has(person)).map(person => person.id)
     await Server.roster.let_in(team_id, ids)
-    forget(chosen)
+    @seen.remove_rows(chosen)
   }
 
-  fn let_in_if_seen(chosen: List<Teammate>) {
-    if without(chosen, @at_opening).is_empty() {
-      await let_in(chosen)
+  fn let_in_or_name_newcomers(chosen: List<Request>) {
+    if @seen.newcomers(chosen).is_empty() { await let_in(chosen) } else { @to_confirm = chosen }
+  }
+
+  // She chose this row, unless it has moved up under a pointer that was on someone else's.
+  fn let_one_in(person: Request) {
+    if @seen.has_moved(person, @waiting) {
+      await let_in_or_name_newcomers([person])
     } else {
-      @to_confirm = chosen
+      await let_in([person])
     }
-  }
-
-  // A row that has moved up may have come under a pointer that was on someone else's.
-  fn let_one_in(person: Teammate) {
-    has_moved = @places.find(person) != @waiting.find(person)
-    if has_moved { await let_in_if_seen([person]) } else { await let_in([person]) }
   }
 
   if not @waiting.is_empty() {
@@ -54,7 +46,7 @@ pub view WaitingList(team_id: Text, people: List<Teammate>) {
           <p class="muted">"Let in one account for each athlete, since each account can answer."</p>
         </div>
         if @waiting.size > 1 {
-          <button class="primary end" on.click={await let_in_if_seen(@waiting)}>
+          <button class="primary end" on.click={await let_in_or_name_newcomers(@waiting)}>
             "Let all {@waiting.size} in"
           </button>
         }
@@ -65,7 +57,7 @@ pub view WaitingList(team_id: Text, people: List<Teammate>) {
             team_id={team_id}
             person={person}
             on.let_in={await let_one_in(person)}
-            on.turned_down={forget([person])}
+            on.turned_down={@seen.remove_rows([person])}
           />
         }
       </ul>
@@ -73,7 +65,7 @@ pub view WaitingList(team_id: Text, people: List<Teammate>) {
   }
   if @to_confirm is some(chosen) {
     <NewcomersDialog
-      newcomers={without(chosen, @at_opening)}
+      newcomers={@seen.newcomers(chosen)}
       total={chosen.size}
       on.confirm={
         await let_in(chosen)
@@ -84,12 +76,7 @@ pub view WaitingList(team_id: Text, people: List<Teammate>) {
   }
 }
 
-fn without(people: [Teammate], others: [Teammate]) -> List<Teammate> {
-  left_out = Set.of(others)
-  people.filter(person => not left_out.has(person))
-}
-
-view WaitingRow(team_id: Text, person: Teammate, on.let_in, on.turned_down) {
+view WaitingRow(team_id: Text, person: Request, on.let_in, on.turned_down) {
   live decision = calls.deciding_on(person.standing)
 
   fn turn_down() {
@@ -109,12 +96,12 @@ view WaitingRow(team_id: Text, person: Teammate, on.let_in, on.turned_down) {
 }
 
 // The address has a line of its own, so that nothing in a name can hide it or pass for it.
-view Applicant(person: Teammate) {
+view Applicant(person: Request) {
   <Avatar name={person.name}/>
   <div>{person.name}<small>{person.email else ""}</small></div>
 }
 
-view NewcomersDialog(newcomers: List<Teammate>, total: Int, on.confirm, on.close) {
+view NewcomersDialog(newcomers: List<Request>, total: Int, on.confirm, on.close) {
   live title = if total == 1 { "Let this person in?" } else { "Let all {total} in?" }
 
   <dialog.AlertDialog aria-label={@title} on.close={on.close()}>
