@@ -65,7 +65,11 @@ pub fn team_id_for_code(db: State, typed: Str) -> Text? {
 
 // ## What anyone on a team may see
 
-pub fn team_name(db: State, viewer: Viewer) -> Name { db.team_name(viewer.team_id) }
+pub fn team_name(db: State, viewer: Viewer) -> Name {
+  claim db.is_name_of_team(viewer.team_id, result)
+
+  db.team_name(viewer.team_id)
+}
 
 pub fn athlete_count(db: State, viewer: Viewer) -> HeadCount { db.athlete_count(viewer.team_id) }
 

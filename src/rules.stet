@@ -154,24 +154,6 @@ pub fn only_answers_are_counted(before: State, after: State, user_id: Str) -> Bo
   counts_follow and receipts_count and tallies_follow
 }
 
-// So nobody has more say than anyone else, or can take back another's yes.
-pub fn answers_add_at_most_one(before: State, after: State) -> Bool {
-  after.tallies.all_changes(before.tallies, (id, _, tally) => {
-    if tally is none { return true }
-    survey = after.surveys.get(id) else return false
-    every i in 0..survey.plan.questions.size {
-      0 <= yes_count(after, id, i) - yes_count(before, id, i) <= 1
-    }
-  })
-}
-
-// This is kept apart from `counting.total`, by which `answers.send` states its claims, so that a
-// slip in one doesn't weaken both.
-fn yes_count(db: State, survey_id: Str, question: Size) -> HeadCount {
-  saved = db.tallies.get(survey_id) else return 0
-  saved.read(private_rows.read_as(survey_id))?.yes_counts.get(question) else 0
-}
-
 fn is_answering(before: State, after: State, survey_id: Str, user_id: Str) -> Bool {
   after.receipts.has((survey_id, user_id)) and not before.receipts.has((survey_id, user_id))
 }
@@ -211,7 +193,7 @@ pub fn closed_surveys_are_final(before: State, after: State) -> Bool {
   })
 }
 
-// ## Results
+// ## Results, and the totals that they come from
 
 // The 12 isn't `smallest_group`, so that lowering that would break this rule.
 pub fn only_large_groups_get_estimates(before: State, after: State) -> Bool {
@@ -246,6 +228,24 @@ pub fn only_safe_totals_are_kept(before: State, after: State) -> Bool {
       kept == if 3 <= total <= survey.answer_count - 3 { some(total) } else { none }
     }
   })
+}
+
+// So nobody has more say than anyone else, or can take back another's yes.
+pub fn answers_add_at_most_one(before: State, after: State) -> Bool {
+  after.tallies.all_changes(before.tallies, (id, _, tally) => {
+    if tally is none { return true }
+    survey = after.surveys.get(id) else return false
+    every i in 0..survey.plan.questions.size {
+      0 <= yes_count(after, id, i) - yes_count(before, id, i) <= 1
+    }
+  })
+}
+
+// This is kept apart from `counting.total`, by which `answers.send` states its claims, so that a
+// slip in one doesn't weaken both.
+fn yes_count(db: State, survey_id: Str, question: Size) -> HeadCount {
+  saved = db.tallies.get(survey_id) else return 0
+  saved.read(private_rows.read_as(survey_id))?.yes_counts.get(question) else 0
 }
 
 // ## Who is asked

@@ -181,8 +181,8 @@ pub fn State.name_of(self, user_id: Str) -> Name { shown_name(@names.get(user_id
 pub fn State.team_name(self, team_id: Str) -> Name {
   claim @is_name_of_team(team_id, result)
 
-  @teams.read(team_id, team => shown_name(team.name))
-    else panic("a team isn't deleted while it has members, surveys or invitations")
+  team = @teams.get(team_id) else panic("a team outlasts its members, surveys and invitations")
+  shown_name(team.name)
 }
 
 pub spec fn State.is_name_of_team(self, team_id: Str, name: Str) -> Bool {

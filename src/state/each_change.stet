@@ -117,12 +117,6 @@ pub State is saved_state.Stored {
     )
     proved require kept_counts
 
-    kept_totals = tx.keeps_rule(
-      "an answer adds one or nothing to each total",
-      rules.answers_add_at_most_one(before, after),
-    )
-    proved require kept_totals
-
     // ## What can no longer change
 
     kept_plans = tx.keeps_rule(
@@ -149,7 +143,7 @@ pub State is saved_state.Stored {
     )
     proved require kept_closed_surveys
 
-    // ## Results
+    // ## Results, and the totals that they come from
 
     kept_group_size = tx.keeps_rule(
       "closing gives estimates to twelve or more, and deletes the totals",
@@ -168,6 +162,12 @@ pub State is saved_state.Stored {
       rules.only_safe_totals_are_kept(before, after),
     )
     proved require kept_said_yes
+
+    kept_totals = tx.keeps_rule(
+      "an answer adds one or nothing to each total",
+      rules.answers_add_at_most_one(before, after),
+    )
+    proved require kept_totals
 
     // ## Who is asked
 
