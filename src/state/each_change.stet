@@ -27,7 +27,8 @@ pub State is saved_state.Stored {
 
   // This runs after every change, whichever mutation, job or sign-up made it. If a rule is broken,
   // nothing is saved. `proved require` has the prover show that no change can break one. Those
-  // that are proved come in the same order, and under the same headings, as in rules.stet.
+  // that are proved come in the same order, and under the same headings, as in rules.stet. Only the
+  // first that's broken is reported, and the proofs are quicker in some orders than in others.
   fn rules(before: State, after: State, edit tx: saved_state.Tx) {
     // A new table won't compile until it's listed here, as a reminder to give it a rule.
     State {
